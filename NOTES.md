@@ -1,0 +1,20 @@
+# Notes
+
+## Open questions
+- **Which variance?** SPEC.md says "variances", and other tools disagree about the divisor. There
+  are two, `population_variance` (n) and `sample_variance` (n - 1), and no plain `variance`.
+- **What is the mean of no rows, or 1 / 0?** Both are missing values, as in SQLite, and aggregates
+  skip missing values. So `sum(1 / x)` leaves out the rows where x is 0, and doesn't fail.
+- **Do rows hold anything but numbers?** No. A caller gives a category or an id a number.
+
+## Rules that must always hold
+1. I get the answer that my formula has on all the rows together, however the rows are divided, and
+   even if some shards are empty.
+2. It doesn't matter in which order or in which groups the shards' replies are merged.
+3. Nothing is rounded, and nothing overflows.
+4. A partial value is computed once, however many of my outputs need it.
+5. An aggregate inside another is finished in an earlier round, and the plan names every value that
+   has to be sent back to the shards.
+6. If I declared no way to merge an aggregate, the plan says that it needs raw values, and the
+   aggregate is given every one of them.
+7. A reply to some other request is refused, and never counted in my answer.
