@@ -1,0 +1,154 @@
+// Exact fractions of any size. Adding them gives the same total in any order, which floats don't.
+import big { Integer }
+
+// A number has only one form, so `==` compares values: it's in lowest terms, and it's large only if
+// it can't be small. Arithmetic on small numbers doesn't allocate.
+pub type Number { form: Form }
+Number is Equal
+
+type Form = small(Small) | large(Frozen<Large>)
+
+// The least Int is left out, so that a small number can always be negated.
+data Small { top: Int, bottom: Int } where top > Int.min_value() and bottom > 0
+data Large { top: Integer, bottom: Integer } where bottom.sign() > 0
+
+pub fn Number.new(whole: Int) -> Number {
+  reduced(whole, 1) else packed(Integer.from_int(whole), Integer.from_int(1))
+}
+
+// Returns none if the denominator is 0.
+pub fn Number.fraction(numerator: Int, denominator: Int) -> Number? {
+  Number(numerator).over(Number(denominator))
+}
+
+pub fn Number.from_integer(take whole: Integer) -> Number { packed(whole, Integer.from_int(1)) }
+
+pub fn Number.numerator(self) -> Integer {
+  match @form {
+    :small(small) => Integer.from_int(small.top)
+    :large(large) => large.top
+  }
+}
+
+// This is always positive, and has no factor in common with the numerator.
+pub fn Number.denominator(self) -> Integer {
+  match @form {
+    :small(small) => Integer.from_int(small.bottom)
+    :large(large) => large.bottom
+  }
+}
+
+// Returns -1, 0 or 1.
+pub fn Number.sign(self) -> Int {
+  match @form {
+    :small(small) => small.top.sign()
+    :large(large) => large.top.sign()
+  }
+}
+
+pub fn Number.negated(self) -> Number {
+  match @form {
+    :small(small) => Number { form: :small(Small { top: -small.top, bottom: small.bottom }) }
+    :large(large) => packed(large.top.neg(), large.bottom)
+  }
+}
+
+pub fn Number.plus(self, other: Number) -> Number {
+  if @form is :small(a) and other.form is :small(b) and small_sum(a, b) is some(sum) { return sum }
+  large_sum(@widened(), other.widened())
+}
+
+pub fn Number.minus(self, other: Number) -> Number { @plus(other.negated()) }
+
+pub fn Number.times(self, other: Number) -> Number {
+  if @form is :small(a) and other.form is :small(b) and small_product(a, b) is some(product) {
+    return product
+  }
+
+  large_product(@widened(), other.widened())
+}
+
+// Divides, or returns none if the divisor is 0.
+pub fn Number.over(self, divisor: Number) -> Number? { @times(try divisor.reciprocal()) }
+
+// Returns -1, 0 or 1, as this number is less than, equal to or greater than the other.
+pub fn Number.compare(self, other: Number) -> Int {
+  if @form is :small(a) and other.form is :small(b) {
+    left = i128(a.top) * b.bottom
+    right = i128(b.top) * a.bottom
+    return if left < right { -1 } else if left == right { 0 } else { 1 }
+  }
+
+  @numerator().mul(other.denominator()).compare(other.numerator().mul(@denominator()))
+}
+
+fn Number.reciprocal(self) -> Number? {
+  sign = @sign()
+  if sign == 0 { return none }
+  match @form {
+    :small(small) => {
+      Number { form: :small(Small { top: sign * small.bottom, bottom: sign * small.top }) }
+    }
+    :large(large) => packed(large.bottom.mul_int(sign), large.top.mul_int(sign))
+  }
+}
+
+fn Number.widened(self) -> Large { Large { top: @numerator(), bottom: @denominator() } }
+
+// These three return none if a step doesn't fit in an Int.
+fn small_sum(a: Small, b: Small) -> Number? {
+  if a.bottom == b.bottom { return reduced(try a.top.checked_add(b.top), a.bottom) }
+  left = try a.top.checked_mul(b.bottom)
+  right = try b.top.checked_mul(a.bottom)
+  reduced(try left.checked_add(right), try a.bottom.checked_mul(b.bottom))
+}
+
+fn small_product(a: Small, b: Small) -> Number? {
+  reduced(try a.top.checked_mul(b.top), try a.bottom.checked_mul(b.bottom))
+}
+
+fn reduced(top: Int, bottom: Int) -> Number? {
+  require bottom > 0
+
+  if top == Int.min_value() { return none }
+  if bottom == 1 { return Number { form: :small(Small { top, bottom }) } }
+  factor = top.gcd(bottom)
+  Number { form: :small(Small { top: top / factor, bottom: bottom / factor }) }
+}
+
+// The denominator of a running total can grow very long. Canceling before multiplying (Knuth,
+// 4.5.1) means that adding a short number to it never takes the gcd of two long ones.
+fn large_sum(a: Large, b: Large) -> Number {
+  bottoms = canceled(a.bottom, b.bottom)
+  rest = canceled(a.top.mul(bottoms.right).add(b.top.mul(bottoms.left)), bottoms.factor)
+  packed(rest.left, bottoms.left.mul(bottoms.right).mul(rest.right))
+}
+
+fn large_product(a: Large, b: Large) -> Number {
+  first = canceled(a.top, b.bottom)
+  second = canceled(b.top, a.bottom)
+  packed(first.left.mul(second.left), first.right.mul(second.right))
+}
+
+// Two integers, each divided by their greatest common factor.
+data Canceled { left: Integer, right: Integer, factor: Integer }
+
+fn canceled(left: Integer, right: Integer) -> Canceled {
+  factor = left.magnitude.gcd(right.magnitude).to_integer()
+  Canceled { left: exact_quotient(left, factor), right: exact_quotient(right, factor), factor }
+}
+
+fn exact_quotient(multiple: Integer, factor: Integer) -> Integer {
+  division = multiple.div_rem_truncated(factor) else panic("a denominator is never 0")
+  if not division.remainder.is_zero() { panic("a common factor leaves no remainder") }
+  division.quotient
+}
+
+// Chooses the form for a fraction that's already in lowest terms.
+fn packed(take top: Integer, take bottom: Integer) -> Number {
+  if top.to_int() is some(t) and t > Int.min_value() and bottom.to_int() is some(b) {
+    return Number { form: :small(Small { top: t, bottom: b }) }
+  }
+
+  Number { form: :large(Frozen.of(Large { top, bottom })) }
+}
