@@ -1,4 +1,6 @@
 // Exact fractions of any size. Adding them gives the same total in any order, which floats don't.
+part number_conversions
+
 import big { Integer }
 
 // A number has only one form, so `==` compares values: it's in lowest terms, and it's large only if

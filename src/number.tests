@@ -41,3 +41,35 @@ test "arithmetic is exact at any size" (a: [(Int, Int); 3], b: [(Int, Int); 3]) 
     expect_schoolbook_answers(product_of(a), product_of(b[..size]))
   }
 }
+
+expect "{Number(3)} {ratio(14, -4)}" == "3 -7/2"
+expect Number.parse("-2.50") == ratio(-5, 2)
+expect Number.parse("-.5") == ratio(-1, 2)
+expect Number.parse("+6/4") == ratio(3, 2)
+expect Number.parse(each("", ".", "-", "1/0", "1/", "1.5/2", "1.2.3", ".-5", "1e3", " 1")) is none
+
+test "a number reads back from its text" (factors: [(Int, Int); 3]) {
+  number = product_of(factors)
+  expect Number.parse("{number}") == number
+}
+
+test "a very long number reads back" {
+  number = Number.from_integer(Integer.from_int(7).pow(20_000))
+  expect Number.parse("{number}") == number
+}
+
+expect Number.from_float(-0.375) == ratio(-3, 8)
+expect Number.from_float(0.1) == ratio(3602879701896397, 1 << 55)
+expect Number.from_float(F64.infinity()) is none
+expect ratio(1, 3).to_float() == 1.0 / 3.0
+expect Number(Int.min_value()).to_int() == Int.min_value()
+expect ratio(1, 2).to_int() is none
+
+test "a float converts without loss" (float: F64) {
+  expect Number.from_float(float)?.to_float() == if float.is_finite() { some(float) } else { none }
+}
+
+test "the smallest and the largest floats convert without loss" {
+  float = each(F64.from_bits(1), F64.max_value())
+  expect Number.from_float(float)?.to_float() == float
+}
