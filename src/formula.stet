@@ -1,0 +1,80 @@
+// Formula trees, and methods that build them.
+import ./number { Number }
+import ./operators { Binary, Unary }
+
+pub type Formula =
+  | constant(Number?)
+  | column(Text)
+  | unary(Unary, Formula)
+  | binary(Binary, Formula, Formula)
+  // A condition, the value if it's true, and the value if it's false or missing.
+  | choice(Formula, Formula, Formula)
+  | aggregate(Builtin, Formula)
+
+// Each of these skips the rows where its argument is missing.
+pub type Builtin = count | sum | minimum | maximum | mean | population_variance | sample_variance
+
+pub fn Formula.plus(take self, take other: Formula) -> Formula { :binary(:add, self, other) }
+pub fn Formula.minus(take self, take other: Formula) -> Formula { :binary(:subtract, self, other) }
+pub fn Formula.times(take self, take other: Formula) -> Formula { :binary(:multiply, self, other) }
+
+// Divides. The result is missing if the divisor is 0.
+pub fn Formula.over(take self, take divisor: Formula) -> Formula { :binary(:divide, self, divisor) }
+
+pub fn Formula.negated(take self) -> Formula { :unary(:negate, self) }
+pub fn Formula.absolute(take self) -> Formula { :unary(:absolute, self) }
+
+// A comparison is 1 or 0, or is missing if either side is.
+pub fn Formula.is_below(take self, take other: Formula) -> Formula { :binary(:below, self, other) }
+pub fn Formula.is_above(take self, take other: Formula) -> Formula { :binary(:below, other, self) }
+
+pub fn Formula.is_at_most(take self, take other: Formula) -> Formula {
+  :binary(:at_most, self, other)
+}
+
+pub fn Formula.is_at_least(take self, take other: Formula) -> Formula {
+  :binary(:at_most, other, self)
+}
+
+pub fn Formula.equals(take self, take other: Formula) -> Formula { :binary(:equal, self, other) }
+
+pub fn Formula.is_missing(take self) -> Formula { :unary(:is_missing, self) }
+
+// These three are SQL's NOT, AND and OR.
+pub fn Formula.is_false(take self) -> Formula { :unary(:is_false, self) }
+pub fn Formula.both(take self, take other: Formula) -> Formula { :binary(:both, self, other) }
+pub fn Formula.either(take self, take other: Formula) -> Formula { :binary(:either, self, other) }
+
+// This value, or the fallback if it's missing.
+pub fn Formula.or_else(take self, take fallback: Formula) -> Formula {
+  :binary(:or_else, self, fallback)
+}
+
+pub fn Formula.choose(take self, take if_true: Formula, take otherwise: Formula) -> Formula {
+  :choice(self, if_true, otherwise)
+}
+
+// This value where the condition is true, and missing elsewhere. It filters an aggregate's rows.
+pub fn Formula.only_if(take self, take condition: Formula) -> Formula {
+  :choice(condition, self, :constant(none))
+}
+
+// The number of rows where this isn't missing.
+pub fn Formula.count(take self) -> Formula { :aggregate(:count, self) }
+
+// The number of rows where this is true.
+pub fn Formula.count_true(take self) -> Formula {
+  Formula.constant(Number(1)).only_if(self).count()
+}
+
+// The sum of no values is 0.
+pub fn Formula.sum(take self) -> Formula { :aggregate(:sum, self) }
+
+// These four are missing if there are no values.
+pub fn Formula.minimum(take self) -> Formula { :aggregate(:minimum, self) }
+pub fn Formula.maximum(take self) -> Formula { :aggregate(:maximum, self) }
+pub fn Formula.mean(take self) -> Formula { :aggregate(:mean, self) }
+pub fn Formula.population_variance(take self) -> Formula { :aggregate(:population_variance, self) }
+
+// This divides by one less than the count, so it's missing unless there are two values or more.
+pub fn Formula.sample_variance(take self) -> Formula { :aggregate(:sample_variance, self) }
