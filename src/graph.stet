@@ -1,0 +1,125 @@
+// Rewrites formulas as one list of steps, in which identical parts are a single step and every
+// aggregate has become partial values and a formula that finishes them.
+import ./formula { Builtin, Formula }
+import ./number { Number }
+import ./operators { Binary, Unary }
+import ./reduction { Reduction }
+
+// A step's position in its graph.
+pub type StepId = Size
+
+pub type Step =
+  | constant(Number?)
+  | column(Text)
+  | unary(Unary, StepId)
+  | binary(Binary, StepId, StepId)
+  | choice(StepId, StepId, StepId)
+  | reduce(Reduction, StepId)
+
+pub data Node {
+  step: Step,
+  // Whether the step has a value for each row, and not one for all of them.
+  is_per_row: Bool,
+  // How many rounds have to end before the step can have a value.
+  rounds_needed: Size,
+}
+
+pub type Graph { pub readonly nodes: List<Node> = [], ids: Map<Step, StepId> = Map() }
+
+pub fn Step.inputs(self) -> List<StepId> {
+  match self {
+    :constant(_) | :column(_) => []
+    :unary(_, input) | :reduce(_, input) => [input]
+    :binary(_, left, right) => [left, right]
+    :choice(condition, if_true, otherwise) => [condition, if_true, otherwise]
+  }
+}
+
+// Whether each shard computes this step from its own rows, for the results to be merged.
+pub fn Step.is_partial(self) -> Bool { self is :reduce(_, _) }
+
+pub fn Graph.new() -> Graph { Graph {} }
+
+// Adds whichever of the formula's steps aren't there yet, and returns the one that has its value.
+pub fn Graph.add_formula(edit self, formula: Formula) -> StepId {
+  // The steps of the operands whose operator hasn't been reached yet.
+  var waiting = List<StepId>()
+  for part in formula.parts_bottom_up() {
+    inputs = waiting.split_off(waiting.size - part.operands().size)
+    waiting.push(@add_part(part, inputs))
+  }
+
+  waiting[0]
+}
+
+fn Graph.add_part(edit self, part: Formula, inputs: [StepId]) -> StepId {
+  match part {
+    :constant(value) => @add(:constant(value))
+    :column(name) => @add(:column(name))
+    :unary(operator, _) => @add(:unary(operator, inputs[0]))
+    :binary(operator, _, _) => @add_binary(operator, inputs[0], inputs[1])
+    :choice(_, _, _) => @add(:choice(inputs[0], inputs[1], inputs[2]))
+    :aggregate(builtin, _) => @add_builtin(builtin, inputs[0])
+  }
+}
+
+fn Graph.add_builtin(edit self, builtin: Builtin, input: StepId) -> StepId {
+  match builtin {
+    :count => @add(:reduce(:count, input))
+    :sum => @add(:reduce(:sum, input))
+    :minimum => @add(:reduce(:minimum, input))
+    :maximum => @add(:reduce(:maximum, input))
+    :mean => {
+      count = @add(:reduce(:count, input))
+      sum = @add(:reduce(:sum, input))
+      @add_binary(:divide, sum, count)
+    }
+    :population_variance => @add_variance(input, is_sample: false)
+    :sample_variance => @add_variance(input, is_sample: true)
+  }
+}
+
+// The squared deviations from the mean add up to sum(x * x) - sum(x) * sum(x) / count(x), which
+// takes one round and not two. That subtraction would lose digits with floats, but is exact here.
+fn Graph.add_variance(edit self, input: StepId, is_sample: Bool) -> StepId {
+  count = @add(:reduce(:count, input))
+  sum = @add(:reduce(:sum, input))
+  square = @add_binary(:multiply, input, input)
+  sum_of_squares = @add(:reduce(:sum, square))
+  mean = @add_binary(:divide, sum, count)
+  correction = @add_binary(:multiply, sum, mean)
+  deviations = @add_binary(:subtract, sum_of_squares, correction)
+  if not is_sample { return @add_binary(:divide, deviations, count) }
+  one = @add(:constant(Number(1)))
+  degrees_of_freedom = @add_binary(:subtract, count, one)
+  @add_binary(:divide, deviations, degrees_of_freedom)
+}
+
+// Puts operands in a fixed order where that's allowed, so that x * y and y * x are one step.
+fn Graph.add_binary(edit self, operator: Binary, left: StepId, right: StepId) -> StepId {
+  if operator.commutes and right < left { return @add(:binary(operator, right, left)) }
+  @add(:binary(operator, left, right))
+}
+
+fn Graph.add(edit self, take step: Step) -> StepId {
+  if @ids.get(step) is some(id) { return id }
+  id = @nodes.size
+  @ids[step] = id
+  @nodes.push(placed(step, @nodes))
+  id
+}
+
+// Works out where and when a step can run, from its inputs.
+fn placed(take step: Step, nodes: [Node]) -> Node {
+  var is_per_row = step is :column(_), rounds_needed: Size = 0
+  for input in step.inputs() {
+    is_per_row = is_per_row or nodes[input].is_per_row
+    rounds_needed = max(rounds_needed, nodes[input].rounds_needed)
+  }
+
+  if step.is_partial() {
+    return Node { step, is_per_row: false, rounds_needed: rounds_needed + 1 }
+  }
+
+  Node { step, is_per_row, rounds_needed }
+}
