@@ -4,8 +4,12 @@
 pub module
 
 import ./src/formula
+import ./src/graph
 import ./src/number
 import ./src/operators
+import ./src/plan
+import ./src/reduction
+import ./src/rounds
 
 pub type Number = number.Number
 
@@ -13,6 +17,16 @@ pub type Formula = formula.Formula
 pub type Builtin = formula.Builtin
 pub type Unary = operators.Unary
 pub type Binary = operators.Binary
+
+pub type Plan = plan.Plan
+pub type Round = rounds.Round
+pub type Step = graph.Step
+pub type StepId = graph.StepId
+pub type Reduction = reduction.Reduction
+pub type SplitError = plan.SplitError
+
+// Plans how to compute some named formulas together.
+pub fn split(outputs: [(Str, Formula)]) -> Plan fails SplitError { Plan(outputs) }
 
 // A formula starts from one of these four, and grows by Formula's methods.
 pub fn column(name: Str) -> Formula { :column(name) }

@@ -1,0 +1,60 @@
+// A plan: the steps that some formulas need, and the rounds that they run in.
+import ./formula { Formula }
+import ./graph { Graph, Node, Step, StepId }
+import ./rounds { Round }
+
+pub type Plan {
+  // The other fields refer to these by position. A step's inputs come before it.
+  pub readonly steps: List<Step>,
+  // The steps that depend on no data, which every machine computes for itself.
+  pub readonly constants: List<StepId>,
+  pub readonly rounds: List<Round>,
+  // The step that has each output's value.
+  pub readonly outputs: Map<Text, StepId>,
+}
+
+pub type SplitError =
+  | repeated_output(Text)
+  // An output, and a column in it that's outside every aggregate.
+  | not_aggregated(Text, Text)
+
+pub SplitError is Shown {
+  fn text(self) -> Text {
+    match self {
+      :repeated_output(name) => "two outputs are named {name}"
+      :not_aggregated(output, column) => {
+        "{output} uses the column {column} outside any aggregate, so it has no single value"
+      }
+    }
+  }
+}
+
+pub fn Plan.new(formulas: [(Str, Formula)]) -> Plan fails SplitError {
+  var graph = Graph(), outputs = Map<Text, StepId>()
+  for (name, formula) in formulas {
+    if outputs.has(name) { fail :repeated_output(name) }
+    id = graph.add_formula(formula)
+    if graph.nodes[id].is_per_row { fail :not_aggregated(name, bare_column(graph.nodes, id)) }
+    outputs[name] = id
+  }
+
+  Plan {
+    steps: graph.nodes.map(node => node.step),
+    constants: rounds.constant_steps(graph.nodes),
+    rounds: rounds.schedule(graph.nodes),
+    outputs,
+  }
+}
+
+// Returns the name of a column that makes this step differ from row to row.
+fn bare_column(nodes: [Node], per_row_step: StepId) -> Text {
+  var id = per_row_step
+  loop {
+    decreases id
+
+    step = nodes[id].step
+    if step is :column(name) { return name }
+    id = step.inputs().first_where(input => nodes[input].is_per_row)
+      else panic("a step that's per row is a column, or has an input that's per row")
+  }
+}
