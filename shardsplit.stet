@@ -10,6 +10,7 @@ import ./src/operators
 import ./src/plan
 import ./src/reduction
 import ./src/rounds
+import ./src/table
 
 pub type Number = number.Number
 
@@ -24,6 +25,12 @@ pub type Step = graph.Step
 pub type StepId = graph.StepId
 pub type Reduction = reduction.Reduction
 pub type SplitError = plan.SplitError
+
+pub type Table = table.Table
+pub type TableError = table.TableError
+pub type Request = plan.Request
+pub type Reply = plan.Reply
+pub type RunError = plan.RunError
 
 // Plans how to compute some named formulas together.
 pub fn split(outputs: [(Str, Formula)]) -> Plan fails SplitError { Plan(outputs) }

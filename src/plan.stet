@@ -1,7 +1,12 @@
 // A plan: the steps that some formulas need, and the rounds that they run in.
+part running
+
 import ./formula { Formula }
 import ./graph { Graph, Node, Step, StepId }
+import ./number { Number }
+import ./operators { is_true }
 import ./rounds { Round }
+import ./table { Table }
 
 pub type Plan {
   // The other fields refer to these by position. A step's inputs come before it.

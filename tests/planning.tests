@@ -1,7 +1,5 @@
-import shardsplit { Formula, column, row_count, split, whole }
-
-fn x() -> Formula { column("x") }
-fn rows_above_mean() -> Formula { x().is_above(x().mean()).count_true() }
+import shardsplit { column, row_count, split, whole }
+import ./helpers { rows_above_mean, x }
 
 test "a mean is a count and a sum on the shards, and then a division" {
   plan = split([("mean", x().mean())])

@@ -1,0 +1,131 @@
+// Carries out a plan: a shard's work, the merging of replies, and the coordinator's rounds.
+part of plan
+
+// Asks a shard for one round's partial values. It has all that the shard needs, so a shard keeps
+// nothing between rounds.
+pub data Request {
+  // A position in the plan's rounds.
+  round: Size,
+  // The values of that round's `sent` steps.
+  values: List<Number?>,
+}
+
+// The partial values of some rows, which may be one shard's, a batch of those, or many shards'.
+pub data Reply { request: Request, partials: List<Number?> }
+
+pub type RunError = missing_column(Text) | wrong_request | wrong_reply
+
+pub RunError is Shown {
+  fn text(self) -> Text {
+    match self {
+      :missing_column(name) => "a shard has no column named {name}"
+      :wrong_request => "the request didn't come from this plan"
+      :wrong_reply => "a reply doesn't answer this request"
+    }
+  }
+}
+
+// Coordinates the rounds, and returns each output's value by name. `ask` is called once for each
+// round, and has to return replies that cover every row exactly once, in any order.
+pub fn Plan.run<E>(self, ask: fn(Request) -> List<Reply> fails E) -> Map<Text, Number?>
+    fails RunError | E {
+  var values = @constant_values()
+  for position, round in @rounds {
+    request = Request { round: position, values: round.sent.map(id => values[id]) }
+    merged = @merge(request, ask(request))
+    for at, id in round.partials { values[id] = merged.partials[at] }
+    for id in round.finishing { values[id] = computed(@steps[id], values) }
+  }
+
+  var answers = Map<Text, Number?>()
+  for name, id in @outputs { answers[name] = values[id] }
+  answers
+}
+
+// Runs the plan on shards that are all in this program's memory.
+pub fn Plan.run_on(self, shards: [Table]) -> Map<Text, Number?> fails RunError {
+  @run(request => shards.map(shard => @work(request, shard)))
+}
+
+// Does a shard's part of a round.
+pub fn Plan.work(self, request: Request, shard: Table) -> Reply fails RunError {
+  round = @round_of(request)
+  var partials = @empty_partials(round)
+
+  // A shard that has never had a row may not know its columns.
+  if shard.rows.is_empty() { return Reply { request, partials } }
+
+  var values = @constant_values()
+  for at, id in round.sent { values[id] = request.values[at] }
+  positions = round.per_row.map(id => column_position(@steps[id], shard))
+  for row in shard.rows {
+    for at, id in round.per_row {
+      values[id] = if positions[at] is some(position) {
+        row[position]
+      } else {
+        computed(@steps[id], values)
+      }
+    }
+
+    for at, id in round.partials {
+      :reduce(reduction, input) = @steps[id] else panic("a round's partials are partial steps")
+      partials[at] = reduction.merge(partials[at], reduction.of_row(values[input]))
+    }
+  }
+
+  Reply { request, partials }
+}
+
+// Merges replies into the one that a single shard with all their rows would give. `run` does this
+// itself, so it's only needed to merge on the way, as in a tree of servers or a shard's batches.
+pub fn Plan.merge(self, request: Request, replies: [Reply]) -> Reply fails RunError {
+  round = @round_of(request)
+  var partials = @empty_partials(round)
+  for reply in replies {
+    if reply.request != request or reply.partials.size != partials.size { fail :wrong_reply }
+    for at, id in round.partials {
+      :reduce(reduction, _) = @steps[id] else panic("a round's partials are partial steps")
+      partials[at] = reduction.merge(partials[at], reply.partials[at])
+    }
+  }
+
+  Reply { request, partials }
+}
+
+fn Plan.round_of(self, request: Request) -> read Round fails RunError {
+  round = @rounds.get(request.round) else fail :wrong_request
+  if request.values.size != round.sent.size { fail :wrong_request }
+  round
+}
+
+fn Plan.empty_partials(self, round: Round) -> List<Number?> {
+  round.partials.map(id => {
+    :reduce(reduction, _) = @steps[id] else panic("a round's partials are partial steps")
+    reduction.empty()
+  })
+}
+
+// Returns a slot for each step's value, with the constants filled in.
+fn Plan.constant_values(self) -> List<Number?> {
+  var values = List<Number?>.filled(@steps.size, none)
+  for id in @constants { values[id] = computed(@steps[id], values) }
+  values
+}
+
+// Returns where a step's value is in the shard's rows, or none if the step isn't a column.
+fn column_position(step: Step, shard: Table) -> Size? fails RunError {
+  :column(name) = step else return none
+  some(shard.columns.find(name) else fail :missing_column(name))
+}
+
+fn computed(step: Step, values: [Number?]) -> Number? {
+  match step {
+    :constant(value) => value
+    :unary(operator, input) => operator.apply(values[input])
+    :binary(operator, left, right) => operator.apply(values[left], values[right])
+    :choice(condition, if_true, otherwise) => {
+      values[if is_true(values[condition]) { if_true } else { otherwise }]
+    }
+    :column(_) | :reduce(_, _) => panic("a column or a partial value comes from the rows")
+  }
+}

@@ -1,0 +1,66 @@
+import shardsplit { Number, Plan, Reply, Request, Table, row_count, split }
+import ./helpers { rows_above_mean, shard, shown, x }
+
+fn summary() -> Plan {
+  split([
+    ("rows", row_count()),
+    ("sum", x().sum()),
+    ("mean", x().mean()),
+    ("range", x().maximum().minus(x().minimum())),
+    ("population", x().population_variance()),
+    ("sample", x().sample_variance()),
+    ("above", rows_above_mean()),
+  ])
+}
+
+test "the mean is of the rows, and not of the shards' means" {
+  expect shown(summary().run_on([shard([2, 4, 4, 4, 5, 5, 7]), shard([]), shard([9])]))
+    == "rows=8 sum=40 mean=5 range=7 population=4 sample=32/7 above=2"
+}
+
+test "with no rows or no shards, only counts and sums have a value" {
+  shards: List<Table> = each([], [shard([]), Table([])])
+  expect shown(summary().run_on(shards))
+    == "rows=0 sum=0 mean=missing range=missing population=missing sample=missing above=0"
+}
+
+test "a missing value is a row, but is left out of every aggregate of its column" {
+  var table = shard([3])
+  table.add_row([none])
+  expect shown(summary().run_on([table]))
+    == "rows=2 sum=3 mean=3 range=0 population=0 sample=missing above=0"
+}
+
+test "a tiny variance of huge values is exact" {
+  top = Int.max_value()
+  answers = summary().run_on([shard([top, top - 1]), shard([top - 2])])
+  expect answers["sample"] == Number(1) and answers["mean"] == Number(top - 1)
+}
+
+test "shards can have their columns in any order, but must have those that are read" {
+  plan = split([("sum", x().sum())])
+  expect shown(plan.run_on([shard([1]), Table.of_ints(["y", "x"], [[10, 2]])])) == "sum=3"
+  expect plan.run_on([Table.of_ints(["y"], [[1]])]) fails :missing_column("x")
+}
+
+test "a reply to another request is refused" {
+  plan = summary()
+  request = Request { round: 1, values: [Number(5)] }
+  other = each(Request { round: 0, values: [] }, Request { round: 1, values: [Number(6)] })
+  expect plan.merge(request, [plan.work(other, shard([1]))]) fails :wrong_reply
+  expect plan.merge(request, [Reply { request, partials: [] }]) fails :wrong_reply
+}
+
+test "a request that fits no round is refused" {
+  request = each(Request { round: 2, values: [] }, Request { round: 1, values: [] })
+  expect summary().work(request, shard([1])) fails :wrong_request
+}
+
+data Unreachable {}
+
+test "the caller's own failure ends the run" {
+  expect summary().run(_ => fail Unreachable {}) fails Unreachable {}
+}
+
+expect Table(["x", "x"]) fails :repeated_column("x")
+expect Table.of_ints(["x"], [[1, 2]]) fails :wrong_width(2, 1)
