@@ -1,0 +1,78 @@
+// What a formula means, worked out directly on all the rows in one place. It shares no arithmetic
+// and no rewriting with the package.
+import shardsplit { Binary, Builtin, Formula, Unary }
+import ./fraction { Fraction }
+
+pub type Row = Map<Text, Fraction?>
+
+pub fn answer(formula: Formula, rows: [Row]) -> Fraction? { value(formula, Row(), rows) }
+
+fn value(formula: Formula, row: Row, rows: [Row]) -> Fraction? {
+  match formula {
+    :constant(number) => number.map(Fraction.of)
+    :column(name) => row[name]
+    :unary(operator, a) => unary(operator, value(a, row, rows))
+    :binary(operator, a, b) => binary(operator, value(a, row, rows), value(b, row, rows))
+    :choice(condition, a, b) =>
+      value(if is_true(value(condition, row, rows)) { a } else { b }, row, rows)
+    :aggregate(builtin, a) => aggregate(builtin, rows.filter_map(other => value(a, other, rows)))
+  }
+}
+
+fn is_true(a: Fraction?) -> Bool { a is not none and a != Fraction(0) }
+fn is_false(a: Fraction?) -> Bool { a == Fraction(0) }
+
+fn bit(holds: Bool) -> Fraction? {
+  Fraction(if holds { 1 } else { 0 })
+}
+
+fn unary(operator: Unary, a: Fraction?) -> Fraction? {
+  match operator {
+    :negate => Fraction(0).minus(try a)
+    :absolute => (try a).times(Fraction((try a).compare(Fraction(0))))
+    :is_false => bit((try a) == Fraction(0))
+    :is_missing => bit(a is none)
+  }
+}
+
+fn binary(operator: Binary, a: Fraction?, b: Fraction?) -> Fraction? {
+  match operator {
+    :add => (try a).plus(try b)
+    :subtract => (try a).minus(try b)
+    :multiply => (try a).times(try b)
+    :divide => (try a).over(try b)
+    :below => bit((try a).compare(try b) == -1)
+    :at_most => bit((try a).compare(try b) != 1)
+    :equal => bit((try a) == (try b))
+    :both if is_true(a) and is_true(b) => bit(true)
+    :both => if is_false(a) or is_false(b) { bit(false) } else { none }
+    :either if is_false(a) and is_false(b) => bit(false)
+    :either => if is_true(a) or is_true(b) { bit(true) } else { none }
+    :or_else => if a is none { b } else { a }
+  }
+}
+
+fn aggregate(builtin: Builtin, values: [Fraction]) -> Fraction? {
+  match builtin {
+    :count => Fraction(values.size)
+    :sum => total(values)
+    :minimum => try values.first_where(a => values.all(b => a.compare(b) <= 0))
+    :maximum => try values.first_where(a => values.all(b => a.compare(b) >= 0))
+    :mean => mean(values)
+    :population_variance => mean(try squared_deviations(values))
+    :sample_variance => total(try squared_deviations(values)).over(Fraction(values.size - 1))
+  }
+}
+
+fn total(values: [Fraction]) -> Fraction {
+  var sum = Fraction(0)
+  for each_value in values { sum = sum.plus(each_value) }
+  sum
+}
+
+fn mean(values: [Fraction]) -> Fraction? { total(values).over(Fraction(values.size)) }
+
+fn squared_deviations(values: [Fraction]) -> List<Fraction>? {
+  center = try mean(values)
+  values.map(a => a.minus(center).times(a.minus(center)))
+}
