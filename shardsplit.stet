@@ -3,10 +3,12 @@
 
 pub module
 
+import ./src/aggregate
 import ./src/formula
 import ./src/graph
 import ./src/number
 import ./src/operators
+import ./src/partial
 import ./src/plan
 import ./src/reduction
 import ./src/rounds
@@ -19,6 +21,10 @@ pub type Builtin = formula.Builtin
 pub type Unary = operators.Unary
 pub type Binary = operators.Binary
 
+pub type Aggregate = aggregate.Aggregate
+pub type Method = aggregate.Method
+pub type AggregateError = aggregate.AggregateError
+
 pub type Plan = plan.Plan
 pub type Round = rounds.Round
 pub type Step = graph.Step
@@ -30,10 +36,15 @@ pub type Table = table.Table
 pub type TableError = table.TableError
 pub type Request = plan.Request
 pub type Reply = plan.Reply
+pub type Partial = partial.Partial
 pub type RunError = plan.RunError
 
-// Plans how to compute some named formulas together.
-pub fn split(outputs: [(Str, Formula)]) -> Plan fails SplitError { Plan(outputs) }
+// Plans how to compute some named formulas together. `aggregates` declares the user's own, if the
+// formulas have any.
+pub fn split(outputs: [(Str, Formula)], aggregates: [Aggregate] = []) -> Plan
+    fails SplitError | AggregateError {
+  Plan(outputs, aggregates)
+}
 
 // A formula starts from one of these four, and grows by Formula's methods.
 pub fn column(name: Str) -> Formula { :column(name) }

@@ -10,6 +10,8 @@ pub type Formula =
   // A condition, the value if it's true, and the value if it's false or missing.
   | choice(Formula, Formula, Formula)
   | aggregate(Builtin, Formula)
+  // One of the user's own aggregates, by name.
+  | own(Text, List<Formula>)
 
 // Each of these skips the rows where its argument is missing.
 pub type Builtin = count | sum | minimum | maximum | mean | population_variance | sample_variance
@@ -85,6 +87,11 @@ pub fn Formula.operands(self) -> List<read Formula> {
     :unary(_, operand) | :aggregate(_, operand) => [operand]
     :binary(_, left, right) => [left, right]
     :choice(condition, if_true, otherwise) => [condition, if_true, otherwise]
+    :own(_, arguments) => {
+      var operands = List<read Formula>()
+      for argument in arguments { operands.push(argument) }
+      operands
+    }
   }
 }
 

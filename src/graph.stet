@@ -1,5 +1,6 @@
 // Rewrites formulas as one list of steps, in which identical parts are a single step and every
 // aggregate has become partial values and a formula that finishes them.
+import ./aggregate { Aggregate, AggregateError, Catalog }
 import ./formula { Builtin, Formula }
 import ./number { Number }
 import ./operators { Binary, Unary }
@@ -14,7 +15,12 @@ pub type Step =
   | unary(Unary, StepId)
   | binary(Binary, StepId, StepId)
   | choice(StepId, StepId, StepId)
+  // A partial value: a count, a sum, a minimum or a maximum.
   | reduce(Reduction, StepId)
+  // A partial value that holds the inputs' raw values, for every row.
+  | collect(List<StepId>)
+  // Finishes one of the user's own aggregates from its partial value.
+  | finish(Text, StepId)
 
 pub data Node {
   step: Step,
@@ -29,30 +35,32 @@ pub type Graph { pub readonly nodes: List<Node> = [], ids: Map<Step, StepId> = M
 pub fn Step.inputs(self) -> List<StepId> {
   match self {
     :constant(_) | :column(_) => []
-    :unary(_, input) | :reduce(_, input) => [input]
+    :unary(_, input) | :reduce(_, input) | :finish(_, input) => [input]
     :binary(_, left, right) => [left, right]
     :choice(condition, if_true, otherwise) => [condition, if_true, otherwise]
+    :collect(inputs) => inputs
   }
 }
 
 // Whether each shard computes this step from its own rows, for the results to be merged.
-pub fn Step.is_partial(self) -> Bool { self is :reduce(_, _) }
+pub fn Step.is_partial(self) -> Bool { self is :reduce(_, _) | :collect(_) }
 
 pub fn Graph.new() -> Graph { Graph {} }
 
 // Adds whichever of the formula's steps aren't there yet, and returns the one that has its value.
-pub fn Graph.add_formula(edit self, formula: Formula) -> StepId {
+pub fn Graph.add_formula(edit self, formula: Formula, catalog: Catalog) -> StepId
+    fails AggregateError {
   // The steps of the operands whose operator hasn't been reached yet.
   var waiting = List<StepId>()
   for part in formula.parts_bottom_up() {
     inputs = waiting.split_off(waiting.size - part.operands().size)
-    waiting.push(@add_part(part, inputs))
+    waiting.push(@add_part(part, inputs, catalog))
   }
 
   waiting[0]
 }
 
-fn Graph.add_part(edit self, part: Formula, inputs: [StepId]) -> StepId {
+fn Graph.add_part(edit self, part: Formula, inputs: [StepId], catalog: Catalog) -> StepId {
   match part {
     :constant(value) => @add(:constant(value))
     :column(name) => @add(:column(name))
@@ -60,7 +68,16 @@ fn Graph.add_part(edit self, part: Formula, inputs: [StepId]) -> StepId {
     :binary(operator, _, _) => @add_binary(operator, inputs[0], inputs[1])
     :choice(_, _, _) => @add(:choice(inputs[0], inputs[1], inputs[2]))
     :aggregate(builtin, _) => @add_builtin(builtin, inputs[0])
+    :own(name, _) => @add_own(catalog.find(name, inputs.size), inputs)
   }
+}
+
+fn Graph.add_own(edit self, aggregate: Aggregate, inputs: [StepId]) -> StepId {
+  partial = match aggregate.method {
+    :raw(_) => @add(:collect(inputs))
+  }
+
+  @add(:finish(aggregate.name, partial))
 }
 
 fn Graph.add_builtin(edit self, builtin: Builtin, input: StepId) -> StepId {

@@ -3,13 +3,13 @@ fn y() -> Formula { :column("y") }
 
 fn partials_of(formulas: [Formula]) -> List<Step> {
   var graph = Graph()
-  for formula in formulas { _ = graph.add_formula(formula) }
+  for formula in formulas { _ = graph.add_formula(formula, Catalog([])) }
   graph.nodes.map(node => node.step).filter(step => step.is_partial())
 }
 
 fn node_of(formula: Formula) -> Node {
   var graph = Graph()
-  id = graph.add_formula(formula)
+  id = graph.add_formula(formula, Catalog([]))
   graph.nodes[id]
 }
 

@@ -1,10 +1,12 @@
 // A plan: the steps that some formulas need, and the rounds that they run in.
 part running
 
+import ./aggregate { Aggregate, AggregateError, Catalog }
 import ./formula { Formula }
 import ./graph { Graph, Node, Step, StepId }
 import ./number { Number }
 import ./operators { is_true }
+import ./partial { Partial }
 import ./rounds { Round }
 import ./table { Table }
 
@@ -16,6 +18,7 @@ pub type Plan {
   pub readonly rounds: List<Round>,
   // The step that has each output's value.
   pub readonly outputs: Map<Text, StepId>,
+  catalog: Catalog,
 }
 
 pub type SplitError =
@@ -34,11 +37,13 @@ pub SplitError is Shown {
   }
 }
 
-pub fn Plan.new(formulas: [(Str, Formula)]) -> Plan fails SplitError {
+pub fn Plan.new(formulas: [(Str, Formula)], aggregates: [Aggregate]) -> Plan
+    fails SplitError | AggregateError {
+  catalog = Catalog(aggregates)
   var graph = Graph(), outputs = Map<Text, StepId>()
   for (name, formula) in formulas {
     if outputs.has(name) { fail :repeated_output(name) }
-    id = graph.add_formula(formula)
+    id = graph.add_formula(formula, catalog)
     if graph.nodes[id].is_per_row { fail :not_aggregated(name, bare_column(graph.nodes, id)) }
     outputs[name] = id
   }
@@ -48,7 +53,19 @@ pub fn Plan.new(formulas: [(Str, Formula)]) -> Plan fails SplitError {
     constants: rounds.constant_steps(graph.nodes),
     rounds: rounds.schedule(graph.nodes),
     outputs,
+    catalog,
   }
+}
+
+// Names the aggregates in the plan that have no declared way to merge. The shards' replies hold
+// every row's arguments for those, and so grow with the rows.
+pub fn Plan.needs_raw_values(self) -> List<Text> {
+  var names = Set<Text>()
+  for step in @steps {
+    if step is :finish(name, input) and @steps[input] is :collect(_) { names.add(name) }
+  }
+
+  names.keys()
 }
 
 // Returns the name of a column that makes this step differ from row to row.

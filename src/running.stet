@@ -11,7 +11,7 @@ pub data Request {
 }
 
 // The partial values of some rows, which may be one shard's, a batch of those, or many shards'.
-pub data Reply { request: Request, partials: List<Number?> }
+pub data Reply { request: Request, partials: List<Partial> }
 
 pub type RunError = missing_column(Text) | wrong_request | wrong_reply
 
@@ -33,13 +33,28 @@ pub fn Plan.run<E>(self, ask: fn(Request) -> List<Reply> fails E) -> Map<Text, N
   for position, round in @rounds {
     request = Request { round: position, values: round.sent.map(id => values[id]) }
     merged = @merge(request, ask(request))
-    for at, id in round.partials { values[id] = merged.partials[at] }
-    for id in round.finishing { values[id] = computed(@steps[id], values) }
+    @finish_round(round, take merged.partials, edit values)
   }
 
   var answers = Map<Text, Number?>()
   for name, id in @outputs { answers[name] = values[id] }
   answers
+}
+
+fn Plan.finish_round(self, round: Round, take merged: List<Partial>, edit values: [Number?]) {
+  var partials = Map<StepId, Partial>()
+  for at, value in take merged {
+    id = round.partials[at]
+    if value is :reduced(number) { values[id] = number }
+    partials.get_or_insert(id, value).sort()
+  }
+
+  for id in round.finishing {
+    values[id] = match @steps[id] {
+      :finish(name, input) => partials[input].finish(@catalog.aggregates[name])
+      else => computed(@steps[id], values)
+    }
+  }
 }
 
 // Runs the plan on shards that are all in this program's memory.
@@ -50,7 +65,7 @@ pub fn Plan.run_on(self, shards: [Table]) -> Map<Text, Number?> fails RunError {
 // Does a shard's part of a round.
 pub fn Plan.work(self, request: Request, shard: Table) -> Reply fails RunError {
   round = @round_of(request)
-  var partials = @empty_partials(round)
+  var partials = round.partials.map(id => partial.empty(@steps[id]))
 
   // A shard that has never had a row may not know its columns.
   if shard.rows.is_empty() { return Reply { request, partials } }
@@ -67,10 +82,7 @@ pub fn Plan.work(self, request: Request, shard: Table) -> Reply fails RunError {
       }
     }
 
-    for at, id in round.partials {
-      :reduce(reduction, input) = @steps[id] else panic("a round's partials are partial steps")
-      partials[at] = reduction.merge(partials[at], reduction.of_row(values[input]))
-    }
+    for at, id in round.partials { partials[at].add_row(@steps[id], values) }
   }
 
   Reply { request, partials }
@@ -80,12 +92,11 @@ pub fn Plan.work(self, request: Request, shard: Table) -> Reply fails RunError {
 // itself, so it's only needed to merge on the way, as in a tree of servers or a shard's batches.
 pub fn Plan.merge(self, request: Request, replies: [Reply]) -> Reply fails RunError {
   round = @round_of(request)
-  var partials = @empty_partials(round)
+  var partials = round.partials.map(id => partial.empty(@steps[id]))
   for reply in replies {
     if reply.request != request or reply.partials.size != partials.size { fail :wrong_reply }
     for at, id in round.partials {
-      :reduce(reduction, _) = @steps[id] else panic("a round's partials are partial steps")
-      partials[at] = reduction.merge(partials[at], reply.partials[at])
+      if not partials[at].merge(@steps[id], reply.partials[at]) { fail :wrong_reply }
     }
   }
 
@@ -96,13 +107,6 @@ fn Plan.round_of(self, request: Request) -> read Round fails RunError {
   round = @rounds.get(request.round) else fail :wrong_request
   if request.values.size != round.sent.size { fail :wrong_request }
   round
-}
-
-fn Plan.empty_partials(self, round: Round) -> List<Number?> {
-  round.partials.map(id => {
-    :reduce(reduction, _) = @steps[id] else panic("a round's partials are partial steps")
-    reduction.empty()
-  })
 }
 
 // Returns a slot for each step's value, with the constants filled in.
@@ -126,6 +130,6 @@ fn computed(step: Step, values: [Number?]) -> Number? {
     :choice(condition, if_true, otherwise) => {
       values[if is_true(values[condition]) { if_true } else { otherwise }]
     }
-    :column(_) | :reduce(_, _) => panic("a column or a partial value comes from the rows")
+    else => panic("any other step needs a row or a partial value")
   }
 }

@@ -1,6 +1,7 @@
 // Compares plans with the model, on random formulas, rows, divisions and orders of merging.
 import random { Rng }
 import shardsplit { Binary, Builtin, Formula, Number, Plan, Reply, Request, Table, Unary }
+import ./examples
 import ./fraction { Fraction }
 import ./model
 
@@ -24,6 +25,11 @@ fn random_formula(edit rng: Rng, depth: Int, nesting: Int, is_per_row: Bool) -> 
   if kind == 0 and rng.below(2) == 0 { return :constant(random_value(edit rng)) }
   if kind <= 2 {
     if nesting == 0 or (is_per_row and kind != 2) { return :column(pick(edit rng, columns)) }
+    if rng.below(3) == 0 {
+      own = pick(edit rng, examples.all())
+      return own.of(List.filled_by(own.arity, _ => random_formula(edit rng, 1, nesting - 1, true)))
+    }
+
     argument = random_formula(edit rng, 2, nesting - 1, is_per_row: true)
     return :aggregate(pick(edit rng, Builtin.all), argument)
   }
@@ -57,7 +63,8 @@ fn merged_at_random(
 fn expect_agreement(edit rng: Rng) -> Size {
   nesting = rng.below(3) + 1
   formulas = List.filled_by(3, _ => random_formula(edit rng, 2, nesting, is_per_row: false))
-  plan = shardsplit.split([("0", formulas[0]), ("1", formulas[1]), ("2", formulas[2])])
+  outputs = [("0", formulas[0]), ("1", formulas[1]), ("2", formulas[2])]
+  plan = shardsplit.split(outputs, examples.all())
 
   var shards = List.filled(rng.below(5) + 1, Table(["x", "y"])), rows = List<model.Row>()
   for _ in 0..rng.below(7) {

@@ -16,6 +16,10 @@ fn value(formula: Formula, row: Row, rows: [Row]) -> Fraction? {
     :choice(condition, a, b) =>
       value(if is_true(value(condition, row, rows)) { a } else { b }, row, rows)
     :aggregate(builtin, a) => aggregate(builtin, rows.filter_map(other => value(a, other, rows)))
+    :own(name, arguments) => {
+      lists = rows.map(other => arguments.filter_map(a => value(a, other, rows)))
+      own(name, lists.filter(list => list.size == arguments.size))
+    }
   }
 }
 
@@ -61,6 +65,22 @@ fn aggregate(builtin: Builtin, values: [Fraction]) -> Fraction? {
     :mean => mean(values)
     :population_variance => mean(try squared_deviations(values))
     :sample_variance => total(try squared_deviations(values)).over(Fraction(values.size - 1))
+  }
+}
+
+// These are the aggregates that examples.tests declares.
+fn own(name: Str, rows: [List<Fraction>]) -> Fraction? {
+  firsts = rows.map(row => row[0])
+  match name {
+    "median" => try firsts.first_where(a => {
+      below = firsts.count(b => b.compare(a) < 0)
+      below <= firsts.size / 2 < below + firsts.count(b => b == a)
+    })
+    "earliest" => {
+      time = try aggregate(:minimum, firsts)
+      aggregate(:minimum, rows.filter(row => row[0] == time).map(row => row[1]))
+    }
+    else => panic("the model has no aggregate named {name}")
   }
 }
 

@@ -1,0 +1,61 @@
+// The user's own aggregates. A formula names one, and so stays plain data.
+import ./formula { Formula }
+import ./number { Number }
+
+// Like the built-in ones, an aggregate skips a row if any of its arguments is missing there.
+pub data Aggregate { name: Text, arity: Size, method: Method }
+
+pub type Method =
+  // There's no way to merge, so the function needs every row's arguments.
+  | raw(fn([List<Number>]) -> Number?)
+
+// Declares an aggregate that can't be merged, such as a median. `compute` is given a list of
+// arguments for each row. They're sorted, so that its answer can't depend on which shard had which.
+pub fn Aggregate.raw(
+  take name: Text,
+  take compute: fn([List<Number>]) -> Number?,
+  arity: Size = 1,
+) -> Aggregate {
+  Aggregate { name, arity, method: :raw(compute) }
+}
+
+// Returns a formula that applies the aggregate. Pass the aggregate to `split` as well.
+pub fn Aggregate.of(self, take arguments: List<Formula>) -> Formula { :own(@name, arguments) }
+
+pub type AggregateError =
+  | unknown(Text)
+  | declared_twice(Text)
+  // An aggregate, how many arguments it takes, and how many it was given.
+  | wrong_arity(Text, Size, Size)
+
+pub AggregateError is Shown {
+  fn text(self) -> Text {
+    match self {
+      :unknown(name) => "no aggregate named {name} was passed to split"
+      :declared_twice(name) => "{name} has two different declarations"
+      :wrong_arity(name, arity, given) => {
+        "{name} takes {arity.with_noun("argument", "arguments")}, but was given {given}"
+      }
+    }
+  }
+}
+
+// Declarations by name. Steps are shared by name, so each name has to have one meaning.
+pub type Catalog { pub readonly aggregates: Map<Text, Aggregate> = Map() }
+
+pub fn Catalog.new(aggregates: [Aggregate]) -> Catalog fails AggregateError {
+  var catalog = Catalog {}
+  for aggregate in aggregates {
+    if catalog.aggregates.get_or_insert(aggregate.name, aggregate) != aggregate {
+      fail :declared_twice(aggregate.name)
+    }
+  }
+
+  catalog
+}
+
+pub fn Catalog.find(self, name: Str, arity: Size) -> read Aggregate fails AggregateError {
+  aggregate = @aggregates.get(name) else fail :unknown(name)
+  if aggregate.arity != arity { fail :wrong_arity(name, aggregate.arity, arity) }
+  aggregate
+}

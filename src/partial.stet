@@ -1,0 +1,75 @@
+// The partial values that shards reply with, and how each kind starts, grows, merges and finishes.
+import ./aggregate { Aggregate }
+import ./graph { Step, StepId }
+import ./number { Number }
+
+pub type Partial =
+  // A count, a sum, a minimum or a maximum.
+  | reduced(Number?)
+  // Each row's arguments, for an aggregate that can't be merged.
+  | raw(List<List<Number>>)
+
+// Returns a step's partial value for no rows.
+pub fn empty(step: Step) -> Partial {
+  match step {
+    :reduce(reduction, _) => :reduced(reduction.empty())
+    :collect(_) => :raw([])
+    else => panic("only a partial step has a partial value")
+  }
+}
+
+// Adds one row, given the values that the steps have on it.
+pub fn Partial.add_row(edit self, step: Step, values: [Number?]) {
+  if step is :reduce(reduction, input) and edit self is :reduced(value) {
+    value = reduction.merge(value, reduction.of_row(values[input]))
+  } else if step is :collect(inputs) and edit self is :raw(rows) {
+    if arguments(inputs, values) is some(row) { rows.push(row) }
+  } else {
+    panic("a partial value has the kind that `empty` gave it")
+  }
+}
+
+// Returns false if the other value, which came from outside, can't be this step's.
+pub fn Partial.merge(edit self, step: Step, other: Partial) -> Bool {
+  if step is :reduce(reduction, _) and edit self is :reduced(value) {
+    :reduced(other_value) = other else return false
+    value = reduction.merge(value, other_value)
+  } else if step is :collect(inputs) and edit self is :raw(rows) {
+    :raw(other_rows) = other else return false
+    if other_rows.any(row => row.size != inputs.size) { return false }
+    rows.extend(other_rows)
+  } else {
+    panic("a partial value has the kind that `empty` gave it")
+  }
+
+  true
+}
+
+// Puts raw values in order, once all the shards' are merged.
+pub fn Partial.sort(edit self) {
+  if edit self is :raw(rows) { rows.sort_with(comes_before) }
+}
+
+pub fn Partial.finish(self, aggregate: Aggregate) -> Number? {
+  match (aggregate.method, self) {
+    (:raw(compute), :raw(rows)) => compute(rows)
+    else => panic("an aggregate is finished from the kind of partial value that it asked for")
+  }
+}
+
+// Returns none if any of them is missing.
+fn arguments(inputs: [StepId], values: [Number?]) -> List<Number>? {
+  var present = List<Number>()
+  for input in inputs { present.push(try values[input]) }
+  present
+}
+
+// Orders rows of equal length as a dictionary would.
+fn comes_before(left: List<Number>, right: List<Number>) -> Bool {
+  for at, value in left {
+    order = value.compare(right[at])
+    if order != 0 { return order < 0 }
+  }
+
+  false
+}

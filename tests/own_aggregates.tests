@@ -1,0 +1,42 @@
+import shardsplit { Aggregate, Number, Partial, Reply, Request, split, whole }
+import ./examples { earliest, median }
+import ./helpers { shard, shown, x }
+
+test "an aggregate with no way to merge is flagged, and isn't a median of medians" {
+  plan = split([("median", median().of([x()])), ("mean", x().mean())], examples.all())
+  expect plan.needs_raw_values() == ["median"]
+  expect shown(plan.run_on([shard([1, 2, 9]), shard([]), shard([3, 4, 9]), shard([9])]))
+    == "median=4 mean=37/7"
+}
+
+expect split([("variance", x().sample_variance())], examples.all()).needs_raw_values().is_empty()
+
+test "it's flagged even deep inside another aggregate" {
+  above = x().is_above(median().of([x()]).plus(whole(1))).count_true()
+  plan = split([("above", above)], [median()])
+  expect plan.needs_raw_values() == ["median"] and plan.rounds.size == 2
+  expect shown(plan.run_on([shard([1, 9]), shard([3, 4, 2])])) == "above=1"
+}
+
+fn rows_seen(rows: [List<Number>]) -> Number? { Number(rows.size) }
+
+test "two aggregates share one copy of the raw values, which has every row" {
+  seen = Aggregate.raw("seen", rows_seen)
+  plan = split([("median", median().of([x()])), ("seen", seen.of([x()]))], [median(), seen])
+  expect plan.rounds[0].partials.size == 1 and plan.needs_raw_values() == ["median", "seen"]
+
+  many = shard(List.filled_by(50_000, at => at))
+  expect shown(plan.run_on([many, many])) == "median=25000 seen=100000"
+}
+
+test "raw values of the wrong shape are refused" {
+  plan = split([("median", median().of([x()]))], [median()])
+  request = Request { round: 0, values: [] }
+  partial: Partial = each(:raw([[]]), :reduced(Number(1)))
+  expect plan.merge(request, [Reply { request, partials: [partial] }]) fails :wrong_reply
+}
+
+expect split([("a", median().of([x()]))]) fails :unknown("median")
+expect split([("a", earliest().of([x()]))], [earliest()]) fails :wrong_arity("earliest", 2, 1)
+expect split([], [median(), Aggregate.raw("median", rows_seen)]) fails :declared_twice("median")
+expect split([], [median(), median()]).rounds.is_empty()
