@@ -6,6 +6,7 @@ pub module
 import ./src/aggregate
 import ./src/formula
 import ./src/graph
+import ./src/merge
 import ./src/number
 import ./src/operators
 import ./src/partial
@@ -13,6 +14,8 @@ import ./src/plan
 import ./src/reduction
 import ./src/rounds
 import ./src/table
+
+pub type Catalog = aggregate.Catalog
 
 pub type Number = number.Number
 
@@ -22,6 +25,7 @@ pub type Unary = operators.Unary
 pub type Binary = operators.Binary
 
 pub type Aggregate = aggregate.Aggregate
+pub type Merge = merge.Merge
 pub type Method = aggregate.Method
 pub type AggregateError = aggregate.AggregateError
 

@@ -1,13 +1,27 @@
 // The user's own aggregates. A formula names one, and so stays plain data.
 import ./formula { Formula }
+import ./merge { Merge }
 import ./number { Number }
 
 // Like the built-in ones, an aggregate skips a row if any of its arguments is missing there.
 pub data Aggregate { name: Text, arity: Size, method: Method }
 
 pub type Method =
+  // The function finishes the aggregate from the merged state.
+  | mergeable(Merge, fn([Number]) -> Number?)
   // There's no way to merge, so the function needs every row's arguments.
   | raw(fn([List<Number>]) -> Number?)
+
+// Declares an aggregate whose shards each reply with a state. Aggregates that have the same Merge
+// and the same arguments share that state, however they finish.
+pub fn Aggregate.mergeable(
+  take name: Text,
+  take merge: Merge,
+  take finish: fn([Number]) -> Number?,
+  arity: Size = 1,
+) -> Aggregate {
+  Aggregate { name, arity, method: :mergeable(merge, finish) }
+}
 
 // Declares an aggregate that can't be merged, such as a median. `compute` is given a list of
 // arguments for each row. They're sorted, so that its answer can't depend on which shard had which.
@@ -41,7 +55,10 @@ pub AggregateError is Shown {
 }
 
 // Declarations by name. Steps are shared by name, so each name has to have one meaning.
-pub type Catalog { pub readonly aggregates: Map<Text, Aggregate> = Map() }
+pub type Catalog {
+  pub readonly aggregates: Map<Text, Aggregate> = Map(),
+  pub readonly merges: Map<Text, Merge> = Map(),
+}
 
 pub fn Catalog.new(aggregates: [Aggregate]) -> Catalog fails AggregateError {
   var catalog = Catalog {}
@@ -49,6 +66,9 @@ pub fn Catalog.new(aggregates: [Aggregate]) -> Catalog fails AggregateError {
     if catalog.aggregates.get_or_insert(aggregate.name, aggregate) != aggregate {
       fail :declared_twice(aggregate.name)
     }
+
+    :mergeable(merge, _) = aggregate.method else continue
+    if catalog.merges.get_or_insert(merge.name, merge) != merge { fail :declared_twice(merge.name) }
   }
 
   catalog

@@ -17,6 +17,8 @@ pub type Step =
   | choice(StepId, StepId, StepId)
   // A partial value: a count, a sum, a minimum or a maximum.
   | reduce(Reduction, StepId)
+  // A partial value that's the state of the user's Merge of this name.
+  | accumulate(Text, List<StepId>)
   // A partial value that holds the inputs' raw values, for every row.
   | collect(List<StepId>)
   // Finishes one of the user's own aggregates from its partial value.
@@ -38,12 +40,12 @@ pub fn Step.inputs(self) -> List<StepId> {
     :unary(_, input) | :reduce(_, input) | :finish(_, input) => [input]
     :binary(_, left, right) => [left, right]
     :choice(condition, if_true, otherwise) => [condition, if_true, otherwise]
-    :collect(inputs) => inputs
+    :accumulate(_, inputs) | :collect(inputs) => inputs
   }
 }
 
 // Whether each shard computes this step from its own rows, for the results to be merged.
-pub fn Step.is_partial(self) -> Bool { self is :reduce(_, _) | :collect(_) }
+pub fn Step.is_partial(self) -> Bool { self is :reduce(_, _) | :accumulate(_, _) | :collect(_) }
 
 pub fn Graph.new() -> Graph { Graph {} }
 
@@ -74,6 +76,7 @@ fn Graph.add_part(edit self, part: Formula, inputs: [StepId], catalog: Catalog) 
 
 fn Graph.add_own(edit self, aggregate: Aggregate, inputs: [StepId]) -> StepId {
   partial = match aggregate.method {
+    :mergeable(merge, _) => @add(:accumulate(merge.name, inputs))
     :raw(_) => @add(:collect(inputs))
   }
 

@@ -1,27 +1,32 @@
 // The partial values that shards reply with, and how each kind starts, grows, merges and finishes.
-import ./aggregate { Aggregate }
+import ./aggregate { Aggregate, Catalog }
 import ./graph { Step, StepId }
 import ./number { Number }
 
 pub type Partial =
   // A count, a sum, a minimum or a maximum.
   | reduced(Number?)
+  // The state of one of the user's Merges.
+  | state(List<Number>)
   // Each row's arguments, for an aggregate that can't be merged.
   | raw(List<List<Number>>)
 
 // Returns a step's partial value for no rows.
-pub fn empty(step: Step) -> Partial {
+pub fn empty(step: Step, catalog: Catalog) -> Partial {
   match step {
     :reduce(reduction, _) => :reduced(reduction.empty())
+    :accumulate(name, _) => :state(catalog.merges[name].empty)
     :collect(_) => :raw([])
     else => panic("only a partial step has a partial value")
   }
 }
 
 // Adds one row, given the values that the steps have on it.
-pub fn Partial.add_row(edit self, step: Step, values: [Number?]) {
+pub fn Partial.add_row(edit self, step: Step, values: [Number?], catalog: Catalog) {
   if step is :reduce(reduction, input) and edit self is :reduced(value) {
     value = reduction.merge(value, reduction.of_row(values[input]))
+  } else if step is :accumulate(name, inputs) and edit self is :state(state) {
+    if arguments(inputs, values) is some(row) { catalog.merges[name].add_row(edit state, row) }
   } else if step is :collect(inputs) and edit self is :raw(rows) {
     if arguments(inputs, values) is some(row) { rows.push(row) }
   } else {
@@ -30,10 +35,13 @@ pub fn Partial.add_row(edit self, step: Step, values: [Number?]) {
 }
 
 // Returns false if the other value, which came from outside, can't be this step's.
-pub fn Partial.merge(edit self, step: Step, other: Partial) -> Bool {
+pub fn Partial.merge(edit self, step: Step, other: Partial, catalog: Catalog) -> Bool {
   if step is :reduce(reduction, _) and edit self is :reduced(value) {
     :reduced(other_value) = other else return false
     value = reduction.merge(value, other_value)
+  } else if step is :accumulate(name, _) and edit self is :state(state) {
+    :state(other_state) = other else return false
+    catalog.merges[name].combine(edit state, other_state)
   } else if step is :collect(inputs) and edit self is :raw(rows) {
     :raw(other_rows) = other else return false
     if other_rows.any(row => row.size != inputs.size) { return false }
@@ -52,6 +60,7 @@ pub fn Partial.sort(edit self) {
 
 pub fn Partial.finish(self, aggregate: Aggregate) -> Number? {
   match (aggregate.method, self) {
+    (:mergeable(_, finish), :state(state)) => finish(state)
     (:raw(compute), :raw(rows)) => compute(rows)
     else => panic("an aggregate is finished from the kind of partial value that it asked for")
   }

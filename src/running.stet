@@ -65,7 +65,7 @@ pub fn Plan.run_on(self, shards: [Table]) -> Map<Text, Number?> fails RunError {
 // Does a shard's part of a round.
 pub fn Plan.work(self, request: Request, shard: Table) -> Reply fails RunError {
   round = @round_of(request)
-  var partials = round.partials.map(id => partial.empty(@steps[id]))
+  var partials = round.partials.map(id => partial.empty(@steps[id], @catalog))
 
   // A shard that has never had a row may not know its columns.
   if shard.rows.is_empty() { return Reply { request, partials } }
@@ -82,7 +82,7 @@ pub fn Plan.work(self, request: Request, shard: Table) -> Reply fails RunError {
       }
     }
 
-    for at, id in round.partials { partials[at].add_row(@steps[id], values) }
+    for at, id in round.partials { partials[at].add_row(@steps[id], values, @catalog) }
   }
 
   Reply { request, partials }
@@ -92,11 +92,11 @@ pub fn Plan.work(self, request: Request, shard: Table) -> Reply fails RunError {
 // itself, so it's only needed to merge on the way, as in a tree of servers or a shard's batches.
 pub fn Plan.merge(self, request: Request, replies: [Reply]) -> Reply fails RunError {
   round = @round_of(request)
-  var partials = round.partials.map(id => partial.empty(@steps[id]))
+  var partials = round.partials.map(id => partial.empty(@steps[id], @catalog))
   for reply in replies {
     if reply.request != request or reply.partials.size != partials.size { fail :wrong_reply }
     for at, id in round.partials {
-      if not partials[at].merge(@steps[id], reply.partials[at]) { fail :wrong_reply }
+      if not partials[at].merge(@steps[id], reply.partials[at], @catalog) { fail :wrong_reply }
     }
   }
 

@@ -1,7 +1,7 @@
 // Aggregates that a user might declare.
-import shardsplit { Aggregate, Number }
+import shardsplit { Aggregate, Merge, Number }
 
-pub fn all() -> List<Aggregate> { [median(), earliest()] }
+pub fn all() -> List<Aggregate> { [median(), earliest(), distinct(), second_largest(), dot()] }
 
 // Of two middle values, this is the higher.
 pub fn median() -> Aggregate { Aggregate.raw("median", middle) }
@@ -12,3 +12,36 @@ fn middle(rows: [List<Number>]) -> Number? { (try rows.get(rows.size / 2))[0] }
 pub fn earliest() -> Aggregate { Aggregate.raw("earliest", first_value, arity: 2) }
 
 fn first_value(rows: [List<Number>]) -> Number? { (try rows.first())[1] }
+
+// The state is the values that have been seen, in ascending order.
+pub fn value_set() -> Merge {
+  Merge { name: "value_set", empty: [], of_row: listed, combine: union }
+}
+
+pub fn listed(arguments: [Number]) -> List<Number> { copy arguments }
+
+fn union(edit set: List<Number>, other: [Number]) {
+  for value in other {
+    at = set.partition_point(member => member.compare(value) < 0)
+    if set.get(at) != value { set.insert(at, value) }
+  }
+}
+
+pub fn distinct() -> Aggregate { Aggregate.mergeable("distinct", value_set(), size_of) }
+
+fn size_of(set: [Number]) -> Number? { Number(set.size) }
+
+pub fn second_largest() -> Aggregate {
+  Aggregate.mergeable("second_largest", value_set(), next_to_last)
+}
+
+fn next_to_last(set: [Number]) -> Number? { try set.get(set.size - 2) }
+
+pub fn dot() -> Aggregate {
+  merge = Merge { name: "products", empty: [Number(0)], of_row: product, combine: add }
+  Aggregate.mergeable("dot", merge, only_item, arity: 2)
+}
+
+fn product(pair: [Number]) -> List<Number> { [pair[0].times(pair[1])] }
+fn add(edit total: List<Number>, other: [Number]) { total[0] = total[0].plus(other[0]) }
+fn only_item(total: [Number]) -> Number? { total[0] }

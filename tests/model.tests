@@ -80,6 +80,12 @@ fn own(name: Str, rows: [List<Fraction>]) -> Fraction? {
       time = try aggregate(:minimum, firsts)
       aggregate(:minimum, rows.filter(row => row[0] == time).map(row => row[1]))
     }
+    "distinct" => Fraction(Set.of(firsts).size)
+    "second_largest" => {
+      largest = try aggregate(:maximum, firsts)
+      aggregate(:maximum, firsts.filter(a => a != largest))
+    }
+    "dot" => total(rows.map(row => row[0].times(row[1])))
     else => panic("the model has no aggregate named {name}")
   }
 }

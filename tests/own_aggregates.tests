@@ -1,5 +1,5 @@
-import shardsplit { Aggregate, Number, Partial, Reply, Request, split, whole }
-import ./examples { earliest, median }
+import shardsplit { Aggregate, Merge, Number, Partial, Reply, Request, split, whole }
+import ./examples { distinct, earliest, median, second_largest }
 import ./helpers { shard, shown, x }
 
 test "an aggregate with no way to merge is flagged, and isn't a median of medians" {
@@ -29,8 +29,8 @@ test "two aggregates share one copy of the raw values, which has every row" {
   expect shown(plan.run_on([many, many])) == "median=25000 seen=100000"
 }
 
-test "raw values of the wrong shape are refused" {
-  plan = split([("median", median().of([x()]))], [median()])
+test "a partial value of the wrong shape is refused" {
+  plan = split([("a", each(median(), distinct()).of([x()]))], examples.all())
   request = Request { round: 0, values: [] }
   partial: Partial = each(:raw([[]]), :reduced(Number(1)))
   expect plan.merge(request, [Reply { request, partials: [partial] }]) fails :wrong_reply
@@ -40,3 +40,19 @@ expect split([("a", median().of([x()]))]) fails :unknown("median")
 expect split([("a", earliest().of([x()]))], [earliest()]) fails :wrong_arity("earliest", 2, 1)
 expect split([], [median(), Aggregate.raw("median", rows_seen)]) fails :declared_twice("median")
 expect split([], [median(), median()]).rounds.is_empty()
+
+test "aggregates with one Merge share its state, and need no raw values" {
+  outputs = [("distinct", distinct().of([x()])), ("second", second_largest().of([x()]))]
+  plan = split(outputs, examples.all())
+  expect plan.rounds[0].partials.size == 1 and plan.needs_raw_values().is_empty()
+  expect shown(plan.run_on([shard([5, 1, 5]), shard([]), shard([3, 1])])) == "distinct=3 second=3"
+  expect shown(plan.run_on([])) == "distinct=0 second=missing"
+}
+
+fn nothing(_state: [Number]) -> Number? { none }
+
+test "two different Merges can't have one name, since their states would be taken for one" {
+  other =
+    Aggregate.mergeable("other", Merge { ..examples.value_set(), empty: [Number(0)] }, nothing)
+  expect split([], [distinct(), other]) fails :declared_twice("value_set")
+}
