@@ -27,6 +27,7 @@ pub type Binary = operators.Binary
 pub type Aggregate = aggregate.Aggregate
 pub type Merge = merge.Merge
 pub type Method = aggregate.Method
+pub type BrokenLaw = merge.BrokenLaw
 pub type AggregateError = aggregate.AggregateError
 
 pub type Plan = plan.Plan

@@ -17,3 +17,51 @@ pub data Merge {
 pub fn Merge.add_row(self, edit state: List<Number>, arguments: [Number]) {
   @combine(edit state, @of_row(arguments))
 }
+
+// A law that a Merge broke, with the states that show it.
+pub type BrokenLaw =
+  | empty_changes(List<Number>)
+  | order_matters(List<Number>, List<Number>)
+  | grouping_matters(List<Number>, List<Number>, List<Number>)
+
+pub BrokenLaw is Shown {
+  fn text(self) -> Text {
+    match self {
+      :empty_changes(a) => "combining {a} with the empty state changes it"
+      :order_matters(a, b) => "combining {a} and {b} depends on their order"
+      :grouping_matters(a, b, c) => "combining {a}, {b} and {c} depends on their grouping"
+    }
+  }
+}
+
+// Tries the laws on some rows' arguments. It's for your tests, since a plan takes a Merge on trust.
+// Give it a few rows that differ, as its time grows with the cube of their number.
+pub fn Merge.check(self, rows: [List<Number>]) fails BrokenLaw {
+  // Some faults only show in a state of several rows, so each run from the first row is tried too.
+  var states = Set.of([@empty]), running = copy @empty
+  for row in rows {
+    @add_row(edit running, row)
+    states.add(@of_row(row))
+    states.add(running)
+  }
+
+  for a in states {
+    if @combined(a, @empty) != a or @combined(@empty, a) != a { fail :empty_changes(a) }
+  }
+
+  for a in states {
+    for b in states {
+      both = @combined(a, b)
+      if both != @combined(b, a) { fail :order_matters(a, b) }
+      for c in states {
+        if @combined(both, c) != @combined(a, @combined(b, c)) { fail :grouping_matters(a, b, c) }
+      }
+    }
+  }
+}
+
+fn Merge.combined(self, left: [Number], right: [Number]) -> List<Number> {
+  var state = copy left
+  @combine(edit state, right)
+  state
+}
