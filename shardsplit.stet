@@ -15,8 +15,6 @@ import ./src/reduction
 import ./src/rounds
 import ./src/table
 
-pub type Catalog = aggregate.Catalog
-
 pub type Number = number.Number
 
 pub type Formula = formula.Formula

@@ -81,7 +81,7 @@ pub fn Formula.population_variance(take self) -> Formula { :aggregate(:populatio
 // This divides by one less than the count, so it's missing unless there are two values or more.
 pub fn Formula.sample_variance(take self) -> Formula { :aggregate(:sample_variance, self) }
 
-pub fn Formula.operands(self) -> List<read Formula> {
+internal fn Formula.operands(self) -> List<read Formula> {
   match self {
     :constant(_) | :column(_) => []
     :unary(_, operand) | :aggregate(_, operand) => [operand]
@@ -97,7 +97,7 @@ pub fn Formula.operands(self) -> List<read Formula> {
 
 // Lists every subtree, each after its operands. It doesn't recurse, since a formula that a program
 // built in a loop can be very deep.
-pub fn Formula.parts_bottom_up(self) -> List<read Formula> {
+internal fn Formula.parts_bottom_up(self) -> List<read Formula> {
   var parts = List<read Formula>(), pending: List<read Formula> = [self]
   while pending.pop() is some(part) {
     parts.push(part)

@@ -14,7 +14,7 @@ pub data Merge {
   combine: fn(edit List<Number>, [Number]),
 }
 
-pub fn Merge.add_row(self, edit state: List<Number>, arguments: [Number]) {
+internal fn Merge.add_row(self, edit state: List<Number>, arguments: [Number]) {
   @combine(edit state, @of_row(arguments))
 }
 

@@ -18,7 +18,7 @@ pub table Binary | symbol: Str | commutes: Bool {
   or_else        | "or else"   | false
 }
 
-pub fn Unary.apply(self, operand: Number?) -> Number? {
+internal fn Unary.apply(self, operand: Number?) -> Number? {
   match self {
     :negate => (try operand).negated()
     :absolute => if (try operand).sign() < 0 { operand?.negated() } else { operand }
@@ -27,7 +27,7 @@ pub fn Unary.apply(self, operand: Number?) -> Number? {
   }
 }
 
-pub fn Binary.apply(self, left: Number?, right: Number?) -> Number? {
+internal fn Binary.apply(self, left: Number?, right: Number?) -> Number? {
   match self {
     :add => (try left).plus(try right)
     :subtract => (try left).minus(try right)
@@ -42,7 +42,7 @@ pub fn Binary.apply(self, left: Number?, right: Number?) -> Number? {
   }
 }
 
-pub fn is_true(condition: Number?) -> Bool { as_bool(condition) == true }
+internal fn is_true(condition: Number?) -> Bool { as_bool(condition) == true }
 
 // One false operand decides an `and`, and one true operand an `or`, even if the other is missing.
 fn connective(left: Number?, right: Number?, deciding: Bool) -> Number? {

@@ -12,7 +12,7 @@ pub type Partial =
   | raw(List<List<Number>>)
 
 // Returns a step's partial value for no rows.
-pub fn empty(step: Step, catalog: Catalog) -> Partial {
+internal fn empty(step: Step, catalog: Catalog) -> Partial {
   match step {
     :reduce(reduction, _) => :reduced(reduction.empty())
     :accumulate(name, _) => :state(catalog.merges[name].empty)
@@ -22,7 +22,7 @@ pub fn empty(step: Step, catalog: Catalog) -> Partial {
 }
 
 // Adds one row, given the values that the steps have on it.
-pub fn Partial.add_row(edit self, step: Step, values: [Number?], catalog: Catalog) {
+internal fn Partial.add_row(edit self, step: Step, values: [Number?], catalog: Catalog) {
   if step is :reduce(reduction, input) and edit self is :reduced(value) {
     value = reduction.merge(value, reduction.of_row(values[input]))
   } else if step is :accumulate(name, inputs) and edit self is :state(state) {
@@ -35,7 +35,7 @@ pub fn Partial.add_row(edit self, step: Step, values: [Number?], catalog: Catalo
 }
 
 // Returns false if the other value, which came from outside, can't be this step's.
-pub fn Partial.merge(edit self, step: Step, other: Partial, catalog: Catalog) -> Bool {
+internal fn Partial.merge(edit self, step: Step, other: Partial, catalog: Catalog) -> Bool {
   if step is :reduce(reduction, _) and edit self is :reduced(value) {
     :reduced(other_value) = other else return false
     value = reduction.merge(value, other_value)
@@ -54,11 +54,11 @@ pub fn Partial.merge(edit self, step: Step, other: Partial, catalog: Catalog) ->
 }
 
 // Puts raw values in order, once all the shards' are merged.
-pub fn Partial.sort(edit self) {
+internal fn Partial.sort(edit self) {
   if edit self is :raw(rows) { rows.sort_with(comes_before) }
 }
 
-pub fn Partial.finish(self, aggregate: Aggregate) -> Number? {
+internal fn Partial.finish(self, aggregate: Aggregate) -> Number? {
   match (aggregate.method, self) {
     (:mergeable(_, finish), :state(state)) => finish(state)
     (:raw(compute), :raw(rows)) => compute(rows)

@@ -10,7 +10,7 @@ pub table Reduction | merging: Str {
 }
 
 // The partial value of no rows.
-pub fn Reduction.empty(self) -> Number? {
+internal fn Reduction.empty(self) -> Number? {
   match self {
     :count | :sum => Number(0)
     :minimum | :maximum => none
@@ -18,11 +18,11 @@ pub fn Reduction.empty(self) -> Number? {
 }
 
 // What one row contributes.
-pub fn Reduction.of_row(self, value: Number?) -> Number? {
+internal fn Reduction.of_row(self, value: Number?) -> Number? {
   if self == :count and value is not none { Number(1) } else { value }
 }
 
-pub fn Reduction.merge(self, left: Number?, right: Number?) -> Number? {
+internal fn Reduction.merge(self, left: Number?, right: Number?) -> Number? {
   a = left else return right
   b = right else return left
   match self {
