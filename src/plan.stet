@@ -1,5 +1,5 @@
 // A plan: the steps that some formulas need, and the rounds that they run in.
-part running
+part describing, running
 
 import ./aggregate { Aggregate, AggregateError, Catalog }
 import ./formula { Formula }

@@ -1,0 +1,62 @@
+// Prints a plan for a person to read. A step is called # and its position, apart from a column or a
+// constant, which is written out where it's used.
+part of plan
+
+pub Plan is Shown {
+  fn text(self) -> Text {
+    var lines = @section("Constants", @constants, indent: "")
+    for position, round in @rounds {
+      lines.push("Round {position + 1}")
+      if not round.sent.is_empty() {
+        lines.push("  Sent back to the shards: {@names(round.sent)}")
+      }
+
+      lines.append(@section("For each row", round.per_row))
+      lines.append(@section("Each shard replies with", round.partials))
+      lines.append(@section("Once merged", round.finishing))
+    }
+
+    lines.push("Outputs")
+    for name, id in @outputs { lines.push("  {name} = {@name(id)}") }
+
+    raw = @needs_raw_values()
+    if not raw.is_empty() { lines.push("Needs raw values: {raw.join(", ")}") }
+    lines.join("\n")
+  }
+}
+
+// Returns no lines, and no title, if there's nothing to list.
+fn Plan.section(self, title: Str, ids: [StepId], indent: Str = "  ") -> List<Text> {
+  listed = ids.filter(id => @steps[id] is not :constant(_) | :column(_))
+  if listed.is_empty() { return [] }
+  var lines: List<Text> = ["{indent}{title}"]
+  for id in listed { lines.push("{indent}  #{id} = {@definition(id)}") }
+  lines
+}
+
+fn Plan.name(self, id: StepId) -> Text {
+  match @steps[id] {
+    :constant(none) => "missing"
+    :constant(some(number)) if number.denominator().to_int() == 1 => "{number}"
+    :constant(some(fraction)) => "({fraction})"
+    :column(name) => name
+    else => "#{id}"
+  }
+}
+
+fn Plan.names(self, ids: [StepId]) -> Text { ids.map(id => @name(id)).join(", ") }
+
+fn Plan.definition(self, id: StepId) -> Text {
+  match @steps[id] {
+    :constant(_) | :column(_) => @name(id)
+    :unary(operator, input) => "{operator.name}({@name(input)})"
+    :binary(operator, left, right) => "{@name(left)} {operator.symbol} {@name(right)}"
+    :choice(condition, if_true, otherwise) => {
+      "if {@name(condition)} then {@name(if_true)} else {@name(otherwise)}"
+    }
+    :reduce(reduction, input) => "{reduction.name}({@name(input)}), merged by {reduction.merging}"
+    :accumulate(merge, inputs) => "{merge}({@names(inputs)}), merged as declared"
+    :collect(inputs) => "raw values of ({@names(inputs)}), all kept"
+    :finish(aggregate, input) => "{aggregate} from {@name(input)}"
+  }
+}
