@@ -1,4 +1,5 @@
 // Formula trees, and methods that build them.
+import json { Json }
 import ./number { Number }
 import ./operators { Binary, Unary }
 
@@ -12,6 +13,9 @@ pub type Formula =
   | aggregate(Builtin, Formula)
   // One of the user's own aggregates, by name.
   | own(Text, List<Formula>)
+
+// A server can send a formula to its shards, which then split it for themselves.
+pub Formula is Json
 
 // Each of these skips the rows where its argument is missing.
 pub type Builtin = count | sum | minimum | maximum | mean | population_variance | sample_variance

@@ -1,5 +1,6 @@
 // Rewrites formulas as one list of steps, in which identical parts are a single step and every
 // aggregate has become partial values and a formula that finishes them.
+import json { Json }
 import ./aggregate { Aggregate, AggregateError, Catalog }
 import ./formula { Builtin, Formula }
 import ./number { Number }
@@ -23,6 +24,8 @@ pub type Step =
   | collect(List<StepId>)
   // Finishes one of the user's own aggregates from its partial value.
   | finish(Text, StepId)
+
+pub Step is Json
 
 pub data Node {
   step: Step,

@@ -1,6 +1,9 @@
 // A plan: the steps that some formulas need, and the rounds that they run in.
 part describing, running
 
+import codec
+import json { Json }
+import sha256
 import ./aggregate { Aggregate, AggregateError, Catalog }
 import ./formula { Formula }
 import ./graph { Graph, Node, Step, StepId }
@@ -18,6 +21,9 @@ pub type Plan {
   pub readonly rounds: List<Round>,
   // The step that has each output's value.
   pub readonly outputs: Map<Text, StepId>,
+  // A hash of the steps. Plans that have the same steps have the same rounds, and can work
+  // together. The user's own aggregates and Merges count only by their names.
+  pub readonly fingerprint: Text,
   catalog: Catalog,
 }
 
@@ -48,11 +54,14 @@ pub fn Plan.new(formulas: [(Str, Formula)], aggregates: [Aggregate]) -> Plan
     outputs[name] = id
   }
 
+  steps = graph.nodes.map(node => node.step)
+  fingerprint = codec.hex(sha256.sha256(json.encode(steps)))
   Plan {
-    steps: graph.nodes.map(node => node.step),
+    steps,
     constants: rounds.constant_steps(graph.nodes),
     rounds: rounds.schedule(graph.nodes),
     outputs,
+    fingerprint,
     catalog,
   }
 }

@@ -3,7 +3,9 @@ part of plan
 
 // Asks a shard for one round's partial values. It has all that the shard needs, so a shard keeps
 // nothing between rounds.
-pub data Request {
+pub data Request is Json {
+  // The plan's fingerprint, so that a shard that was given other formulas refuses to answer.
+  plan: Text,
   // A position in the plan's rounds.
   round: Size,
   // The values of that round's `sent` steps.
@@ -11,7 +13,7 @@ pub data Request {
 }
 
 // The partial values of some rows, which may be one shard's, a batch of those, or many shards'.
-pub data Reply { request: Request, partials: List<Partial> }
+pub data Reply is Json { request: Request, partials: List<Partial> }
 
 pub type RunError = missing_column(Text) | wrong_request | wrong_reply
 
@@ -31,7 +33,12 @@ pub fn Plan.run<E>(self, ask: fn(Request) -> List<Reply> fails E) -> Map<Text, N
     fails RunError | E {
   var values = @constant_values()
   for position, round in @rounds {
-    request = Request { round: position, values: round.sent.map(id => values[id]) }
+    request = Request {
+      plan: @fingerprint,
+      round: position,
+      values: round.sent.map(id => values[id]),
+    }
+
     merged = @merge(request, ask(request))
     @finish_round(round, take merged.partials, edit values)
   }
@@ -105,7 +112,7 @@ pub fn Plan.merge(self, request: Request, replies: [Reply]) -> Reply fails RunEr
 
 fn Plan.round_of(self, request: Request) -> read Round fails RunError {
   round = @rounds.get(request.round) else fail :wrong_request
-  if request.values.size != round.sent.size { fail :wrong_request }
+  if request.plan != @fingerprint or request.values.size != round.sent.size { fail :wrong_request }
   round
 }
 

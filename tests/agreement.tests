@@ -1,4 +1,5 @@
 // Compares plans with the model, on random formulas, rows, divisions and orders of merging.
+import json
 import random { Rng }
 import shardsplit { Binary, Builtin, Formula, Number, Plan, Reply, Request, Table, Unary }
 import ./examples
@@ -66,6 +67,11 @@ fn expect_agreement(edit rng: Rng) -> Size {
   outputs = [("0", formulas[0]), ("1", formulas[1]), ("2", formulas[2])]
   plan = shardsplit.split(outputs, examples.all())
 
+  // Everything that a shard is told, or replies with, goes through JSON.
+  received = json.decode<List<(Text, Formula)>>(json.encode_deep(outputs))
+  shards_plan =
+    shardsplit.split(received.map(((name, formula)) => (name[..], formula)), examples.all())
+
   var shards = List.filled(rng.below(5) + 1, Table(["x", "y"])), rows = List<model.Row>()
   for _ in 0..rng.below(7) {
     values = columns.map(_ => random_value(edit rng))
@@ -75,7 +81,9 @@ fn expect_agreement(edit rng: Rng) -> Size {
   }
 
   answers = plan.run(request => {
-    merged_at_random(edit rng, plan, request, shards.map(shard => plan.work(request, shard)))
+    asked = json.decode<Request>(json.encode(request))
+    replies = shards.map(shard => json.decode<Reply>(json.encode(shards_plan.work(asked, shard))))
+    merged_at_random(edit rng, plan, request, replies)
   })
 
   for at, formula in formulas {

@@ -43,16 +43,20 @@ test "shards can have their columns in any order, but must have those that are r
   expect plan.run_on([Table.of_ints(["y"], [[1]])]) fails :missing_column("x")
 }
 
+fn request_for(round: Size, take values: List<Number?>) -> Request {
+  Request { plan: summary().fingerprint, round, values }
+}
+
 test "a reply to another request is refused" {
   plan = summary()
-  request = Request { round: 1, values: [Number(5)] }
-  other = each(Request { round: 0, values: [] }, Request { round: 1, values: [Number(6)] })
+  request = request_for(round: 1, values: [Number(5)])
+  other = each(request_for(round: 0, values: []), request_for(round: 1, values: [Number(6)]))
   expect plan.merge(request, [plan.work(other, shard([1]))]) fails :wrong_reply
   expect plan.merge(request, [Reply { request, partials: [] }]) fails :wrong_reply
 }
 
 test "a request that fits no round is refused" {
-  request = each(Request { round: 2, values: [] }, Request { round: 1, values: [] })
+  request = each(request_for(round: 2, values: []), request_for(round: 1, values: []))
   expect summary().work(request, shard([1])) fails :wrong_request
 }
 

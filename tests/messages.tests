@@ -1,0 +1,33 @@
+import json
+import shardsplit { Formula, Number, Reply, Request, column, split }
+import ./helpers { shard, x }
+
+test "numbers travel as text, so that no JSON reader rounds them" {
+  request = Request { plan: "f00d", round: 1, values: [Number.fraction(1, 3), none] }
+  expect json.encode(Reply { request, partials: [:reduced(Number(Int.max_value()))] })
+    == `{"request":{"plan":"f00d","round":1,"values":["1/3",null]},`
+      + `"partials":[{"reduced":"9223372036854775807"}]}`
+}
+
+expect json.encode_deep(x().mean()) == `{"aggregate":["mean",{"column":"x"}]}`
+expect json.decode<Formula>(`{"constant":"1/0"}`) fails json.Error { .. }
+
+test "a shard that was given other formulas refuses, though its replies would have fitted" {
+  mine = split([("a", x().sum())])
+  theirs = split([("a", each(x().maximum(), column("y").sum()))])
+  expect mine.run(request => [theirs.work(request, shard([1, 2]))]) fails :wrong_request
+
+  stray = theirs.work(Request { plan: theirs.fingerprint, round: 0, values: [] }, shard([]))
+  expect mine.run(_ => [stray]) fails :wrong_reply
+}
+
+fn nested(operators: Size) -> Formula {
+  var formula = x()
+  for _ in 0..operators { formula = formula.plus(x()) }
+  formula
+}
+
+test "a formula that's too deep for a JSON reader is refused when it's written" {
+  expect json.decode<Formula>(json.encode_deep(nested(120))) == nested(120)
+  expect json.encode_deep(nested(300)) fails TooDeep {}
+}
