@@ -1,0 +1,66 @@
+// Summarizes the response times that three servers recorded, one of which had no traffic.
+import json
+import shardsplit { Aggregate, Merge, Number, Plan, Reply, Request, Table, column, split }
+
+// The distinct values so far, in ascending order, are a state that can be merged.
+fn distinct() -> Aggregate {
+  merge = Merge { name: "value_set", empty: [], of_row: singleton, combine: union }
+  Aggregate.mergeable("distinct", merge, size_of)
+}
+
+fn singleton(arguments: [Number]) -> List<Number> { [arguments[0]] }
+
+fn union(edit set: List<Number>, other: [Number]) {
+  for value in other {
+    at = set.partition_point(member => member.compare(value) < 0)
+    if set.get(at) != value { set.insert(at, value) }
+  }
+}
+
+fn size_of(set: [Number]) -> Number? { Number(set.size) }
+
+// No small state gives an exact median, so it's declared with no way to merge.
+fn median() -> Aggregate { Aggregate.raw("median", middle) }
+
+fn middle(sorted_rows: [List<Number>]) -> Number? {
+  low = try sorted_rows.get((sorted_rows.size - 1) / 2)
+  low[0].plus(sorted_rows[sorted_rows.size / 2][0]).over(Number(2))
+}
+
+// The coordinator and each server make the same plan.
+fn make_plan() -> Plan {
+  ms = column("ms")
+  outputs = [
+    ("mean", ms.mean()),
+    ("variance", ms.sample_variance()),
+    ("above_mean", ms.is_above(ms.mean()).count_true()),
+    ("users", distinct().of([column("user")])),
+    ("median", median().of([ms])),
+  ]
+
+  split(outputs, [distinct(), median()])
+}
+
+// This is what a server does with a message from the coordinator.
+fn serve(rows: Table, message: Str) -> Text {
+  json.encode(make_plan().work(json.decode<Request>(message), rows))
+}
+
+fn main() {
+  servers = [
+    Table.of_ints(["user", "ms"], [[1, 12], [2, 15], [1, 11], [3, 14], [2, 13]]),
+    Table.of_ints(["user", "ms"], []),
+    Table.of_ints(["user", "ms"], [[3, 250], [4, 90]]),
+  ]
+
+  plan = make_plan()
+  Console.print("{plan}\n")
+
+  answers = plan.run(request => {
+    servers.map(rows => json.decode<Reply>(serve(rows, json.encode(request))))
+  })
+
+  for name, answer in answers {
+    Console.print("{name}: {answer.map(number => "{number}") else "missing"}")
+  }
+}
