@@ -14,8 +14,12 @@ import ./src/plan
 import ./src/reduction
 import ./src/rounds
 import ./src/table
+import ./src/ratio
 
 pub type Number = number.Number
+
+// A Number's value, for use in claims.
+pub type Ratio = ratio.Ratio
 
 pub type Formula = formula.Formula
 pub type Builtin = formula.Builtin

@@ -2,6 +2,7 @@
 part number_conversions
 
 import big { Integer }
+import ./ratio { Ratio, whole_ratio }
 
 // A number has only one form, so `==` compares values: it's in lowest terms, and it's large only if
 // it can't be small. Arithmetic on small numbers doesn't allocate.
@@ -12,9 +13,22 @@ type Form = small(Small) | large(Frozen<Large>)
 
 // The least Int is left out, so that a small number can always be negated.
 data Small { top: Int, bottom: Int } where top > Int.min_value() and bottom > 0
-data Large { top: Integer, bottom: Integer } where bottom.sign() > 0
+data Large { top: Integer, bottom: Integer } where not bottom.negative and not bottom.is_zero()
+
+// The number's value, for use in claims.
+pub spec fn Number.value(self) -> Ratio {
+  match @form {
+    :small(small) => small.value()
+    :large(large) => Ratio { top: large.top.value(), bottom: large.bottom.value() }
+  }
+}
+
+spec fn Small.value(self) -> Ratio { Ratio { top: @top, bottom: @bottom } }
+spec fn Large.value(self) -> Ratio { Ratio { top: @top.value(), bottom: @bottom.value() } }
 
 pub fn Number.new(whole: Int) -> Number {
+  claim result.value().equals(whole_ratio(whole))
+
   reduced(whole, 1) else packed(Integer.from_int(whole), Integer.from_int(1))
 }
 
@@ -26,6 +40,8 @@ pub fn Number.fraction(numerator: Int, denominator: Int) -> Number? {
 pub fn Number.from_integer(take whole: Integer) -> Number { packed(whole, Integer.from_int(1)) }
 
 pub fn Number.numerator(self) -> Integer {
+  claim result.value() == @value().top
+
   match @form {
     :small(small) => Integer.from_int(small.top)
     :large(large) => large.top
@@ -34,6 +50,8 @@ pub fn Number.numerator(self) -> Integer {
 
 // This is always positive, and has no factor in common with the numerator.
 pub fn Number.denominator(self) -> Integer {
+  claim result.value() == @value().bottom
+
   match @form {
     :small(small) => Integer.from_int(small.bottom)
     :large(large) => large.bottom
@@ -42,6 +60,8 @@ pub fn Number.denominator(self) -> Integer {
 
 // Returns -1, 0 or 1.
 pub fn Number.sign(self) -> Int {
+  claim result == if @value().top < 0 { -1 } else if @value().top == 0 { 0 } else { 1 }
+
   match @form {
     :small(small) => small.top.sign()
     :large(large) => large.top.sign()
@@ -49,20 +69,30 @@ pub fn Number.sign(self) -> Int {
 }
 
 pub fn Number.negated(self) -> Number {
+  claim result.value() == @value().negated()
+
   match @form {
     :small(small) => Number { form: :small(Small { top: -small.top, bottom: small.bottom }) }
-    :large(large) => packed(large.top.neg(), large.bottom)
+    :large(large) => packed(large.top.neg(), copy large.bottom)
   }
 }
 
 pub fn Number.plus(self, other: Number) -> Number {
+  claim result.value().equals(@value().plus(other.value()))
+
   if @form is :small(a) and other.form is :small(b) and small_sum(a, b) is some(sum) { return sum }
   large_sum(@widened(), other.widened())
 }
 
-pub fn Number.minus(self, other: Number) -> Number { @plus(other.negated()) }
+pub fn Number.minus(self, other: Number) -> Number {
+  claim result.value().equals(@value().plus(other.value().negated()))
+
+  @plus(other.negated())
+}
 
 pub fn Number.times(self, other: Number) -> Number {
+  claim result.value().equals(@value().times(other.value()))
+
   if @form is :small(a) and other.form is :small(b) and small_product(a, b) is some(product) {
     return product
   }
@@ -71,10 +101,24 @@ pub fn Number.times(self, other: Number) -> Number {
 }
 
 // Divides, or returns none if the divisor is 0.
-pub fn Number.over(self, divisor: Number) -> Number? { @times(try divisor.reciprocal()) }
+pub fn Number.over(self, divisor: Number) -> Number? {
+  claim (result is none) == (divisor.value().top == 0)
+  claim if result is some(quotient) { quotient.value().times(divisor.value()).equals(@value()) }
+
+  @times(try divisor.reciprocal())
+}
 
 // Returns -1, 0 or 1, as this number is less than, equal to or greater than the other.
 pub fn Number.compare(self, other: Number) -> Int {
+  claim result
+    == if @value().is_below(other.value()) {
+      -1
+    } else if @value().equals(other.value()) {
+      0
+    } else {
+      1
+    }
+
   if @form is :small(a) and other.form is :small(b) {
     left = i128(a.top) * b.bottom
     right = i128(b.top) * a.bottom
@@ -85,6 +129,9 @@ pub fn Number.compare(self, other: Number) -> Int {
 }
 
 fn Number.reciprocal(self) -> Number? {
+  claim (result is none) == (@value().top == 0)
+  claim if result is some(inverse) { inverse.value().times(@value()).equals(whole_ratio(1)) }
+
   sign = @sign()
   if sign == 0 { return none }
   match @form {
@@ -99,6 +146,8 @@ fn Number.widened(self) -> Large { Large { top: @numerator(), bottom: @denominat
 
 // These three return none if a step doesn't fit in an Int.
 fn small_sum(a: Small, b: Small) -> Number? {
+  claim if result is some(sum) { sum.value().equals(a.value().plus(b.value())) }
+
   if a.bottom == b.bottom { return reduced(try a.top.checked_add(b.top), a.bottom) }
   left = try a.top.checked_mul(b.bottom)
   right = try b.top.checked_mul(a.bottom)
@@ -106,11 +155,14 @@ fn small_sum(a: Small, b: Small) -> Number? {
 }
 
 fn small_product(a: Small, b: Small) -> Number? {
+  claim if result is some(product) { product.value().equals(a.value().times(b.value())) }
+
   reduced(try a.top.checked_mul(b.top), try a.bottom.checked_mul(b.bottom))
 }
 
 fn reduced(top: Int, bottom: Int) -> Number? {
   require bottom > 0
+  claim if result is some(number) { number.value().equals(Ratio { top, bottom }) }
 
   if top == Int.min_value() { return none }
   if bottom == 1 { return Number { form: :small(Small { top, bottom }) } }
@@ -121,12 +173,16 @@ fn reduced(top: Int, bottom: Int) -> Number? {
 // The denominator of a running total can grow very long. Canceling before multiplying (Knuth,
 // 4.5.1) means that adding a short number to it never takes the gcd of two long ones.
 fn large_sum(a: Large, b: Large) -> Number {
+  claim result.value().equals(a.value().plus(b.value()))
+
   bottoms = canceled(a.bottom, b.bottom)
   rest = canceled(a.top.mul(bottoms.right).add(b.top.mul(bottoms.left)), bottoms.factor)
   packed(rest.left, bottoms.left.mul(bottoms.right).mul(rest.right))
 }
 
 fn large_product(a: Large, b: Large) -> Number {
+  claim result.value().equals(a.value().times(b.value()))
+
   first = canceled(a.top, b.bottom)
   second = canceled(b.top, a.bottom)
   packed(first.left.mul(second.left), first.right.mul(second.right))
@@ -136,6 +192,10 @@ fn large_product(a: Large, b: Large) -> Number {
 data Canceled { left: Integer, right: Integer, factor: Integer }
 
 fn canceled(left: Integer, right: Integer) -> Canceled {
+  claim result.factor.value() > 0
+  claim result.left.value() * result.factor.value() == left.value()
+  claim result.right.value() * result.factor.value() == right.value()
+
   factor = left.magnitude.gcd(right.magnitude).to_integer()
   Canceled { left: exact_quotient(left, factor), right: exact_quotient(right, factor), factor }
 }
@@ -148,6 +208,8 @@ fn exact_quotient(multiple: Integer, factor: Integer) -> Integer {
 
 // Chooses the form for a fraction that's already in lowest terms.
 fn packed(take top: Integer, take bottom: Integer) -> Number {
+  claim result.value().top == (old top).value() and result.value().bottom == (old bottom).value()
+
   if top.to_int() is some(t) and t > Int.min_value() and bottom.to_int() is some(b) {
     return Number { form: :small(Small { top: t, bottom: b }) }
   }
