@@ -11,10 +11,10 @@ import ./src/number
 import ./src/operators
 import ./src/partial
 import ./src/plan
+import ./src/ratio
 import ./src/reduction
 import ./src/rounds
 import ./src/table
-import ./src/ratio
 
 pub type Number = number.Number
 
