@@ -36,8 +36,39 @@ pub data Node {
 }
 
 pub type Graph { pub readonly nodes: List<Node> = [], ids: Map<Step, StepId> = Map() }
+  // No step is there twice, since each is found at its own position.
+  claim every id, node in @nodes { @ids.get(node.step) == id }
+  claim every _, id in @ids { id < @nodes.size }
+  claim is_well_placed(@nodes)
+
+// Each step comes after its inputs, and is placed where and when they can be had.
+pub spec fn is_well_placed(nodes: [Node]) -> Bool {
+  every id, node in nodes {
+    (if node.step.is_partial() { not node.is_per_row and node.rounds_needed > 0 })
+      and every input: StepId {
+        if node.step.reads(input) { input < id and can_follow(node, nodes[input]) }
+      }
+  }
+}
+
+spec fn can_follow(node: Node, input: Node) -> Bool {
+  if node.step.is_partial() { return input.rounds_needed < node.rounds_needed }
+  input.rounds_needed <= node.rounds_needed and (node.is_per_row or not input.is_per_row)
+}
+
+pub spec fn Step.reads(self, id: Int) -> Bool {
+  match self {
+    :constant(_) | :column(_) => false
+    :unary(_, input) | :reduce(_, input) | :finish(_, input) => id == input
+    :binary(_, left, right) => id == left or id == right
+    :choice(condition, if_true, otherwise) => id == condition or id == if_true or id == otherwise
+    :accumulate(_, inputs) | :collect(inputs) => any input in inputs { id == input }
+  }
+}
 
 pub fn Step.inputs(self) -> List<StepId> {
+  claim every id: StepId { result.has(id) == @reads(id) }
+
   match self {
     :constant(_) | :column(_) => []
     :unary(_, input) | :reduce(_, input) | :finish(_, input) => [input]
@@ -134,8 +165,21 @@ fn Graph.add(edit self, take step: Step) -> StepId {
 
 // Works out where and when a step can run, from its inputs.
 fn placed(take step: Step, nodes: [Node]) -> Node {
+  claim result.step == old step
+  claim if result.step.is_partial() { not result.is_per_row and result.rounds_needed > 0 }
+  claim every input: StepId {
+    if result.step.reads(input) { input < nodes.size and can_follow(result, nodes[input]) }
+  }
+
   var is_per_row = step is :column(_), rounds_needed: Size = 0
-  for input in step.inputs() {
+  inputs = step.inputs()
+  for at, input in inputs {
+    invariant every done in inputs[..at] {
+      done < nodes.size
+        and nodes[done].rounds_needed <= rounds_needed
+        and (is_per_row or not nodes[done].is_per_row)
+    }
+
     is_per_row = is_per_row or nodes[input].is_per_row
     rounds_needed = max(rounds_needed, nodes[input].rounds_needed)
   }

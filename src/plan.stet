@@ -26,6 +26,10 @@ pub type Plan {
   pub readonly fingerprint: Text,
   catalog: Catalog,
 }
+  // No step is there twice.
+  claim every id in 0..@steps.size {
+    every other in 0..id { @steps[other] != @steps[id] }
+  }
 
 pub type SplitError =
   | repeated_output(Text)
