@@ -30,6 +30,9 @@ pub type Plan {
   claim every id in 0..@steps.size {
     every other in 0..id { @steps[other] != @steps[id] }
   }
+  claim rounds.computes_partials_once(@steps, @rounds)
+  claim every round in @rounds { round.has_its_inputs(@steps, @constants) }
+  claim rounds.sends_only_finished(@rounds)
 
 pub type SplitError =
   | repeated_output(Text)

@@ -1,5 +1,5 @@
 // Decides which of a graph's steps run in each round, and where.
-import ./graph { Node, StepId }
+import ./graph { Node, Step, StepId, is_well_placed }
 
 // One trip to the shards and back. The lists are in the order that the work is done.
 pub data Round {
@@ -13,14 +13,60 @@ pub data Round {
   finishing: List<StepId>,
 }
 
+// Whatever a shard's steps read is a constant, is computed on the shard, or is sent to it.
+pub spec fn Round.has_its_inputs(self, steps: [Step], constants: [StepId]) -> Bool {
+  every id, step in steps {
+    every input: StepId {
+      if (@per_row.has(id) or @partials.has(id)) and step.reads(input) {
+        constants.has(input) or @per_row.has(input) or @sent.has(input)
+      }
+    }
+  }
+}
+
+// Whatever is sent to the shards was finished in an earlier round.
+pub spec fn sends_only_finished(rounds: [Round]) -> Bool {
+  every position, round in rounds {
+    every id in round.sent {
+      any earlier in 0..position {
+        rounds[earlier].partials.has(id) or rounds[earlier].finishing.has(id)
+      }
+    }
+  }
+}
+
+// Each partial value is listed in one round, and only once there.
+pub spec fn computes_partials_once(steps: [Step], rounds: [Round]) -> Bool {
+  (every round in rounds { is_ascending(round.partials) }) and every id, step in steps {
+    if step.is_partial() {
+      any position in 0..rounds.size {
+        every other, round in rounds { round.partials.has(id) == (other == position) }
+      }
+    }
+  }
+}
+
+spec fn is_ascending(ids: [StepId]) -> Bool {
+  every at in 1..ids.size { ids[at - 1] < ids[at] }
+}
+
 // Lists the steps that depend on no data. Every machine computes them for itself.
 pub fn constant_steps(nodes: [Node]) -> List<StepId> {
+  claim every id, node in nodes {
+    result.has(id) == (not node.is_per_row and node.rounds_needed == 0)
+  }
+
   ids_where(nodes, (_, node) => not node.is_per_row and node.rounds_needed == 0)
 }
 
 // Each partial value goes in the earliest round that it can, so there are as few rounds as the
 // nesting of aggregates allows.
 pub fn schedule(nodes: [Node]) -> List<Round> {
+  proved require is_well_placed(nodes)
+  claim every node in nodes { node.rounds_needed <= result.size }
+  claim every earlier, round in result { is_round(nodes, earlier + 1, round) }
+  claim sends_only_finished(result) by { sent_values_are_finished(nodes, result) }
+
   var round_count: Size = 0
   for node in nodes { round_count = max(round_count, node.rounds_needed) }
   List.filled_by(round_count, earlier => plan_round(nodes, earlier + 1))
@@ -28,6 +74,9 @@ pub fn schedule(nodes: [Node]) -> List<Round> {
 
 // Rounds are numbered from 1.
 fn plan_round(nodes: [Node], number: Size) -> Round {
+  proved require is_well_placed(nodes)
+  claim is_round(nodes, number, result)
+
   is_read = read_by_shards(nodes, number)
   Round {
     sent: ids_where(
@@ -48,8 +97,23 @@ fn plan_round(nodes: [Node], number: Size) -> Round {
 // Marks the steps whose values a shard needs in this round. The search stops at a value that's the
 // same for every row, so a shard is sent a mean, and not the sum and the count behind it.
 fn read_by_shards(nodes: [Node], number: Size) -> List<Bool> {
+  proved require is_well_placed(nodes)
+  claim result.size == nodes.size
+  claim every id, node in nodes {
+    if result[id] { node.rounds_needed < number }
+  }
+
+  claim has_marked_inputs(nodes, number, result, 0)
+
   var is_read = List.filled(nodes.size, false)
   for id, node in reverse nodes {
+    invariant is_read.size == nodes.size
+    invariant every other in 0..nodes.size {
+      if is_read[other] { nodes[other].rounds_needed < number }
+    }
+
+    invariant has_marked_inputs(nodes, number, is_read, id)
+
     is_due = node.step.is_partial() and node.rounds_needed == number
     if is_due or (node.is_per_row and is_read[id]) {
       for input in node.step.inputs() { is_read[input] = true }
@@ -60,10 +124,70 @@ fn read_by_shards(nodes: [Node], number: Size) -> List<Bool> {
 }
 
 fn ids_where(nodes: [Node], matches: fn(StepId, Node) -> Bool) -> List<StepId> {
+  claim is_ascending(result)
+  claim every id: StepId {
+    result.has(id) == (id < nodes.size and matches(id, nodes[id]))
+  }
+
   var ids = List<StepId>()
   for id, node in nodes {
+    invariant is_ascending(ids)
+    invariant every other: StepId {
+      ids.has(other) == (other < id and matches(other, nodes[other]))
+    }
+
     if matches(id, node) { ids.push(id) }
   }
 
   ids
+}
+
+// The rest of this file is for the proofs.
+
+// What `plan_round` makes sure of.
+spec fn is_round(nodes: [Node], number: Int, round: Round) -> Bool {
+  is_ascending(round.partials)
+    and (every id in round.sent {
+      id < nodes.size and not nodes[id].is_per_row and 0 < nodes[id].rounds_needed < number
+    })
+    and (every id, node in nodes {
+      round.partials.has(id) == (node.step.is_partial() and node.rounds_needed == number)
+        and round.finishing.has(id)
+          == (not node.step.is_partial() and not node.is_per_row and node.rounds_needed == number)
+    })
+    and every id, node in nodes {
+      every input: StepId {
+        if (round.per_row.has(id) or round.partials.has(id)) and node.step.reads(input) {
+          input < nodes.size
+            and (round.per_row.has(input)
+              or round.sent.has(input)
+              or (not nodes[input].is_per_row and nodes[input].rounds_needed == 0))
+        }
+      }
+    }
+}
+
+// From `start` on, every step that the shards compute has had its inputs marked.
+spec fn has_marked_inputs(nodes: [Node], number: Int, is_read: [Bool], start: Int) -> Bool {
+  is_read.size == nodes.size and every id, node in nodes {
+    every input in 0..nodes.size {
+      is_due = node.step.is_partial() and node.rounds_needed == number
+      if id >= start and (is_due or (node.is_per_row and is_read[id])) and node.step.reads(input) {
+        is_read[input]
+      }
+    }
+  }
+}
+
+proof fn sent_values_are_finished(nodes: [Node], rounds: [Round]) {
+  require every earlier, round in rounds { is_round(nodes, earlier + 1, round) }
+  claim sends_only_finished(rounds)
+
+  // A value is finished in the last of the rounds that it needs.
+  prove every position, round in rounds {
+    every id in round.sent {
+      last = nodes[id].rounds_needed - 1
+      0 <= last < position and (rounds[last].partials.has(id) or rounds[last].finishing.has(id))
+    }
+  }
 }
