@@ -36,6 +36,11 @@ internal fn Partial.add_row(edit self, step: Step, values: [Number?], catalog: C
 
 // Returns false if the other value, which came from outside, can't be this step's.
 internal fn Partial.merge(edit self, step: Step, other: Partial, catalog: Catalog) -> Bool {
+  // No raw value is dropped.
+  claim if result and other is :raw(theirs) {
+    (old self) is :raw(mine) and self is :raw(all) and all == mine + theirs
+  }
+
   if step is :reduce(reduction, _) and edit self is :reduced(value) {
     :reduced(other_value) = other else return false
     value = reduction.merge(value, other_value)

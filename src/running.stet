@@ -71,6 +71,9 @@ pub fn Plan.run_on(self, shards: [Table]) -> Map<Text, Number?> fails RunError {
 
 // Does a shard's part of a round.
 pub fn Plan.work(self, request: Request, shard: Table) -> Reply fails RunError {
+  claim if request.plan != @fingerprint { fails }
+  claim if succeeds { result.request == request }
+
   round = @round_of(request)
   var partials = round.partials.map(id => partial.empty(@steps[id], @catalog))
 
@@ -98,6 +101,10 @@ pub fn Plan.work(self, request: Request, shard: Table) -> Reply fails RunError {
 // Merges replies into the one that a single shard with all their rows would give. `run` does this
 // itself, so it's only needed to merge on the way, as in a tree of servers or a shard's batches.
 pub fn Plan.merge(self, request: Request, replies: [Reply]) -> Reply fails RunError {
+  claim if succeeds {
+    every reply in replies { reply.request == request }
+  }
+
   round = @round_of(request)
   var partials = round.partials.map(id => partial.empty(@steps[id], @catalog))
   for reply in replies {
