@@ -18,3 +18,18 @@
 6. If I declared no way to merge an aggregate, the plan says that it needs raw values, and the
    aggregate is given every one of them.
 7. A reply to some other request is refused, and never counted in my answer.
+
+## Other rules that a user would notice
+- A shard with no rows needn't have the plan's columns. Any other is refused if it lacks a column
+  that the round reads. Columns are matched by name, and extra ones are ignored.
+- With no shards at all, the answers are those of no rows.
+- As a condition, any number but 0 is true. `choose` takes its second value if the condition is
+  missing, and `both` and `either` follow SQL's three-valued logic.
+- A sample variance of fewer than two values is missing, as is a minimum or a maximum of none.
+- One of the user's own aggregates skips a row if any of its arguments is missing there.
+- Parts are identical if they're written the same, apart from the order of the two operands of
+  `plus`, `times`, `equals`, `both` and `either`. No other algebra is tried, so `x + x` and `2 * x`
+  are computed separately.
+- Each partial value is computed in the earliest round that it can be. Per-row work that two rounds
+  need is done in both, and a value that two rounds read is sent in both.
+- Two outputs can't have the same name, and nor can two different aggregates or two different Merges.
