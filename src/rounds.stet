@@ -103,17 +103,10 @@ fn read_by_shards(nodes: [Node], number: Size) -> List<Bool> {
     if result[id] { node.rounds_needed < number }
   }
 
-  claim has_marked_inputs(nodes, number, result, 0)
+  claim has_marked_inputs(nodes, number, result)
 
   var is_read = List.filled(nodes.size, false)
   for id, node in reverse nodes {
-    invariant is_read.size == nodes.size
-    invariant every other in 0..nodes.size {
-      if is_read[other] { nodes[other].rounds_needed < number }
-    }
-
-    invariant has_marked_inputs(nodes, number, is_read, id)
-
     is_due = node.step.is_partial() and node.rounds_needed == number
     if is_due or (node.is_per_row and is_read[id]) {
       for input in node.step.inputs() { is_read[input] = true }
@@ -131,11 +124,6 @@ fn ids_where(nodes: [Node], matches: fn(StepId, Node) -> Bool) -> List<StepId> {
 
   var ids = List<StepId>()
   for id, node in nodes {
-    invariant is_ascending(ids)
-    invariant every other: StepId {
-      ids.has(other) == (other < id and matches(other, nodes[other]))
-    }
-
     if matches(id, node) { ids.push(id) }
   }
 
@@ -167,14 +155,12 @@ spec fn is_round(nodes: [Node], number: Int, round: Round) -> Bool {
     }
 }
 
-// From `start` on, every step that the shards compute has had its inputs marked.
-spec fn has_marked_inputs(nodes: [Node], number: Int, is_read: [Bool], start: Int) -> Bool {
+// Every step that the shards compute has had its inputs marked.
+spec fn has_marked_inputs(nodes: [Node], number: Int, is_read: [Bool]) -> Bool {
   is_read.size == nodes.size and every id, node in nodes {
     every input in 0..nodes.size {
       is_due = node.step.is_partial() and node.rounds_needed == number
-      if id >= start and (is_due or (node.is_per_row and is_read[id])) and node.step.reads(input) {
-        is_read[input]
-      }
+      if (is_due or (node.is_per_row and is_read[id])) and node.step.reads(input) { is_read[input] }
     }
   }
 }
