@@ -17,7 +17,8 @@
    has to be sent back to the shards.
 6. If I declared no way to merge an aggregate, the plan says that it needs raw values, and the
    aggregate is given every one of them.
-7. A reply to some other request is refused, and never counted in my answer.
+7. A reply to some other request is refused, and never counted in my answer. So is one with a partial
+   value that no rows could have: a missing count or sum, or a count that's negative or isn't whole.
 
 ## Other rules that a user would notice
 - A shard with no rows needn't have the plan's columns. Any other is refused if it lacks a column

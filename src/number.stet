@@ -68,6 +68,15 @@ pub fn Number.sign(self) -> Int {
   }
 }
 
+internal fn Number.is_whole(self) -> Bool {
+  claim result == (@value().top % @value().bottom == 0)
+
+  match @form {
+    :small(small) => small.top % small.bottom == 0
+    :large(large) => large.top.div_rem_truncated(large.bottom)?.remainder.is_zero() == true
+  }
+}
+
 pub fn Number.negated(self) -> Number {
   claim result.value() == @value().negated()
 

@@ -43,6 +43,7 @@ internal fn Partial.merge(edit self, step: Step, other: Partial, catalog: Catalo
 
   if step is :reduce(reduction, _) and edit self is :reduced(value) {
     :reduced(other_value) = other else return false
+    if not reduction.allows(other_value) { return false }
     value = reduction.merge(value, other_value)
   } else if step is :accumulate(name, _) and edit self is :state(state) {
     :state(other_state) = other else return false

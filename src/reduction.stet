@@ -25,6 +25,15 @@ internal fn Reduction.of_row(self, value: Number?) -> Number? {
   if self == :count and value is not none { Number(1) } else { value }
 }
 
+// Whether any rows could have this partial value.
+internal fn Reduction.allows(self, partial: Number?) -> Bool {
+  match self {
+    :count => partial is some(count) and count.is_whole() and count.sign() >= 0
+    :sum => partial is not none
+    :minimum | :maximum => true
+  }
+}
+
 internal fn Reduction.merge(self, left: Number?, right: Number?) -> Number? {
   claim is_same(value_of(result), @merged(value_of(left), value_of(right)))
 

@@ -1,4 +1,4 @@
-// Each size that's checked is tried with too few, too many and the right number.
+// Each refusal is tried from both sides, and with what it should accept.
 import shardsplit { Number, Partial, Plan, Reply, Request, Table, split }
 import ./examples { distinct, earliest, median }
 import ./helpers { rows_above_mean, shard, x }
@@ -78,4 +78,35 @@ test "a row has to have a value for each column" {
   size = each(0, 1, 3)
   expect table.add_row(List.filled(size, none)) fails :wrong_width(size, 2)
   expect table.rows.size == 1
+}
+
+fn reduced(text: Str) -> List<Partial> { [:reduced(Number.parse(text))] }
+
+test "a count has to be whole, and not negative or missing" {
+  plan = split([("count", x().count())])
+  huge = "100000000000000000000"
+  expect merge_with(plan, reduced(each("0", "3", huge))) succeeds
+  expect merge_with(
+    plan,
+    reduced(each("missing", "-1", "-2", "1/2", "7/2", "-{huge}", "{huge}/3")),
+  ) fails :wrong_reply
+}
+
+test "a sum can be any number, but can't be missing" {
+  plan = split([("sum", x().sum())])
+  expect merge_with(plan, reduced(each("0", "-2", "1/2"))) succeeds
+  expect merge_with(plan, [:reduced(none)]) fails :wrong_reply
+}
+
+test "a minimum or a maximum can be any number, or missing" {
+  plan = split([("a", each(x().minimum(), x().maximum()))])
+  expect merge_with(plan, reduced(each("missing", "0", "-2", "1/2"))) succeeds
+}
+
+test "a run whose only reply is impossible has no answer" {
+  plan = split([("mean", x().mean())])
+  (count, sum) = each<(Number?, Number?)>((Number(2), none), (Number(-2), Number(6)))
+  expect plan.run(request => [
+    Reply { request, partials: [:reduced(count), :reduced(sum)] },
+  ]) fails :wrong_reply
 }
