@@ -12,6 +12,7 @@ import ./src/operators
 import ./src/partial
 import ./src/plan
 import ./src/ratio
+import ./src/rational
 import ./src/reduction
 import ./src/rounds
 import ./src/table
@@ -20,6 +21,7 @@ pub type Number = number.Number
 
 // A Number's value, for use in claims.
 pub type Ratio = ratio.Ratio
+pub type Rational = rational.Rational
 
 pub type Formula = formula.Formula
 pub type Builtin = formula.Builtin

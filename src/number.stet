@@ -3,6 +3,7 @@ part number_conversions
 
 import big { Integer }
 import ./ratio { Ratio, whole_ratio }
+import ./rational { Rational, integer }
 
 // A number has only one form, so `==` compares values: it's in lowest terms, and it's large only if
 // it can't be small. Arithmetic on small numbers doesn't allocate.
@@ -23,11 +24,23 @@ pub spec fn Number.value(self) -> Ratio {
   }
 }
 
+// The same value, in the one form that it has.
+pub spec fn Number.rational(self) -> Rational {
+  opaque
+  Rational.of(@value())
+}
+
+// The value of a number that may be missing.
+pub spec fn value_of(number: Number?) -> Rational? { (try number).rational() }
+
 spec fn Small.value(self) -> Ratio { Ratio { top: @top, bottom: @bottom } }
 spec fn Large.value(self) -> Ratio { Ratio { top: @top.value(), bottom: @bottom.value() } }
 
 pub fn Number.new(whole: Int) -> Number {
   claim result.value().equals(whole_ratio(whole))
+  claim result.rational() == integer(whole) by {
+    rational.forms_compare(result.value(), whole_ratio(whole))
+  }
 
   reduced(whole, 1) else packed(Integer.from_int(whole), Integer.from_int(1))
 }
@@ -61,6 +74,10 @@ pub fn Number.denominator(self) -> Integer {
 // Returns -1, 0 or 1.
 pub fn Number.sign(self) -> Int {
   claim result == if @value().top < 0 { -1 } else if @value().top == 0 { 0 } else { 1 }
+  claim (result == 0) == (@rational() == integer(0))
+      and (result < 0) == @rational().is_below(integer(0)) by {
+    rational.forms_compare(@value(), whole_ratio(0))
+  }
 
   match @form {
     :small(small) => small.top.sign()
@@ -79,6 +96,7 @@ internal fn Number.is_whole(self) -> Bool {
 
 pub fn Number.negated(self) -> Number {
   claim result.value() == @value().negated()
+  claim result.rational() == @rational().negated() by { rational.forms_negate(@value()) }
 
   match @form {
     :small(small) => Number { form: :small(Small { top: -small.top, bottom: small.bottom }) }
@@ -88,6 +106,10 @@ pub fn Number.negated(self) -> Number {
 
 pub fn Number.plus(self, other: Number) -> Number {
   claim result.value().equals(@value().plus(other.value()))
+  claim result.rational() == @rational().plus(other.rational()) by {
+    rational.forms_add(@value(), other.value())
+    rational.forms_compare(result.value(), @value().plus(other.value()))
+  }
 
   if @form is :small(a) and other.form is :small(b) and small_sum(a, b) is some(sum) { return sum }
   large_sum(@widened(), other.widened())
@@ -95,12 +117,17 @@ pub fn Number.plus(self, other: Number) -> Number {
 
 pub fn Number.minus(self, other: Number) -> Number {
   claim result.value().equals(@value().plus(other.value().negated()))
+  claim result.rational() == @rational().minus(other.rational())
 
   @plus(other.negated())
 }
 
 pub fn Number.times(self, other: Number) -> Number {
   claim result.value().equals(@value().times(other.value()))
+  claim result.rational() == @rational().times(other.rational()) by {
+    rational.forms_multiply(@value(), other.value())
+    rational.forms_compare(result.value(), @value().times(other.value()))
+  }
 
   if @form is :small(a) and other.form is :small(b) and small_product(a, b) is some(product) {
     return product
@@ -113,6 +140,7 @@ pub fn Number.times(self, other: Number) -> Number {
 pub fn Number.over(self, divisor: Number) -> Number? {
   claim (result is none) == (divisor.value().top == 0)
   claim if result is some(quotient) { quotient.value().times(divisor.value()).equals(@value()) }
+  claim value_of(result) == @rational().over(divisor.rational())
 
   @times(try divisor.reciprocal())
 }
@@ -128,6 +156,13 @@ pub fn Number.compare(self, other: Number) -> Int {
       1
     }
 
+  claim (result == 0) == (@rational() == other.rational())
+      and (result < 0) == @rational().is_below(other.rational())
+      and (result > 0) == other.rational().is_below(@rational()) by {
+    rational.forms_compare(@value(), other.value())
+    rational.forms_compare(other.value(), @value())
+  }
+
   if @form is :small(a) and other.form is :small(b) {
     left = i128(a.top) * b.bottom
     right = i128(b.top) * a.bottom
@@ -140,6 +175,11 @@ pub fn Number.compare(self, other: Number) -> Int {
 fn Number.reciprocal(self) -> Number? {
   claim (result is none) == (@value().top == 0)
   claim if result is some(inverse) { inverse.value().times(@value()).equals(whole_ratio(1)) }
+  claim (result is none) == (@rational() == integer(0))
+  claim if result is some(inverse) { inverse.rational() == @rational().inverse() } by {
+    rational.forms_invert(@value())
+    prove if result is some(inverse) { inverse.value() == @value().inverse() }
+  }
 
   sign = @sign()
   if sign == 0 { return none }

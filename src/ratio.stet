@@ -17,3 +17,13 @@ pub spec fn Ratio.plus(self, other: Ratio) -> Ratio {
 pub spec fn Ratio.times(self, other: Ratio) -> Ratio {
   Ratio { top: @top * other.top, bottom: @bottom * other.bottom }
 }
+
+// 0 has no inverse, and is left as it is.
+pub spec fn Ratio.inverse(self) -> Ratio {
+  if @top == 0 { return self }
+  if @top < 0 {
+    Ratio { top: -@bottom, bottom: -@top }
+  } else {
+    Ratio { top: @bottom, bottom: @top }
+  }
+}
