@@ -1,7 +1,9 @@
 // What the operators in a formula mean. As in SQL, a value may be missing, and an operator that's
 // given a missing value usually returns one. True is 1 and false is 0, and as a condition any
 // number but 0 is true.
-import ./number { Number }
+import ./meaning
+import ./number { Number, value_of }
+import ./rational { Rational }
 
 pub type Unary = negate | absolute | is_false | is_missing
 
@@ -19,6 +21,8 @@ pub table Binary | symbol: Str | commutes: Bool {
 }
 
 internal fn Unary.apply(self, operand: Number?) -> Number? {
+  claim value_of(result) == meaning.unary(self, value_of(operand))
+
   match self {
     :negate => (try operand).negated()
     :absolute => if (try operand).sign() < 0 { operand?.negated() } else { operand }
@@ -28,6 +32,8 @@ internal fn Unary.apply(self, operand: Number?) -> Number? {
 }
 
 internal fn Binary.apply(self, left: Number?, right: Number?) -> Number? {
+  claim value_of(result) == meaning.binary(self, value_of(left), value_of(right))
+
   match self {
     :add => (try left).plus(try right)
     :subtract => (try left).minus(try right)
@@ -42,7 +48,11 @@ internal fn Binary.apply(self, left: Number?, right: Number?) -> Number? {
   }
 }
 
-internal fn is_true(condition: Number?) -> Bool { as_bool(condition) == true }
+internal fn is_true(condition: Number?) -> Bool {
+  claim result == meaning.holds(value_of(condition))
+
+  as_bool(condition) == true
+}
 
 // One false operand decides an `and`, and one true operand an `or`, even if the other is missing.
 fn connective(left: Number?, right: Number?, deciding: Bool) -> Number? {
@@ -53,3 +63,15 @@ fn connective(left: Number?, right: Number?, deciding: Bool) -> Number? {
 fn as_bool(value: Number?) -> Bool? { (try value).sign() != 0 }
 
 fn truth(holds: Bool) -> Number { Number(Int(holds)) }
+
+// A plan swaps the operands of these operators, so that it can share more steps.
+internal proof fn commuting_is_marked(operator: Binary, a: Rational?, b: Rational?) {
+  claim if operator.commutes {
+    meaning.binary(operator, a, b) == meaning.binary(operator, b, a)
+  }
+
+  if a is some(left) and b is some(right) {
+    rational.adding_commutes(left, right)
+    rational.multiplying_commutes(left, right)
+  }
+}
