@@ -5,6 +5,7 @@ pub module
 
 import ./src/aggregate
 import ./src/formula
+import ./src/formula_claims
 import ./src/graph
 import ./src/merge
 import ./src/number
