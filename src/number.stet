@@ -87,6 +87,7 @@ pub fn Number.sign(self) -> Int {
 
 internal fn Number.is_whole(self) -> Bool {
   claim result == (@value().top % @value().bottom == 0)
+  claim result == @rational().is_whole() by { rational.forms_are_whole(@value()) }
 
   match @form {
     :small(small) => small.top % small.bottom == 0

@@ -47,6 +47,11 @@ pub spec fn Rational.is_below(self, other: Rational) -> Bool {
   @ratio.is_below(other.ratio)
 }
 
+pub spec fn Rational.is_whole(self) -> Bool {
+  opaque
+  @ratio.top % @ratio.bottom == 0
+}
+
 // These say that any form of a fraction can be used to work with it.
 
 pub proof fn forms_compare(a: Ratio, b: Ratio) {
@@ -86,6 +91,21 @@ pub proof fn forms_invert(a: Ratio) {
 
   form_is_equal(a)
   forms_compare(Rational.of(a).ratio.inverse(), a.inverse())
+}
+
+pub proof fn forms_are_whole(a: Ratio) {
+  claim Rational.of(a).is_whole() == (a.top % a.bottom == 0)
+
+  form_is_equal(a)
+  stays_whole(a, Rational.of(a).ratio)
+  stays_whole(Rational.of(a).ratio, a)
+}
+
+proof fn stays_whole(a: Ratio, b: Ratio) {
+  require a.equals(b)
+  claim if a.top % a.bottom == 0 { b.top % b.bottom == 0 } by {
+    prove b.top == a.top / a.bottom * b.bottom
+  }
 }
 
 proof fn form_is_equal(a: Ratio) { claim Rational.of(a).ratio.equals(a) }
