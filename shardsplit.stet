@@ -15,6 +15,7 @@ import ./src/plan
 import ./src/ratio
 import ./src/rational
 import ./src/reduction
+import ./src/rewriting
 import ./src/rounds
 import ./src/table
 

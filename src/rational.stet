@@ -142,6 +142,59 @@ pub proof fn integers_add(a: Int, b: Int) {
   forms_add(whole_ratio(a), whole_ratio(b))
 }
 
+pub proof fn integers_subtract(a: Int, b: Int) {
+  claim integer(a).minus(integer(b)) == integer(a - b)
+
+  forms_negate(whole_ratio(b))
+  integers_add(a, -b)
+}
+
+pub proof fn over_is_undone(a: Rational, b: Rational) {
+  claim if a.over(b) is some(quotient) { quotient.times(b) == a }
+
+  is_its_form(a)
+  is_its_form(b)
+  forms_compare(b.ratio, whole_ratio(0))
+  forms_multiply(a.ratio, b.ratio.inverse())
+  forms_multiply(a.ratio.times(b.ratio.inverse()), b.ratio)
+  forms_compare(a.ratio.times(b.ratio.inverse()).times(b.ratio), a.ratio)
+}
+
+pub proof fn minus_itself(a: Rational) {
+  claim a.minus(a) == integer(0)
+
+  is_its_form(a)
+  forms_add(a.ratio, a.ratio.negated())
+  forms_compare(a.ratio.plus(a.ratio.negated()), whole_ratio(0))
+}
+
+pub proof fn multiplying_by_zero_and_one(a: Rational) {
+  claim a.times(integer(0)) == integer(0) and a.times(integer(1)) == a
+
+  is_its_form(a)
+  forms_multiply(a.ratio, whole_ratio(0))
+  forms_multiply(a.ratio, whole_ratio(1))
+  forms_compare(a.ratio.times(whole_ratio(0)), whole_ratio(0))
+}
+
+pub proof fn negation_moves_out(a: Rational, b: Rational) {
+  claim a.negated().times(b) == a.times(b).negated()
+
+  is_its_form(b)
+  forms_multiply(a.ratio.negated(), b.ratio)
+  forms_negate(a.ratio.times(b.ratio))
+}
+
+pub proof fn multiplying_distributes(a: Rational, b: Rational, c: Rational) {
+  claim a.times(b.plus(c)) == a.times(b).plus(a.times(c))
+
+  (x, y, z) = (a.ratio, b.ratio, c.ratio)
+  is_its_form(a)
+  forms_multiply(x, y.plus(z))
+  forms_add(x.times(y), x.times(z))
+  forms_compare(x.times(y.plus(z)), x.times(y).plus(x.times(z)))
+}
+
 pub proof fn order_is_total(a: Rational, b: Rational) {
   claim a.is_below(b) or a == b or b.is_below(a)
   claim not (a.is_below(b) and b.is_below(a))

@@ -25,7 +25,7 @@ pub spec fn variance(values: [Rational], divisor: Int) -> Rational? {
   total(squared_deviations(values, try mean(values))).over(integer(divisor))
 }
 
-spec fn squared_deviations(values: [Rational], center: Rational) -> [Rational] {
+pub spec fn squared_deviations(values: [Rational], center: Rational) -> [Rational] {
   values.map(value => value.minus(center).times(value.minus(center)))
 }
 
@@ -55,4 +55,90 @@ pub proof fn extremes_are_extreme(values: [Rational]) {
       }
     }
   }
+}
+
+pub spec fn squares(values: [Rational]) -> [Rational] { values.map(value => value.times(value)) }
+
+// This is why a variance takes one round, and not a second after the mean is known.
+pub proof fn deviations_from_sums(values: [Rational]) {
+  claim if mean(values) is some(center) {
+    total(squared_deviations(values, center))
+      == total(squares(values)).minus(total(values).times(center))
+  }
+
+  if mean(values) is some(center) {
+    (sum, count) = (total(values), integer(values.size))
+    deviations_expand(values, center)
+
+    // The deviations themselves add up to 0.
+    rational.over_is_undone(sum, count)
+    rational.negation_moves_out(center, count)
+    rational.minus_itself(sum)
+    prove shifted(sum, count, center) == integer(0)
+
+    rational.multiplying_by_zero_and_one(center.negated())
+    rational.adding_zero(shifted(total(squares(values)), sum, center))
+    rational.negation_moves_out(center, sum)
+    rational.multiplying_commutes(center, sum)
+  }
+}
+
+// This is a - c b.
+spec fn shifted(a: Rational, b: Rational, c: Rational) -> Rational { a.plus(c.negated().times(b)) }
+
+// For any center c, the sum of (x - c)² is the sum of x (x - c), less c times the sum of x - c.
+proof fn deviations_expand(values: [Rational], c: Rational) {
+  decreases values.size
+  claim total(squared_deviations(values, c)) == shifted(
+    shifted(total(squares(values)), total(values), c),
+    shifted(total(values), integer(values.size), c),
+    c,
+  )
+
+  if values.last() is some(x) {
+    before = values[..values.size - 1]
+    (squared, sum, count) = (total(squares(before)), total(before), integer(before.size))
+    deviations_expand(before, c)
+    prove squared_deviations(values, c)[..before.size] == squared_deviations(before, c)
+    prove squares(values)[..before.size] == squares(before)
+    rational.integers_add(before.size, 1)
+    shifts_add(squared, x.times(x), sum, x, c)
+    shifts_add(sum, x, count, integer(1), c)
+    shifts_add(
+      shifted(squared, sum, c),
+      shifted(x.times(x), x, c),
+      shifted(sum, count, c),
+      shifted(x, integer(1), c),
+      c,
+    )
+    square_expands(x, c)
+  } else {
+    rational.multiplying_by_zero_and_one(c.negated())
+    rational.adding_zero(integer(0))
+  }
+}
+
+proof fn shifts_add(a: Rational, more_a: Rational, b: Rational, more_b: Rational, c: Rational) {
+  claim shifted(a.plus(more_a), b.plus(more_b), c)
+    == shifted(a, b, c).plus(shifted(more_a, more_b, c))
+
+  (scaled, more_scaled) = (c.negated().times(b), c.negated().times(more_b))
+  rational.multiplying_distributes(c.negated(), b, more_b)
+  rational.adding_associates(a, more_a, scaled.plus(more_scaled))
+  rational.adding_associates(more_a, scaled, more_scaled)
+  rational.adding_commutes(more_a, scaled)
+  rational.adding_associates(scaled, more_a, more_scaled)
+  rational.adding_associates(a, scaled, more_a.plus(more_scaled))
+}
+
+proof fn square_expands(x: Rational, c: Rational) {
+  claim x.minus(c).times(x.minus(c))
+    == shifted(shifted(x.times(x), x, c), shifted(x, integer(1), c), c)
+
+  rational.multiplying_by_zero_and_one(c.negated())
+  rational.multiplying_distributes(x.minus(c), x, c.negated())
+  rational.multiplying_commutes(x.minus(c), x)
+  rational.multiplying_commutes(x.minus(c), c.negated())
+  rational.multiplying_distributes(x, x, c.negated())
+  rational.multiplying_commutes(x, c.negated())
 }
