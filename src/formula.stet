@@ -86,6 +86,8 @@ pub fn Formula.population_variance(take self) -> Formula { :aggregate(:populatio
 pub fn Formula.sample_variance(take self) -> Formula { :aggregate(:sample_variance, self) }
 
 internal fn Formula.operands(self) -> List<read Formula> {
+  claim result == @children()
+
   match self {
     :constant(_) | :column(_) => []
     :unary(_, operand) | :aggregate(_, operand) => [operand]
@@ -102,12 +104,38 @@ internal fn Formula.operands(self) -> List<read Formula> {
 // Lists every subtree, each after its operands. It doesn't recurse, since a formula that a program
 // built in a loop can be very deep.
 internal fn Formula.parts_bottom_up(self) -> List<read Formula> {
+  claim builds(result, [], self)
+
   var parts = List<read Formula>(), pending: List<read Formula> = [self]
   while pending.pop() is some(part) {
+    invariant builds(parts.reversed(), pending, self)
+
     parts.push(part)
     pending.append(part.operands())
   }
 
   parts.reverse()
   parts
+}
+
+internal spec fn Formula.children(self) -> [Formula] {
+  match self {
+    :constant(_) | :column(_) => []
+    :unary(_, operand) | :aggregate(_, operand) => [operand]
+    :binary(_, left, right) => [left, right]
+    :choice(condition, if_true, otherwise) => [condition, if_true, otherwise]
+    :own(_, arguments) => arguments
+  }
+}
+
+// Whether each part in turn finds its operands on top of the stack and takes their place, until
+// only the root is left.
+internal spec fn builds(parts: [Formula], stack: [Formula], root: Formula) -> Bool {
+  decreases parts.size
+
+  part = parts.first() else return stack == [root]
+  below = stack.size - part.children().size
+  below >= 0
+    and stack[below..] == part.children()
+    and builds(parts[1..], stack[..below] + [part], root)
 }

@@ -2,10 +2,11 @@
 // aggregate has become partial values and a formula that finishes them.
 import json { Json }
 import ./aggregate { Aggregate, AggregateError, Catalog }
-import ./formula { Builtin, Formula }
+import ./formula { Builtin, Formula, builds }
 import ./number { Number }
 import ./operators { Binary, Unary }
 import ./reduction { Reduction }
+import ./rewriting { deviations_of, mean_of, stands_for }
 
 // A step's position in its graph.
 pub type StepId = Size
@@ -33,13 +34,45 @@ pub data Node {
   is_per_row: Bool,
   // How many rounds have to end before the step can have a value.
   rounds_needed: Size,
+  // The step and all that it reads, written out as a formula.
+  formula: ProofOnly<Formula>,
 }
 
 pub type Graph { pub readonly nodes: List<Node> = [], ids: Map<Step, StepId> = Map() }
   // No step is there twice, since each is found at its own position.
   claim every id, node in @nodes { @ids.get(node.step) == id }
-  claim every _, id in @ids { id < @nodes.size }
+  claim every step, id in @ids { id < @nodes.size and @nodes[id].step == step }
   claim is_well_placed(@nodes)
+  claim is_written_out(@nodes)
+  claim every method { (old @nodes).is_prefix_of(@nodes) }
+
+pub spec fn is_written_out(nodes: [Node]) -> Bool {
+  every node in nodes { node.formula == written_out(node.step, nodes) }
+}
+
+// The partial value of one of the user's own aggregates becomes an aggregate with no name.
+pub spec fn written_out(step: Step, nodes: [Node]) -> Formula {
+  match step {
+    :constant(value) => :constant(value)
+    :column(name) => :column(name)
+    :unary(operator, a) => :unary(operator, formula_at(nodes, a))
+    :binary(operator, a, b) => :binary(operator, formula_at(nodes, a), formula_at(nodes, b))
+    :choice(condition, a, b) =>
+      :choice(formula_at(nodes, condition), formula_at(nodes, a), formula_at(nodes, b))
+    :reduce(reduction, a) => :aggregate(reduction.builtin(), formula_at(nodes, a))
+    :accumulate(_, _) | :collect(_) => :own("", [])
+    :finish(name, _) => :own(name, [])
+  }
+}
+
+pub spec fn formula_at(nodes: [Node], id: Int) -> Formula {
+  if 0 <= id < nodes.size { nodes[id].formula } else { :constant(none) }
+}
+
+// Whether a step has this formula's value, on any rows.
+pub spec fn computes(nodes: [Node], id: Int, formula: Formula) -> Bool {
+  0 <= id < nodes.size and stands_for(nodes[id].formula, formula)
+}
 
 // Each step comes after its inputs, and is placed where and when they can be had.
 pub spec fn is_well_placed(nodes: [Node]) -> Bool {
@@ -81,15 +114,28 @@ pub fn Step.inputs(self) -> List<StepId> {
 // Whether each shard computes this step from its own rows, for the results to be merged.
 pub fn Step.is_partial(self) -> Bool { self is :reduce(_, _) | :accumulate(_, _) | :collect(_) }
 
+spec fn computes_all(nodes: [Node], ids: [StepId], formulas: [Formula]) -> Bool {
+  ids.size == formulas.size and every at, id in ids { computes(nodes, id, formulas[at]) }
+}
+
 pub fn Graph.new() -> Graph { Graph {} }
 
 // Adds whichever of the formula's steps aren't there yet, and returns the one that has its value.
 pub fn Graph.add_formula(edit self, formula: Formula, catalog: Catalog) -> StepId
     fails AggregateError {
+  claim if succeeds { computes(@nodes, result, formula) }
+
   // The steps of the operands whose operator hasn't been reached yet.
   var waiting = List<StepId>()
-  for part in formula.parts_bottom_up() {
+  spec var stack: [Formula] = []
+  parts = formula.parts_bottom_up()
+  for at, part in parts {
+    invariant (old @nodes).is_prefix_of(@nodes)
+    invariant builds(parts[at..], stack, formula)
+    invariant computes_all(@nodes, waiting, stack)
+
     inputs = waiting.split_off(waiting.size - part.operands().size)
+    spec stack = stack[..waiting.size] + [part]
     waiting.push(@add_part(part, inputs, catalog))
   }
 
@@ -97,6 +143,13 @@ pub fn Graph.add_formula(edit self, formula: Formula, catalog: Catalog) -> StepI
 }
 
 fn Graph.add_part(edit self, part: Formula, inputs: [StepId], catalog: Catalog) -> StepId {
+  proved require computes_all(@nodes, inputs, part.children())
+  claim if succeeds { computes(@nodes, result, part) } by {
+    if part is :aggregate(builtin, argument) {
+      rewriting.argument_is_replaced(builtin, (old @nodes)[inputs[0]].formula, argument)
+    }
+  }
+
   match part {
     :constant(value) => @add(:constant(value))
     :column(name) => @add(:column(name))
@@ -109,6 +162,8 @@ fn Graph.add_part(edit self, part: Formula, inputs: [StepId], catalog: Catalog) 
 }
 
 fn Graph.add_own(edit self, aggregate: Aggregate, inputs: [StepId]) -> StepId {
+  claim result < @nodes.size and @nodes[result].formula is :own(_, _)
+
   partial = match aggregate.method {
     :mergeable(merge, _) => @add(:accumulate(merge.name, inputs))
     :raw(_) => @add(:collect(inputs))
@@ -118,6 +173,10 @@ fn Graph.add_own(edit self, aggregate: Aggregate, inputs: [StepId]) -> StepId {
 }
 
 fn Graph.add_builtin(edit self, builtin: Builtin, input: StepId) -> StepId {
+  proved require input < @nodes.size
+  spec x = (old @nodes)[input].formula
+  claim computes(@nodes, result, :aggregate(builtin, x)) by { rewriting.mean_is_rewritten(x) }
+
   match builtin {
     :count => @add(:reduce(:count, input))
     :sum => @add(:reduce(:sum, input))
@@ -136,6 +195,14 @@ fn Graph.add_builtin(edit self, builtin: Builtin, input: StepId) -> StepId {
 // The squared deviations from the mean add up to sum(x * x) - sum(x) * sum(x) / count(x), which
 // takes one round and not two. That subtraction would lose digits with floats, but is exact here.
 fn Graph.add_variance(edit self, input: StepId, is_sample: Bool) -> StepId {
+  proved require input < @nodes.size
+  spec x = (old @nodes)[input].formula
+  claim computes(
+    @nodes,
+    result,
+    :aggregate(if is_sample { :sample_variance } else { :population_variance }, x),
+  )
+
   count = @add(:reduce(:count, input))
   sum = @add(:reduce(:sum, input))
   square = @add_binary(:multiply, input, input)
@@ -143,19 +210,44 @@ fn Graph.add_variance(edit self, input: StepId, is_sample: Bool) -> StepId {
   mean = @add_binary(:divide, sum, count)
   correction = @add_binary(:multiply, sum, mean)
   deviations = @add_binary(:subtract, sum_of_squares, correction)
+  prove formula_at(@nodes, mean) == mean_of(x)
+  prove formula_at(@nodes, deviations) == deviations_of(x)
+  proof rewriting.population_variance_is_rewritten(x)
   if not is_sample { return @add_binary(:divide, deviations, count) }
   one = @add(:constant(Number(1)))
+  proof if @nodes[one].step is :constant(some(number)) {
+    rewriting.sample_variance_is_rewritten(x, number)
+  }
+
   degrees_of_freedom = @add_binary(:subtract, count, one)
   @add_binary(:divide, deviations, degrees_of_freedom)
 }
 
 // Puts operands in a fixed order where that's allowed, so that x * y and y * x are one step.
 fn Graph.add_binary(edit self, operator: Binary, left: StepId, right: StepId) -> StepId {
+  proved require left < @nodes.size and right < @nodes.size
+  spec a = (old @nodes)[left].formula
+  spec b = (old @nodes)[right].formula
+  claim left < result and right < result and result < @nodes.size
+  claim @nodes[result].formula
+    == if operator.commutes and right < left {
+      Formula.binary(operator, b, a)
+    } else {
+      :binary(operator, a, b)
+    }
+
+  claim computes(@nodes, result, :binary(operator, a, b)) by {
+    rewriting.operands_swap(operator, a, b)
+  }
+
   if operator.commutes and right < left { return @add(:binary(operator, right, left)) }
   @add(:binary(operator, left, right))
 }
 
 fn Graph.add(edit self, take step: Step) -> StepId {
+  claim result < @nodes.size and @nodes[result].step == step
+  claim @nodes[result].formula == written_out(step, old @nodes)
+
   if @ids.get(step) is some(id) { return id }
   id = @nodes.size
   @ids[step] = id
@@ -165,7 +257,7 @@ fn Graph.add(edit self, take step: Step) -> StepId {
 
 // Works out where and when a step can run, from its inputs.
 fn placed(take step: Step, nodes: [Node]) -> Node {
-  claim result.step == old step
+  claim result.step == old step and result.formula == written_out(step, nodes)
   claim if result.step.is_partial() { not result.is_per_row and result.rounds_needed > 0 }
   claim every input: StepId {
     if result.step.reads(input) { input < nodes.size and can_follow(result, nodes[input]) }
@@ -184,9 +276,10 @@ fn placed(take step: Step, nodes: [Node]) -> Node {
     rounds_needed = max(rounds_needed, nodes[input].rounds_needed)
   }
 
+  formula: ProofOnly<Formula> = proof_only(written_out(step, nodes))
   if step.is_partial() {
-    return Node { step, is_per_row: false, rounds_needed: rounds_needed + 1 }
+    return Node { step, is_per_row: false, rounds_needed: rounds_needed + 1, formula }
   }
 
-  Node { step, is_per_row, rounds_needed }
+  Node { step, is_per_row, rounds_needed, formula }
 }

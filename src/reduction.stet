@@ -1,5 +1,6 @@
 // The four partial values that every built-in aggregate is made from. A shard merges its rows in
 // the same way that shards are merged, so there is no line between shards that could matter.
+import ./formula { Builtin }
 import ./meaning { present }
 import ./number { Number, value_of }
 import ./ratio { whole_ratio }
@@ -50,6 +51,16 @@ internal fn Reduction.merge(self, left: Number?, right: Number?) -> Number? {
     :count | :sum => a.plus(b)
     :minimum => if a.compare(b) <= 0 { a } else { b }
     :maximum => if a.compare(b) >= 0 { a } else { b }
+  }
+}
+
+// The aggregate whose answer is this partial value, once every row is merged into it.
+internal spec fn Reduction.builtin(self) -> Builtin {
+  match self {
+    :count => :count
+    :sum => :sum
+    :minimum => :minimum
+    :maximum => :maximum
   }
 }
 
