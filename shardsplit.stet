@@ -17,6 +17,7 @@ import ./src/rational
 import ./src/reduction
 import ./src/rewriting
 import ./src/rounds
+import ./src/summary
 import ./src/table
 
 pub type Number = number.Number

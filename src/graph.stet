@@ -99,6 +99,16 @@ pub spec fn Step.reads(self, id: Int) -> Bool {
   }
 }
 
+internal spec fn Step.operands(self) -> [StepId] {
+  match self {
+    :constant(_) | :column(_) => []
+    :unary(_, input) | :reduce(_, input) | :finish(_, input) => [input]
+    :binary(_, left, right) => [left, right]
+    :choice(condition, if_true, otherwise) => [condition, if_true, otherwise]
+    :accumulate(_, inputs) | :collect(inputs) => inputs
+  }
+}
+
 pub fn Step.inputs(self) -> List<StepId> {
   claim every id: StepId { result.has(id) == @reads(id) }
 

@@ -1,7 +1,10 @@
 // The partial values that shards reply with, and how each kind starts, grows, merges and finishes.
 import ./aggregate { Aggregate, Catalog }
 import ./graph { Step, StepId }
-import ./number { Number }
+import ./meaning { present }
+import ./number { Number, value_of }
+import ./rational { Rational }
+import ./summary { Summary, raw_values_of, values_of }
 
 pub type Partial =
   // A count, a sum, a minimum or a maximum.
@@ -11,8 +14,24 @@ pub type Partial =
   // Each row's arguments, for an aggregate that can't be merged.
   | raw(List<List<Number>>)
 
+internal spec fn Partial.summary(self) -> Summary {
+  match self {
+    :reduced(number) => :reduced(value_of(number))
+    :state(_) => :state
+    :raw(rows) => :raw(raw_values_of(rows))
+  }
+}
+
+internal spec fn values_at(ids: [StepId], values: [Number?]) -> [Rational?] {
+  ids.map(id => value_at(id, values))
+}
+
+internal spec fn value_at(id: Int, values: [Number?]) -> Rational? { value_of(try values.get(id)) }
+
 // Returns a step's partial value for no rows.
 internal fn empty(step: Step, catalog: Catalog) -> Partial {
+  claim result.summary() == summary.of_rows(step, [])
+
   match step {
     :reduce(reduction, _) => :reduced(reduction.empty())
     :accumulate(name, _) => :state(catalog.merges[name].empty)
@@ -23,6 +42,12 @@ internal fn empty(step: Step, catalog: Catalog) -> Partial {
 
 // Adds one row, given the values that the steps have on it.
 internal fn Partial.add_row(edit self, step: Step, values: [Number?], catalog: Catalog) {
+  claim @summary() == summary.merged(
+    step,
+    (old self).summary(),
+    summary.of_one_row(step, values_at(step.operands(), values)),
+  )
+
   if step is :reduce(reduction, input) and edit self is :reduced(value) {
     value = reduction.merge(value, reduction.of_row(values[input]))
   } else if step is :accumulate(name, inputs) and edit self is :state(state) {
@@ -36,6 +61,11 @@ internal fn Partial.add_row(edit self, step: Step, values: [Number?], catalog: C
 
 // Returns false if the other value, which came from outside, can't be this step's.
 internal fn Partial.merge(edit self, step: Step, other: Partial, catalog: Catalog) -> Bool {
+  claim result == summary.fits(step, other.summary())
+  claim if result {
+    @summary() == summary.merged(step, (old self).summary(), other.summary())
+  }
+
   // No raw value is dropped.
   claim if result and other is :raw(theirs) {
     (old self) is :raw(mine) and self is :raw(all) and all == mine + theirs
@@ -74,9 +104,21 @@ internal fn Partial.finish(self, aggregate: Aggregate) -> Number? {
 
 // Returns none if any of them is missing.
 fn arguments(inputs: [StepId], values: [Number?]) -> List<Number>? {
-  var present = List<Number>()
-  for input in inputs { present.push(try values[input]) }
-  present
+  spec wanted = values_at(inputs, values)
+  claim (result is none) == wanted.has(none)
+  claim if result is some(row) { values_of(row) == present(wanted) } by {
+    summary.all_are_present(wanted)
+  }
+
+  var row = List<Number>()
+  for at, input in inputs {
+    invariant row.size == at and every done in 0..at { wanted[done] == row[done].rational() }
+
+    prove wanted[at] == value_at(input, values)
+    row.push(try values[input])
+  }
+
+  row
 }
 
 // Orders rows of equal length as a dictionary would.
