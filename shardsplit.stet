@@ -17,8 +17,12 @@ import ./src/rational
 import ./src/reduction
 import ./src/rewriting
 import ./src/rounds
+import ./src/shard_meaning
 import ./src/summary
 import ./src/table
+import ./src/meaning
+
+pub type Row = meaning.Row
 
 pub type Number = number.Number
 

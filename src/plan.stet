@@ -7,10 +7,16 @@ import sha256
 import ./aggregate { Aggregate, AggregateError, Catalog }
 import ./formula { Formula }
 import ./graph { Graph, Node, Step, StepId }
-import ./number { Number }
+import ./meaning { Row }
+import ./number { Number, value_of }
 import ./operators { is_true }
-import ./partial { Partial }
+import ./partial { Partial, value_at }
 import ./rounds { Round }
+import ./shard_meaning {
+  Given, are_partials_of, follows, is_computed, is_filled, is_position, others_are_kept,
+  row_is_computed, row_is_counted,
+}
+import ./summary
 import ./table { Table }
 
 pub type Plan {
@@ -32,6 +38,8 @@ pub type Plan {
   }
   claim rounds.computes_partials_once(@steps, @rounds)
   claim every round in @rounds { round.has_its_inputs(@steps, @constants) }
+  claim rounds.are_self_contained(@steps, @constants)
+  claim every round in @rounds { round.is_runnable(@steps, @constants) }
   claim rounds.sends_only_finished(@rounds)
 
 pub type SplitError =

@@ -24,6 +24,32 @@ pub spec fn Round.has_its_inputs(self, steps: [Step], constants: [StepId]) -> Bo
   }
 }
 
+// A shard can go down each list once, and never has to write a slot that another list fills.
+pub spec fn Round.is_runnable(self, steps: [Step], constants: [StepId]) -> Bool {
+  @has_its_inputs(steps, constants)
+    and are_self_contained(steps, constants)
+    and is_ascending(@sent)
+    and is_ascending(@per_row)
+    and (every id in @sent {
+      id < steps.size and not constants.has(id) and not @per_row.has(id)
+    })
+    and (every id in @per_row { id < steps.size and not constants.has(id) })
+    and every id in @partials { id < steps.size and steps[id].is_partial() }
+}
+
+// Each step comes after its inputs, and a constant reads only constants.
+pub spec fn are_self_contained(steps: [Step], constants: [StepId]) -> Bool {
+  is_ascending(constants)
+    and (every id in constants { id < steps.size })
+    and every id, step in steps {
+      every input: StepId {
+        if step.reads(input) {
+          input < id and (constants.has(input) or not constants.has(id))
+        }
+      }
+    }
+}
+
 // Whatever is sent to the shards was finished in an earlier round.
 pub spec fn sends_only_finished(rounds: [Round]) -> Bool {
   every position, round in rounds {
@@ -46,12 +72,15 @@ pub spec fn computes_partials_once(steps: [Step], rounds: [Round]) -> Bool {
   }
 }
 
-spec fn is_ascending(ids: [StepId]) -> Bool {
-  every at in 1..ids.size { ids[at - 1] < ids[at] }
+pub spec fn is_ascending(ids: [StepId]) -> Bool {
+  every at, id in ids {
+    every before in 0..at { ids[before] < id }
+  }
 }
 
 // Lists the steps that depend on no data. Every machine computes them for itself.
 pub fn constant_steps(nodes: [Node]) -> List<StepId> {
+  claim is_ascending(result) and every id in result { id < nodes.size }
   claim every id, node in nodes {
     result.has(id) == (not node.is_per_row and node.rounds_needed == 0)
   }
@@ -134,7 +163,11 @@ fn ids_where(nodes: [Node], matches: fn(StepId, Node) -> Bool) -> List<StepId> {
 
 // What `plan_round` makes sure of.
 spec fn is_round(nodes: [Node], number: Int, round: Round) -> Bool {
-  is_ascending(round.partials)
+  is_ascending(round.sent)
+    and is_ascending(round.per_row)
+    and is_ascending(round.partials)
+    and (every id in round.per_row { id < nodes.size and nodes[id].is_per_row })
+    and (every id in round.partials { id < nodes.size })
     and (every id in round.sent {
       id < nodes.size and not nodes[id].is_per_row and 0 < nodes[id].rounds_needed < number
     })

@@ -73,6 +73,7 @@ pub fn Plan.run_on(self, shards: [Table]) -> Map<Text, Number?> fails RunError {
 pub fn Plan.work(self, request: Request, shard: Table) -> Reply fails RunError {
   claim if request.plan != @fingerprint { fails }
   claim if succeeds { result.request == request }
+  claim if succeeds { @is_reply_for(result, shard.named_rows()) }
 
   round = @round_of(request)
   var partials = round.partials.map(id => partial.empty(@steps[id], @catalog))
@@ -80,22 +81,105 @@ pub fn Plan.work(self, request: Request, shard: Table) -> Reply fails RunError {
   // A shard that has never had a row may not know its columns.
   if shard.rows.is_empty() { return Reply { request, partials } }
 
-  var values = @constant_values()
-  for at, id in round.sent { values[id] = request.values[at] }
+  spec given = @given(request)
+  spec rows = shard.named_rows()
+  var values = @loaded_values(round, request)
   positions = round.per_row.map(id => column_position(@steps[id], shard))
-  for row in shard.rows {
-    for at, id in round.per_row {
-      values[id] = if positions[at] is some(position) {
-        row[position]
-      } else {
-        computed(@steps[id], values)
-      }
-    }
+  for done, row in shard.rows {
+    invariant given.is_loaded(@constants, values)
+    invariant are_partials_of(given, round, partials, rows[..done])
 
-    for at, id in round.partials { partials[at].add_row(@steps[id], values, @catalog) }
+    spec before = values
+    @compute_row(round, positions, row, edit values)
+    proof row_is_computed(given, round, @constants, positions, rows[done], before, values)
+    @add_row(round, values, edit partials)
+    proof row_is_counted(given, round, @constants, values, rows[..done], rows[done])
+    prove rows[..done + 1] == rows[..done] + [rows[done]]
   }
 
   Reply { request, partials }
+}
+
+// Returns a slot for each step's value, with the constants and the request's values filled in.
+fn Plan.loaded_values(self, round: Round, request: Request) -> List<Number?> {
+  proved require @rounds.get(request.round) == round
+  claim @given(request).is_loaded(@constants, result)
+
+  var values = @constant_values()
+  for at, id in round.sent {
+    invariant values.size == @steps.size
+    invariant every constant in @constants { is_computed(@steps, constant, values) }
+    invariant every done in 0..at {
+      value_at(round.sent[done], values) == value_at(done, request.values)
+    }
+
+    spec before = values
+    values[id] = request.values[at]
+    proof others_are_kept(@steps, before, values, id)
+  }
+
+  values
+}
+
+// Fills the slots of the round's per-row steps, and leaves the others alone.
+fn Plan.compute_row(
+  self,
+  round: Round,
+  positions: [Size?],
+  row: [Number?],
+  edit values: [Number?],
+) {
+  proved require round.is_runnable(@steps, @constants)
+  proved require positions.size == round.per_row.size and values.size == @steps.size
+  claim every id in 0..values.size { round.per_row.has(id) or values[id] == (old values)[id] }
+  claim every at, id in round.per_row { is_filled(@steps, id, positions[at], row, values) }
+
+  for at, id in round.per_row {
+    invariant every other in 0..values.size {
+      round.per_row.has(other) or values[other] == (old values)[other]
+    }
+
+    invariant every done in 0..at {
+      is_filled(@steps, round.per_row[done], positions[done], row, values)
+    }
+
+    spec before = values
+    values[id] = if positions[at] is some(position) {
+      row[position]
+    } else {
+      computed(@steps[id], values)
+    }
+
+    proof others_are_kept(@steps, before, values, id)
+  }
+}
+
+fn Plan.add_row(self, round: Round, values: [Number?], edit partials: [Partial]) {
+  proved require partials.size == round.partials.size
+    and every id in round.partials { id < @steps.size }
+  claim every at, id in round.partials {
+    partials[at].summary() == summary.merged(
+      @steps[id],
+      (old partials)[at].summary(),
+      summary.of_one_row(@steps[id], partial.values_at(@steps[id].operands(), values)),
+    )
+  }
+
+  for at, id in round.partials { partials[at].add_row(@steps[id], values, @catalog) }
+}
+
+// Whether a reply has the partial values that these rows should give for its request.
+pub spec fn Plan.is_reply_for(self, reply: Reply, rows: [Row]) -> Bool {
+  @rounds.get(reply.request.round) is some(round)
+    and are_partials_of(@given(reply.request), round, reply.partials, rows)
+}
+
+spec fn Plan.given(self, request: Request) -> Given {
+  Given {
+    steps: @steps,
+    sent: if @rounds.get(request.round) is some(round) { round.sent } else { [] },
+    values: request.values,
+  }
 }
 
 // Merges replies into the one that a single shard with all their rows would give. `run` does this
@@ -125,18 +209,32 @@ fn Plan.round_of(self, request: Request) -> read Round fails RunError {
 
 // Returns a slot for each step's value, with the constants filled in.
 fn Plan.constant_values(self) -> List<Number?> {
+  claim result.size == @steps.size and every id in @constants { is_computed(@steps, id, result) }
+
   var values = List<Number?>.filled(@steps.size, none)
-  for id in @constants { values[id] = computed(@steps[id], values) }
+  for at, id in @constants {
+    invariant values.size == @steps.size
+      and every done in 0..at { is_computed(@steps, @constants[done], values) }
+
+    spec before = values
+    values[id] = computed(@steps[id], values)
+    proof others_are_kept(@steps, before, values, id)
+  }
+
   values
 }
 
 // Returns where a step's value is in the shard's rows, or none if the step isn't a column.
 fn column_position(step: Step, shard: Table) -> Size? fails RunError {
+  claim if succeeds { is_position(result, step, shard.columns) }
+
   :column(name) = step else return none
   some(shard.columns.find(name) else fail :missing_column(name))
 }
 
 fn computed(step: Step, values: [Number?]) -> Number? {
+  claim follows(step, values, value_of(result))
+
   match step {
     :constant(value) => value
     :unary(operator, input) => operator.apply(values[input])

@@ -1,8 +1,14 @@
 // The rows that a shard holds.
+import ./meaning { Row }
 import ./number { Number }
 
 pub type Table { pub readonly columns: List<Text>, pub readonly rows: List<List<Number?>> = [] }
   claim every row in @rows { row.size == @columns.size }
+
+// The rows, for use in claims.
+pub spec fn Table.named_rows(self) -> [Row] {
+  @rows.map(values => Row { columns: @columns, values })
+}
 
 pub type TableError =
   | repeated_column(Text)
