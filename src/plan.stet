@@ -1,5 +1,5 @@
 // A plan: the steps that some formulas need, and the rounds that they run in.
-part describing, running
+part describing, replies, running
 
 import codec
 import json { Json }
@@ -16,7 +16,7 @@ import ./shard_meaning {
   Given, are_partials_of, follows, is_computed, is_filled, is_position, others_are_kept,
   row_is_computed, row_is_counted,
 }
-import ./summary
+import ./summary { Summary }
 import ./table { Table }
 
 pub type Plan {

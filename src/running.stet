@@ -74,6 +74,11 @@ pub fn Plan.work(self, request: Request, shard: Table) -> Reply fails RunError {
   claim if request.plan != @fingerprint { fails }
   claim if succeeds { result.request == request }
   claim if succeeds { @is_reply_for(result, shard.named_rows()) }
+  claim if not @could_send(request) {
+    fails :wrong_request
+  } else {
+    fails == @lacks_column(request, shard) and not fails :wrong_request and not fails :wrong_reply
+  }
 
   round = @round_of(request)
   var partials = round.partials.map(id => partial.empty(@steps[id], @catalog))
@@ -168,20 +173,6 @@ fn Plan.add_row(self, round: Round, values: [Number?], edit partials: [Partial])
   for at, id in round.partials { partials[at].add_row(@steps[id], values, @catalog) }
 }
 
-// Whether a reply has the partial values that these rows should give for its request.
-pub spec fn Plan.is_reply_for(self, reply: Reply, rows: [Row]) -> Bool {
-  @rounds.get(reply.request.round) is some(round)
-    and are_partials_of(@given(reply.request), round, reply.partials, rows)
-}
-
-spec fn Plan.given(self, request: Request) -> Given {
-  Given {
-    steps: @steps,
-    sent: if @rounds.get(request.round) is some(round) { round.sent } else { [] },
-    values: request.values,
-  }
-}
-
 // Merges replies into the one that a single shard with all their rows would give. `run` does this
 // itself, so it's only needed to merge on the way, as in a tree of servers or a shard's batches.
 pub fn Plan.merge(self, request: Request, replies: [Reply]) -> Reply fails RunError {
@@ -189,19 +180,57 @@ pub fn Plan.merge(self, request: Request, replies: [Reply]) -> Reply fails RunEr
     every reply in replies { reply.request == request }
   }
 
+  claim if not @could_send(request) {
+    fails :wrong_request
+  } else if every reply in replies { @fits(request, reply) } {
+    succeeds and result.request == request and @is_merge_of(result, replies)
+  } else {
+    fails :wrong_reply
+  }
+
   round = @round_of(request)
   var partials = round.partials.map(id => partial.empty(@steps[id], @catalog))
-  for reply in replies {
-    if reply.request != request or reply.partials.size != partials.size { fail :wrong_reply }
-    for at, id in round.partials {
-      if not partials[at].merge(@steps[id], reply.partials[at], @catalog) { fail :wrong_reply }
+  for done, reply in replies {
+    invariant every earlier in replies[..done] { @fits(request, earlier) }
+    invariant are_merged(@steps, round, partials, replies[..done])
+
+    if reply.request != request or not @merge_partials(round, edit partials, reply.partials) {
+      fail :wrong_reply
     }
+
+    prove replies[..done + 1][..done] == replies[..done]
   }
 
   Reply { request, partials }
 }
 
+// Returns false if the others can't be this round's.
+fn Plan.merge_partials(self, round: Round, edit partials: [Partial], others: [Partial]) -> Bool {
+  proved require partials.size == round.partials.size
+    and every id in round.partials { id < @steps.size }
+  claim result == all_fit(@steps, round, others)
+  claim if result {
+    every at, id in round.partials {
+      partials[at].summary()
+        == summary.merged(@steps[id], (old partials)[at].summary(), others[at].summary())
+    }
+  }
+
+  if others.size != partials.size { return false }
+  for at, id in round.partials {
+    if not partials[at].merge(@steps[id], others[at], @catalog) { return false }
+  }
+
+  true
+}
+
 fn Plan.round_of(self, request: Request) -> read Round fails RunError {
+  claim if @could_send(request) {
+    succeeds and result == @rounds[request.round]
+  } else {
+    fails :wrong_request
+  }
+
   round = @rounds.get(request.round) else fail :wrong_request
   if request.plan != @fingerprint or request.values.size != round.sent.size { fail :wrong_request }
   round
@@ -226,7 +255,11 @@ fn Plan.constant_values(self) -> List<Number?> {
 
 // Returns where a step's value is in the shard's rows, or none if the step isn't a column.
 fn column_position(step: Step, shard: Table) -> Size? fails RunError {
-  claim if succeeds { is_position(result, step, shard.columns) }
+  claim if step is :column(name) and not shard.columns.has(name) {
+    fails :missing_column(name)
+  } else {
+    succeeds and is_position(result, step, shard.columns)
+  }
 
   :column(name) = step else return none
   some(shard.columns.find(name) else fail :missing_column(name))

@@ -58,6 +58,26 @@ proof fn row_is_added(given: Given, step: Step, rows: [Row], row: Row) {
   summary.row_is_added(step, rows.map(each => given.inputs(step, each)), given.inputs(step, row))
 }
 
+pub proof fn shards_merge(given: Given, step: Step, a: [Row], b: [Row]) {
+  claim summary.merged(step, given.partial(step, a), given.partial(step, b))
+    == given.partial(step, a + b)
+
+  prove (a + b).map(row => given.inputs(step, row))
+    == a.map(row => given.inputs(step, row)) + b.map(row => given.inputs(step, row))
+
+  summary.shards_merge(
+    step,
+    a.map(row => given.inputs(step, row)),
+    b.map(row => given.inputs(step, row)),
+  )
+}
+
+pub proof fn partial_fits(given: Given, step: Step, rows: [Row]) {
+  claim summary.fits(step, given.partial(step, rows))
+
+  summary.rows_fit(step, rows.map(row => given.inputs(step, row)))
+}
+
 // Whether a value is what an operator or a constant gives, when steps have these values.
 pub spec fn follows(step: Step, values: [Number?], value: Rational?) -> Bool {
   match step {

@@ -1,0 +1,130 @@
+// What claims say of requests and replies, and the proof that merging replies is as good as having
+// all their rows on one shard. None of this is compiled.
+part of plan
+
+// Whether a request has this plan's fingerprint, and a value for each step that its round is sent.
+pub spec fn Plan.could_send(self, request: Request) -> Bool {
+  request.plan == @fingerprint
+    and @rounds.get(request.round) is some(round)
+    and request.values.size == round.sent.size
+}
+
+// Whether a shard has rows, but not a column that the request's round reads.
+pub spec fn Plan.lacks_column(self, request: Request, shard: Table) -> Bool {
+  shard.rows.size > 0 and @rounds.get(request.round) is some(round) and any id in round.per_row {
+    @steps.get(id) is some(:column(name)) and not shard.columns.has(name)
+  }
+}
+
+// Whether a reply has the partial values that these rows should give for its request.
+pub spec fn Plan.is_reply_for(self, reply: Reply, rows: [Row]) -> Bool {
+  @rounds.get(reply.request.round) is some(round)
+    and are_partials_of(@given(reply.request), round, reply.partials, rows)
+}
+
+// Whether a reply is to this request, and has one possible value for each of its partial steps.
+pub spec fn Plan.fits(self, request: Request, reply: Reply) -> Bool {
+  reply.request == request
+    and @rounds.get(request.round) is some(round)
+    and all_fit(@steps, round, reply.partials)
+}
+
+pub spec fn Plan.is_merge_of(self, merged: Reply, replies: [Reply]) -> Bool {
+  @rounds.get(merged.request.round) is some(round)
+    and are_merged(@steps, round, merged.partials, replies)
+}
+
+spec fn Plan.given(self, request: Request) -> Given {
+  Given {
+    steps: @steps,
+    sent: if @rounds.get(request.round) is some(round) { round.sent } else { [] },
+    values: request.values,
+  }
+}
+
+spec fn all_fit(steps: [Step], round: Round, partials: [Partial]) -> Bool {
+  partials.size == round.partials.size and every at, id in round.partials {
+    id < steps.size and summary.fits(steps[id], partials[at].summary())
+  }
+}
+
+spec fn are_merged(steps: [Step], round: Round, partials: [Partial], replies: [Reply]) -> Bool {
+  partials.size == round.partials.size and every at, id in round.partials {
+    id < steps.size and partials[at].summary() == merge_of(steps[id], at, replies)
+  }
+}
+
+// Merges the partial value at one position in each of the replies.
+spec fn merge_of(step: Step, at: Int, replies: [Reply]) -> Summary {
+  last = replies.last() else return summary.of_rows(step, [])
+  before = merge_of(step, at, replies[..replies.size - 1])
+  if last.partials.get(at) is some(partial) {
+    summary.merged(step, before, partial.summary())
+  } else {
+    before
+  }
+}
+
+// Whether each reply is the right one for the group of rows at the same position.
+pub spec fn Plan.are_replies_for(
+  self,
+  request: Request,
+  replies: [Reply],
+  groups: [[Row]],
+) -> Bool {
+  replies.size == groups.size and every at, reply in replies {
+    reply.request == request and @is_reply_for(reply, groups[at])
+  }
+}
+
+pub spec fn joined(groups: [[Row]]) -> [Row] {
+  last = groups.last() else return []
+  joined(groups[..groups.size - 1]) + last
+}
+
+// Replies that are right for some groups of rows are accepted, and merge to the reply that's right
+// for all those rows. That can be merged again, so this covers a tree of any shape.
+pub proof fn merging_joins_rows(plan: Plan, request: Request, replies: [Reply], groups: [[Row]]) {
+  require plan.could_send(request), plan.are_replies_for(request, replies, groups)
+  claim if plan.merge(request, replies) fails { false }
+  claim if plan.merge(request, replies) returns merged { plan.is_reply_for(merged, joined(groups)) }
+
+  right_replies_merge(plan, request, replies, groups)
+}
+
+proof fn right_replies_merge(plan: Plan, request: Request, replies: [Reply], groups: [[Row]]) {
+  require plan.could_send(request), plan.are_replies_for(request, replies, groups)
+
+  spec round = plan.rounds[request.round]
+  spec given = plan.given(request)
+  claim every index, reply in replies { plan.fits(request, reply) } by {
+    prove every id in round.partials {
+      summary.fits(plan.steps[id], given.partial(plan.steps[id], groups[index]))
+    } by {
+      shard_meaning.partial_fits(given, plan.steps[id], groups[index])
+    }
+  }
+
+  claim every at, id in round.partials {
+    merge_of(plan.steps[id], at, replies) == given.partial(plan.steps[id], joined(groups))
+  } by {
+    one_partial_merges(given, plan.steps[id], at, replies, groups)
+  }
+}
+
+proof fn one_partial_merges(given: Given, step: Step, at: Int, replies: [Reply], groups: [[Row]]) {
+  require replies.size == groups.size
+  require every index, reply in replies {
+    reply.partials.get(at) is some(partial)
+      and partial.summary() == given.partial(step, groups[index])
+  }
+
+  decreases groups.size
+  claim merge_of(step, at, replies) == given.partial(step, joined(groups))
+
+  if groups.last() is some(last) {
+    before = groups.size - 1
+    one_partial_merges(given, step, at, replies[..before], groups[..before])
+    shard_meaning.shards_merge(given, step, joined(groups[..before]), last)
+  }
+}
