@@ -4,6 +4,7 @@
 pub module
 
 import ./src/aggregate
+import ./src/answers
 import ./src/formula
 import ./src/formula_claims
 import ./src/graph

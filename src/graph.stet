@@ -78,6 +78,7 @@ pub spec fn computes(nodes: [Node], id: Int, formula: Formula) -> Bool {
 pub spec fn is_well_placed(nodes: [Node]) -> Bool {
   every id, node in nodes {
     (if node.step.is_partial() { not node.is_per_row and node.rounds_needed > 0 })
+      and (if node.step is :column(_) { node.is_per_row })
       and every input: StepId {
         if node.step.reads(input) { input < id and can_follow(node, nodes[input]) }
       }
@@ -269,6 +270,7 @@ fn Graph.add(edit self, take step: Step) -> StepId {
 fn placed(take step: Step, nodes: [Node]) -> Node {
   claim result.step == old step and result.formula == written_out(step, nodes)
   claim if result.step.is_partial() { not result.is_per_row and result.rounds_needed > 0 }
+  claim if result.step is :column(_) { result.is_per_row }
   claim every input: StepId {
     if result.step.reads(input) { input < nodes.size and can_follow(result, nodes[input]) }
   }

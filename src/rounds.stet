@@ -162,12 +162,14 @@ fn ids_where(nodes: [Node], matches: fn(StepId, Node) -> Bool) -> List<StepId> {
 // The rest of this file is for the proofs.
 
 // What `plan_round` makes sure of.
-spec fn is_round(nodes: [Node], number: Int, round: Round) -> Bool {
+pub spec fn is_round(nodes: [Node], number: Int, round: Round) -> Bool {
   is_ascending(round.sent)
     and is_ascending(round.per_row)
     and is_ascending(round.partials)
     and (every id in round.per_row { id < nodes.size and nodes[id].is_per_row })
+    and is_ascending(round.finishing)
     and (every id in round.partials { id < nodes.size })
+    and (every id in round.finishing { id < nodes.size })
     and (every id in round.sent {
       id < nodes.size and not nodes[id].is_per_row and 0 < nodes[id].rounds_needed < number
     })
