@@ -1,12 +1,13 @@
 // A plan: the steps that some formulas need, and the rounds that they run in.
-part describing, replies, running
+part coordinating, describing, replies, running
 
 import codec
 import json { Json }
 import sha256
 import ./aggregate { Aggregate, AggregateError, Catalog }
+import ./answers { are_right, is_answer, is_graph }
 import ./formula { Formula }
-import ./graph { Graph, Node, Step, StepId }
+import ./graph { Graph, Node, Step, StepId, computes }
 import ./meaning { Row }
 import ./number { Number, value_of }
 import ./operators { is_true }
@@ -31,6 +32,8 @@ pub type Plan {
   // together. The user's own aggregates and Merges count only by their names.
   pub readonly fingerprint: Text,
   catalog: Catalog,
+  // The graph that the steps came from.
+  nodes: ProofOnly<List<Node>>,
 }
   // No step is there twice.
   claim every id in 0..@steps.size {
@@ -41,6 +44,13 @@ pub type Plan {
   claim rounds.are_self_contained(@steps, @constants)
   claim every round in @rounds { round.is_runnable(@steps, @constants) }
   claim rounds.sends_only_finished(@rounds)
+  claim is_graph(@nodes, @steps) and rounds.is_schedule(@nodes, @constants, @rounds)
+  claim every _, id in @outputs { id < @nodes.size and not @nodes[id].is_per_row }
+
+// Whether the plan has an output of this name, whose steps have this formula's value.
+pub spec fn Plan.computes(self, name: Str, formula: Formula) -> Bool {
+  @outputs.get(name) is some(id) and computes(@nodes, id, formula)
+}
 
 pub type SplitError =
   | repeated_output(Text)
@@ -60,9 +70,18 @@ pub SplitError is Shown {
 
 pub fn Plan.new(formulas: [(Str, Formula)], aggregates: [Aggregate]) -> Plan
     fails SplitError | AggregateError {
+  claim if succeeds {
+    every (name, formula) in formulas { result.computes(name, formula) }
+  }
+
   catalog = Catalog(aggregates)
   var graph = Graph(), outputs = Map<Text, StepId>()
-  for (name, formula) in formulas {
+  for at, (name, formula) in formulas {
+    invariant every _, id in outputs { id < graph.nodes.size and not graph.nodes[id].is_per_row }
+    invariant every (done, its_formula) in formulas[..at] {
+      outputs.get(done) is some(id) and computes(graph.nodes, id, its_formula)
+    }
+
     if outputs.has(name) { fail :repeated_output(name) }
     id = graph.add_formula(formula, catalog)
     if graph.nodes[id].is_per_row { fail :not_aggregated(name, bare_column(graph.nodes, id)) }
@@ -71,13 +90,17 @@ pub fn Plan.new(formulas: [(Str, Formula)], aggregates: [Aggregate]) -> Plan
 
   steps = graph.nodes.map(node => node.step)
   fingerprint = codec.hex(sha256.sha256(json.encode(steps)))
+  constants = rounds.constant_steps(graph.nodes)
+  schedule = rounds.schedule(graph.nodes)
+  proof rounds.schedule_is_sound(graph.nodes, steps, constants, schedule)
   Plan {
     steps,
-    constants: rounds.constant_steps(graph.nodes),
-    rounds: rounds.schedule(graph.nodes),
+    constants,
+    rounds: schedule,
     outputs,
     fingerprint,
     catalog,
+    nodes: proof_only(graph.nodes),
   }
 }
 

@@ -161,6 +161,35 @@ fn ids_where(nodes: [Node], matches: fn(StepId, Node) -> Bool) -> List<StepId> {
 
 // The rest of this file is for the proofs.
 
+// What `constant_steps` and `schedule` make sure of.
+pub spec fn is_schedule(nodes: [Node], constants: [StepId], rounds: [Round]) -> Bool {
+  is_ascending(constants)
+    and (every id in constants { id < nodes.size })
+    and (every id, node in nodes {
+      node.rounds_needed <= rounds.size
+        and constants.has(id) == (not node.is_per_row and node.rounds_needed == 0)
+    })
+    and every earlier, round in rounds { is_round(nodes, earlier + 1, round) }
+}
+
+pub proof fn schedule_is_sound(nodes: [Node], steps: [Step], constants: [StepId], rounds: [Round]) {
+  require is_well_placed(nodes), is_schedule(nodes, constants, rounds)
+  require steps.size == nodes.size, every id, node in nodes { steps[id] == node.step }
+  claim are_self_contained(steps, constants)
+  claim every round in rounds { round.is_runnable(steps, constants) }
+  claim computes_partials_once(steps, rounds)
+
+  // A partial value is computed in the last of the rounds that it needs.
+  prove every id, step in steps {
+    last = nodes[id].rounds_needed - 1
+    if step.is_partial() {
+      0 <= last < rounds.size
+        and rounds[last].partials.has(id)
+        and every other, round in rounds { round.partials.has(id) == (other == last) }
+    }
+  }
+}
+
 // What `plan_round` makes sure of.
 pub spec fn is_round(nodes: [Node], number: Int, round: Round) -> Bool {
   is_ascending(round.sent)

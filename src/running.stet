@@ -31,37 +31,108 @@ pub RunError is Shown {
 // round, and has to return replies that cover every row exactly once, in any order.
 pub fn Plan.run<E>(self, ask: fn(Request) -> List<Reply> fails E) -> Map<Text, Number?>
     fails RunError | E {
+  // If each round's replies cover the rows, the answers are those of all the rows together.
+  claim every all: AllRows {
+    if succeeds
+        and every Plan.conclude_round(_, request, replies, _) returned _ {
+          @covers(request, replies, all.rows)
+        } {
+      @are_answers(result, all.rows)
+    }
+  }
+
   var values = @constant_values()
+  proof constants_are_right(self, values)
   for position, round in @rounds {
+    invariant values.size == @steps.size
+    invariant every all: AllRows {
+      if every Plan.conclude_round(_, request, replies, _) returned _ {
+        @covers(request, replies, all.rows)
+      } {
+        are_right(@nodes, position, values, all.rows)
+      }
+    }
+
     request = Request {
       plan: @fingerprint,
       round: position,
       values: round.sent.map(id => values[id]),
     }
 
-    merged = @merge(request, ask(request))
-    @finish_round(round, take merged.partials, edit values)
+    @conclude_round(request, ask(request), edit values)
   }
 
-  var answers = Map<Text, Number?>()
-  for name, id in @outputs { answers[name] = values[id] }
-  answers
+  @answers(values)
+}
+
+// Merges a round's replies, and fills the slots of the steps that were waiting for them.
+fn Plan.conclude_round(self, request: Request, replies: [Reply], edit values: [Number?])
+    fails RunError {
+  proved require @is_request_from(request, values)
+  claim every all: AllRows {
+    if succeeds
+        and @covers(request, replies, all.rows)
+        and are_right(@nodes, request.round, old values, all.rows) {
+      are_right(@nodes, request.round + 1, values, all.rows)
+    }
+  }
+
+  spec before = values
+  merged = @merge(request, replies)
+  spec kept = merged
+  @finish_round(@rounds[request.round], take merged.partials, edit values)
+  proof round_is_concluded(self, replies, kept, before, values)
 }
 
 fn Plan.finish_round(self, round: Round, take merged: List<Partial>, edit values: [Number?]) {
+  proved require values.size == @steps.size
+    and merged.size == round.partials.size
+    and @is_in_order(round)
+  claim is_finished(@steps, round, merged, old values, values)
+
   var partials = Map<StepId, Partial>()
   for at, value in take merged {
+    invariant every other in 0..values.size {
+      round.partials.has(other) or values[other] == (old values)[other]
+    }
+
+    invariant every done in 0..at {
+      if (old merged)[done] is :reduced(number) { values[round.partials[done]] == number }
+    }
+
     id = round.partials[at]
     if value is :reduced(number) { values[id] = number }
     partials.get_or_insert(id, value).sort()
   }
 
-  for id in round.finishing {
+  spec stored = values
+  for at, id in round.finishing {
+    invariant every other in 0..values.size {
+      round.finishing.has(other) or values[other] == stored[other]
+    }
+
+    invariant every done in round.finishing[..at] {
+      @steps[done] is :finish(_, _) or is_computed(@steps, done, values)
+    }
+
+    spec before = values
     values[id] = match @steps[id] {
       :finish(name, input) => partials[input].finish(@catalog.aggregates[name])
       else => computed(@steps[id], values)
     }
+
+    proof others_are_kept(@steps, before, values, id)
   }
+}
+
+fn Plan.answers(self, values: [Number?]) -> Map<Text, Number?> {
+  claim every name, id in @outputs {
+    result.get(name) is some(answer) and value_of(answer) == value_at(id, values)
+  }
+
+  var answers = Map<Text, Number?>()
+  for name, id in @outputs { answers[name] = values[id] }
+  answers
 }
 
 // Runs the plan on shards that are all in this program's memory.

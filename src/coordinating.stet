@@ -1,0 +1,130 @@
+// What claims say of a whole run, and the proof that each round keeps the coordinator's values
+// right. None of this is compiled.
+part of plan
+
+// Every shard's rows. A claim can range over these, however many there are.
+pub spec data AllRows { rows: [Row] }
+
+pub spec data Division { groups: [[Row]] }
+
+// Whether there's a way to divide the rows, with each in just one group, so that each reply is the
+// right one for its group.
+pub spec fn Plan.covers(self, request: Request, replies: [Reply], rows: [Row]) -> Bool {
+  any division: Division {
+    @are_replies_for(request, replies, division.groups)
+      and is_permutation(joined(division.groups), rows)
+  }
+}
+
+// Whether each output has its formula's answer on these rows.
+pub spec fn Plan.are_answers(self, answers: Map<Text, Number?>, rows: [Row]) -> Bool {
+  every name, id in @outputs {
+    answers.get(name) is some(answer)
+      and is_answer(value_of(answer), graph.formula_at(@nodes, id), rows)
+  }
+}
+
+// Whether a request sends the values that are in the coordinator's slots.
+spec fn Plan.is_request_from(self, request: Request, values: [Number?]) -> Bool {
+  @could_send(request)
+    and values.size == @steps.size
+    and every at, id in @rounds[request.round].sent {
+      value_at(at, request.values) == value_at(id, values)
+    }
+}
+
+// The coordinator can go down each list once, and writes no slot twice.
+spec fn Plan.is_in_order(self, round: Round) -> Bool {
+  rounds.is_ascending(round.partials)
+    and rounds.is_ascending(round.finishing)
+    and (every id in round.partials { id < @steps.size })
+    and every id in round.finishing { id < @steps.size and not round.partials.has(id) }
+}
+
+// What `finish_round` does to the coordinator's slots.
+spec fn is_finished(
+  steps: [Step],
+  round: Round,
+  merged: [Partial],
+  before: [Number?],
+  values: [Number?],
+) -> Bool {
+  values.size == before.size
+    and (every id in 0..values.size {
+      round.partials.has(id) or round.finishing.has(id) or values[id] == before[id]
+    })
+    and (every at, id in round.partials {
+      if merged.get(at) is some(:reduced(number)) { value_at(id, values) == value_of(number) }
+    })
+    and every id in round.finishing {
+      steps.get(id) is some(:finish(_, _)) or is_computed(steps, id, values)
+    }
+}
+
+proof fn constants_are_right(plan: Plan, values: [Number?]) {
+  require every id in plan.constants { is_computed(plan.steps, id, values) }
+  claim every all: AllRows { are_right(plan.nodes, 0, values, all.rows) } by {
+    answers.round_is_right(plan.nodes, plan.steps, 0, values, all.rows)
+  }
+}
+
+proof fn round_is_concluded(
+  plan: Plan,
+  replies: [Reply],
+  merged: Reply,
+  before: [Number?],
+  values: [Number?],
+) {
+  spec request = merged.request
+
+  require plan.is_request_from(request, before), plan.is_merge_of(merged, replies)
+  require is_finished(plan.steps, plan.rounds[request.round], merged.partials, before, values)
+
+  claim every all: AllRows {
+    if plan.covers(request, replies, all.rows)
+        and are_right(plan.nodes, request.round, before, all.rows) {
+      are_right(plan.nodes, request.round + 1, values, all.rows)
+    }
+  } by {
+    prove every division: Division {
+      if plan.are_replies_for(request, replies, division.groups)
+          and is_permutation(joined(division.groups), all.rows) {
+        are_right(plan.nodes, request.round + 1, values, all.rows)
+      }
+    } by {
+      right_replies_merge(plan, request, replies, division.groups)
+      values_stay_right(plan, merged, before, values, joined(division.groups), all.rows)
+    }
+  }
+}
+
+proof fn values_stay_right(
+  plan: Plan,
+  merged: Reply,
+  before: [Number?],
+  values: [Number?],
+  met: [Row],
+  rows: [Row],
+) {
+  spec request = merged.request
+
+  require plan.is_request_from(request, before),
+    plan.is_reply_for(merged, met),
+    is_permutation(met, rows)
+  require is_finished(plan.steps, plan.rounds[request.round], merged.partials, before, values)
+  require are_right(plan.nodes, request.round, before, rows)
+
+  claim are_right(plan.nodes, request.round + 1, values, rows)
+
+  (nodes, number) = (plan.nodes, request.round + 1)
+  round = plan.rounds[request.round]
+  prove rounds.is_round(nodes, number, round)
+  prove answers.is_well_informed(plan.given(request), nodes, rows)
+  prove are_right(nodes, number - 1, values, rows)
+  prove every id in round.partials { is_answer(value_at(id, values), nodes[id].formula, rows) } by {
+    answers.partial_is_right(nodes, plan.given(request), number, round, id, met, rows)
+  }
+
+  prove answers.is_finished(nodes, plan.steps, number, values, rows)
+  answers.round_is_right(nodes, plan.steps, number, values, rows)
+}
