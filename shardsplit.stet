@@ -60,6 +60,10 @@ pub type RunError = plan.RunError
 // formulas have any.
 pub fn split(outputs: [(Str, Formula)], aggregates: [Aggregate] = []) -> Plan
     fails SplitError | AggregateError {
+  claim if succeeds {
+    every (name, original) in outputs { result.computes(name, original) }
+  }
+
   Plan(outputs, aggregates)
 }
 

@@ -7,6 +7,18 @@ pub spec data AllRows { rows: [Row] }
 
 pub spec data Division { groups: [[Row]] }
 
+pub spec fn divided(shards: [Table]) -> Division {
+  Division { groups: shards.map(shard => shard.named_rows()) }
+}
+
+pub spec fn rows_of(shards: [Table]) -> [Row] { joined(divided(shards).groups) }
+
+// Whether a shard has rows, but not one of the plan's columns.
+pub spec fn Plan.may_lack_column(self, shard: Table) -> Bool {
+  shard.rows.size > 0
+    and any step in @steps { step is :column(name) and not shard.columns.has(name) }
+}
+
 // Whether there's a way to divide the rows, with each in just one group, so that each reply is the
 // right one for its group.
 pub spec fn Plan.covers(self, request: Request, replies: [Reply], rows: [Row]) -> Bool {
@@ -21,6 +33,27 @@ pub spec fn Plan.are_answers(self, answers: Map<Text, Number?>, rows: [Row]) -> 
   every name, id in @outputs {
     answers.get(name) is some(answer)
       and is_answer(value_of(answer), graph.formula_at(@nodes, id), rows)
+  }
+}
+
+pub proof fn answers_are_the_originals(
+  plan: Plan,
+  given: Map<Text, Number?>,
+  name: Str,
+  original: Formula,
+) {
+  require plan.computes(name, original)
+  claim every all: AllRows {
+    if plan.are_answers(given, all.rows) {
+      given.get(name) is some(answer) and is_answer(value_of(answer), original, all.rows)
+    }
+  } by {
+    prove every row: Row {
+      meaning.meaning(plan.nodes[plan.outputs[name]].formula, row, all.rows)
+        == meaning.meaning(original, row, all.rows)
+    } by {
+      rewriting.stands_for_at(plan.nodes[plan.outputs[name]].formula, original, row, all.rows)
+    }
   }
 }
 

@@ -12,6 +12,7 @@ import ./meaning { Row }
 import ./number { Number, value_of }
 import ./operators { is_true }
 import ./partial { Partial, value_at }
+import ./rewriting
 import ./rounds { Round }
 import ./shard_meaning {
   Given, are_partials_of, follows, is_computed, is_filled, is_position, others_are_kept,

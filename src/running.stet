@@ -69,6 +69,7 @@ pub fn Plan.run<E>(self, ask: fn(Request) -> List<Reply> fails E) -> Map<Text, N
 fn Plan.conclude_round(self, request: Request, replies: [Reply], edit values: [Number?])
     fails RunError {
   proved require @is_request_from(request, values)
+  claim succeeds == every reply in replies { @fits(request, reply) }
   claim every all: AllRows {
     if succeeds
         and @covers(request, replies, all.rows)
@@ -137,7 +138,35 @@ fn Plan.answers(self, values: [Number?]) -> Map<Text, Number?> {
 
 // Runs the plan on shards that are all in this program's memory.
 pub fn Plan.run_on(self, shards: [Table]) -> Map<Text, Number?> fails RunError {
-  @run(request => shards.map(shard => @work(request, shard)))
+  claim every all: AllRows {
+    if succeeds and is_permutation(rows_of(shards), all.rows) { @are_answers(result, all.rows) }
+  }
+
+  claim if fails {
+    any shard in shards { @may_lack_column(shard) }
+  }
+
+  answers = @run(request => @work_on_each(request, shards))
+  prove every Plan.conclude_round(_, request, replies, _) returned _ {
+    @are_replies_for(request, replies, divided(shards).groups)
+  }
+
+  answers
+}
+
+fn Plan.work_on_each(self, request: Request, shards: [Table]) -> List<Reply> fails RunError {
+  claim if succeeds { @are_replies_for(request, result, divided(shards).groups) }
+  claim if succeeds and @could_send(request) {
+    every reply in result { @fits(request, reply) }
+  } by {
+    right_replies_merge(self, request, result, divided(shards).groups)
+  }
+
+  claim if fails and @could_send(request) {
+    any shard in shards { @may_lack_column(shard) }
+  }
+
+  shards.map(shard => @work(request, shard))
 }
 
 // Does a shard's part of a round.
