@@ -37,3 +37,16 @@ pub fn split_and_run(
 
   answers
 }
+
+pub fn split_and_flag(outputs: [(Str, Formula)], aggregates: [Aggregate]) -> List<Text> {
+  // An aggregate is flagged exactly if it has no declared way to merge, and an output has it.
+  claim if succeeds {
+    every name: Text {
+      result.has(name)
+        == ((any declared in aggregates { declared.name == name and declared.method is :raw(_) })
+          and any (_, formula) in outputs { formula.applies(name) })
+    }
+  }
+
+  split(outputs, aggregates).needs_raw_values()
+}

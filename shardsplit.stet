@@ -64,6 +64,12 @@ pub fn split(outputs: [(Str, Formula)], aggregates: [Aggregate] = []) -> Plan
     every (name, original) in outputs { result.computes(name, original) }
   }
 
+  claim if succeeds {
+    every name: Text {
+      result.gathers_for(name) == plan.needs_raw_values(outputs, aggregates, name)
+    }
+  }
+
   Plan(outputs, aggregates)
 }
 

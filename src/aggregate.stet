@@ -59,10 +59,38 @@ pub type Catalog {
   pub readonly aggregates: Map<Text, Aggregate> = Map(),
   pub readonly merges: Map<Text, Merge> = Map(),
 }
+  claim every name, aggregate in @aggregates { aggregate.name == name }
+
+pub spec fn Catalog.is_raw(self, name: Text) -> Bool {
+  @aggregates.get(name) is some(aggregate) and aggregate.method is :raw(_)
+}
+
+// Whether an aggregate of this name is declared with no way to merge.
+pub spec fn is_declared_raw(aggregates: [Aggregate], name: Text) -> Bool {
+  any aggregate in aggregates { aggregate.name == name and aggregate.method is :raw(_) }
+}
 
 pub fn Catalog.new(aggregates: [Aggregate]) -> Catalog fails AggregateError {
+  claim if succeeds {
+    every _, known in result.aggregates {
+      any aggregate in aggregates { identical(known, aggregate) }
+    }
+  }
+
+  claim if succeeds {
+    every name: Text { result.is_raw(name) == is_declared_raw(aggregates, name) }
+  }
+
   var catalog = Catalog {}
-  for aggregate in aggregates {
+  for at, aggregate in aggregates {
+    invariant every _, known in catalog.aggregates {
+      any done in aggregates[..at] { identical(known, done) }
+    }
+
+    invariant every done in aggregates[..at] {
+      catalog.aggregates.has(done.name) and catalog.is_raw(done.name) == (done.method is :raw(_))
+    }
+
     if catalog.aggregates.get_or_insert(aggregate.name, aggregate) != aggregate {
       fail :declared_twice(aggregate.name)
     }
@@ -75,6 +103,9 @@ pub fn Catalog.new(aggregates: [Aggregate]) -> Catalog fails AggregateError {
 }
 
 pub fn Catalog.find(self, name: Str, arity: Size) -> read Aggregate fails AggregateError {
+  claim succeeds == (@aggregates.get(name)?.arity == arity)
+  claim if succeeds { identical(result, @aggregates[name]) }
+
   aggregate = @aggregates.get(name) else fail :unknown(name)
   if aggregate.arity != arity { fail :wrong_arity(name, aggregate.arity, arity) }
   aggregate

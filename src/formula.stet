@@ -105,17 +105,49 @@ internal fn Formula.operands(self) -> List<read Formula> {
 // built in a loop can be very deep.
 internal fn Formula.parts_bottom_up(self) -> List<read Formula> {
   claim builds(result, [], self)
+  claim every name: Text {
+    @applies(name) == any part in result { part.is_own(name) }
+  }
 
   var parts = List<read Formula>(), pending: List<read Formula> = [self]
   while pending.pop() is some(part) {
     invariant builds(parts.reversed(), pending, self)
+    invariant every name: Text {
+      @applies(name)
+        == ((any done in parts { done.is_own(name) })
+          or any waiting in pending { waiting.applies(name) })
+    }
 
+    proof operands_apply(part)
     parts.push(part)
     pending.append(part.operands())
   }
 
   parts.reverse()
   parts
+}
+
+// Whether the user's own aggregate of this name is anywhere in the formula.
+pub spec fn Formula.applies(self, name: Text) -> Bool {
+  match self {
+    :constant(_) | :column(_) => false
+    :unary(_, a) | :aggregate(_, a) => a.applies(name)
+    :binary(_, a, b) => a.applies(name) or b.applies(name)
+    :choice(condition, a, b) => condition.applies(name) or a.applies(name) or b.applies(name)
+    :own(own_name, arguments) => own_name == name
+      or any argument in arguments { argument.applies(name) }
+  }
+}
+
+internal spec fn Formula.is_own(self, name: Text) -> Bool {
+  self is :own(own_name, _) and own_name == name
+}
+
+proof fn operands_apply(formula: Formula) {
+  claim every name: Text {
+    formula.applies(name)
+      == (formula.is_own(name) or any operand in formula.children() { operand.applies(name) })
+  }
 }
 
 internal spec fn Formula.children(self) -> [Formula] {

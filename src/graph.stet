@@ -46,6 +46,23 @@ pub type Graph { pub readonly nodes: List<Node> = [], ids: Map<Step, StepId> = M
   claim is_written_out(@nodes)
   claim every method { (old @nodes).is_prefix_of(@nodes) }
 
+  // The built-in aggregates and the operators never need raw values.
+  claim every method except [add, add_formula, add_own, add_part] {
+    every name: Text { gathers_for(@nodes, name) == gathers_for(old @nodes, name) }
+  }
+
+// Whether the aggregate of this name is finished from raw values.
+pub spec fn gathers_for(nodes: [Node], name: Text) -> Bool {
+  any node in nodes { finishes_raw(node.step, nodes, name) }
+}
+
+pub spec fn finishes_raw(step: Step, nodes: [Node], name: Text) -> Bool {
+  step is :finish(finished, input)
+    and finished == name
+    and input < nodes.size
+    and nodes[input].step is :collect(_)
+}
+
 pub spec fn is_written_out(nodes: [Node]) -> Bool {
   every node in nodes { node.formula == written_out(node.step, nodes) }
 }
@@ -135,6 +152,12 @@ pub fn Graph.new() -> Graph { Graph {} }
 pub fn Graph.add_formula(edit self, formula: Formula, catalog: Catalog) -> StepId
     fails AggregateError {
   claim if succeeds { computes(@nodes, result, formula) }
+  claim if succeeds {
+    every name: Text {
+      gathers_for(@nodes, name)
+        == (gathers_for(old @nodes, name) or (catalog.is_raw(name) and formula.applies(name)))
+    }
+  }
 
   // The steps of the operands whose operator hasn't been reached yet.
   var waiting = List<StepId>()
@@ -144,6 +167,11 @@ pub fn Graph.add_formula(edit self, formula: Formula, catalog: Catalog) -> StepI
     invariant (old @nodes).is_prefix_of(@nodes)
     invariant builds(parts[at..], stack, formula)
     invariant computes_all(@nodes, waiting, stack)
+    invariant every name: Text {
+      gathers_for(@nodes, name)
+        == (gathers_for(old @nodes, name)
+          or (catalog.is_raw(name) and any done in parts[..at] { done.is_own(name) }))
+    }
 
     inputs = waiting.split_off(waiting.size - part.operands().size)
     spec stack = stack[..waiting.size] + [part]
@@ -161,6 +189,13 @@ fn Graph.add_part(edit self, part: Formula, inputs: [StepId], catalog: Catalog) 
     }
   }
 
+  claim if succeeds {
+    every name: Text {
+      gathers_for(@nodes, name)
+        == (gathers_for(old @nodes, name) or (catalog.is_raw(name) and part.is_own(name)))
+    }
+  }
+
   match part {
     :constant(value) => @add(:constant(value))
     :column(name) => @add(:column(name))
@@ -174,6 +209,10 @@ fn Graph.add_part(edit self, part: Formula, inputs: [StepId], catalog: Catalog) 
 
 fn Graph.add_own(edit self, aggregate: Aggregate, inputs: [StepId]) -> StepId {
   claim result < @nodes.size and @nodes[result].formula is :own(_, _)
+  claim every name: Text {
+    gathers_for(@nodes, name)
+      == (gathers_for(old @nodes, name) or (aggregate.method is :raw(_) and aggregate.name == name))
+  }
 
   partial = match aggregate.method {
     :mergeable(merge, _) => @add(:accumulate(merge.name, inputs))
@@ -258,6 +297,10 @@ fn Graph.add_binary(edit self, operator: Binary, left: StepId, right: StepId) ->
 fn Graph.add(edit self, take step: Step) -> StepId {
   claim result < @nodes.size and @nodes[result].step == step
   claim @nodes[result].formula == written_out(step, old @nodes)
+  claim every name: Text {
+    gathers_for(@nodes, name)
+      == (gathers_for(old @nodes, name) or finishes_raw(step, old @nodes, name))
+  }
 
   if @ids.get(step) is some(id) { return id }
   id = @nodes.size

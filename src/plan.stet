@@ -4,10 +4,10 @@ part coordinating, describing, replies, running
 import codec
 import json { Json }
 import sha256
-import ./aggregate { Aggregate, AggregateError, Catalog }
+import ./aggregate { Aggregate, AggregateError, Catalog, is_declared_raw }
 import ./answers { are_right, is_answer, is_graph }
 import ./formula { Formula }
-import ./graph { Graph, Node, Step, StepId, computes }
+import ./graph { Graph, Node, Step, StepId, computes, gathers_for }
 import ./meaning { Row }
 import ./number { Number, value_of }
 import ./operators { is_true }
@@ -53,6 +53,17 @@ pub spec fn Plan.computes(self, name: Str, formula: Formula) -> Bool {
   @outputs.get(name) is some(id) and computes(@nodes, id, formula)
 }
 
+pub spec fn Plan.gathers_for(self, name: Text) -> Bool { gathers_for(@nodes, name) }
+
+// Whether an aggregate has no declared way to merge, and is somewhere in one of the formulas.
+pub spec fn needs_raw_values(
+  formulas: [(Str, Formula)],
+  aggregates: [Aggregate],
+  name: Text,
+) -> Bool {
+  is_declared_raw(aggregates, name) and any (_, formula) in formulas { formula.applies(name) }
+}
+
 pub type SplitError =
   | repeated_output(Text)
   // An output, and a column in it that's outside every aggregate.
@@ -75,12 +86,23 @@ pub fn Plan.new(formulas: [(Str, Formula)], aggregates: [Aggregate]) -> Plan
     every (name, formula) in formulas { result.computes(name, formula) }
   }
 
+  claim if succeeds {
+    every name: Text {
+      result.gathers_for(name) == needs_raw_values(formulas, aggregates, name)
+    }
+  }
+
   catalog = Catalog(aggregates)
   var graph = Graph(), outputs = Map<Text, StepId>()
   for at, (name, formula) in formulas {
     invariant every _, id in outputs { id < graph.nodes.size and not graph.nodes[id].is_per_row }
     invariant every (done, its_formula) in formulas[..at] {
       outputs.get(done) is some(id) and computes(graph.nodes, id, its_formula)
+    }
+
+    invariant every own: Text {
+      gathers_for(graph.nodes, own)
+        == (catalog.is_raw(own) and any (_, done) in formulas[..at] { done.applies(own) })
     }
 
     if outputs.has(name) { fail :repeated_output(name) }
@@ -108,8 +130,14 @@ pub fn Plan.new(formulas: [(Str, Formula)], aggregates: [Aggregate]) -> Plan
 // Names the aggregates in the plan that have no declared way to merge. The shards' replies hold
 // every row's arguments for those, and so grow with the rows.
 pub fn Plan.needs_raw_values(self) -> List<Text> {
+  claim every name: Text { result.has(name) == @gathers_for(name) }
+
   var names = Set<Text>()
-  for step in @steps {
+  for at, step in @steps {
+    invariant every name: Text {
+      names.has(name) == any node in @nodes[..at] { graph.finishes_raw(node.step, @nodes, name) }
+    }
+
     if step is :finish(name, input) and @steps[input] is :collect(_) { names.add(name) }
   }
 
