@@ -18,6 +18,7 @@ import ./src/rational
 import ./src/reduction
 import ./src/rewriting
 import ./src/rounds
+import ./src/row_order
 import ./src/shard_meaning
 import ./src/summary
 import ./src/table

@@ -36,6 +36,11 @@ pub fn Aggregate.raw(
 // Returns a formula that applies the aggregate. Pass the aggregate to `split` as well.
 pub fn Aggregate.of(self, take arguments: List<Formula>) -> Formula { :own(@name, arguments) }
 
+// Whether this is the answer of an aggregate that can't be merged, when it's handed these rows.
+pub spec fn Aggregate.gives(self, rows: [List<Number>], answer: Number?) -> Bool {
+  @method is :raw(compute) and compute(rows) == answer
+}
+
 pub type AggregateError =
   | unknown(Text)
   | declared_twice(Text)

@@ -94,6 +94,24 @@ spec fn is_finished(
     }
 }
 
+// If a step finishes an aggregate that can't be merged, that was handed all the merged raw values.
+spec fn Plan.is_handed_over(
+  self,
+  round: Round,
+  merged: [Partial],
+  id: StepId,
+  answer: Number?,
+) -> Bool {
+  if @steps.get(id) is some(:finish(name, input)) and @catalog.is_raw(name) {
+    round.partials.find(input) is some(at)
+      and at < merged.size
+      and merged[at].summary() is :raw(rows)
+      and is_handed(@catalog.aggregates[name], rows, answer)
+  } else {
+    true
+  }
+}
+
 proof fn constants_are_right(plan: Plan, values: [Number?]) {
   require every id in plan.constants { is_computed(plan.steps, id, values) }
   claim every all: AllRows { are_right(plan.nodes, 0, values, all.rows) } by {

@@ -4,6 +4,7 @@ import ./graph { Step, StepId }
 import ./meaning { present }
 import ./number { Number, value_of }
 import ./rational { Rational }
+import ./row_order { is_sorted, precedes }
 import ./summary { Summary, raw_values_of, values_of }
 
 pub type Partial =
@@ -91,10 +92,71 @@ internal fn Partial.merge(edit self, step: Step, other: Partial, catalog: Catalo
 
 // Puts raw values in order, once all the shards' are merged.
 internal fn Partial.sort(edit self) {
-  if edit self is :raw(rows) { rows.sort_with(comes_before) }
+  claim is_sorting_of(self, old self)
+
+  if edit self is :raw(rows) {
+    proof row_order.is_an_order(raw_values_of(rows))
+    spec before = rows
+    prove is_strict_weak_order(rows, (a, b) => precedes(values_of(a), values_of(b)))
+    prove if can_compare(rows) { is_strict_weak_order(rows, comes_before) }
+    rows.sort_with(comes_before)
+    prove if can_compare(rows) { can_compare(before) }
+    prove if can_compare(rows) {
+      every at in 1..rows.size { not precedes(values_of(rows[at]), values_of(rows[at - 1])) }
+    }
+  }
+}
+
+// Whether raw values have only been put in order. Any other partial value just keeps its kind.
+internal spec fn is_sorting_of(sorted: Partial, original: Partial) -> Bool {
+  if original is :raw(before) {
+    sorted is :raw(after) and is_permutation(after, before) and is_in_order(after)
+  } else {
+    sorted is not :raw(_)
+  }
+}
+
+// Whether this is what an aggregate answers when it's handed all of these rows, in order.
+pub spec fn is_handed(aggregate: Aggregate, rows: [[Rational]], answer: Number?) -> Bool {
+  opaque
+
+  any handed: List<List<Number>> {
+    is_permutation(raw_values_of(handed), rows)
+      and is_in_order(handed)
+      and aggregate.gives(handed, answer)
+  }
+}
+
+internal proof fn sorted_rows_are_handed(
+  aggregate: Aggregate,
+  sorted: Partial,
+  original: Partial,
+  answer: Number?,
+) {
+  require is_sorting_of(sorted, original)
+  require sorted is :raw(rows) and aggregate.gives(rows, answer)
+  claim original.summary() is :raw(rows) and is_handed(aggregate, rows, answer)
+
+  if sorted is :raw(after) and original is :raw(before) {
+    permutation_map(after, before, row => values_of(row))
+    prove is_permutation(raw_values_of(after), raw_values_of(before)) and is_in_order(after)
+  }
+}
+
+spec fn is_in_order(rows: [List<Number>]) -> Bool {
+  opaque
+
+  if can_compare(rows) { is_sorted(raw_values_of(rows)) } else { true }
+}
+
+// Comparing two huge numbers could run out of stack, so it can't be proved to return.
+spec fn can_compare(rows: [List<Number>]) -> Bool {
+  every a in rows, b in rows { a.size == b.size and comes_before(a, b) returns _ }
 }
 
 internal fn Partial.finish(self, aggregate: Aggregate) -> Number? {
+  claim if aggregate.method is :raw(_) { self is :raw(rows) and aggregate.gives(rows, result) }
+
   match (aggregate.method, self) {
     (:mergeable(_, finish), :state(state)) => finish(state)
     (:raw(compute), :raw(rows)) => compute(rows)
@@ -123,7 +185,14 @@ fn arguments(inputs: [StepId], values: [Number?]) -> List<Number>? {
 
 // Orders rows of equal length as a dictionary would.
 fn comes_before(left: List<Number>, right: List<Number>) -> Bool {
+  claim if left.size == right.size { result == precedes(values_of(left), values_of(right)) }
+
   for at, value in left {
+    invariant if left.size == right.size {
+      precedes(values_of(left), values_of(right))
+        == precedes(values_of(left)[at..], values_of(right)[at..])
+    }
+
     order = value.compare(right[at])
     if order != 0 { return order < 0 }
   }

@@ -11,7 +11,7 @@ import ./graph { Graph, Node, Step, StepId, computes, gathers_for }
 import ./meaning { Row }
 import ./number { Number, value_of }
 import ./operators { is_true }
-import ./partial { Partial, value_at }
+import ./partial { Partial, is_handed, value_at }
 import ./rewriting
 import ./rounds { Round }
 import ./shard_meaning {

@@ -90,6 +90,7 @@ fn Plan.finish_round(self, round: Round, take merged: List<Partial>, edit values
     and merged.size == round.partials.size
     and @is_in_order(round)
   claim is_finished(@steps, round, merged, old values, values)
+  claim every id in round.finishing { @is_handed_over(round, merged, id, values[id]) }
 
   var partials = Map<StepId, Partial>()
   for at, value in take merged {
@@ -99,6 +100,12 @@ fn Plan.finish_round(self, round: Round, take merged: List<Partial>, edit values
 
     invariant every done in 0..at {
       if (old merged)[done] is :reduced(number) { values[round.partials[done]] == number }
+    }
+
+    invariant every id, _ in partials { round.partials[..at].has(id) }
+    invariant every done in 0..at {
+      partials.get(round.partials[done]) is some(sorted)
+        and partial.is_sorting_of(sorted, (old merged)[done])
     }
 
     id = round.partials[at]
@@ -116,11 +123,28 @@ fn Plan.finish_round(self, round: Round, take merged: List<Partial>, edit values
       @steps[done] is :finish(_, _) or is_computed(@steps, done, values)
     }
 
+    invariant every done in round.finishing[..at] {
+      @is_handed_over(round, old merged, done, values[done])
+    }
+
     spec before = values
     values[id] = match @steps[id] {
       :finish(name, input) => partials[input].finish(@catalog.aggregates[name])
       else => computed(@steps[id], values)
     }
+
+    proof if @steps[id] is :finish(name, input)
+        and @catalog.is_raw(name)
+        and round.partials.find(input) is some(position) {
+      partial.sorted_rows_are_handed(
+        @catalog.aggregates[name],
+        partials[input],
+        (old merged)[position],
+        values[id],
+      )
+    }
+
+    prove @is_handed_over(round, old merged, id, values[id])
 
     proof others_are_kept(@steps, before, values, id)
   }
