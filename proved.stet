@@ -1,9 +1,12 @@
 // The package's main promise, stated of the calls that a user makes.
 import ./shardsplit { Aggregate, Formula, Number, Table, split }
-import ./src/answers { is_answer }
-import ./src/meaning { Row, is_built_in, meaning }
+import ./src/aggregate { is_declared_raw }
+import ./src/answers { are_built_in, is_answer }
+import ./src/meaning { Row, is_built_in, meaning, on_each_row }
 import ./src/number { value_of }
-import ./src/plan { AllRows, answers_are_the_originals, rows_of }
+import ./src/partial { is_handed }
+import ./src/plan { AllRows, answers_are_the_originals, raw_answer_is_the_originals, rows_of }
+import ./src/summary { complete }
 
 pub fn split_and_run(
   outputs: [(Str, Formula)],
@@ -23,6 +26,16 @@ pub fn split_and_run(
     }
   }
 
+  // An output that applies a raw aggregate to built-in formulas has that aggregate's answer when
+  // it's handed their values, in order, for every row where none is missing.
+  claim every all: AllRows {
+    if succeeds and is_permutation(rows_of(shards), all.rows) {
+      every (output, formula) in outputs {
+        has_raw_answer(result, output, formula, aggregates, all.rows)
+      }
+    }
+  }
+
   plan = split(outputs, aggregates)
   answers = plan.run_on(shards)
   prove every (name, formula) in outputs {
@@ -35,7 +48,39 @@ pub fn split_and_run(
     answers_are_the_originals(plan, answers, name, formula)
   }
 
+  prove every all: AllRows {
+    if plan.are_answers(answers, all.rows) {
+      every (output, formula) in outputs {
+        has_raw_answer(answers, output, formula, aggregates, all.rows)
+      }
+    }
+  } by {
+    prove every (output, formula) in outputs {
+      has_raw_answer(answers, output, formula, aggregates, all.rows)
+    } by {
+      if formula is :own(name, arguments)
+          and is_declared_raw(aggregates, name)
+          and are_built_in(arguments) {
+        raw_answer_is_the_originals(plan, aggregates, answers, output, name, arguments, all.rows)
+      }
+    }
+  }
+
   answers
+}
+
+spec fn has_raw_answer(
+  answers: Map<Text, Number?>,
+  output: Str,
+  formula: Formula,
+  aggregates: [Aggregate],
+  rows: [Row],
+) -> Bool {
+  :own(name, arguments) = formula else return true
+  if not is_declared_raw(aggregates, name) or not are_built_in(arguments) { return true }
+  answers.get(output) is some(answer) and any declared in aggregates {
+    declared.name == name and is_handed(declared, complete(on_each_row(arguments, rows)), answer)
+  }
 }
 
 pub fn split_and_flag(outputs: [(Str, Formula)], aggregates: [Aggregate]) -> List<Text> {

@@ -71,6 +71,8 @@ pub fn split(outputs: [(Str, Formula)], aggregates: [Aggregate] = []) -> Plan
     }
   }
 
+  claim if succeeds { result.declares(aggregates) }
+
   Plan(outputs, aggregates)
 }
 

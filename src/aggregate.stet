@@ -38,7 +38,7 @@ pub fn Aggregate.of(self, take arguments: List<Formula>) -> Formula { :own(@name
 
 // Whether this is the answer of an aggregate that can't be merged, when it's handed these rows.
 pub spec fn Aggregate.gives(self, rows: [List<Number>], answer: Number?) -> Bool {
-  @method is :raw(compute) and compute(rows) == answer
+  @method is :raw(compute) and if compute(rows) returns given { given == answer }
 }
 
 pub type AggregateError =

@@ -2,14 +2,14 @@
 // this is compiled.
 import ./formula { Formula }
 import ./graph { Node, Step, StepId, formula_at, is_well_placed, is_written_out, written_out }
-import ./meaning { Row, is_built_in, meaning }
+import ./meaning { Row, is_built_in, meaning, on_each_row, on_row }
 import ./number { Number }
 import ./partial { value_at }
 import ./rational { Rational }
 import ./reduction
 import ./rounds { Round, is_round }
 import ./shard_meaning { Given, is_computed }
-import ./summary { only }
+import ./summary { complete, only }
 
 // Whether these are a graph's nodes, and its steps.
 pub spec fn is_graph(nodes: [Node], steps: [Step]) -> Bool {
@@ -21,6 +21,8 @@ pub spec fn is_graph(nodes: [Node], steps: [Step]) -> Bool {
 
 // Whether a value is a formula's answer on some rows.
 pub spec fn is_answer(value: Rational?, formula: Formula, rows: [Row]) -> Bool {
+  opaque
+
   if is_built_in(formula) {
     every row: Row { value == meaning(formula, row, rows) }
   } else {
@@ -128,6 +130,53 @@ pub proof fn partial_is_right(
     prove given.partial(step, met)
       == :reduced(kind.of_rows(rows.map(row => meaning(argument, row, rows))))
   }
+}
+
+pub spec fn formulas_at(nodes: [Node], ids: [StepId]) -> [Formula] {
+  ids.map(id => formula_at(nodes, id))
+}
+
+pub spec fn are_built_in(formulas: [Formula]) -> Bool {
+  every formula in formulas { is_built_in(formula) }
+}
+
+// And merged raw values are the arguments' values on every row where none is missing.
+pub proof fn raw_values_are_right(
+  nodes: [Node],
+  given: Given,
+  number: Int,
+  round: Round,
+  id: StepId,
+  met: [Row],
+  rows: [Row],
+) {
+  require is_graph(nodes, given.steps), is_round(nodes, number, round), given.sent == round.sent
+  require is_well_informed(given, nodes, rows), is_permutation(met, rows), round.partials.has(id)
+
+  spec step = nodes[id].step
+  spec arguments = formulas_at(nodes, step.operands())
+
+  require are_built_in(arguments)
+
+  claim if given.partial(step, met) is :raw(kept) {
+    is_permutation(kept, complete(on_each_row(arguments, rows)))
+  }
+
+  prove every input in step.operands() { step.reads(input) }
+  prove every row in met { given.inputs(step, row) == on_row(arguments, row, rows) } by {
+    prove every at, input in step.operands() {
+      given.value(input, row) == meaning(arguments[at], row, rows)
+    } by {
+      shard_value_is_right(nodes, given, number, round, input, row, rows)
+    }
+  }
+
+  prove met.map(row => given.inputs(step, row)) == met.map(row => on_row(arguments, row, rows))
+  permutation_map(met, rows, row => on_row(arguments, row, rows))
+  summary.complete_ignores_order(
+    met.map(row => on_row(arguments, row, rows)),
+    on_each_row(arguments, rows),
+  )
 }
 
 // Whether each step that needs just this many rounds is right, or follows from its inputs.

@@ -30,9 +30,81 @@ pub spec fn Plan.covers(self, request: Request, replies: [Reply], rows: [Row]) -
 
 // Whether each output has its formula's answer on these rows.
 pub spec fn Plan.are_answers(self, answers: Map<Text, Number?>, rows: [Row]) -> Bool {
+  opaque
+
   every name, id in @outputs {
     answers.get(name) is some(answer)
       and is_answer(value_of(answer), graph.formula_at(@nodes, id), rows)
+      and @is_raw_answer(id, answer, rows)
+  }
+}
+
+// If a step finishes an aggregate that can't be merged, and its arguments are built in, that was
+// handed their values on every row.
+spec fn Plan.is_raw_answer(self, id: StepId, answer: Number?, rows: [Row]) -> Bool {
+  opaque
+
+  some(:finish(name, input)) = @steps.get(id) else return true
+  gathering = @steps.get(input) else return true
+  arguments = answers.formulas_at(@nodes, gathering.operands())
+  not @catalog.is_raw(name)
+    or not answers.are_built_in(arguments)
+    or is_handed(
+      @catalog.aggregates[name],
+      summary.complete(meaning.on_each_row(arguments, rows)),
+      answer,
+    )
+}
+
+// Whether the coordinator's slots are right after this many rounds.
+spec fn Plan.is_right_after(self, done: Int, values: [Number?], rows: [Row]) -> Bool {
+  opaque
+
+  values.size == @steps.size
+    and are_right(@nodes, done, values, rows)
+    and every id, node in @nodes {
+      if not node.is_per_row and node.rounds_needed <= done { @is_raw_answer(id, values[id], rows) }
+    }
+}
+
+// Whether each aggregate that the plan calls is one of these, and it knows which are raw.
+pub spec fn Plan.declares(self, aggregates: [Aggregate]) -> Bool {
+  (every name: Text { @catalog.is_raw(name) == is_declared_raw(aggregates, name) })
+    and every _, known in @catalog.aggregates {
+      any aggregate in aggregates { identical(known, aggregate) }
+    }
+}
+
+pub proof fn raw_answer_is_the_originals(
+  plan: Plan,
+  aggregates: [Aggregate],
+  given: Map<Text, Number?>,
+  output: Str,
+  name: Text,
+  arguments: List<Formula>,
+  rows: [Row],
+) {
+  require plan.computes(output, :own(name, arguments)),
+    plan.declares(aggregates),
+    plan.are_answers(given, rows)
+  require is_declared_raw(aggregates, name), answers.are_built_in(arguments)
+  claim given.get(output) is some(answer) and any declared in aggregates {
+    declared.name == name
+      and is_handed(declared, summary.complete(meaning.on_each_row(arguments, rows)), answer)
+  }
+
+  id = plan.outputs[output]
+  prove plan.is_raw_answer(id, given[output], rows)
+  if graph.finishes(plan.nodes, id, name) is some(inputs) {
+    rewritten = answers.formulas_at(plan.nodes, inputs)
+    prove every at, argument in arguments { rewriting.stands_for(rewritten[at], argument) }
+    prove answers.are_built_in(rewritten)
+    rewriting.arguments_are_replaced(rewritten, arguments, rows)
+    prove is_handed(
+      plan.catalog.aggregates[name],
+      summary.complete(meaning.on_each_row(arguments, rows)),
+      given[output],
+    )
   }
 }
 
@@ -112,9 +184,16 @@ spec fn Plan.is_handed_over(
   }
 }
 
+spec fn Plan.are_handed_over(self, round: Round, merged: [Partial], values: [Number?]) -> Bool {
+  every id in round.finishing {
+    id < values.size and @is_handed_over(round, merged, id, values[id])
+  }
+}
+
 proof fn constants_are_right(plan: Plan, values: [Number?]) {
-  require every id in plan.constants { is_computed(plan.steps, id, values) }
-  claim every all: AllRows { are_right(plan.nodes, 0, values, all.rows) } by {
+  require values.size == plan.steps.size,
+    every id in plan.constants { is_computed(plan.steps, id, values) }
+  claim every all: AllRows { plan.is_right_after(0, values, all.rows) } by {
     answers.round_is_right(plan.nodes, plan.steps, 0, values, all.rows)
   }
 }
@@ -130,21 +209,23 @@ proof fn round_is_concluded(
 
   require plan.is_request_from(request, before), plan.is_merge_of(merged, replies)
   require is_finished(plan.steps, plan.rounds[request.round], merged.partials, before, values)
+  require plan.are_handed_over(plan.rounds[request.round], merged.partials, values)
 
   claim every all: AllRows {
     if plan.covers(request, replies, all.rows)
-        and are_right(plan.nodes, request.round, before, all.rows) {
-      are_right(plan.nodes, request.round + 1, values, all.rows)
+        and plan.is_right_after(request.round, before, all.rows) {
+      plan.is_right_after(request.round + 1, values, all.rows)
     }
   } by {
     prove every division: Division {
       if plan.are_replies_for(request, replies, division.groups)
           and is_permutation(joined(division.groups), all.rows) {
-        are_right(plan.nodes, request.round + 1, values, all.rows)
+        plan.is_right_after(request.round + 1, values, all.rows)
       }
     } by {
       right_replies_merge(plan, request, replies, division.groups)
       values_stay_right(plan, merged, before, values, joined(division.groups), all.rows)
+      raw_answers_stay_right(plan, merged, before, values, joined(division.groups), all.rows)
     }
   }
 }
@@ -178,4 +259,77 @@ proof fn values_stay_right(
 
   prove answers.is_finished(nodes, plan.steps, number, values, rows)
   answers.round_is_right(nodes, plan.steps, number, values, rows)
+}
+
+proof fn raw_answers_stay_right(
+  plan: Plan,
+  merged: Reply,
+  before: [Number?],
+  values: [Number?],
+  met: [Row],
+  rows: [Row],
+) {
+  spec request = merged.request
+
+  require plan.is_request_from(request, before),
+    plan.is_reply_for(merged, met),
+    is_permutation(met, rows)
+  require is_finished(plan.steps, plan.rounds[request.round], merged.partials, before, values)
+  require plan.are_handed_over(plan.rounds[request.round], merged.partials, values)
+  require plan.is_right_after(request.round, before, rows)
+
+  claim every id, node in plan.nodes {
+    if not node.is_per_row and node.rounds_needed <= request.round + 1 {
+      plan.is_raw_answer(id, values[id], rows)
+    }
+  }
+
+  round = plan.rounds[request.round]
+  prove rounds.is_round(plan.nodes, request.round + 1, round)
+  prove answers.is_well_informed(plan.given(request), plan.nodes, rows)
+  prove every id in round.finishing { plan.is_raw_answer(id, values[id], rows) } by {
+    raw_answer_is_right(plan, merged, id, values[id], met, rows)
+  }
+}
+
+proof fn raw_answer_is_right(
+  plan: Plan,
+  merged: Reply,
+  id: StepId,
+  answer: Number?,
+  met: [Row],
+  rows: [Row],
+) {
+  spec given = plan.given(merged.request)
+
+  require plan.is_reply_for(merged, met),
+    is_permutation(met, rows),
+    answers.is_well_informed(given, plan.nodes, rows)
+  require plan.is_handed_over(plan.rounds[merged.request.round], merged.partials, id, answer)
+
+  claim plan.is_raw_answer(id, answer, rows)
+
+  round = plan.rounds[merged.request.round]
+  if plan.steps.get(id) is some(:finish(name, input))
+      and plan.catalog.is_raw(name)
+      and round.partials.find(input) is some(at) {
+    arguments = answers.formulas_at(plan.nodes, plan.steps[input].operands())
+    if answers.are_built_in(arguments) and merged.partials[at].summary() is :raw(kept) {
+      answers.raw_values_are_right(
+        plan.nodes,
+        given,
+        merged.request.round + 1,
+        round,
+        input,
+        met,
+        rows,
+      )
+      partial.handed_in_any_order(
+        plan.catalog.aggregates[name],
+        kept,
+        summary.complete(meaning.on_each_row(arguments, rows)),
+        answer,
+      )
+    }
+  }
 }

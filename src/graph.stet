@@ -88,7 +88,21 @@ pub spec fn formula_at(nodes: [Node], id: Int) -> Formula {
 
 // Whether a step has this formula's value, on any rows.
 pub spec fn computes(nodes: [Node], id: Int, formula: Formula) -> Bool {
-  0 <= id < nodes.size and stands_for(nodes[id].formula, formula)
+  0 <= id < nodes.size
+    and stands_for(nodes[id].formula, formula)
+    and if formula is :own(name, arguments) {
+      finishes(nodes, id, name) is some(inputs)
+        and inputs.size == arguments.size
+        and every at, input in inputs {
+          input < id and stands_for(nodes[input].formula, arguments[at])
+        }
+    }
+}
+
+// If a step finishes the aggregate of this name, these are the steps of its arguments.
+pub spec fn finishes(nodes: [Node], id: Int, name: Text) -> [StepId]? {
+  :finish(finished, partial) = (try nodes.get(id)).step else return none
+  if finished == name and partial < id { nodes[partial].step.operands() } else { none }
 }
 
 // Each step comes after its inputs, and is placed where and when they can be had.
@@ -209,6 +223,9 @@ fn Graph.add_part(edit self, part: Formula, inputs: [StepId], catalog: Catalog) 
 
 fn Graph.add_own(edit self, aggregate: Aggregate, inputs: [StepId]) -> StepId {
   claim result < @nodes.size and @nodes[result].formula is :own(_, _)
+  claim finishes(@nodes, result, aggregate.name) is some(ids)
+    and ids == inputs
+    and every input in inputs { input < result }
   claim every name: Text {
     gathers_for(@nodes, name)
       == (gathers_for(old @nodes, name) or (aggregate.method is :raw(_) and aggregate.name == name))

@@ -82,6 +82,15 @@ pub spec fn aggregate(builtin: Builtin, values: [Rational]) -> Rational? {
   }
 }
 
+// The values of an aggregate's arguments on each row, where `rows` are those that it's over.
+pub spec fn on_each_row(arguments: [Formula], rows: [Row]) -> [[Rational?]] {
+  rows.map(row => on_row(arguments, row, rows))
+}
+
+pub spec fn on_row(formulas: [Formula], row: Row, rows: [Row]) -> [Rational?] {
+  formulas.map(formula => meaning(formula, row, rows))
+}
+
 // Leaves out the missing values.
 pub spec fn present(values: [Rational?]) -> [Rational] { values.filter_map(value => value) }
 

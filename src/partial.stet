@@ -127,6 +127,22 @@ pub spec fn is_handed(aggregate: Aggregate, rows: [[Rational]], answer: Number?)
   }
 }
 
+internal proof fn handed_in_any_order(
+  aggregate: Aggregate,
+  a: [[Rational]],
+  b: [[Rational]],
+  answer: Number?,
+) {
+  require is_handed(aggregate, a, answer), is_permutation(a, b)
+  claim is_handed(aggregate, b, answer)
+
+  prove every handed: List<List<Number>> {
+    if is_permutation(raw_values_of(handed), a) { is_permutation(raw_values_of(handed), b) }
+  } by {
+    permutation_transitive(raw_values_of(handed), a, b)
+  }
+}
+
 internal proof fn sorted_rows_are_handed(
   aggregate: Aggregate,
   sorted: Partial,

@@ -92,6 +92,8 @@ pub fn Plan.new(formulas: [(Str, Formula)], aggregates: [Aggregate]) -> Plan
     }
   }
 
+  claim if succeeds { result.declares(aggregates) }
+
   catalog = Catalog(aggregates)
   var graph = Graph(), outputs = Map<Text, StepId>()
   for at, (name, formula) in formulas {

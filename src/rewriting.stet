@@ -1,6 +1,6 @@
 // Proves that the ways in which a graph rewrites a formula don't change what it means.
 import ./formula { Builtin, Formula }
-import ./meaning { Row, is_built_in, meaning, present }
+import ./meaning { Row, is_built_in, meaning, on_each_row, on_row, present }
 import ./number { Number }
 import ./operators { Binary }
 import ./rational { Rational, integer }
@@ -53,6 +53,20 @@ pub proof fn argument_is_replaced(builtin: Builtin, rewritten: Formula, original
       meaning(rewritten, row, at.rows) == meaning(original, row, at.rows)
     } by {
       stands_for_at(rewritten, original, row, at.rows)
+    }
+  }
+}
+
+pub proof fn arguments_are_replaced(rewritten: [Formula], originals: [Formula], rows: [Row]) {
+  require rewritten.size == originals.size,
+    every at, original in originals { stands_for(rewritten[at], original) }
+  claim on_each_row(rewritten, rows) == on_each_row(originals, rows)
+
+  prove every row in rows { on_row(rewritten, row, rows) == on_row(originals, row, rows) } by {
+    prove every at, original in originals {
+      meaning(rewritten[at], row, rows) == meaning(original, row, rows)
+    } by {
+      stands_for_at(rewritten[at], original, row, rows)
     }
   }
 }

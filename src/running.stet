@@ -49,7 +49,7 @@ pub fn Plan.run<E>(self, ask: fn(Request) -> List<Reply> fails E) -> Map<Text, N
       if every Plan.conclude_round(_, request, replies, _) returned _ {
         @covers(request, replies, all.rows)
       } {
-        are_right(@nodes, position, values, all.rows)
+        @is_right_after(position, values, all.rows)
       }
     }
 
@@ -73,8 +73,8 @@ fn Plan.conclude_round(self, request: Request, replies: [Reply], edit values: [N
   claim every all: AllRows {
     if succeeds
         and @covers(request, replies, all.rows)
-        and are_right(@nodes, request.round, old values, all.rows) {
-      are_right(@nodes, request.round + 1, values, all.rows)
+        and @is_right_after(request.round, old values, all.rows) {
+      @is_right_after(request.round + 1, values, all.rows)
     }
   }
 
@@ -90,7 +90,7 @@ fn Plan.finish_round(self, round: Round, take merged: List<Partial>, edit values
     and merged.size == round.partials.size
     and @is_in_order(round)
   claim is_finished(@steps, round, merged, old values, values)
-  claim every id in round.finishing { @is_handed_over(round, merged, id, values[id]) }
+  claim @are_handed_over(round, merged, values)
 
   var partials = Map<StepId, Partial>()
   for at, value in take merged {
@@ -152,7 +152,11 @@ fn Plan.finish_round(self, round: Round, take merged: List<Partial>, edit values
 
 fn Plan.answers(self, values: [Number?]) -> Map<Text, Number?> {
   claim every name, id in @outputs {
-    result.get(name) is some(answer) and value_of(answer) == value_at(id, values)
+    result.get(name) is some(answer) and id < values.size and answer == values[id]
+  }
+
+  claim every all: AllRows {
+    if @is_right_after(@rounds.size, values, all.rows) { @are_answers(result, all.rows) }
   }
 
   var answers = Map<Text, Number?>()
@@ -164,18 +168,21 @@ fn Plan.answers(self, values: [Number?]) -> Map<Text, Number?> {
 pub fn Plan.run_on(self, shards: [Table]) -> Map<Text, Number?> fails RunError {
   claim every all: AllRows {
     if succeeds and is_permutation(rows_of(shards), all.rows) { @are_answers(result, all.rows) }
+  } by {
+    prove every Plan.conclude_round(_, request, replies, _) returned _ {
+      @are_replies_for(request, replies, divided(shards).groups)
+    }
+
+    prove every Plan.conclude_round(_, request, replies, _) returned _ {
+      @covers(request, replies, all.rows)
+    }
   }
 
   claim if fails {
     any shard in shards { @may_lack_column(shard) }
   }
 
-  answers = @run(request => @work_on_each(request, shards))
-  prove every Plan.conclude_round(_, request, replies, _) returned _ {
-    @are_replies_for(request, replies, divided(shards).groups)
-  }
-
-  answers
+  @run(request => @work_on_each(request, shards))
 }
 
 fn Plan.work_on_each(self, request: Request, shards: [Table]) -> List<Reply> fails RunError {

@@ -97,3 +97,15 @@ pub proof fn all_are_present(row: [Rational?]) {
   require not row.has(none)
   claim present(row).size == row.size and every at, value in row { value == present(row)[at] }
 }
+
+pub proof fn complete_ignores_order(a: [[Rational?]], b: [[Rational?]]) {
+  require is_permutation(a, b)
+  claim is_permutation(complete(a), complete(b))
+
+  permutation_filter(a, b, row => not row.has(none))
+  permutation_map(
+    a.filter(row => not row.has(none)),
+    b.filter(row => not row.has(none)),
+    row => present(row),
+  )
+}
