@@ -6,7 +6,8 @@ import ./src/meaning { Row, is_built_in, meaning, on_each_row }
 import ./src/number { value_of }
 import ./src/partial { is_handed }
 import ./src/plan { AllRows, answers_are_the_originals, raw_answer_is_the_originals, rows_of }
-import ./src/summary { complete }
+import ./src/rational { integer }
+import ./src/summary { all_are_present, complete }
 
 pub fn split_and_run(
   outputs: [(Str, Formula)],
@@ -94,4 +95,14 @@ pub fn split_and_flag(outputs: [(Str, Formula)], aggregates: [Aggregate]) -> Lis
   }
 
   split(outputs, aggregates).needs_raw_values()
+}
+
+// The four calls that a formula starts from mean what their names say.
+pub proof fn starting_points(name: Str, value: Int, number: Number?, row: Row, rows: [Row]) {
+  claim meaning(shardsplit.column(name), row, rows) == row.value(name)
+  claim meaning(shardsplit.whole(value), row, rows) == integer(value)
+  claim meaning(shardsplit.constant(number), row, rows) == value_of(number)
+  claim meaning(shardsplit.row_count(), row, rows) == integer(rows.size)
+
+  all_are_present(rows.map(each => meaning(shardsplit.whole(1), each, rows)))
 }

@@ -27,8 +27,14 @@ pub TableError is Shown {
 }
 
 pub fn Table.new(columns: [Str]) -> Table fails TableError {
+  claim if succeeds { result.columns == columns and result.rows.size == 0 }
+  claim fails == any at, name in columns { columns[..at].has(name) }
+
   var names = Set<Text>()
-  for name in columns {
+  for at, name in columns {
+    invariant names.keys() == columns[..at]
+    invariant every before in 0..at { not columns[..before].has(columns[before]) }
+
     if names.has(name) { fail :repeated_column(name) }
     names.add(name)
   }
@@ -45,6 +51,9 @@ pub fn Table.of_ints(columns: [Str], rows: [List<Int>]) -> Table fails TableErro
 
 // Takes a value for each column, with none for one that's missing.
 pub fn Table.add_row(edit self, take row: List<Number?>) fails TableError {
+  claim fails == (row.size != @columns.size)
+  claim @columns == old @columns and @rows == if succeeds { old @rows + [row] } else { old @rows }
+
   if row.size != @columns.size { fail :wrong_width(row.size, @columns.size) }
   @rows.push(row)
 }
