@@ -60,12 +60,21 @@ fn merged_at_random(
   replies
 }
 
+// A shard is sent, and computes, only what its round's partial values need.
+fn expect_no_waste(plan: Plan) {
+  for round in plan.rounds {
+    inputs = (round.per_row + round.partials).flat_map(id => plan.steps[id].inputs())
+    expect (round.sent + round.per_row).all(id => inputs.has(id))
+  }
+}
+
 // Returns the number of rounds that the plan had.
 fn expect_agreement(edit rng: Rng) -> Size {
   nesting = rng.below(3) + 1
   formulas = List.filled_by(3, _ => random_formula(edit rng, 2, nesting, is_per_row: false))
   outputs = [("0", formulas[0]), ("1", formulas[1]), ("2", formulas[2])]
   plan = shardsplit.split(outputs, examples.all())
+  expect_no_waste(plan)
 
   // Everything that a shard is told, or replies with, goes through JSON.
   received = json.decode<List<(Text, Formula)>>(json.encode_deep(outputs))

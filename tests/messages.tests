@@ -1,5 +1,6 @@
 import json
-import shardsplit { Formula, Number, Reply, Request, column, split }
+import shardsplit { Formula, Number, Reply, Request, column, split, whole }
+import ./examples { distinct, median, second_largest }
 import ./helpers { shard, x }
 
 test "numbers travel as text, so that no JSON reader rounds them" {
@@ -19,6 +20,30 @@ test "a shard that was given other formulas refuses, though its replies would ha
 
   stray = theirs.work(Request { plan: theirs.fingerprint, round: 0, values: [] }, shard([]))
   expect mine.run(_ => [stray]) fails :wrong_reply
+}
+
+test "plans that differ in any one step have different fingerprints" {
+  endings = [
+    x().plus(whole(1)).sum(),
+    x().plus(whole(2)).sum(),
+    x().times(whole(2)).sum(),
+    x().times(whole(2)).minimum(),
+    x().minus(whole(2)).sum(),
+    whole(2).minus(x()).sum(),
+    x().negated().sum(),
+    x().absolute().sum(),
+    column("y").sum(),
+    column("z").sum(),
+    distinct().of([x()]),
+    second_largest().of([x()]),
+    median().of([x()]),
+  ]
+
+  // They all start with the same hundred steps.
+  fingerprints = endings.map(
+    ending => split([("same", nested(100).sum()), ("last", ending)], examples.all()).fingerprint
+  )
+  expect Set.of(fingerprints).size == endings.size
 }
 
 fn nested(operators: Size) -> Formula {

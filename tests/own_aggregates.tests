@@ -49,6 +49,26 @@ test "aggregates with one Merge share its state, and need no raw values" {
   expect shown(plan.run_on([])) == "distinct=0 second=missing"
 }
 
+test "a long state is merged whole" {
+  plan = split([("distinct", distinct().of([x()]))], [distinct()])
+  shards = [0, 2000].map(start => shard(List.filled_by(3000, at => start + at)))
+  expect shown(plan.run_on(shards)) == "distinct=5000"
+}
+
+fn difference(pair: [Number]) -> List<Number> { [pair[0].minus(pair[1])] }
+fn first(state: [Number]) -> Number? { try state.first() }
+
+test "a Merge is given its arguments in the order that they were written" {
+  gap = Aggregate.mergeable(
+    "gap",
+    Merge { ..examples.value_set(), of_row: difference },
+    first,
+    arity: 2,
+  )
+  plan = split([("up", gap.of([x(), whole(1)])), ("down", gap.of([whole(1), x()]))], [gap])
+  expect shown(plan.run_on([shard([5])])) == "up=4 down=-4"
+}
+
 fn nothing(_state: [Number]) -> Number? { none }
 
 test "two different Merges can't have one name, since their states would be taken for one" {

@@ -43,6 +43,10 @@ test "shards can have their columns in any order, but must have those that are r
   expect plan.run_on([Table.of_ints(["y"], [[1]])]) fails :missing_column("x")
 }
 
+test "rows that have no columns are still counted" {
+  expect shown(split([("rows", row_count())]).run_on([Table.of_ints([], [[], []])])) == "rows=2"
+}
+
 fn request_for(round: Size, take values: List<Number?>) -> Request {
   Request { plan: summary().fingerprint, round, values }
 }
