@@ -143,7 +143,10 @@ pub fn Number.over(self, divisor: Number) -> Number? {
   claim if result is some(quotient) { quotient.value().times(divisor.value()).equals(@value()) }
   claim value_of(result) == @rational().over(divisor.rational())
 
-  @times(try divisor.reciprocal())
+  inverse = try divisor.reciprocal()
+  quotient = @times(inverse)
+  proof ratio.inverse_divides(@value(), divisor.value(), inverse.value(), quotient.value())
+  quotient
 }
 
 // Returns -1, 0 or 1, as this number is less than, equal to or greater than the other.

@@ -27,3 +27,8 @@ pub spec fn Ratio.inverse(self) -> Ratio {
     Ratio { top: @bottom, bottom: @top }
   }
 }
+
+pub proof fn inverse_divides(a: Ratio, divisor: Ratio, inverse: Ratio, quotient: Ratio) {
+  require inverse.times(divisor).equals(whole_ratio(1)), quotient.equals(a.times(inverse))
+  claim quotient.times(divisor).equals(a)
+}
