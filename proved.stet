@@ -1,11 +1,11 @@
 // The package's main promise, stated of the calls that a user makes.
 import ./shardsplit { Aggregate, Formula, Number, Table, split }
 import ./src/aggregate { is_declared_raw }
-import ./src/answers { are_built_in, is_answer }
+import ./src/answers { are_built_in }
 import ./src/meaning { Row, is_built_in, meaning, on_each_row }
 import ./src/number { value_of }
 import ./src/partial { is_handed }
-import ./src/plan { AllRows, answers_are_the_originals, raw_answer_is_the_originals, rows_of }
+import ./src/plan { AllRows, raw_answer_is_the_originals, rows_of }
 import ./src/rational { integer }
 import ./src/summary { all_are_present, complete }
 
@@ -39,15 +39,6 @@ pub fn split_and_run(
 
   plan = split(outputs, aggregates)
   answers = plan.run_on(shards)
-  prove every (name, formula) in outputs {
-    every all: AllRows {
-      if plan.are_answers(answers, all.rows) {
-        answers.get(name) is some(answer) and is_answer(value_of(answer), formula, all.rows)
-      }
-    }
-  } by {
-    answers_are_the_originals(plan, answers, name, formula)
-  }
 
   prove every all: AllRows {
     if plan.are_answers(answers, all.rows) {

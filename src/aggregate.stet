@@ -87,15 +87,7 @@ pub fn Catalog.new(aggregates: [Aggregate]) -> Catalog fails AggregateError {
   }
 
   var catalog = Catalog {}
-  for at, aggregate in aggregates {
-    invariant every _, known in catalog.aggregates {
-      any done in aggregates[..at] { identical(known, done) }
-    }
-
-    invariant every done in aggregates[..at] {
-      catalog.aggregates.has(done.name) and catalog.is_raw(done.name) == (done.method is :raw(_))
-    }
-
+  for aggregate in aggregates {
     if catalog.aggregates.get_or_insert(aggregate.name, aggregate) != aggregate {
       fail :declared_twice(aggregate.name)
     }

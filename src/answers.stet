@@ -109,9 +109,7 @@ pub proof fn partial_is_right(
   }
 
   step = nodes[id].step
-  prove nodes[id].formula == written_out(step, nodes) and step.is_partial()
   if step is :reduce(kind, input) and is_built_in(nodes[id].formula) {
-    prove step.reads(input)
     argument = nodes[input].formula
     prove every row in met {
       only(given.inputs(step, row)) == meaning(argument, row, rows)
@@ -121,14 +119,11 @@ pub proof fn partial_is_right(
 
     prove met.map(row => given.inputs(step, row)).map(row => only(row))
       == met.map(row => meaning(argument, row, rows))
-    permutation_map(met, rows, row => meaning(argument, row, rows))
     reduction.row_order_is_ignored(
       kind,
       met.map(row => meaning(argument, row, rows)),
       rows.map(row => meaning(argument, row, rows)),
     )
-    prove given.partial(step, met)
-      == :reduced(kind.of_rows(rows.map(row => meaning(argument, row, rows))))
   }
 }
 
@@ -162,7 +157,6 @@ pub proof fn raw_values_are_right(
     is_permutation(kept, complete(on_each_row(arguments, rows)))
   }
 
-  prove every input in step.operands() { step.reads(input) }
   prove every row in met { given.inputs(step, row) == on_row(arguments, row, rows) } by {
     prove every at, input in step.operands() {
       given.value(input, row) == meaning(arguments[at], row, rows)
@@ -172,11 +166,6 @@ pub proof fn raw_values_are_right(
   }
 
   prove met.map(row => given.inputs(step, row)) == met.map(row => on_row(arguments, row, rows))
-  permutation_map(met, rows, row => on_row(arguments, row, rows))
-  summary.complete_ignores_order(
-    met.map(row => on_row(arguments, row, rows)),
-    on_each_row(arguments, rows),
-  )
 }
 
 // Whether each step that needs just this many rounds is right, or follows from its inputs.

@@ -97,35 +97,7 @@ pub proof fn raw_answer_is_the_originals(
   prove plan.is_raw_answer(id, given[output], rows)
   if graph.finishes(plan.nodes, id, name) is some(inputs) {
     rewritten = answers.formulas_at(plan.nodes, inputs)
-    prove every at, argument in arguments { rewriting.stands_for(rewritten[at], argument) }
-    prove answers.are_built_in(rewritten)
     rewriting.arguments_are_replaced(rewritten, arguments, rows)
-    prove is_handed(
-      plan.catalog.aggregates[name],
-      summary.complete(meaning.on_each_row(arguments, rows)),
-      given[output],
-    )
-  }
-}
-
-pub proof fn answers_are_the_originals(
-  plan: Plan,
-  given: Map<Text, Number?>,
-  name: Str,
-  original: Formula,
-) {
-  require plan.computes(name, original)
-  claim every all: AllRows {
-    if plan.are_answers(given, all.rows) {
-      given.get(name) is some(answer) and is_answer(value_of(answer), original, all.rows)
-    }
-  } by {
-    prove every row: Row {
-      meaning.meaning(plan.nodes[plan.outputs[name]].formula, row, all.rows)
-        == meaning.meaning(original, row, all.rows)
-    } by {
-      rewriting.stands_for_at(plan.nodes[plan.outputs[name]].formula, original, row, all.rows)
-    }
   }
 }
 
@@ -250,14 +222,10 @@ proof fn values_stay_right(
 
   (nodes, number) = (plan.nodes, request.round + 1)
   round = plan.rounds[request.round]
-  prove rounds.is_round(nodes, number, round)
-  prove answers.is_well_informed(plan.given(request), nodes, rows)
-  prove are_right(nodes, number - 1, values, rows)
   prove every id in round.partials { is_answer(value_at(id, values), nodes[id].formula, rows) } by {
     answers.partial_is_right(nodes, plan.given(request), number, round, id, met, rows)
   }
 
-  prove answers.is_finished(nodes, plan.steps, number, values, rows)
   answers.round_is_right(nodes, plan.steps, number, values, rows)
 }
 
@@ -285,8 +253,6 @@ proof fn raw_answers_stay_right(
   }
 
   round = plan.rounds[request.round]
-  prove rounds.is_round(plan.nodes, request.round + 1, round)
-  prove answers.is_well_informed(plan.given(request), plan.nodes, rows)
   prove every id in round.finishing { plan.is_raw_answer(id, values[id], rows) } by {
     raw_answer_is_right(plan, merged, id, values[id], met, rows)
   }

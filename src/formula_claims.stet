@@ -36,8 +36,6 @@ pub proof fn conditions(a: Formula, b: Formula, row: Row, rows: [Row]) {
   claim meaning(a.is_false(), row, rows) == if x is none { none } else { some(bit(not holds(x))) }
   claim holds(meaning(a.both(b), row, rows)) == (holds(x) and holds(y))
   claim holds(meaning(a.either(b), row, rows)) == (holds(x) or holds(y))
-
-  rational.forms_compare(whole_ratio(0), whole_ratio(1))
 }
 
 pub proof fn choices(condition: Formula, a: Formula, b: Formula, row: Row, rows: [Row]) {

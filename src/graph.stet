@@ -178,7 +178,6 @@ pub fn Graph.add_formula(edit self, formula: Formula, catalog: Catalog) -> StepI
   spec var stack: [Formula] = []
   parts = formula.parts_bottom_up()
   for at, part in parts {
-    invariant (old @nodes).is_prefix_of(@nodes)
     invariant builds(parts[at..], stack, formula)
     invariant computes_all(@nodes, waiting, stack)
     invariant every name: Text {
@@ -277,7 +276,6 @@ fn Graph.add_variance(edit self, input: StepId, is_sample: Bool) -> StepId {
   mean = @add_binary(:divide, sum, count)
   correction = @add_binary(:multiply, sum, mean)
   deviations = @add_binary(:subtract, sum_of_squares, correction)
-  prove formula_at(@nodes, mean) == mean_of(x)
   prove formula_at(@nodes, deviations) == deviations_of(x)
   proof rewriting.population_variance_is_rewritten(x)
   if not is_sample { return @add_binary(:divide, deviations, count) }

@@ -38,9 +38,7 @@ spec fn Large.value(self) -> Ratio { Ratio { top: @top.value(), bottom: @bottom.
 
 pub fn Number.new(whole: Int) -> Number {
   claim result.value().equals(whole_ratio(whole))
-  claim result.rational() == integer(whole) by {
-    rational.forms_compare(result.value(), whole_ratio(whole))
-  }
+  claim result.rational() == integer(whole)
 
   reduced(whole, 1) else packed(Integer.from_int(whole), Integer.from_int(1))
 }
@@ -182,7 +180,6 @@ fn Number.reciprocal(self) -> Number? {
   claim (result is none) == (@rational() == integer(0))
   claim if result is some(inverse) { inverse.rational() == @rational().inverse() } by {
     rational.forms_invert(@value())
-    prove if result is some(inverse) { inverse.value() == @value().inverse() }
   }
 
   sign = @sign()

@@ -69,9 +69,4 @@ internal proof fn commuting_is_marked(operator: Binary, a: Rational?, b: Rationa
   claim if operator.commutes {
     meaning.binary(operator, a, b) == meaning.binary(operator, b, a)
   }
-
-  if a is some(left) and b is some(right) {
-    rational.adding_commutes(left, right)
-    rational.multiplying_commutes(left, right)
-  }
 }

@@ -96,11 +96,8 @@ internal fn Partial.sort(edit self) {
 
   if edit self is :raw(rows) {
     proof row_order.is_an_order(raw_values_of(rows))
-    spec before = rows
     prove is_strict_weak_order(rows, (a, b) => precedes(values_of(a), values_of(b)))
-    prove if can_compare(rows) { is_strict_weak_order(rows, comes_before) }
     rows.sort_with(comes_before)
-    prove if can_compare(rows) { can_compare(before) }
     prove if can_compare(rows) {
       every at in 1..rows.size { not precedes(values_of(rows[at]), values_of(rows[at - 1])) }
     }
@@ -135,12 +132,6 @@ internal proof fn handed_in_any_order(
 ) {
   require is_handed(aggregate, a, answer), is_permutation(a, b)
   claim is_handed(aggregate, b, answer)
-
-  prove every handed: List<List<Number>> {
-    if is_permutation(raw_values_of(handed), a) { is_permutation(raw_values_of(handed), b) }
-  } by {
-    permutation_transitive(raw_values_of(handed), a, b)
-  }
 }
 
 internal proof fn sorted_rows_are_handed(
@@ -152,11 +143,6 @@ internal proof fn sorted_rows_are_handed(
   require is_sorting_of(sorted, original)
   require sorted is :raw(rows) and aggregate.gives(rows, answer)
   claim original.summary() is :raw(rows) and is_handed(aggregate, rows, answer)
-
-  if sorted is :raw(after) and original is :raw(before) {
-    permutation_map(after, before, row => values_of(row))
-    prove is_permutation(raw_values_of(after), raw_values_of(before)) and is_in_order(after)
-  }
 }
 
 spec fn is_in_order(rows: [List<Number>]) -> Bool {
@@ -184,15 +170,12 @@ internal fn Partial.finish(self, aggregate: Aggregate) -> Number? {
 fn arguments(inputs: [StepId], values: [Number?]) -> List<Number>? {
   spec wanted = values_at(inputs, values)
   claim (result is none) == wanted.has(none)
-  claim if result is some(row) { values_of(row) == present(wanted) } by {
-    summary.all_are_present(wanted)
-  }
+  claim if result is some(row) { values_of(row) == present(wanted) }
 
   var row = List<Number>()
   for at, input in inputs {
     invariant row.size == at and every done in 0..at { wanted[done] == row[done].rational() }
 
-    prove wanted[at] == value_at(input, values)
     row.push(try values[input])
   }
 

@@ -96,16 +96,12 @@ pub proof fn forms_invert(a: Ratio) {
 pub proof fn forms_are_whole(a: Ratio) {
   claim Rational.of(a).is_whole() == (a.top % a.bottom == 0)
 
-  form_is_equal(a)
-  stays_whole(a, Rational.of(a).ratio)
   stays_whole(Rational.of(a).ratio, a)
 }
 
 proof fn stays_whole(a: Ratio, b: Ratio) {
   require a.equals(b)
-  claim if a.top % a.bottom == 0 { b.top % b.bottom == 0 } by {
-    prove b.top == a.top / a.bottom * b.bottom
-  }
+  claim if a.top % a.bottom == 0 { b.top % b.bottom == 0 }
 }
 
 proof fn form_is_equal(a: Ratio) { claim Rational.of(a).ratio.equals(a) }
@@ -116,15 +112,7 @@ proof fn is_its_form(a: Rational) { claim Rational.of(a.ratio) == a }
 
 pub proof fn adding_commutes(a: Rational, b: Rational) { claim a.plus(b) == b.plus(a) }
 
-pub proof fn multiplying_commutes(a: Rational, b: Rational) { claim a.times(b) == b.times(a) }
-
-pub proof fn adding_zero(a: Rational) {
-  claim a.plus(integer(0)) == a and integer(0).plus(a) == a
-
-  is_its_form(a)
-  forms_add(a.ratio, whole_ratio(0))
-  adding_commutes(a, integer(0))
-}
+pub proof fn adding_zero(a: Rational) { claim a.plus(integer(0)) == a and integer(0).plus(a) == a }
 
 pub proof fn adding_associates(a: Rational, b: Rational, c: Rational) {
   claim a.plus(b).plus(c) == a.plus(b.plus(c))
@@ -133,7 +121,6 @@ pub proof fn adding_associates(a: Rational, b: Rational, c: Rational) {
   is_its_form(c)
   forms_add(a.ratio.plus(b.ratio), c.ratio)
   forms_add(a.ratio, b.ratio.plus(c.ratio))
-  prove a.ratio.plus(b.ratio).plus(c.ratio) == a.ratio.plus(b.ratio.plus(c.ratio))
 }
 
 pub proof fn integers_add(a: Int, b: Int) {
@@ -163,7 +150,6 @@ pub proof fn over_is_undone(a: Rational, b: Rational) {
 pub proof fn minus_itself(a: Rational) {
   claim a.minus(a) == integer(0)
 
-  is_its_form(a)
   forms_add(a.ratio, a.ratio.negated())
   forms_compare(a.ratio.plus(a.ratio.negated()), whole_ratio(0))
 }
@@ -172,7 +158,6 @@ pub proof fn multiplying_by_zero_and_one(a: Rational) {
   claim a.times(integer(0)) == integer(0) and a.times(integer(1)) == a
 
   is_its_form(a)
-  forms_multiply(a.ratio, whole_ratio(0))
   forms_multiply(a.ratio, whole_ratio(1))
   forms_compare(a.ratio.times(whole_ratio(0)), whole_ratio(0))
 }
@@ -199,8 +184,6 @@ pub proof fn order_is_total(a: Rational, b: Rational) {
   claim a.is_below(b) or a == b or b.is_below(a)
   claim not (a.is_below(b) and b.is_below(a))
 
-  is_its_form(a)
-  is_its_form(b)
   forms_compare(a.ratio, b.ratio)
 }
 

@@ -112,10 +112,7 @@ pub proof fn empty_changes_nothing(reduction: Reduction, a: Rational?) {
 pub proof fn order_is_ignored(reduction: Reduction, a: Rational?, b: Rational?) {
   claim reduction.merged(a, b) == reduction.merged(b, a)
 
-  if a is some(x) and b is some(y) {
-    rational.adding_commutes(x, y)
-    rational.order_is_total(x, y)
-  }
+  if a is some(x) and b is some(y) { rational.order_is_total(x, y) }
 }
 
 pub proof fn grouping_is_ignored(reduction: Reduction, a: Rational?, b: Rational?, c: Rational?) {
@@ -124,13 +121,7 @@ pub proof fn grouping_is_ignored(reduction: Reduction, a: Rational?, b: Rational
   if a is some(x) and b is some(y) and c is some(z) {
     rational.adding_associates(x, y, z)
     rational.order_is_total(x, y)
-    rational.order_is_total(y, z)
     rational.order_is_transitive(x, y, z)
-    rational.order_is_transitive(z, y, x)
-    rational.order_is_transitive(y, x, z)
-    rational.order_is_transitive(z, x, y)
-    rational.order_is_transitive(x, z, y)
-    rational.order_is_transitive(y, z, x)
   }
 }
 
@@ -139,7 +130,6 @@ pub proof fn rows_are_possible(reduction: Reduction, values: [Rational?]) {
   claim reduction.is_possible(reduction.of_rows(values))
 
   rational.forms_are_whole(whole_ratio(present(values).size))
-  rational.forms_compare(whole_ratio(present(values).size), whole_ratio(0))
 }
 
 pub proof fn row_is_added(reduction: Reduction, values: [Rational?], value: Rational?) {
@@ -147,11 +137,7 @@ pub proof fn row_is_added(reduction: Reduction, values: [Rational?], value: Rati
     == reduction.merged(reduction.of_rows(values), reduction.of_one_row(value))
 
   rational.integers_add(present(values).size, 1)
-  if value is some(known) {
-    prove present(values + [value]) == present(values) + [known]
-  } else {
-    prove present(values + [value]) == present(values)
-  }
+  if value is some(known) { prove present(values + [value]) == present(values) + [known] }
 }
 
 // Merging two shards' partial values gives the partial value of all their rows.
@@ -163,7 +149,6 @@ pub proof fn shards_merge(reduction: Reduction, a: [Rational?], b: [Rational?]) 
     before = b[..b.size - 1]
     prove b == before + [last] and a + b == a + before + [last]
     shards_merge(reduction, a, before)
-    row_is_added(reduction, before, last)
     row_is_added(reduction, a + before, last)
     grouping_is_ignored(
       reduction,
@@ -182,19 +167,13 @@ pub proof fn row_order_is_ignored(reduction: Reduction, a: [Rational?], b: [Rati
   decreases a.size
   claim reduction.of_rows(a) == reduction.of_rows(b)
 
-  permutation_size(a, b)
-  if a.last() is some(last) {
-    permutation_count_of(a, b, last)
-    prove b.has(last)
-    if b.find(last) is some(at) {
-      (before, after) = (b[..at], b[at + 1..])
-      prove a == a[..a.size - 1] + [last] and b == before + ([last] + after)
-      prove is_permutation(a[..a.size - 1], before + after)
-      row_order_is_ignored(reduction, a[..a.size - 1], before + after)
-      row_moves_to_end(reduction, before, last, after)
-      row_is_added(reduction, a[..a.size - 1], last)
-      row_is_added(reduction, before + after, last)
-    }
+  // Find the last row of `a` in `b`, and move it to the end there too.
+  if a.last() is some(last) and b.find(last) is some(at) {
+    (before, after) = (b[..at], b[at + 1..])
+    prove a == a[..a.size - 1] + [last] and b == before + ([last] + after)
+    row_order_is_ignored(reduction, a[..a.size - 1], before + after)
+    row_moves_to_end(reduction, before, last, after)
+    row_is_added(reduction, a[..a.size - 1], last)
   }
 }
 
@@ -207,9 +186,7 @@ proof fn row_moves_to_end(
   claim reduction.of_rows(before + ([value] + after)) == reduction.of_rows(before + after + [value])
 
   shards_merge(reduction, [value], after)
-  shards_merge(reduction, after, [value])
   order_is_ignored(reduction, reduction.of_rows([value]), reduction.of_rows(after))
   shards_merge(reduction, before, [value] + after)
   shards_merge(reduction, before, after + [value])
-  prove before + (after + [value]) == before + after + [value]
 }

@@ -16,29 +16,8 @@ pub spec fn stands_for(rewritten: Formula, original: Formula) -> Bool {
   }
 }
 
-pub proof fn stands_for_at(rewritten: Formula, original: Formula, row: Row, rows: [Row]) {
-  require stands_for(rewritten, original)
-  claim meaning(rewritten, row, rows) == meaning(original, row, rows)
-
-  spec at = Place { row, rows }
-  prove meaning(rewritten, at.row, at.rows) == meaning(original, at.row, at.rows)
-}
-
 pub proof fn operands_swap(operator: Binary, a: Formula, b: Formula) {
   claim if operator.commutes { stands_for(:binary(operator, b, a), :binary(operator, a, b)) }
-
-  prove every at: Place {
-    if operator.commutes {
-      meaning(:binary(operator, b, a), at.row, at.rows)
-        == meaning(:binary(operator, a, b), at.row, at.rows)
-    }
-  } by {
-    operators.commuting_is_marked(
-      operator,
-      meaning(a, at.row, at.rows),
-      meaning(b, at.row, at.rows),
-    )
-  }
 }
 
 pub proof fn argument_is_replaced(builtin: Builtin, rewritten: Formula, original: Formula) {
@@ -48,12 +27,6 @@ pub proof fn argument_is_replaced(builtin: Builtin, rewritten: Formula, original
   prove every at: Place {
     at.rows.map(row => meaning(rewritten, row, at.rows))
       == at.rows.map(row => meaning(original, row, at.rows))
-  } by {
-    prove every row in at.rows {
-      meaning(rewritten, row, at.rows) == meaning(original, row, at.rows)
-    } by {
-      stands_for_at(rewritten, original, row, at.rows)
-    }
   }
 }
 
@@ -61,14 +34,6 @@ pub proof fn arguments_are_replaced(rewritten: [Formula], originals: [Formula], 
   require rewritten.size == originals.size,
     every at, original in originals { stands_for(rewritten[at], original) }
   claim on_each_row(rewritten, rows) == on_each_row(originals, rows)
-
-  prove every row in rows { on_row(rewritten, row, rows) == on_row(originals, row, rows) } by {
-    prove every at, original in originals {
-      meaning(rewritten[at], row, rows) == meaning(original, row, rows)
-    } by {
-      stands_for_at(rewritten[at], original, row, rows)
-    }
-  }
 }
 
 pub spec fn mean_of(x: Formula) -> Formula {
@@ -129,8 +94,6 @@ proof fn deviations_are_rewritten(x: Formula, row: Row, rows: [Row]) {
     rows.map(each => meaning(square, each, rows)),
   )
   statistics.deviations_from_sums(values)
-  prove meaning(:aggregate(:sum, square), row, rows) == total(statistics.squares(values))
-  prove meaning(mean_of(x), row, rows) == statistics.mean(values)
 }
 
 proof fn squares_are_present(values: [Rational?], squares: [Rational?]) {
@@ -142,7 +105,5 @@ proof fn squares_are_present(values: [Rational?], squares: [Rational?]) {
   if values.size > 0 {
     last = values.size - 1
     squares_are_present(values[..last], squares[..last])
-    prove present(values) == present(values[..last]) + present([values[last]])
-    prove present(squares) == present(squares[..last]) + present([squares[last]])
   }
 }

@@ -31,7 +31,6 @@ proof fn order_is_transitive(a: [Rational], b: [Rational], c: [Rational]) {
   claim if precedes(a, b) and precedes(b, c) { precedes(a, c) }
 
   if a.size > 0 and b.size > 0 and c.size > 0 {
-    rational.order_is_total(a[0], b[0])
     rational.order_is_transitive(a[0], b[0], c[0])
     order_is_transitive(a[1..], b[1..], c[1..])
   }
@@ -39,10 +38,6 @@ proof fn order_is_transitive(a: [Rational], b: [Rational], c: [Rational]) {
 
 pub proof fn is_an_order(rows: [[Rational]]) {
   claim is_strict_weak_order(rows, (a, b) => precedes(a, b))
-
-  prove every a in rows, b in rows { not (precedes(a, b) and precedes(b, a)) } by {
-    order_is_total(a, b)
-  }
 
   prove every a in rows, b in rows, c in rows {
     not precedes(a, c) or precedes(a, b) or precedes(b, c)

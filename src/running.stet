@@ -243,15 +243,12 @@ fn Plan.loaded_values(self, round: Round, request: Request) -> List<Number?> {
 
   var values = @constant_values()
   for at, id in round.sent {
-    invariant values.size == @steps.size
     invariant every constant in @constants { is_computed(@steps, constant, values) }
     invariant every done in 0..at {
       value_at(round.sent[done], values) == value_at(done, request.values)
     }
 
-    spec before = values
     values[id] = request.values[at]
-    proof others_are_kept(@steps, before, values, id)
   }
 
   values
@@ -271,14 +268,6 @@ fn Plan.compute_row(
   claim every at, id in round.per_row { is_filled(@steps, id, positions[at], row, values) }
 
   for at, id in round.per_row {
-    invariant every other in 0..values.size {
-      round.per_row.has(other) or values[other] == (old values)[other]
-    }
-
-    invariant every done in 0..at {
-      is_filled(@steps, round.per_row[done], positions[done], row, values)
-    }
-
     spec before = values
     values[id] = if positions[at] is some(position) {
       row[position]

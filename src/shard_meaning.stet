@@ -52,18 +52,12 @@ proof fn row_is_added(given: Given, step: Step, rows: [Row], row: Row) {
     summary.of_one_row(step, given.inputs(step, row)),
   )
 
-  prove (rows + [row]).map(each => given.inputs(step, each))
-    == rows.map(each => given.inputs(step, each)) + [given.inputs(step, row)]
-
   summary.row_is_added(step, rows.map(each => given.inputs(step, each)), given.inputs(step, row))
 }
 
 pub proof fn shards_merge(given: Given, step: Step, a: [Row], b: [Row]) {
   claim summary.merged(step, given.partial(step, a), given.partial(step, b))
     == given.partial(step, a + b)
-
-  prove (a + b).map(row => given.inputs(step, row))
-    == a.map(row => given.inputs(step, row)) + b.map(row => given.inputs(step, row))
 
   summary.shards_merge(
     step,
@@ -158,8 +152,6 @@ proof fn slot_is_right(
       slot_is_right(given, round, constants, row, values, input)
     }
 
-    if step is :unary(_, a) { prove a == step.operands()[0] }
-    if step is :binary(_, a, b) { prove a == step.operands()[0] and b == step.operands()[1] }
     if step is :choice(c, a, b) {
       prove c == step.operands()[0] and a == step.operands()[1] and b == step.operands()[2]
     }
@@ -181,7 +173,6 @@ proof fn inputs_are_right(
   claim id < given.steps.size
     and values_at(given.steps[id].operands(), values) == given.inputs(given.steps[id], row)
 
-  prove every input in given.steps[id].operands() { given.steps[id].reads(input) }
   prove every input in given.steps[id].operands() {
     value_at(input, values) == given.value(input, row)
   } by {

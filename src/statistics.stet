@@ -50,6 +50,7 @@ pub proof fn extremes_are_extreme(values: [Rational]) {
         rational.order_is_transitive(value, last, low)
       }
 
+      // The greatest is the same argument, the other way round.
       prove every value in before { not (high.is_below(last) and last.is_below(value)) } by {
         rational.order_is_transitive(high, last, value)
       }
@@ -74,12 +75,11 @@ pub proof fn deviations_from_sums(values: [Rational]) {
     rational.over_is_undone(sum, count)
     rational.negation_moves_out(center, count)
     rational.minus_itself(sum)
-    prove shifted(sum, count, center) == integer(0)
+    prove shifted(sum, count, center) == integer(0)  // So the second term drops out.
 
     rational.multiplying_by_zero_and_one(center.negated())
     rational.adding_zero(shifted(total(squares(values)), sum, center))
     rational.negation_moves_out(center, sum)
-    rational.multiplying_commutes(center, sum)
   }
 }
 
@@ -125,9 +125,7 @@ proof fn shifts_add(a: Rational, more_a: Rational, b: Rational, more_b: Rational
   (scaled, more_scaled) = (c.negated().times(b), c.negated().times(more_b))
   rational.multiplying_distributes(c.negated(), b, more_b)
   rational.adding_associates(a, more_a, scaled.plus(more_scaled))
-  rational.adding_associates(more_a, scaled, more_scaled)
   rational.adding_commutes(more_a, scaled)
-  rational.adding_associates(scaled, more_a, more_scaled)
   rational.adding_associates(a, scaled, more_a.plus(more_scaled))
 }
 
@@ -137,8 +135,5 @@ proof fn square_expands(x: Rational, c: Rational) {
 
   rational.multiplying_by_zero_and_one(c.negated())
   rational.multiplying_distributes(x.minus(c), x, c.negated())
-  rational.multiplying_commutes(x.minus(c), x)
-  rational.multiplying_commutes(x.minus(c), c.negated())
   rational.multiplying_distributes(x, x, c.negated())
-  rational.multiplying_commutes(x, c.negated())
 }

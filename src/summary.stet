@@ -61,7 +61,6 @@ pub proof fn row_is_added(step: Step, rows: [[Rational?]], row: [Rational?]) {
   claim of_rows(step, rows + [row]) == merged(step, of_rows(step, rows), of_one_row(step, row))
 
   if step is :reduce(kind, _) {
-    prove (rows + [row]).map(each => only(each)) == rows.map(each => only(each)) + [only(row)]
     reduction.row_is_added(kind, rows.map(each => only(each)), only(row))
   }
 }
@@ -70,7 +69,6 @@ pub proof fn shards_merge(step: Step, a: [[Rational?]], b: [[Rational?]]) {
   claim merged(step, of_rows(step, a), of_rows(step, b)) == of_rows(step, a + b)
 
   if step is :reduce(kind, _) {
-    prove (a + b).map(row => only(row)) == a.map(row => only(row)) + b.map(row => only(row))
     reduction.shards_merge(kind, a.map(row => only(row)), b.map(row => only(row)))
   }
 }
@@ -85,27 +83,9 @@ pub proof fn rows_fit(step: Step, rows: [[Rational?]]) {
   if step is :reduce(kind, _) {
     reduction.rows_are_possible(kind, rows.map(row => only(row)))
   }
-
-  prove every row in rows {
-    if not row.has(none) { present(row).size == row.size }
-  } by {
-    all_are_present(row)
-  }
 }
 
 pub proof fn all_are_present(row: [Rational?]) {
   require not row.has(none)
   claim present(row).size == row.size and every at, value in row { value == present(row)[at] }
-}
-
-pub proof fn complete_ignores_order(a: [[Rational?]], b: [[Rational?]]) {
-  require is_permutation(a, b)
-  claim is_permutation(complete(a), complete(b))
-
-  permutation_filter(a, b, row => not row.has(none))
-  permutation_map(
-    a.filter(row => not row.has(none)),
-    b.filter(row => not row.has(none)),
-    row => present(row),
-  )
 }

@@ -33,7 +33,6 @@ pub fn Table.new(columns: [Str]) -> Table fails TableError {
   var names = Set<Text>()
   for at, name in columns {
     invariant names.keys() == columns[..at]
-    invariant every before in 0..at { not columns[..before].has(columns[before]) }
 
     if names.has(name) { fail :repeated_column(name) }
     names.add(name)
