@@ -117,7 +117,8 @@ Every machine calls `split` with the same outputs, in the same order, and the sa
 **It's up to you that each round's replies cover every row exactly once,** and that the rows don't
 change between rounds. So if a shard doesn't answer, fail from `ask`. A request from a different
 plan is refused, and so is a reply to a different request, but your own aggregates are only compared
-by name. Shards are trusted: a state in a reply goes to your `combine` as it is.
+by name. A reply is also refused if it has a missing count or sum, or a count that's negative or
+isn't whole. Beyond that shards are trusted, and a state in a reply goes to your `combine` as it is.
 
 `Request` and `Reply` can be written as JSON. So can a `Formula`, by `json.encode_deep`, which
 refuses one that's nested much more than 120 operators deep. To run a plan on an engine of your own,
@@ -128,22 +129,49 @@ On one core, a mean or a variance of a million whole numbers takes under 0.1 s. 
 outgrows 64 bits, each operation on it takes around a microsecond, and more as it grows.
 
 ## What's proved
-These are about the calls that return.
+These are about the calls that return. Nothing proves that a call doesn't panic, or that it ends.
+The first, and those on raw values, are in proved.stet. What a formula means is in src/meaning.stet,
+and the textbook aggregates are in src/statistics.stet.
+- **If an output has only built-in aggregates, `split` and then `run_on` give the answer that its
+  formula has on all the rows together,** however they're divided or ordered, and even if some shards
+  are empty. That includes the rewriting of means and variances, aggregates inside others, missing
+  values and each operator. `run_on` only fails if a shard has rows but lacks one of the plan's
+  columns.
+- `run` gives the same answers if each round's replies are the right ones for some division of the
+  rows. `work` gives the right reply for a shard's rows, and `merge` accepts right replies and gives
+  the right one for all their rows, so they can be merged in any order and in a tree of any shape.
+  `run` is proved for this package's two `ask` closures. That yours delivers each reply once, and
+  unchanged, is up to you.
+- Each method that builds a formula means what its name says. For those of arithmetic and
+  comparison, that's only claimed where no operand is missing, and for `both` and `either`, only as
+  to when they're true.
+- `needs_raw_values()` names exactly the aggregates that are in an output and have no declared way
+  to merge.
+- If an output is a raw aggregate of built-in formulas, its answer is that of your function on their
+  values for every row where none is missing, with none dropped or repeated. They're sorted,
+  provided that any two can be compared without a panic. If a raw aggregate is anywhere else, each
+  stage is proved by itself: a shard gathers every row's arguments, merging keeps them all, and your
+  function is handed all that were merged.
+- `work` and `merge` refuse a request exactly if it has another fingerprint, an unknown round or the
+  wrong number of values. Otherwise `work` fails exactly if its shard has rows but lacks a column
+  that the round reads. `merge` refuses a reply exactly if it's to another request, or has partial
+  values of the wrong number, kind or width, or an impossible count or sum.
 - Adding, subtracting, multiplying, dividing and comparing Numbers is exact. That a large fraction's
   common factor divides it is checked on every call.
-- Merging two counts, sums, minimums or maximums gives their total, or the lesser or greater. Its
-  value doesn't depend on order or grouping, and the partial value of no rows changes nothing.
 - No two of a plan's steps are identical, and each partial value is listed once, in one round.
 - Whatever a shard's steps read is a constant, is computed on the shard, or is listed as sent to it.
   Whatever is listed as sent was finished in an earlier round.
-- `work` refuses a request with another plan's fingerprint, and `merge` refuses a reply to another
-  request. That they accept the right ones is only tested.
-- Merging two lists of raw values keeps all of both.
+- `add_row` keeps a Table's rows, and refuses exactly a row of the wrong width.
 
 ## What's only tested
-- That a whole plan gives the original formula's answer, which includes the rewriting of means and
-  variances and the code that carries out the rounds. Random nested formulas, on rows that are
-  divided and merged at random, are compared with a model that evaluates them directly
-  (tests/agreement.tests).
+- The answer of an output that has an aggregate with a Merge, or that computes something from a raw
+  aggregate. Random nested formulas, on rows that are divided and merged at random, are compared
+  with a model that evaluates them directly (tests/agreement.tests). Your Merge's laws are taken on
+  trust.
+- That `split` accepts valid formulas, and which error it gives for the others.
+- That plans with different steps have different fingerprints.
+- That parts which are written the same are shared, that there are no more rounds than needed, and
+  that a shard is sent and computes nothing that it doesn't need.
 - That a Number is in lowest terms, so that `==` compares values, and its conversions.
-- The operators, your own aggregates, the flag for raw values, the printed plan and JSON.
+- The formula methods on missing values (tests/methods.tests), `merge.check`, `Table.of_ints`, the
+  printed plan and JSON.
