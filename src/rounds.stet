@@ -174,6 +174,7 @@ pub spec fn is_schedule(nodes: [Node], constants: [StepId], rounds: [Round]) -> 
 
 pub proof fn schedule_is_sound(nodes: [Node], steps: [Step], constants: [StepId], rounds: [Round]) {
   require is_well_placed(nodes), is_schedule(nodes, constants, rounds)
+  require nodes.size <= Size.max_items()
   require steps.size == nodes.size, every id, node in nodes { steps[id] == node.step }
   claim are_self_contained(steps, constants)
   claim every round in rounds { round.is_runnable(steps, constants) }
