@@ -175,3 +175,5 @@ and the textbook aggregates are in src/statistics.stet.
 - That a Number is in lowest terms, so that `==` compares values, and its conversions.
 - The formula methods on missing values (tests/methods.tests), `merge.check`, `Table.of_ints`, the
   printed plan and JSON.
+- That the two programs above print what's shown, and can be proved from a project of their own
+  (slow/importer.sh, which is run by hand).
