@@ -1,0 +1,61 @@
+// Checks that the obvious way to use the package is about as fast as the most careful way, on a
+// million rows. Both are timed here, so the machine's speed doesn't matter.
+import random
+import shardsplit { Aggregate, Number, Plan, Reply, Request, RunError, Table, column, split }
+
+const row_count = 1_000_000
+
+// Makes tables of whole numbers from 1 to a million.
+fn random_tables(rows_in_each: Size) -> List<Table> {
+  var rng = random.new(1)
+  List.filled_by(row_count / rows_in_each, _ => {
+    rows = List<List<Int>>.filled_by(rows_in_each, _ => [
+      rng.below(1_000_000) + 1,
+      rng.below(1_000_000) + 1,
+    ])
+    Table.of_ints(["x", "y"], rows)
+  })
+}
+
+fn keeps_up(
+  name: Str,
+  obvious: fn() -> Map<Text, Number?> fails RunError,
+  careful: fn() -> Map<Text, Number?> fails RunError,
+) -> Bool {
+  start = Clock.monotonic()
+  expected = careful()
+  middle = Clock.monotonic()
+  answers = obvious()
+  (time, best) = (Clock.monotonic() - middle, middle - start)
+  Console.print("{name} took {time}, against {best}")
+  if answers != expected { panic("the answers differ") }
+
+  // The extra second is for a machine that's busy with something else.
+  time <= best * 5 + 1s
+}
+
+fn lowest(sorted_rows: [List<Number>]) -> Number? { (try sorted_rows.first())[0] }
+
+fn running_total(plan: Plan, request: Request, batches: [Table]) -> Reply {
+  var total = plan.merge(request, [])
+  for batch in batches {
+    total = plan.merge(request, [total, plan.work(request, batch)])
+  }
+
+  total
+}
+
+fn raw_values_keep_up() -> Bool {
+  raw = Aggregate.raw("lowest", lowest)
+  plan = split([("lowest", raw.of([column("x")]))], [raw])
+  batches = random_tables(1000)
+  keeps_up(
+    "Merging raw values a batch at a time",
+    obvious: () => plan.run(request => [running_total(plan, request, batches)]),
+    careful: () => plan.run_on(batches),
+  )
+}
+
+fn main() -> u8 {
+  if raw_values_keep_up() { 0 } else { 1 }
+}
