@@ -1,0 +1,45 @@
+// A state can grow with its rows, so it matters how often merging goes over it. These tests count
+// that with a Merge, and so don't depend on a clock.
+import shardsplit { Aggregate, Merge, Number, Plan, Reply, Request, split }
+import ./helpers { x }
+
+fn one_row(_arguments: [Number]) -> List<Number> { [Number(1), Number(0)] }
+fn cost(state: [Number]) -> Number? { state[1] }
+
+// The state is how many rows it stands for, and what they've cost to merge.
+fn metered_plan(take combine: fn(edit List<Number>, [Number])) -> Plan {
+  merge = Merge { name: "meter", empty: [Number(0), Number(0)], of_row: one_row, combine }
+  meter = Aggregate.mergeable("cost", merge, cost)
+  split([("cost", meter.of([x()]))], [meter])
+}
+
+// This costs what appending one list to another would.
+fn append(edit state: List<Number>, other: [Number]) {
+  state = [state[0].plus(other[0]), state[1].plus(other[1]).plus(other[0])]
+}
+
+fn reply_of(request: Request, rows: u16) -> Reply {
+  Reply { request, partials: [:state([Number(rows), Number(0)])] }
+}
+
+// Starts from a total of so many rows, and merges each group of batches into it by one call.
+fn cost_of_adding(rows_so_far: u16, groups: [List<u16>]) -> Number? {
+  plan = metered_plan(append)
+  plan.run(request => {
+    var total = reply_of(request, rows_so_far)
+    for group in groups {
+      var replies: List<Reply> = [total]
+      for rows in group { replies.push(reply_of(request, rows)) }
+      total = plan.merge(request, replies)
+    }
+
+    [total]
+  })["cost"]
+}
+
+test "the rows in a running total add nothing to the cost of merging more into it" (
+  rows_so_far: u16,
+  groups: List<List<u16>>,
+) {
+  expect cost_of_adding(rows_so_far, groups) == cost_of_adding(0, groups)
+}
