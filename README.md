@@ -112,13 +112,13 @@ Every machine calls `split` with the same outputs, in the same order, and the sa
 |-|-|-|
 | `plan.run(ask)` | The coordinator | Calls `ask` with each round's `Request`, merges the replies that it returns, and gives the answers by name |
 | `plan.work(request, table)` | A shard | Returns its `Reply`. A shard keeps nothing between rounds |
-| `plan.merge(request, replies)` | Anywhere | Makes one reply from several, for a tree of servers or a shard that reads its rows in batches |
+| `plan.merge(request, replies)` | Anywhere | Makes one reply from several, for a tree of servers or a shard that reads its rows in batches. A running total should come first, where it isn't copied |
 
 **It's up to you that each round's replies cover every row exactly once,** and that the rows don't
 change between rounds. So if a shard doesn't answer, fail from `ask`. A request from a different
 plan is refused, and so is a reply to a different request, but your own aggregates are only compared
 by name. A reply is also refused if it has a missing count or sum, or a count that's negative or
-isn't whole. Beyond that shards are trusted, and a state in a reply goes to your `combine` as it is.
+isn't whole. Beyond that shards are trusted, and a state in a reply goes to your functions as it is.
 
 `Request` and `Reply` can be written as JSON. So can a `Formula`, by `json.encode_deep`, which
 refuses one that's nested much more than 120 operators deep. To run a plan on an engine of your own,

@@ -60,34 +60,41 @@ internal fn Partial.add_row(edit self, step: Step, values: [Number?], catalog: C
   }
 }
 
-// Returns false if the other value, which came from outside, can't be this step's.
-internal fn Partial.merge(edit self, step: Step, other: Partial, catalog: Catalog) -> Bool {
-  claim result == summary.fits(step, other.summary())
-  claim if result {
-    @summary() == summary.merged(step, (old self).summary(), other.summary())
+// Whether a value, which came from outside, can be this step's.
+internal fn Partial.fits(self, step: Step) -> Bool {
+  claim result == summary.fits(step, @summary())
+
+  match step {
+    :reduce(reduction, _) => self is :reduced(value) and reduction.allows(value)
+    :collect(inputs) => self is :raw(rows) and rows.all(row => row.size == inputs.size)
+    else => self is :state(_)
   }
+}
+
+internal fn Partial.merge(edit self, step: Step, take other: Partial, catalog: Catalog) {
+  claim @summary() == summary.merged(step, (old self).summary(), (old other).summary())
 
   // No raw value is dropped.
-  claim if result and other is :raw(theirs) {
+  claim if (old other) is :raw(theirs) {
     (old self) is :raw(mine) and self is :raw(all) and all == mine + theirs
   }
 
-  if step is :reduce(reduction, _) and edit self is :reduced(value) {
-    :reduced(other_value) = other else return false
-    if not reduction.allows(other_value) { return false }
-    value = reduction.merge(value, other_value)
-  } else if step is :accumulate(name, _) and edit self is :state(state) {
-    :state(other_state) = other else return false
-    catalog.merges[name].combine(edit state, other_state)
-  } else if step is :collect(inputs) and edit self is :raw(rows) {
-    :raw(other_rows) = other else return false
-    if other_rows.any(row => row.size != inputs.size) { return false }
-    rows.extend(other_rows)
-  } else {
-    panic("a partial value has the kind that `empty` gave it")
+  match take other {
+    :reduced(theirs) => if step is :reduce(reduction, _) and edit self is :reduced(value) {
+      value = reduction.merge(value, theirs)
+      return
+    }
+    :state(theirs) => if step is :accumulate(name, _) and edit self is :state(state) {
+      catalog.merges[name].combine(edit state, theirs)
+      return
+    }
+    :raw(theirs) => if edit self is :raw(rows) {
+      rows.append(theirs)
+      return
+    }
   }
 
-  true
+  panic("partial values are only merged if they fit their step")
 }
 
 // Puts raw values in order, once all the shards' are merged.

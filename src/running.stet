@@ -66,13 +66,13 @@ pub fn Plan.run<E>(self, ask: fn(Request) -> List<Reply> fails E) -> Map<Text, N
 }
 
 // Merges a round's replies, and fills the slots of the steps that were waiting for them.
-fn Plan.conclude_round(self, request: Request, replies: [Reply], edit values: [Number?])
+fn Plan.conclude_round(self, request: Request, take replies: List<Reply>, edit values: [Number?])
     fails RunError {
   proved require @is_request_from(request, values)
-  claim succeeds == every reply in replies { @fits(request, reply) }
+  claim succeeds == every reply in old replies { @fits(request, reply) }
   claim every all: AllRows {
     if succeeds
-        and @covers(request, replies, all.rows)
+        and @covers(request, old replies, all.rows)
         and @is_right_after(request.round, old values, all.rows) {
       @is_right_after(request.round + 1, values, all.rows)
     }
@@ -82,7 +82,7 @@ fn Plan.conclude_round(self, request: Request, replies: [Reply], edit values: [N
   merged = @merge(request, replies)
   spec kept = merged
   @finish_round(@rounds[request.round], take merged.partials, edit values)
-  proof round_is_concluded(self, replies, kept, before, values)
+  proof round_is_concluded(self, old replies, kept, before, values)
 }
 
 fn Plan.finish_round(self, round: Round, take merged: List<Partial>, edit values: [Number?]) {
@@ -212,7 +212,7 @@ pub fn Plan.work(self, request: Request, shard: Table) -> Reply fails RunError {
   }
 
   round = @round_of(request)
-  var partials = round.partials.map(id => partial.empty(@steps[id], @catalog))
+  var partials = @empty_partials(round)
 
   // A shard that has never had a row may not know its columns.
   if shard.rows.is_empty() { return Reply { request, partials } }
@@ -295,53 +295,63 @@ fn Plan.add_row(self, round: Round, values: [Number?], edit partials: [Partial])
 
 // Merges replies into the one that a single shard with all their rows would give. `run` does this
 // itself, so it's only needed to merge on the way, as in a tree of servers or a shard's batches.
-pub fn Plan.merge(self, request: Request, replies: [Reply]) -> Reply fails RunError {
+// The others are merged into the first, so put a running total there.
+pub fn Plan.merge(self, request: Request, take replies: List<Reply>) -> Reply fails RunError {
   claim if succeeds {
-    every reply in replies { reply.request == request }
+    every reply in old replies { reply.request == request }
   }
 
   claim if not @could_send(request) {
     fails :wrong_request
-  } else if every reply in replies { @fits(request, reply) } {
-    succeeds and result.request == request and @is_merge_of(result, replies)
+  } else if every reply in old replies { @fits(request, reply) } {
+    succeeds and result.request == request and @is_merge_of(result, old replies)
   } else {
     fails :wrong_reply
   }
 
   round = @round_of(request)
-  var partials = round.partials.map(id => partial.empty(@steps[id], @catalog))
-  for done, reply in replies {
-    invariant every earlier in replies[..done] { @fits(request, earlier) }
-    invariant are_merged(@steps, round, partials, replies[..done])
-
-    if reply.request != request or not @merge_partials(round, edit partials, reply.partials) {
-      fail :wrong_reply
-    }
-
-    prove replies[..done + 1][..done] == replies[..done]
+  if replies.any(reply => reply.request != request or not @accepts(round, reply.partials)) {
+    fail :wrong_reply
   }
 
-  Reply { request, partials }
+  if replies.is_empty() { return Reply { request, partials: @empty_partials(round) } }
+  var total = replies.remove(0)
+  for reply in take replies {
+    @merge_partials(round, edit total.partials, take reply.partials)
+  }
+
+  total
 }
 
-// Returns false if the others can't be this round's.
-fn Plan.merge_partials(self, round: Round, edit partials: [Partial], others: [Partial]) -> Bool {
-  proved require partials.size == round.partials.size
-    and every id in round.partials { id < @steps.size }
-  claim result == all_fit(@steps, round, others)
-  claim if result {
-    every at, id in round.partials {
-      partials[at].summary()
-        == summary.merged(@steps[id], (old partials)[at].summary(), others[at].summary())
-    }
-  }
+// Whether partial values, which came from outside, can be this round's.
+fn Plan.accepts(self, round: Round, partials: [Partial]) -> Bool {
+  proved require every id in round.partials { id < @steps.size }
+  claim result == all_fit(@steps, round, partials)
 
-  if others.size != partials.size { return false }
+  if partials.size != round.partials.size { return false }
   for at, id in round.partials {
-    if not partials[at].merge(@steps[id], others[at], @catalog) { return false }
+    if not partials[at].fits(@steps[id]) { return false }
   }
 
   true
+}
+
+fn Plan.empty_partials(self, round: Round) -> List<Partial> {
+  round.partials.map(id => partial.empty(@steps[id], @catalog))
+}
+
+fn Plan.merge_partials(self, round: Round, edit partials: [Partial], take others: List<Partial>) {
+  proved require partials.size == round.partials.size
+    and others.size == round.partials.size
+    and every id in round.partials { id < @steps.size }
+  claim every at, id in round.partials {
+    partials[at].summary()
+      == summary.merged(@steps[id], (old partials)[at].summary(), (old others)[at].summary())
+  }
+
+  for at, other in take others {
+    partials[at].merge(@steps[round.partials[at]], other, @catalog)
+  }
 }
 
 fn Plan.round_of(self, request: Request) -> read Round fails RunError {
