@@ -56,6 +56,27 @@ fn raw_values_keep_up() -> Bool {
   )
 }
 
+fn merged_in_pairs(plan: Plan, request: Request, batches: [Table]) -> List<Reply> {
+  var replies = batches.map(batch => plan.work(request, batch))
+  while replies.size > 1 {
+    replies = replies.chunks(2).map(pair => plan.merge(request, pair))
+  }
+
+  replies
+}
+
+// The sum's denominator grows to about a million bits.
+fn ratios_keep_up() -> Bool {
+  plan = split([("rate", column("x").over(column("y")).mean())])
+  (shards, batches) = (random_tables(row_count / 2), random_tables(50))
+  keeps_up(
+    "A mean of ratios",
+    obvious: () => plan.run_on(shards),
+    careful: () => plan.run(request => merged_in_pairs(plan, request, batches)),
+  )
+}
+
 fn main() -> u8 {
-  if raw_values_keep_up() { 0 } else { 1 }
+  results = [raw_values_keep_up(), ratios_keep_up()]
+  if results.has(false) { 1 } else { 0 }
 }
