@@ -1,7 +1,7 @@
 // A state can grow with its rows, so it matters how often merging goes over it. These tests count
 // that with a Merge, and so don't depend on a clock.
 import shardsplit { Aggregate, Merge, Number, Plan, Reply, Request, split }
-import ./helpers { x }
+import ./helpers { shard, x }
 
 fn one_row(_arguments: [Number]) -> List<Number> { [Number(1), Number(0)] }
 fn cost(state: [Number]) -> Number? { state[1] }
@@ -42,4 +42,31 @@ test "the rows in a running total add nothing to the cost of merging more into i
   groups: List<List<u16>>,
 ) {
   expect cost_of_adding(rows_so_far, groups) == cost_of_adding(0, groups)
+}
+
+// This costs what adding two long fractions or uniting two sorted sets would.
+fn rewrite(edit state: List<Number>, other: [Number]) {
+  rows = state[0].plus(other[0])
+  state = [rows, state[1].plus(other[1]).plus(rows)]
+}
+
+fn cost_per_row(shard_count: Size, rows_in_each: Size) -> Int {
+  shards = List.filled(shard_count, shard(List.filled(rows_in_each, 0)))
+  total = metered_plan(rewrite).run_on(shards)["cost"]?.to_int() else panic("a cost is whole")
+  total / (shard_count * rows_in_each)
+}
+
+type RowCount = Int where 1 <= it <= 5000
+
+// Merging everything into one total would cost each row about half the number of rows.
+test "a row's share of the merging stays small, however the rows are divided" (
+  rows: RowCount,
+  shard_count: RowCount,
+) {
+  expect cost_per_row(shard_count, rows.ceil_div(shard_count)) <= 60
+}
+
+test "that holds for many rows on one shard, and for many shards of one row" {
+  expect cost_per_row(1, 50_000) <= 60
+  expect cost_per_row(50_000, 1) <= 60
 }
