@@ -125,8 +125,16 @@ refuses one that's nested much more than 120 operators deep. To run a plan on an
 read its `steps`, `constants`, `rounds` and `outputs`. Its variances come from sums of squares,
 which lose digits if that engine uses floats.
 
-On one core, a mean or a variance of a million whole numbers takes under 0.1 s. Once a fraction
-outgrows 64 bits, each operation on it takes around a microsecond, and more as it grows.
+## Speed
+On one core, a mean or a variance of a million whole numbers takes about 0.1 s, and of a million
+floats about a second. Rows and replies are merged by halves, so a state can grow with its rows.
+These are slower:
+- **Dividing by a column inside an aggregate.** The exact sum gets longer with each new divisor. The
+  mean of a million ratios of six-digit numbers takes 3 s, and their variance 20 s. The mean of just
+  100,000 ratios of floats takes 7 s. Doing arithmetic with such a mean on every row is slower still.
+- **Thousands of calls of `merge` on a total that has raw values,** since each call checks them all.
+  Keep the batches' replies, and merge them once.
+- **Building a formula in a loop that uses it twice.** It's a tree, so it doubles each time.
 
 ## What's proved
 These are about the calls that return. Nothing proves that a call doesn't panic, or that it ends.
@@ -172,6 +180,7 @@ and the textbook aggregates are in src/statistics.stet.
 - That plans with different steps have different fingerprints.
 - That parts which are written the same are shared, that there are no more rounds than needed, and
   that a shard is sent and computes nothing that it doesn't need.
+- That merging stays cheap as partial values grow (tests/merging_cost.tests and test/speed.stet).
 - That a Number is in lowest terms, so that `==` compares values, and its conversions.
 - The formula methods on missing values (tests/methods.tests), `merge.check`, `Table.of_ints`, the
   printed plan and JSON.

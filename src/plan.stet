@@ -15,8 +15,8 @@ import ./partial { Partial, is_handed, value_at }
 import ./rewriting
 import ./rounds { Round }
 import ./shard_meaning {
-  Given, are_partials_of, follows, is_computed, is_filled, is_position, others_are_kept,
-  row_is_computed, row_is_counted,
+  Given, are_partials_of, are_positions, follows, halves_merge, is_computed, is_filled, is_position,
+  others_are_kept, row_is_computed, row_is_counted,
 }
 import ./summary { Summary }
 import ./table { Table }

@@ -56,12 +56,55 @@ spec fn are_merged(steps: [Step], round: Round, partials: [Partial], replies: [R
 
 // Merges the partial value at one position in each of the replies.
 spec fn merge_of(step: Step, at: Int, replies: [Reply]) -> Summary {
+  claim summary.is_same_kind(result, summary.of_rows(step, []))
+
   last = replies.last() else return summary.of_rows(step, [])
   before = merge_of(step, at, replies[..replies.size - 1])
   if last.partials.get(at) is some(partial) {
     summary.merged(step, before, partial.summary())
   } else {
     before
+  }
+}
+
+proof fn one_reply_is_its_merge(steps: [Step], round: Round, replies: [Reply]) {
+  require replies.size == 1, all_fit(steps, round, replies[0].partials)
+  claim are_merged(steps, round, replies[0].partials, replies)
+
+  prove every at, id in round.partials {
+    merge_of(steps[id], at, replies) == replies[0].partials[at].summary()
+  } by {
+    summary.empty_changes_nothing(steps[id], replies[0].partials[at].summary())
+  }
+}
+
+proof fn both_halves_merge(steps: [Step], round: Round, a: [Reply], b: [Reply]) {
+  require b.size > 0, every reply in b { all_fit(steps, round, reply.partials) }
+  claim every at, id in round.partials {
+    step = steps[id]
+    merge_of(step, at, a + b) == summary.merged(step, merge_of(step, at, a), merge_of(step, at, b))
+  } by {
+    runs_merge(steps[id], at, a, b)
+  }
+}
+
+// Merging two runs of replies, and then their results, is the same as merging each reply in turn.
+proof fn runs_merge(step: Step, at: Int, a: [Reply], b: [Reply]) {
+  require b.size > 0 and every reply in b {
+    reply.partials.get(at) is some(partial) and summary.fits(step, partial.summary())
+  }
+
+  decreases b.size
+  claim merge_of(step, at, a + b)
+    == summary.merged(step, merge_of(step, at, a), merge_of(step, at, b))
+
+  before = b[..b.size - 1]
+  last = b[b.size - 1].partials[at].summary()
+  prove (a + b)[..a.size + before.size] == a + before
+  summary.empty_changes_nothing(step, last)
+  if before.size > 0 {
+    runs_merge(step, at, a, before)
+    summary.grouping_is_ignored(step, merge_of(step, at, a), merge_of(step, at, before), last)
   }
 }
 

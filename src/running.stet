@@ -212,28 +212,63 @@ pub fn Plan.work(self, request: Request, shard: Table) -> Reply fails RunError {
   }
 
   round = @round_of(request)
-  var partials = @empty_partials(round)
 
   // A shard that has never had a row may not know its columns.
-  if shard.rows.is_empty() { return Reply { request, partials } }
+  if shard.rows.is_empty() { return Reply { request, partials: @empty_partials(round) } }
 
-  spec given = @given(request)
-  spec rows = shard.named_rows()
   var values = @loaded_values(round, request)
   positions = round.per_row.map(id => column_position(@steps[id], shard))
-  for done, row in shard.rows {
-    invariant given.is_loaded(@constants, values)
-    invariant are_partials_of(given, round, partials, rows[..done])
+  partials = @work_by_halves(request, positions, shard, 0, shard.rows.size, edit values)
+  Reply { request, partials }
+}
 
-    spec before = values
-    @compute_row(round, positions, row, edit values)
-    proof row_is_computed(given, round, @constants, positions, rows[done], before, values)
-    @add_row(round, values, edit partials)
-    proof row_is_counted(given, round, @constants, values, rows[..done], rows[done])
-    prove rows[..done + 1] == rows[..done] + [rows[done]]
+// Up to this many rows are added one at a time, which is quickest while partial values are small.
+const block_size = 64
+
+// Returns the partial values of a range of a shard's rows. A sum of fractions or a user's state can
+// grow with its rows, and adding every row to one total would then take quadratic time.
+fn Plan.work_by_halves(
+  self,
+  request: Request,
+  positions: [Size?],
+  shard: Table,
+  start: Size,
+  end: Size,
+  edit values: [Number?],
+) -> List<Partial> {
+  spec given = @given(request)
+  spec rows = shard.named_rows()
+  proved require @could_send(request) and start <= end <= shard.rows.size
+  proved require are_positions(@steps, @rounds[request.round], positions, shard.columns)
+  proved require given.is_loaded(@constants, values)
+  decreases end - start
+  claim given.is_loaded(@constants, values)
+  claim are_partials_of(given, @rounds[request.round], result, rows[start..end])
+
+  round = @rounds[request.round]
+  if end - start > block_size {
+    middle = start + (end - start) / 2
+    var partials = @work_by_halves(request, positions, shard, start, middle, edit values)
+    later = @work_by_halves(request, positions, shard, middle, end, edit values)
+    @merge_partials(round, edit partials, later)
+    proof halves_merge(given, round, rows, start, middle, end)
+    return partials
   }
 
-  Reply { request, partials }
+  var partials = @empty_partials(round)
+  for at in start..end {
+    invariant given.is_loaded(@constants, values)
+    invariant are_partials_of(given, round, partials, rows[start..at])
+
+    spec before = values
+    @compute_row(round, positions, shard.rows[at], edit values)
+    proof row_is_computed(given, round, @constants, positions, rows[at], before, values)
+    @add_row(round, values, edit partials)
+    proof row_is_counted(given, round, @constants, values, rows[start..at], rows[at])
+    prove rows[start..at + 1] == rows[start..at] + [rows[at]]
+  }
+
+  partials
 }
 
 // Returns a slot for each step's value, with the constants and the request's values filled in.
@@ -315,12 +350,29 @@ pub fn Plan.merge(self, request: Request, take replies: List<Reply>) -> Reply fa
   }
 
   if replies.is_empty() { return Reply { request, partials: @empty_partials(round) } }
-  var total = replies.remove(0)
-  for reply in take replies {
-    @merge_partials(round, edit total.partials, take reply.partials)
+  Reply { request, partials: @merge_by_halves(round, replies) }
+}
+
+// As with a shard's rows, this keeps many small values from each being added to one large total.
+fn Plan.merge_by_halves(self, round: Round, take replies: List<Reply>) -> List<Partial> {
+  proved require replies.size > 0
+    and every reply in replies { all_fit(@steps, round, reply.partials) }
+  decreases replies.size
+  claim are_merged(@steps, round, result, old replies)
+
+  if replies.size < 2 {
+    only = replies.remove(0)
+    proof one_reply_is_its_merge(@steps, round, old replies)
+    return take only.partials
   }
 
-  total
+  middle = replies.size / 2
+  later = replies.split_off(middle)
+  prove old replies == replies + later
+  proof both_halves_merge(@steps, round, replies, later)
+  var partials = @merge_by_halves(round, replies)
+  @merge_partials(round, edit partials, @merge_by_halves(round, later))
+  partials
 }
 
 // Whether partial values, which came from outside, can be this round's.

@@ -66,6 +66,29 @@ pub proof fn shards_merge(given: Given, step: Step, a: [Row], b: [Row]) {
   )
 }
 
+pub proof fn halves_merge(
+  given: Given,
+  round: Round,
+  rows: [Row],
+  start: Int,
+  middle: Int,
+  end: Int,
+) {
+  require 0 <= start <= middle <= end <= rows.size
+  require every id in round.partials { id < given.steps.size }
+  claim every id in round.partials {
+    step = given.steps[id]
+    given.partial(step, rows[start..end]) == summary.merged(
+      step,
+      given.partial(step, rows[start..middle]),
+      given.partial(step, rows[middle..end]),
+    )
+  } by {
+    prove rows[start..end] == rows[start..middle] + rows[middle..end]
+    shards_merge(given, given.steps[id], rows[start..middle], rows[middle..end])
+  }
+}
+
 pub proof fn partial_fits(given: Given, step: Step, rows: [Row]) {
   claim summary.fits(step, given.partial(step, rows))
 
@@ -102,6 +125,17 @@ pub spec fn is_position(position: Size?, step: Step, columns: [Text]) -> Bool {
     position is not none and position == columns.find(name)
   } else {
     position is none
+  }
+}
+
+pub spec fn are_positions(
+  steps: [Step],
+  round: Round,
+  positions: [Size?],
+  columns: [Text],
+) -> Bool {
+  positions.size == round.per_row.size and every at, id in round.per_row {
+    id < steps.size and is_position(positions[at], steps[id], columns)
   }
 }
 

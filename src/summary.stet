@@ -57,6 +57,30 @@ pub spec fn fits(step: Step, summary: Summary) -> Bool {
   }
 }
 
+pub spec fn is_same_kind(a: Summary, b: Summary) -> Bool {
+  (a is :reduced(_)) == (b is :reduced(_)) and (a is :raw(_)) == (b is :raw(_))
+}
+
+pub proof fn empty_changes_nothing(step: Step, summary: Summary) {
+  require fits(step, summary)
+  claim is_same_kind(of_rows(step, []), summary)
+  claim merged(step, of_rows(step, []), summary) == summary
+
+  if step is :reduce(kind, _) and summary is :reduced(value) {
+    reduction.empty_changes_nothing(kind, value)
+    reduction.order_is_ignored(kind, value, kind.of_rows([]))
+  }
+}
+
+pub proof fn grouping_is_ignored(step: Step, a: Summary, b: Summary, c: Summary) {
+  require is_same_kind(b, c)
+  claim merged(step, merged(step, a, b), c) == merged(step, a, merged(step, b, c))
+
+  if step is :reduce(kind, _) and a is :reduced(x) and b is :reduced(y) and c is :reduced(z) {
+    reduction.grouping_is_ignored(kind, x, y, z)
+  }
+}
+
 pub proof fn row_is_added(step: Step, rows: [[Rational?]], row: [Rational?]) {
   claim of_rows(step, rows + [row]) == merged(step, of_rows(step, rows), of_one_row(step, row))
 

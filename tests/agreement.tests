@@ -113,3 +113,24 @@ test "the same holds for a fixed sample, which has plans of one to three rounds"
   round_counts = List.filled_by(2000, _ => expect_agreement(edit rng))
   expect [1, 2, 3].all(rounds => round_counts.count(count => count == rounds) >= 200)
 }
+
+test "it holds for shards that are large enough to be worked on by halves" {
+  var rng = random.new(1), rows = List<model.Row>()
+  var shards = List.filled(each(1, 3), Table(["x", "y"]))
+  size = each(64, 65, 129, 300)
+  for edit shard in shards {
+    for _ in 0..size {
+      (x, y) = (Number.fraction(rng.below(2000), 7), random_value(edit rng))
+      rows.push(Map.of_pairs([("x", x.map(Fraction.of)), ("y", y.map(Fraction.of))]))
+      shard.add_row([x, y])
+    }
+  }
+
+  arguments = columns.map(name => shardsplit.column(name))
+  formulas = examples.all().map(own => own.of(arguments[..own.arity]))
+    + [Formula.aggregate(:sample_variance, arguments[0].over(arguments[1]))]
+  for formula in formulas {
+    answers = shardsplit.split([("a", formula)], examples.all()).run_on(shards)
+    expect answers["a"].map(Fraction.of) == model.answer(formula, rows)
+  }
+}
