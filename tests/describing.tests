@@ -1,4 +1,4 @@
-import shardsplit { Number, constant, split, whole }
+import shardsplit { Formula, Number, column, constant, split, whole }
 import ./examples { distinct, median }
 import ./helpers { rows_above_mean, x }
 
@@ -44,4 +44,11 @@ test "a plan says which aggregates need raw values" {
       kinds = #9
     Needs raw values: median
     """
+}
+
+fn printed(take formula: Formula) -> Text { "{split([("a", formula)])}" }
+
+test "a column that's named for a year isn't printed as a number" {
+  expect printed(x().minus(column("2024")).sum()).contains(`#2 = x - "2024"`)
+  expect printed(x().minus(whole(2024)).sum()).contains("#2 = x - 2024")
 }
