@@ -52,3 +52,19 @@ test "a column that's named for a year isn't printed as a number" {
   expect printed(x().minus(column("2024")).sum()).contains(`#2 = x - "2024"`)
   expect printed(x().minus(whole(2024)).sum()).contains("#2 = x - 2024")
 }
+
+test "plans that read different things never print the same" {
+  // The columns' names are made of what a plan prints.
+  words: List<Text> = ["x", "1", "-1", "(1/2)", "missing", "#0", `"1"`, ""]
+  names = words + words.flat_map(word => [" - ", "\n"].map(gap => "x{gap}{word}"))
+  constants: List<Number?> = [none, Number(1), Number(-1), Number.fraction(1, 2)]
+  operands = names.map(name => column(name)) + constants.map(number => constant(number))
+
+  var seen = Map<Text, Formula>()
+  for left in operands {
+    for right in operands {
+      formula = left.minus(right).sum()
+      expect seen.get_or_insert(printed(formula), formula) == formula
+    }
+  }
+}
