@@ -34,3 +34,5 @@
 - Each partial value is computed in the earliest round that it can be. Per-row work that two rounds
   need is done in both, and a value that two rounds read is sent in both.
 - Two outputs can't have the same name, and nor can two different aggregates or two different Merges.
+- A printed plan quotes a column's name, unless that's a word of ASCII letters, digits and `_` which
+  doesn't start with a digit and isn't `missing`.

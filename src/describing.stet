@@ -39,9 +39,17 @@ fn Plan.name(self, id: StepId) -> Text {
     :constant(none) => "missing"
     :constant(some(number)) if number.denominator().to_int() == 1 => "{number}"
     :constant(some(fraction)) => "({fraction})"
-    :column(name) => name
+    :column(name) => if is_plain_word(name) { name } else { json.encode(name) }
     else => "#{id}"
   }
+}
+
+// Any other column is quoted, since it could be read as a constant, a step or several operands.
+fn is_plain_word(name: Str) -> Bool {
+  first = name.bytes.first() else return false
+  not first.is_digit()
+    and name != "missing"
+    and name.bytes.all(byte => byte.is_letter() or byte.is_digit() or byte == '_')
 }
 
 fn Plan.names(self, ids: [StepId]) -> Text { ids.map(id => @name(id)).join(", ") }
