@@ -100,7 +100,6 @@ proof fn runs_merge(step: Step, at: Int, a: [Reply], b: [Reply]) {
 
   before = b[..b.size - 1]
   last = b[b.size - 1].partials[at].summary()
-  prove (a + b)[..a.size + before.size] == a + before
   summary.empty_changes_nothing(step, last)
   if before.size > 0 {
     runs_merge(step, at, a, before)

@@ -368,7 +368,6 @@ fn Plan.merge_by_halves(self, round: Round, take replies: List<Reply>) -> List<P
 
   middle = replies.size / 2
   later = replies.split_off(middle)
-  prove old replies == replies + later
   proof both_halves_merge(@steps, round, replies, later)
   var partials = @merge_by_halves(round, replies)
   @merge_partials(round, edit partials, @merge_by_halves(round, later))

@@ -84,7 +84,6 @@ pub proof fn halves_merge(
       given.partial(step, rows[middle..end]),
     )
   } by {
-    prove rows[start..end] == rows[start..middle] + rows[middle..end]
     shards_merge(given, given.steps[id], rows[start..middle], rows[middle..end])
   }
 }

@@ -68,7 +68,6 @@ pub proof fn empty_changes_nothing(step: Step, summary: Summary) {
 
   if step is :reduce(kind, _) and summary is :reduced(value) {
     reduction.empty_changes_nothing(kind, value)
-    reduction.order_is_ignored(kind, value, kind.of_rows([]))
   }
 }
 
