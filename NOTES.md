@@ -1,6 +1,17 @@
 # Notes
 
 ## Open questions
+- **Should a lost, doubled or stale reply be caught?** Today it's left to the caller, and gives a
+  wrong answer with no warning. Rows 10, 20 and 90 have the mean 40, but 15 if the last shard's reply
+  is lost, and 52.5 if it's doubled. A reply to the same request in an earlier run is counted too.
+  Catching these needs an id for each run and each shard in the messages, and a list of the shards.
+- **Is a name enough to identify the user's own aggregate?** Today it is. If one machine's `slow`
+  counts values above 5 and another's those above 50, their states are merged. And if a formula uses
+  two aggregates of one name, but only one is passed to `split`, both get its answer. A version in
+  the declaration would catch the first only if the user changed it.
+- **Should shards be trusted?** Today they are, beyond rule 7. Totals that can't go together are
+  accepted, and can give a negative variance. A state of the wrong length can make the user's
+  `combine` or `finish` panic. A Merge could have a function that says which states are valid.
 - **Which variance?** SPEC.md says "variances", and other tools disagree about the divisor. There
   are two, `population_variance` (n) and `sample_variance` (n - 1), and no plain `variance`.
 - **What is the mean of no rows, or 1 / 0?** Both are missing values, as in SQLite, and aggregates
@@ -33,6 +44,7 @@
   are computed separately.
 - Each partial value is computed in the earliest round that it can be. Per-row work that two rounds
   need is done in both, and a value that two rounds read is sent in both.
-- Two outputs can't have the same name, and nor can two different aggregates or two different Merges.
+- Two outputs can't have the same name, and nor can two different aggregates or two different Merges
+  that are passed to `split`.
 - A printed plan quotes a column's name, unless that's a word of ASCII letters, digits and `_` which
   doesn't start with a digit and isn't `missing`.

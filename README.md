@@ -104,6 +104,9 @@ Map { "product": some(90), "median": some(5) }, with raw values for ["median"]
   nothing. A plan takes that on trust. `merge.check(rows)` tries it on your samples.
 - A raw aggregate has no way to merge, so the shards send every row's arguments, and it's given them
   all, sorted. It's never approximated. `plan.needs_raw_values()` names these before anything runs.
+- Your functions have to cope with no rows, even in a branch that `choose` doesn't take.
+- **A formula and a shard know an aggregate or a Merge only by its name.** So put its settings in the
+  name, as in `p90`, and change the name when you change what it does.
 
 ## On several machines
 Every machine calls `split` with the same outputs, in the same order, and the same aggregates.
@@ -115,10 +118,12 @@ Every machine calls `split` with the same outputs, in the same order, and the sa
 | `plan.merge(request, replies)` | Anywhere | Makes one reply from several, for a tree of servers or a shard that reads its rows in batches. A running total should come first, where it isn't copied |
 
 **It's up to you that each round's replies cover every row exactly once,** and that the rows don't
-change between rounds. So if a shard doesn't answer, fail from `ask`. A request from a different
-plan is refused, and so is a reply to a different request, but your own aggregates are only compared
-by name. A reply is also refused if it has a missing count or sum, or a count that's negative or
-isn't whole. Beyond that shards are trusted, and a state in a reply goes to your functions as it is.
+change between rounds. So if a shard doesn't answer, fail from `ask`. Two runs of a plan can send
+the same request, so don't let a late reply to one run into the next.
+
+A request from a plan with different steps is refused, and so is a reply to a different request. A
+reply is also refused if it has a missing count or sum, or a count that's negative or isn't whole.
+Beyond that shards are trusted, and a state in a reply goes to your functions as it is.
 
 `Request` and `Reply` can be written as JSON. So can a `Formula`, by `json.encode_deep`, which
 refuses one that's nested much more than 120 operators deep. To run a plan on an engine of your own,
@@ -148,9 +153,9 @@ and the textbook aggregates are in src/statistics.stet.
 - `run` gives the same answers if each round's replies are the right ones for some division of the
   rows. `work` gives the right reply for a shard's rows, and `merge` accepts right replies and gives
   the right one for all their rows, so they can be merged in any order and in a tree of any shape.
-  `run` is proved for this package's two `ask` closures. That yours delivers each reply once, and
-  unchanged, is up to you.
-- Each method that builds a formula means what its name says. For those of arithmetic and
+  That leaves out what's in a Merge's state. `run` is only proved for this package's own `ask`
+  closures. That yours delivers each reply once, and unchanged, is up to you.
+- Each method in the table under Formulas means what its name says. For those of arithmetic and
   comparison, that's only claimed where no operand is missing, and for `both` and `either`, only as
   to when they're true.
 - `needs_raw_values()` names exactly the aggregates that are in an output and have no declared way
@@ -176,6 +181,8 @@ and the textbook aggregates are in src/statistics.stet.
   aggregate. Random nested formulas, on rows that are divided and merged at random, are compared
   with a model that evaluates them directly (tests/agreement.tests). Your Merge's laws are taken on
   trust.
+- That `Aggregate.raw`, `Aggregate.mergeable` and `of` pass on the name, functions and arguments that
+  you give them. The proofs start from what they return.
 - That `split` accepts valid formulas, and which error it gives for the others.
 - That plans with different steps have different fingerprints.
 - That parts which are written the same are shared, that there are no more rounds than needed, and
