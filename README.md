@@ -133,6 +133,8 @@ which lose digits if that engine uses floats.
 ## Speed
 On one core, a mean or a variance of a million whole numbers takes about 0.1 s, and of a million
 floats about a second. Rows and replies are merged by halves, so a state can grow with its rows.
+Have your `combine` make one pass over its two states, as the demo's does, since both can be large.
+
 These are slower:
 - **Dividing by a column inside an aggregate.** The exact sum gets longer with each new divisor. The
   mean of a million ratios of six-digit numbers takes 3 s, and their variance 20 s. The mean of just

@@ -10,11 +10,20 @@ fn distinct() -> Aggregate {
 
 fn singleton(arguments: [Number]) -> List<Number> { [arguments[0]] }
 
+// Both sets can be large, so this makes one pass over them, and doesn't insert a value at a time.
 fn union(edit set: List<Number>, other: [Number]) {
-  for value in other {
-    at = set.partition_point(member => member.compare(value) < 0)
-    if set.get(at) != value { set.insert(at, value) }
+  var united = List<Number>(), at = 0
+  for value in take replace(edit set, []) {
+    while other.get(at) is some(next) and next.compare(value) <= 0 {
+      if next != value { united.push(next) }
+      at += 1
+    }
+
+    united.push(value)
   }
+
+  united.extend(other[at..])
+  set = united
 }
 
 fn size_of(set: [Number]) -> Number? { Number(set.size) }
