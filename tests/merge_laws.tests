@@ -4,7 +4,7 @@ import ./examples { listed, value_set }
 fn samples() -> List<List<Number>> { [1, 8, -3].map(value => [Number(value)]) }
 
 test "a lawful Merge passes" (values: [Int; 4]) {
-  value_set().check(values.map(value => [Number(value)]))
+  expect value_set().check(values.map(value => [Number(value)])) succeeds
 }
 
 fn average(edit state: List<Number>, other: [Number]) {
