@@ -22,7 +22,7 @@ fn main() {
   ]
 
   // The closure is called once for each round. Here is where you'd call your servers.
-  answers = plan.run(request => shards.map(shard => plan.work(request, shard)))
+  answers = plan.run("tuesday", request => shards.map(shard => plan.work(request, shard)))
   for name, answer in answers {
     if answer is some(number) { Console.print("{name} is {number}") }
   }

@@ -65,7 +65,7 @@ fn main() {
   plan = make_plan()
   Console.print("{plan}\n")
 
-  answers = plan.run(request => {
+  answers = plan.run("tuesday", request => {
     servers.map(rows => json.decode<Reply>(serve(rows, json.encode(request))))
   })
 

@@ -4,6 +4,8 @@ part of plan
 // Asks a shard for one round's partial values. It has all that the shard needs, so a shard keeps
 // nothing between rounds.
 pub data Request is Json {
+  // The run's name, so that a late reply to another run of the same plan is refused.
+  run: Text,
   // The plan's fingerprint, so that a shard that was given other formulas refuses to answer.
   plan: Text,
   // A position in the plan's rounds.
@@ -28,8 +30,9 @@ pub RunError is Shown {
 }
 
 // Coordinates the rounds, and returns each output's value by name. `ask` is called once for each
-// round, and has to return replies that cover every row exactly once, in any order.
-pub fn Plan.run<E>(self, ask: fn(Request) -> List<Reply> fails E) -> Map<Text, Number?>
+// round, and has to return replies that cover every row exactly once, in any order. Give each run
+// a new name, since that's all that tells its replies from another run's.
+pub fn Plan.run<E>(self, name: Str, ask: fn(Request) -> List<Reply> fails E) -> Map<Text, Number?>
     fails RunError | E {
   // If each round's replies cover the rows, the answers are those of all the rows together.
   claim every all: AllRows {
@@ -54,6 +57,7 @@ pub fn Plan.run<E>(self, ask: fn(Request) -> List<Reply> fails E) -> Map<Text, N
     }
 
     request = Request {
+      run: name,
       plan: @fingerprint,
       round: position,
       values: round.sent.map(id => values[id]),
@@ -182,7 +186,7 @@ pub fn Plan.run_on(self, shards: [Table]) -> Map<Text, Number?> fails RunError {
     any shard in shards { @may_lack_column(shard) }
   }
 
-  @run(request => @work_on_each(request, shards))
+  @run("in memory", request => @work_on_each(request, shards))
 }
 
 fn Plan.work_on_each(self, request: Request, shards: [Table]) -> List<Reply> fails RunError {

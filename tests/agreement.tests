@@ -89,7 +89,7 @@ fn expect_agreement(edit rng: Rng) -> Size {
     shards[home].add_row(values)
   }
 
-  answers = plan.run(request => {
+  answers = plan.run("tuesday", request => {
     asked = json.decode<Request>(json.encode(request))
     replies = shards.map(shard => json.decode<Reply>(json.encode(shards_plan.work(asked, shard))))
     merged_at_random(edit rng, plan, request, replies)

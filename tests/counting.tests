@@ -19,26 +19,30 @@ fn replies(plan: Plan, request: Request, names: [Str]) -> List<Reply> {
 
 test "one reply from each shard gives the mean" {
   plan = mean()
-  expect plan.run(request => replies(plan, request, ["a", "b", "c", "d"]))["mean"] == Number(40)
+  expect plan.run("tuesday", request => replies(plan, request, ["a", "b", "c", "d"]))["mean"]
+    == Number(40)
 }
 
 test "a run that has lost a reply fails" {
   plan = mean()
-  expect plan.run(request => replies(plan, request, ["a", "b", "d"])) fails _
+  expect plan.run("tuesday", request => replies(plan, request, ["a", "b", "d"])) fails _
 }
 
 test "a run that's given a reply twice fails" {
   plan = mean()
-  expect plan.run(request => replies(plan, request, ["a", "b", "c", "c", "d"])) fails _
+  expect plan.run("tuesday", request => replies(plan, request, ["a", "b", "c", "c", "d"])) fails _
 }
 
 test "a run that's given a reply to an earlier run fails" {
   plan = mean()
   var late = List<Reply>()
-  _ = plan.run(request => {
+  _ = plan.run("monday", request => {
     late.push(plan.work(request, shard([0])))
     replies(plan, request, ["a", "b", "d"]) + late
   })
 
-  expect plan.run(request => replies(plan, request, ["a", "b", "d"]) + late) fails _
+  expect plan.run(
+    "tuesday",
+    request => replies(plan, request, ["a", "b", "d"]) + late,
+  ) fails :wrong_reply
 }

@@ -43,7 +43,11 @@ fn random_deliveries(edit rng: Rng, listed: [Server], others: [Server]) -> List<
 }
 
 fn delivered(edit rng: Rng, plan: Plan, request: Request, deliveries: [Delivery]) -> List<Reply> {
-  var replies = deliveries.map(delivery => plan.work(request, shard(delivery.from.rows)))
+  earlier = Request { ..request, run: ["monday", "Tuesday", "tuesday ", ""][rng.below(4)] }
+  var replies = deliveries.map(delivery => {
+    plan.work(if delivery.is_late { earlier } else { request }, shard(delivery.from.rows))
+  })
+
   for _ in 0..rng.below(4) {
     rng.shuffle(edit replies)
     group = replies.split_off(rng.below(replies.size + 1))
@@ -73,7 +77,7 @@ fn expect_right_answer_or_refusal(edit rng: Rng) -> Int? {
 
   plan = split([("sum", x().sum()), ("above", rows_above_mean())])
   var asked = 0
-  answers = plan.run(request => {
+  answers = plan.run("tuesday", request => {
     asked += 1
     delivered(edit rng, plan, request, rounds[request.round])
   }) catch _ {

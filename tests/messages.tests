@@ -4,9 +4,15 @@ import ./examples { distinct, median, second_largest }
 import ./helpers { shard, x }
 
 test "numbers travel as text, so that no JSON reader rounds them" {
-  request = Request { plan: "f00d", round: 1, values: [Number.fraction(1, 3), none] }
+  request = Request {
+    run: "tuesday",
+    plan: "f00d",
+    round: 1,
+    values: [Number.fraction(1, 3), none],
+  }
+
   expect json.encode(Reply { request, partials: [:reduced(Number(Int.max_value()))] })
-    == `{"request":{"plan":"f00d","round":1,"values":["1/3",null]},`
+    == `{"request":{"run":"tuesday","plan":"f00d","round":1,"values":["1/3",null]},`
       + `"partials":[{"reduced":"9223372036854775807"}]}`
 }
 
@@ -16,10 +22,13 @@ expect json.decode<Formula>(`{"constant":"1/0"}`) fails json.Error { .. }
 test "a shard that was given other formulas refuses, though its replies would have fitted" {
   mine = split([("a", x().sum())])
   theirs = split([("a", each(x().maximum(), column("y").sum()))])
-  expect mine.run(request => [theirs.work(request, shard([1, 2]))]) fails :wrong_request
+  expect mine.run("tuesday", request => [theirs.work(request, shard([1, 2]))]) fails :wrong_request
 
-  stray = theirs.work(Request { plan: theirs.fingerprint, round: 0, values: [] }, shard([]))
-  expect mine.run(_ => [stray]) fails :wrong_reply
+  stray = theirs.work(
+    Request { run: "tuesday", plan: theirs.fingerprint, round: 0, values: [] },
+    shard([]),
+  )
+  expect mine.run("tuesday", _ => [stray]) fails :wrong_reply
 }
 
 test "plans that differ in any one step have different fingerprints" {

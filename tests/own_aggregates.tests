@@ -31,7 +31,7 @@ test "two aggregates share one copy of the raw values, which has every row" {
 
 test "a partial value of the wrong shape is refused" {
   plan = split([("a", each(median(), distinct()).of([x()]))], examples.all())
-  request = Request { plan: plan.fingerprint, round: 0, values: [] }
+  request = Request { run: "tuesday", plan: plan.fingerprint, round: 0, values: [] }
   partial: Partial = each(:raw([[]]), :reduced(Number(1)))
   expect plan.merge(request, [Reply { request, partials: [partial] }]) fails :wrong_reply
 }

@@ -3,7 +3,9 @@ import shardsplit { Number, Partial, Plan, Reply, Request, Table, split }
 import ./examples { distinct, earliest, median }
 import ./helpers { rows_above_mean, shard, x }
 
-fn first_request(plan: Plan) -> Request { Request { plan: plan.fingerprint, round: 0, values: [] } }
+fn first_request(plan: Plan) -> Request {
+  Request { run: "tuesday", plan: plan.fingerprint, round: 0, values: [] }
+}
 
 // Merges a reply that has these partial values, between two good ones.
 fn merge_with(plan: Plan, take partials: List<Partial>) -> Reply {
@@ -22,7 +24,12 @@ test "a reply has to have as many partial values as its round" {
 test "a request has to have as many values as its round is sent" {
   plan = split([("above", rows_above_mean())])
   (round, size) = (each(0..2), each(0..3))
-  request = Request { plan: plan.fingerprint, round, values: List.filled(size, some(Number(1))) }
+  request = Request {
+    run: "tuesday",
+    plan: plan.fingerprint,
+    round,
+    values: List.filled(size, some(Number(1))),
+  }
 
   // The first round is sent nothing, and the second is sent the mean.
   rows = shard(each([], [1]))
@@ -106,7 +113,7 @@ test "a minimum or a maximum can be any number, or missing" {
 test "a run whose only reply is impossible has no answer" {
   plan = split([("mean", x().mean())])
   (count, sum) = each<(Number?, Number?)>((Number(2), none), (Number(-2), Number(6)))
-  expect plan.run(request => [
+  expect plan.run("tuesday", request => [
     Reply { request, partials: [:reduced(count), :reduced(sum)] },
   ]) fails :wrong_reply
 }

@@ -48,7 +48,7 @@ test "rows that have no columns are still counted" {
 }
 
 fn request_for(round: Size, take values: List<Number?>) -> Request {
-  Request { plan: summary().fingerprint, round, values }
+  Request { run: "tuesday", plan: summary().fingerprint, round, values }
 }
 
 test "a reply to another request is refused" {
@@ -67,7 +67,7 @@ test "a request that fits no round is refused" {
 data Unreachable {}
 
 test "the caller's own failure ends the run" {
-  expect summary().run(_ => fail Unreachable {}) fails Unreachable {}
+  expect summary().run("tuesday", _ => fail Unreachable {}) fails Unreachable {}
 }
 
 expect Table(["x", "x"]) fails :repeated_column("x")
