@@ -50,23 +50,28 @@ fn make_plan() -> Plan {
   split(outputs, [distinct(), median()])
 }
 
+data Server { name: Text, rows: Table }
+
 // This is what a server does with a message from the coordinator.
-fn serve(rows: Table, message: Str) -> Text {
-  json.encode(make_plan().work(json.decode<Request>(message), rows))
+fn Server.serve(self, message: Str) -> Text {
+  json.encode(make_plan().work(json.decode<Request>(message), @name, @rows))
 }
 
 fn main() {
   servers = [
-    Table.of_ints(["user", "ms"], [[1, 12], [2, 15], [1, 11], [3, 14], [2, 13]]),
-    Table.of_ints(["user", "ms"], []),
-    Table.of_ints(["user", "ms"], [[3, 250], [4, 90]]),
+    Server {
+      name: "north",
+      rows: Table.of_ints(["user", "ms"], [[1, 12], [2, 15], [1, 11], [3, 14], [2, 13]]),
+    },
+    Server { name: "south", rows: Table.of_ints(["user", "ms"], []) },
+    Server { name: "west", rows: Table.of_ints(["user", "ms"], [[3, 250], [4, 90]]) },
   ]
 
   plan = make_plan()
   Console.print("{plan}\n")
 
   answers = plan.run("tuesday", request => {
-    servers.map(rows => json.decode<Reply>(serve(rows, json.encode(request))))
+    servers.map(server => json.decode<Reply>(server.serve(json.encode(request))))
   })
 
   for name, answer in answers {

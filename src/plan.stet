@@ -1,5 +1,5 @@
 // A plan: the steps that some formulas need, and the rounds that they run in.
-part coordinating, describing, replies, running
+part coordinating, coverage, describing, replies, running
 
 import codec
 import json { Json }

@@ -31,8 +31,10 @@ pub spec fn Plan.fits(self, request: Request, reply: Reply) -> Bool {
 
 pub spec fn Plan.is_merge_of(self, merged: Reply, replies: [Reply]) -> Bool {
   @rounds.get(merged.request.round) is some(round)
-    and are_merged(@steps, round, merged.partials, replies)
+    and are_merged(@steps, round, merged.partials, partials_in(replies))
 }
+
+spec fn partials_in(replies: [Reply]) -> [List<Partial>] { replies.map(reply => reply.partials) }
 
 spec fn Plan.given(self, request: Request) -> Given {
   Given {
@@ -48,38 +50,43 @@ spec fn all_fit(steps: [Step], round: Round, partials: [Partial]) -> Bool {
   }
 }
 
-spec fn are_merged(steps: [Step], round: Round, partials: [Partial], replies: [Reply]) -> Bool {
+spec fn are_merged(
+  steps: [Step],
+  round: Round,
+  partials: [Partial],
+  lists: [List<Partial>],
+) -> Bool {
   partials.size == round.partials.size and every at, id in round.partials {
-    id < steps.size and partials[at].summary() == merge_of(steps[id], at, replies)
+    id < steps.size and partials[at].summary() == merge_of(steps[id], at, lists)
   }
 }
 
-// Merges the partial value at one position in each of the replies.
-spec fn merge_of(step: Step, at: Int, replies: [Reply]) -> Summary {
+// Merges the partial value at one position in each reply's list.
+spec fn merge_of(step: Step, at: Int, lists: [List<Partial>]) -> Summary {
   claim summary.is_same_kind(result, summary.of_rows(step, []))
 
-  last = replies.last() else return summary.of_rows(step, [])
-  before = merge_of(step, at, replies[..replies.size - 1])
-  if last.partials.get(at) is some(partial) {
+  last = lists.last() else return summary.of_rows(step, [])
+  before = merge_of(step, at, lists[..lists.size - 1])
+  if last.get(at) is some(partial) {
     summary.merged(step, before, partial.summary())
   } else {
     before
   }
 }
 
-proof fn one_reply_is_its_merge(steps: [Step], round: Round, replies: [Reply]) {
-  require replies.size == 1, all_fit(steps, round, replies[0].partials)
-  claim are_merged(steps, round, replies[0].partials, replies)
+proof fn one_list_is_its_merge(steps: [Step], round: Round, lists: [List<Partial>]) {
+  require lists.size == 1, all_fit(steps, round, lists[0])
+  claim are_merged(steps, round, lists[0], lists)
 
   prove every at, id in round.partials {
-    merge_of(steps[id], at, replies) == replies[0].partials[at].summary()
+    merge_of(steps[id], at, lists) == lists[0][at].summary()
   } by {
-    summary.empty_changes_nothing(steps[id], replies[0].partials[at].summary())
+    summary.empty_changes_nothing(steps[id], lists[0][at].summary())
   }
 }
 
-proof fn both_halves_merge(steps: [Step], round: Round, a: [Reply], b: [Reply]) {
-  require b.size > 0, every reply in b { all_fit(steps, round, reply.partials) }
+proof fn both_halves_merge(steps: [Step], round: Round, a: [List<Partial>], b: [List<Partial>]) {
+  require b.size > 0, every list in b { all_fit(steps, round, list) }
   claim every at, id in round.partials {
     step = steps[id]
     merge_of(step, at, a + b) == summary.merged(step, merge_of(step, at, a), merge_of(step, at, b))
@@ -89,9 +96,9 @@ proof fn both_halves_merge(steps: [Step], round: Round, a: [Reply], b: [Reply]) 
 }
 
 // Merging two runs of replies, and then their results, is the same as merging each reply in turn.
-proof fn runs_merge(step: Step, at: Int, a: [Reply], b: [Reply]) {
-  require b.size > 0 and every reply in b {
-    reply.partials.get(at) is some(partial) and summary.fits(step, partial.summary())
+proof fn runs_merge(step: Step, at: Int, a: [List<Partial>], b: [List<Partial>]) {
+  require b.size > 0 and every list in b {
+    list.get(at) is some(partial) and summary.fits(step, partial.summary())
   }
 
   decreases b.size
@@ -99,7 +106,7 @@ proof fn runs_merge(step: Step, at: Int, a: [Reply], b: [Reply]) {
     == summary.merged(step, merge_of(step, at, a), merge_of(step, at, b))
 
   before = b[..b.size - 1]
-  last = b[b.size - 1].partials[at].summary()
+  last = b[b.size - 1][at].summary()
   summary.empty_changes_nothing(step, last)
   if before.size > 0 {
     runs_merge(step, at, a, before)
@@ -148,25 +155,31 @@ proof fn right_replies_merge(plan: Plan, request: Request, replies: [Reply], gro
   }
 
   claim every at, id in round.partials {
-    merge_of(plan.steps[id], at, replies) == given.partial(plan.steps[id], joined(groups))
+    merge_of(plan.steps[id], at, partials_in(replies))
+      == given.partial(plan.steps[id], joined(groups))
   } by {
-    one_partial_merges(given, plan.steps[id], at, replies, groups)
+    one_partial_merges(given, plan.steps[id], at, partials_in(replies), groups)
   }
 }
 
-proof fn one_partial_merges(given: Given, step: Step, at: Int, replies: [Reply], groups: [[Row]]) {
-  require replies.size == groups.size
-  require every index, reply in replies {
-    reply.partials.get(at) is some(partial)
-      and partial.summary() == given.partial(step, groups[index])
+proof fn one_partial_merges(
+  given: Given,
+  step: Step,
+  at: Int,
+  lists: [List<Partial>],
+  groups: [[Row]],
+) {
+  require lists.size == groups.size
+  require every index, list in lists {
+    list.get(at) is some(partial) and partial.summary() == given.partial(step, groups[index])
   }
 
   decreases groups.size
-  claim merge_of(step, at, replies) == given.partial(step, joined(groups))
+  claim merge_of(step, at, lists) == given.partial(step, joined(groups))
 
   if groups.last() is some(last) {
     before = groups.size - 1
-    one_partial_merges(given, step, at, replies[..before], groups[..before])
+    one_partial_merges(given, step, at, lists[..before], groups[..before])
     shard_meaning.shards_merge(given, step, joined(groups[..before]), last)
   }
 }

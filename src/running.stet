@@ -15,9 +15,21 @@ pub data Request is Json {
 }
 
 // The partial values of some rows, which may be one shard's, a batch of those, or many shards'.
-pub data Reply is Json { request: Request, partials: List<Partial> }
+pub data Reply is Json {
+  request: Request,
+  // The names of the shards that the rows came from. JSON that has a name twice can't be read.
+  shards: Set<Text>,
+  partials: List<Partial>,
+}
 
-pub type RunError = missing_column(Text) | wrong_request | wrong_reply
+pub type RunError =
+  | missing_column(Text)
+  | wrong_request
+  | wrong_reply
+  // Two replies cover this shard.
+  | doubled_shard(Text)
+  // A reply covers this shard, which isn't one of those that were named.
+  | unlisted_shard(Text)
 
 pub RunError is Shown {
   fn text(self) -> Text {
@@ -25,6 +37,8 @@ pub RunError is Shown {
       :missing_column(name) => "a shard has no column named {name}"
       :wrong_request => "the request didn't come from this plan"
       :wrong_reply => "a reply doesn't answer this request"
+      :doubled_shard(name) => "two replies cover the shard {name}"
+      :unlisted_shard(name) => "a reply covers the shard {name}, which wasn't asked for"
     }
   }
 }
@@ -168,7 +182,8 @@ fn Plan.answers(self, values: [Number?]) -> Map<Text, Number?> {
   answers
 }
 
-// Runs the plan on shards that are all in this program's memory.
+// Runs the plan on shards that are all in this program's memory. No reply can go astray there, so
+// they need no names of their own, and are read as the batches of one shard.
 pub fn Plan.run_on(self, shards: [Table]) -> Map<Text, Number?> fails RunError {
   claim every all: AllRows {
     if succeeds and is_permutation(rows_of(shards), all.rows) { @are_answers(result, all.rows) }
@@ -186,7 +201,7 @@ pub fn Plan.run_on(self, shards: [Table]) -> Map<Text, Number?> fails RunError {
     any shard in shards { @may_lack_column(shard) }
   }
 
-  @run("in memory", request => @work_on_each(request, shards))
+  @run("in memory", request => [@merge_batches(request, "", @work_on_each(request, shards))])
 }
 
 fn Plan.work_on_each(self, request: Request, shards: [Table]) -> List<Reply> fails RunError {
@@ -201,11 +216,11 @@ fn Plan.work_on_each(self, request: Request, shards: [Table]) -> List<Reply> fai
     any shard in shards { @may_lack_column(shard) }
   }
 
-  shards.map(shard => @work(request, shard))
+  shards.map(shard => @work(request, "", shard))
 }
 
-// Does a shard's part of a round.
-pub fn Plan.work(self, request: Request, shard: Table) -> Reply fails RunError {
+// Does a shard's part of a round. `name` is the one that the coordinator knows the shard by.
+pub fn Plan.work(self, request: Request, name: Str, shard: Table) -> Reply fails RunError {
   claim if request.plan != @fingerprint { fails }
   claim if succeeds { result.request == request }
   claim if succeeds { @is_reply_for(result, shard.named_rows()) }
@@ -216,14 +231,17 @@ pub fn Plan.work(self, request: Request, shard: Table) -> Reply fails RunError {
   }
 
   round = @round_of(request)
+  shards = Set<Text>.of([name])
 
   // A shard that has never had a row may not know its columns.
-  if shard.rows.is_empty() { return Reply { request, partials: @empty_partials(round) } }
+  if shard.rows.is_empty() {
+    return Reply { request, shards, partials: @empty_partials(round) }
+  }
 
   var values = @loaded_values(round, request)
   positions = round.per_row.map(id => column_position(@steps[id], shard))
   partials = @work_by_halves(request, positions, shard, 0, shard.rows.size, edit values)
-  Reply { request, partials }
+  Reply { request, shards, partials }
 }
 
 // Up to this many rows are added one at a time, which is quickest while partial values are small.
@@ -333,8 +351,8 @@ fn Plan.add_row(self, round: Round, values: [Number?], edit partials: [Partial])
 }
 
 // Merges replies into the one that a single shard with all their rows would give. `run` does this
-// itself, so it's only needed to merge on the way, as in a tree of servers or a shard's batches.
-// The others are merged into the first, so put a running total there.
+// itself, so it's only needed to merge on the way, as in a tree of servers. No two may cover
+// the same shard. The others are merged into the first, so put a running total there.
 pub fn Plan.merge(self, request: Request, take replies: List<Reply>) -> Reply fails RunError {
   claim if succeeds {
     every reply in old replies { reply.request == request }
@@ -353,27 +371,47 @@ pub fn Plan.merge(self, request: Request, take replies: List<Reply>) -> Reply fa
     fail :wrong_reply
   }
 
-  if replies.is_empty() { return Reply { request, partials: @empty_partials(round) } }
-  Reply { request, partials: @merge_by_halves(round, replies) }
+  var shards = Set<Text>(), partials = List<List<Partial>>()
+  for reply in take replies {
+    add_shards(edit shards, take reply.shards)
+    partials.push(take reply.partials)
+  }
+
+  if partials.is_empty() {
+    return Reply { request, shards, partials: @empty_partials(round) }
+  }
+
+  Reply { request, shards, partials: @merge_by_halves(round, partials) }
+}
+
+// Makes one shard's reply from what `work` gave for each batch of its rows. It's up to the shard
+// that they hold each row once. As with `merge`, a running total should come first.
+pub fn Plan.merge_batches(self, request: Request, name: Str, take batches: List<Reply>) -> Reply
+    fails RunError {
+  shards = Set<Text>.of([name])
+  for edit batch in batches {
+    refuse_unlisted(batch.shards, shards)
+    batch.shards.clear()
+  }
+
+  Reply { ..@merge(request, batches), shards }
 }
 
 // As with a shard's rows, this keeps many small values from each being added to one large total.
-fn Plan.merge_by_halves(self, round: Round, take replies: List<Reply>) -> List<Partial> {
-  proved require replies.size > 0
-    and every reply in replies { all_fit(@steps, round, reply.partials) }
-  decreases replies.size
-  claim are_merged(@steps, round, result, old replies)
+fn Plan.merge_by_halves(self, round: Round, take lists: List<List<Partial>>) -> List<Partial> {
+  proved require lists.size > 0 and every list in lists { all_fit(@steps, round, list) }
+  decreases lists.size
+  claim are_merged(@steps, round, result, old lists)
 
-  if replies.size < 2 {
-    only = replies.remove(0)
-    proof one_reply_is_its_merge(@steps, round, old replies)
-    return take only.partials
+  if lists.size < 2 {
+    proof one_list_is_its_merge(@steps, round, lists)
+    return lists.remove(0)
   }
 
-  middle = replies.size / 2
-  later = replies.split_off(middle)
-  proof both_halves_merge(@steps, round, replies, later)
-  var partials = @merge_by_halves(round, replies)
+  middle = lists.size / 2
+  later = lists.split_off(middle)
+  proof both_halves_merge(@steps, round, lists, later)
+  var partials = @merge_by_halves(round, lists)
   @merge_partials(round, edit partials, @merge_by_halves(round, later))
   partials
 }

@@ -37,9 +37,9 @@ fn keeps_up(
 fn lowest(sorted_rows: [List<Number>]) -> Number? { (try sorted_rows.first())[0] }
 
 fn running_total(plan: Plan, request: Request, batches: [Table]) -> Reply {
-  var total = plan.merge(request, [])
+  var total = plan.merge_batches(request, "a", [])
   for batch in batches {
-    total = plan.merge(request, [total, plan.work(request, batch)])
+    total = plan.merge_batches(request, "a", [total, plan.work(request, "a", batch)])
   }
 
   total
@@ -57,9 +57,9 @@ fn raw_values_keep_up() -> Bool {
 }
 
 fn merged_in_pairs(plan: Plan, request: Request, batches: [Table]) -> List<Reply> {
-  var replies = batches.map(batch => plan.work(request, batch))
+  var replies = batches.map(batch => plan.work(request, "a", batch))
   while replies.size > 1 {
-    replies = replies.chunks(2).map(pair => plan.merge(request, pair))
+    replies = replies.chunks(2).map(pair => plan.merge_batches(request, "a", pair))
   }
 
   replies

@@ -91,7 +91,10 @@ fn expect_agreement(edit rng: Rng) -> Size {
 
   answers = plan.run("tuesday", request => {
     asked = json.decode<Request>(json.encode(request))
-    replies = shards.map(shard => json.decode<Reply>(json.encode(shards_plan.work(asked, shard))))
+    replies = List.filled_by(shards.size, at => {
+      json.decode<Reply>(json.encode(shards_plan.work(asked, "{at}", shards[at])))
+    })
+
     merged_at_random(edit rng, plan, request, replies)
   })
 

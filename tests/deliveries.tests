@@ -45,7 +45,8 @@ fn random_deliveries(edit rng: Rng, listed: [Server], others: [Server]) -> List<
 fn delivered(edit rng: Rng, plan: Plan, request: Request, deliveries: [Delivery]) -> List<Reply> {
   earlier = Request { ..request, run: ["monday", "Tuesday", "tuesday ", ""][rng.below(4)] }
   var replies = deliveries.map(delivery => {
-    plan.work(if delivery.is_late { earlier } else { request }, shard(delivery.from.rows))
+    answered = if delivery.is_late { earlier } else { request }
+    plan.work(answered, delivery.from.name, shard(delivery.from.rows))
   })
 
   for _ in 0..rng.below(4) {

@@ -19,7 +19,7 @@ fn append(edit state: List<Number>, other: [Number]) {
 }
 
 fn reply_of(request: Request, rows: u16) -> Reply {
-  Reply { request, partials: [:state([Number(rows), Number(0)])] }
+  Reply { request, shards: Set.of(["a"]), partials: [:state([Number(rows), Number(0)])] }
 }
 
 // Starts from a total of so many rows, and merges each group of batches into it by one call.
@@ -30,7 +30,7 @@ fn cost_of_adding(rows_so_far: u16, groups: [List<u16>]) -> Number? {
     for group in groups {
       var replies: List<Reply> = [total]
       for rows in group { replies.push(reply_of(request, rows)) }
-      total = plan.merge(request, replies)
+      total = plan.merge_batches(request, "a", replies)
     }
 
     [total]

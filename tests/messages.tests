@@ -11,9 +11,13 @@ test "numbers travel as text, so that no JSON reader rounds them" {
     values: [Number.fraction(1, 3), none],
   }
 
-  expect json.encode(Reply { request, partials: [:reduced(Number(Int.max_value()))] })
+  expect json.encode(Reply {
+    request,
+    shards: Set.of(["a"]),
+    partials: [:reduced(Number(Int.max_value()))],
+  })
     == `{"request":{"run":"tuesday","plan":"f00d","round":1,"values":["1/3",null]},`
-      + `"partials":[{"reduced":"9223372036854775807"}]}`
+      + `"shards":["a"],"partials":[{"reduced":"9223372036854775807"}]}`
 }
 
 expect json.encode_deep(x().mean()) == `{"aggregate":["mean",{"column":"x"}]}`
@@ -22,10 +26,13 @@ expect json.decode<Formula>(`{"constant":"1/0"}`) fails json.Error { .. }
 test "a shard that was given other formulas refuses, though its replies would have fitted" {
   mine = split([("a", x().sum())])
   theirs = split([("a", each(x().maximum(), column("y").sum()))])
-  expect mine.run("tuesday", request => [theirs.work(request, shard([1, 2]))]) fails :wrong_request
+  expect mine.run("tuesday", request => [
+    theirs.work(request, "a", shard([1, 2])),
+  ]) fails :wrong_request
 
   stray = theirs.work(
     Request { run: "tuesday", plan: theirs.fingerprint, round: 0, values: [] },
+    "a",
     shard([]),
   )
   expect mine.run("tuesday", _ => [stray]) fails :wrong_reply

@@ -33,7 +33,9 @@ test "a partial value of the wrong shape is refused" {
   plan = split([("a", each(median(), distinct()).of([x()]))], examples.all())
   request = Request { run: "tuesday", plan: plan.fingerprint, round: 0, values: [] }
   partial: Partial = each(:raw([[]]), :reduced(Number(1)))
-  expect plan.merge(request, [Reply { request, partials: [partial] }]) fails :wrong_reply
+  expect plan.merge(request, [
+    Reply { request, shards: Set.of(["a"]), partials: [partial] },
+  ]) fails :wrong_reply
 }
 
 expect split([("a", median().of([x()]))]) fails :unknown("median")

@@ -10,8 +10,8 @@ fn first_request(plan: Plan) -> Request {
 // Merges a reply that has these partial values, between two good ones.
 fn merge_with(plan: Plan, take partials: List<Partial>) -> Reply {
   request = first_request(plan)
-  good = plan.work(request, shard([1]))
-  plan.merge(request, [good, Reply { request, partials }, good])
+  (first, last) = (plan.work(request, "a", shard([1])), plan.work(request, "c", shard([1])))
+  plan.merge(request, [first, Reply { request, shards: Set.of(["b"]), partials }, last])
 }
 
 test "a reply has to have as many partial values as its round" {
@@ -34,9 +34,9 @@ test "a request has to have as many values as its round is sent" {
   // The first round is sent nothing, and the second is sent the mean.
   rows = shard(each([], [1]))
   if size == round {
-    expect plan.work(request, rows) succeeds and plan.merge(request, []) succeeds
+    expect plan.work(request, "a", rows) succeeds and plan.merge(request, []) succeeds
   } else {
-    expect plan.work(request, rows) fails :wrong_request
+    expect plan.work(request, "a", rows) fails :wrong_request
     expect plan.merge(request, []) fails :wrong_request
   }
 }
@@ -44,7 +44,7 @@ test "a request has to have as many values as its round is sent" {
 test "merging refuses another plan's request, even if the replies answer it" {
   (mine, theirs) = (split([("a", x().sum())]), split([("a", x().maximum())]))
   request = first_request(theirs)
-  expect mine.merge(request, [theirs.work(request, shard([1]))]) fails :wrong_request
+  expect mine.merge(request, [theirs.work(request, "a", shard([1]))]) fails :wrong_request
 }
 
 test "each raw row has to have as many numbers as the aggregate has arguments" {
@@ -114,6 +114,6 @@ test "a run whose only reply is impossible has no answer" {
   plan = split([("mean", x().mean())])
   (count, sum) = each<(Number?, Number?)>((Number(2), none), (Number(-2), Number(6)))
   expect plan.run("tuesday", request => [
-    Reply { request, partials: [:reduced(count), :reduced(sum)] },
+    Reply { request, shards: Set.of(["a"]), partials: [:reduced(count), :reduced(sum)] },
   ]) fails :wrong_reply
 }

@@ -55,13 +55,15 @@ test "a reply to another request is refused" {
   plan = summary()
   request = request_for(round: 1, values: [Number(5)])
   other = each(request_for(round: 0, values: []), request_for(round: 1, values: [Number(6)]))
-  expect plan.merge(request, [plan.work(other, shard([1]))]) fails :wrong_reply
-  expect plan.merge(request, [Reply { request, partials: [] }]) fails :wrong_reply
+  expect plan.merge(request, [plan.work(other, "a", shard([1]))]) fails :wrong_reply
+  expect plan.merge(request, [
+    Reply { request, shards: Set.of(["a"]), partials: [] },
+  ]) fails :wrong_reply
 }
 
 test "a request that fits no round is refused" {
   request = each(request_for(round: 2, values: []), request_for(round: 1, values: []))
-  expect summary().work(request, shard([1])) fails :wrong_request
+  expect summary().work(request, "a", shard([1])) fails :wrong_request
 }
 
 data Unreachable {}
