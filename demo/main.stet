@@ -1,6 +1,7 @@
 // Summarizes the response times that three servers recorded, one of which had no traffic.
 import json
 import shardsplit { Aggregate, Merge, Number, Plan, Reply, Request, Table, column, split }
+import uuid
 
 // The distinct values so far, in ascending order, are a state that can be merged.
 fn distinct() -> Aggregate {
@@ -70,7 +71,9 @@ fn main() {
   plan = make_plan()
   Console.print("{plan}\n")
 
-  answers = plan.run("tuesday", request => {
+  // A run needs a name that no other has had, or it could count a late reply to that one.
+  run = uuid.v4(Random.bytes(16))
+  answers = plan.run("{run}", servers.map(server => server.name), request => {
     servers.map(server => json.decode<Reply>(server.serve(json.encode(request))))
   })
 

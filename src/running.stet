@@ -26,6 +26,10 @@ pub type RunError =
   | missing_column(Text)
   | wrong_request
   | wrong_reply
+  // The run's list of shards has this name twice.
+  | listed_twice(Text)
+  // This shard is on the list, but none of a round's replies covers it.
+  | missing_shard(Text)
   // Two replies cover this shard.
   | doubled_shard(Text)
   // A reply covers this shard, which isn't one of those that were named.
@@ -37,6 +41,8 @@ pub RunError is Shown {
       :missing_column(name) => "a shard has no column named {name}"
       :wrong_request => "the request didn't come from this plan"
       :wrong_reply => "a reply doesn't answer this request"
+      :listed_twice(name) => "the shard {name} is listed twice"
+      :missing_shard(name) => "no reply covers the shard {name}"
       :doubled_shard(name) => "two replies cover the shard {name}"
       :unlisted_shard(name) => "a reply covers the shard {name}, which wasn't asked for"
     }
@@ -44,26 +50,31 @@ pub RunError is Shown {
 }
 
 // Coordinates the rounds, and returns each output's value by name. `ask` is called once for each
-// round, and has to return replies that cover every row exactly once, in any order. Give each run
-// a new name, since that's all that tells its replies from another run's.
-pub fn Plan.run<E>(self, name: Str, ask: fn(Request) -> List<Reply> fails E) -> Map<Text, Number?>
-    fails RunError | E {
+// round, and the run fails unless its replies, in any order, cover each of the shards exactly once.
+// Give each run a new name, since that's all that tells its replies from another run's.
+pub fn Plan.run<E>(
+  self,
+  name: Str,
+  shards: [Text],
+  ask: fn(Request) -> List<Reply> fails RunError | E,
+) -> Map<Text, Number?> fails RunError | E {
   // If each round's replies cover the rows, the answers are those of all the rows together.
   claim every all: AllRows {
     if succeeds
-        and every Plan.conclude_round(_, request, replies, _) returned _ {
+        and every Plan.conclude_round(_, request, _, replies, _) returned _ {
           @covers(request, replies, all.rows)
         } {
       @are_answers(result, all.rows)
     }
   }
 
+  listed = listed_shards(shards)
   var values = @constant_values()
   proof constants_are_right(self, values)
   for position, round in @rounds {
     invariant values.size == @steps.size
     invariant every all: AllRows {
-      if every Plan.conclude_round(_, request, replies, _) returned _ {
+      if every Plan.conclude_round(_, request, _, replies, _) returned _ {
         @covers(request, replies, all.rows)
       } {
         @is_right_after(position, values, all.rows)
@@ -77,15 +88,20 @@ pub fn Plan.run<E>(self, name: Str, ask: fn(Request) -> List<Reply> fails E) -> 
       values: round.sent.map(id => values[id]),
     }
 
-    @conclude_round(request, ask(request), edit values)
+    @conclude_round(request, listed, ask(request), edit values)
   }
 
   @answers(values)
 }
 
 // Merges a round's replies, and fills the slots of the steps that were waiting for them.
-fn Plan.conclude_round(self, request: Request, take replies: List<Reply>, edit values: [Number?])
-    fails RunError {
+fn Plan.conclude_round(
+  self,
+  request: Request,
+  listed: Set<Text>,
+  take replies: List<Reply>,
+  edit values: [Number?],
+) fails RunError {
   proved require @is_request_from(request, values)
   claim succeeds == every reply in old replies { @fits(request, reply) }
   claim every all: AllRows {
@@ -98,6 +114,9 @@ fn Plan.conclude_round(self, request: Request, take replies: List<Reply>, edit v
 
   spec before = values
   merged = @merge(request, replies)
+  refuse_unlisted(merged.shards, listed)
+  refuse_missing(merged.shards, listed)
+
   spec kept = merged
   @finish_round(@rounds[request.round], take merged.partials, edit values)
   proof round_is_concluded(self, old replies, kept, before, values)
@@ -188,11 +207,11 @@ pub fn Plan.run_on(self, shards: [Table]) -> Map<Text, Number?> fails RunError {
   claim every all: AllRows {
     if succeeds and is_permutation(rows_of(shards), all.rows) { @are_answers(result, all.rows) }
   } by {
-    prove every Plan.conclude_round(_, request, replies, _) returned _ {
+    prove every Plan.conclude_round(_, request, _, replies, _) returned _ {
       @are_replies_for(request, replies, divided(shards).groups)
     }
 
-    prove every Plan.conclude_round(_, request, replies, _) returned _ {
+    prove every Plan.conclude_round(_, request, _, replies, _) returned _ {
       @covers(request, replies, all.rows)
     }
   }
@@ -201,7 +220,7 @@ pub fn Plan.run_on(self, shards: [Table]) -> Map<Text, Number?> fails RunError {
     any shard in shards { @may_lack_column(shard) }
   }
 
-  @run("in memory", request => [@merge_batches(request, "", @work_on_each(request, shards))])
+  @run("", [""], request => [@merge_batches(request, "", @work_on_each(request, shards))])
 }
 
 fn Plan.work_on_each(self, request: Request, shards: [Table]) -> List<Reply> fails RunError {

@@ -51,7 +51,7 @@ fn raw_values_keep_up() -> Bool {
   batches = random_tables(1000)
   keeps_up(
     "Merging raw values a batch at a time",
-    obvious: () => plan.run("tuesday", request => [running_total(plan, request, batches)]),
+    obvious: () => plan.run("tuesday", ["a"], request => [running_total(plan, request, batches)]),
     careful: () => plan.run_on(batches),
   )
 }
@@ -72,7 +72,7 @@ fn ratios_keep_up() -> Bool {
   keeps_up(
     "A mean of ratios",
     obvious: () => plan.run_on(shards),
-    careful: () => plan.run("tuesday", request => merged_in_pairs(plan, request, batches)),
+    careful: () => plan.run("tuesday", ["a"], request => merged_in_pairs(plan, request, batches)),
   )
 }
 

@@ -89,10 +89,11 @@ fn expect_agreement(edit rng: Rng) -> Size {
     shards[home].add_row(values)
   }
 
-  answers = plan.run("tuesday", request => {
+  names = List<Text>.filled_by(shards.size, at => "{at}")
+  answers = plan.run("tuesday", names, request => {
     asked = json.decode<Request>(json.encode(request))
     replies = List.filled_by(shards.size, at => {
-      json.decode<Reply>(json.encode(shards_plan.work(asked, "{at}", shards[at])))
+      json.decode<Reply>(json.encode(shards_plan.work(asked, names[at], shards[at])))
     })
 
     merged_at_random(edit rng, plan, request, replies)

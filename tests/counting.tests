@@ -1,7 +1,9 @@
 // Every round has to count each listed shard exactly once, and nothing else.
 import json
-import shardsplit { Number, Plan, Reply, Request, split }
-import ./helpers { shard, shown, x }
+import shardsplit { Number, Plan, Reply, Request, split, whole }
+import ./helpers { rows_above_mean, shard, shown, x }
+
+const listed: List<Text> = ["a", "b", "c", "d"]
 
 fn mean() -> Plan { split([("mean", x().mean())]) }
 
@@ -14,8 +16,12 @@ fn rows_on(name: Str) -> List<Int> {
   }
 }
 
+fn reply(plan: Plan, request: Request, name: Str) -> Reply {
+  plan.work(request, name, shard(rows_on(name)))
+}
+
 fn replies(plan: Plan, request: Request, names: [Str]) -> List<Reply> {
-  names.map(name => plan.work(request, name, shard(rows_on(name))))
+  names.map(name => reply(plan, request, name))
 }
 
 fn first_request(plan: Plan) -> Request {
@@ -27,36 +33,82 @@ fn merged(plan: Plan, request: Request, names: [Str]) -> Reply {
   json.decode<Reply>(json.encode(plan.merge(request, replies(plan, request, names))))
 }
 
-test "one reply from each shard gives the mean" {
+// Runs the mean, with a reply from each of these shards.
+fn mean_from(names: [Str]) -> Number? {
   plan = mean()
-  expect plan.run("tuesday", request => replies(plan, request, ["a", "b", "c", "d"]))["mean"]
-    == Number(40)
+  plan.run("tuesday", listed, request => replies(plan, request, names))["mean"]
 }
 
-test "a run that has lost a reply fails" {
+test "one reply from each shard gives the mean, in any order and grouping" {
+  expect mean_from(["a", "b", "c", "d"]) == Number(40)
+
   plan = mean()
-  expect plan.run("tuesday", request => replies(plan, request, ["a", "b", "d"])) fails _
+  answers = plan.run("tuesday", listed, request => [
+    reply(plan, request, "d"),
+    merged(plan, request, ["c", "a"]),
+    reply(plan, request, "b"),
+  ])
+
+  expect answers["mean"] == Number(40)
 }
 
-test "a run that's given a reply twice fails" {
-  plan = mean()
-  expect plan.run("tuesday", request => replies(plan, request, [
-    "a", "b", "c", "c", "d",
-  ])) fails :doubled_shard("c")
+test "a run that has lost a reply fails, even if its shard has no rows" {
+  expect mean_from(["a", "b", "d"]) fails :missing_shard("c")
+  expect mean_from(["a", "b", "c"]) fails :missing_shard("d")
+}
+
+test "a run that's given a reply twice fails, even in place of another" {
+  expect mean_from(["a", "b", "c", "c", "d"]) fails :doubled_shard("c")
+  expect mean_from(["a", "c", "c", "d"]) fails :missing_shard("b") | :doubled_shard("c")
+}
+
+test "a run that's given a reply from a shard that isn't listed fails" {
+  expect mean_from(["a", "b", "c", "d", "e"]) fails :unlisted_shard("e")
 }
 
 test "a run that's given a reply to an earlier run fails" {
   plan = mean()
   var late = List<Reply>()
-  _ = plan.run("monday", request => {
+  _ = plan.run("monday", listed, request => {
     late.push(plan.work(request, "c", shard([0])))
     replies(plan, request, ["a", "b", "d"]) + late
   })
 
-  expect plan.run(
-    "tuesday",
-    request => replies(plan, request, ["a", "b", "d"]) + late,
-  ) fails :wrong_reply
+  expect plan.run("tuesday", listed, request => {
+    replies(plan, request, ["a", "b", "d"]) + late
+  }) fails :wrong_reply
+}
+
+test "every round is checked, and none is asked after one that fails" {
+  plan = split([("above", rows_above_mean())])
+  expect shown(plan.run("tuesday", listed, request => replies(plan, request, ["a", "b", "c", "d"])))
+    == "above=1"
+
+  lost_in = each(0, 1)
+  var asked = 0
+  expect plan.run("tuesday", listed, request => {
+    asked += 1
+    replies(
+      plan,
+      request,
+      ["a", "b", "c", "d"].filter(name => name != "c" or request.round != lost_in),
+    )
+  }) fails :missing_shard("c")
+
+  expect asked == lost_in + 1
+}
+
+test "an empty list, with no replies, gives the answers of no rows" {
+  plan = split([("count", x().count()), ("mean", x().mean())])
+  expect shown(plan.run("tuesday", [], _ => [])) == "count=0 mean=missing"
+  expect plan.run("tuesday", [], request => replies(plan, request, ["d"])) fails :unlisted_shard(
+    "d"
+  )
+}
+
+test "a list that names a shard twice is refused before anything is asked" {
+  plan = split([("a", each(x().mean(), whole(1)))])
+  expect plan.run("tuesday", ["a", "b", "a"], _ => panic("asked")) fails :listed_twice("a")
 }
 
 test "a merged reply covers the shards of its parts, also after a trip through JSON" {
@@ -67,7 +119,7 @@ test "a merged reply covers the shards of its parts, also after a trip through J
 
 test "a shard is doubled even if one of its replies was merged with another's" {
   plan = mean()
-  expect plan.run("tuesday", request => {
+  expect plan.run("tuesday", listed, request => {
     [merged(plan, request, ["a", "c"])] + replies(plan, request, ["b", "c", "d"])
   }) fails :doubled_shard("c")
 }
@@ -88,7 +140,7 @@ test "a message that names a shard twice can't be read as naming it once" {
 
 test "a shard can merge its batches, and two shards can have the same rows" {
   plan = split([("count", x().count()), ("sum", x().sum()), ("mean", x().mean())])
-  answers = plan.run("tuesday", request => {
+  answers = plan.run("tuesday", listed, request => {
     batches = [90, 30].map(row => plan.work(request, "c", shard([row])))
     [
       plan.work(request, "a", shard([10])),

@@ -2,7 +2,7 @@
 // merges them on the way in any order and grouping.
 import json
 import random { Rng }
-import shardsplit { Number, Plan, Reply, Request, split }
+import shardsplit { Number, Plan, Reply, Request, RunError, split }
 import ./helpers { rows_above_mean, shard, x }
 
 data Server { name: Text, rows: List<Int> }
@@ -69,6 +69,17 @@ fn is_sound(deliveries: [Delivery], listed: [Server]) -> Bool {
     and not deliveries.any(delivery => delivery.is_late)
 }
 
+fn is_true_of(error: RunError, deliveries: [Delivery], listed: [Server]) -> Bool {
+  names_listed = listed.map(server => server.name)
+  match error {
+    :missing_shard(name) => names_listed.has(name) and times_from(name, deliveries) == 0
+    :doubled_shard(name) => times_from(name, deliveries) > 1
+    :unlisted_shard(name) => not names_listed.has(name) and times_from(name, deliveries) > 0
+    :wrong_reply => deliveries.any(delivery => delivery.is_late)
+    else => false
+  }
+}
+
 // Returns the first round that went wrong, if any did.
 fn expect_right_answer_or_refusal(edit rng: Rng) -> Int? {
   var listed = random_servers(edit rng)
@@ -78,11 +89,11 @@ fn expect_right_answer_or_refusal(edit rng: Rng) -> Int? {
 
   plan = split([("sum", x().sum()), ("above", rows_above_mean())])
   var asked = 0
-  answers = plan.run("tuesday", request => {
+  answers = plan.run("tuesday", listed.map(server => server.name), request => {
     asked += 1
     delivered(edit rng, plan, request, rounds[request.round])
-  }) catch _ {
-    expect spoiled == asked - 1
+  }) catch RunError(error) {
+    expect spoiled == asked - 1 and is_true_of(error, rounds[asked - 1], listed)
     return spoiled
   }
 

@@ -25,7 +25,7 @@ fn reply_of(request: Request, rows: u16) -> Reply {
 // Starts from a total of so many rows, and merges each group of batches into it by one call.
 fn cost_of_adding(rows_so_far: u16, groups: [List<u16>]) -> Number? {
   plan = metered_plan(append)
-  plan.run("tuesday", request => {
+  plan.run("tuesday", ["a"], request => {
     var total = reply_of(request, rows_so_far)
     for group in groups {
       var replies: List<Reply> = [total]

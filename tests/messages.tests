@@ -26,7 +26,7 @@ expect json.decode<Formula>(`{"constant":"1/0"}`) fails json.Error { .. }
 test "a shard that was given other formulas refuses, though its replies would have fitted" {
   mine = split([("a", x().sum())])
   theirs = split([("a", each(x().maximum(), column("y").sum()))])
-  expect mine.run("tuesday", request => [
+  expect mine.run("tuesday", ["a"], request => [
     theirs.work(request, "a", shard([1, 2])),
   ]) fails :wrong_request
 
@@ -35,7 +35,7 @@ test "a shard that was given other formulas refuses, though its replies would ha
     "a",
     shard([]),
   )
-  expect mine.run("tuesday", _ => [stray]) fails :wrong_reply
+  expect mine.run("tuesday", ["a"], _ => [stray]) fails :wrong_reply
 }
 
 test "plans that differ in any one step have different fingerprints" {

@@ -113,7 +113,7 @@ test "a minimum or a maximum can be any number, or missing" {
 test "a run whose only reply is impossible has no answer" {
   plan = split([("mean", x().mean())])
   (count, sum) = each<(Number?, Number?)>((Number(2), none), (Number(-2), Number(6)))
-  expect plan.run("tuesday", request => [
+  expect plan.run("tuesday", ["a"], request => [
     Reply { request, shards: Set.of(["a"]), partials: [:reduced(count), :reduced(sum)] },
   ]) fails :wrong_reply
 }

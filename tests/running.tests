@@ -69,7 +69,7 @@ test "a request that fits no round is refused" {
 data Unreachable {}
 
 test "the caller's own failure ends the run" {
-  expect summary().run("tuesday", _ => fail Unreachable {}) fails Unreachable {}
+  expect summary().run("tuesday", ["a"], _ => fail Unreachable {}) fails Unreachable {}
 }
 
 expect Table(["x", "x"]) fails :repeated_column("x")
