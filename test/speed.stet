@@ -76,7 +76,34 @@ fn ratios_keep_up() -> Bool {
   )
 }
 
+// Counting 50,000 shards costs little beside their work, even if a running total gathers their
+// names one at a time.
+fn many_shards_keep_up(is_total_first: Bool) -> Bool {
+  plan = split([("mean", column("x").mean())])
+  shards = random_tables(20)
+  names = List<Text>.filled_by(shards.size, at => "server-{at}")
+  keeps_up(
+    "Counting many shards",
+    obvious: () => plan.run("tuesday", names, request => {
+      var total = plan.merge(request, [])
+      for at, shard in shards {
+        var pair: List<Reply> = [total, plan.work(request, names[at], shard)]
+        if not is_total_first { pair.reverse() }
+        total = plan.merge(request, pair)
+      }
+
+      [total]
+    }),
+    careful: () => plan.run_on(shards),
+  )
+}
+
 fn main() -> u8 {
-  results = [raw_values_keep_up(), ratios_keep_up()]
+  results = [
+    raw_values_keep_up(),
+    ratios_keep_up(),
+    many_shards_keep_up(is_total_first: true),
+    many_shards_keep_up(is_total_first: false),
+  ]
   if results.has(false) { 1 } else { 0 }
 }
