@@ -29,6 +29,10 @@ pub spec fn Plan.fits(self, request: Request, reply: Reply) -> Bool {
     and all_fit(@steps, round, reply.partials)
 }
 
+pub spec fn Plan.all_answer(self, request: Request, replies: [Reply]) -> Bool {
+  every reply in replies { @fits(request, reply) }
+}
+
 pub spec fn Plan.is_merge_of(self, merged: Reply, replies: [Reply]) -> Bool {
   @rounds.get(merged.request.round) is some(round)
     and are_merged(@steps, round, merged.partials, partials_in(replies))
@@ -131,12 +135,22 @@ pub spec fn joined(groups: [[Row]]) -> [Row] {
   joined(groups[..groups.size - 1]) + last
 }
 
-// Replies that are right for some groups of rows are accepted, and merge to the reply that's right
-// for all those rows. That can be merged again, so this covers a tree of any shape.
+// Replies that are right for some groups of rows are accepted, if they're from different shards or
+// are one shard's batches, and merge to the reply that's right for all those rows. That can be
+// merged again, so this covers a tree of any shape.
 pub proof fn merging_joins_rows(plan: Plan, request: Request, replies: [Reply], groups: [[Row]]) {
   require plan.could_send(request), plan.are_replies_for(request, replies, groups)
-  claim if plan.merge(request, replies) fails { false }
+  claim if plan.merge(request, replies) fails { not has_no_double(replies) }
   claim if plan.merge(request, replies) returns merged { plan.is_reply_for(merged, joined(groups)) }
+  claim every name: Text {
+    if plan.merge_batches(request, name, replies) fails { not are_from(name, replies) }
+  }
+
+  claim every name: Text {
+    if plan.merge_batches(request, name, replies) returns merged {
+      plan.is_reply_for(merged, joined(groups))
+    }
+  }
 
   right_replies_merge(plan, request, replies, groups)
 }

@@ -103,7 +103,21 @@ fn Plan.conclude_round(
   edit values: [Number?],
 ) fails RunError {
   proved require @is_request_from(request, values)
-  claim succeeds == every reply in old replies { @fits(request, reply) }
+  claim succeeds
+    == (@all_answer(request, old replies) and counts_each_once(old replies, listed.keys()))
+  claim every name: Text {
+    times = times_covered(name, old replies)
+    (if fails :missing_shard(name) { listed.has(name) and times == 0 })
+      and (if fails :doubled_shard(name) { times > 1 })
+      and if fails :unlisted_shard(name) { not listed.has(name) and times > 0 }
+  }
+
+  claim if @all_answer(request, old replies) {
+    succeeds or fails :missing_shard(_) | :doubled_shard(_) | :unlisted_shard(_)
+  } else {
+    fails :wrong_reply
+  }
+
   claim every all: AllRows {
     if succeeds
         and @covers(request, old replies, all.rows)
@@ -208,7 +222,7 @@ pub fn Plan.run_on(self, shards: [Table]) -> Map<Text, Number?> fails RunError {
     if succeeds and is_permutation(rows_of(shards), all.rows) { @are_answers(result, all.rows) }
   } by {
     prove every Plan.conclude_round(_, request, _, replies, _) returned _ {
-      @are_replies_for(request, replies, divided(shards).groups)
+      @are_replies_for(request, replies, Division { groups: [rows_of(shards)] }.groups)
     }
 
     prove every Plan.conclude_round(_, request, _, replies, _) returned _ {
@@ -220,28 +234,30 @@ pub fn Plan.run_on(self, shards: [Table]) -> Map<Text, Number?> fails RunError {
     any shard in shards { @may_lack_column(shard) }
   }
 
-  @run("", [""], request => [@merge_batches(request, "", @work_on_each(request, shards))])
+  @run("", [""], request => [@work_on_all(request, shards)])
 }
 
-fn Plan.work_on_each(self, request: Request, shards: [Table]) -> List<Reply> fails RunError {
-  claim if succeeds { @are_replies_for(request, result, divided(shards).groups) }
-  claim if succeeds and @could_send(request) {
-    every reply in result { @fits(request, reply) }
-  } by {
-    right_replies_merge(self, request, result, divided(shards).groups)
-  }
-
+fn Plan.work_on_all(self, request: Request, shards: [Table]) -> Reply fails RunError {
+  claim if succeeds { @fits(request, result) and result.shards.keys() == [""] }
+  claim if succeeds { @is_reply_for(result, rows_of(shards)) }
   claim if fails and @could_send(request) {
     any shard in shards { @may_lack_column(shard) }
   }
 
-  shards.map(shard => @work(request, "", shard))
+  batches = shards.map(shard => @work(request, "", shard))
+  proof if @could_send(request) {
+    right_replies_merge(self, request, batches, divided(shards).groups)
+  }
+
+  reply = @merge_batches(request, "", batches)
+  proof right_replies_merge(self, request, [reply], [rows_of(shards)])
+  reply
 }
 
 // Does a shard's part of a round. `name` is the one that the coordinator knows the shard by.
 pub fn Plan.work(self, request: Request, name: Str, shard: Table) -> Reply fails RunError {
   claim if request.plan != @fingerprint { fails }
-  claim if succeeds { result.request == request }
+  claim if succeeds { result.request == request and result.shards.keys() == [name] }
   claim if succeeds { @is_reply_for(result, shard.named_rows()) }
   claim if not @could_send(request) {
     fails :wrong_request
@@ -379,10 +395,21 @@ pub fn Plan.merge(self, request: Request, take replies: List<Reply>) -> Reply fa
 
   claim if not @could_send(request) {
     fails :wrong_request
-  } else if every reply in old replies { @fits(request, reply) } {
+  } else if not @all_answer(request, old replies) {
+    fails :wrong_reply
+  } else if has_no_double(old replies) {
     succeeds and result.request == request and @is_merge_of(result, old replies)
   } else {
-    fails :wrong_reply
+    any name: Text {
+      fails :doubled_shard(name) and times_covered(name, old replies) > 1
+    }
+  }
+
+  // The merged reply covers the shards that its parts did.
+  claim if succeeds {
+    every name: Text {
+      Int(result.shards.has(name)) == times_covered(name, old replies)
+    }
   }
 
   round = @round_of(request)
@@ -391,7 +418,12 @@ pub fn Plan.merge(self, request: Request, take replies: List<Reply>) -> Reply fa
   }
 
   var shards = Set<Text>(), partials = List<List<Partial>>()
-  for reply in take replies {
+  for at, reply in take replies {
+    invariant partials == partials_in((old replies)[..at])
+    invariant every name: Text {
+      Int(shards.has(name)) == times_covered(name, (old replies)[..at])
+    }
+
     add_shards(edit shards, take reply.shards)
     partials.push(take reply.partials)
   }
@@ -407,6 +439,11 @@ pub fn Plan.merge(self, request: Request, take replies: List<Reply>) -> Reply fa
 // that they hold each row once. As with `merge`, a running total should come first.
 pub fn Plan.merge_batches(self, request: Request, name: Str, take batches: List<Reply>) -> Reply
     fails RunError {
+  claim if succeeds { result.request == request and result.shards.keys() == [name] }
+  claim if succeeds { @is_merge_of(result, old batches) }
+  claim succeeds
+    == (@could_send(request) and @all_answer(request, old batches) and are_from(name, old batches))
+
   shards = Set<Text>.of([name])
   for edit batch in batches {
     refuse_unlisted(batch.shards, shards)
