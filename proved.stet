@@ -1,11 +1,14 @@
 // The package's main promise, stated of the calls that a user makes.
-import ./shardsplit { Aggregate, Formula, Number, Table, split }
+import ./shardsplit { Aggregate, Formula, Number, Plan, Reply, Table, split }
 import ./src/aggregate { is_declared_raw }
 import ./src/answers { are_built_in }
 import ./src/meaning { Row, is_built_in, meaning, on_each_row }
 import ./src/number { value_of }
 import ./src/partial { is_handed }
-import ./src/plan { AllRows, raw_answer_is_the_originals, rows_of }
+import ./src/plan {
+  AllRows, counts_each_once, has_repeat, one_reply_from_each, raw_answer_is_the_originals,
+  rows_held, rows_of,
+}
 import ./src/rational { integer }
 import ./src/summary { all_are_present, complete }
 
@@ -73,6 +76,67 @@ spec fn has_raw_answer(
   answers.get(output) is some(answer) and any declared in aggregates {
     declared.name == name and is_handed(declared, complete(on_each_row(arguments, rows)), answer)
   }
+}
+
+// Runs a plan on whatever replies arrive in each round.
+pub fn run_on_replies(
+  plan: Plan,
+  name: Str,
+  shards: [Text],
+  arrivals: [List<Reply>],
+) -> Map<Text, Number?> {
+  // There's only an answer if every round counted each listed shard exactly once, and nothing else,
+  // from this run or another.
+  claim if succeeds {
+    every round in 0..plan.rounds.size {
+      arrivals.get(round) is some(replies)
+        and counts_each_once(replies, shards)
+        and every reply in replies { reply.request.run == name and reply.request.round == round }
+    }
+  }
+
+  claim if has_repeat(shards) { fails :listed_twice(_) }
+
+  spec var asked = 0
+  plan.run(name, shards, request => {
+    invariant every round in 0..asked {
+      arrivals.get(round) is some(replies)
+        and counts_each_once(replies, shards)
+        and every reply in replies { reply.request.run == name and reply.request.round == round }
+    }
+
+    spec asked += 1
+    arrivals[request.round]
+  })
+}
+
+// Runs a plan over a network that may lose a reply, repeat it, or bring one from a shard that isn't
+// listed. `senders` has the names of the shards whose replies arrive in each round.
+pub fn run_over_network(
+  plan: Plan,
+  name: Str,
+  shards: [Text],
+  tables: Map<Text, Table>,
+  senders: [List<Text>],
+) -> Map<Text, Number?> {
+  // Whatever arrives, an answer is never that of any rows but the listed shards'.
+  claim if succeeds { plan.are_answers(result, rows_held(shards, tables)) } by {
+    prove plan.has_covered(AllRows { rows: rows_held(shards, tables) }.rows)
+  }
+
+  // If each of them replies once in every round, in any order, only a missing column is refused.
+  claim if fails
+      and not has_repeat(shards)
+      and every names in senders { is_permutation(names, shards) } {
+    any _, table in tables { plan.may_lack_column(table) }
+  }
+
+  plan.run(name, shards, request => {
+    names = senders[request.round]
+    replies = names.map(sender => plan.work(request, sender, tables[sender]))
+    proof one_reply_from_each(plan, request, replies, names, shards, tables)
+    replies
+  })
 }
 
 pub fn split_and_flag(outputs: [(Str, Formula)], aggregates: [Aggregate]) -> List<Text> {

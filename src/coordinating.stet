@@ -28,6 +28,13 @@ pub spec fn Plan.covers(self, request: Request, replies: [Reply], rows: [Row]) -
   }
 }
 
+// Whether the replies covered these rows in each round that has been concluded.
+pub spec fn Plan.has_covered(self, rows: [Row]) -> Bool {
+  every Plan.conclude_round(_, request, _, replies, _) returned _ {
+    @covers(request, replies, rows)
+  }
+}
+
 // Whether each output has its formula's answer on these rows.
 pub spec fn Plan.are_answers(self, answers: Map<Text, Number?>, rows: [Row]) -> Bool {
   opaque

@@ -82,3 +82,83 @@ fn refuse_missing(covered: Set<Text>, listed: Set<Text>) fails RunError {
     if not covered.has(name) { fail :missing_shard(name) }
   }
 }
+
+spec fn held_by(name: Text, tables: Map<Text, Table>) -> [Row] {
+  if tables.get(name) is some(table) { table.named_rows() } else { [] }
+}
+
+// The rows of the shards that have these names.
+pub spec fn rows_held(names: [Text], tables: Map<Text, Table>) -> [Row] {
+  joined(names.map(name => held_by(name, tables)))
+}
+
+// If each sender replies for its own rows, then counting each shard once counts each row once.
+pub proof fn one_reply_from_each(
+  plan: Plan,
+  request: Request,
+  replies: [Reply],
+  senders: [Text],
+  listed: [Text],
+  tables: Map<Text, Table>,
+) {
+  spec groups = senders.map(name => held_by(name, tables))
+
+  require plan.could_send(request),
+    plan.are_replies_for(request, replies, groups),
+    not has_repeat(listed)
+  require every at, reply in replies { reply.shards.keys() == [senders[at]] }
+
+  claim plan.all_answer(request, replies)
+  claim counts_each_once(replies, listed) == is_permutation(senders, listed)
+  claim if counts_each_once(replies, listed) {
+    plan.covers(request, replies, rows_held(listed, tables))
+  }
+
+  right_replies_merge(plan, request, replies, groups)
+  senders_are_covered(replies, senders)
+  names_are_listed_once(listed)
+  if is_permutation(senders, listed) {
+    permutation_map(senders, listed, name => held_by(name, tables))
+    groups_join_in_any_order(groups, listed.map(name => held_by(name, tables)))
+    prove plan.are_replies_for(request, replies, Division { groups }.groups)
+  }
+}
+
+proof fn senders_are_covered(replies: [Reply], senders: [Text]) {
+  require replies.size == senders.size
+  require every at, reply in replies { reply.shards.keys() == [senders[at]] }
+  decreases replies.size
+  claim every name: Text { times_covered(name, replies) == senders.count_of(name) }
+
+  if replies.size > 0 {
+    senders_are_covered(replies[..replies.size - 1], senders[..senders.size - 1])
+  }
+}
+
+proof fn names_are_listed_once(listed: [Text]) {
+  require not has_repeat(listed)
+  decreases listed.size
+  claim every name: Text {
+    listed.count_of(name) == if listed.has(name) { 1 } else { 0 }
+  }
+
+  if listed.size > 0 { names_are_listed_once(listed[..listed.size - 1]) }
+}
+
+proof fn groups_join_in_any_order(a: [[Row]], b: [[Row]]) {
+  require is_permutation(a, b)
+  claim is_permutation(joined(a), joined(b))
+
+  prove every row: Row { joined(a).count_of(row) == joined(b).count_of(row) } by {
+    joining_keeps_count(a, row)
+    joining_keeps_count(b, row)
+    permutation_sum(a, b, group => group.count_of(row))
+  }
+}
+
+proof fn joining_keeps_count(groups: [[Row]], row: Row) {
+  decreases groups.size
+  claim joined(groups).count_of(row) == groups.sum(group => group.count_of(row))
+
+  if groups.size > 0 { joining_keeps_count(groups[..groups.size - 1], row) }
+}

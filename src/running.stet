@@ -60,12 +60,7 @@ pub fn Plan.run<E>(
 ) -> Map<Text, Number?> fails RunError | E {
   // If each round's replies cover the rows, the answers are those of all the rows together.
   claim every all: AllRows {
-    if succeeds
-        and every Plan.conclude_round(_, request, _, replies, _) returned _ {
-          @covers(request, replies, all.rows)
-        } {
-      @are_answers(result, all.rows)
-    }
+    if succeeds and @has_covered(all.rows) { @are_answers(result, all.rows) }
   }
 
   listed = listed_shards(shards)
@@ -74,11 +69,7 @@ pub fn Plan.run<E>(
   for position, round in @rounds {
     invariant values.size == @steps.size
     invariant every all: AllRows {
-      if every Plan.conclude_round(_, request, _, replies, _) returned _ {
-        @covers(request, replies, all.rows)
-      } {
-        @is_right_after(position, values, all.rows)
-      }
+      if @has_covered(all.rows) { @is_right_after(position, values, all.rows) }
     }
 
     request = Request {
@@ -225,9 +216,7 @@ pub fn Plan.run_on(self, shards: [Table]) -> Map<Text, Number?> fails RunError {
       @are_replies_for(request, replies, Division { groups: [rows_of(shards)] }.groups)
     }
 
-    prove every Plan.conclude_round(_, request, _, replies, _) returned _ {
-      @covers(request, replies, all.rows)
-    }
+    prove @has_covered(all.rows)
   }
 
   claim if fails {
