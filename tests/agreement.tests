@@ -130,7 +130,7 @@ test "it holds for shards that are large enough to be worked on by halves" {
     }
   }
 
-  arguments = columns.map(name => shardsplit.column(name))
+  arguments = ["x", "y", "x"].map(name => shardsplit.column(name))
   formulas = examples.all().map(own => own.of(arguments[..own.arity]))
     + [Formula.aggregate(:sample_variance, arguments[0].over(arguments[1]))]
   for formula in formulas {

@@ -1,7 +1,9 @@
 // Aggregates that a user might declare.
 import shardsplit { Aggregate, Merge, Number }
 
-pub fn all() -> List<Aggregate> { [median(), earliest(), distinct(), second_largest(), dot()] }
+pub fn all() -> List<Aggregate> {
+  [median(), earliest(), distinct(), second_largest(), dot(), product(), volume()]
+}
 
 // Of two middle values, this is the higher.
 pub fn median() -> Aggregate { Aggregate.raw("median", middle) }
@@ -37,11 +39,30 @@ pub fn second_largest() -> Aggregate {
 
 fn next_to_last(set: [Number]) -> Number? { try set.get(set.size - 2) }
 
-pub fn dot() -> Aggregate {
-  merge = Merge { name: "products", empty: [Number(0)], of_row: product, combine: add }
-  Aggregate.mergeable("dot", merge, only_item, arity: 2)
+fn sum_of_products() -> Merge {
+  Merge { name: "products", empty: [Number(0)], of_row: multiplied, combine: add }
 }
 
-fn product(pair: [Number]) -> List<Number> { [pair[0].times(pair[1])] }
+pub fn dot() -> Aggregate {
+  Aggregate.mergeable("dot", sum_of_products(), only_item, arity: 2)
+}
+
+pub fn volume() -> Aggregate {
+  Aggregate.mergeable("volume", sum_of_products(), only_item, arity: 3)
+}
+
+// This one's empty state isn't 0.
+pub fn product() -> Aggregate {
+  merge = Merge { name: "multiply", empty: [Number(1)], of_row: listed, combine: multiply }
+  Aggregate.mergeable("product", merge, only_item)
+}
+
+fn multiplied(arguments: [Number]) -> List<Number> {
+  var total: List<Number> = [Number(1)]
+  for argument in arguments { multiply(edit total, [argument]) }
+  total
+}
+
+fn multiply(edit total: List<Number>, other: [Number]) { total[0] = total[0].times(other[0]) }
 fn add(edit total: List<Number>, other: [Number]) { total[0] = total[0].plus(other[0]) }
 fn only_item(total: [Number]) -> Number? { total[0] }

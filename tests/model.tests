@@ -86,6 +86,12 @@ fn own(name: Str, rows: [List<Fraction>]) -> Fraction? {
       aggregate(:maximum, firsts.filter(a => a != largest))
     }
     "dot" => total(rows.map(row => row[0].times(row[1])))
+    "volume" => total(rows.map(row => row[0].times(row[1]).times(row[2])))
+    "product" => {
+      var product = Fraction(1)
+      for factor in firsts { product = product.times(factor) }
+      product
+    }
     else => panic("the model has no aggregate named {name}")
   }
 }

@@ -1,5 +1,5 @@
-import shardsplit { Aggregate, Merge, Number, Partial, Reply, Request, split, whole }
-import ./examples { distinct, earliest, median, second_largest }
+import shardsplit { Aggregate, Merge, Number, Partial, Reply, Request, Table, column, split, whole }
+import ./examples { distinct, earliest, median, product, second_largest, volume }
 import ./helpers { shard, shown, x }
 
 test "an aggregate with no way to merge is flagged, and isn't a median of medians" {
@@ -55,6 +55,19 @@ test "a long state is merged whole" {
   plan = split([("distinct", distinct().of([x()]))], [distinct()])
   shards = [0, 2000].map(start => shard(List.filled_by(3000, at => start + at)))
   expect shown(plan.run_on(shards)) == "distinct=5000"
+}
+
+test "a state starts as its Merge's empty one" {
+  plan = split([("product", product().of([x()]))], [product()])
+  expect shown(plan.run_on([shard([9, 2]), shard([]), shard([5])])) == "product=90"
+  expect shown(plan.run_on([])) == "product=1"
+  expect shown(plan.run("tuesday", [], _ => [])) == "product=1"
+}
+
+test "a Merge is given all of its arguments" {
+  plan = split([("volume", volume().of([x(), column("y"), column("z")]))], [volume()])
+  shards = [[1, 2, 3], [4, 5, 6]].map(row => Table.of_ints(["x", "y", "z"], [row]))
+  expect shown(plan.run_on(shards)) == "volume=126"
 }
 
 fn difference(pair: [Number]) -> List<Number> { [pair[0].minus(pair[1])] }
