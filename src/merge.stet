@@ -15,6 +15,8 @@ pub data Merge {
 }
 
 internal fn Merge.add_row(self, edit state: List<Number>, arguments: [Number]) {
+  claim state == @combined(old state, @of_row(arguments))
+
   @combine(edit state, @of_row(arguments))
 }
 
@@ -60,7 +62,7 @@ pub fn Merge.check(self, rows: [List<Number>]) fails BrokenLaw {
   }
 }
 
-fn Merge.combined(self, left: [Number], right: [Number]) -> List<Number> {
+internal fn Merge.combined(self, left: [Number], right: [Number]) -> List<Number> {
   var state = copy left
   @combine(edit state, right)
   state

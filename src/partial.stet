@@ -32,6 +32,7 @@ internal spec fn value_at(id: Int, values: [Number?]) -> Rational? { value_of(tr
 // Returns a step's partial value for no rows.
 internal fn empty(step: Step, catalog: Catalog) -> Partial {
   claim result.summary() == summary.of_rows(step, [])
+  claim if step is :accumulate(name, _) { result == :state(catalog.merges[name].empty) }
 
   match step {
     :reduce(reduction, _) => :reduced(reduction.empty())
@@ -48,6 +49,16 @@ internal fn Partial.add_row(edit self, step: Step, values: [Number?], catalog: C
     (old self).summary(),
     summary.of_one_row(step, values_at(step.operands(), values)),
   )
+
+  // A Merge is given all of the row's arguments, in order, unless one of them is missing.
+  claim if step is :accumulate(name, inputs) and (old self) is :state(before) {
+    if arguments(inputs, values) is some(row) {
+      merge = catalog.merges[name]
+      self == :state(merge.combined(before, merge.of_row(row)))
+    } else {
+      self == old self
+    }
+  }
 
   if step is :reduce(reduction, input) and edit self is :reduced(value) {
     value = reduction.merge(value, reduction.of_row(values[input]))
@@ -77,6 +88,13 @@ internal fn Partial.merge(edit self, step: Step, take other: Partial, catalog: C
   // No raw value is dropped.
   claim if (old other) is :raw(theirs) {
     (old self) is :raw(mine) and self is :raw(all) and all == mine + theirs
+  }
+
+  // Two states are combined by their own Merge, whatever is in them.
+  claim if step is :accumulate(name, _)
+      and (old self) is :state(mine)
+      and (old other) is :state(theirs) {
+    self == :state(catalog.merges[name].combined(mine, theirs))
   }
 
   match take other {
@@ -165,6 +183,9 @@ spec fn can_compare(rows: [List<Number>]) -> Bool {
 
 internal fn Partial.finish(self, aggregate: Aggregate) -> Number? {
   claim if aggregate.method is :raw(_) { self is :raw(rows) and aggregate.gives(rows, result) }
+  claim if aggregate.method is :mergeable(_, finish) {
+    self is :state(state) and result == finish(state)
+  }
 
   match (aggregate.method, self) {
     (:mergeable(_, finish), :state(state)) => finish(state)
