@@ -1,22 +1,7 @@
 # Notes
 
 ## Open questions
-- **Should a lost, doubled or stale reply be caught?** Today it's left to the caller, and gives a
-  wrong answer with no warning. Rows 10, 20 and 90 have the mean 40, but 15 if the last shard's reply
-  is lost, and 52.5 if it's doubled. A reply to the same request in an earlier run is counted too.
-  Catching these needs an id for each run and each shard in the messages, and a list of the shards.
-- **Is a name enough to identify the user's own aggregate?** Today it is. If one machine's `slow`
-  counts values above 5 and another's those above 50, their states are merged. And if a formula uses
-  two aggregates of one name, but only one is passed to `split`, both get its answer. A version in
-  the declaration would catch the first only if the user changed it.
-- **Should shards be trusted?** Today they are, beyond rule 7. Totals that can't go together are
-  accepted, and can give a negative variance. A state of the wrong length can make the user's
-  `combine` or `finish` panic. A Merge could have a function that says which states are valid.
-- **Which variance?** SPEC.md says "variances", and other tools disagree about the divisor. There
-  are two, `population_variance` (n) and `sample_variance` (n - 1), and no plain `variance`.
-- **What is the mean of no rows, or 1 / 0?** Both are missing values, as in SQLite, and aggregates
-  skip missing values. So `sum(1 / x)` leaves out the rows where x is 0, and doesn't fail.
-- **Do rows hold anything but numbers?** No. A caller gives a category or an id a number.
+None.
 
 ## Rules that must always hold
 1. I get the answer that my formula has on all the rows together, however the rows are divided, and
@@ -30,11 +15,20 @@
    aggregate is given every one of them.
 7. A reply to some other request is refused, and never counted in my answer. So is one with a partial
    value that no rows could have: a missing count or sum, or a count that's negative or isn't whole.
+8. I get an answer only if, in every round, each shard that I listed was counted exactly once, and
+   nothing else was, from this run or another.
+9. Right replies from all my shards are always accepted, in any order and grouping.
+10. My own aggregate gives its answer on all the rows together.
 
 ## Other rules that a user would notice
 - A shard with no rows needn't have the plan's columns. Any other is refused if it lacks a column
   that the round reads. Columns are matched by name, and extra ones are ignored.
 - With no shards at all, the answers are those of no rows.
+- A plan of only constants has no rounds, so it asks nothing and no shard can be missing. A list that
+  names a shard twice is still refused.
+- Merging no replies gives a reply that covers no shards, which any round of that request accepts.
+  Merging no batches gives the reply of a shard with no rows.
+- A reply to another request or run is reported ahead of any shard that's missing, doubled or unlisted.
 - As a condition, any number but 0 is true. `choose` takes its second value if the condition is
   missing, and `both` and `either` follow SQL's three-valued logic.
 - A sample variance of fewer than two values is missing, as is a minimum or a maximum of none.
