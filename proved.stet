@@ -99,6 +99,7 @@ pub fn run_on_replies(
 
   spec var asked = 0
   plan.run(name, shards, request => {
+    // A round is only asked once all those before it have passed.
     invariant every round in 0..asked {
       arrivals.get(round) is some(replies)
         and counts_each_once(replies, shards)

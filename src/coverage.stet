@@ -118,9 +118,7 @@ pub proof fn one_reply_from_each(
   senders_are_covered(replies, senders)
   names_are_listed_once(listed)
   if is_permutation(senders, listed) {
-    permutation_map(senders, listed, name => held_by(name, tables))
     groups_join_in_any_order(groups, listed.map(name => held_by(name, tables)))
-    prove plan.are_replies_for(request, replies, Division { groups }.groups)
   }
 }
 
@@ -150,6 +148,7 @@ proof fn groups_join_in_any_order(a: [[Row]], b: [[Row]]) {
   claim is_permutation(joined(a), joined(b))
 
   prove every row: Row { joined(a).count_of(row) == joined(b).count_of(row) } by {
+    // Each side is a sum over the groups, and a sum doesn't depend on their order.
     joining_keeps_count(a, row)
     joining_keeps_count(b, row)
     permutation_sum(a, b, group => group.count_of(row))

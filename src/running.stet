@@ -238,9 +238,7 @@ fn Plan.work_on_all(self, request: Request, shards: [Table]) -> Reply fails RunE
     right_replies_merge(self, request, batches, divided(shards).groups)
   }
 
-  reply = @merge_batches(request, "", batches)
-  proof right_replies_merge(self, request, [reply], [rows_of(shards)])
-  reply
+  @merge_batches(request, "", batches)
 }
 
 // Does a shard's part of a round. `name` is the one that the coordinator knows the shard by.
