@@ -24,11 +24,12 @@ None.
 - A shard with no rows needn't have the plan's columns. Any other is refused if it lacks a column
   that the round reads. Columns are matched by name, and extra ones are ignored.
 - With no shards at all, the answers are those of no rows.
-- A plan of only constants has no rounds, so it asks nothing and no shard can be missing. A list that
-  names a shard twice is still refused.
-- Merging no replies gives a reply that covers no shards, which any round of that request accepts.
+- A plan of only constants has no rounds, so it asks nothing and no shard can be missing. A list
+  that names a shard twice is still refused.
+- Merging no replies gives a reply that covers no shards, which is accepted and adds nothing.
   Merging no batches gives the reply of a shard with no rows.
-- A reply to another request or run is reported ahead of any shard that's missing, doubled or unlisted.
+- A reply to another request or run is reported ahead of any shard that's missing, doubled or
+  unlisted.
 - As a condition, any number but 0 is true. `choose` takes its second value if the condition is
   missing, and `both` and `either` follow SQL's three-valued logic.
 - A sample variance of fewer than two values is missing, as is a minimum or a maximum of none.

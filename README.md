@@ -9,6 +9,7 @@ Add it to a program with `stet add PATH/TO/THIS/FOLDER local/shardsplit`, and th
 
 ```stet
 import local/shardsplit { Table, column, split }
+import uuid
 
 fn main() {
   ms = column("ms")
@@ -22,9 +23,10 @@ fn main() {
   ]
   names: List<Text> = ["north", "south", "west"]
 
-  // Give each run a new name. The closure is called once for each round, and is where you'd call
+  // Each run needs a new name. The closure is called once for each round, and is where you'd call
   // your servers. Unless each one that's listed replies exactly once, the run fails.
-  answers = plan.run("report 1", names, request => {
+  run = uuid.v4(Random.bytes(16))
+  answers = plan.run("{run}", names, request => {
     List.filled_by(shards.size, at => plan.work(request, names[at], shards[at]))
   })
 
@@ -74,12 +76,12 @@ A value is a `Number`, which is an exact fraction, or none if it's missing. Make
 `Number(3)`, `Number.fraction(1, 3)`, `Number.parse("19.99")` or `Number.from_float(0.5)`, and read
 one by printing it, or with `to_int()` or `to_float()`. As in SQL, an operator on a missing value
 gives a missing value, and aggregates skip those. **Dividing by 0 gives a missing value too.** The
-sum of no values is 0, and their mean is missing. Rows hold only numbers, so give a category or an id
-a number.
+sum of no values is 0, and their mean is missing. Rows hold only numbers, so give a category or an
+id a number.
 
 There's no plain `variance`, since other tools disagree about its divisor: `population_variance`
-divides by n, and `sample_variance` by n - 1. A square root isn't exact, so for a standard deviation,
-take the root of the variance's `to_float()`.
+divides by n, and `sample_variance` by n - 1. A square root isn't exact, so for a standard
+deviation, take the root of the variance's `to_float()`.
 
 ## Your own aggregates
 If one is a formula of others, just write that, and it shares their partial values. A weighted mean
@@ -114,8 +116,8 @@ Map { "product": some(90), "median": some(5) }, with raw values for ["median"]
 - A raw aggregate has no way to merge, so the shards send every row's arguments, and it's given them
   all, sorted. It's never approximated. `plan.needs_raw_values()` names these before anything runs.
 - Your functions have to cope with no rows, even in a branch that `choose` doesn't take.
-- **A formula and a shard know an aggregate or a Merge only by its name.** So put its settings in the
-  name, as in `p90`, and change the name when you change what it does. Otherwise the states of
+- **A formula and a shard know an aggregate or a Merge only by its name.** So put its settings in
+  the name, as in `p90`, and change the name when you change what it does. Otherwise the states of
   machines with different settings are merged, and if a formula has two aggregates of one name but
   only one is passed to `split`, both get its answer.
 
@@ -147,7 +149,7 @@ text, and are compared exactly.
 A reply's JSON that names a shard twice is refused as it's read, with a `json.Error`.
 
 **These are still up to you:**
-- **Give each run a new name,** as the demo does with a UUID, and do so when you try a run again. A
+- **Give each run a new name,** as the examples do with a UUID, and do so when you try one again. A
   late reply to an earlier run of the same name can be counted.
 - List every shard, keep each row on just one of them, and don't change the rows between rounds.
 - Have a shard's batches hold each of its rows once. `merge_batches` can't tell if one is lost or
@@ -172,7 +174,8 @@ Checking a round's replies from 10,000 shards takes about a millisecond.
 These are slower:
 - **Dividing by a column inside an aggregate.** The exact sum gets longer with each new divisor. The
   mean of a million ratios of six-digit numbers takes 3 s, and their variance 20 s. The mean of just
-  100,000 ratios of floats takes 7 s. Doing arithmetic with such a mean on every row is slower still.
+  100,000 ratios of floats takes 7 s. Doing arithmetic with such a mean on every row is slower
+  still.
 - **Thousands of merges into a total that has raw values,** since each call checks them all.
   Keep the batches' replies, and merge them once.
 - **Building a formula in a loop that uses it twice.** It's a tree, so it doubles each time.
@@ -182,16 +185,16 @@ These are about the calls that return. Nothing proves that a call doesn't panic,
 The first three, and those on raw values, are in proved.stet. What a formula means is in
 src/meaning.stet, and the textbook aggregates are in src/statistics.stet.
 - **If an output has only built-in aggregates, `split` and then `run_on` give the answer that its
-  formula has on all the rows together,** however they're divided or ordered, and even if some shards
-  are empty. That includes the rewriting of means and variances, aggregates inside others, missing
-  values and each operator. `run_on` only fails if a shard has rows but lacks one of the plan's
-  columns.
+  formula has on all the rows together,** however they're divided or ordered, and even if some
+  shards are empty. That includes the rewriting of means and variances, aggregates inside others,
+  missing values and each operator. `run_on` only fails if a shard has rows but lacks one of the
+  plan's columns.
 - **Whatever replies arrive, `run` only answers if every round's cover each listed shard exactly
   once, cover no other, and are to that round of a run of this name.** It refuses a list that has a
   name twice. An error for a missing, doubled or unlisted shard names one that really is.
 - If each reply is what `work` gave its shard, then however they're lost, repeated or reordered, an
-  answer of built-in aggregates is the one for the listed shards' rows. If each listed shard replies
-  once in every round, the run only fails for a missing column.
+  answer of built-in aggregates is the one for the listed shards' rows. If the list has no name
+  twice, and just its shards reply, once in every round, the run only fails for a missing column.
 - `run` gives those answers whenever it accepts replies that are the right ones for some division of
   the rows, and a round accepts right replies that cover each listed shard once. `work` gives the
   right reply for a shard's rows, under its name. `merge` accepts right replies from different
@@ -199,10 +202,10 @@ src/meaning.stet, and the textbook aggregates are in src/statistics.stet.
   merged in any order and in a tree of any shape. `merge_batches` does the same for one shard's
   batches. That leaves out what's in a Merge's state. `run` is only proved for this package's own
   `ask` closures, one of which returns any replies at all.
-- Each thing that's done to a Merge's state is proved by itself. It starts as `empty`. A row is added
-  by giving `of_row` all its arguments, in order, and combining the result, unless one is missing.
-  Two states are merged by `combine`, and the answer is what your function makes of the state that's
-  finished. That these add up to the answer on all the rows is only tested.
+- Each thing that's done to a Merge's state is proved by itself. It starts as `empty`. A row is
+  added by giving `of_row` all its arguments, in order, and combining the result, unless one is
+  missing. Two states are merged by `combine`, and the answer is what your function makes of the
+  state that's finished. That these add up to the answer on all the rows is only tested.
 - Each method in the table under Formulas means what its name says. For those of arithmetic and
   comparison, that's only claimed where no operand is missing, and for `both` and `either`, only as
   to when they're true.
@@ -217,7 +220,8 @@ src/meaning.stet, and the textbook aggregates are in src/statistics.stet.
   wrong number of values. Otherwise `work` fails exactly if its shard has rows but lacks a column
   that the round reads. `merge` refuses replies exactly if two cover the same shard, or one is to
   another request, or has partial values of the wrong number, kind or width, or an impossible count
-  or sum. `merge_batches` is the same, but refuses another shard's batch in place of a doubled shard.
+  or sum. `merge_batches` is the same, but refuses another shard's batch in place of a doubled
+  shard.
 - Adding, subtracting, multiplying, dividing and comparing Numbers is exact. That a large fraction's
   common factor divides it is checked on every call.
 - No two of a plan's steps are identical, and each partial value is listed once, in one round.
@@ -231,16 +235,17 @@ src/meaning.stet, and the textbook aggregates are in src/statistics.stet.
   with a model that evaluates them directly (tests/agreement.tests). Random aggregates, with up to
   40 arguments and a random empty state, are compared with their own functions on all the rows
   (tests/drawn_aggregates.tests). Your Merge's laws are taken on trust.
-- That nothing is asked after a list or a round is refused, and whole runs in which replies go astray
-  and are also merged on the way and sent as JSON (tests/counting.tests and tests/deliveries.tests).
-- That `Aggregate.raw`, `Aggregate.mergeable` and `of` pass on the name, functions and arguments that
-  you give them. The proofs start from what they return.
+- That nothing is asked after a list or a round is refused, and whole runs in which replies go
+  astray and are also merged on the way and sent as JSON (tests/counting.tests and
+  tests/deliveries.tests).
+- That `Aggregate.raw`, `Aggregate.mergeable` and `of` pass on the name, functions and arguments
+  that you give them. The proofs start from what they return.
 - That `split` accepts valid formulas, and which error it gives for the others.
 - That plans with different steps have different fingerprints.
 - That parts which are written the same are shared, that there are no more rounds than needed, and
   that a shard is sent and computes nothing that it doesn't need.
-- That merging stays cheap as partial values grow, and with many shards (tests/merging_cost.tests and
-  test/speed.stet).
+- That merging stays cheap as partial values grow, and with many shards (tests/merging_cost.tests
+  and test/speed.stet).
 - That a Number is in lowest terms, so that `==` compares values, and its conversions.
 - The formula methods on missing values (tests/methods.tests), `merge.check`, `Table.of_ints`, the
   printed plan and JSON.
