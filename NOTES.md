@@ -8,24 +8,41 @@ None.
    even if some shards are empty.
 2. It doesn't matter in which order or in which groups the shards' replies are merged.
 3. Nothing is rounded, and nothing overflows.
-4. A partial value is computed once, however many of my outputs need it.
+4. A partial value is computed once, however many of my outputs need it. One that's overall and one
+   that's by group are different values.
 5. An aggregate inside another is finished in an earlier round, and the plan names every value that
    has to be sent back to the shards.
 6. If I declared no way to merge an aggregate, the plan says that it needs raw values, and the
    aggregate is given every one of them.
 7. A reply to some other request is refused, and never counted in my answer. So is one with a partial
-   value that no rows could have: a missing count or sum, or a count that's negative or isn't whole.
+   value that no rows could have: a missing count or sum, or a count that's negative or isn't whole,
+   in any group. So is one from a plan with other keys, or with a group twice or the wrong number
+   of keys.
 8. I get an answer only if, in every round, each shard that I listed was counted exactly once, and
    nothing else was, from this run or another.
 9. Right replies from all my shards are always accepted, in any order and grouping.
-10. My own aggregate gives its answer on all the rows together.
+10. My own aggregate gives its answer on all the rows that it's over, together.
+11. Every row counts in exactly one group, and a group exists exactly if some row has its keys.
+12. Where nothing is marked overall, a group's answers are those that the same outputs give, without
+    keys, on just its rows. An overall aggregate is over all the rows.
+13. My groups, their order and their answers are the same however the rows are divided and the
+    replies are merged.
+14. Nothing is computed from text. It can only be a key.
+15. The run fails, and doesn't guess, if a shard needs a group's value that wasn't sent, or if two
+    rounds that both reply by group have different groups.
+16. Time doesn't grow as rows times groups.
 
 ## Other rules that a user would notice
 - A shard with no rows needn't have the plan's columns. Any other is refused if it lacks a column
   that the round reads. Columns are matched by name, and extra ones are ignored.
 - With no shards at all, the answers are those of no rows.
-- A plan of only constants has no rounds, so it asks nothing and no shard can be missing. A list
-  that names a shard twice is still refused.
+- A plan of only constants has no rounds if it has no keys, so it asks nothing and no shard can be
+  missing. A list that names a shard twice is still refused.
+- A round replies by group if it has a partial value for each group, or is sent a value for each.
+  If no round would, the first does, to find the groups. Any other round doesn't read the keys.
+- A key may be a constant, or the same as another. A key that's a formula of a text column, even
+  `is_missing`, computes with it, and is refused.
+- A column is text because its table says so, even if all its values are missing.
 - Merging no replies gives a reply that covers no shards, which is accepted and adds nothing.
   Merging no batches gives the reply of a shard with no rows.
 - A reply to another request or run is reported ahead of any shard that's missing, doubled or
