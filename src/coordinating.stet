@@ -13,7 +13,7 @@ pub spec fn divided(shards: [Table]) -> Division {
 
 pub spec fn rows_of(shards: [Table]) -> [Row] { joined(divided(shards).groups) }
 
-// Whether a shard has rows, but not one of the plan's columns.
+// Whether a shard has rows, but doesn't have one of the plan's columns as numbers.
 pub spec fn Plan.may_lack_column(self, shard: Table) -> Bool {
   shard.rows.size > 0
     and any step in @steps { step is :column(name) and not shard.columns.has(name) }

@@ -9,7 +9,7 @@ pub spec fn Plan.could_send(self, request: Request) -> Bool {
     and request.values.size == round.sent.size
 }
 
-// Whether a shard has rows, but not a column that the request's round reads.
+// Whether a shard has rows, but not a column of numbers that the request's round computes with.
 pub spec fn Plan.lacks_column(self, request: Request, shard: Table) -> Bool {
   shard.rows.size > 0 and @rounds.get(request.round) is some(round) and any id in round.per_row {
     @steps.get(id) is some(:column(name)) and not shard.columns.has(name)

@@ -24,6 +24,8 @@ pub data Reply is Json {
 
 pub type RunError =
   | missing_column(Text)
+  // The round would compute with this column, which is text on the shard.
+  | text_column(Text)
   | wrong_request
   | wrong_reply
   // The run's list of shards has this name twice.
@@ -39,6 +41,7 @@ pub RunError is Shown {
   fn text(self) -> Text {
     match self {
       :missing_column(name) => "a shard has no column named {name}"
+      :text_column(name) => "the column {name} is text, so it can only be a key"
       :wrong_request => "the request didn't come from this plan"
       :wrong_reply => "a reply doesn't answer this request"
       :listed_twice(name) => "the shard {name} is listed twice"
@@ -522,12 +525,17 @@ fn Plan.constant_values(self) -> List<Number?> {
 // Returns where a step's value is in the shard's rows, or none if the step isn't a column.
 fn column_position(step: Step, shard: Table) -> Size? fails RunError {
   claim if step is :column(name) and not shard.columns.has(name) {
-    fails :missing_column(name)
+    if shard.text_columns.has(name) {
+      fails :text_column(name)
+    } else {
+      fails :missing_column(name)
+    }
   } else {
     succeeds and is_position(result, step, shard.columns)
   }
 
   :column(name) = step else return none
+  if shard.text_columns.has(name) { fail :text_column(name) }
   some(shard.columns.find(name) else fail :missing_column(name))
 }
 

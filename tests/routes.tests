@@ -1,0 +1,25 @@
+// Three shards of response times, by route.
+import shardsplit { Formula, Number, Table, column }
+
+pub fn route() -> Formula { column("route") }
+pub fn ms() -> Formula { column("ms") }
+
+pub type Visit = (Str?, Int?)
+
+pub const names: List<Text> = ["a", "b", "c"]
+
+pub fn visits_on(name: Str) -> List<Visit> {
+  match name {
+    "a" => [("/home", 10), ("/cart", 100), ("/home", 20)]
+    "c" => [("/home", 90), ("/cart", 300), (none, 40), ("/pay", none)]
+    else => []
+  }
+}
+
+pub fn table_of(visits: [Visit]) -> Table {
+  var table = Table(["ms"], text_columns: ["route"])
+  for (path, time) in visits { table.add_row([time.map(Number.new)], texts: [path]) }
+  table
+}
+
+pub fn shards() -> List<Table> { names.map(name => table_of(visits_on(name))) }
