@@ -13,6 +13,8 @@ pub type Formula =
   | aggregate(Builtin, Formula)
   // One of the user's own aggregates, by name.
   | own(Text, List<Formula>)
+  // The formula's outermost aggregates are over all the rows, and not just the row's group.
+  | over_all_rows(Formula)
 
 // A server can send a formula to its shards, which then split it for themselves.
 pub Formula is Json
@@ -85,12 +87,16 @@ pub fn Formula.population_variance(take self) -> Formula { :aggregate(:populatio
 // This divides by one less than the count, so it's missing unless there are two values or more.
 pub fn Formula.sample_variance(take self) -> Formula { :aggregate(:sample_variance, self) }
 
+// Marks an aggregate as being over all the rows, even in a plan with keys. The mark doesn't pass to
+// the aggregates inside it. On a formula of several, such as a weighted mean, it marks each.
+pub fn Formula.overall(take self) -> Formula { :over_all_rows(self) }
+
 internal fn Formula.operands(self) -> List<read Formula> {
   claim result == @children()
 
   match self {
     :constant(_) | :column(_) => []
-    :unary(_, operand) | :aggregate(_, operand) => [operand]
+    :unary(_, operand) | :aggregate(_, operand) | :over_all_rows(operand) => [operand]
     :binary(_, left, right) => [left, right]
     :choice(condition, if_true, otherwise) => [condition, if_true, otherwise]
     :own(_, arguments) => {
@@ -131,7 +137,7 @@ internal fn Formula.parts_bottom_up(self) -> List<read Formula> {
 pub spec fn Formula.applies(self, name: Text) -> Bool {
   match self {
     :constant(_) | :column(_) => false
-    :unary(_, a) | :aggregate(_, a) => a.applies(name)
+    :unary(_, a) | :aggregate(_, a) | :over_all_rows(a) => a.applies(name)
     :binary(_, a, b) => a.applies(name) or b.applies(name)
     :choice(condition, a, b) => condition.applies(name) or a.applies(name) or b.applies(name)
     :own(own_name, arguments) => own_name == name
@@ -153,7 +159,7 @@ proof fn operands_apply(formula: Formula) {
 internal spec fn Formula.children(self) -> [Formula] {
   match self {
     :constant(_) | :column(_) => []
-    :unary(_, operand) | :aggregate(_, operand) => [operand]
+    :unary(_, operand) | :aggregate(_, operand) | :over_all_rows(operand) => [operand]
     :binary(_, left, right) => [left, right]
     :choice(condition, if_true, otherwise) => [condition, if_true, otherwise]
     :own(_, arguments) => arguments

@@ -217,6 +217,7 @@ fn Graph.add_part(edit self, part: Formula, inputs: [StepId], catalog: Catalog) 
     :choice(_, _, _) => @add(:choice(inputs[0], inputs[1], inputs[2]))
     :aggregate(builtin, _) => @add_builtin(builtin, inputs[0])
     :own(name, _) => @add_own(catalog.find(name, inputs.size), inputs)
+    :over_all_rows(_) => inputs[0]
   }
 }
 

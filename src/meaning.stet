@@ -13,8 +13,9 @@ pub spec fn Row.value(self, column: Text) -> Rational? {
   value_of(try @values.get(try @columns.find(column)))
 }
 
-// A formula's value on one row, where each aggregate is over all of `rows`. It says nothing true of
-// the user's own aggregates, so claims only use it on a formula that `is_built_in`.
+// A formula's value on one row, where there are no keys, so each aggregate is over all of `rows`.
+// It says nothing true of the user's own aggregates, so claims only use it on a formula that
+// `is_built_in`.
 pub spec fn meaning(formula: Formula, row: Row, rows: [Row]) -> Rational? {
   match formula {
     :constant(number) => value_of(number)
@@ -30,6 +31,7 @@ pub spec fn meaning(formula: Formula, row: Row, rows: [Row]) -> Rational? {
     }
     :aggregate(builtin, a) => aggregate(builtin, present(rows.map(each => meaning(a, each, rows))))
     :own(_, _) => none
+    :over_all_rows(a) => meaning(a, row, rows)
   }
 }
 
@@ -37,7 +39,7 @@ pub spec fn meaning(formula: Formula, row: Row, rows: [Row]) -> Rational? {
 pub spec fn is_built_in(formula: Formula) -> Bool {
   match formula {
     :constant(_) | :column(_) => true
-    :unary(_, a) | :aggregate(_, a) => is_built_in(a)
+    :unary(_, a) | :aggregate(_, a) | :over_all_rows(a) => is_built_in(a)
     :binary(_, a, b) => is_built_in(a) and is_built_in(b)
     :choice(condition, a, b) => is_built_in(condition) and is_built_in(a) and is_built_in(b)
     :own(_, _) => false

@@ -20,6 +20,7 @@ fn value(formula: Formula, row: Row, rows: [Row]) -> Fraction? {
       lists = rows.map(other => arguments.filter_map(a => value(a, other, rows)))
       own(name, lists.filter(list => list.size == arguments.size))
     }
+    :over_all_rows(a) => value(a, row, rows)
   }
 }
 
