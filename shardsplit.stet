@@ -58,8 +58,9 @@ pub type Partial = partial.Partial
 pub type RunError = plan.RunError
 
 // Plans how to compute some named formulas together. `aggregates` declares the user's own, if the
-// formulas have any.
-pub fn split(outputs: [(Str, Formula)], aggregates: [Aggregate] = []) -> Plan
+// formulas have any. With `keys`, which are formulas of one row, each group of rows that have the
+// same keys gets its own answers.
+pub fn split(outputs: [(Str, Formula)], aggregates: [Aggregate] = [], keys: [Formula] = []) -> Plan
     fails SplitError | AggregateError {
   claim if succeeds {
     every (name, original) in outputs { result.computes(name, original) }
@@ -73,7 +74,7 @@ pub fn split(outputs: [(Str, Formula)], aggregates: [Aggregate] = []) -> Plan
 
   claim if succeeds { result.declares(aggregates) }
 
-  Plan(outputs, aggregates)
+  Plan(outputs, aggregates, keys)
 }
 
 // A formula starts from one of these four, and grows by Formula's methods.

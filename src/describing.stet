@@ -5,15 +5,11 @@ part of plan
 pub Plan is Shown {
   fn text(self) -> Text {
     var lines = @section("Constants", @constants, indent: "")
+    if not @keys.is_empty() { lines.push("Keys: {@names(@keys)}") }
+    lines.append(@section("For each row", @key_steps))
     for position, round in @rounds {
       lines.push("Round {position + 1}")
-      if not round.sent.is_empty() {
-        lines.push("  Sent back to the shards: {@names(round.sent)}")
-      }
-
-      lines.append(@section("For each row", round.per_row))
-      lines.append(@section("Each shard replies with", round.partials))
-      lines.append(@section("Once merged", round.finishing))
+      lines.append(@round_lines(round))
     }
 
     lines.push("Outputs")
@@ -23,6 +19,29 @@ pub Plan is Shown {
     if not raw.is_empty() { lines.push("Needs raw values: {raw.join(", ")}") }
     lines.join("\n")
   }
+}
+
+fn Plan.round_lines(self, round: Round) -> List<Text> {
+  for_all = if @keys.is_empty() { "" } else { ", one for all" }
+  for_each = ", one for each group"
+
+  var lines = List<Text>()
+  for (scope, sent) in [(for_all, round.sent), (for_each, round.sent_by_group)] {
+    if not sent.is_empty() {
+      lines.push("  Sent back to the shards{scope}: {@names(sent)}")
+    }
+  }
+
+  lines.append(@section("For each row", round.per_row))
+  lines.append(@section("Each shard replies with{for_all}", round.partials))
+  lines.append(@section("Each shard replies with{for_each}", round.partials_by_group))
+  if round.replies_by_group and round.partials_by_group.is_empty() {
+    lines.push("  Each shard replies with the keys of its groups")
+  }
+
+  lines.append(@section("Once merged{for_all}", round.finishing))
+  lines.append(@section("Once merged{for_each}", round.finishing_by_group))
+  lines
 }
 
 // Returns no lines, and no title, if there's nothing to list.

@@ -133,6 +133,26 @@ internal fn Formula.parts_bottom_up(self) -> List<read Formula> {
   parts
 }
 
+// Says which of the parts from `parts_bottom_up` an overall mark reaches.
+internal fn overall_marks(parts: [read Formula]) -> List<Bool> {
+  claim result.size == parts.size
+
+  // Going backward, each part comes before its operands, and leaves a mark here for each of them.
+  var marks = List.filled(parts.size, false), pending: List<Bool> = [false]
+  for at, part in reverse parts {
+    marks[at] = pending.pop() else panic("every part is the root or an operand")
+    passed_on = match part {
+      :over_all_rows(_) => true
+      :aggregate(_, _) | :own(_, _) => false
+      :constant(_) | :column(_) | :unary(_, _) | :binary(_, _, _) | :choice(_, _, _) => marks[at]
+    }
+
+    pending.grow_by(part.operands().size, passed_on)
+  }
+
+  marks
+}
+
 // Whether the user's own aggregate of this name is anywhere in the formula.
 pub spec fn Formula.applies(self, name: Text) -> Bool {
   match self {

@@ -2,7 +2,7 @@
 // aggregate has become partial values and a formula that finishes them.
 import json { Json }
 import ./aggregate { Aggregate, AggregateError, Catalog }
-import ./formula { Builtin, Formula, builds }
+import ./formula { Builtin, Formula, builds, overall_marks }
 import ./number { Number }
 import ./operators { Binary, Unary }
 import ./reduction { Reduction }
@@ -32,16 +32,20 @@ pub data Node {
   step: Step,
   // Whether the step has a value for each row, and not one for all of them.
   is_per_row: Bool,
+  // Whether it has a value for each group. One that's per row never does.
+  is_by_group: Bool,
   // How many rounds have to end before the step can have a value.
   rounds_needed: Size,
   // The step and all that it reads, written out as a formula.
   formula: ProofOnly<Formula>,
 }
 
-pub type Graph { pub readonly nodes: List<Node> = [], ids: Map<Step, StepId> = Map() }
-  // No step is there twice, since each is found at its own position.
-  claim every id, node in @nodes { @ids.get(node.step) == id }
-  claim every step, id in @ids { id < @nodes.size and @nodes[id].step == step }
+pub type Graph { pub readonly nodes: List<Node> = [], ids: Map<(Step, Bool), StepId> = Map() }
+  // No step is there twice, unless just one is by group, since each is found at its own position.
+  claim every id, node in @nodes { @ids.get((node.step, node.is_by_group)) == id }
+  claim every (step, is_by_group), id in @ids {
+    id < @nodes.size and @nodes[id].step == step and @nodes[id].is_by_group == is_by_group
+  }
   claim is_well_placed(@nodes)
   claim is_written_out(@nodes)
   claim every method { (old @nodes).is_prefix_of(@nodes) }
@@ -163,8 +167,13 @@ spec fn computes_all(nodes: [Node], ids: [StepId], formulas: [Formula]) -> Bool 
 pub fn Graph.new() -> Graph { Graph {} }
 
 // Adds whichever of the formula's steps aren't there yet, and returns the one that has its value.
-pub fn Graph.add_formula(edit self, formula: Formula, catalog: Catalog) -> StepId
-    fails AggregateError {
+// If the plan has keys, an aggregate is by group unless it's marked as overall.
+pub fn Graph.add_formula(
+  edit self,
+  formula: Formula,
+  catalog: Catalog,
+  has_keys: Bool = false,
+) -> StepId fails AggregateError {
   claim if succeeds { computes(@nodes, result, formula) }
   claim if succeeds {
     every name: Text {
@@ -177,6 +186,7 @@ pub fn Graph.add_formula(edit self, formula: Formula, catalog: Catalog) -> StepI
   var waiting = List<StepId>()
   spec var stack: [Formula] = []
   parts = formula.parts_bottom_up()
+  is_overall = overall_marks(parts)
   for at, part in parts {
     invariant builds(parts[at..], stack, formula)
     invariant computes_all(@nodes, waiting, stack)
@@ -188,13 +198,19 @@ pub fn Graph.add_formula(edit self, formula: Formula, catalog: Catalog) -> StepI
 
     inputs = waiting.split_off(waiting.size - part.operands().size)
     spec stack = stack[..waiting.size] + [part]
-    waiting.push(@add_part(part, inputs, catalog))
+    waiting.push(@add_part(part, inputs, catalog, by_group: has_keys and not is_overall[at]))
   }
 
   waiting[0]
 }
 
-fn Graph.add_part(edit self, part: Formula, inputs: [StepId], catalog: Catalog) -> StepId {
+fn Graph.add_part(
+  edit self,
+  part: Formula,
+  inputs: [StepId],
+  catalog: Catalog,
+  by_group: Bool,
+) -> StepId {
   proved require computes_all(@nodes, inputs, part.children())
   claim if succeeds { computes(@nodes, result, part) } by {
     if part is :aggregate(builtin, argument) {
@@ -215,13 +231,13 @@ fn Graph.add_part(edit self, part: Formula, inputs: [StepId], catalog: Catalog) 
     :unary(operator, _) => @add(:unary(operator, inputs[0]))
     :binary(operator, _, _) => @add_binary(operator, inputs[0], inputs[1])
     :choice(_, _, _) => @add(:choice(inputs[0], inputs[1], inputs[2]))
-    :aggregate(builtin, _) => @add_builtin(builtin, inputs[0])
-    :own(name, _) => @add_own(catalog.find(name, inputs.size), inputs)
+    :aggregate(builtin, _) => @add_builtin(builtin, inputs[0], by_group)
+    :own(name, _) => @add_own(catalog.find(name, inputs.size), inputs, by_group)
     :over_all_rows(_) => inputs[0]
   }
 }
 
-fn Graph.add_own(edit self, aggregate: Aggregate, inputs: [StepId]) -> StepId {
+fn Graph.add_own(edit self, aggregate: Aggregate, inputs: [StepId], by_group: Bool) -> StepId {
   claim result < @nodes.size and @nodes[result].formula is :own(_, _)
   claim finishes(@nodes, result, aggregate.name) is some(ids)
     and ids == inputs
@@ -232,36 +248,36 @@ fn Graph.add_own(edit self, aggregate: Aggregate, inputs: [StepId]) -> StepId {
   }
 
   partial = match aggregate.method {
-    :mergeable(merge, _) => @add(:accumulate(merge.name, inputs))
-    :raw(_) => @add(:collect(inputs))
+    :mergeable(merge, _) => @add(:accumulate(merge.name, inputs), by_group)
+    :raw(_) => @add(:collect(inputs), by_group)
   }
 
   @add(:finish(aggregate.name, partial))
 }
 
-fn Graph.add_builtin(edit self, builtin: Builtin, input: StepId) -> StepId {
+fn Graph.add_builtin(edit self, builtin: Builtin, input: StepId, by_group: Bool) -> StepId {
   proved require input < @nodes.size
   spec x = (old @nodes)[input].formula
   claim computes(@nodes, result, :aggregate(builtin, x)) by { rewriting.mean_is_rewritten(x) }
 
   match builtin {
-    :count => @add(:reduce(:count, input))
-    :sum => @add(:reduce(:sum, input))
-    :minimum => @add(:reduce(:minimum, input))
-    :maximum => @add(:reduce(:maximum, input))
+    :count => @add(:reduce(:count, input), by_group)
+    :sum => @add(:reduce(:sum, input), by_group)
+    :minimum => @add(:reduce(:minimum, input), by_group)
+    :maximum => @add(:reduce(:maximum, input), by_group)
     :mean => {
-      count = @add(:reduce(:count, input))
-      sum = @add(:reduce(:sum, input))
+      count = @add(:reduce(:count, input), by_group)
+      sum = @add(:reduce(:sum, input), by_group)
       @add_binary(:divide, sum, count)
     }
-    :population_variance => @add_variance(input, is_sample: false)
-    :sample_variance => @add_variance(input, is_sample: true)
+    :population_variance => @add_variance(input, by_group, is_sample: false)
+    :sample_variance => @add_variance(input, by_group, is_sample: true)
   }
 }
 
 // The squared deviations from the mean add up to sum(x * x) - sum(x) * sum(x) / count(x), which
 // takes one round and not two. That subtraction would lose digits with floats, but is exact here.
-fn Graph.add_variance(edit self, input: StepId, is_sample: Bool) -> StepId {
+fn Graph.add_variance(edit self, input: StepId, by_group: Bool, is_sample: Bool) -> StepId {
   proved require input < @nodes.size
   spec x = (old @nodes)[input].formula
   claim computes(
@@ -270,10 +286,10 @@ fn Graph.add_variance(edit self, input: StepId, is_sample: Bool) -> StepId {
     :aggregate(if is_sample { :sample_variance } else { :population_variance }, x),
   )
 
-  count = @add(:reduce(:count, input))
-  sum = @add(:reduce(:sum, input))
+  count = @add(:reduce(:count, input), by_group)
+  sum = @add(:reduce(:sum, input), by_group)
   square = @add_binary(:multiply, input, input)
-  sum_of_squares = @add(:reduce(:sum, square))
+  sum_of_squares = @add(:reduce(:sum, square), by_group)
   mean = @add_binary(:divide, sum, count)
   correction = @add_binary(:multiply, sum, mean)
   deviations = @add_binary(:subtract, sum_of_squares, correction)
@@ -310,7 +326,8 @@ fn Graph.add_binary(edit self, operator: Binary, left: StepId, right: StepId) ->
   @add(:binary(operator, left, right))
 }
 
-fn Graph.add(edit self, take step: Step) -> StepId {
+// `by_group` is only for a partial value. Any other step takes after its inputs.
+fn Graph.add(edit self, take step: Step, by_group: Bool = false) -> StepId {
   claim result < @nodes.size and @nodes[result].step == step
   claim @nodes[result].formula == written_out(step, old @nodes)
   claim every name: Text {
@@ -318,15 +335,17 @@ fn Graph.add(edit self, take step: Step) -> StepId {
       == (gathers_for(old @nodes, name) or finishes_raw(step, old @nodes, name))
   }
 
-  if @ids.get(step) is some(id) { return id }
+  node = placed(step, @nodes, by_group)
+  identity = (node.step, node.is_by_group)
+  if @ids.get(identity) is some(id) { return id }
   id = @nodes.size
-  @ids[step] = id
-  @nodes.push(placed(step, @nodes))
+  @ids[identity] = id
+  @nodes.push(node)
   id
 }
 
 // Works out where and when a step can run, from its inputs.
-fn placed(take step: Step, nodes: [Node]) -> Node {
+fn placed(take step: Step, nodes: [Node], by_group: Bool) -> Node {
   claim result.step == old step and result.formula == written_out(step, nodes)
   claim if result.step.is_partial() { not result.is_per_row and result.rounds_needed > 0 }
   claim if result.step is :column(_) { result.is_per_row }
@@ -349,8 +368,15 @@ fn placed(take step: Step, nodes: [Node]) -> Node {
 
   formula: ProofOnly<Formula> = proof_only(written_out(step, nodes))
   if step.is_partial() {
-    return Node { step, is_per_row: false, rounds_needed: rounds_needed + 1, formula }
+    return Node {
+      step,
+      is_per_row: false,
+      is_by_group: by_group,
+      rounds_needed: rounds_needed + 1,
+      formula,
+    }
   }
 
-  Node { step, is_per_row, rounds_needed, formula }
+  is_by_group = not is_per_row and inputs.any(input => nodes[input].is_by_group)
+  Node { step, is_per_row, is_by_group, rounds_needed, formula }
 }

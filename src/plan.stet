@@ -26,19 +26,25 @@ pub type Plan {
   pub readonly steps: List<Step>,
   // The steps that depend on no data, which every machine computes for itself.
   pub readonly constants: List<StepId>,
+  // The step that has each key's value, and what a shard computes for each row to find those.
+  pub readonly keys: List<StepId>,
+  pub readonly key_steps: List<StepId>,
   pub readonly rounds: List<Round>,
   // The step that has each output's value.
   pub readonly outputs: Map<Text, StepId>,
-  // A hash of the steps. Plans that have the same steps have the same rounds, and can work
-  // together. The user's own aggregates and Merges count only by their names.
+  // A hash of the steps, the keys and which steps are by group. Plans that have the same hash have
+  // the same rounds, and can work together. The user's own aggregates and Merges count only by
+  // their names.
   pub readonly fingerprint: Text,
   catalog: Catalog,
   // The graph that the steps came from.
   nodes: ProofOnly<List<Node>>,
 }
-  // No step is there twice.
-  claim every id in 0..@steps.size {
-    every other in 0..id { @steps[other] != @steps[id] }
+  // No step is there twice, unless one is overall and the other is by group.
+  claim @nodes.size == @steps.size and every id in 0..@steps.size {
+    every other in 0..id {
+      @steps[other] != @steps[id] or @nodes[other].is_by_group != @nodes[id].is_by_group
+    }
   }
   claim rounds.computes_partials_once(@steps, @rounds)
   claim every round in @rounds { round.has_its_inputs(@steps, @constants) }
@@ -68,6 +74,8 @@ pub type SplitError =
   | repeated_output(Text)
   // An output, and a column in it that's outside every aggregate.
   | not_aggregated(Text, Text)
+  // The key at this position in the list, counting from 0, has an aggregate in it.
+  | aggregate_in_key(Size)
 
 pub SplitError is Shown {
   fn text(self) -> Text {
@@ -76,12 +84,16 @@ pub SplitError is Shown {
       :not_aggregated(output, column) => {
         "{output} uses the column {column} outside any aggregate, so it has no single value"
       }
+      :aggregate_in_key(at) => "keys[{at}] has an aggregate in it, so it isn't a formula of one row"
     }
   }
 }
 
-pub fn Plan.new(formulas: [(Str, Formula)], aggregates: [Aggregate]) -> Plan
-    fails SplitError | AggregateError {
+pub fn Plan.new(
+  formulas: [(Str, Formula)],
+  aggregates: [Aggregate],
+  key_formulas: [Formula],
+) -> Plan fails SplitError | AggregateError {
   claim if succeeds {
     every (name, formula) in formulas { result.computes(name, formula) }
   }
@@ -96,6 +108,9 @@ pub fn Plan.new(formulas: [(Str, Formula)], aggregates: [Aggregate]) -> Plan
 
   catalog = Catalog(aggregates)
   var graph = Graph(), outputs = Map<Text, StepId>()
+  keys = add_keys(edit graph, key_formulas, catalog)
+  key_steps = rounds.key_steps(graph.nodes)
+  has_keys = not keys.is_empty()
   for at, (name, formula) in formulas {
     invariant every _, id in outputs { id < graph.nodes.size and not graph.nodes[id].is_per_row }
     invariant every (done, its_formula) in formulas[..at] {
@@ -108,25 +123,44 @@ pub fn Plan.new(formulas: [(Str, Formula)], aggregates: [Aggregate]) -> Plan
     }
 
     if outputs.has(name) { fail :repeated_output(name) }
-    id = graph.add_formula(formula, catalog)
+    id = graph.add_formula(formula, catalog, has_keys)
     if graph.nodes[id].is_per_row { fail :not_aggregated(name, bare_column(graph.nodes, id)) }
     outputs[name] = id
   }
 
   steps = graph.nodes.map(node => node.step)
-  fingerprint = codec.hex(sha256.sha256(json.encode(steps)))
+  var described = json.encode(steps)
+  if has_keys {
+    described.add(json.encode((keys, graph.nodes.map(node => node.is_by_group))))
+  }
+
+  fingerprint = codec.hex(sha256.sha256(described))
   constants = rounds.constant_steps(graph.nodes)
-  schedule = rounds.schedule(graph.nodes)
+  schedule = rounds.schedule(graph.nodes, has_keys)
   proof rounds.schedule_is_sound(graph.nodes, steps, constants, schedule)
   Plan {
     steps,
     constants,
+    keys,
+    key_steps,
     rounds: schedule,
     outputs,
     fingerprint,
     catalog,
     nodes: proof_only(graph.nodes),
   }
+}
+
+fn add_keys(edit graph: Graph, formulas: [Formula], catalog: Catalog) -> List<StepId>
+    fails SplitError | AggregateError {
+  var keys = List<StepId>()
+  for at, formula in formulas {
+    id = graph.add_formula(formula, catalog)
+    if graph.nodes[id].rounds_needed > 0 { fail :aggregate_in_key(at) }
+    keys.push(id)
+  }
+
+  keys
 }
 
 // Names the aggregates in the plan that have no declared way to merge. The shards' replies hold

@@ -11,6 +11,13 @@ pub data Round {
   partials: List<StepId>,
   // What the coordinator computes once they're merged.
   finishing: List<StepId>,
+  // `sent`, `partials` and `finishing` have one value for all the rows. These have one for each
+  // group, and so are empty in a plan without keys.
+  sent_by_group: List<StepId> = [],
+  partials_by_group: List<StepId> = [],
+  finishing_by_group: List<StepId> = [],
+  // Whether a shard works out its rows' keys, and replies for each group that it holds.
+  replies_by_group: Bool = false,
 }
 
 // Whatever a shard's steps read is a constant, is computed on the shard, or is sent to it.
@@ -88,38 +95,60 @@ pub fn constant_steps(nodes: [Node]) -> List<StepId> {
   ids_where(nodes, (_, node) => not node.is_per_row and node.rounds_needed == 0)
 }
 
+// Lists what a shard computes for each row to find its keys, given a graph of just the keys. That
+// leaves out a column that's only a key, since it may be text.
+pub fn key_steps(nodes: [Node]) -> List<StepId> {
+  inputs = Set.of(nodes.flat_map(node => node.step.inputs()))
+  ids_where(
+    nodes,
+    (id, node) => node.is_per_row and (node.step is not :column(_) or inputs.has(id)),
+  )
+}
+
 // Each partial value goes in the earliest round that it can, so there are as few rounds as the
 // nesting of aggregates allows.
-pub fn schedule(nodes: [Node]) -> List<Round> {
+pub fn schedule(nodes: [Node], has_keys: Bool) -> List<Round> {
   proved require is_well_placed(nodes)
   claim every node in nodes { node.rounds_needed <= result.size }
   claim every earlier, round in result { is_round(nodes, earlier + 1, round) }
   claim sends_only_finished(result) by { sent_values_are_finished(nodes, result) }
 
-  var round_count: Size = 0
+  // If no value is by group, the first round still has to find the groups.
+  must_find_groups = has_keys and not nodes.any(node => node.is_by_group)
+  var round_count: Size = if must_find_groups { 1 } else { 0 }
   for node in nodes { round_count = max(round_count, node.rounds_needed) }
-  List.filled_by(round_count, earlier => plan_round(nodes, earlier + 1))
+  List.filled_by(
+    round_count,
+    earlier => plan_round(nodes, earlier + 1, must_find_groups and earlier == 0),
+  )
 }
 
 // Rounds are numbered from 1.
-fn plan_round(nodes: [Node], number: Size) -> Round {
+fn plan_round(nodes: [Node], number: Size, must_find_groups: Bool) -> Round {
   proved require is_well_placed(nodes)
   claim is_round(nodes, number, result)
 
   is_read = read_by_shards(nodes, number)
+  (sent, sent_by_group) = ids_by_scope(
+    nodes,
+    (id, node) => is_read[id] and not node.is_per_row and node.rounds_needed > 0,
+  )
+
+  (partials, partials_by_group) =
+    ids_by_scope(nodes, (_, node) => node.step.is_partial() and node.rounds_needed == number)
+  (finishing, finishing_by_group) = ids_by_scope(nodes, (_, node) => {
+    not node.step.is_partial() and not node.is_per_row and node.rounds_needed == number
+  })
+
   Round {
-    sent: ids_where(
-      nodes,
-      (id, node) => is_read[id] and not node.is_per_row and node.rounds_needed > 0,
-    ),
+    sent,
     per_row: ids_where(nodes, (id, node) => is_read[id] and node.is_per_row),
-    partials: ids_where(
-      nodes,
-      (_, node) => node.step.is_partial() and node.rounds_needed == number,
-    ),
-    finishing: ids_where(nodes, (_, node) => {
-      not node.step.is_partial() and not node.is_per_row and node.rounds_needed == number
-    }),
+    partials,
+    finishing,
+    sent_by_group,
+    partials_by_group,
+    finishing_by_group,
+    replies_by_group: must_find_groups or sent_by_group.size > 0 or partials_by_group.size > 0,
   }
 }
 
@@ -143,6 +172,14 @@ fn read_by_shards(nodes: [Node], number: Size) -> List<Bool> {
   }
 
   is_read
+}
+
+// Returns the matching steps that have one value for all the rows, and those that are by group.
+fn ids_by_scope(nodes: [Node], matches: fn(StepId, Node) -> Bool) -> (List<StepId>, List<StepId>) {
+  (
+    ids_where(nodes, (id, node) => matches(id, node) and not node.is_by_group),
+    ids_where(nodes, (id, node) => matches(id, node) and node.is_by_group),
+  )
 }
 
 fn ids_where(nodes: [Node], matches: fn(StepId, Node) -> Bool) -> List<StepId> {

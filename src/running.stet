@@ -28,6 +28,8 @@ pub type RunError =
   | text_column(Text)
   | wrong_request
   | wrong_reply
+  // A plan with keys was run for one set of answers.
+  | has_keys
   // The run's list of shards has this name twice.
   | listed_twice(Text)
   // This shard is on the list, but none of a round's replies covers it.
@@ -44,6 +46,7 @@ pub RunError is Shown {
       :text_column(name) => "the column {name} is text, so it can only be a key"
       :wrong_request => "the request didn't come from this plan"
       :wrong_reply => "a reply doesn't answer this request"
+      :has_keys => "the plan has keys, so it has to be run by group"
       :listed_twice(name) => "the shard {name} is listed twice"
       :missing_shard(name) => "no reply covers the shard {name}"
       :doubled_shard(name) => "two replies cover the shard {name}"
@@ -67,6 +70,7 @@ pub fn Plan.run<E>(
   }
 
   listed = listed_shards(shards)
+  if not @keys.is_empty() { fail :has_keys }
   var values = @constant_values()
   proof constants_are_right(self, values)
   for position, round in @rounds {
