@@ -8,6 +8,7 @@ import ./src/answers
 import ./src/formula
 import ./src/formula_claims
 import ./src/graph
+import ./src/keys
 import ./src/merge
 import ./src/number
 import ./src/operators
@@ -54,6 +55,9 @@ pub type Table = table.Table
 pub type TableError = table.TableError
 pub type Request = plan.Request
 pub type Reply = plan.Reply
+pub type KeyValue = keys.KeyValue
+pub type GroupValues = plan.GroupValues
+pub type GroupPartials = plan.GroupPartials
 pub type Partial = partial.Partial
 pub type RunError = plan.RunError
 

@@ -1,5 +1,5 @@
 // A plan: the steps that some formulas need, and the rounds that they run in.
-part coordinating, coverage, describing, replies, running
+part coordinating, coverage, describing, group_messages, group_work, replies, running
 
 import codec
 import json { Json }
@@ -8,6 +8,7 @@ import ./aggregate { Aggregate, AggregateError, Catalog, is_declared_raw }
 import ./answers { are_right, is_answer, is_graph }
 import ./formula { Formula }
 import ./graph { Graph, Node, Step, StepId, computes, gathers_for }
+import ./keys { KeyValue, Keys }
 import ./meaning { Row }
 import ./number { Number, value_of }
 import ./operators { is_true }

@@ -20,6 +20,16 @@ pub data Round {
   replies_by_group: Bool = false,
 }
 
+// The round as it looks from inside one group: the values for all, followed by the group's own.
+internal fn Round.whole(self) -> Round {
+  Round {
+    sent: @sent + @sent_by_group,
+    per_row: @per_row,
+    partials: @partials + @partials_by_group,
+    finishing: @finishing + @finishing_by_group,
+  }
+}
+
 // Whatever a shard's steps read is a constant, is computed on the shard, or is sent to it.
 pub spec fn Round.has_its_inputs(self, steps: [Step], constants: [StepId]) -> Bool {
   every id, step in steps {

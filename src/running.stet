@@ -12,14 +12,19 @@ pub data Request is Json {
   round: Size,
   // The values of that round's `sent` steps.
   values: List<Number?>,
+  // Each group's values, if the round has `sent_by_group` steps.
+  groups: GroupValues? = none,
 }
 
 // The partial values of some rows, which may be one shard's, a batch of those, or many shards'.
 pub data Reply is Json {
+  // The request, without its `groups`.
   request: Request,
   // The names of the shards that the rows came from. JSON that has a name twice can't be read.
   shards: Set<Text>,
   partials: List<Partial>,
+  // The groups that those rows are in, if the round replies by group.
+  groups: GroupPartials? = none,
 }
 
 pub type RunError =
@@ -38,6 +43,8 @@ pub type RunError =
   | doubled_shard(Text)
   // A reply covers this shard, which isn't one of those that were named.
   | unlisted_shard(Text)
+  // A shard has rows in this group, which an earlier round didn't have.
+  | new_group(Keys)
 
 pub RunError is Shown {
   fn text(self) -> Text {
@@ -51,6 +58,7 @@ pub RunError is Shown {
       :missing_shard(name) => "no reply covers the shard {name}"
       :doubled_shard(name) => "two replies cover the shard {name}"
       :unlisted_shard(name) => "a reply covers the shard {name}, which wasn't asked for"
+      :new_group(keys) => "the group {keys} wasn't there in an earlier round"
     }
   }
 }
@@ -263,81 +271,85 @@ pub fn Plan.work(self, request: Request, name: Str, shard: Table) -> Reply fails
   shards = Set<Text>.of([name])
 
   // A shard that has never had a row may not know its columns.
-  if shard.rows.is_empty() {
-    return Reply { request, shards, partials: @empty_partials(round) }
+  if shard.rows.is_empty() { return @empty_reply(request, shards) }
+
+  if round.replies_by_group {
+    (partials, by_group) = @work_by_group(request, shard)
+    groups = GroupPartials { digest: request.digest(), partials: by_group }
+    return Reply { request: request.without_groups(), shards, partials, groups }
   }
 
-  var values = @loaded_values(round, request)
+  var values = @constant_values()
+  load(round, request.values, edit values)
   positions = round.per_row.map(id => column_position(@steps[id], shard))
-  partials = @work_by_halves(request, positions, shard, 0, shard.rows.size, edit values)
+  every_row = List<Size>.filled_by(shard.rows.size, at => at)
+  partials = @work_by_halves(round, request.values, positions, shard, every_row, edit values)
   Reply { request, shards, partials }
+}
+
+// The reply for no rows.
+fn Plan.empty_reply(self, request: Request, take shards: Set<Text>) -> Reply {
+  round = @rounds[request.round]
+  var reply = Reply { request: request.without_groups(), shards, partials: @empty_partials(round) }
+  if round.replies_by_group {
+    reply.groups = GroupPartials { digest: request.digest(), partials: Map() }
+  }
+
+  reply
 }
 
 // Up to this many rows are added one at a time, which is quickest while partial values are small.
 const block_size = 64
 
-// Returns the partial values of a range of a shard's rows. A sum of fractions or a user's state can
-// grow with its rows, and adding every row to one total would then take quadratic time.
+// Returns the partial values of the shard's rows at some positions. A sum of fractions or a user's
+// state can grow with its rows, and adding every row to one total would then take quadratic time.
 fn Plan.work_by_halves(
   self,
-  request: Request,
+  round: Round,
+  sent: [Number?],
   positions: [Size?],
   shard: Table,
-  start: Size,
-  end: Size,
+  members: [Size],
   edit values: [Number?],
 ) -> List<Partial> {
-  spec given = @given(request)
-  spec rows = shard.named_rows()
-  proved require @could_send(request) and start <= end <= shard.rows.size
-  proved require are_positions(@steps, @rounds[request.round], positions, shard.columns)
+  spec given = Given { steps: @steps, sent: round.sent, values: sent }
+  spec rows = shard.rows_at(members)
+  proved require round.is_runnable(@steps, @constants)
+  proved require every member in members { member < shard.rows.size }
+  proved require are_positions(@steps, round, positions, shard.columns)
   proved require given.is_loaded(@constants, values)
-  decreases end - start
+  decreases members.size
   claim given.is_loaded(@constants, values)
-  claim are_partials_of(given, @rounds[request.round], result, rows[start..end])
+  claim are_partials_of(given, round, result, rows)
 
-  round = @rounds[request.round]
-  if end - start > block_size {
-    middle = start + (end - start) / 2
-    var partials = @work_by_halves(request, positions, shard, start, middle, edit values)
-    later = @work_by_halves(request, positions, shard, middle, end, edit values)
+  if members.size > block_size {
+    middle = members.size / 2
+    var partials = @work_by_halves(round, sent, positions, shard, members[..middle], edit values)
+    later = @work_by_halves(round, sent, positions, shard, members[middle..], edit values)
     @merge_partials(round, edit partials, later)
-    proof halves_merge(given, round, rows, start, middle, end)
+    proof halves_merge(given, round, rows, 0, middle, members.size)
     return partials
   }
 
   var partials = @empty_partials(round)
-  for at in start..end {
+  for at, member in members {
     invariant given.is_loaded(@constants, values)
-    invariant are_partials_of(given, round, partials, rows[start..at])
+    invariant are_partials_of(given, round, partials, rows[..at])
 
     spec before = values
-    @compute_row(round, positions, shard.rows[at], edit values)
+    @compute_row(round, positions, shard.rows[member], edit values)
     proof row_is_computed(given, round, @constants, positions, rows[at], before, values)
     @add_row(round, values, edit partials)
-    proof row_is_counted(given, round, @constants, values, rows[start..at], rows[at])
-    prove rows[start..at + 1] == rows[start..at] + [rows[at]]
+    proof row_is_counted(given, round, @constants, values, rows[..at], rows[at])
+    prove rows[..at + 1] == rows[..at] + [rows[at]]
   }
 
   partials
 }
 
-// Returns a slot for each step's value, with the constants and the request's values filled in.
-fn Plan.loaded_values(self, round: Round, request: Request) -> List<Number?> {
-  proved require @rounds.get(request.round) == round
-  claim @given(request).is_loaded(@constants, result)
-
-  var values = @constant_values()
-  for at, id in round.sent {
-    invariant every constant in @constants { is_computed(@steps, constant, values) }
-    invariant every done in 0..at {
-      value_at(round.sent[done], values) == value_at(done, request.values)
-    }
-
-    values[id] = request.values[at]
-  }
-
-  values
+// Fills the slots of the steps that a round is sent.
+fn load(round: Round, sent: [Number?], edit values: [Number?]) {
+  for at, id in round.sent { values[id] = sent[at] }
 }
 
 // Fills the slots of the round's per-row steps, and leaves the others alone.
@@ -506,6 +518,7 @@ fn Plan.round_of(self, request: Request) -> read Round fails RunError {
 
   round = @rounds.get(request.round) else fail :wrong_request
   if request.plan != @fingerprint or request.values.size != round.sent.size { fail :wrong_request }
+  if (request.groups is none) != round.sent_by_group.is_empty() { fail :wrong_request }
   round
 }
 

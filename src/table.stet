@@ -19,6 +19,10 @@ pub spec fn Table.named_rows(self) -> [Row] {
   @rows.map(values => Row { columns: @columns, values })
 }
 
+pub spec fn Table.rows_at(self, positions: [Size]) -> [Row] {
+  positions.map(at => Row { columns: @columns, values: @rows.get(at) else [] })
+}
+
 pub type TableError =
   | repeated_column(Text)
   // How many values a row has, and how many columns there are.

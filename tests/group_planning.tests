@@ -1,10 +1,6 @@
-import shardsplit { Formula, Plan, Round, column, row_count, split, whole }
+import shardsplit { Formula, Round, column, row_count, split, whole }
 import ./examples { median }
-import ./routes { ms, route, shards }
-
-fn by_route(take formula: Formula) -> Plan { split([("a", formula)], [median()], keys: [route()]) }
-
-fn rows_above(take limit: Formula) -> Formula { ms().is_above(limit).count_true() }
+import ./routes { by_route, ms, route, rows_above, shards }
 
 test "a plan shows its keys, and which partial values are for each group" {
   plan = by_route(ms().sum().over(ms().sum().overall()))

@@ -1,8 +1,15 @@
 // Three shards of response times, by route.
-import shardsplit { Formula, Number, Table, column }
+import shardsplit { Formula, Number, Plan, Table, column, split }
+import ./examples
 
 pub fn route() -> Formula { column("route") }
 pub fn ms() -> Formula { column("ms") }
+
+pub fn rows_above(take limit: Formula) -> Formula { ms().is_above(limit).count_true() }
+
+pub fn by_route(take formula: Formula) -> Plan {
+  split([("a", formula)], examples.all(), keys: [route()])
+}
 
 pub type Visit = (Str?, Int?)
 

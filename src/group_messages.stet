@@ -1,0 +1,40 @@
+// The parts of a request and of a reply that have something for each group. Each is a Map, so it
+// can't have a group twice, and JSON that does is refused as it's read.
+part of plan
+
+// Each group's values for a round's `sent_by_group` steps.
+pub type GroupValues {
+  pub readonly values: Map<Keys, List<Number?>>,
+  // A hash of the values, which a reply quotes in their place. Otherwise every shard's reply, and
+  // every batch's, would be as large as all the groups.
+  pub readonly digest: Text,
+}
+
+GroupValues is Equal
+
+pub fn GroupValues.new(take values: Map<Keys, List<Number?>>) -> GroupValues {
+  claim identical(result.values, old values)
+
+  digest = codec.hex(sha256.sha256(json.encode(values)))
+  GroupValues { values, digest }
+}
+
+// The digest is worked out again by whoever reads a request, so it can't belong to other values.
+pub GroupValues is StandIn {
+  fn stand_in(self) -> Map<Keys, List<Number?>> { copy @values }
+  fn from_stand_in(take values: Map<Keys, List<Number?>>) -> GroupValues? { GroupValues(values) }
+}
+
+// The groups that some rows are in, and each one's values for a round's `partials_by_group` steps.
+pub data GroupPartials {
+  // The digest of the request's GroupValues, if it had any.
+  digest: Text? = none,
+  partials: Map<Keys, List<Partial>>,
+}
+
+// What a reply repeats of its request.
+fn Request.without_groups(self) -> Request {
+  Request { run: @run, plan: @plan, round: @round, values: @values }
+}
+
+fn Request.digest(self) -> Text? { (try @groups).digest }
