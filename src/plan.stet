@@ -1,5 +1,5 @@
 // A plan: the steps that some formulas need, and the rounds that they run in.
-part coordinating, coverage, describing, group_messages, group_work, replies, running
+part coordinating, coverage, describing, group_merging, group_messages, group_work, replies, running
 
 import codec
 import json { Json }

@@ -30,6 +30,16 @@ internal fn Round.whole(self) -> Round {
   }
 }
 
+// Just the values that each group has of its own.
+internal fn Round.group_part(self) -> Round {
+  Round {
+    sent: @sent_by_group,
+    per_row: [],
+    partials: @partials_by_group,
+    finishing: @finishing_by_group,
+  }
+}
+
 // Whatever a shard's steps read is a constant, is computed on the shard, or is sent to it.
 pub spec fn Round.has_its_inputs(self, steps: [Step], constants: [StepId]) -> Bool {
   every id, step in steps {

@@ -419,11 +419,18 @@ pub fn Plan.merge(self, request: Request, take replies: List<Reply>) -> Reply fa
   }
 
   round = @round_of(request)
-  if replies.any(reply => reply.request != request or not @accepts(round, reply.partials)) {
-    fail :wrong_reply
+  if replies.is_empty() { return @empty_reply(request, Set()) }
+
+  repeated = request.without_groups()
+  for reply in replies {
+    if reply.request != repeated
+        or not @accepts(round, reply.partials)
+        or not @accepts_groups(request, reply.groups) {
+      fail :wrong_reply
+    }
   }
 
-  var shards = Set<Text>(), partials = List<List<Partial>>()
+  var shards = Set<Text>(), partials = List<List<Partial>>(), by_group = List<GroupPartials>()
   for at, reply in take replies {
     invariant partials == partials_in((old replies)[..at])
     invariant every name: Text {
@@ -432,13 +439,15 @@ pub fn Plan.merge(self, request: Request, take replies: List<Reply>) -> Reply fa
 
     add_shards(edit shards, take reply.shards)
     partials.push(take reply.partials)
+    if take reply.groups is some(groups) { by_group.push(groups) }
   }
 
-  if partials.is_empty() {
-    return Reply { request, shards, partials: @empty_partials(round) }
+  Reply {
+    request: repeated,
+    shards,
+    partials: @merge_by_halves(round, partials),
+    groups: if round.replies_by_group { @merge_groups(round.group_part(), by_group) } else { none },
   }
-
-  Reply { request, shards, partials: @merge_by_halves(round, partials) }
 }
 
 // Makes one shard's reply from what `work` gave for each batch of its rows. It's up to the shard

@@ -1,17 +1,7 @@
 // What a shard replies to a plan with keys.
 import json
-import shardsplit { GroupValues, Number, Plan, Reply, Request, Table, split, whole }
-import ./routes { by_route, ms, route, rows_above, shards, table_of }
-
-fn first_request(plan: Plan) -> Request {
-  Request { run: "tuesday", plan: plan.fingerprint, round: 0, values: [] }
-}
-
-// Sends each of these routes the values in `sent`.
-fn second_request(plan: Plan, paths: [Str], sent: List<Number?> = [Number(15)]) -> Request {
-  groups = GroupValues(Map.of(paths, path => ([:text(path)], sent)))
-  Request { ..first_request(plan), round: 1, groups }
-}
+import shardsplit { Number, Reply, Request, Table, split, whole }
+import ./routes { by_route, first_request, ms, route, rows_above, second_request, shards, table_of }
 
 fn groups_in(reply: Reply) -> Text {
   json.parse(json.encode(reply)).at("groups").at("partials").json()

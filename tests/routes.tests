@@ -1,5 +1,5 @@
 // Three shards of response times, by route.
-import shardsplit { Formula, Number, Plan, Table, column, split }
+import shardsplit { Formula, GroupValues, Number, Plan, Request, Table, column, split }
 import ./examples
 
 pub fn route() -> Formula { column("route") }
@@ -30,3 +30,13 @@ pub fn table_of(visits: [Visit]) -> Table {
 }
 
 pub fn shards() -> List<Table> { names.map(name => table_of(visits_on(name))) }
+
+pub fn first_request(plan: Plan) -> Request {
+  Request { run: "tuesday", plan: plan.fingerprint, round: 0, values: [] }
+}
+
+// Sends each of these routes the values in `sent`.
+pub fn second_request(plan: Plan, paths: [Str], sent: List<Number?> = [Number(15)]) -> Request {
+  groups = GroupValues(Map.of(paths, path => ([:text(path)], sent)))
+  Request { ..first_request(plan), round: 1, groups }
+}
