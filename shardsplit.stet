@@ -55,6 +55,7 @@ pub type Table = table.Table
 pub type TableError = table.TableError
 pub type Request = plan.Request
 pub type Reply = plan.Reply
+pub type Group = plan.Group
 pub type KeyValue = keys.KeyValue
 pub type GroupValues = plan.GroupValues
 pub type GroupPartials = plan.GroupPartials

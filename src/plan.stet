@@ -1,5 +1,13 @@
 // A plan: the steps that some formulas need, and the rounds that they run in.
-part coordinating, coverage, describing, group_merging, group_messages, group_work, replies, running
+part coordinating
+part coverage
+part describing
+part group_merging
+part group_messages
+part group_running
+part group_work
+part replies
+part running
 
 import codec
 import json { Json }
@@ -8,7 +16,7 @@ import ./aggregate { Aggregate, AggregateError, Catalog, is_declared_raw }
 import ./answers { are_right, is_answer, is_graph }
 import ./formula { Formula }
 import ./graph { Graph, Node, Step, StepId, computes, gathers_for }
-import ./keys { KeyValue, Keys }
+import ./keys { KeyValue, Keys, in_order }
 import ./meaning { Row }
 import ./number { Number, value_of }
 import ./operators { is_true }

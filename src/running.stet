@@ -33,8 +33,9 @@ pub type RunError =
   | text_column(Text)
   | wrong_request
   | wrong_reply
-  // A plan with keys was run for one set of answers.
+  // A plan with keys was run for one set of answers, or one without was run by group.
   | has_keys
+  | no_keys
   // The run's list of shards has this name twice.
   | listed_twice(Text)
   // This shard is on the list, but none of a round's replies covers it.
@@ -45,6 +46,8 @@ pub type RunError =
   | unlisted_shard(Text)
   // A shard has rows in this group, which an earlier round didn't have.
   | new_group(Keys)
+  // An earlier round had this group, and no reply has it now.
+  | lost_group(Keys)
 
 pub RunError is Shown {
   fn text(self) -> Text {
@@ -54,11 +57,13 @@ pub RunError is Shown {
       :wrong_request => "the request didn't come from this plan"
       :wrong_reply => "a reply doesn't answer this request"
       :has_keys => "the plan has keys, so it has to be run by group"
+      :no_keys => "the plan has no keys, so it can't be run by group"
       :listed_twice(name) => "the shard {name} is listed twice"
       :missing_shard(name) => "no reply covers the shard {name}"
       :doubled_shard(name) => "two replies cover the shard {name}"
       :unlisted_shard(name) => "a reply covers the shard {name}, which wasn't asked for"
       :new_group(keys) => "the group {keys} wasn't there in an earlier round"
+      :lost_group(keys) => "the group {keys} has gone since an earlier round"
     }
   }
 }
@@ -94,20 +99,21 @@ pub fn Plan.run<E>(
       values: round.sent.map(id => values[id]),
     }
 
-    @conclude_round(request, listed, ask(request), edit values)
+    _ = @conclude_round(request, listed, ask(request), edit values)
   }
 
   @answers(values)
 }
 
-// Merges a round's replies, and fills the slots of the steps that were waiting for them.
+// Merges a round's replies, and fills the slots of the steps that were waiting for them. Returns
+// the partial values of each group, if there are any.
 fn Plan.conclude_round(
   self,
   request: Request,
   listed: Set<Text>,
   take replies: List<Reply>,
   edit values: [Number?],
-) fails RunError {
+) -> Map<Keys, List<Partial>> fails RunError {
   proved require @is_request_from(request, values)
   claim succeeds
     == (@all_answer(request, old replies) and counts_each_once(old replies, listed.keys()))
@@ -140,6 +146,8 @@ fn Plan.conclude_round(
   spec kept = merged
   @finish_round(@rounds[request.round], take merged.partials, edit values)
   proof round_is_concluded(self, old replies, kept, before, values)
+  groups = take merged.groups else return Map()
+  take groups.partials
 }
 
 fn Plan.finish_round(self, round: Round, take merged: List<Partial>, edit values: [Number?]) {
