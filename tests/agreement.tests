@@ -1,64 +1,11 @@
 // Compares plans with the model, on random formulas, rows, divisions and orders of merging.
 import json
 import random { Rng }
-import shardsplit { Binary, Builtin, Formula, Number, Plan, Reply, Request, Table, Unary }
+import shardsplit { Formula, Number, Plan, Reply, Request, Table }
+import ./drawing { columns, merged_at_random, random_formula, random_value }
 import ./examples
 import ./fraction { Fraction }
 import ./model
-
-const columns: List<Text> = ["x", "y"]
-
-fn pick<T: Copy + Owned>(edit rng: Rng, choices: [T]) -> T { choices[rng.below(choices.size)] }
-
-// Most values are small, so that ties and zeros are common.
-fn random_value(edit rng: Rng) -> Number? {
-  match rng.below(12) {
-    0 => none
-    1 => Number(pick(edit rng, [Int.max_value(), Int.min_value(), 1 << 40]))
-    2 | 3 => Number.fraction(rng.below(19) - 9, rng.below(6) + 1)
-    else => Number(rng.below(7) - 2)
-  }
-}
-
-// `nesting` limits how many aggregates are inside each other.
-fn random_formula(edit rng: Rng, depth: Int, nesting: Int, is_per_row: Bool) -> Formula {
-  kind = if depth == 0 { rng.below(3) } else { rng.below(9) }
-  if kind == 0 and rng.below(2) == 0 { return :constant(random_value(edit rng)) }
-  if kind <= 2 {
-    if nesting == 0 or (is_per_row and kind != 2) { return :column(pick(edit rng, columns)) }
-    if rng.below(3) == 0 {
-      own = pick(edit rng, examples.all())
-      return own.of(List.filled_by(own.arity, _ => random_formula(edit rng, 1, nesting - 1, true)))
-    }
-
-    argument = random_formula(edit rng, 2, nesting - 1, is_per_row: true)
-    return :aggregate(pick(edit rng, Builtin.all), argument)
-  }
-
-  a = random_formula(edit rng, depth - 1, nesting, is_per_row)
-  if kind == 3 { return :unary(pick(edit rng, Unary.all), a) }
-  b = random_formula(edit rng, depth - 1, nesting, is_per_row)
-  if kind == 4 {
-    return :choice(a, b, random_formula(edit rng, depth - 1, nesting, is_per_row))
-  }
-
-  :binary(pick(edit rng, Binary.all), a, b)
-}
-
-fn merged_at_random(
-  edit rng: Rng,
-  plan: Plan,
-  request: Request,
-  take replies: List<Reply>,
-) -> List<Reply> {
-  for _ in 0..rng.below(4) {
-    rng.shuffle(edit replies)
-    group = replies.split_off(rng.below(replies.size + 1))
-    replies.push(plan.merge(request, group))
-  }
-
-  replies
-}
 
 // A shard is sent, and computes, only what its round's partial values need.
 fn expect_no_waste(plan: Plan) {

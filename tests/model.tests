@@ -5,23 +5,66 @@ import ./fraction { Fraction }
 
 pub type Row = Map<Text, Fraction?>
 
-pub fn answer(formula: Formula, rows: [Row]) -> Fraction? { value(formula, Row(), rows) }
+pub type Cell = number(Fraction) | text(List<Char>) | missing
 
-fn value(formula: Formula, row: Row, rows: [Row]) -> Fraction? {
+// A row, and the keys that it has.
+pub data Keyed { keys: List<Cell>, row: Row }
+
+pub fn answer(formula: Formula, rows: [Row]) -> Fraction? {
+  group_answer(formula, [], rows.map(row => Keyed { keys: [], row }))
+}
+
+pub fn group_answer(formula: Formula, keys: [Cell], rows: [Keyed]) -> Fraction? {
+  value(formula, Keyed { keys, row: Row() }, rows)
+}
+
+pub fn key(formula: Formula, row: Row) -> Cell {
+  :number(value(formula, Keyed { keys: [], row }, []) else return :missing)
+}
+
+// The keys that some row has, in order.
+pub fn groups(rows: [Keyed]) -> List<List<Cell>> {
+  var found = List<List<Cell>>()
+  for row in rows { found.push_unique(row.keys) }
+
+  // A cell's rank is the number of cells, in any row, that are before it.
+  cells = rows.flat_map(row => row.keys)
+  found.sorted_by(keys => keys.map(cell => cells.count(other => is_before(other, cell))))
+}
+
+fn is_before(a: Cell, b: Cell) -> Bool {
+  match a {
+    :number(x) => if b is :number(y) { x.compare(y) < 0 } else { true }
+    :text(x) => if b is :text(y) { x < y } else { b is :missing }
+    :missing => false
+  }
+}
+
+fn value(formula: Formula, at: Keyed, rows: [Keyed], is_overall: Bool = false) -> Fraction? {
   match formula {
     :constant(number) => number.map(Fraction.of)
-    :column(name) => row[name]
-    :unary(operator, a) => unary(operator, value(a, row, rows))
-    :binary(operator, a, b) => binary(operator, value(a, row, rows), value(b, row, rows))
-    :choice(condition, a, b) =>
-      value(if is_true(value(condition, row, rows)) { a } else { b }, row, rows)
-    :aggregate(builtin, a) => aggregate(builtin, rows.filter_map(other => value(a, other, rows)))
+    :column(name) => at.row[name]
+    :unary(operator, a) => unary(operator, value(a, at, rows, is_overall))
+    :binary(operator, a, b) =>
+      binary(operator, value(a, at, rows, is_overall), value(b, at, rows, is_overall))
+    :choice(condition, a, b) => {
+      chosen = if is_true(value(condition, at, rows, is_overall)) { a } else { b }
+      value(chosen, at, rows, is_overall)
+    }
+    :aggregate(builtin, a) =>
+      aggregate(builtin, scope(at, rows, is_overall).filter_map(other => value(a, other, rows)))
     :own(name, arguments) => {
-      lists = rows.map(other => arguments.filter_map(a => value(a, other, rows)))
+      lists =
+        scope(at, rows, is_overall).map(other => arguments.filter_map(a => value(a, other, rows)))
       own(name, lists.filter(list => list.size == arguments.size))
     }
-    :over_all_rows(a) => value(a, row, rows)
+    :over_all_rows(a) => value(a, at, rows, is_overall: true)
   }
+}
+
+// The rows that an aggregate is over.
+fn scope(at: Keyed, rows: [Keyed], is_overall: Bool) -> List<Keyed> {
+  rows.filter(other => is_overall or other.keys == at.keys)
 }
 
 fn is_true(a: Fraction?) -> Bool { a is not none and a != Fraction(0) }
