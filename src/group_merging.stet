@@ -7,7 +7,12 @@ fn Plan.accepts_groups(self, request: Request, groups: GroupPartials?) -> Bool {
   given = groups else return not round.replies_by_group
   if not round.replies_by_group or given.digest != request.digest() { return false }
   part = round.group_part()
-  given.partials.all((keys, partials) => keys.size == @keys.size and @accepts(part, partials))
+  given.checked == @layout(part)
+    or given.partials.all((keys, partials) => keys.size == @keys.size and @accepts(part, partials))
+}
+
+fn Plan.layout(self, part: Round) -> Layout {
+  Layout { key_count: @keys.size, steps: part.partials.map(id => @steps[id]) }
 }
 
 // Merges the others into the first, and doesn't touch a group that only the first has.
@@ -25,5 +30,6 @@ fn Plan.merge_groups(self, part: Round, take all: List<GroupPartials>) -> GroupP
     total.partials[keys] = @merge_by_halves(part, lists)
   }
 
+  total.checked = @layout(part)
   total
 }

@@ -26,11 +26,30 @@ pub GroupValues is StandIn {
 }
 
 // The groups that some rows are in, and each one's values for a round's `partials_by_group` steps.
-pub data GroupPartials {
+pub type GroupPartials {
   // The digest of the request's GroupValues, if it had any.
-  digest: Text? = none,
-  partials: Map<Keys, List<Partial>>,
+  pub readonly digest: Text?,
+  pub readonly partials: Map<Keys, List<Partial>>,
+  // What every group is known to fit. Merging notes this, so that a running total's groups aren't
+  // all checked again for each batch. It's never sent, since it couldn't be trusted.
+  checked: Layout? = none,
 }
+
+// How many keys a group has, and the steps of its partial values.
+data Layout { key_count: Size, steps: List<Step> }
+
+pub fn GroupPartials.new(
+  take digest: Text?,
+  take partials: Map<Keys, List<Partial>>,
+) -> GroupPartials {
+  GroupPartials { digest, partials }
+}
+
+GroupPartials is Equal {
+  fn equals(self, other: Self) -> Bool { @digest == other.digest and @partials == other.partials }
+}
+
+pub GroupPartials is Json { skip checked }
 
 // What a reply repeats of its request.
 fn Request.without_groups(self) -> Request {

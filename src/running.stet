@@ -283,7 +283,7 @@ pub fn Plan.work(self, request: Request, name: Str, shard: Table) -> Reply fails
 
   if round.replies_by_group {
     (partials, by_group) = @work_by_group(request, shard)
-    groups = GroupPartials { digest: request.digest(), partials: by_group }
+    groups = GroupPartials(request.digest(), by_group)
     return Reply { request: request.without_groups(), shards, partials, groups }
   }
 
@@ -299,9 +299,7 @@ pub fn Plan.work(self, request: Request, name: Str, shard: Table) -> Reply fails
 fn Plan.empty_reply(self, request: Request, take shards: Set<Text>) -> Reply {
   round = @rounds[request.round]
   var reply = Reply { request: request.without_groups(), shards, partials: @empty_partials(round) }
-  if round.replies_by_group {
-    reply.groups = GroupPartials { digest: request.digest(), partials: Map() }
-  }
+  if round.replies_by_group { reply.groups = GroupPartials(request.digest(), Map()) }
 
   reply
 }

@@ -43,12 +43,7 @@ fn merge_with(
   groups[keys] = partials
 
   var replies = ["a", "c"].map(name => plan.work(request, name, table_of(visits_on(name))))
-  odd = Reply {
-    request,
-    shards: Set.of(["b"]),
-    partials: [],
-    groups: GroupPartials { partials: groups },
-  }
+  odd = Reply { request, shards: Set.of(["b"]), partials: [], groups: GroupPartials(none, groups) }
 
   replies.insert(at, odd)
   plan.merge(request, replies)
@@ -110,4 +105,20 @@ test "a message that has a group twice can't be read, even if it's spelled anoth
   message = json.encode(plan.work(first_request(plan), "a", shards()[0]))
   expect json.decode<Reply>(message.replace(`"20"`, `"30"`)) succeeds
   expect json.decode<Reply>(message.replace(`"20"`, each(`"10"`, `"20/2"`))) fails json.Error { .. }
+}
+
+test "groups that one plan has merged are still checked by another, and after JSON" {
+  (sums, counts) = (by_route(ms().sum()), by_route(ms().count()))
+  request = first_request(sums)
+  merged = sums.merge(request, [sums.work(request, "a", table_of([("/home", -1)]))])
+  other = each(counts, split([("a", ms().sum())], keys: [ms(), ms()]))
+  expect other.merge(first_request(other), [
+    Reply { ..merged, request: first_request(other) },
+  ]) fails :wrong_reply
+
+  message = json.encode(merged)
+  expect message.ends_with(`"groups":{"partials":[[[{"text":"/home"}],[{"reduced":"-1"}]]]}}`)
+  forged =
+    message.replace(`"-1"}]]]`, `null}]]],"checked":{"key_count":1,"steps":[{"reduce":["sum",1]}]}`)
+  expect sums.merge(request, [json.decode<Reply>(forged)]) fails :wrong_reply
 }
