@@ -2,7 +2,7 @@
 part of plan
 
 // Whether a reply's groups, which came from outside, can answer this request.
-fn Plan.accepts_groups(self, request: Request, groups: GroupPartials?) -> Bool {
+fn Plan.accepts_groups(self, request: Request, groups: Box<GroupPartials>?) -> Bool {
   round = @rounds[request.round]
   given = groups else return not round.replies_by_group
   if not round.replies_by_group or given.digest != request.digest() { return false }

@@ -38,11 +38,11 @@ pub fn Plan.run_by_group_on(self, shards: [Table]) -> List<Group> fails RunError
   @run_by_group("", [""], request => [@work_on_all(request, shards)])
 }
 
-fn sent_by_group(round: Round, groups: GroupSlots) -> GroupValues? {
+fn sent_by_group(round: Round, groups: GroupSlots) -> Frozen<GroupValues>? {
   if round.sent_by_group.is_empty() { return none }
   var sent = Map<Keys, List<Number?>>()
   for keys, slots in groups { sent[keys] = round.sent_by_group.map(id => slots[id]) }
-  GroupValues(sent)
+  Frozen.of(GroupValues(sent))
 }
 
 // Concludes what's overall as a plan without keys would, and then finishes each group.

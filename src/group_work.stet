@@ -14,9 +14,10 @@ fn Plan.work_by_group(
   var values = @constant_values()
   var overall = List<List<Partial>>(), groups = Map<Keys, List<Partial>>()
   for (keys, members) in take rows_by_group(@keys_of_rows(shard)).into_list() {
-    sent = request.values + sent_for(keys, request, round)
+    sent = copy request.values + sent_for(keys, request, round)
     load(whole, sent, edit values)
-    var partials = @work_by_halves(whole, sent, positions, shard, members, edit values)
+    var partials =
+      @work_by_halves(whole, sent, positions, shard, members, 0, members.size, edit values)
     groups[keys] = partials.split_off(round.partials.size)
     overall.push(partials)
   }

@@ -13,7 +13,7 @@ pub data Request is Json {
   // The values of that round's `sent` steps.
   values: List<Number?>,
   // Each group's values, if the round has `sent_by_group` steps.
-  groups: GroupValues? = none,
+  groups: Frozen<GroupValues>? = none,
 }
 
 // The partial values of some rows, which may be one shard's, a batch of those, or many shards'.
@@ -23,8 +23,9 @@ pub data Reply is Json {
   // The names of the shards that the rows came from. JSON that has a name twice can't be read.
   shards: Set<Text>,
   partials: List<Partial>,
-  // The groups that those rows are in, if the round replies by group.
-  groups: GroupPartials? = none,
+  // The groups that those rows are in, if the round replies by group. The Box keeps other
+  // replies small, and so quick to move.
+  groups: Box<GroupPartials>? = none,
 }
 
 pub type RunError =
@@ -283,15 +284,15 @@ pub fn Plan.work(self, request: Request, name: Str, shard: Table) -> Reply fails
 
   if round.replies_by_group {
     (partials, by_group) = @work_by_group(request, shard)
-    groups = GroupPartials(request.digest(), by_group)
+    groups = Box.of(GroupPartials(request.digest(), by_group))
     return Reply { request: request.without_groups(), shards, partials, groups }
   }
 
   var values = @constant_values()
   load(round, request.values, edit values)
   positions = round.per_row.map(id => column_position(@steps[id], shard))
-  every_row = List<Size>.filled_by(shard.rows.size, at => at)
-  partials = @work_by_halves(round, request.values, positions, shard, every_row, edit values)
+  partials =
+    @work_by_halves(round, request.values, positions, shard, none, 0, shard.rows.size, edit values)
   Reply { request, shards, partials }
 }
 
@@ -299,7 +300,9 @@ pub fn Plan.work(self, request: Request, name: Str, shard: Table) -> Reply fails
 fn Plan.empty_reply(self, request: Request, take shards: Set<Text>) -> Reply {
   round = @rounds[request.round]
   var reply = Reply { request: request.without_groups(), shards, partials: @empty_partials(round) }
-  if round.replies_by_group { reply.groups = GroupPartials(request.digest(), Map()) }
+  if round.replies_by_group {
+    reply.groups = Box.of(GroupPartials(request.digest(), Map()))
+  }
 
   reply
 }
@@ -307,47 +310,51 @@ fn Plan.empty_reply(self, request: Request, take shards: Set<Text>) -> Reply {
 // Up to this many rows are added one at a time, which is quickest while partial values are small.
 const block_size = 64
 
-// Returns the partial values of the shard's rows at some positions. A sum of fractions or a user's
-// state can grow with its rows, and adding every row to one total would then take quadratic time.
+// Returns the partial values of a range of a shard's rows, or of a group's, if `members` has their
+// positions. A sum of fractions or a user's state can grow with its rows, and adding every row to
+// one total would then take quadratic time.
 fn Plan.work_by_halves(
   self,
   round: Round,
   sent: [Number?],
   positions: [Size?],
   shard: Table,
-  members: [Size],
+  members: [Size]?,
+  start: Size,
+  end: Size,
   edit values: [Number?],
 ) -> List<Partial> {
   spec given = Given { steps: @steps, sent: round.sent, values: sent }
-  spec rows = shard.rows_at(members)
-  proved require round.is_runnable(@steps, @constants)
-  proved require every member in members { member < shard.rows.size }
+  spec rows = if members is some(listed) { shard.rows_at(listed) } else { shard.named_rows() }
+  proved require round.is_runnable(@steps, @constants) and start <= end <= rows.size
   proved require are_positions(@steps, round, positions, shard.columns)
   proved require given.is_loaded(@constants, values)
-  decreases members.size
+  decreases end - start
   claim given.is_loaded(@constants, values)
-  claim are_partials_of(given, round, result, rows)
+  claim are_partials_of(given, round, result, rows[start..end])
 
-  if members.size > block_size {
-    middle = members.size / 2
-    var partials = @work_by_halves(round, sent, positions, shard, members[..middle], edit values)
-    later = @work_by_halves(round, sent, positions, shard, members[middle..], edit values)
+  if end - start > block_size {
+    middle = start + (end - start) / 2
+    var partials =
+      @work_by_halves(round, sent, positions, shard, members, start, middle, edit values)
+    later = @work_by_halves(round, sent, positions, shard, members, middle, end, edit values)
     @merge_partials(round, edit partials, later)
-    proof halves_merge(given, round, rows, 0, middle, members.size)
+    proof halves_merge(given, round, rows, start, middle, end)
     return partials
   }
 
   var partials = @empty_partials(round)
-  for at, member in members {
+  for at in start..end {
     invariant given.is_loaded(@constants, values)
-    invariant are_partials_of(given, round, partials, rows[..at])
+    invariant are_partials_of(given, round, partials, rows[start..at])
 
+    row = shard.rows[if members is some(listed) { listed[at] } else { at }]
     spec before = values
-    @compute_row(round, positions, shard.rows[member], edit values)
+    @compute_row(round, positions, row, edit values)
     proof row_is_computed(given, round, @constants, positions, rows[at], before, values)
     @add_row(round, values, edit partials)
-    proof row_is_counted(given, round, @constants, values, rows[..at], rows[at])
-    prove rows[..at + 1] == rows[..at] + [rows[at]]
+    proof row_is_counted(given, round, @constants, values, rows[start..at], rows[at])
+    prove rows[start..at + 1] == rows[start..at] + [rows[at]]
   }
 
   partials
@@ -445,14 +452,18 @@ pub fn Plan.merge(self, request: Request, take replies: List<Reply>) -> Reply fa
 
     add_shards(edit shards, take reply.shards)
     partials.push(take reply.partials)
-    if take reply.groups is some(groups) { by_group.push(groups) }
+    if take reply.groups is some(groups) { by_group.push(take groups.value) }
   }
 
   Reply {
     request: repeated,
     shards,
     partials: @merge_by_halves(round, partials),
-    groups: if round.replies_by_group { @merge_groups(round.group_part(), by_group) } else { none },
+    groups: if round.replies_by_group {
+      Box.of(@merge_groups(round.group_part(), by_group))
+    } else {
+      none
+    },
   }
 }
 

@@ -43,7 +43,12 @@ fn merge_with(
   groups[keys] = partials
 
   var replies = ["a", "c"].map(name => plan.work(request, name, table_of(visits_on(name))))
-  odd = Reply { request, shards: Set.of(["b"]), partials: [], groups: GroupPartials(none, groups) }
+  odd = Reply {
+    request,
+    shards: Set.of(["b"]),
+    partials: [],
+    groups: Box.of(GroupPartials(none, groups)),
+  }
 
   replies.insert(at, odd)
   plan.merge(request, replies)

@@ -37,6 +37,6 @@ pub fn first_request(plan: Plan) -> Request {
 
 // Sends each of these routes the values in `sent`.
 pub fn second_request(plan: Plan, paths: [Str], sent: List<Number?> = [Number(15)]) -> Request {
-  groups = GroupValues(Map.of(paths, path => ([:text(path)], sent)))
+  groups = Frozen.of(GroupValues(Map.of(paths, path => ([:text(path)], sent))))
   Request { ..first_request(plan), round: 1, groups }
 }
