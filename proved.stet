@@ -127,6 +127,7 @@ pub fn run_over_network(
 
   // If each of them replies once in every round, in any order, only a missing column is refused.
   claim if fails
+      and plan.keys.size == 0
       and not has_repeat(shards)
       and every names in senders { is_permutation(names, shards) } {
     any _, table in tables { plan.may_lack_column(table) }

@@ -77,7 +77,9 @@ pub fn split(outputs: [(Str, Formula)], aggregates: [Aggregate] = [], keys: [For
     }
   }
 
-  claim if succeeds { result.declares(aggregates) }
+  claim if succeeds {
+    result.declares(aggregates) and result.keys.size == keys.size
+  }
 
   Plan(outputs, aggregates, keys)
 }

@@ -179,16 +179,19 @@ proof fn constants_are_right(plan: Plan, values: [Number?]) {
 
 proof fn round_is_concluded(
   plan: Plan,
+  request: Request,
   replies: [Reply],
   merged: Reply,
   before: [Number?],
   values: [Number?],
 ) {
-  spec request = merged.request
+  require plan.keys.size == 0, plan.is_request_from(request, before)
+  require plan.fits(request, merged), plan.is_merge_of(merged, replies)
 
-  require plan.is_request_from(request, before), plan.is_merge_of(merged, replies)
-  require is_finished(plan.steps, plan.rounds[request.round], merged.partials, before, values)
-  require plan.are_handed_over(plan.rounds[request.round], merged.partials, values)
+  spec round = plan.rounds[request.round]
+
+  require is_finished(plan.steps, round, merged.partials, before, values)
+  require plan.are_handed_over(round, merged.partials, values)
 
   claim every all: AllRows {
     if plan.covers(request, replies, all.rows)
@@ -203,96 +206,109 @@ proof fn round_is_concluded(
       }
     } by {
       right_replies_merge(plan, request, replies, division.groups)
-      values_stay_right(plan, merged, before, values, joined(division.groups), all.rows)
-      raw_answers_stay_right(plan, merged, before, values, joined(division.groups), all.rows)
+      rounds.round_without_keys(plan.nodes, request.round + 1, round)
+      ending = Ending {
+        done: request.round,
+        round,
+        given: plan.given(request),
+        merged: merged.partials,
+        before,
+        values,
+      }
+
+      slots_stay_right(plan, ending, joined(division.groups), all.rows)
     }
   }
 }
 
-proof fn values_stay_right(
-  plan: Plan,
-  merged: Reply,
+// The end of a round: how many came before it, what the shards were given and replied, and the
+// coordinator's slots before and after.
+spec data Ending {
+  done: Size,
+  round: Round,
+  given: Given,
+  merged: [Partial],
   before: [Number?],
   values: [Number?],
-  met: [Row],
-  rows: [Row],
-) {
-  spec request = merged.request
+}
 
-  require plan.is_request_from(request, before),
-    plan.is_reply_for(merged, met),
-    is_permutation(met, rows)
-  require is_finished(plan.steps, plan.rounds[request.round], merged.partials, before, values)
-  require are_right(plan.nodes, request.round, before, rows)
+// Whether the shards were sent what was in the slots, and the slots were then filled from the
+// partial values of these rows.
+spec fn Plan.is_ending(self, ending: Ending, rows: [Row]) -> Bool {
+  (round, given) = (ending.round, ending.given)
+  rounds.is_round(@nodes, ending.done + 1, round)
+    and ending.before.size == @steps.size
+    and given.steps == @steps
+    and given.sent == round.sent
+    and (every at, id in round.sent { value_at(at, given.values) == value_at(id, ending.before) })
+    and are_partials_of(given, round, ending.merged, rows)
+    and is_finished(@steps, round, ending.merged, ending.before, ending.values)
+    and @are_handed_over(round, ending.merged, ending.values)
+}
 
-  claim are_right(plan.nodes, request.round + 1, values, rows)
+proof fn slots_stay_right(plan: Plan, ending: Ending, met: [Row], rows: [Row]) {
+  require plan.is_ending(ending, met), is_permutation(met, rows)
+  require plan.is_right_after(ending.done, ending.before, rows)
+  claim plan.is_right_after(ending.done + 1, ending.values, rows)
 
-  (nodes, number) = (plan.nodes, request.round + 1)
-  round = plan.rounds[request.round]
-  prove every id in round.partials { is_answer(value_at(id, values), nodes[id].formula, rows) } by {
-    answers.partial_is_right(nodes, plan.given(request), number, round, id, met, rows)
+  values_stay_right(plan, ending, met, rows)
+  raw_answers_stay_right(plan, ending, met, rows)
+}
+
+proof fn values_stay_right(plan: Plan, ending: Ending, met: [Row], rows: [Row]) {
+  require plan.is_ending(ending, met), is_permutation(met, rows)
+  require are_right(plan.nodes, ending.done, ending.before, rows)
+  claim are_right(plan.nodes, ending.done + 1, ending.values, rows)
+
+  (nodes, number, values) = (plan.nodes, ending.done + 1, ending.values)
+  prove every id in ending.round.partials {
+    is_answer(value_at(id, values), nodes[id].formula, rows)
+  } by {
+    answers.partial_is_right(nodes, ending.given, number, ending.round, id, met, rows)
   }
 
   answers.round_is_right(nodes, plan.steps, number, values, rows)
 }
 
-proof fn raw_answers_stay_right(
-  plan: Plan,
-  merged: Reply,
-  before: [Number?],
-  values: [Number?],
-  met: [Row],
-  rows: [Row],
-) {
-  spec request = merged.request
-
-  require plan.is_request_from(request, before),
-    plan.is_reply_for(merged, met),
-    is_permutation(met, rows)
-  require is_finished(plan.steps, plan.rounds[request.round], merged.partials, before, values)
-  require plan.are_handed_over(plan.rounds[request.round], merged.partials, values)
-  require plan.is_right_after(request.round, before, rows)
-
+proof fn raw_answers_stay_right(plan: Plan, ending: Ending, met: [Row], rows: [Row]) {
+  require plan.is_ending(ending, met), is_permutation(met, rows)
+  require plan.is_right_after(ending.done, ending.before, rows)
   claim every id, node in plan.nodes {
-    if not node.is_per_row and node.rounds_needed <= request.round + 1 {
-      plan.is_raw_answer(id, values[id], rows)
+    if not node.is_per_row and node.rounds_needed <= ending.done + 1 {
+      plan.is_raw_answer(id, ending.values[id], rows)
     }
   }
 
-  round = plan.rounds[request.round]
-  prove every id in round.finishing { plan.is_raw_answer(id, values[id], rows) } by {
-    raw_answer_is_right(plan, merged, id, values[id], met, rows)
+  prove every id in ending.round.finishing { plan.is_raw_answer(id, ending.values[id], rows) } by {
+    raw_answer_is_right(plan, ending, id, ending.values[id], met, rows)
   }
 }
 
 proof fn raw_answer_is_right(
   plan: Plan,
-  merged: Reply,
+  ending: Ending,
   id: StepId,
   answer: Number?,
   met: [Row],
   rows: [Row],
 ) {
-  spec given = plan.given(merged.request)
-
-  require plan.is_reply_for(merged, met),
+  require plan.is_ending(ending, met),
     is_permutation(met, rows),
-    answers.is_well_informed(given, plan.nodes, rows)
-  require plan.is_handed_over(plan.rounds[merged.request.round], merged.partials, id, answer)
+    answers.is_well_informed(ending.given, plan.nodes, rows)
+  require plan.is_handed_over(ending.round, ending.merged, id, answer)
 
   claim plan.is_raw_answer(id, answer, rows)
 
-  round = plan.rounds[merged.request.round]
   if plan.steps.get(id) is some(:finish(name, input))
       and plan.catalog.is_raw(name)
-      and round.partials.find(input) is some(at) {
+      and ending.round.partials.find(input) is some(at) {
     arguments = answers.formulas_at(plan.nodes, plan.steps[input].operands())
-    if answers.are_built_in(arguments) and merged.partials[at].summary() is :raw(kept) {
+    if answers.are_built_in(arguments) and ending.merged[at].summary() is :raw(kept) {
       answers.raw_values_are_right(
         plan.nodes,
-        given,
-        merged.request.round + 1,
-        round,
+        ending.given,
+        ending.done + 1,
+        ending.round,
         input,
         met,
         rows,

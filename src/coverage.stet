@@ -104,6 +104,7 @@ pub proof fn one_reply_from_each(
   spec groups = senders.map(name => held_by(name, tables))
 
   require plan.could_send(request),
+    not plan.is_by_group(request),
     plan.are_replies_for(request, replies, groups),
     not has_repeat(listed)
   require every at, reply in replies { reply.shards.keys() == [senders[at]] }

@@ -55,6 +55,15 @@ pub type Graph { pub readonly nodes: List<Node> = [], ids: Map<(Step, Bool), Ste
     every name: Text { gathers_for(@nodes, name) == gathers_for(old @nodes, name) }
   }
 
+// Whether all the values that come from aggregates are by group, or else none is.
+pub spec fn has_one_scope(nodes: [Node], by_group: Bool) -> Bool {
+  every node in nodes { node.has_scope(by_group) }
+}
+
+spec fn Node.has_scope(self, by_group: Bool) -> Bool {
+  @is_by_group == (by_group and not @is_per_row and @rounds_needed > 0)
+}
+
 // Whether the aggregate of this name is finished from raw values.
 pub spec fn gathers_for(nodes: [Node], name: Text) -> Bool {
   any node in nodes { finishes_raw(node.step, nodes, name) }
@@ -114,6 +123,7 @@ pub spec fn is_well_placed(nodes: [Node]) -> Bool {
   every id, node in nodes {
     (if node.step.is_partial() { not node.is_per_row and node.rounds_needed > 0 })
       and (if node.step is :column(_) { node.is_per_row })
+      and (if node.is_by_group { not node.is_per_row and node.rounds_needed > 0 })
       and every input: StepId {
         if node.step.reads(input) { input < id and can_follow(node, nodes[input]) }
       }
@@ -175,6 +185,7 @@ pub fn Graph.add_formula(
   has_keys: Bool = false,
 ) -> StepId fails AggregateError {
   claim if succeeds { computes(@nodes, result, formula) }
+  claim if not has_keys and has_one_scope(old @nodes, false) { has_one_scope(@nodes, false) }
   claim if succeeds {
     every name: Text {
       gathers_for(@nodes, name)
@@ -190,6 +201,7 @@ pub fn Graph.add_formula(
   for at, part in parts {
     invariant builds(parts[at..], stack, formula)
     invariant computes_all(@nodes, waiting, stack)
+    invariant if not has_keys and has_one_scope(old @nodes, false) { has_one_scope(@nodes, false) }
     invariant every name: Text {
       gathers_for(@nodes, name)
         == (gathers_for(old @nodes, name)
@@ -212,6 +224,7 @@ fn Graph.add_part(
   by_group: Bool,
 ) -> StepId {
   proved require computes_all(@nodes, inputs, part.children())
+  claim if has_one_scope(old @nodes, by_group) { has_one_scope(@nodes, by_group) }
   claim if succeeds { computes(@nodes, result, part) } by {
     if part is :aggregate(builtin, argument) {
       rewriting.argument_is_replaced(builtin, (old @nodes)[inputs[0]].formula, argument)
@@ -238,6 +251,7 @@ fn Graph.add_part(
 }
 
 fn Graph.add_own(edit self, aggregate: Aggregate, inputs: [StepId], by_group: Bool) -> StepId {
+  claim if has_one_scope(old @nodes, by_group) { has_one_scope(@nodes, by_group) }
   claim result < @nodes.size and @nodes[result].formula is :own(_, _)
   claim finishes(@nodes, result, aggregate.name) is some(ids)
     and ids == inputs
@@ -258,6 +272,7 @@ fn Graph.add_own(edit self, aggregate: Aggregate, inputs: [StepId], by_group: Bo
 fn Graph.add_builtin(edit self, builtin: Builtin, input: StepId, by_group: Bool) -> StepId {
   proved require input < @nodes.size
   spec x = (old @nodes)[input].formula
+  claim if has_one_scope(old @nodes, by_group) { has_one_scope(@nodes, by_group) }
   claim computes(@nodes, result, :aggregate(builtin, x)) by { rewriting.mean_is_rewritten(x) }
 
   match builtin {
@@ -280,6 +295,7 @@ fn Graph.add_builtin(edit self, builtin: Builtin, input: StepId, by_group: Bool)
 fn Graph.add_variance(edit self, input: StepId, by_group: Bool, is_sample: Bool) -> StepId {
   proved require input < @nodes.size
   spec x = (old @nodes)[input].formula
+  claim if has_one_scope(old @nodes, by_group) { has_one_scope(@nodes, by_group) }
   claim computes(
     @nodes,
     result,
@@ -310,6 +326,10 @@ fn Graph.add_binary(edit self, operator: Binary, left: StepId, right: StepId) ->
   proved require left < @nodes.size and right < @nodes.size
   spec a = (old @nodes)[left].formula
   spec b = (old @nodes)[right].formula
+  claim every scope: Bool {
+    if has_one_scope(old @nodes, scope) { has_one_scope(@nodes, scope) }
+  }
+
   claim left < result and right < result and result < @nodes.size
   claim @nodes[result].formula
     == if operator.commutes and right < left {
@@ -330,6 +350,12 @@ fn Graph.add_binary(edit self, operator: Binary, left: StepId, right: StepId) ->
 fn Graph.add(edit self, take step: Step, by_group: Bool = false) -> StepId {
   claim result < @nodes.size and @nodes[result].step == step
   claim @nodes[result].formula == written_out(step, old @nodes)
+  claim every scope: Bool {
+    if has_one_scope(old @nodes, scope) and (scope == by_group or not step.is_partial()) {
+      has_one_scope(@nodes, scope)
+    }
+  }
+
   claim every name: Text {
     gathers_for(@nodes, name)
       == (gathers_for(old @nodes, name) or finishes_raw(step, old @nodes, name))
@@ -346,9 +372,17 @@ fn Graph.add(edit self, take step: Step, by_group: Bool = false) -> StepId {
 
 // Works out where and when a step can run, from its inputs.
 fn placed(take step: Step, nodes: [Node], by_group: Bool) -> Node {
+  proved require is_well_placed(nodes)
   claim result.step == old step and result.formula == written_out(step, nodes)
   claim if result.step.is_partial() { not result.is_per_row and result.rounds_needed > 0 }
   claim if result.step is :column(_) { result.is_per_row }
+  claim if result.is_by_group { not result.is_per_row and result.rounds_needed > 0 }
+  claim every scope: Bool {
+    if has_one_scope(nodes, scope) and (scope == by_group or not result.step.is_partial()) {
+      result.has_scope(scope)
+    }
+  }
+
   claim every input: StepId {
     if result.step.reads(input) { input < nodes.size and can_follow(result, nodes[input]) }
   }
@@ -360,6 +394,10 @@ fn placed(take step: Step, nodes: [Node], by_group: Bool) -> Node {
       done < nodes.size
         and nodes[done].rounds_needed <= rounds_needed
         and (is_per_row or not nodes[done].is_per_row)
+    }
+
+    invariant is_per_row or rounds_needed == 0 or any done in inputs[..at] {
+      done < nodes.size and not nodes[done].is_per_row and nodes[done].rounds_needed > 0
     }
 
     is_per_row = is_per_row or nodes[input].is_per_row

@@ -3,33 +3,114 @@ part of plan
 
 // Whether a reply's groups, which came from outside, can answer this request.
 fn Plan.accepts_groups(self, request: Request, groups: Box<GroupPartials>?) -> Bool {
+  proved require @could_send(request)
+  claim result == @groups_fit(request, groups)
+
   round = @rounds[request.round]
   given = groups else return not round.replies_by_group
   if not round.replies_by_group or given.digest != request.digest() { return false }
-  part = round.group_part()
-  given.checked == @layout(part)
-    or given.partials.all((keys, partials) => keys.size == @keys.size and @accepts(part, partials))
+  if given.checked == @layout(round) { return true }
+  for keys, partials in given.partials {
+    if keys.size != @keys.size or not @accepts(round.partials_by_group, partials) { return false }
+  }
+
+  true
 }
 
-fn Plan.layout(self, part: Round) -> Layout {
-  Layout { key_count: @keys.size, steps: part.partials.map(id => @steps[id]) }
+fn Plan.layout(self, round: Round) -> Layout {
+  proved require every id in round.partials_by_group { id < @steps.size }
+  claim every groups: PartialsByGroup { result.fits(groups) == @all_groups_fit(round, groups) }
+
+  Layout { key_count: @keys.size, steps: round.partials_by_group.map(id => @steps[id]) }
 }
 
 // Merges the others into the first, and doesn't touch a group that only the first has.
-fn Plan.merge_groups(self, part: Round, take all: List<GroupPartials>) -> GroupPartials {
-  var total = all.remove(0), gathered = Map<Keys, List<List<Partial>>>()
-  for other in take all {
-    for (keys, partials) in take (take other.partials).into_list() {
-      gathered.get_or_insert(keys, []).push(partials)
+fn Plan.merge_groups(self, round: Round, take all: List<PartialsByGroup>) -> PartialsByGroup {
+  proved require all.size > 0 and every groups in all { @all_groups_fit(round, groups) }
+  claim @all_groups_fit(round, result)
+
+  var total = all.remove(0)
+  for (keys, later) in take gathered(all).into_list() {
+    invariant @all_groups_fit(round, total)
+
+    var lists = later
+    if total.swap_remove(keys) is some(first) { lists.insert(0, first) }
+    total[keys] = @merge_by_halves(round.partials_by_group, lists)
+  }
+
+  total
+}
+
+// Returns the partial values that each group has, in each of the replies that has it.
+fn gathered(take all: List<PartialsByGroup>) -> Map<Keys, List<List<Partial>>> {
+  claim every keys: Keys {
+    if result.get(keys) is some(lists) {
+      lists.size > 0 and lists == lists_for(keys, old all)
+    } else {
+      lists_for(keys, old all).size == 0
     }
   }
 
-  for (keys, later) in take gathered.into_list() {
-    var lists = later
-    if total.partials.swap_remove(keys) is some(first) { lists.insert(0, first) }
-    total.partials[keys] = @merge_by_halves(part, lists)
+  var found = Map<Keys, List<List<Partial>>>()
+  for at, groups in take all {
+    invariant every _, lists in found { lists.size > 0 }
+    invariant every keys: Keys {
+      (found.get(keys) else []) == lists_for(keys, (old all)[..at])
+    }
+
+    add_to_each(edit found, groups)
   }
 
-  total.checked = @layout(part)
-  total
+  found
+}
+
+fn add_to_each(edit found: Map<Keys, List<List<Partial>>>, take groups: PartialsByGroup) {
+  claim every keys: Keys {
+    if (old groups).get(keys) is some(partials) {
+      found.get(keys) is some(lists) and lists == ((old found).get(keys) else []) + [partials]
+    } else {
+      found.get(keys) == (old found).get(keys)
+    }
+  }
+
+  for at, (its_keys, its_partials) in take groups.into_list() {
+    invariant every keys: Keys {
+      if (old groups).position(keys) is some(position) and position < at {
+        found.get(keys) is some(lists)
+          and lists == ((old found).get(keys) else []) + [(old groups)[keys]]
+      } else {
+        found.get(keys) == (old found).get(keys)
+      }
+    }
+
+    found.get_or_insert(its_keys, []).push(its_partials)
+  }
+}
+
+// The rest of this file is for the proofs.
+
+spec fn Plan.groups_fit(self, request: Request, groups: Box<GroupPartials>?) -> Bool {
+  round = @rounds.get(request.round) else return false
+  given = groups else return not round.replies_by_group
+  round.replies_by_group
+    and given.digest == request.digest()
+    and @all_groups_fit(round, given.partials)
+}
+
+// Whether each group has a value for each key, and a possible one for each partial step.
+spec fn Plan.all_groups_fit(self, round: Round, groups: PartialsByGroup) -> Bool {
+  every keys, partials in groups {
+    keys.size == @keys.size and all_fit(@steps, round.partials_by_group, partials)
+  }
+}
+
+// One group's partial values, in each of the replies that has it.
+spec fn lists_for(keys: Keys, all: [PartialsByGroup]) -> [List<Partial>] {
+  claim every list in result {
+    any groups in all { groups.get(keys) == list }
+  }
+
+  last = all.last() else return []
+  before = lists_for(keys, all[..all.size - 1])
+  if last.get(keys) is some(partials) { before + [partials] } else { before }
 }

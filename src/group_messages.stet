@@ -25,31 +25,49 @@ pub GroupValues is StandIn {
   fn from_stand_in(take values: Map<Keys, List<Number?>>) -> GroupValues? { GroupValues(values) }
 }
 
+type PartialsByGroup = Map<Keys, List<Partial>>
+
 // The groups that some rows are in, and each one's values for a round's `partials_by_group` steps.
 pub type GroupPartials {
   // The digest of the request's GroupValues, if it had any.
   pub readonly digest: Text?,
-  pub readonly partials: Map<Keys, List<Partial>>,
+  pub readonly partials: PartialsByGroup,
   // What every group is known to fit. Merging notes this, so that a running total's groups aren't
   // all checked again for each batch. It's never sent, since it couldn't be trusted.
   checked: Layout? = none,
 }
+  claim if @checked is some(layout) { layout.fits(@partials) }
 
 // How many keys a group has, and the steps of its partial values.
 data Layout { key_count: Size, steps: List<Step> }
 
-pub fn GroupPartials.new(
-  take digest: Text?,
-  take partials: Map<Keys, List<Partial>>,
-) -> GroupPartials {
+spec fn Layout.fits(self, groups: PartialsByGroup) -> Bool {
+  every keys, partials in groups {
+    keys.size == @key_count
+      and partials.size == @steps.size
+      and every at, step in @steps { summary.fits(step, partials[at].summary()) }
+  }
+}
+
+pub fn GroupPartials.new(take digest: Text?, take partials: PartialsByGroup) -> GroupPartials {
   GroupPartials { digest, partials }
 }
+
+fn GroupPartials.into_partials(take self) -> PartialsByGroup { take @partials }
 
 GroupPartials is Equal {
   fn equals(self, other: Self) -> Bool { @digest == other.digest and @partials == other.partials }
 }
 
-pub GroupPartials is Json { skip checked }
+data SentPartials { digest: Text?, partials: PartialsByGroup }
+
+pub GroupPartials is StandIn {
+  fn stand_in(self) -> SentPartials { SentPartials { digest: @digest, partials: @partials } }
+
+  fn from_stand_in(take sent: SentPartials) -> GroupPartials? {
+    GroupPartials(take sent.digest, take sent.partials)
+  }
+}
 
 // What a reply repeats of its request.
 fn Request.without_groups(self) -> Request {

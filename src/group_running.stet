@@ -19,6 +19,8 @@ pub fn Plan.run_by_group<E>(
   if @keys.is_empty() { fail :no_keys }
   var values = @constant_values(), groups = GroupSlots()
   for position, round in @rounds {
+    invariant values.size == @steps.size and every _, slots in groups { slots.size == @steps.size }
+
     request = Request {
       run: name,
       plan: @fingerprint,
@@ -54,24 +56,48 @@ fn Plan.conclude_by_group(
   edit values: [Number?],
   edit groups: GroupSlots,
 ) fails RunError {
+  proved require @is_request_from(request, values)
+  proved require every _, slots in groups { slots.size == @steps.size }
+  claim every _, slots in groups { slots.size == @steps.size }
+
   round = @rounds[request.round]
-  var merged = @conclude_round(request, listed, replies, edit values)
+  merged = @conclude_round(request, listed, replies, edit values)
   if @rounds[..request.round].any(earlier => earlier.replies_by_group) {
     if round.replies_by_group { refuse_changed(groups, merged) }
   } else {
     for keys, _ in merged { groups[keys] = copy values }
   }
 
+  @finish_groups(round, values, merged, edit groups)
+}
+
+fn Plan.finish_groups(
+  self,
+  round: Round,
+  values: [Number?],
+  take merged: PartialsByGroup,
+  edit groups: GroupSlots,
+) {
+  proved require @rounds.has(round) and @all_groups_fit(round, merged)
+  proved require every _, slots in groups { slots.size == @steps.size }
+  claim every _, slots in groups { slots.size == @steps.size }
+
   (for_all, part) = (round.partials + round.finishing, round.group_part())
   for keys, edit slots in groups {
+    invariant @all_groups_fit(round, merged)
+
     for id in for_all { slots[id] = values[id] }
-    partials = if round.replies_by_group { replace(edit merged[keys], []) } else { [] }
+    var partials = List<Partial>()
+    if round.replies_by_group {
+      partials = merged.swap_remove(keys) else panic("the groups were compared")
+    }
+
     @finish_round(part, partials, edit slots)
   }
 }
 
 // If the groups have changed between rounds, so have the rows, and no answer would be right.
-fn refuse_changed(known: GroupSlots, merged: Map<Keys, List<Partial>>) fails RunError {
+fn refuse_changed(known: GroupSlots, merged: PartialsByGroup) fails RunError {
   for keys, _ in merged {
     if not known.has(keys) { fail :new_group(keys) }
   }

@@ -15,7 +15,7 @@ import sha256
 import ./aggregate { Aggregate, AggregateError, Catalog, is_declared_raw }
 import ./answers { are_right, is_answer, is_graph }
 import ./formula { Formula }
-import ./graph { Graph, Node, Step, StepId, computes, gathers_for }
+import ./graph { Graph, Node, Step, StepId, computes, gathers_for, has_one_scope }
 import ./keys { KeyValue, Keys, in_order }
 import ./meaning { Row }
 import ./number { Number, value_of }
@@ -58,7 +58,11 @@ pub type Plan {
   claim rounds.computes_partials_once(@steps, @rounds)
   claim every round in @rounds { round.has_its_inputs(@steps, @constants) }
   claim rounds.are_self_contained(@steps, @constants)
-  claim every round in @rounds { round.is_runnable(@steps, @constants) }
+  claim every round in @rounds { round.is_sound(@steps, @constants) }
+  claim rounds.need_only_a_row(@steps, @constants, @key_steps)
+  claim if @keys.size == 0 {
+    has_one_scope(@nodes, false) and every round in @rounds { not round.replies_by_group }
+  }
   claim rounds.sends_only_finished(@rounds)
   claim is_graph(@nodes, @steps) and rounds.is_schedule(@nodes, @constants, @rounds)
   claim every _, id in @outputs { id < @nodes.size and not @nodes[id].is_per_row }
@@ -113,14 +117,19 @@ pub fn Plan.new(
     }
   }
 
-  claim if succeeds { result.declares(aggregates) }
+  claim if succeeds {
+    result.declares(aggregates) and result.keys.size == key_formulas.size
+  }
 
   catalog = Catalog(aggregates)
   var graph = Graph(), outputs = Map<Text, StepId>()
   keys = add_keys(edit graph, key_formulas, catalog)
+  spec key_nodes = graph.nodes
   key_steps = rounds.key_steps(graph.nodes)
   has_keys = not keys.is_empty()
   for at, (name, formula) in formulas {
+    invariant key_nodes.is_prefix_of(graph.nodes)
+      and (has_keys or has_one_scope(graph.nodes, false))
     invariant every _, id in outputs { id < graph.nodes.size and not graph.nodes[id].is_per_row }
     invariant every (done, its_formula) in formulas[..at] {
       outputs.get(done) is some(id) and computes(graph.nodes, id, its_formula)
@@ -162,10 +171,21 @@ pub fn Plan.new(
 
 fn add_keys(edit graph: Graph, formulas: [Formula], catalog: Catalog) -> List<StepId>
     fails SplitError | AggregateError {
+  proved require graph.nodes.size == 0
+  claim if succeeds {
+    result.size == formulas.size
+      and (every at, id in result { computes(graph.nodes, id, formulas[at]) })
+      and every node in graph.nodes { node.rounds_needed == 0 }
+  }
+
   var keys = List<StepId>()
   for at, formula in formulas {
+    invariant keys.size == at
+      and every done, id in keys { computes(graph.nodes, id, formulas[done]) }
+    invariant every node in graph.nodes { node.rounds_needed == 0 }
+
     id = graph.add_formula(formula, catalog)
-    if graph.nodes[id].rounds_needed > 0 { fail :aggregate_in_key(at) }
+    if graph.nodes.any(node => node.rounds_needed > 0) { fail :aggregate_in_key(at) }
     keys.push(id)
   }
 

@@ -132,6 +132,13 @@ pub proof fn rows_are_possible(reduction: Reduction, values: [Rational?]) {
   rational.forms_are_whole(whole_ratio(present(values).size))
 }
 
+pub proof fn merging_is_possible(reduction: Reduction, a: Rational?, b: Rational?) {
+  require reduction.is_possible(a), reduction.is_possible(b)
+  claim reduction.is_possible(reduction.merged(a, b))
+
+  if reduction == :count and a is some(x) and b is some(y) { rational.counts_add(x, y) }
+}
+
 pub proof fn row_is_added(reduction: Reduction, values: [Rational?], value: Rational?) {
   claim reduction.of_rows(values + [value])
     == reduction.merged(reduction.of_rows(values), reduction.of_one_row(value))

@@ -7,6 +7,24 @@ pub spec fn Plan.could_send(self, request: Request) -> Bool {
   request.plan == @fingerprint
     and @rounds.get(request.round) is some(round)
     and request.values.size == round.sent.size
+    and (request.groups is none) == (round.sent_by_group.size == 0)
+}
+
+pub spec fn Plan.is_by_group(self, request: Request) -> Bool {
+  @rounds.get(request.round) is some(round) and round.replies_by_group
+}
+
+// Whether a reply repeats all of this request but its groups.
+pub spec fn Reply.is_to(self, request: Request) -> Bool {
+  @request.run == request.run
+    and @request.plan == request.plan
+    and @request.round == request.round
+    and @request.values == request.values
+    and @request.groups is none
+}
+
+spec fn Reply.by_group(self) -> PartialsByGroup {
+  if @groups is some(groups) { groups.partials } else { Map() }
 }
 
 // Whether a shard has rows, but not a column of numbers that the request's round computes with.
@@ -16,17 +34,20 @@ pub spec fn Plan.lacks_column(self, request: Request, shard: Table) -> Bool {
   }
 }
 
-// Whether a reply has the partial values that these rows should give for its request.
+// Whether a reply has the partial values that these rows should give for its request, in a
+// round that doesn't reply by group.
 pub spec fn Plan.is_reply_for(self, reply: Reply, rows: [Row]) -> Bool {
   @rounds.get(reply.request.round) is some(round)
+    and reply.groups is none
     and are_partials_of(@given(reply.request), round, reply.partials, rows)
 }
 
 // Whether a reply is to this request, and has one possible value for each of its partial steps.
 pub spec fn Plan.fits(self, request: Request, reply: Reply) -> Bool {
-  reply.request == request
+  reply.is_to(request)
+    and @groups_fit(request, reply.groups)
     and @rounds.get(request.round) is some(round)
-    and all_fit(@steps, round, reply.partials)
+    and all_fit(@steps, round.partials, reply.partials)
 }
 
 pub spec fn Plan.all_answer(self, request: Request, replies: [Reply]) -> Bool {
@@ -35,7 +56,7 @@ pub spec fn Plan.all_answer(self, request: Request, replies: [Reply]) -> Bool {
 
 pub spec fn Plan.is_merge_of(self, merged: Reply, replies: [Reply]) -> Bool {
   @rounds.get(merged.request.round) is some(round)
-    and are_merged(@steps, round, merged.partials, partials_in(replies))
+    and are_merged(@steps, round.partials, merged.partials, partials_in(replies))
 }
 
 spec fn partials_in(replies: [Reply]) -> [List<Partial>] { replies.map(reply => reply.partials) }
@@ -48,19 +69,19 @@ spec fn Plan.given(self, request: Request) -> Given {
   }
 }
 
-spec fn all_fit(steps: [Step], round: Round, partials: [Partial]) -> Bool {
-  partials.size == round.partials.size and every at, id in round.partials {
+spec fn all_fit(steps: [Step], ids: [StepId], partials: [Partial]) -> Bool {
+  partials.size == ids.size and every at, id in ids {
     id < steps.size and summary.fits(steps[id], partials[at].summary())
   }
 }
 
 spec fn are_merged(
   steps: [Step],
-  round: Round,
+  ids: [StepId],
   partials: [Partial],
   lists: [List<Partial>],
 ) -> Bool {
-  partials.size == round.partials.size and every at, id in round.partials {
+  partials.size == ids.size and every at, id in ids {
     id < steps.size and partials[at].summary() == merge_of(steps[id], at, lists)
   }
 }
@@ -78,20 +99,62 @@ spec fn merge_of(step: Step, at: Int, lists: [List<Partial>]) -> Summary {
   }
 }
 
-proof fn one_list_is_its_merge(steps: [Step], round: Round, lists: [List<Partial>]) {
-  require lists.size == 1, all_fit(steps, round, lists[0])
-  claim are_merged(steps, round, lists[0], lists)
+proof fn right_values_fit(given: Given, round: Round, partials: [Partial], rows: [Row]) {
+  require are_partials_of(given, round, partials, rows)
+  claim all_fit(given.steps, round.partials, partials)
 
-  prove every at, id in round.partials {
-    merge_of(steps[id], at, lists) == lists[0][at].summary()
+  prove every id in round.partials {
+    summary.fits(given.steps[id], given.partial(given.steps[id], rows))
   } by {
+    shard_meaning.partial_fits(given, given.steps[id], rows)
+  }
+}
+
+// So a merged reply is never refused further on.
+proof fn merged_values_fit(
+  steps: [Step],
+  ids: [StepId],
+  partials: [Partial],
+  lists: [List<Partial>],
+) {
+  require every list in lists { all_fit(steps, ids, list) }
+  require are_merged(steps, ids, partials, lists)
+  claim all_fit(steps, ids, partials)
+
+  prove every at, id in ids { summary.fits(steps[id], merge_of(steps[id], at, lists)) } by {
+    merged_value_fits(steps[id], at, lists)
+  }
+}
+
+proof fn merged_value_fits(step: Step, at: Int, lists: [List<Partial>]) {
+  require every list in lists {
+    list.get(at) is some(partial) and summary.fits(step, partial.summary())
+  }
+
+  decreases lists.size
+  claim summary.fits(step, merge_of(step, at, lists))
+
+  if lists.last() is some(last) {
+    before = lists[..lists.size - 1]
+    merged_value_fits(step, at, before)
+    summary.merging_fits(step, merge_of(step, at, before), last[at].summary())
+  } else {
+    summary.rows_fit(step, [])
+  }
+}
+
+proof fn one_list_is_its_merge(steps: [Step], ids: [StepId], lists: [List<Partial>]) {
+  require lists.size == 1, all_fit(steps, ids, lists[0])
+  claim are_merged(steps, ids, lists[0], lists)
+
+  prove every at, id in ids { merge_of(steps[id], at, lists) == lists[0][at].summary() } by {
     summary.empty_changes_nothing(steps[id], lists[0][at].summary())
   }
 }
 
-proof fn both_halves_merge(steps: [Step], round: Round, a: [List<Partial>], b: [List<Partial>]) {
-  require b.size > 0, every list in b { all_fit(steps, round, list) }
-  claim every at, id in round.partials {
+proof fn both_halves_merge(steps: [Step], ids: [StepId], a: [List<Partial>], b: [List<Partial>]) {
+  require b.size > 0, every list in b { all_fit(steps, ids, list) }
+  claim every at, id in ids {
     step = steps[id]
     merge_of(step, at, a + b) == summary.merged(step, merge_of(step, at, a), merge_of(step, at, b))
   } by {
@@ -125,9 +188,8 @@ pub spec fn Plan.are_replies_for(
   replies: [Reply],
   groups: [[Row]],
 ) -> Bool {
-  replies.size == groups.size and every at, reply in replies {
-    reply.request == request and @is_reply_for(reply, groups[at])
-  }
+  replies.size == groups.size
+    and every at, reply in replies { reply.is_to(request) and @is_reply_for(reply, groups[at]) }
 }
 
 pub spec fn joined(groups: [[Row]]) -> [Row] {
@@ -139,7 +201,9 @@ pub spec fn joined(groups: [[Row]]) -> [Row] {
 // are one shard's batches, and merge to the reply that's right for all those rows. That can be
 // merged again, so this covers a tree of any shape.
 pub proof fn merging_joins_rows(plan: Plan, request: Request, replies: [Reply], groups: [[Row]]) {
-  require plan.could_send(request), plan.are_replies_for(request, replies, groups)
+  require plan.could_send(request),
+    not plan.is_by_group(request),
+    plan.are_replies_for(request, replies, groups)
   claim if plan.merge(request, replies) fails { not has_no_double(replies) }
   claim if plan.merge(request, replies) returns merged { plan.is_reply_for(merged, joined(groups)) }
   claim every name: Text {
@@ -156,7 +220,9 @@ pub proof fn merging_joins_rows(plan: Plan, request: Request, replies: [Reply], 
 }
 
 proof fn right_replies_merge(plan: Plan, request: Request, replies: [Reply], groups: [[Row]]) {
-  require plan.could_send(request), plan.are_replies_for(request, replies, groups)
+  require plan.could_send(request),
+    not plan.is_by_group(request),
+    plan.are_replies_for(request, replies, groups)
 
   spec round = plan.rounds[request.round]
   spec given = plan.given(request)

@@ -1,5 +1,5 @@
 // Decides which of a graph's steps run in each round, and where.
-import ./graph { Node, Step, StepId, is_well_placed }
+import ./graph { Node, Step, StepId, has_one_scope, is_well_placed }
 
 // One trip to the shards and back. The lists are in the order that the work is done.
 pub data Round {
@@ -34,34 +34,55 @@ internal fn Round.whole(self) -> Round {
 internal fn Round.group_part(self) -> Round {
   Round {
     sent: @sent_by_group,
-    per_row: [],
+    per_row: @per_row,
     partials: @partials_by_group,
     finishing: @finishing_by_group,
   }
+}
+
+// These three are of either kind of value, by group or for all.
+pub spec fn Round.sends(self, id: StepId) -> Bool { @sent.has(id) or @sent_by_group.has(id) }
+
+pub spec fn Round.gathers(self, id: StepId) -> Bool {
+  @partials.has(id) or @partials_by_group.has(id)
+}
+
+pub spec fn Round.finishes(self, id: StepId) -> Bool {
+  @finishing.has(id) or @finishing_by_group.has(id)
 }
 
 // Whatever a shard's steps read is a constant, is computed on the shard, or is sent to it.
 pub spec fn Round.has_its_inputs(self, steps: [Step], constants: [StepId]) -> Bool {
   every id, step in steps {
     every input: StepId {
-      if (@per_row.has(id) or @partials.has(id)) and step.reads(input) {
-        constants.has(input) or @per_row.has(input) or @sent.has(input)
+      if (@per_row.has(id) or @gathers(id)) and step.reads(input) {
+        constants.has(input) or @per_row.has(input) or @sends(input)
       }
     }
   }
 }
 
 // A shard can go down each list once, and never has to write a slot that another list fills.
-pub spec fn Round.is_runnable(self, steps: [Step], constants: [StepId]) -> Bool {
+pub spec fn Round.is_sound(self, steps: [Step], constants: [StepId]) -> Bool {
   @has_its_inputs(steps, constants)
     and are_self_contained(steps, constants)
-    and is_ascending(@sent)
+    and are_distinct(@sent)
+    and are_distinct(@sent_by_group)
     and is_ascending(@per_row)
     and (every id in @sent {
       id < steps.size and not constants.has(id) and not @per_row.has(id)
     })
+    and (every id in @sent_by_group {
+      id < steps.size and not constants.has(id) and not @per_row.has(id) and not @sent.has(id)
+    })
     and (every id in @per_row { id < steps.size and not constants.has(id) })
-    and every id in @partials { id < steps.size and steps[id].is_partial() }
+    and (every id in @partials { id < steps.size and steps[id].is_partial() })
+    and every id in @partials_by_group { id < steps.size and steps[id].is_partial() }
+}
+
+// It can do so with no regard to groups.
+pub spec fn Round.is_runnable(self, steps: [Step], constants: [StepId]) -> Bool {
+  @is_sound(steps, constants) and @sent_by_group.size == 0 and @partials_by_group.size == 0
 }
 
 // Each step comes after its inputs, and a constant reads only constants.
@@ -80,9 +101,9 @@ pub spec fn are_self_contained(steps: [Step], constants: [StepId]) -> Bool {
 // Whatever is sent to the shards was finished in an earlier round.
 pub spec fn sends_only_finished(rounds: [Round]) -> Bool {
   every position, round in rounds {
-    every id in round.sent {
-      any earlier in 0..position {
-        rounds[earlier].partials.has(id) or rounds[earlier].finishing.has(id)
+    every id: StepId {
+      if round.sends(id) {
+        any earlier in 0..position { rounds[earlier].gathers(id) or rounds[earlier].finishes(id) }
       }
     }
   }
@@ -90,18 +111,29 @@ pub spec fn sends_only_finished(rounds: [Round]) -> Bool {
 
 // Each partial value is listed in one round, and only once there.
 pub spec fn computes_partials_once(steps: [Step], rounds: [Round]) -> Bool {
-  (every round in rounds { is_ascending(round.partials) }) and every id, step in steps {
-    if step.is_partial() {
-      any position in 0..rounds.size {
-        every other, round in rounds { round.partials.has(id) == (other == position) }
+  (every round in rounds {
+    is_ascending(round.partials)
+      and is_ascending(round.partials_by_group)
+      and every id in round.partials { not round.partials_by_group.has(id) }
+  })
+    and every id, step in steps {
+      if step.is_partial() {
+        any position in 0..rounds.size {
+          every other, round in rounds { round.gathers(id) == (other == position) }
+        }
       }
     }
-  }
 }
 
 pub spec fn is_ascending(ids: [StepId]) -> Bool {
   every at, id in ids {
     every before in 0..at { ids[before] < id }
+  }
+}
+
+pub spec fn are_distinct(ids: [StepId]) -> Bool {
+  every at, id in ids {
+    every before in 0..at { ids[before] != id }
   }
 }
 
@@ -118,6 +150,17 @@ pub fn constant_steps(nodes: [Node]) -> List<StepId> {
 // Lists what a shard computes for each row to find its keys, given a graph of just the keys. That
 // leaves out a column that's only a key, since it may be text.
 pub fn key_steps(nodes: [Node]) -> List<StepId> {
+  claim is_ascending(result) and every id in result { id < nodes.size and nodes[id].is_per_row }
+  claim every id, node in nodes {
+    if node.is_per_row and node.step is not :column(_) { result.has(id) }
+  }
+
+  claim every node in nodes {
+    every id in 0..nodes.size {
+      if node.step.reads(id) and nodes[id].is_per_row { result.has(id) }
+    }
+  }
+
   inputs = Set.of(nodes.flat_map(node => node.step.inputs()))
   ids_where(
     nodes,
@@ -130,7 +173,11 @@ pub fn key_steps(nodes: [Node]) -> List<StepId> {
 pub fn schedule(nodes: [Node], has_keys: Bool) -> List<Round> {
   proved require is_well_placed(nodes)
   claim every node in nodes { node.rounds_needed <= result.size }
-  claim every earlier, round in result { is_round(nodes, earlier + 1, round) }
+  claim every earlier, round in result { is_planned(nodes, earlier + 1, round) }
+  claim if not has_keys and has_one_scope(nodes, false) {
+    every round in result { not round.replies_by_group }
+  }
+
   claim sends_only_finished(result) by { sent_values_are_finished(nodes, result) }
 
   // If no value is by group, the first round still has to find the groups.
@@ -146,7 +193,9 @@ pub fn schedule(nodes: [Node], has_keys: Bool) -> List<Round> {
 // Rounds are numbered from 1.
 fn plan_round(nodes: [Node], number: Size, must_find_groups: Bool) -> Round {
   proved require is_well_placed(nodes)
-  claim is_round(nodes, number, result)
+  claim is_planned(nodes, number, result)
+  claim result.replies_by_group
+    == (must_find_groups or result.sent_by_group.size > 0 or result.partials_by_group.size > 0)
 
   is_read = read_by_shards(nodes, number)
   (sent, sent_by_group) = ids_by_scope(
@@ -196,6 +245,12 @@ fn read_by_shards(nodes: [Node], number: Size) -> List<Bool> {
 
 // Returns the matching steps that have one value for all the rows, and those that are by group.
 fn ids_by_scope(nodes: [Node], matches: fn(StepId, Node) -> Bool) -> (List<StepId>, List<StepId>) {
+  claim is_ascending(result.0) and is_ascending(result.1)
+  claim every id: StepId {
+    result.0.has(id) == (id < nodes.size and matches(id, nodes[id]) and not nodes[id].is_by_group)
+      and result.1.has(id) == (id < nodes.size and matches(id, nodes[id]) and nodes[id].is_by_group)
+  }
+
   (
     ids_where(nodes, (id, node) => matches(id, node) and not node.is_by_group),
     ids_where(nodes, (id, node) => matches(id, node) and node.is_by_group),
@@ -226,7 +281,16 @@ pub spec fn is_schedule(nodes: [Node], constants: [StepId], rounds: [Round]) -> 
       node.rounds_needed <= rounds.size
         and constants.has(id) == (not node.is_per_row and node.rounds_needed == 0)
     })
-    and every earlier, round in rounds { is_round(nodes, earlier + 1, round) }
+    and every earlier, round in rounds { is_planned(nodes, earlier + 1, round) }
+}
+
+// Whether a shard can compute these steps from a row and the constants alone.
+pub spec fn need_only_a_row(steps: [Step], constants: [StepId], ids: [StepId]) -> Bool {
+  is_ascending(ids) and every id in ids {
+    id < steps.size and not constants.has(id) and every input: StepId {
+      if steps[id].reads(input) { constants.has(input) or ids.has(input) }
+    }
+  }
 }
 
 pub proof fn schedule_is_sound(nodes: [Node], steps: [Step], constants: [StepId], rounds: [Round]) {
@@ -234,7 +298,7 @@ pub proof fn schedule_is_sound(nodes: [Node], steps: [Step], constants: [StepId]
   require nodes.size <= Size.max_items()
   require steps.size == nodes.size, every id, node in nodes { steps[id] == node.step }
   claim are_self_contained(steps, constants)
-  claim every round in rounds { round.is_runnable(steps, constants) }
+  claim every round in rounds { round.is_sound(steps, constants) }
   claim computes_partials_once(steps, rounds)
 
   // A partial value is computed in the last of the rounds that it needs.
@@ -242,13 +306,76 @@ pub proof fn schedule_is_sound(nodes: [Node], steps: [Step], constants: [StepId]
     last = nodes[id].rounds_needed - 1
     if step.is_partial() {
       0 <= last < rounds.size
-        and rounds[last].partials.has(id)
-        and every other, round in rounds { round.partials.has(id) == (other == last) }
+        and rounds[last].gathers(id)
+        and every other, round in rounds { round.gathers(id) == (other == last) }
     }
   }
 }
 
 // What `plan_round` makes sure of.
+pub spec fn is_planned(nodes: [Node], number: Int, round: Round) -> Bool {
+  has_lists(nodes, number, round.sent, round.partials, round.finishing, by_group: false)
+    and has_lists(
+      nodes,
+      number,
+      round.sent_by_group,
+      round.partials_by_group,
+      round.finishing_by_group,
+      by_group: true,
+    )
+    and (round.replies_by_group
+      or (round.sent_by_group.size == 0 and round.partials_by_group.size == 0))
+    and is_ascending(round.per_row)
+    and (every id in round.per_row { id < nodes.size and nodes[id].is_per_row })
+    and every id, node in nodes {
+      every input: StepId {
+        if (round.per_row.has(id) or round.gathers(id)) and node.step.reads(input) {
+          input < nodes.size
+            and (round.per_row.has(input)
+              or round.sends(input)
+              or (not nodes[input].is_per_row and nodes[input].rounds_needed == 0))
+        }
+      }
+    }
+}
+
+// Whether these are a round's lists of the values that are by group, or of those that aren't.
+spec fn has_lists(
+  nodes: [Node],
+  number: Int,
+  sent: [StepId],
+  partials: [StepId],
+  finishing: [StepId],
+  by_group: Bool,
+) -> Bool {
+  is_ascending(sent)
+    and is_ascending(partials)
+    and is_ascending(finishing)
+    and (every id in partials { id < nodes.size })
+    and (every id in finishing { id < nodes.size })
+    and (every id in sent {
+      id < nodes.size
+        and nodes[id].is_by_group == by_group
+        and not nodes[id].is_per_row
+        and 0 < nodes[id].rounds_needed < number
+    })
+    and every id, node in nodes {
+      is_due = node.rounds_needed == number and node.is_by_group == by_group
+      partials.has(id) == (is_due and node.step.is_partial())
+        and finishing.has(id) == (is_due and not node.step.is_partial() and not node.is_per_row)
+    }
+}
+
+pub proof fn round_without_keys(nodes: [Node], number: Int, round: Round) {
+  require is_planned(nodes, number, round), has_one_scope(nodes, false)
+  claim round.sent_by_group.size == 0 and round.partials_by_group.size == 0
+  claim is_round(nodes, number, round)
+
+  prove if round.sent_by_group.first() is some(id) { nodes[id].is_by_group }
+  prove if round.partials_by_group.first() is some(id) { nodes[id].is_by_group }
+}
+
+// Whether `sent`, `partials` and `finishing` have all of a round's values, as they do without keys.
 pub spec fn is_round(nodes: [Node], number: Int, round: Round) -> Bool {
   is_ascending(round.sent)
     and is_ascending(round.per_row)
@@ -288,14 +415,16 @@ spec fn has_marked_inputs(nodes: [Node], number: Int, is_read: [Bool]) -> Bool {
 }
 
 proof fn sent_values_are_finished(nodes: [Node], rounds: [Round]) {
-  require every earlier, round in rounds { is_round(nodes, earlier + 1, round) }
+  require every earlier, round in rounds { is_planned(nodes, earlier + 1, round) }
   claim sends_only_finished(rounds)
 
   // A value is finished in the last of the rounds that it needs.
   prove every position, round in rounds {
-    every id in round.sent {
-      last = nodes[id].rounds_needed - 1
-      0 <= last < position and (rounds[last].partials.has(id) or rounds[last].finishing.has(id))
+    every id: StepId {
+      if round.sends(id) {
+        last = nodes[id].rounds_needed - 1
+        0 <= last < position and (rounds[last].gathers(id) or rounds[last].finishes(id))
+      }
     }
   }
 }

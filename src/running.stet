@@ -114,8 +114,9 @@ fn Plan.conclude_round(
   listed: Set<Text>,
   take replies: List<Reply>,
   edit values: [Number?],
-) -> Map<Keys, List<Partial>> fails RunError {
+) -> PartialsByGroup fails RunError {
   proved require @is_request_from(request, values)
+  claim if succeeds { @all_groups_fit(@rounds[request.round], result) }
   claim succeeds
     == (@all_answer(request, old replies) and counts_each_once(old replies, listed.keys()))
   claim every name: Text {
@@ -133,6 +134,7 @@ fn Plan.conclude_round(
 
   claim every all: AllRows {
     if succeeds
+        and @keys.size == 0
         and @covers(request, old replies, all.rows)
         and @is_right_after(request.round, old values, all.rows) {
       @is_right_after(request.round + 1, values, all.rows)
@@ -146,9 +148,12 @@ fn Plan.conclude_round(
 
   spec kept = merged
   @finish_round(@rounds[request.round], take merged.partials, edit values)
-  proof round_is_concluded(self, old replies, kept, before, values)
+  proof if @keys.size == 0 {
+    round_is_concluded(self, request, old replies, kept, before, values)
+  }
+
   groups = take merged.groups else return Map()
-  take groups.partials
+  groups.into_partials()
 }
 
 fn Plan.finish_round(self, round: Round, take merged: List<Partial>, edit values: [Number?]) {
@@ -243,7 +248,7 @@ pub fn Plan.run_on(self, shards: [Table]) -> Map<Text, Number?> fails RunError {
     prove @has_covered(all.rows)
   }
 
-  claim if fails {
+  claim if fails and @keys.size == 0 {
     any shard in shards { @may_lack_column(shard) }
   }
 
@@ -252,13 +257,13 @@ pub fn Plan.run_on(self, shards: [Table]) -> Map<Text, Number?> fails RunError {
 
 fn Plan.work_on_all(self, request: Request, shards: [Table]) -> Reply fails RunError {
   claim if succeeds { @fits(request, result) and result.shards.keys() == [""] }
-  claim if succeeds { @is_reply_for(result, rows_of(shards)) }
-  claim if fails and @could_send(request) {
+  claim if succeeds and not @is_by_group(request) { @is_reply_for(result, rows_of(shards)) }
+  claim if fails and @could_send(request) and not @is_by_group(request) {
     any shard in shards { @may_lack_column(shard) }
   }
 
   batches = shards.map(shard => @work(request, "", shard))
-  proof if @could_send(request) {
+  proof if @could_send(request) and not @is_by_group(request) {
     right_replies_merge(self, request, batches, divided(shards).groups)
   }
 
@@ -268,10 +273,12 @@ fn Plan.work_on_all(self, request: Request, shards: [Table]) -> Reply fails RunE
 // Does a shard's part of a round. `name` is the one that the coordinator knows the shard by.
 pub fn Plan.work(self, request: Request, name: Str, shard: Table) -> Reply fails RunError {
   claim if request.plan != @fingerprint { fails }
-  claim if succeeds { result.request == request and result.shards.keys() == [name] }
-  claim if succeeds { @is_reply_for(result, shard.named_rows()) }
+  claim if succeeds { result.is_to(request) and result.shards.keys() == [name] }
+  claim if succeeds and not @is_by_group(request) { @is_reply_for(result, shard.named_rows()) }
   claim if not @could_send(request) {
     fails :wrong_request
+  } else if @is_by_group(request) {
+    if @lacks_column(request, shard) { fails }
   } else {
     fails == @lacks_column(request, shard) and not fails :wrong_request and not fails :wrong_reply
   }
@@ -289,7 +296,7 @@ pub fn Plan.work(self, request: Request, name: Str, shard: Table) -> Reply fails
   }
 
   var values = @constant_values()
-  load(round, request.values, edit values)
+  @load(round, request.values, edit values)
   positions = round.per_row.map(id => column_position(@steps[id], shard))
   partials =
     @work_by_halves(round, request.values, positions, shard, none, 0, shard.rows.size, edit values)
@@ -298,7 +305,19 @@ pub fn Plan.work(self, request: Request, name: Str, shard: Table) -> Reply fails
 
 // The reply for no rows.
 fn Plan.empty_reply(self, request: Request, take shards: Set<Text>) -> Reply {
+  proved require @could_send(request)
+  claim @fits(request, result)
+    and identical(result.shards, old shards)
+    and result.by_group().size == 0
+  claim are_partials_of(@given(request), @rounds[request.round], result.partials, [])
+
   round = @rounds[request.round]
+  prove every id in round.partials {
+    summary.fits(@steps[id], summary.of_rows(@steps[id], []))
+  } by {
+    summary.rows_fit(@steps[id], [])
+  }
+
   var reply = Reply { request: request.without_groups(), shards, partials: @empty_partials(round) }
   if round.replies_by_group {
     reply.groups = Box.of(GroupPartials(request.digest(), Map()))
@@ -338,7 +357,7 @@ fn Plan.work_by_halves(
     var partials =
       @work_by_halves(round, sent, positions, shard, members, start, middle, edit values)
     later = @work_by_halves(round, sent, positions, shard, members, middle, end, edit values)
-    @merge_partials(round, edit partials, later)
+    @merge_partials(round.partials, edit partials, later)
     proof halves_merge(given, round, rows, start, middle, end)
     return partials
   }
@@ -361,8 +380,18 @@ fn Plan.work_by_halves(
 }
 
 // Fills the slots of the steps that a round is sent.
-fn load(round: Round, sent: [Number?], edit values: [Number?]) {
-  for at, id in round.sent { values[id] = sent[at] }
+fn Plan.load(self, round: Round, sent: [Number?], edit values: [Number?]) {
+  proved require round.is_runnable(@steps, @constants) and sent.size == round.sent.size
+  proved require values.size == @steps.size
+    and every id in @constants { is_computed(@steps, id, values) }
+  claim Given { steps: @steps, sent: round.sent, values: sent }.is_loaded(@constants, values)
+
+  for at, id in round.sent {
+    invariant every constant in @constants { is_computed(@steps, constant, values) }
+    invariant every done in 0..at { value_at(round.sent[done], values) == value_at(done, sent) }
+
+    values[id] = sent[at]
+  }
 }
 
 // Fills the slots of the round's per-row steps, and leaves the others alone.
@@ -409,7 +438,7 @@ fn Plan.add_row(self, round: Round, values: [Number?], edit partials: [Partial])
 // the same shard. The others are merged into the first, so put a running total there.
 pub fn Plan.merge(self, request: Request, take replies: List<Reply>) -> Reply fails RunError {
   claim if succeeds {
-    every reply in old replies { reply.request == request }
+    every reply in old replies { reply.is_to(request) }
   }
 
   claim if not @could_send(request) {
@@ -417,7 +446,7 @@ pub fn Plan.merge(self, request: Request, take replies: List<Reply>) -> Reply fa
   } else if not @all_answer(request, old replies) {
     fails :wrong_reply
   } else if has_no_double(old replies) {
-    succeeds and result.request == request and @is_merge_of(result, old replies)
+    succeeds and @fits(request, result) and @is_merge_of(result, old replies)
   } else {
     any name: Text {
       fails :doubled_shard(name) and times_covered(name, old replies) > 1
@@ -437,41 +466,49 @@ pub fn Plan.merge(self, request: Request, take replies: List<Reply>) -> Reply fa
   repeated = request.without_groups()
   for reply in replies {
     if reply.request != repeated
-        or not @accepts(round, reply.partials)
+        or not @accepts(round.partials, reply.partials)
         or not @accepts_groups(request, reply.groups) {
       fail :wrong_reply
     }
   }
 
-  var shards = Set<Text>(), partials = List<List<Partial>>(), by_group = List<GroupPartials>()
+  var shards = Set<Text>(), partials = List<List<Partial>>(), by_group = List<PartialsByGroup>()
   for at, reply in take replies {
     invariant partials == partials_in((old replies)[..at])
+    invariant if round.replies_by_group {
+      by_group.size == at
+        and every done in 0..at { identical(by_group[done], (old replies)[done].by_group()) }
+    }
+
     invariant every name: Text {
       Int(shards.has(name)) == times_covered(name, (old replies)[..at])
     }
 
     add_shards(edit shards, take reply.shards)
     partials.push(take reply.partials)
-    if take reply.groups is some(groups) { by_group.push(take groups.value) }
+    if take reply.groups is some(groups) { by_group.push(groups.into_partials()) }
   }
 
-  Reply {
+  var merged = Reply {
     request: repeated,
     shards,
-    partials: @merge_by_halves(round, partials),
-    groups: if round.replies_by_group {
-      Box.of(@merge_groups(round.group_part(), by_group))
-    } else {
-      none
-    },
+    partials: @merge_by_halves(round.partials, partials),
   }
+
+  if round.replies_by_group {
+    groups = @merge_groups(round, by_group)
+    merged.groups =
+      Box.of(GroupPartials { digest: request.digest(), partials: groups, checked: @layout(round) })
+  }
+
+  merged
 }
 
 // Makes one shard's reply from what `work` gave for each batch of its rows. It's up to the shard
 // that they hold each row once. As with `merge`, a running total should come first.
 pub fn Plan.merge_batches(self, request: Request, name: Str, take batches: List<Reply>) -> Reply
     fails RunError {
-  claim if succeeds { result.request == request and result.shards.keys() == [name] }
+  claim if succeeds { @fits(request, result) and result.shards.keys() == [name] }
   claim if succeeds { @is_merge_of(result, old batches) }
   claim succeeds
     == (@could_send(request) and @all_answer(request, old batches) and are_from(name, old batches))
@@ -486,31 +523,32 @@ pub fn Plan.merge_batches(self, request: Request, name: Str, take batches: List<
 }
 
 // As with a shard's rows, this keeps many small values from each being added to one large total.
-fn Plan.merge_by_halves(self, round: Round, take lists: List<List<Partial>>) -> List<Partial> {
-  proved require lists.size > 0 and every list in lists { all_fit(@steps, round, list) }
+fn Plan.merge_by_halves(self, ids: [StepId], take lists: List<List<Partial>>) -> List<Partial> {
+  proved require lists.size > 0 and every list in lists { all_fit(@steps, ids, list) }
   decreases lists.size
-  claim are_merged(@steps, round, result, old lists)
+  claim are_merged(@steps, ids, result, old lists)
+  claim all_fit(@steps, ids, result) by { merged_values_fit(@steps, ids, result, old lists) }
 
   if lists.size < 2 {
-    proof one_list_is_its_merge(@steps, round, lists)
+    proof one_list_is_its_merge(@steps, ids, lists)
     return lists.remove(0)
   }
 
   middle = lists.size / 2
   later = lists.split_off(middle)
-  proof both_halves_merge(@steps, round, lists, later)
-  var partials = @merge_by_halves(round, lists)
-  @merge_partials(round, edit partials, @merge_by_halves(round, later))
+  proof both_halves_merge(@steps, ids, lists, later)
+  var partials = @merge_by_halves(ids, lists)
+  @merge_partials(ids, edit partials, @merge_by_halves(ids, later))
   partials
 }
 
-// Whether partial values, which came from outside, can be this round's.
-fn Plan.accepts(self, round: Round, partials: [Partial]) -> Bool {
-  proved require every id in round.partials { id < @steps.size }
-  claim result == all_fit(@steps, round, partials)
+// Whether partial values, which came from outside, can be those of these steps.
+fn Plan.accepts(self, ids: [StepId], partials: [Partial]) -> Bool {
+  proved require every id in ids { id < @steps.size }
+  claim result == all_fit(@steps, ids, partials)
 
-  if partials.size != round.partials.size { return false }
-  for at, id in round.partials {
+  if partials.size != ids.size { return false }
+  for at, id in ids {
     if not partials[at].fits(@steps[id]) { return false }
   }
 
@@ -521,18 +559,16 @@ fn Plan.empty_partials(self, round: Round) -> List<Partial> {
   round.partials.map(id => partial.empty(@steps[id], @catalog))
 }
 
-fn Plan.merge_partials(self, round: Round, edit partials: [Partial], take others: List<Partial>) {
-  proved require partials.size == round.partials.size
-    and others.size == round.partials.size
-    and every id in round.partials { id < @steps.size }
-  claim every at, id in round.partials {
+fn Plan.merge_partials(self, ids: [StepId], edit partials: [Partial], take others: List<Partial>) {
+  proved require partials.size == ids.size
+    and others.size == ids.size
+    and every id in ids { id < @steps.size }
+  claim every at, id in ids {
     partials[at].summary()
       == summary.merged(@steps[id], (old partials)[at].summary(), (old others)[at].summary())
   }
 
-  for at, other in take others {
-    partials[at].merge(@steps[round.partials[at]], other, @catalog)
-  }
+  for at, other in take others { partials[at].merge(@steps[ids[at]], other, @catalog) }
 }
 
 fn Plan.round_of(self, request: Request) -> read Round fails RunError {

@@ -71,6 +71,15 @@ pub proof fn empty_changes_nothing(step: Step, summary: Summary) {
   }
 }
 
+pub proof fn merging_fits(step: Step, a: Summary, b: Summary) {
+  require fits(step, a), fits(step, b)
+  claim fits(step, merged(step, a, b))
+
+  if step is :reduce(kind, _) and a is :reduced(x) and b is :reduced(y) {
+    reduction.merging_is_possible(kind, x, y)
+  }
+}
+
 pub proof fn grouping_is_ignored(step: Step, a: Summary, b: Summary, c: Summary) {
   require is_same_kind(b, c)
   claim merged(step, merged(step, a, b), c) == merged(step, a, merged(step, b, c))

@@ -51,10 +51,11 @@ fn keeps_up(
   rows_in_each: Size,
   run: fn(Plan, [Table]) -> List<Group> fails RunError | json.Error,
 ) -> Bool {
+  plan = make_plan(maximum)
   times = [10, 100_000].map(group_count => {
     shards = tables(group_count, rows_in_each)
     start = Clock.monotonic()
-    check(run(make_plan(maximum), shards), group_count)
+    check(run(plan, shards), group_count)
     Clock.monotonic() - start
   })
 
