@@ -77,9 +77,7 @@ pub fn split(outputs: [(Str, Formula)], aggregates: [Aggregate] = [], keys: [For
     }
   }
 
-  claim if succeeds {
-    result.declares(aggregates) and result.keys.size == keys.size
-  }
+  claim if succeeds { result.declares(aggregates) and result.has_keys(keys) }
 
   Plan(outputs, aggregates, keys)
 }

@@ -47,7 +47,7 @@ pub spec fn is_well_informed(given: Given, nodes: [Node], rows: [Row]) -> Bool {
 }
 
 // If it was, the steps that it computes have their formulas' values.
-proof fn shard_value_is_right(
+pub proof fn shard_value_is_right(
   nodes: [Node],
   given: Given,
   number: Int,

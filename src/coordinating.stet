@@ -241,7 +241,7 @@ spec fn Plan.is_ending(self, ending: Ending, rows: [Row]) -> Bool {
     and given.steps == @steps
     and given.sent == round.sent
     and (every at, id in round.sent { value_at(at, given.values) == value_at(id, ending.before) })
-    and are_partials_of(given, round, ending.merged, rows)
+    and are_partials_of(given, round.partials, ending.merged, rows)
     and is_finished(@steps, round, ending.merged, ending.before, ending.values)
     and @are_handed_over(round, ending.merged, ending.values)
 }

@@ -103,6 +103,7 @@ pub spec fn formula_at(nodes: [Node], id: Int) -> Formula {
 pub spec fn computes(nodes: [Node], id: Int, formula: Formula) -> Bool {
   0 <= id < nodes.size
     and stands_for(nodes[id].formula, formula)
+    and (if formula is :column(_) { nodes[id].formula == formula })
     and if formula is :own(name, arguments) {
       finishes(nodes, id, name) is some(inputs)
         and inputs.size == arguments.size

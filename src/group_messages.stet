@@ -25,7 +25,7 @@ pub GroupValues is StandIn {
   fn from_stand_in(take values: Map<Keys, List<Number?>>) -> GroupValues? { GroupValues(values) }
 }
 
-type PartialsByGroup = Map<Keys, List<Partial>>
+pub type PartialsByGroup = Map<Keys, List<Partial>>
 
 // The groups that some rows are in, and each one's values for a round's `partials_by_group` steps.
 pub type GroupPartials {

@@ -7,31 +7,60 @@ fn Plan.work_by_group(self, request: Request, shard: Table) -> (List<Partial>, P
     fails RunError {
   proved require @could_send(request) and shard.rows.size > 0
   claim if @lacks_column(request, shard) { fails }
+  claim if succeeds {
+    all_fit(@steps, @rounds[request.round].partials, result.0)
+      and @all_groups_fit(@rounds[request.round], result.1)
+  }
+
+  claim if succeeds {
+    every keys: Keys {
+      @has_group_for(request, result.1, keys, @rows_in(keys, shard))
+    }
+  }
+
+  // A group's value is never guessed.
+  claim if succeeds and request.groups is some(sent) {
+    every keys, _ in result.1 { sent.values.has(keys) }
+  }
 
   round = @rounds[request.round]
   whole = round.whole()
   positions = round.per_row.map(id => column_position(@steps[id], shard))
+  labels = @keys_of_rows(shard)
+  prove labels == @labels(shard)
+
   var values = @constant_values()
   var overall = List<List<Partial>>(), groups = PartialsByGroup()
-  for at, (keys, members) in take rows_by_group(@keys_of_rows(shard)).into_list() {
+  held = rows_by_group(labels)
+  for keys, members in held {
     invariant values.size == @steps.size
       and every id in @constants { is_computed(@steps, id, values) }
-    invariant overall.size == at and every list in overall { all_fit(@steps, round.partials, list) }
+    invariant every list in overall { all_fit(@steps, round.partials, list) }
+    invariant (overall.size > 0 or groups.size == 0) and @all_groups_fit(round, groups)
+    invariant every done: Keys { groups.has(done) == (held.has(done) and not _rest.has(done)) }
+    invariant every done, _ in groups {
+      @has_group_for(request, groups, done, @rows_in(done, shard))
+    }
+
+    invariant if request.groups is some(sent) {
+      every done, _ in groups { sent.values.has(done) }
+    }
 
     sent = copy request.values + sent_for(keys, request, round)
     @load(whole, sent, edit values)
     var partials =
       @work_by_halves(whole, sent, positions, shard, members, 0, members.size, edit values)
-    proof right_values_fit(
-      Given { steps: @steps, sent: whole.sent, values: sent },
-      whole,
-      partials,
-      shard.rows_at(members),
-    )
-    groups[keys] = partials.split_off(round.partials.size)
+    spec given = @given_for(request, keys)
+    spec rows = @rows_in(keys, shard)
+    prove are_partials_of(given, whole.partials, partials, rows)
+    spec both = partials
+    own = partials.split_off(round.partials.size)
+    proof partials_divide(given, round, both, rows)
+    groups[keys] = own
     overall.push(partials)
   }
 
+  prove held.has(labels[0])
   (@merge_by_halves(round.partials, overall), groups)
 }
 
@@ -45,11 +74,30 @@ fn sent_for(keys: Keys, request: Request, round: Round) -> List<Number?> fails R
 }
 
 // Returns the positions of each group's rows, given each row's keys.
-fn rows_by_group(keys_of_rows: [Keys]) -> Map<Keys, List<Size>> {
-  claim every keys in keys_of_rows { result.has(keys) }
+fn rows_by_group(labels: [Keys]) -> Map<Keys, List<Size>> {
+  claim every keys: Keys { (result.get(keys) else []) == positions_of(keys, labels) }
+  claim every keys, members in result { members.size > 0 and labels.has(keys) }
+
+  // Every row is in exactly one group.
+  claim every keys in labels { result.has(keys) }
+  claim every keys, members in result {
+    every at in 0..labels.size { members.count_of(at) == Int(labels[at] == keys) }
+  } by {
+    row_is_in_its_group(keys, labels)
+  }
 
   var groups = Map<Keys, List<Size>>()
-  for at, keys in keys_of_rows { groups.get_or_insert(keys, []).push(at) }
+  for at, label in labels {
+    invariant every keys: Keys {
+      (groups.get(keys) else []) == positions_of(keys, labels[..at])
+    }
+
+    invariant every keys, members in groups { members.size > 0 and labels.has(keys) }
+    invariant every keys in labels[..at] { groups.has(keys) }
+
+    groups.get_or_insert(label, []).push(at)
+  }
+
   groups
 }
 
@@ -57,21 +105,36 @@ fn rows_by_group(keys_of_rows: [Keys]) -> Map<Keys, List<Size>> {
 type KeySource = texts(Size) | numbers(Size) | computed(StepId)
 
 fn Plan.key_source(self, id: StepId, shard: Table) -> KeySource fails RunError {
+  proved require id < @steps.size
+  claim if succeeds { is_source(result, id, @steps[id], shard) }
+
   :column(name) = @steps[id] else return :computed(id)
   if shard.text_columns.find(name) is some(column) { return :texts(column) }
   :numbers(shard.columns.find(name) else fail :missing_column(name))
 }
 
 fn Plan.keys_of_rows(self, shard: Table) -> List<Keys> fails RunError {
-  claim if succeeds { result.size == shard.rows.size }
+  claim if succeeds {
+    result.size == shard.rows.size and every at, keys in result { @are_keys_of(keys, shard, at) }
+  }
 
   sources = @keys.map(id => @key_source(id, shard))
   positions = @key_steps.map(id => column_position(@steps[id], shard))
   keying = Round { sent: [], per_row: @key_steps, partials: [], finishing: [] }
+  spec given = Given { steps: @steps, sent: [], values: [] }
   var values = @constant_values(), found = List<Keys>()
   for at, row in shard.rows {
+    invariant given.is_loaded(@constants, values)
+    invariant found.size == at and every done, keys in found { @are_keys_of(keys, shard, done) }
+
+    spec before = values
+    spec named = shard.named_rows()[at]
     @compute_row(keying, positions, row, edit values)
-    found.push(sources.map(source => key_value(source, shard, at, values)))
+    proof row_is_computed(given, keying, @constants, positions, named, before, values)
+    proof keys_are_computed(self, keying, named, values)
+    keys = sources.map(source => key_value(source, shard, at, values))
+    prove @are_keys_of(keys, shard, at)
+    found.push(keys)
   }
 
   found

@@ -1,13 +1,6 @@
 // A plan: the steps that some formulas need, and the rounds that they run in.
-part coordinating
-part coverage
-part describing
-part group_merging
-part group_messages
-part group_running
-part group_work
-part replies
-part running
+part coordinating, coverage, describing, replies, running
+part group_meaning, group_merging, group_messages, group_running, group_work
 
 import codec
 import json { Json }
@@ -60,6 +53,10 @@ pub type Plan {
   claim rounds.are_self_contained(@steps, @constants)
   claim every round in @rounds { round.is_sound(@steps, @constants) }
   claim rounds.need_only_a_row(@steps, @constants, @key_steps)
+  claim every id in @key_steps { @nodes[id].is_per_row }
+  claim every id in @keys {
+    id < @steps.size and (@steps[id] is :column(_) or @key_steps.has(id) or @constants.has(id))
+  }
   claim if @keys.size == 0 {
     has_one_scope(@nodes, false) and every round in @rounds { not round.replies_by_group }
   }
@@ -70,6 +67,11 @@ pub type Plan {
 // Whether the plan has an output of this name, whose steps have this formula's value.
 pub spec fn Plan.computes(self, name: Str, formula: Formula) -> Bool {
   @outputs.get(name) is some(id) and computes(@nodes, id, formula)
+}
+
+// Whether the plan's keys have these formulas' values.
+pub spec fn Plan.has_keys(self, formulas: [Formula]) -> Bool {
+  @keys.size == formulas.size and every at, id in @keys { computes(@nodes, id, formulas[at]) }
 }
 
 pub spec fn Plan.gathers_for(self, name: Text) -> Bool { gathers_for(@nodes, name) }
@@ -118,7 +120,7 @@ pub fn Plan.new(
   }
 
   claim if succeeds {
-    result.declares(aggregates) and result.keys.size == key_formulas.size
+    result.declares(aggregates) and result.has_keys(key_formulas)
   }
 
   catalog = Catalog(aggregates)

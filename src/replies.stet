@@ -23,7 +23,7 @@ pub spec fn Reply.is_to(self, request: Request) -> Bool {
     and @request.groups is none
 }
 
-spec fn Reply.by_group(self) -> PartialsByGroup {
+pub spec fn Reply.by_group(self) -> PartialsByGroup {
   if @groups is some(groups) { groups.partials } else { Map() }
 }
 
@@ -39,7 +39,7 @@ pub spec fn Plan.lacks_column(self, request: Request, shard: Table) -> Bool {
 pub spec fn Plan.is_reply_for(self, reply: Reply, rows: [Row]) -> Bool {
   @rounds.get(reply.request.round) is some(round)
     and reply.groups is none
-    and are_partials_of(@given(reply.request), round, reply.partials, rows)
+    and are_partials_of(@given(reply.request), round.partials, reply.partials, rows)
 }
 
 // Whether a reply is to this request, and has one possible value for each of its partial steps.
@@ -99,11 +99,11 @@ spec fn merge_of(step: Step, at: Int, lists: [List<Partial>]) -> Summary {
   }
 }
 
-proof fn right_values_fit(given: Given, round: Round, partials: [Partial], rows: [Row]) {
-  require are_partials_of(given, round, partials, rows)
-  claim all_fit(given.steps, round.partials, partials)
+proof fn right_values_fit(given: Given, ids: [StepId], partials: [Partial], rows: [Row]) {
+  require are_partials_of(given, ids, partials, rows)
+  claim all_fit(given.steps, ids, partials)
 
-  prove every id in round.partials {
+  prove every id in ids {
     summary.fits(given.steps[id], given.partial(given.steps[id], rows))
   } by {
     shard_meaning.partial_fits(given, given.steps[id], rows)

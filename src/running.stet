@@ -275,6 +275,12 @@ pub fn Plan.work(self, request: Request, name: Str, shard: Table) -> Reply fails
   claim if request.plan != @fingerprint { fails }
   claim if succeeds { result.is_to(request) and result.shards.keys() == [name] }
   claim if succeeds and not @is_by_group(request) { @is_reply_for(result, shard.named_rows()) }
+  claim if succeeds and @is_by_group(request) {
+    @fits(request, result) and every keys: Keys {
+      @has_group_for(request, result.by_group(), keys, @rows_in(keys, shard))
+    }
+  }
+
   claim if not @could_send(request) {
     fails :wrong_request
   } else if @is_by_group(request) {
@@ -309,7 +315,7 @@ fn Plan.empty_reply(self, request: Request, take shards: Set<Text>) -> Reply {
   claim @fits(request, result)
     and identical(result.shards, old shards)
     and result.by_group().size == 0
-  claim are_partials_of(@given(request), @rounds[request.round], result.partials, [])
+  claim are_partials_of(@given(request), @rounds[request.round].partials, result.partials, [])
 
   round = @rounds[request.round]
   prove every id in round.partials {
@@ -350,7 +356,7 @@ fn Plan.work_by_halves(
   proved require given.is_loaded(@constants, values)
   decreases end - start
   claim given.is_loaded(@constants, values)
-  claim are_partials_of(given, round, result, rows[start..end])
+  claim are_partials_of(given, round.partials, result, rows[start..end])
 
   if end - start > block_size {
     middle = start + (end - start) / 2
@@ -365,7 +371,7 @@ fn Plan.work_by_halves(
   var partials = @empty_partials(round)
   for at in start..end {
     invariant given.is_loaded(@constants, values)
-    invariant are_partials_of(given, round, partials, rows[start..at])
+    invariant are_partials_of(given, round.partials, partials, rows[start..at])
 
     row = shard.rows[if members is some(listed) { listed[at] } else { at }]
     spec before = values

@@ -39,8 +39,8 @@ pub spec fn Given.partial(self, step: Step, rows: [Row]) -> Summary {
   summary.of_rows(step, rows.map(row => @inputs(step, row)))
 }
 
-pub spec fn are_partials_of(given: Given, round: Round, partials: [Partial], rows: [Row]) -> Bool {
-  partials.size == round.partials.size and every at, id in round.partials {
+pub spec fn are_partials_of(given: Given, ids: [StepId], partials: [Partial], rows: [Row]) -> Bool {
+  partials.size == ids.size and every at, id in ids {
     id < given.steps.size and partials[at].summary() == given.partial(given.steps[id], rows)
   }
 }
@@ -152,7 +152,7 @@ pub spec fn is_filled(
   }
 }
 
-spec fn is_computed_on(row: Row, steps: [Step], id: Int, values: [Number?]) -> Bool {
+pub spec fn is_computed_on(row: Row, steps: [Step], id: Int, values: [Number?]) -> Bool {
   if steps.get(id) is some(:column(name)) {
     value_at(id, values) == row.value(name)
   } else {
@@ -161,7 +161,7 @@ spec fn is_computed_on(row: Row, steps: [Step], id: Int, values: [Number?]) -> B
 }
 
 // If each slot follows from the slots that it reads, it has its step's value on the row.
-proof fn slot_is_right(
+pub proof fn slot_is_right(
   given: Given,
   round: Round,
   constants: [StepId],

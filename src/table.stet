@@ -23,6 +23,10 @@ pub spec fn Table.rows_at(self, positions: [Size]) -> [Row] {
   positions.map(at => Row { columns: @columns, values: @rows.get(at) else [] })
 }
 
+pub spec fn Table.text_at(self, column: Text, row: Int) -> Text? {
+  try (try @texts.get(try @text_columns.find(column))).get(row)
+}
+
 pub type TableError =
   | repeated_column(Text)
   // How many values a row has, and how many columns there are.
