@@ -126,3 +126,79 @@ proof fn partials_divide(given: Given, round: Round, both: [Partial], rows: [Row
   right_values_fit(given, round.partials, both[..split], rows)
   right_values_fit(given, round.partials_by_group, both[split..], rows)
 }
+
+// Whether each reply is right about one group, for the rows of it that are at the same position.
+pub spec fn Plan.have_group_for(
+  self,
+  request: Request,
+  replies: [Reply],
+  keys: Keys,
+  shares: [[Row]],
+) -> Bool {
+  replies.size == shares.size
+    and every at, reply in replies { @has_group_for(request, reply.by_group(), keys, shares[at]) }
+}
+
+// Merging such replies gives one that's right for all those rows. That can be merged again, so this
+// covers batches, and a tree of any shape.
+pub proof fn merging_joins_groups(
+  plan: Plan,
+  request: Request,
+  replies: [Reply],
+  merged: PartialsByGroup,
+  keys: Keys,
+  shares: [[Row]],
+) {
+  require plan.merges_groups(request, merged, replies),
+    plan.have_group_for(request, replies, keys, shares)
+  claim plan.has_group_for(request, merged, keys, joined(shares))
+
+  round = plan.rounds[request.round]
+  all = groups_in(replies)
+  prove is_merged(plan.steps, round, merged.get(keys), lists_for(keys, all))
+  group_is_held(keys, all, shares)
+  prove every at, id in round.partials_by_group {
+    merge_of(plan.steps[id], at, lists_for(keys, all))
+      == plan.given_for(request, keys).partial(plan.steps[id], joined(shares))
+  } by {
+    group_partial_merges(plan.given_for(request, keys), plan.steps[id], at, keys, all, shares)
+  }
+}
+
+proof fn group_is_held(keys: Keys, all: [PartialsByGroup], shares: [[Row]]) {
+  require all.size == shares.size,
+    every at, groups in all { groups.has(keys) == (shares[at].size > 0) }
+  decreases all.size
+  claim (lists_for(keys, all).size > 0) == (joined(shares).size > 0)
+
+  if all.size > 0 {
+    group_is_held(keys, all[..all.size - 1], shares[..all.size - 1])
+  }
+}
+
+proof fn group_partial_merges(
+  given: Given,
+  step: Step,
+  at: Int,
+  keys: Keys,
+  all: [PartialsByGroup],
+  shares: [[Row]],
+) {
+  require all.size == shares.size
+  require every index, groups in all {
+    if groups.get(keys) is some(list) {
+      list.get(at) is some(partial) and partial.summary() == given.partial(step, shares[index])
+    } else {
+      shares[index].size == 0
+    }
+  }
+
+  decreases all.size
+  claim merge_of(step, at, lists_for(keys, all)) == given.partial(step, joined(shares))
+
+  if shares.last() is some(last) {
+    before = shares.size - 1
+    group_partial_merges(given, step, at, keys, all[..before], shares[..before])
+    shard_meaning.shards_merge(given, step, joined(shares[..before]), last)
+  }
+}

@@ -28,14 +28,38 @@ fn Plan.layout(self, round: Round) -> Layout {
 fn Plan.merge_groups(self, round: Round, take all: List<PartialsByGroup>) -> PartialsByGroup {
   proved require all.size > 0 and every groups in all { @all_groups_fit(round, groups) }
   claim @all_groups_fit(round, result)
+  claim every keys: Keys {
+    is_merged(@steps, round, result.get(keys), lists_for(keys, old all))
+  }
 
   var total = all.remove(0)
-  for (keys, later) in take gathered(all).into_list() {
+  spec first = total
+  later = gathered(all)
+  spec found = later
+  for at, (its_keys, its_lists) in take later.into_list() {
     invariant @all_groups_fit(round, total)
+    invariant every keys: Keys {
+      if found.position(keys) is some(position) and position < at {
+        is_merged(@steps, round, total.get(keys), lists_for(keys, old all))
+      } else {
+        total.get(keys) == first.get(keys)
+      }
+    }
 
-    var lists = later
-    if total.swap_remove(keys) is some(first) { lists.insert(0, first) }
-    total[keys] = @merge_by_halves(round.partials_by_group, lists)
+    var lists = its_lists
+    if total.swap_remove(its_keys) is some(partials) { lists.insert(0, partials) }
+    proof first_comes_first(its_keys, old all)
+    prove lists == lists_for(its_keys, old all)
+    total[its_keys] = @merge_by_halves(round.partials_by_group, lists)
+  }
+
+  prove every keys: Keys {
+    is_merged(@steps, round, total.get(keys), lists_for(keys, old all))
+  } by {
+    first_comes_first(keys, old all)
+    if not found.has(keys) and first.get(keys) is some(partials) {
+      one_list_is_its_merge(@steps, round.partials_by_group, [partials])
+    }
   }
 
   total
@@ -113,4 +137,43 @@ spec fn lists_for(keys: Keys, all: [PartialsByGroup]) -> [List<Partial>] {
   last = all.last() else return []
   before = lists_for(keys, all[..all.size - 1])
   if last.get(keys) is some(partials) { before + [partials] } else { before }
+}
+
+// Whether a group is there just if some reply has it, with the merge of what they have for it.
+spec fn is_merged(
+  steps: [Step],
+  round: Round,
+  merged: List<Partial>?,
+  lists: [List<Partial>],
+) -> Bool {
+  partials = merged else return lists.size == 0
+  lists.size > 0 and are_merged(steps, round.partials_by_group, partials, lists)
+}
+
+pub spec fn Plan.merges_groups(
+  self,
+  request: Request,
+  merged: PartialsByGroup,
+  replies: [Reply],
+) -> Bool {
+  opaque
+
+  @rounds.get(request.round) is some(round) and every keys: Keys {
+    is_merged(@steps, round, merged.get(keys), lists_for(keys, groups_in(replies)))
+  }
+}
+
+spec fn groups_in(replies: [Reply]) -> [PartialsByGroup] { replies.map(reply => reply.by_group()) }
+
+proof fn first_comes_first(keys: Keys, all: [PartialsByGroup]) {
+  require all.size > 0
+  decreases all.size
+  claim lists_for(keys, all)
+    == if all[0].get(keys) is some(first) {
+      [first] + lists_for(keys, all[1..])
+    } else {
+      lists_for(keys, all[1..])
+    }
+
+  if all.size > 1 { first_comes_first(keys, all[..all.size - 1]) }
 }

@@ -459,6 +459,10 @@ pub fn Plan.merge(self, request: Request, take replies: List<Reply>) -> Reply fa
     }
   }
 
+  claim if succeeds and @is_by_group(request) {
+    @merges_groups(request, result.by_group(), old replies)
+  }
+
   // The merged reply covers the shards that its parts did.
   claim if succeeds {
     every name: Text {
@@ -502,6 +506,7 @@ pub fn Plan.merge(self, request: Request, take replies: List<Reply>) -> Reply fa
   }
 
   if round.replies_by_group {
+    prove identical(by_group, groups_in(old replies))
     groups = @merge_groups(round, by_group)
     merged.groups =
       Box.of(GroupPartials { digest: request.digest(), partials: groups, checked: @layout(round) })
@@ -516,6 +521,10 @@ pub fn Plan.merge_batches(self, request: Request, name: Str, take batches: List<
     fails RunError {
   claim if succeeds { @fits(request, result) and result.shards.keys() == [name] }
   claim if succeeds { @is_merge_of(result, old batches) }
+  claim if succeeds and @is_by_group(request) {
+    @merges_groups(request, result.by_group(), old batches)
+  }
+
   claim succeeds
     == (@could_send(request) and @all_answer(request, old batches) and are_from(name, old batches))
 
@@ -525,6 +534,7 @@ pub fn Plan.merge_batches(self, request: Request, name: Str, take batches: List<
     batch.shards.clear()
   }
 
+  prove identical(groups_in(batches), groups_in(old batches))
   Reply { ..@merge(request, batches), shards }
 }
 
