@@ -78,6 +78,9 @@ pub fn split(outputs: [(Str, Formula)], aggregates: [Aggregate] = [], keys: [For
   }
 
   claim if succeeds { result.declares(aggregates) and result.has_keys(keys) }
+  claim if succeeds and keys.size > 0 and plan.have_no_mark(outputs) {
+    result.has_nothing_overall()
+  }
 
   Plan(outputs, aggregates, keys)
 }

@@ -115,6 +115,8 @@ internal fn Formula.parts_bottom_up(self) -> List<read Formula> {
     @applies(name) == any part in result { part.is_own(name) }
   }
 
+  claim @has_mark() or every part in result { part is not :over_all_rows(_) }
+
   var parts = List<read Formula>(), pending: List<read Formula> = [self]
   while pending.pop() is some(part) {
     invariant builds(parts.reversed(), pending, self)
@@ -123,6 +125,10 @@ internal fn Formula.parts_bottom_up(self) -> List<read Formula> {
         == ((any done in parts { done.is_own(name) })
           or any waiting in pending { waiting.applies(name) })
     }
+
+    invariant @has_mark()
+      or ((every done in parts { done is not :over_all_rows(_) })
+        and every waiting in pending { not waiting.has_mark() })
 
     proof operands_apply(part)
     parts.push(part)
@@ -136,10 +142,15 @@ internal fn Formula.parts_bottom_up(self) -> List<read Formula> {
 // Says which of the parts from `parts_bottom_up` an overall mark reaches.
 internal fn overall_marks(parts: [read Formula]) -> List<Bool> {
   claim result.size == parts.size
+  claim if every part in parts { part is not :over_all_rows(_) } { not result.has(true) }
 
   // Going backward, each part comes before its operands, and leaves a mark here for each of them.
   var marks = List.filled(parts.size, false), pending: List<Bool> = [false]
   for at, part in reverse parts {
+    invariant if every each in parts { each is not :over_all_rows(_) } {
+      not marks.has(true) and not pending.has(true)
+    }
+
     marks[at] = pending.pop() else panic("every part is the root or an operand")
     passed_on = match part {
       :over_all_rows(_) => true
@@ -162,6 +173,18 @@ pub spec fn Formula.applies(self, name: Text) -> Bool {
     :choice(condition, a, b) => condition.applies(name) or a.applies(name) or b.applies(name)
     :own(own_name, arguments) => own_name == name
       or any argument in arguments { argument.applies(name) }
+  }
+}
+
+// Whether any part of the formula is marked as overall.
+pub spec fn Formula.has_mark(self) -> Bool {
+  match self {
+    :constant(_) | :column(_) => false
+    :unary(_, a) | :aggregate(_, a) => a.has_mark()
+    :binary(_, a, b) => a.has_mark() or b.has_mark()
+    :choice(condition, a, b) => condition.has_mark() or a.has_mark() or b.has_mark()
+    :own(_, arguments) => any argument in arguments { argument.has_mark() }
+    :over_all_rows(_) => true
   }
 }
 

@@ -48,12 +48,19 @@ pub type Graph { pub readonly nodes: List<Node> = [], ids: Map<(Step, Bool), Ste
   }
   claim is_well_placed(@nodes)
   claim is_written_out(@nodes)
+  claim has_a_first_round(@nodes)
   claim every method { (old @nodes).is_prefix_of(@nodes) }
 
   // The built-in aggregates and the operators never need raw values.
   claim every method except [add, add_formula, add_own, add_part] {
     every name: Text { gathers_for(@nodes, name) == gathers_for(old @nodes, name) }
   }
+
+// If any step needs a round, there's a partial value that needs just one.
+pub spec fn has_a_first_round(nodes: [Node]) -> Bool {
+  (every node in nodes { node.rounds_needed == 0 })
+    or any node in nodes { node.step.is_partial() and node.rounds_needed == 1 }
+}
 
 // Whether all the values that come from aggregates are by group, or else none is.
 pub spec fn has_one_scope(nodes: [Node], by_group: Bool) -> Bool {
@@ -186,7 +193,8 @@ pub fn Graph.add_formula(
   has_keys: Bool = false,
 ) -> StepId fails AggregateError {
   claim if succeeds { computes(@nodes, result, formula) }
-  claim if not has_keys and has_one_scope(old @nodes, false) { has_one_scope(@nodes, false) }
+  spec keeps_scope = has_one_scope(old @nodes, has_keys) and not (has_keys and formula.has_mark())
+  claim if keeps_scope { has_one_scope(@nodes, has_keys) }
   claim if succeeds {
     every name: Text {
       gathers_for(@nodes, name)
@@ -202,7 +210,7 @@ pub fn Graph.add_formula(
   for at, part in parts {
     invariant builds(parts[at..], stack, formula)
     invariant computes_all(@nodes, waiting, stack)
-    invariant if not has_keys and has_one_scope(old @nodes, false) { has_one_scope(@nodes, false) }
+    invariant if keeps_scope { has_one_scope(@nodes, has_keys) }
     invariant every name: Text {
       gathers_for(@nodes, name)
         == (gathers_for(old @nodes, name)
@@ -377,6 +385,10 @@ fn placed(take step: Step, nodes: [Node], by_group: Bool) -> Node {
   claim result.step == old step and result.formula == written_out(step, nodes)
   claim if result.step.is_partial() { not result.is_per_row and result.rounds_needed > 0 }
   claim if result.step is :column(_) { result.is_per_row }
+  claim if every node in nodes { node.rounds_needed == 0 } {
+    result.rounds_needed == if result.step.is_partial() { 1 } else { 0 }
+  }
+
   claim if result.is_by_group { not result.is_per_row and result.rounds_needed > 0 }
   claim every scope: Bool {
     if has_one_scope(nodes, scope) and (scope == by_group or not result.step.is_partial()) {
@@ -400,6 +412,8 @@ fn placed(take step: Step, nodes: [Node], by_group: Bool) -> Node {
     invariant is_per_row or rounds_needed == 0 or any done in inputs[..at] {
       done < nodes.size and not nodes[done].is_per_row and nodes[done].rounds_needed > 0
     }
+
+    invariant rounds_needed == 0 or any node in nodes { node.rounds_needed > 0 }
 
     is_per_row = is_per_row or nodes[input].is_per_row
     rounds_needed = max(rounds_needed, nodes[input].rounds_needed)

@@ -57,6 +57,7 @@ pub type Plan {
   claim every id in @keys {
     id < @steps.size and (@steps[id] is :column(_) or @key_steps.has(id) or @constants.has(id))
   }
+  claim if @keys.size > 0 { rounds.finds_groups(@nodes, @rounds) }
   claim if @keys.size == 0 {
     has_one_scope(@nodes, false) and every round in @rounds { not round.replies_by_group }
   }
@@ -72,6 +73,13 @@ pub spec fn Plan.computes(self, name: Str, formula: Formula) -> Bool {
 // Whether the plan's keys have these formulas' values.
 pub spec fn Plan.has_keys(self, formulas: [Formula]) -> Bool {
   @keys.size == formulas.size and every at, id in @keys { computes(@nodes, id, formulas[at]) }
+}
+
+// Whether every aggregate in the plan is by group.
+pub spec fn Plan.has_nothing_overall(self) -> Bool { has_one_scope(@nodes, true) }
+
+pub spec fn have_no_mark(outputs: [(Str, Formula)]) -> Bool {
+  every (_, formula) in outputs { not formula.has_mark() }
 }
 
 pub spec fn Plan.gathers_for(self, name: Text) -> Bool { gathers_for(@nodes, name) }
@@ -123,6 +131,10 @@ pub fn Plan.new(
     result.declares(aggregates) and result.has_keys(key_formulas)
   }
 
+  claim if succeeds and key_formulas.size > 0 and have_no_mark(formulas) {
+    result.has_nothing_overall()
+  }
+
   catalog = Catalog(aggregates)
   var graph = Graph(), outputs = Map<Text, StepId>()
   keys = add_keys(edit graph, key_formulas, catalog)
@@ -132,6 +144,7 @@ pub fn Plan.new(
   for at, (name, formula) in formulas {
     invariant key_nodes.is_prefix_of(graph.nodes)
       and (has_keys or has_one_scope(graph.nodes, false))
+    invariant if has_keys and have_no_mark(formulas) { has_one_scope(graph.nodes, true) }
     invariant every _, id in outputs { id < graph.nodes.size and not graph.nodes[id].is_per_row }
     invariant every (done, its_formula) in formulas[..at] {
       outputs.get(done) is some(id) and computes(graph.nodes, id, its_formula)

@@ -1,5 +1,5 @@
 // Decides which of a graph's steps run in each round, and where.
-import ./graph { Node, Step, StepId, has_one_scope, is_well_placed }
+import ./graph { Node, Step, StepId, has_a_first_round, has_one_scope, is_well_placed }
 
 // One trip to the shards and back. The lists are in the order that the work is done.
 pub data Round {
@@ -171,7 +171,8 @@ pub fn key_steps(nodes: [Node]) -> List<StepId> {
 // Each partial value goes in the earliest round that it can, so there are as few rounds as the
 // nesting of aggregates allows.
 pub fn schedule(nodes: [Node], has_keys: Bool) -> List<Round> {
-  proved require is_well_placed(nodes)
+  proved require is_well_placed(nodes) and has_a_first_round(nodes)
+  claim if has_keys { finds_groups(nodes, result) }
   claim every node in nodes { node.rounds_needed <= result.size }
   claim every earlier, round in result { is_planned(nodes, earlier + 1, round) }
   claim if not has_keys and has_one_scope(nodes, false) {
@@ -180,14 +181,23 @@ pub fn schedule(nodes: [Node], has_keys: Bool) -> List<Round> {
 
   claim sends_only_finished(result) by { sent_values_are_finished(nodes, result) }
 
-  // If no value is by group, the first round still has to find the groups.
-  must_find_groups = has_keys and not nodes.any(node => node.is_by_group)
+  // If no partial value is by group, the first round still has to find the groups.
+  must_find_groups = has_keys and not nodes.any(node => node.step.is_partial() and node.is_by_group)
   var round_count: Size = if must_find_groups { 1 } else { 0 }
   for node in nodes { round_count = max(round_count, node.rounds_needed) }
-  List.filled_by(
+  rounds = List.filled_by(
     round_count,
     earlier => plan_round(nodes, earlier + 1, must_find_groups and earlier == 0),
   )
+
+  prove every id, node in nodes {
+    if node.step.is_partial() and node.is_by_group {
+      last = rounds[node.rounds_needed - 1]
+      last.partials_by_group.has(id) and last.replies_by_group
+    }
+  }
+
+  rounds
 }
 
 // Rounds are numbered from 1.
@@ -284,6 +294,12 @@ pub spec fn is_schedule(nodes: [Node], constants: [StepId], rounds: [Round]) -> 
     and every earlier, round in rounds { is_planned(nodes, earlier + 1, round) }
 }
 
+// Some round replies by group. If nothing is overall, the first one does.
+pub spec fn finds_groups(nodes: [Node], rounds: [Round]) -> Bool {
+  (any round in rounds { round.replies_by_group })
+    and if has_one_scope(nodes, true) { rounds.first() is some(first) and first.replies_by_group }
+}
+
 // Whether a shard can compute these steps from a row and the constants alone.
 pub spec fn need_only_a_row(steps: [Step], constants: [StepId], ids: [StepId]) -> Bool {
   is_ascending(ids) and every id in ids {
@@ -373,6 +389,33 @@ pub proof fn round_without_keys(nodes: [Node], number: Int, round: Round) {
 
   prove if round.sent_by_group.first() is some(id) { nodes[id].is_by_group }
   prove if round.partials_by_group.first() is some(id) { nodes[id].is_by_group }
+}
+
+// If nothing is overall, each group's part of a round is all of it.
+pub proof fn round_without_marks(nodes: [Node], number: Int, round: Round, part: Round) {
+  require number > 0,
+    is_planned(nodes, number, round),
+    has_one_scope(nodes, true),
+    part.is_group_part_of(round)
+  require is_well_placed(nodes)
+  claim round.sent.size == 0 and round.partials.size == 0 and round.finishing.size == 0
+  claim is_round(nodes, number, part)
+
+  prove if round.sent.first() is some(id) { not nodes[id].is_by_group }
+  prove if round.partials.first() is some(id) {
+    round.partials.has(id) and not nodes[id].is_by_group
+  }
+
+  prove if round.finishing.first() is some(id) {
+    round.finishing.has(id) and not nodes[id].is_by_group
+  }
+}
+
+pub spec fn Round.is_group_part_of(self, round: Round) -> Bool {
+  @sent == round.sent_by_group
+    and @per_row == round.per_row
+    and @partials == round.partials_by_group
+    and @finishing == round.finishing_by_group
 }
 
 // Whether `sent`, `partials` and `finishing` have all of a round's values, as they do without keys.
