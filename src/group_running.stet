@@ -15,11 +15,25 @@ pub fn Plan.run_by_group<E>(
   shards: [Text],
   ask: fn(Request) -> List<Reply> fails RunError | E,
 ) -> List<Group> fails RunError | E {
+  claim if succeeds { are_in_order(keys_in(result)) and has_no_group_twice(result) }
+
+  // If each round's replies cover a group's rows, the result is right about that group.
+  claim every keys: Keys, all: AllRows {
+    if succeeds and @has_covered_group(keys, all.rows) { @is_right_about(result, keys, all.rows) }
+  }
+
   listed = listed_shards(shards)
   if @keys.is_empty() { fail :no_keys }
   var values = @constant_values(), groups = GroupSlots()
+  proof constants_are_right(self, values)
   for position, round in @rounds {
     invariant values.size == @steps.size and every _, slots in groups { slots.size == @steps.size }
+    invariant @has_found_groups(position) or groups.size == 0
+    invariant every keys: Keys, all: AllRows {
+      if @has_covered_group(keys, all.rows) {
+        @is_group_right_after(position, values, groups, keys, all.rows)
+      }
+    }
 
     request = Request {
       run: name,
@@ -41,6 +55,9 @@ pub fn Plan.run_by_group_on(self, shards: [Table]) -> List<Group> fails RunError
 }
 
 fn sent_by_group(round: Round, groups: GroupSlots) -> Frozen<GroupValues>? {
+  claim (result is none) == (round.sent_by_group.size == 0)
+  claim if result is some(sent) { are_sent(round, groups, sent.values) }
+
   if round.sent_by_group.is_empty() { return none }
   var sent = Map<Keys, List<Number?>>()
   for keys, slots in groups { sent[keys] = round.sent_by_group.map(id => slots[id]) }
@@ -56,19 +73,82 @@ fn Plan.conclude_by_group(
   edit values: [Number?],
   edit groups: GroupSlots,
 ) fails RunError {
-  proved require @is_request_from(request, values)
-  proved require every _, slots in groups { slots.size == @steps.size }
-  claim every _, slots in groups { slots.size == @steps.size }
-
-  round = @rounds[request.round]
-  merged = @conclude_round(request, listed, replies, edit values)
-  if @rounds[..request.round].any(earlier => earlier.replies_by_group) {
-    if round.replies_by_group { refuse_changed(groups, merged) }
-  } else {
-    for keys, _ in merged { groups[keys] = copy values }
+  proved require @keys.size > 0 and @is_request_from(request, values)
+  proved require if request.groups is some(sent) {
+    are_sent(@rounds[request.round], groups, sent.values)
   }
 
+  proved require every _, slots in groups { slots.size == @steps.size }
+  proved require @has_found_groups(request.round) or groups.size == 0
+  claim every _, slots in groups { slots.size == @steps.size }
+  claim @has_found_groups(request.round + 1) or groups.size == 0
+  claim if succeeds {
+    @all_answer(request, old replies) and counts_each_once(old replies, listed.keys())
+  }
+
+  // Two rounds that both reply by group have the same groups.
+  claim if succeeds and @is_by_group(request) {
+    every keys: Keys {
+      groups.has(keys) == (lists_for(keys, groups_in(old replies)).size > 0)
+        and if @has_found_groups(request.round) { (old groups).has(keys) == groups.has(keys) }
+    }
+  }
+
+  claim every keys: Keys, all: AllRows {
+    if succeeds
+        and @covers_group(request, old replies, keys, all.rows)
+        and @is_group_right_after(request.round, old values, old groups, keys, all.rows) {
+      @is_group_right_after(request.round + 1, values, groups, keys, all.rows)
+    }
+  }
+
+  spec before = Progress { values, groups }
+  round = @rounds[request.round]
+  merged = @conclude_round(request, listed, replies, edit values)
+  if round.replies_by_group { @admit_groups(request.round, merged, values, edit groups) }
+
+  spec admitted = groups
+  spec kept = merged
   @finish_groups(round, values, merged, edit groups)
+  proof groups_stay_right(self, request, old replies, kept, before, admitted, Progress {
+    values,
+    groups,
+  })
+}
+
+// The first round that replies by group says which groups there are. If a later one has others, the
+// rows have changed, and no answer would be right.
+fn Plan.admit_groups(
+  self,
+  done: Size,
+  merged: PartialsByGroup,
+  values: [Number?],
+  edit groups: GroupSlots,
+) fails RunError {
+  proved require done <= @rounds.size and (@has_found_groups(done) or groups.size == 0)
+  claim if succeeds {
+    every keys: Keys { groups.has(keys) == merged.has(keys) }
+  }
+
+  claim if @has_found_groups(done) {
+    identical(groups, old groups)
+      and succeeds == every keys: Keys { groups.has(keys) == merged.has(keys) }
+  } else {
+    succeeds and every _, slots in groups { slots == values }
+  }
+
+  if not @rounds[..done].any(earlier => earlier.replies_by_group) {
+    for keys, _ in merged { groups[keys] = copy values }
+    return
+  }
+
+  for keys, _ in merged {
+    if not groups.has(keys) { fail :new_group(keys) }
+  }
+
+  for keys, _ in groups {
+    if not merged.has(keys) { fail :lost_group(keys) }
+  }
 }
 
 fn Plan.finish_groups(
@@ -79,34 +159,79 @@ fn Plan.finish_groups(
   edit groups: GroupSlots,
 ) {
   proved require @rounds.has(round) and @all_groups_fit(round, merged)
+  proved require if round.replies_by_group {
+    every keys, _ in groups { merged.has(keys) }
+  }
+
   proved require every _, slots in groups { slots.size == @steps.size }
   claim every _, slots in groups { slots.size == @steps.size }
+  claim @are_groups_finished(round, old merged, old groups, groups)
 
-  (for_all, part) = (round.partials + round.finishing, round.group_part())
-  for keys, edit slots in groups {
-    invariant @all_groups_fit(round, merged)
-
-    for id in for_all { slots[id] = values[id] }
-    var partials = List<Partial>()
-    if round.replies_by_group {
-      partials = merged.swap_remove(keys) else panic("the groups were compared")
+  for at in 0..groups.size {
+    invariant groups.keys() == (old groups).keys() and @all_groups_fit(round, merged)
+    invariant every _, slots in groups { slots.size == @steps.size }
+    invariant every done in 0..at {
+      @is_group_finished(
+        round,
+        (old merged).get(groups.key_at(done)),
+        (old groups).value_at(done),
+        groups.value_at(done),
+      )
     }
 
-    @finish_round(part, partials, edit slots)
+    invariant every later in at..groups.size {
+      groups.value_at(later) == (old groups).value_at(later)
+        and merged.get(groups.key_at(later)) == (old merged).get(groups.key_at(later))
+    }
+
+    partials = merged.swap_remove(groups.key_at(at))
+    @finish_group(round, values, partials, edit groups.value_at(at))
   }
 }
 
-// If the groups have changed between rounds, so have the rows, and no answer would be right.
-fn refuse_changed(known: GroupSlots, merged: PartialsByGroup) fails RunError {
-  for keys, _ in merged {
-    if not known.has(keys) { fail :new_group(keys) }
-  }
+// `merged` is none if the round doesn't reply by group.
+fn Plan.finish_group(
+  self,
+  round: Round,
+  values: [Number?],
+  take merged: List<Partial>?,
+  edit slots: [Number?],
+) {
+  proved require @rounds.has(round) and slots.size == @steps.size
+  proved require (merged else []).size == round.partials_by_group.size
+  claim @is_group_finished(round, old merged, old slots, slots)
 
-  for keys, _ in known {
-    if not merged.has(keys) { fail :lost_group(keys) }
-  }
+  for id in round.partials { slots[id] = values[id] }
+  for id in round.finishing { slots[id] = values[id] }
+  @finish_round(round.group_part(), merged else [], edit slots)
 }
 
 fn Plan.answers_by_group(self, groups: GroupSlots) -> List<Group> {
-  in_order(groups.keys()).map(keys => Group { keys, answers: @answers(groups[keys]) })
+  claim are_in_order(keys_in(result)) and has_no_group_twice(result)
+  claim every keys: Keys { keys_in(result).has(keys) == groups.has(keys) }
+  claim every group in result {
+    every all: AllRows {
+      if groups.get(group.keys) is some(slots) and @is_right_after(@rounds.size, slots, all.rows) {
+        @are_answers(group.answers, all.rows)
+      }
+    }
+  }
+
+  ordered = in_order(groups.keys())
+  var lines = List<Group>()
+  for at, keys in ordered {
+    invariant keys_in(lines) == ordered[..at]
+    invariant every group in lines {
+      every all: AllRows {
+        if groups.get(group.keys) is some(slots)
+            and @is_right_after(@rounds.size, slots, all.rows) {
+          @are_answers(group.answers, all.rows)
+        }
+      }
+    }
+
+    lines.push(Group { keys, answers: @answers(groups[keys]) })
+  }
+
+  lines
 }

@@ -1,6 +1,6 @@
 // A plan: the steps that some formulas need, and the rounds that they run in.
 part coordinating, coverage, describing, replies, running
-part group_meaning, group_merging, group_messages, group_running, group_work
+part group_answers, group_meaning, group_merging, group_messages, group_running, group_work
 
 import codec
 import json { Json }
@@ -9,7 +9,7 @@ import ./aggregate { Aggregate, AggregateError, Catalog, is_declared_raw }
 import ./answers { are_right, is_answer, is_graph }
 import ./formula { Formula }
 import ./graph { Graph, Node, Step, StepId, computes, gathers_for, has_one_scope }
-import ./keys { KeyValue, Keys, in_order }
+import ./keys { KeyValue, Keys, are_in_order, in_order }
 import ./meaning { Row }
 import ./number { Number, value_of }
 import ./operators { is_true }

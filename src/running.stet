@@ -116,7 +116,11 @@ fn Plan.conclude_round(
   edit values: [Number?],
 ) -> PartialsByGroup fails RunError {
   proved require @is_request_from(request, values)
-  claim if succeeds { @all_groups_fit(@rounds[request.round], result) }
+  spec round = @rounds[request.round]
+  claim if succeeds { @all_groups_fit(round, result) }
+  claim if succeeds and round.replies_by_group { @merges_groups(request, result, old replies) }
+  claim if succeeds and not round.replies_by_group { result.size == 0 }
+  claim if round.partials.size == 0 and round.finishing.size == 0 { values == old values }
   claim succeeds
     == (@all_answer(request, old replies) and counts_each_once(old replies, listed.keys()))
   claim every name: Text {

@@ -1,0 +1,222 @@
+// What claims say of a whole run by group, and the proof that each round keeps every group's values
+// right. None of this is compiled.
+part of plan
+
+pub spec fn keys_in(groups: [Group]) -> [Keys] { groups.map(group => group.keys) }
+
+pub spec fn has_no_group_twice(groups: [Group]) -> Bool {
+  every keys in keys_in(groups) { keys_in(groups).count_of(keys) == 1 }
+}
+
+// Whether a group is there just if it has rows. If nothing is overall, it also has to have the
+// answers that the outputs have, without keys, on just those rows.
+pub spec fn Plan.is_right_about(self, groups: [Group], keys: Keys, rows: [Row]) -> Bool {
+  keys_in(groups).has(keys) == (rows.size > 0) and every group in groups {
+    if group.keys == keys and @has_nothing_overall() { @are_answers(group.answers, rows) }
+  }
+}
+
+// If a round replies by group, whether there's a way to divide one group's rows so that each reply
+// is right about its share.
+pub spec fn Plan.covers_group(
+  self,
+  request: Request,
+  replies: [Reply],
+  keys: Keys,
+  rows: [Row],
+) -> Bool {
+  not @is_by_group(request) or any division: Division {
+    @have_group_for(request, replies, keys, division.groups)
+      and is_permutation(joined(division.groups), rows)
+  }
+}
+
+// Whether the replies covered the group's rows in each round that has been concluded.
+pub spec fn Plan.has_covered_group(self, keys: Keys, rows: [Row]) -> Bool {
+  every Plan.conclude_by_group(_, request, _, replies, _, _) returned _ {
+    @covers_group(request, replies, keys, rows)
+  }
+}
+
+spec fn Plan.has_found_groups(self, done: Int) -> Bool {
+  any at, round in @rounds { at < done and round.replies_by_group }
+}
+
+// Whether the coordinator is right about one group after this many rounds.
+spec fn Plan.is_group_right_after(
+  self,
+  done: Int,
+  values: [Number?],
+  groups: GroupSlots,
+  keys: Keys,
+  rows: [Row],
+) -> Bool {
+  opaque
+
+  if not @has_found_groups(done) { return done > 0 or @is_right_after(0, values, rows) }
+  slots = groups.get(keys) else return rows.size == 0
+  rows.size > 0 and if @has_nothing_overall() { @is_right_after(done, slots, rows) }
+}
+
+// Whether each group is sent the values that are in its slots.
+spec fn are_sent(round: Round, groups: GroupSlots, sent: Map<Keys, List<Number?>>) -> Bool {
+  every keys, slots in groups {
+    sent.get(keys) is some(values)
+      and every at, id in round.sent_by_group { value_at(at, values) == value_at(id, slots) }
+  }
+}
+
+// What `finish_group` does to a group's slots, in a round that has nothing overall.
+spec fn Plan.is_group_finished(
+  self,
+  round: Round,
+  merged: List<Partial>?,
+  before: [Number?],
+  slots: [Number?],
+) -> Bool {
+  opaque
+
+  if round.partials.size == 0 and round.finishing.size == 0 {
+    is_finished(@steps, round.group_part(), merged else [], before, slots)
+      and @are_handed_over(round.group_part(), merged else [], slots)
+  } else {
+    true
+  }
+}
+
+spec fn Plan.are_groups_finished(
+  self,
+  round: Round,
+  merged: PartialsByGroup,
+  before: GroupSlots,
+  groups: GroupSlots,
+) -> Bool {
+  every keys: Keys {
+    if groups.get(keys) is some(slots) {
+      before.get(keys) is some(earlier)
+        and @is_group_finished(round, merged.get(keys), earlier, slots)
+    } else {
+      not before.has(keys)
+    }
+  }
+}
+
+// The coordinator's slots, for all and for each group.
+spec data Progress { values: [Number?], groups: GroupSlots }
+
+// What `conclude_by_group` does. `admitted` has the groups' slots before they're finished.
+spec fn Plan.is_concluded(
+  self,
+  request: Request,
+  merged: PartialsByGroup,
+  before: Progress,
+  admitted: GroupSlots,
+  after: Progress,
+) -> Bool {
+  round = @rounds.get(request.round) else return false
+  @keys.size > 0
+    and @could_send(request)
+    and (if request.groups is some(sent) { are_sent(round, before.groups, sent.values) })
+    and (if round.partials.size == 0 and round.finishing.size == 0 {
+      after.values == before.values
+    })
+    and (if round.replies_by_group {
+      every keys: Keys { admitted.has(keys) == merged.has(keys) }
+    } else {
+      merged.size == 0
+    })
+    and (if round.replies_by_group and not @has_found_groups(request.round) {
+      every _, slots in admitted { slots == after.values }
+    } else {
+      identical(admitted, before.groups)
+    })
+    and @are_groups_finished(round, merged, admitted, after.groups)
+}
+
+proof fn groups_stay_right(
+  plan: Plan,
+  request: Request,
+  replies: [Reply],
+  merged: PartialsByGroup,
+  before: Progress,
+  admitted: GroupSlots,
+  after: Progress,
+) {
+  require plan.is_concluded(request, merged, before, admitted, after)
+  require if plan.is_by_group(request) { plan.merges_groups(request, merged, replies) }
+  claim every keys: Keys, all: AllRows {
+    if plan.covers_group(request, replies, keys, all.rows)
+        and plan.is_group_right_after(request.round, before.values, before.groups, keys, all.rows) {
+      plan.is_group_right_after(request.round + 1, after.values, after.groups, keys, all.rows)
+    }
+  } by {
+    if plan.is_by_group(request) {
+      prove every division: Division {
+        if plan.have_group_for(request, replies, keys, division.groups)
+            and is_permutation(joined(division.groups), all.rows) {
+          plan.is_group_right_after(request.round + 1, after.values, after.groups, keys, all.rows)
+        }
+      } by {
+        merging_joins_groups(plan, request, replies, merged, keys, division.groups)
+        group_stays_right(
+          plan,
+          request,
+          merged,
+          before,
+          admitted,
+          after,
+          keys,
+          joined(division.groups),
+          all.rows,
+        )
+      }
+    } else {
+      group_stays_right(plan, request, merged, before, admitted, after, keys, all.rows, all.rows)
+    }
+  }
+}
+
+proof fn group_stays_right(
+  plan: Plan,
+  request: Request,
+  merged: PartialsByGroup,
+  before: Progress,
+  admitted: GroupSlots,
+  after: Progress,
+  keys: Keys,
+  met: [Row],
+  rows: [Row],
+) {
+  spec done = request.round
+
+  require plan.is_concluded(request, merged, before, admitted, after), is_permutation(met, rows)
+  require if plan.is_by_group(request) { plan.has_group_for(request, merged, keys, met) }
+  require plan.is_group_right_after(done, before.values, before.groups, keys, rows)
+
+  claim plan.is_group_right_after(done + 1, after.values, after.groups, keys, rows)
+
+  round = plan.rounds[done]
+  prove plan.has_found_groups(done + 1) == (plan.has_found_groups(done) or round.replies_by_group)
+  if plan.has_nothing_overall()
+      and after.groups.get(keys) is some(slots)
+      and admitted.get(keys) is some(earlier) {
+    part = round.group_part()
+    rounds.round_without_marks(plan.nodes, done + 1, round, part)
+    prove plan.has_found_groups(done) == (done > 0) and plan.has_found_groups(done + 1)
+    prove plan.is_right_after(done, earlier, rows)
+    prove plan.is_group_finished(round, merged.get(keys), earlier, slots)
+    ending = Ending {
+      done,
+      round: part,
+      given: plan.given_for(request, keys),
+      merged: merged.get(keys) else [],
+      before: earlier,
+      values: slots,
+    }
+
+    prove ending.given.sent == part.sent and ending.given.values == request.sent_for(keys)
+    prove every at, id in part.sent { value_at(at, ending.given.values) == value_at(id, earlier) }
+    prove are_partials_of(ending.given, part.partials, ending.merged, met)
+    slots_stay_right(plan, ending, met, rows)
+  }
+}
