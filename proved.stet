@@ -1,13 +1,13 @@
 // The package's main promise, stated of the calls that a user makes.
-import ./shardsplit { Aggregate, Formula, Number, Plan, Reply, Table, split }
+import ./shardsplit { Aggregate, Formula, Group, Number, Plan, Reply, Table, split }
 import ./src/aggregate { is_declared_raw }
 import ./src/answers { are_built_in }
 import ./src/meaning { Row, is_built_in, meaning, on_each_row }
 import ./src/number { value_of }
 import ./src/partial { is_handed }
 import ./src/plan {
-  AllRows, counts_each_once, has_repeat, one_reply_from_each, raw_answer_is_the_originals,
-  rows_held, rows_of,
+  AllRows, counts_each_once, has_repeat, have_no_mark, one_reply_from_each,
+  raw_answer_is_the_originals, rows_held, rows_of,
 }
 import ./src/rational { integer }
 import ./src/summary { all_are_present, complete }
@@ -78,6 +78,50 @@ spec fn has_raw_answer(
   }
 }
 
+// Where nothing is overall, `run_by_group_on` claims that each group's answers `are_answers` for
+// just its rows. That's so if no output has a mark, and means what `split_and_run` claims of all
+// the rows.
+pub fn split_by_group(
+  outputs: [(Str, Formula)],
+  aggregates: [Aggregate],
+  keys: [Formula],
+  answers: Map<Text, Number?>,
+) -> Plan {
+  claim if succeeds and keys.size > 0 and have_no_mark(outputs) { result.has_nothing_overall() }
+  claim every all: AllRows {
+    if succeeds and result.are_answers(answers, all.rows) {
+      every (name, formula) in outputs {
+        answers.get(name) is some(answer)
+          and has_raw_answer(answers, name, formula, aggregates, all.rows)
+          and if is_built_in(formula) {
+            every row: Row { value_of(answer) == meaning(formula, row, all.rows) }
+          }
+      }
+    }
+  }
+
+  plan = split(outputs, aggregates, keys)
+  prove every all: AllRows {
+    if plan.are_answers(answers, all.rows) {
+      every (output, formula) in outputs {
+        has_raw_answer(answers, output, formula, aggregates, all.rows)
+      }
+    }
+  } by {
+    prove every (output, formula) in outputs {
+      has_raw_answer(answers, output, formula, aggregates, all.rows)
+    } by {
+      if formula is :own(name, arguments)
+          and is_declared_raw(aggregates, name)
+          and are_built_in(arguments) {
+        raw_answer_is_the_originals(plan, aggregates, answers, output, name, arguments, all.rows)
+      }
+    }
+  }
+
+  plan
+}
+
 // Runs a plan on whatever replies arrive in each round.
 pub fn run_on_replies(
   plan: Plan,
@@ -100,6 +144,36 @@ pub fn run_on_replies(
   spec var asked = 0
   plan.run(name, shards, request => {
     // A round is only asked once all those before it have passed.
+    invariant every round in 0..asked {
+      arrivals.get(round) is some(replies)
+        and counts_each_once(replies, shards)
+        and every reply in replies { reply.request.run == name and reply.request.round == round }
+    }
+
+    spec asked += 1
+    arrivals[request.round]
+  })
+}
+
+// The same holds of a plan with keys.
+pub fn run_by_group_on_replies(
+  plan: Plan,
+  name: Str,
+  shards: [Text],
+  arrivals: [List<Reply>],
+) -> List<Group> {
+  claim if succeeds {
+    every round in 0..plan.rounds.size {
+      arrivals.get(round) is some(replies)
+        and counts_each_once(replies, shards)
+        and every reply in replies { reply.request.run == name and reply.request.round == round }
+    }
+  }
+
+  claim if has_repeat(shards) { fails :listed_twice(_) }
+
+  spec var asked = 0
+  plan.run_by_group(name, shards, request => {
     invariant every round in 0..asked {
       arrivals.get(round) is some(replies)
         and counts_each_once(replies, shards)

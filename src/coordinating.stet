@@ -169,9 +169,12 @@ spec fn Plan.are_handed_over(self, round: Round, merged: [Partial], values: [Num
   }
 }
 
+spec fn Plan.has_constants(self, values: [Number?]) -> Bool {
+  values.size == @steps.size and every id in @constants { is_computed(@steps, id, values) }
+}
+
 proof fn constants_are_right(plan: Plan, values: [Number?]) {
-  require values.size == plan.steps.size,
-    every id in plan.constants { is_computed(plan.steps, id, values) }
+  require plan.has_constants(values)
   claim every all: AllRows { plan.is_right_after(0, values, all.rows) } by {
     answers.round_is_right(plan.nodes, plan.steps, 0, values, all.rows)
   }

@@ -111,6 +111,7 @@ pub spec fn computes(nodes: [Node], id: Int, formula: Formula) -> Bool {
   0 <= id < nodes.size
     and stands_for(nodes[id].formula, formula)
     and (if formula is :column(_) { nodes[id].formula == formula })
+    and (if nodes[id].formula is :column(_) { formula is :column(_) | :over_all_rows(_) })
     and if formula is :own(name, arguments) {
       finishes(nodes, id, name) is some(inputs)
         and inputs.size == arguments.size

@@ -11,6 +11,8 @@ pub spec fn has_no_group_twice(groups: [Group]) -> Bool {
 // Whether a group is there just if it has rows. If nothing is overall, it also has to have the
 // answers that the outputs have, without keys, on just those rows.
 pub spec fn Plan.is_right_about(self, groups: [Group], keys: Keys, rows: [Row]) -> Bool {
+  opaque
+
   keys_in(groups).has(keys) == (rows.size > 0) and every group in groups {
     if group.keys == keys and @has_nothing_overall() { @are_answers(group.answers, rows) }
   }
@@ -25,10 +27,39 @@ pub spec fn Plan.covers_group(
   keys: Keys,
   rows: [Row],
 ) -> Bool {
+  opaque
+
   not @is_by_group(request) or any division: Division {
     @have_group_for(request, replies, keys, division.groups)
       and is_permutation(joined(division.groups), rows)
   }
+}
+
+// Whether the replies cover each group's rows on these shards.
+spec fn Plan.covers_groups(self, request: Request, replies: [Reply], shards: [Table]) -> Bool {
+  opaque
+
+  every keys: Keys, all: AllRows {
+    if is_permutation(@rows_with(keys, shards), all.rows) {
+      @covers_group(request, replies, keys, all.rows)
+    }
+  }
+}
+
+proof fn one_reply_covers_group(
+  plan: Plan,
+  request: Request,
+  reply: Reply,
+  keys: Keys,
+  met: [Row],
+  rows: [Row],
+) {
+  require plan.has_group_for(request, reply.by_group(), keys, met), is_permutation(met, rows)
+  claim plan.covers_group(request, [reply], keys, rows)
+
+  division = Division { groups: [met] }
+  prove plan.have_group_for(request, [reply], keys, division.groups)
+    and joined(division.groups) == met
 }
 
 // Whether the replies covered the group's rows in each round that has been concluded.
@@ -46,14 +77,13 @@ spec fn Plan.has_found_groups(self, done: Int) -> Bool {
 spec fn Plan.is_group_right_after(
   self,
   done: Int,
-  values: [Number?],
   groups: GroupSlots,
   keys: Keys,
   rows: [Row],
 ) -> Bool {
   opaque
 
-  if not @has_found_groups(done) { return done > 0 or @is_right_after(0, values, rows) }
+  if not @has_found_groups(done) { return true }
   slots = groups.get(keys) else return rows.size == 0
   rows.size > 0 and if @has_nothing_overall() { @is_right_after(done, slots, rows) }
 }
@@ -116,6 +146,7 @@ spec fn Plan.is_concluded(
   round = @rounds.get(request.round) else return false
   @keys.size > 0
     and @could_send(request)
+    and (request.round > 0 or @has_constants(before.values))
     and (if request.groups is some(sent) { are_sent(round, before.groups, sent.values) })
     and (if round.partials.size == 0 and round.finishing.size == 0 {
       after.values == before.values
@@ -146,15 +177,15 @@ proof fn groups_stay_right(
   require if plan.is_by_group(request) { plan.merges_groups(request, merged, replies) }
   claim every keys: Keys, all: AllRows {
     if plan.covers_group(request, replies, keys, all.rows)
-        and plan.is_group_right_after(request.round, before.values, before.groups, keys, all.rows) {
-      plan.is_group_right_after(request.round + 1, after.values, after.groups, keys, all.rows)
+        and plan.is_group_right_after(request.round, before.groups, keys, all.rows) {
+      plan.is_group_right_after(request.round + 1, after.groups, keys, all.rows)
     }
   } by {
     if plan.is_by_group(request) {
       prove every division: Division {
         if plan.have_group_for(request, replies, keys, division.groups)
             and is_permutation(joined(division.groups), all.rows) {
-          plan.is_group_right_after(request.round + 1, after.values, after.groups, keys, all.rows)
+          plan.is_group_right_after(request.round + 1, after.groups, keys, all.rows)
         }
       } by {
         merging_joins_groups(plan, request, replies, merged, keys, division.groups)
@@ -191,9 +222,9 @@ proof fn group_stays_right(
 
   require plan.is_concluded(request, merged, before, admitted, after), is_permutation(met, rows)
   require if plan.is_by_group(request) { plan.has_group_for(request, merged, keys, met) }
-  require plan.is_group_right_after(done, before.values, before.groups, keys, rows)
+  require plan.is_group_right_after(done, before.groups, keys, rows)
 
-  claim plan.is_group_right_after(done + 1, after.values, after.groups, keys, rows)
+  claim plan.is_group_right_after(done + 1, after.groups, keys, rows)
 
   round = plan.rounds[done]
   prove plan.has_found_groups(done + 1) == (plan.has_found_groups(done) or round.replies_by_group)
@@ -203,7 +234,8 @@ proof fn group_stays_right(
     part = round.group_part()
     rounds.round_without_marks(plan.nodes, done + 1, round, part)
     prove plan.has_found_groups(done) == (done > 0) and plan.has_found_groups(done + 1)
-    prove plan.is_right_after(done, earlier, rows)
+    if done == 0 { constants_are_right(plan, earlier) }
+    prove plan.is_right_after(done, earlier, AllRows { rows }.rows)
     prove plan.is_group_finished(round, merged.get(keys), earlier, slots)
     ending = Ending {
       done,

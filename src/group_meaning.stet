@@ -58,6 +58,36 @@ pub spec fn Plan.labels(self, shard: Table) -> [Keys] {
   if shard.rows.size > 0 and @keys_of_rows(shard) returns found { found } else { [] }
 }
 
+// Whether every one of a shard's rows has been given its keys.
+pub spec fn Plan.is_labeled(self, shard: Table) -> Bool {
+  opaque
+
+  @labels(shard).size == shard.rows.size
+    and every at, keys in @labels(shard) { @are_keys_of(keys, shard, at) }
+}
+
+// A plan's keys are those of the formulas that it was given.
+pub proof fn keys_are_the_originals(
+  plan: Plan,
+  formulas: [Formula],
+  keys: Keys,
+  shard: Table,
+  at: Int,
+) {
+  require plan.has_keys(formulas), plan.are_keys_of(keys, shard, at)
+  claim keys.size == formulas.size and every position, formula in formulas {
+    formula is :over_all_rows(_) or is_key(keys[position], formula, shard, at)
+  }
+
+  prove every position, formula in formulas {
+    if shard.named_rows().get(at) is some(row) {
+      place = rewriting.Place { row, rows: [] }
+      meaning.meaning(plan.nodes[plan.keys[position]].formula, place.row, place.rows)
+        == meaning.meaning(formula, place.row, place.rows)
+    }
+  }
+}
+
 // The positions of the rows that have these keys.
 spec fn positions_of(keys: Keys, labels: [Keys]) -> [Size] {
   claim every at in result { at < labels.size and labels[at] == keys }
@@ -70,6 +100,13 @@ spec fn positions_of(keys: Keys, labels: [Keys]) -> [Size] {
 // A shard's rows in one group.
 pub spec fn Plan.rows_in(self, keys: Keys, shard: Table) -> [Row] {
   shard.rows_at(positions_of(keys, @labels(shard)))
+}
+
+// The group's rows on all of these shards.
+pub spec fn Plan.rows_with(self, keys: Keys, shards: [Table]) -> [Row] {
+  opaque
+
+  joined(shards.map(shard => @rows_in(keys, shard)))
 }
 
 // What a shard has to go on for one group: the values for all, and then the group's own.
@@ -94,6 +131,8 @@ pub spec fn Plan.has_group_for(
   keys: Keys,
   rows: [Row],
 ) -> Bool {
+  opaque
+
   round = @rounds.get(request.round) else return false
   partials = groups.get(keys) else return rows.size == 0
   rows.size > 0

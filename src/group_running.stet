@@ -25,13 +25,13 @@ pub fn Plan.run_by_group<E>(
   listed = listed_shards(shards)
   if @keys.is_empty() { fail :no_keys }
   var values = @constant_values(), groups = GroupSlots()
-  proof constants_are_right(self, values)
   for position, round in @rounds {
     invariant values.size == @steps.size and every _, slots in groups { slots.size == @steps.size }
+    invariant position > 0 or @has_constants(values)
     invariant @has_found_groups(position) or groups.size == 0
     invariant every keys: Keys, all: AllRows {
       if @has_covered_group(keys, all.rows) {
-        @is_group_right_after(position, values, groups, keys, all.rows)
+        @is_group_right_after(position, groups, keys, all.rows)
       }
     }
 
@@ -51,6 +51,20 @@ pub fn Plan.run_by_group<E>(
 
 // This is `run_on` for a plan with keys.
 pub fn Plan.run_by_group_on(self, shards: [Table]) -> List<Group> fails RunError {
+  claim if succeeds { are_in_order(keys_in(result)) and has_no_group_twice(result) }
+
+  // However a group's rows are divided or ordered, every round covers them, and so the result is
+  // right about that group.
+  claim every Plan.conclude_by_group(_, request, _, replies, _, _) returned _ {
+    @covers_groups(request, replies, shards)
+  }
+
+  claim every keys: Keys, all: AllRows {
+    if succeeds and is_permutation(@rows_with(keys, shards), all.rows) {
+      @has_covered_group(keys, all.rows) and @is_right_about(result, keys, all.rows)
+    }
+  }
+
   @run_by_group("", [""], request => [@work_on_all(request, shards)])
 }
 
@@ -79,6 +93,7 @@ fn Plan.conclude_by_group(
   }
 
   proved require every _, slots in groups { slots.size == @steps.size }
+  proved require request.round > 0 or @has_constants(values)
   proved require @has_found_groups(request.round) or groups.size == 0
   claim every _, slots in groups { slots.size == @steps.size }
   claim @has_found_groups(request.round + 1) or groups.size == 0
@@ -97,8 +112,8 @@ fn Plan.conclude_by_group(
   claim every keys: Keys, all: AllRows {
     if succeeds
         and @covers_group(request, old replies, keys, all.rows)
-        and @is_group_right_after(request.round, old values, old groups, keys, all.rows) {
-      @is_group_right_after(request.round + 1, values, groups, keys, all.rows)
+        and @is_group_right_after(request.round, old groups, keys, all.rows) {
+      @is_group_right_after(request.round + 1, groups, keys, all.rows)
     }
   }
 
@@ -208,12 +223,9 @@ fn Plan.finish_group(
 
 fn Plan.answers_by_group(self, groups: GroupSlots) -> List<Group> {
   claim are_in_order(keys_in(result)) and has_no_group_twice(result)
-  claim every keys: Keys { keys_in(result).has(keys) == groups.has(keys) }
-  claim every group in result {
-    every all: AllRows {
-      if groups.get(group.keys) is some(slots) and @is_right_after(@rounds.size, slots, all.rows) {
-        @are_answers(group.answers, all.rows)
-      }
+  claim every keys: Keys, all: AllRows {
+    if @keys.size > 0 and @is_group_right_after(@rounds.size, groups, keys, all.rows) {
+      @is_right_about(result, keys, all.rows)
     }
   }
 

@@ -18,6 +18,8 @@ fn Plan.work_by_group(self, request: Request, shard: Table) -> (List<Partial>, P
     }
   }
 
+  claim if succeeds { @is_labeled(shard) }
+
   // A group's value is never guessed.
   claim if succeeds and request.groups is some(sent) {
     every keys, _ in result.1 { sent.values.has(keys) }
@@ -33,8 +35,7 @@ fn Plan.work_by_group(self, request: Request, shard: Table) -> (List<Partial>, P
   var overall = List<List<Partial>>(), groups = PartialsByGroup()
   held = rows_by_group(labels)
   for keys, members in held {
-    invariant values.size == @steps.size
-      and every id in @constants { is_computed(@steps, id, values) }
+    invariant @has_constants(values)
     invariant every list in overall { all_fit(@steps, round.partials, list) }
     invariant (overall.size > 0 or groups.size == 0) and @all_groups_fit(round, groups)
     invariant every done: Keys { groups.has(done) == (held.has(done) and not _rest.has(done)) }

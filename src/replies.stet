@@ -23,8 +23,10 @@ pub spec fn Reply.is_to(self, request: Request) -> Bool {
     and @request.groups is none
 }
 
+const no_groups: PartialsByGroup = Map()
+
 pub spec fn Reply.by_group(self) -> PartialsByGroup {
-  if @groups is some(groups) { groups.partials } else { Map() }
+  if @groups is some(groups) { groups.partials } else { no_groups }
 }
 
 // Whether a shard has rows, but not a column of numbers that the request's round computes with.

@@ -262,6 +262,7 @@ pub fn Plan.run_on(self, shards: [Table]) -> Map<Text, Number?> fails RunError {
 fn Plan.work_on_all(self, request: Request, shards: [Table]) -> Reply fails RunError {
   claim if succeeds { @fits(request, result) and result.shards.keys() == [""] }
   claim if succeeds and not @is_by_group(request) { @is_reply_for(result, rows_of(shards)) }
+  claim if succeeds { @covers_groups(request, [result], shards) }
   claim if fails and @could_send(request) and not @is_by_group(request) {
     any shard in shards { @may_lack_column(shard) }
   }
@@ -271,7 +272,19 @@ fn Plan.work_on_all(self, request: Request, shards: [Table]) -> Reply fails RunE
     right_replies_merge(self, request, batches, divided(shards).groups)
   }
 
-  @merge_batches(request, "", batches)
+  spec parts = batches
+  merged = @merge_batches(request, "", batches)
+  prove every keys: Keys, all: AllRows {
+    if @is_by_group(request) and is_permutation(@rows_with(keys, shards), all.rows) {
+      @covers_group(request, [merged], keys, all.rows)
+    }
+  } by {
+    shares = shards.map(shard => @rows_in(keys, shard))
+    merging_joins_groups(self, request, parts, merged.by_group(), keys, shares)
+    one_reply_covers_group(self, request, merged, keys, joined(shares), all.rows)
+  }
+
+  merged
 }
 
 // Does a shard's part of a round. `name` is the one that the coordinator knows the shard by.
@@ -280,7 +293,7 @@ pub fn Plan.work(self, request: Request, name: Str, shard: Table) -> Reply fails
   claim if succeeds { result.is_to(request) and result.shards.keys() == [name] }
   claim if succeeds and not @is_by_group(request) { @is_reply_for(result, shard.named_rows()) }
   claim if succeeds and @is_by_group(request) {
-    @fits(request, result) and every keys: Keys {
+    @fits(request, result) and @is_labeled(shard) and every keys: Keys {
       @has_group_for(request, result.by_group(), keys, @rows_in(keys, shard))
     }
   }
@@ -392,8 +405,7 @@ fn Plan.work_by_halves(
 // Fills the slots of the steps that a round is sent.
 fn Plan.load(self, round: Round, sent: [Number?], edit values: [Number?]) {
   proved require round.is_runnable(@steps, @constants) and sent.size == round.sent.size
-  proved require values.size == @steps.size
-    and every id in @constants { is_computed(@steps, id, values) }
+  proved require @has_constants(values)
   claim Given { steps: @steps, sent: round.sent, values: sent }.is_loaded(@constants, values)
 
   for at, id in round.sent {
