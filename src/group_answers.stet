@@ -252,3 +252,11 @@ proof fn group_stays_right(
     slots_stay_right(plan, ending, met, rows)
   }
 }
+
+proof fn keys_are_distinct(listed: [Keys]) {
+  require every at, keys in listed { not listed[..at].has(keys) }
+  decreases listed.size
+  claim every keys in listed { listed.count_of(keys) == 1 }
+
+  if listed.size > 0 { keys_are_distinct(listed[..listed.size - 1]) }
+}

@@ -101,11 +101,12 @@ fn Plan.conclude_by_group(
     @all_answer(request, old replies) and counts_each_once(old replies, listed.keys())
   }
 
-  // Two rounds that both reply by group have the same groups.
-  claim if succeeds and @is_by_group(request) {
+  // The groups are those of each round that replies by group, and never change once they're found.
+  claim if succeeds {
     every keys: Keys {
-      groups.has(keys) == (lists_for(keys, groups_in(old replies)).size > 0)
-        and if @has_found_groups(request.round) { (old groups).has(keys) == groups.has(keys) }
+      (if @is_by_group(request) {
+        groups.has(keys) == (lists_for(keys, groups_in(old replies)).size > 0)
+      }) and if @has_found_groups(request.round) { (old groups).has(keys) == groups.has(keys) }
     }
   }
 
@@ -202,6 +203,20 @@ fn Plan.finish_groups(
     partials = merged.swap_remove(groups.key_at(at))
     @finish_group(round, values, partials, edit groups.value_at(at))
   }
+
+  // An importer's proof needs this, to get from each position to its keys.
+  prove every keys: Keys {
+    if groups.get(keys) is some(slots) {
+      (old groups).get(keys) is some(earlier)
+        and @is_group_finished(round, (old merged).get(keys), earlier, slots)
+    }
+  } by {
+    if groups.position(keys) is some(at) {
+      prove groups.key_at(at) == keys and (old groups).key_at(at) == keys
+      prove groups.get(keys) == groups.value_at(at)
+        and (old groups).get(keys) == (old groups).value_at(at)
+    }
+  }
 }
 
 // `merged` is none if the round doesn't reply by group.
@@ -230,6 +245,9 @@ fn Plan.answers_by_group(self, groups: GroupSlots) -> List<Group> {
   }
 
   ordered = in_order(groups.keys())
+
+  // An importer's proof needs this too.
+  proof keys_are_distinct(groups.keys())
   var lines = List<Group>()
   for at, keys in ordered {
     invariant keys_in(lines) == ordered[..at]

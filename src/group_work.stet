@@ -19,8 +19,6 @@ fn Plan.work_by_group(self, request: Request, shard: Table) -> (List<Partial>, P
   }
 
   claim if succeeds { @is_labeled(shard) }
-
-  // A group's value is never guessed.
   claim if succeeds and request.groups is some(sent) {
     every keys, _ in result.1 { sent.values.has(keys) }
   }

@@ -383,7 +383,9 @@ spec fn has_lists(
 }
 
 pub proof fn round_without_keys(nodes: [Node], number: Int, round: Round) {
-  require is_planned(nodes, number, round), has_one_scope(nodes, false)
+  require is_planned(nodes, number, round),
+    has_one_scope(nodes, false),
+    nodes.size <= Size.max_items()
   claim round.sent_by_group.size == 0 and round.partials_by_group.size == 0
   claim is_round(nodes, number, round)
 
@@ -397,7 +399,7 @@ pub proof fn round_without_marks(nodes: [Node], number: Int, round: Round, part:
     is_planned(nodes, number, round),
     has_one_scope(nodes, true),
     part.is_group_part_of(round)
-  require is_well_placed(nodes)
+  require is_well_placed(nodes), nodes.size <= Size.max_items()
   claim round.sent.size == 0 and round.partials.size == 0 and round.finishing.size == 0
   claim is_round(nodes, number, part)
 

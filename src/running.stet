@@ -298,6 +298,11 @@ pub fn Plan.work(self, request: Request, name: Str, shard: Table) -> Reply fails
     }
   }
 
+  // A group's value is never guessed.
+  claim if succeeds and request.groups is some(sent) {
+    every keys, _ in result.by_group() { sent.values.has(keys) }
+  }
+
   claim if not @could_send(request) {
     fails :wrong_request
   } else if @is_by_group(request) {
