@@ -14,10 +14,10 @@ None.
    has to be sent back to the shards.
 6. If I declared no way to merge an aggregate, the plan says that it needs raw values, and the
    aggregate is given every one of them.
-7. A reply to some other request is refused, and never counted in my answer. So is one with a partial
-   value that no rows could have: a missing count or sum, or a count that's negative or isn't whole,
-   in any group. So is one from a plan with other keys, or with a group twice or the wrong number
-   of keys.
+7. A reply to some other request is refused, and never counted in my answer. So is one with a
+   partial value that no rows could have: a missing count or sum, or a count that's negative or
+   isn't whole, in any group. So is one from a plan with other keys, or with a group twice or the
+   wrong number of keys.
 8. I get an answer only if, in every round, each shard that I listed was counted exactly once, and
    nothing else was, from this run or another.
 9. Right replies from all my shards are always accepted, in any order and grouping.

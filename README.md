@@ -69,15 +69,15 @@ A `Formula` is a plain tree. Start from `column(name)`, `whole(n)`, `constant(nu
 | Choices | `x.only_if(condition)`, `condition.choose(a, b)`, `x.or_else(fallback)` |
 | Aggregates | `count`, `count_true`, `sum`, `minimum`, `maximum`, `mean`, `population_variance`, `sample_variance` |
 
-An aggregate is over all the rows, even when it's inside another. In an output, every column has to
-be inside an aggregate.
+Unless the plan has [keys](#groups), an aggregate is over all the rows, even when it's inside
+another. In an output, every column has to be inside an aggregate.
 
 A value is a `Number`, which is an exact fraction, or none if it's missing. Make one with
 `Number(3)`, `Number.fraction(1, 3)`, `Number.parse("19.99")` or `Number.from_float(0.5)`, and read
 one by printing it, or with `to_int()` or `to_float()`. As in SQL, an operator on a missing value
 gives a missing value, and aggregates skip those. **Dividing by 0 gives a missing value too.** The
-sum of no values is 0, and their mean is missing. Rows hold only numbers, so give a category or an
-id a number.
+sum of no values is 0, and their mean is missing. Formulas compute only with numbers, but a
+key can be text.
 
 There's no plain `variance`, since other tools disagree about its divisor: `population_variance`
 divides by n, and `sample_variance` by n - 1. A square root isn't exact, so for a standard
@@ -121,12 +121,82 @@ Map { "product": some(90), "median": some(5) }, with raw values for ["median"]
   machines with different settings are merged, and if a formula has two aggregates of one name but
   only one is passed to `split`, both get its answer.
 
+## Groups
+Give `split` some `keys`, and run the plan by group, to get a line for each route, customer or day:
+
+```stet
+import local/shardsplit { Number, Table, column, split }
+
+fn visits(rows: [(Str?, Int)]) -> Table {
+  var table = Table(["ms"], text_columns: ["route"])
+  for (route, ms) in rows { table.add_row([Number(ms)], texts: [route]) }
+  table
+}
+
+fn main() {
+  ms = column("ms")
+  outputs = [("mean", ms.mean()), ("share", ms.sum().over(ms.sum().overall()))]
+  plan = split(outputs, keys: [column("route")])
+  Console.print("{plan}")
+
+  shards = [
+    visits([("/home", 10), ("/cart", 100), ("/home", 20)]),
+    visits([("/home", 90), ("/cart", 300), (none, 40)]),
+  ]
+
+  for group in plan.run_by_group_on(shards) {
+    var line = "{group.keys[0]}:"
+    for name, answer in group.answers {
+      if answer is some(number) { line.add(" {name} {number}") }
+    }
+
+    Console.print(line)
+  }
+}
+```
+```text
+Keys: route
+Round 1
+  Each shard replies with, one for all
+    #5 = sum(ms), merged by adding
+  Each shard replies with, one for each group
+    #2 = count(ms), merged by adding
+    #3 = sum(ms), merged by adding
+  Once merged, one for each group
+    #4 = #3 / #2
+    #6 = #3 / #5
+Outputs
+  mean = #4
+  share = #6
+"/cart": mean 200 share 5/7
+"/home": mean 40 share 3/14
+missing: mean 40 share 1/14
+```
+
+- A key is a column, or a formula of one row, such as `ms.is_above(whole(50))`. `split` refuses one
+  that has an aggregate, with `:aggregate_in_key`.
+- Rows whose keys are all equal form a group, whichever shards hold them. A key's value is
+  `:number(n)`, `:text(t)` or `:missing`. Numbers are compared by value and text exactly, a number
+  never equals text, and a missing key isn't the empty text.
+- There's a group just if some row has its keys. Groups are ordered by the first key, then the
+  second, and so on: numbers rising, then text by code point, then missing.
+- **An aggregate is over the row's own group,** even inside another, and so are your own. One that's
+  marked by `.overall()` is over all the rows. The mark doesn't pass to the aggregates inside it. On
+  a formula of several, such as a weighted mean, it marks each of the outermost.
+- Text can only be a key. A shard with rows refuses a round that would compute with a text column,
+  even to count it or to make a key, with `:text_column(name)`.
+- `run_by_group` and `run_by_group_on` take the place of `run` and `run_on`, and every other call is
+  the same. Using the wrong pair fails with `:has_keys` or `:no_keys`.
+- Grouping adds no round, except that a plan of only constants needs one to find its groups.
+
 ## On several machines
-Every machine calls `split` with the same outputs, in the same order, and the same aggregates.
+Every machine calls `split` with the same outputs and keys, in the same order, and the same
+aggregates.
 
 | Call | Where | What it does |
 |-|-|-|
 | `plan.run(name, shards, ask)` | The coordinator | Takes the run's name and its shards' names. Calls `ask` with each round's `Request`, checks and merges the replies that it returns, and gives the answers by name |
+| `plan.run_by_group(name, shards, ask)` | The coordinator | The same for a plan with keys. Gives each group's keys and answers |
 | `plan.work(request, name, table)` | A shard | Returns the `Reply` of the shard that has this name. A shard keeps nothing between rounds |
 | `plan.merge_batches(request, name, batches)` | A shard | Makes its one reply from what `work` gave for each batch of its rows |
 | `plan.merge(request, replies)` | Anywhere | Makes one reply from different shards' replies, as in a tree of servers. It covers all their shards |
@@ -143,15 +213,19 @@ text, and are compared exactly.
 | `:doubled_shard(name)` | Two replies cover a shard. `merge` refuses that too |
 | `:unlisted_shard(name)` | A reply covers a shard that isn't on the list, or `merge_batches` is given another shard's batch |
 | `:listed_twice(name)` | The list has a name twice. Nothing is asked |
-| `:wrong_reply` | A reply is to another run, round or plan, or has a missing count or sum, or a count that's negative or isn't whole |
-| `:wrong_request` | `work` or a merge is given a request from a plan with different steps |
+| `:wrong_reply` | A reply is to another run, round or plan, or has a missing count or sum, or a count that's negative or isn't whole, in any group. Or a group has the wrong number of keys |
+| `:wrong_request` | `work` or a merge is given a request from a plan with different steps or keys |
+| `:new_group(keys)` | A shard needs a group's value that wasn't sent, or a round has a group that an earlier one didn't |
+| `:lost_group(keys)` | A round that replies by group lacks one that an earlier round had |
 
-A reply's JSON that names a shard twice is refused as it's read, with a `json.Error`.
+A reply can't hold a shard or a group twice, so JSON that does is refused as it's read, with a
+`json.Error`.
 
 **These are still up to you:**
 - **Give each run a new name,** as the examples do with a UUID, and do so when you try one again. A
   late reply to an earlier run of the same name can be counted.
-- List every shard, keep each row on just one of them, and don't change the rows between rounds.
+- List every shard, keep each row on just one of them, and don't change the rows between rounds. A
+  change is only noticed if a whole group comes or goes between two rounds that reply by group.
 - Have a shard's batches hold each of its rows once. `merge_batches` can't tell if one is lost or
   repeated, so never use it on replies that a retry may have doubled.
 - Time out and retry inside `ask`, and keep one reply from each shard. A second is refused, and is
@@ -165,11 +239,18 @@ refuses one that's nested much more than 120 operators deep. To run a plan on an
 read its `steps`, `constants`, `rounds` and `outputs`. Its variances come from sums of squares,
 which lose digits if that engine uses floats.
 
+With keys, also read `keys` and `key_steps`. A round's `sent`, `partials` and `finishing` have one
+value for all the rows, and `sent_by_group`, `partials_by_group` and `finishing_by_group` have one
+for each group. If it `replies_by_group`, a reply has just the groups that its shards hold. It
+quotes the `digest` of the request's `groups`, and leaves those out of its copy of the request.
+
 ## Speed
 On one core, a mean or a variance of a million whole numbers takes about 0.1 s, and of a million
 floats about a second. Rows and replies are merged by halves, so a state can grow with its rows.
 Have your `combine` make one pass over its two states, as the demo's does, since both can be large.
-Checking a round's replies from 10,000 shards takes about a millisecond.
+Checking a round's replies from 10,000 shards takes about a millisecond. A million rows in 100,000
+groups take 2 to 4 s for two rounds, in memory, through JSON or in small batches. Every shard is
+sent every group's values, so with many of both, it's reading the requests that takes the time.
 
 These are slower:
 - **Dividing by a column inside an aggregate.** The exact sum gets longer with each new divisor. The
@@ -183,18 +264,20 @@ These are slower:
 ## What's proved
 These are about the calls that return. Nothing proves that a call doesn't panic, or that it ends.
 The first three, and those on raw values, are in proved.stet. What a formula means is in
-src/meaning.stet, and the textbook aggregates are in src/statistics.stet.
+src/meaning.stet, and the textbook aggregates are in src/statistics.stet. What this first list says
+of answers, of right replies and of when `run` and `work` fail is for plans without keys.
 - **If an output has only built-in aggregates, `split` and then `run_on` give the answer that its
   formula has on all the rows together,** however they're divided or ordered, and even if some
   shards are empty. That includes the rewriting of means and variances, aggregates inside others,
   missing values and each operator. `run_on` only fails if a shard has rows but lacks one of the
-  plan's columns.
+  plan's columns, or has it as text.
 - **Whatever replies arrive, `run` only answers if every round's cover each listed shard exactly
   once, cover no other, and are to that round of a run of this name.** It refuses a list that has a
   name twice. An error for a missing, doubled or unlisted shard names one that really is.
 - If each reply is what `work` gave its shard, then however they're lost, repeated or reordered, an
   answer of built-in aggregates is the one for the listed shards' rows. If the list has no name
-  twice, and just its shards reply, once in every round, the run only fails for a missing column.
+  twice, and just its shards reply, once in every round, the run only fails for a column that's
+  missing or is text.
 - `run` gives those answers whenever it accepts replies that are the right ones for some division of
   the rows, and a round accepts right replies that cover each listed shard once. `work` gives the
   right reply for a shard's rows, under its name. `merge` accepts right replies from different
@@ -217,17 +300,42 @@ src/meaning.stet, and the textbook aggregates are in src/statistics.stet.
   stage is proved by itself: a shard gathers every row's arguments, merging keeps them all, and your
   function is handed all that were merged.
 - `work` and `merge` refuse a request exactly if it has another fingerprint, an unknown round or the
-  wrong number of values. Otherwise `work` fails exactly if its shard has rows but lacks a column
-  that the round reads. `merge` refuses replies exactly if two cover the same shard, or one is to
-  another request, or has partial values of the wrong number, kind or width, or an impossible count
-  or sum. `merge_batches` is the same, but refuses another shard's batch in place of a doubled
-  shard.
+  wrong number of values, or has groups that its round isn't sent. Otherwise `work` fails exactly if
+  its shard has rows but lacks a column of numbers that the round reads. `merge` refuses replies
+  exactly if two cover the same shard, or one is to another request, or has partial values of the
+  wrong number, kind or width, or an impossible count or sum. `merge_batches` is the same, but
+  refuses another shard's batch in place of a doubled shard.
 - Adding, subtracting, multiplying, dividing and comparing Numbers is exact. That a large fraction's
   common factor divides it is checked on every call.
-- No two of a plan's steps are identical, and each partial value is listed once, in one round.
+- No two of a plan's steps are identical, unless one is overall and the other by group. Each partial
+  value is listed once, in one round.
 - Whatever a shard's steps read is a constant, is computed on the shard, or is listed as sent to it.
   Whatever is listed as sent was finished in an earlier round.
-- `add_row` keeps a Table's rows, and refuses exactly a row of the wrong width.
+- `add_row` keeps a Table's rows, and refuses exactly a row with the wrong number of numbers or
+  texts.
+
+With keys, these are proved too. What they mean is in src/group_meaning.stet and
+src/group_answers.stet. They take two keys to be the same if they're `==`, and it's only tested that
+this compares Numbers by value.
+- **If `run_by_group_on` gives groups, there's one just if some row has its keys. If nothing is
+  marked overall, each has the answers that the outputs have without keys, on just its rows,**
+  however those are divided or ordered. As above, that's for an output of built-in aggregates, or a
+  raw aggregate of built-in formulas. `run_by_group` gives the same whenever it accepts replies that
+  are right for some division of each group's rows.
+- No group is there twice, and they're in order, provided that any two have as many keys and can be
+  compared without a panic.
+- In a round that replies by group, `work` gives each row the values of the plan's keys, and puts it
+  in exactly one group. It replies for just those groups, with the right partial values for each
+  one's rows and the values that it was sent. It fails if a group's values weren't sent, or the
+  round computes with a column that it doesn't have as numbers.
+- `merge` and `merge_batches` turn replies that are right about a group into one that's right for
+  all its rows, so they can be merged in any order and in a tree of any shape. They refuse what they
+  do without keys, in any group. Otherwise they only refuse a group with the wrong number of keys, a
+  reply that has groups when its round doesn't or the reverse, and one that quotes another digest.
+  What `work` or a merge gives is never one of those.
+- Whatever replies arrive, `run_by_group` only answers if every round's cover each listed shard
+  exactly once, cover no other, and are to that round of a run of this name. A round that replies by
+  group is only accepted if it has the groups that earlier ones did.
 
 ## What's only tested
 - The answer of an output that has an aggregate with a Merge, or that computes something from a raw
@@ -235,19 +343,24 @@ src/meaning.stet, and the textbook aggregates are in src/statistics.stet.
   with a model that evaluates them directly (tests/agreement.tests). Random aggregates, with up to
   40 arguments and a random empty state, are compared with their own functions on all the rows
   (tests/drawn_aggregates.tests). Your Merge's laws are taken on trust.
+- The answers of a plan that has keys and something marked overall, which aggregates a mark reaches,
+  and that it changes nothing in a plan without keys. Random keys, marks, batches and merges are
+  compared with the model (tests/group_agreement.tests).
+- That a run by group succeeds when nothing is wrong, and which error it gives otherwise.
 - That nothing is asked after a list or a round is refused, and whole runs in which replies go
   astray and are also merged on the way and sent as JSON (tests/counting.tests and
   tests/deliveries.tests).
 - That `Aggregate.raw`, `Aggregate.mergeable` and `of` pass on the name, functions and arguments
   that you give them. The proofs start from what they return.
 - That `split` accepts valid formulas, and which error it gives for the others.
-- That plans with different steps have different fingerprints.
+- That plans with different steps, keys or marks have different fingerprints, and that different
+  values for the groups have different digests.
 - That parts which are written the same are shared, that there are no more rounds than needed, and
   that a shard is sent and computes nothing that it doesn't need.
-- That merging stays cheap as partial values grow, and with many shards (tests/merging_cost.tests
-  and test/speed.stet).
+- That merging stays cheap as partial values grow, and with many shards or groups
+  (tests/merging_cost.tests, test/speed.stet and test/group_speed.stet).
 - That a Number is in lowest terms, so that `==` compares values, and its conversions.
 - The formula methods on missing values (tests/methods.tests), `merge.check`, `Table.of_ints`, the
   printed plan and JSON.
-- That the two programs above print what's shown, and can be proved from a project of their own
+- That the three programs above print what's shown, and can be proved from a project of their own
   (slow/importer.sh, which is run by hand).

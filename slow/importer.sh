@@ -21,7 +21,7 @@ block() {
   ' "$package/README.md"
 }
 
-for n in 1 2; do
+for n in 1 2 3; do
   block stet $n > src/main.stet
   stet run src/main.stet > "$work/printed"
   block text $n | diff - "$work/printed"
