@@ -314,7 +314,7 @@ of answers, of right replies and of when `run` and `work` fail is for plans with
 - `add_row` keeps a Table's rows, and refuses exactly a row with the wrong number of numbers or
   texts.
 
-With keys, these are proved too. What they mean is in src/group_meaning.stet and
+With keys, these are proved too. The first is in proved.stet, and what they mean is in src/group_meaning.stet and
 src/group_answers.stet. They take two keys to be the same if they're `==`, and it's only tested that
 this compares Numbers by value.
 - **If `run_by_group_on` gives groups, there's one just if some row has its keys. If nothing is

@@ -2,12 +2,13 @@
 import ./shardsplit { Aggregate, Formula, Group, Number, Plan, Reply, Table, split }
 import ./src/aggregate { is_declared_raw }
 import ./src/answers { are_built_in }
+import ./src/keys { Keys, are_in_order }
 import ./src/meaning { Row, is_built_in, meaning, on_each_row }
 import ./src/number { value_of }
 import ./src/partial { is_handed }
 import ./src/plan {
-  AllRows, counts_each_once, has_repeat, have_no_mark, one_reply_from_each,
-  raw_answer_is_the_originals, rows_held, rows_of,
+  AllRows, counts_each_once, has_no_group_twice, has_repeat, have_no_mark, keys_in,
+  one_reply_from_each, raw_answer_is_the_originals, rows_held, rows_of,
 }
 import ./src/rational { integer }
 import ./src/summary { all_are_present, complete }
@@ -78,35 +79,92 @@ spec fn has_raw_answer(
   }
 }
 
-// Where nothing is overall, `run_by_group_on` claims that each group's answers `are_answers` for
-// just its rows. That's so if no output has a mark, and means what `split_and_run` claims of all
-// the rows.
-pub fn split_by_group(
+// Returns the plan too, so that claims can name the rows that it gives some keys.
+pub fn split_and_run_by_group(
   outputs: [(Str, Formula)],
   aggregates: [Aggregate],
-  keys: [Formula],
-  answers: Map<Text, Number?>,
-) -> Plan {
-  claim if succeeds and keys.size > 0 and have_no_mark(outputs) { result.has_nothing_overall() }
-  claim every all: AllRows {
-    if succeeds and result.are_answers(answers, all.rows) {
-      every (name, formula) in outputs {
-        answers.get(name) is some(answer)
-          and has_raw_answer(answers, name, formula, aggregates, all.rows)
-          and if is_built_in(formula) {
-            every row: Row { value_of(answer) == meaning(formula, row, all.rows) }
-          }
+  key_formulas: [Formula],
+  shards: [Table],
+) -> (Plan, List<Group>) {
+  claim if succeeds { result.0.has_keys(key_formulas) }
+
+  // A group is there just if some row has its keys. It's there once, and in its place.
+  claim if succeeds {
+    are_in_order(keys_in(result.1)) and has_no_group_twice(result.1)
+  }
+
+  claim every keys: Keys, all: AllRows {
+    if succeeds and is_permutation(result.0.rows_with(keys, shards), all.rows) {
+      keys_in(result.1).has(keys) == (all.rows.size > 0)
+    }
+  }
+
+  // Where nothing is marked overall, its answers are those that the outputs have without keys, on
+  // just its rows, however those are divided or ordered.
+  claim every keys: Keys, all: AllRows {
+    if succeeds
+        and have_no_mark(outputs)
+        and is_permutation(result.0.rows_with(keys, shards), all.rows) {
+      every group in result.1 {
+        if group.keys == keys { has_answers(group.answers, outputs, aggregates, all.rows) }
       }
     }
   }
 
-  plan = split(outputs, aggregates, keys)
-  prove every all: AllRows {
-    if plan.are_answers(answers, all.rows) {
-      every (output, formula) in outputs {
-        has_raw_answer(answers, output, formula, aggregates, all.rows)
+  plan = split(outputs, aggregates, key_formulas)
+  groups = plan.run_by_group_on(shards)
+  prove every group in groups {
+    every all: AllRows {
+      if plan.are_answers(group.answers, all.rows) {
+        has_answers(group.answers, outputs, aggregates, all.rows)
       }
     }
+  } by {
+    answers_are_the_originals(plan, outputs, aggregates, group.answers)
+  }
+
+  prove if have_no_mark(outputs) { plan.has_nothing_overall() }
+  prove every keys: Keys, all: AllRows {
+    if plan.has_nothing_overall() and is_permutation(plan.rows_with(keys, shards), all.rows) {
+      every group in groups {
+        if group.keys == keys { plan.are_answers(group.answers, all.rows) }
+      }
+    }
+  } by {
+    prove plan.is_right_about(groups, keys, all.rows)
+  }
+
+  (plan, groups)
+}
+
+// What `split_and_run` claims of its answers.
+spec fn has_answers(
+  answers: Map<Text, Number?>,
+  outputs: [(Str, Formula)],
+  aggregates: [Aggregate],
+  rows: [Row],
+) -> Bool {
+  opaque
+
+  every (name, formula) in outputs {
+    answers.get(name) is some(answer)
+      and has_raw_answer(answers, name, formula, aggregates, rows)
+      and if is_built_in(formula) {
+        every row: Row { value_of(answer) == meaning(formula, row, rows) }
+      }
+  }
+}
+
+proof fn answers_are_the_originals(
+  plan: Plan,
+  outputs: [(Str, Formula)],
+  aggregates: [Aggregate],
+  answers: Map<Text, Number?>,
+) {
+  require plan.declares(aggregates),
+    every (name, formula) in outputs { plan.computes(name, formula) }
+  claim every all: AllRows {
+    if plan.are_answers(answers, all.rows) { has_answers(answers, outputs, aggregates, all.rows) }
   } by {
     prove every (output, formula) in outputs {
       has_raw_answer(answers, output, formula, aggregates, all.rows)
@@ -118,8 +176,6 @@ pub fn split_by_group(
       }
     }
   }
-
-  plan
 }
 
 // Runs a plan on whatever replies arrive in each round.

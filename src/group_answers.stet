@@ -35,33 +35,6 @@ pub spec fn Plan.covers_group(
   }
 }
 
-// Whether the replies cover each group's rows on these shards.
-spec fn Plan.covers_groups(self, request: Request, replies: [Reply], shards: [Table]) -> Bool {
-  opaque
-
-  every keys: Keys, all: AllRows {
-    if is_permutation(@rows_with(keys, shards), all.rows) {
-      @covers_group(request, replies, keys, all.rows)
-    }
-  }
-}
-
-proof fn one_reply_covers_group(
-  plan: Plan,
-  request: Request,
-  reply: Reply,
-  keys: Keys,
-  met: [Row],
-  rows: [Row],
-) {
-  require plan.has_group_for(request, reply.by_group(), keys, met), is_permutation(met, rows)
-  claim plan.covers_group(request, [reply], keys, rows)
-
-  division = Division { groups: [met] }
-  prove plan.have_group_for(request, [reply], keys, division.groups)
-    and joined(division.groups) == met
-}
-
 // Whether the replies covered the group's rows in each round that has been concluded.
 pub spec fn Plan.has_covered_group(self, keys: Keys, rows: [Row]) -> Bool {
   every Plan.conclude_by_group(_, request, _, replies, _, _) returned _ {
@@ -71,6 +44,14 @@ pub spec fn Plan.has_covered_group(self, keys: Keys, rows: [Row]) -> Bool {
 
 spec fn Plan.has_found_groups(self, done: Int) -> Bool {
   any at, round in @rounds { at < done and round.replies_by_group }
+}
+
+// Whether the coordinator's slots can start the round that follows this many.
+spec fn Plan.are_ready_for(self, done: Int, values: [Number?], groups: GroupSlots) -> Bool {
+  values.size == @steps.size
+    and (done > 0 or @has_constants(values))
+    and (@has_found_groups(done) or groups.size == 0)
+    and every _, slots in groups { slots.size == @steps.size }
 }
 
 // Whether the coordinator is right about one group after this many rounds.
@@ -162,6 +143,22 @@ spec fn Plan.is_concluded(
       identical(admitted, before.groups)
     })
     and @are_groups_finished(round, merged, admitted, after.groups)
+}
+
+proof fn one_reply_covers_group(
+  plan: Plan,
+  request: Request,
+  reply: Reply,
+  keys: Keys,
+  met: [Row],
+  rows: [Row],
+) {
+  require plan.has_group_for(request, reply.by_group(), keys, met), is_permutation(met, rows)
+  claim plan.covers_group(request, [reply], keys, rows)
+
+  division = Division { groups: [met] }
+  prove plan.have_group_for(request, [reply], keys, division.groups)
+    and joined(division.groups) == met
 }
 
 proof fn groups_stay_right(

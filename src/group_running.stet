@@ -25,57 +25,76 @@ pub fn Plan.run_by_group<E>(
   listed = listed_shards(shards)
   if @keys.is_empty() { fail :no_keys }
   var values = @constant_values(), groups = GroupSlots()
-  for position, round in @rounds {
-    invariant values.size == @steps.size and every _, slots in groups { slots.size == @steps.size }
-    invariant position > 0 or @has_constants(values)
-    invariant @has_found_groups(position) or groups.size == 0
+  for position in 0..@rounds.size {
+    invariant @are_ready_for(position, values, groups)
     invariant every keys: Keys, all: AllRows {
       if @has_covered_group(keys, all.rows) {
         @is_group_right_after(position, groups, keys, all.rows)
       }
     }
 
-    request = Request {
-      run: name,
-      plan: @fingerprint,
-      round: position,
-      values: round.sent.map(id => values[id]),
-      groups: sent_by_group(round, groups),
-    }
-
+    request = @request_by_group(name, position, values, groups)
     @conclude_by_group(request, listed, ask(request), edit values, edit groups)
   }
 
   @answers_by_group(groups)
 }
 
-// This is `run_on` for a plan with keys.
+// This is `run_on` for a plan with keys. It has its own loop, since the proof of its claim isn't
+// found reliably if the replies come from a closure.
 pub fn Plan.run_by_group_on(self, shards: [Table]) -> List<Group> fails RunError {
   claim if succeeds { are_in_order(keys_in(result)) and has_no_group_twice(result) }
 
-  // However a group's rows are divided or ordered, every round covers them, and so the result is
-  // right about that group.
-  claim every Plan.conclude_by_group(_, request, _, replies, _, _) returned _ {
-    @covers_groups(request, replies, shards)
-  }
-
+  // However a group's rows are divided or ordered, the result is right about that group.
   claim every keys: Keys, all: AllRows {
     if succeeds and is_permutation(@rows_with(keys, shards), all.rows) {
-      @has_covered_group(keys, all.rows) and @is_right_about(result, keys, all.rows)
+      @is_right_about(result, keys, all.rows)
     }
   }
 
-  @run_by_group("", [""], request => [@work_on_all(request, shards)])
+  if @keys.is_empty() { fail :no_keys }
+  var values = @constant_values(), groups = GroupSlots()
+  for position in 0..@rounds.size {
+    invariant @are_ready_for(position, values, groups)
+    invariant every keys: Keys, all: AllRows {
+      if is_permutation(@rows_with(keys, shards), all.rows) {
+        @is_group_right_after(position, groups, keys, all.rows)
+      }
+    }
+
+    request = @request_by_group("", position, values, groups)
+    reply = @work_on_all(request, shards)
+    @conclude_by_group(request, Set.of([""]), [reply], edit values, edit groups)
+  }
+
+  @answers_by_group(groups)
 }
 
-fn sent_by_group(round: Round, groups: GroupSlots) -> Frozen<GroupValues>? {
-  claim (result is none) == (round.sent_by_group.size == 0)
-  claim if result is some(sent) { are_sent(round, groups, sent.values) }
+fn Plan.request_by_group(
+  self,
+  name: Str,
+  position: Size,
+  values: [Number?],
+  groups: GroupSlots,
+) -> Request {
+  proved require position < @rounds.size and values.size == @steps.size
+  claim result.run == name and result.round == position and @is_request_from(result, values)
+  claim if result.groups is some(sent) { are_sent(@rounds[position], groups, sent.values) }
 
-  if round.sent_by_group.is_empty() { return none }
+  round = @rounds[position]
+  var request = Request {
+    run: name,
+    plan: @fingerprint,
+    round: position,
+    values: round.sent.map(id => values[id]),
+  }
+
+  if round.sent_by_group.is_empty() { return request }
+
   var sent = Map<Keys, List<Number?>>()
   for keys, slots in groups { sent[keys] = round.sent_by_group.map(id => slots[id]) }
-  Frozen.of(GroupValues(sent))
+  request.groups = Frozen.of(GroupValues(sent))
+  request
 }
 
 // Concludes what's overall as a plan without keys would, and then finishes each group.
@@ -92,11 +111,8 @@ fn Plan.conclude_by_group(
     are_sent(@rounds[request.round], groups, sent.values)
   }
 
-  proved require every _, slots in groups { slots.size == @steps.size }
-  proved require request.round > 0 or @has_constants(values)
-  proved require @has_found_groups(request.round) or groups.size == 0
-  claim every _, slots in groups { slots.size == @steps.size }
-  claim @has_found_groups(request.round + 1) or groups.size == 0
+  proved require @are_ready_for(request.round, values, groups)
+  claim if succeeds { @are_ready_for(request.round + 1, values, groups) }
   claim if succeeds {
     @all_answer(request, old replies) and counts_each_once(old replies, listed.keys())
   }

@@ -262,7 +262,12 @@ pub fn Plan.run_on(self, shards: [Table]) -> Map<Text, Number?> fails RunError {
 fn Plan.work_on_all(self, request: Request, shards: [Table]) -> Reply fails RunError {
   claim if succeeds { @fits(request, result) and result.shards.keys() == [""] }
   claim if succeeds and not @is_by_group(request) { @is_reply_for(result, rows_of(shards)) }
-  claim if succeeds { @covers_groups(request, [result], shards) }
+  claim every keys: Keys, all: AllRows {
+    if succeeds and is_permutation(@rows_with(keys, shards), all.rows) {
+      @covers_group(request, [result], keys, all.rows)
+    }
+  }
+
   claim if fails and @could_send(request) and not @is_by_group(request) {
     any shard in shards { @may_lack_column(shard) }
   }
