@@ -123,17 +123,6 @@ pub fn split_and_run_by_group(
     answers_are_the_originals(plan, outputs, aggregates, group.answers)
   }
 
-  prove if have_no_mark(outputs) { plan.has_nothing_overall() }
-  prove every keys: Keys, all: AllRows {
-    if plan.has_nothing_overall() and is_permutation(plan.rows_with(keys, shards), all.rows) {
-      every group in groups {
-        if group.keys == keys { plan.are_answers(group.answers, all.rows) }
-      }
-    }
-  } by {
-    prove plan.is_right_about(groups, keys, all.rows)
-  }
-
   (plan, groups)
 }
 
@@ -230,6 +219,7 @@ pub fn run_by_group_on_replies(
 
   spec var asked = 0
   plan.run_by_group(name, shards, request => {
+    // A round is only asked once all those before it have passed.
     invariant every round in 0..asked {
       arrivals.get(round) is some(replies)
         and counts_each_once(replies, shards)

@@ -211,7 +211,6 @@ pub fn Graph.add_formula(
   for at, part in parts {
     invariant builds(parts[at..], stack, formula)
     invariant computes_all(@nodes, waiting, stack)
-    invariant if keeps_scope { has_one_scope(@nodes, has_keys) }
     invariant every name: Text {
       gathers_for(@nodes, name)
         == (gathers_for(old @nodes, name)
@@ -413,8 +412,6 @@ fn placed(take step: Step, nodes: [Node], by_group: Bool) -> Node {
     invariant is_per_row or rounds_needed == 0 or any done in inputs[..at] {
       done < nodes.size and not nodes[done].is_per_row and nodes[done].rounds_needed > 0
     }
-
-    invariant rounds_needed == 0 or any node in nodes { node.rounds_needed > 0 }
 
     is_per_row = is_per_row or nodes[input].is_per_row
     rounds_needed = max(rounds_needed, nodes[input].rounds_needed)

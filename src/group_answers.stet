@@ -224,7 +224,6 @@ proof fn group_stays_right(
   claim plan.is_group_right_after(done + 1, after.groups, keys, rows)
 
   round = plan.rounds[done]
-  prove plan.has_found_groups(done + 1) == (plan.has_found_groups(done) or round.replies_by_group)
   if plan.has_nothing_overall()
       and after.groups.get(keys) is some(slots)
       and admitted.get(keys) is some(earlier) {
@@ -233,7 +232,6 @@ proof fn group_stays_right(
     prove plan.has_found_groups(done) == (done > 0) and plan.has_found_groups(done + 1)
     if done == 0 { constants_are_right(plan, earlier) }
     prove plan.is_right_after(done, earlier, AllRows { rows }.rows)
-    prove plan.is_group_finished(round, merged.get(keys), earlier, slots)
     ending = Ending {
       done,
       round: part,
@@ -243,9 +241,6 @@ proof fn group_stays_right(
       values: slots,
     }
 
-    prove ending.given.sent == part.sent and ending.given.values == request.sent_for(keys)
-    prove every at, id in part.sent { value_at(at, ending.given.values) == value_at(id, earlier) }
-    prove are_partials_of(ending.given, part.partials, ending.merged, met)
     slots_stay_right(plan, ending, met, rows)
   }
 }

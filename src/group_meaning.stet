@@ -78,14 +78,6 @@ pub proof fn keys_are_the_originals(
   claim keys.size == formulas.size and every position, formula in formulas {
     formula is :over_all_rows(_) or is_key(keys[position], formula, shard, at)
   }
-
-  prove every position, formula in formulas {
-    if shard.named_rows().get(at) is some(row) {
-      place = rewriting.Place { row, rows: [] }
-      meaning.meaning(plan.nodes[plan.keys[position]].formula, place.row, place.rows)
-        == meaning.meaning(formula, place.row, place.rows)
-    }
-  }
 }
 
 // The positions of the rows that have these keys.
@@ -159,11 +151,7 @@ proof fn partials_divide(given: Given, round: Round, both: [Partial], rows: [Row
   claim all_fit(given.steps, round.partials_by_group, both[split..])
   claim are_partials_of(given, round.partials_by_group, both[split..], rows)
 
-  ids = round.partials + round.partials_by_group
-  prove every at, id in round.partials { ids[at] == id }
-  prove every at, id in round.partials_by_group { ids[split + at] == id }
   right_values_fit(given, round.partials, both[..split], rows)
-  right_values_fit(given, round.partials_by_group, both[split..], rows)
 }
 
 // Whether each reply is right about one group, for the rows of it that are at the same position.

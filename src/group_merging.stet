@@ -76,14 +76,7 @@ fn gathered(take all: List<PartialsByGroup>) -> Map<Keys, List<List<Partial>>> {
   }
 
   var found = Map<Keys, List<List<Partial>>>()
-  for at, groups in take all {
-    invariant every _, lists in found { lists.size > 0 }
-    invariant every keys: Keys {
-      (found.get(keys) else []) == lists_for(keys, (old all)[..at])
-    }
-
-    add_to_each(edit found, groups)
-  }
+  for groups in take all { add_to_each(edit found, groups) }
 
   found
 }

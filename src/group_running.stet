@@ -55,7 +55,6 @@ pub fn Plan.run_by_group_on(self, shards: [Table]) -> List<Group> fails RunError
   if @keys.is_empty() { fail :no_keys }
   var values = @constant_values(), groups = GroupSlots()
   for position in 0..@rounds.size {
-    invariant @are_ready_for(position, values, groups)
     invariant every keys: Keys, all: AllRows {
       if is_permutation(@rows_with(keys, shards), all.rows) {
         @is_group_right_after(position, groups, keys, all.rows)

@@ -28,9 +28,6 @@ pub fn in_order(take groups: List<Keys>) -> List<Keys> {
 
   proof is_an_order(groups)
   groups.sort_with(comes_before)
-  prove if can_compare(groups) {
-    every at in 1..groups.size { not precedes(groups[at], groups[at - 1]) }
-  }
 
   groups
 }
@@ -39,10 +36,6 @@ fn comes_before(left: Keys, right: Keys) -> Bool {
   claim if left.size == right.size { result == precedes(left, right) }
 
   for at, key in left {
-    invariant if left.size == right.size {
-      precedes(left, right) == precedes(left[at..], right[at..])
-    }
-
     order = key.compare(right[at])
     if order != 0 { return order < 0 }
   }
@@ -102,13 +95,6 @@ spec fn is_before(a: KeyValue, b: KeyValue) -> Bool {
 proof fn keys_are_ordered(a: KeyValue, b: KeyValue, c: KeyValue) {
   claim not (is_before(a, b) and is_before(b, a))
   claim not is_before(a, c) or is_before(a, b) or is_before(b, c)
-
-  if a is :number(x) and b is :number(y) {
-    rational.order_is_total(x.rational(), y.rational())
-    if c is :number(z) {
-      rational.order_is_transitive(y.rational(), x.rational(), z.rational())
-    }
-  }
 }
 
 proof fn groups_are_ordered(a: [KeyValue], b: [KeyValue], c: [KeyValue]) {
@@ -117,14 +103,10 @@ proof fn groups_are_ordered(a: [KeyValue], b: [KeyValue], c: [KeyValue]) {
   claim not precedes(a, c) or precedes(a, b) or precedes(b, c)
 
   if a.size > 0 and b.size > 0 {
-    keys_are_ordered(a[0], b[0], a[0])
     groups_are_ordered(a[1..], b[1..], if c.size > 0 { c[1..] } else { c })
     if c.size > 0 {
       keys_are_ordered(a[0], b[0], c[0])
-      keys_are_ordered(b[0], a[0], c[0])
       keys_are_ordered(b[0], c[0], a[0])
-      keys_are_ordered(c[0], a[0], b[0])
-      keys_are_ordered(a[0], c[0], b[0])
     }
   }
 }

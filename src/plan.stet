@@ -197,7 +197,6 @@ fn add_keys(edit graph: Graph, formulas: [Formula], catalog: Catalog) -> List<St
   for at, formula in formulas {
     invariant keys.size == at
       and every done, id in keys { computes(graph.nodes, id, formulas[done]) }
-    invariant every node in graph.nodes { node.rounds_needed == 0 }
 
     id = graph.add_formula(formula, catalog)
     if graph.nodes.any(node => node.rounds_needed > 0) { fail :aggregate_in_key(at) }

@@ -134,15 +134,10 @@ pub proof fn counts_add(a: Rational, b: Rational) {
   claim a.plus(b).is_whole() and not a.plus(b).is_below(integer(0))
 
   (x, y) = (a.ratio.top / a.ratio.bottom, b.ratio.top / b.ratio.bottom)
-  is_its_form(a)
   is_its_form(b)
   forms_compare(a.ratio, whole_ratio(x))
   forms_compare(b.ratio, whole_ratio(y))
-  forms_compare(whole_ratio(x), whole_ratio(0))
-  forms_compare(whole_ratio(y), whole_ratio(0))
   integers_add(x, y)
-  forms_are_whole(whole_ratio(x + y))
-  forms_compare(whole_ratio(x + y), whole_ratio(0))
 }
 
 pub proof fn integers_subtract(a: Int, b: Int) {

@@ -140,8 +140,6 @@ proof fn merged_value_fits(step: Step, at: Int, lists: [List<Partial>]) {
     before = lists[..lists.size - 1]
     merged_value_fits(step, at, before)
     summary.merging_fits(step, merge_of(step, at, before), last[at].summary())
-  } else {
-    summary.rows_fit(step, [])
   }
 }
 

@@ -389,7 +389,6 @@ pub proof fn round_without_keys(nodes: [Node], number: Int, round: Round) {
   claim round.sent_by_group.size == 0 and round.partials_by_group.size == 0
   claim is_round(nodes, number, round)
 
-  prove if round.sent_by_group.first() is some(id) { nodes[id].is_by_group }
   prove if round.partials_by_group.first() is some(id) { nodes[id].is_by_group }
 }
 
@@ -403,7 +402,6 @@ pub proof fn round_without_marks(nodes: [Node], number: Int, round: Round, part:
   claim round.sent.size == 0 and round.partials.size == 0 and round.finishing.size == 0
   claim is_round(nodes, number, part)
 
-  prove if round.sent.first() is some(id) { not nodes[id].is_by_group }
   prove if round.partials.first() is some(id) {
     round.partials.has(id) and not nodes[id].is_by_group
   }

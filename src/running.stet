@@ -511,6 +511,8 @@ pub fn Plan.merge(self, request: Request, take replies: List<Reply>) -> Reply fa
   var shards = Set<Text>(), partials = List<List<Partial>>(), by_group = List<PartialsByGroup>()
   for at, reply in take replies {
     invariant partials == partials_in((old replies)[..at])
+
+    // Then every reply has groups, since it was accepted.
     invariant if round.replies_by_group {
       by_group.size == at
         and every done in 0..at { identical(by_group[done], (old replies)[done].by_group()) }
