@@ -252,3 +252,34 @@ proof fn keys_are_distinct(listed: [Keys]) {
 
   if listed.size > 0 { keys_are_distinct(listed[..listed.size - 1]) }
 }
+
+// Whether a group's answers are right for any rows that its slots are right for.
+spec fn Plan.is_line_of(self, group: Group, groups: GroupSlots) -> Bool {
+  opaque
+
+  groups.get(group.keys) is some(slots) and every all: AllRows {
+    if @is_right_after(@rounds.size, slots, all.rows) { @are_answers(group.answers, all.rows) }
+  }
+}
+
+proof fn lines_are_right(plan: Plan, lines: [Group], groups: GroupSlots) {
+  require every keys: Keys { keys_in(lines).has(keys) == groups.has(keys) }
+  require every group in lines { plan.is_line_of(group, groups) }
+  claim every keys: Keys, all: AllRows {
+    if plan.keys.size > 0 and plan.is_group_right_after(plan.rounds.size, groups, keys, all.rows) {
+      plan.is_right_about(lines, keys, all.rows)
+    }
+  } by {
+    // Spelled out for an importer, whose search for the proof is shorter than ours.
+    prove plan.has_found_groups(plan.rounds.size)
+    prove groups.has(keys) == (all.rows.size > 0)
+    if plan.has_nothing_overall() and groups.get(keys) is some(slots) {
+      prove plan.is_right_after(plan.rounds.size, slots, all.rows)
+      prove every group in lines {
+        if group.keys == keys { plan.are_answers(group.answers, all.rows) }
+      } by {
+        unfold plan.is_line_of(group, groups)
+      }
+    }
+  }
+}

@@ -198,39 +198,24 @@ fn Plan.finish_groups(
   claim every _, slots in groups { slots.size == @steps.size }
   claim @are_groups_finished(round, old merged, old groups, groups)
 
-  for at in 0..groups.size {
-    invariant groups.keys() == (old groups).keys() and @all_groups_fit(round, merged)
-    invariant every _, slots in groups { slots.size == @steps.size }
-    invariant every done in 0..at {
-      @is_group_finished(
-        round,
-        (old merged).get(groups.key_at(done)),
-        (old groups).value_at(done),
-        groups.value_at(done),
-      )
+  for at, (its_keys, its_slots) in take replace(edit groups, Map()).into_list() {
+    invariant @all_groups_fit(round, merged)
+      and every _, slots in groups { slots.size == @steps.size }
+    invariant every keys: Keys {
+      if (old groups).position(keys) is some(position) and position < at {
+        groups.get(keys) is some(slots)
+          and @is_group_finished(round, (old merged).get(keys), (old groups)[keys], slots)
+      } else {
+        not groups.has(keys) and merged.get(keys) == (old merged).get(keys)
+      }
     }
 
-    invariant every later in at..groups.size {
-      groups.value_at(later) == (old groups).value_at(later)
-        and merged.get(groups.key_at(later)) == (old merged).get(groups.key_at(later))
-    }
-
-    partials = merged.swap_remove(groups.key_at(at))
-    @finish_group(round, values, partials, edit groups.value_at(at))
-  }
-
-  // An importer's proof needs this, to get from each position to its keys.
-  prove every keys: Keys {
-    if groups.get(keys) is some(slots) {
-      (old groups).get(keys) is some(earlier)
-        and @is_group_finished(round, (old merged).get(keys), earlier, slots)
-    }
-  } by {
-    if groups.position(keys) is some(at) {
-      prove groups.key_at(at) == keys and (old groups).key_at(at) == keys
-      prove groups.get(keys) == groups.value_at(at)
-        and (old groups).get(keys) == (old groups).value_at(at)
-    }
+    // These steps are for an importer, whose search for the proof is shorter than ours.
+    prove (old groups).position(its_keys) == at and (old groups)[its_keys] == its_slots
+    var slots = its_slots
+    @finish_group(round, values, merged.swap_remove(its_keys), edit slots)
+    prove @is_group_finished(round, (old merged).get(its_keys), (old groups)[its_keys], slots)
+    groups[its_keys] = slots
   }
 }
 
@@ -261,22 +246,18 @@ fn Plan.answers_by_group(self, groups: GroupSlots) -> List<Group> {
 
   ordered = in_order(groups.keys())
 
-  // An importer's proof needs this too.
+  // An importer's proof needs this, and the step in the loop.
   proof keys_are_distinct(groups.keys())
   var lines = List<Group>()
   for at, keys in ordered {
     invariant keys_in(lines) == ordered[..at]
-    invariant every group in lines {
-      every all: AllRows {
-        if groups.get(group.keys) is some(slots)
-            and @is_right_after(@rounds.size, slots, all.rows) {
-          @are_answers(group.answers, all.rows)
-        }
-      }
-    }
+    invariant every group in lines { @is_line_of(group, groups) }
 
-    lines.push(Group { keys, answers: @answers(groups[keys]) })
+    line = Group { keys, answers: @answers(groups[keys]) }
+    prove @is_line_of(line, groups)
+    lines.push(line)
   }
 
+  proof lines_are_right(self, lines, groups)
   lines
 }
