@@ -314,9 +314,9 @@ of answers, of right replies and of when `run` and `work` fail is for plans with
 - `add_row` keeps a Table's rows, and refuses exactly a row with the wrong number of numbers or
   texts.
 
-With keys, these are proved too. The first is in proved.stet, and what they mean is in src/group_meaning.stet and
-src/group_answers.stet. They take two keys to be the same if they're `==`, and it's only tested that
-this compares Numbers by value.
+With keys, these are proved too. The first is in proved.stet, and what they mean is in
+src/group_meaning.stet and src/group_answers.stet. They take two keys to be the same if they're
+`==`, and it's only tested that this compares Numbers by value.
 - **If `run_by_group_on` gives groups, there's one just if some row has its keys. If nothing is
   marked overall, each has the answers that the outputs have without keys, on just its rows,**
   however those are divided or ordered. As above, that's for an output of built-in aggregates, or a
@@ -325,9 +325,9 @@ this compares Numbers by value.
 - No group is there twice, and they're in order, provided that any two have as many keys and can be
   compared without a panic.
 - In a round that replies by group, `work` gives each row the values of the plan's keys, and puts it
-  in exactly one group. It replies for just those groups, with the right partial values for each
-  one's rows and the values that it was sent. It fails if a group's values weren't sent, or the
-  round computes with a column that it doesn't have as numbers.
+  in exactly one group. It replies for just those groups, and each one's own partial values are
+  right for its rows and the values that were sent. It fails if a group's values weren't sent, or
+  the round computes with a column that it doesn't have as numbers.
 - `merge` and `merge_batches` turn replies that are right about a group into one that's right for
   all its rows, so they can be merged in any order and in a tree of any shape. They refuse what they
   do without keys, in any group. Otherwise they only refuse a group with the wrong number of keys, a
