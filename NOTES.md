@@ -16,21 +16,27 @@ None.
    aggregate is given every one of them.
 7. A reply to some other request is refused, and never counted in my answer. So is one with a
    partial value that no rows could have: a missing count or sum, or a count that's negative or
-   isn't whole, in any group. So is one from a plan with other keys, or with a group twice or the
-   wrong number of keys.
+   isn't whole, in any group. So is one from a plan with other keys or another limit, or with a
+   group twice or the wrong number of keys.
 8. I get an answer only if, in every round, each shard that I listed was counted exactly once, and
    nothing else was, from this run or another.
 9. Right replies from all my shards are always accepted, in any order and grouping.
 10. My own aggregate gives its answer on all the rows that it's over, together.
-11. Every row counts in exactly one group, and a group exists exactly if some row has its keys.
-12. Where nothing is marked overall, a group's answers are those that the same outputs give, without
-    keys, on just its rows. An overall aggregate is over all the rows.
+11. Every row counts in exactly one line, and a group exists exactly if some row has its keys. It
+    has a line of its own, unless a limit puts it in the rest.
+12. Where nothing is marked overall, a line's answers are those that the same outputs give, without
+    keys, on just its rows. That goes for the rest too. An overall aggregate is over all the rows.
 13. My groups, their order and their answers are the same however the rows are divided and the
     replies are merged.
 14. Nothing is computed from text. It can only be a key.
 15. The run fails, and doesn't guess, if a shard needs a group's value that wasn't sent, or if two
-    rounds that both reply by group have different groups.
+    rounds that both reply by group have different groups. That includes the groups in the rest.
 16. Time doesn't grow as rows times groups.
+17. With a limit of N, I get N kept groups, or all of them if there are fewer. There's one more
+    line, the rest, just if some group wasn't kept.
+18. No group that went into the rest has more rows than a group that was kept. Of two with equally
+    many, the one that's earlier in the usual order is kept first.
+19. A limit adds no round.
 
 ## Other rules that a user would notice
 - A shard with no rows needn't have the plan's columns. Any other is refused if it lacks a column
@@ -40,6 +46,8 @@ None.
   missing. A list that names a shard twice is still refused.
 - A round replies by group if it has a partial value for each group, or is sent a value for each.
   If no round would, the first does, to find the groups. Any other round doesn't read the keys.
+- A limit counts each group's rows in the first round, which therefore always replies by group. The
+  groups are chosen then, once. A count that's too large for an Int is refused, as no rows have it.
 - A key may be a constant, or the same as another. A key that's a formula of a text column, even
   `is_missing`, computes with it, and is refused.
 - A column is text because its table says so, even if all its values are missing.
