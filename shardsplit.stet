@@ -64,9 +64,14 @@ pub type RunError = plan.RunError
 
 // Plans how to compute some named formulas together. `aggregates` declares the user's own, if the
 // formulas have any. With `keys`, which are formulas of one row, each group of rows that have the
-// same keys gets its own answers.
-pub fn split(outputs: [(Str, Formula)], aggregates: [Aggregate] = [], keys: [Formula] = []) -> Plan
-    fails SplitError | AggregateError {
+// same keys gets its own answers. A `limit` keeps that many groups, those with the most rows, and
+// makes one more of all the other rows.
+pub fn split(
+  outputs: [(Str, Formula)],
+  aggregates: [Aggregate] = [],
+  keys: [Formula] = [],
+  limit: Int? = none,
+) -> Plan fails SplitError | AggregateError {
   claim if succeeds {
     every (name, original) in outputs { result.computes(name, original) }
   }
@@ -78,11 +83,13 @@ pub fn split(outputs: [(Str, Formula)], aggregates: [Aggregate] = [], keys: [For
   }
 
   claim if succeeds { result.declares(aggregates) and result.has_keys(keys) }
+  claim if succeeds { result.limit == limit }
+  claim if limit is some(most) and (most < 0 or keys.size == 0) { fails }
   claim if succeeds and keys.size > 0 and plan.have_no_mark(outputs) {
     result.has_nothing_overall()
   }
 
-  Plan(outputs, aggregates, keys)
+  Plan(outputs, aggregates, keys, limit)
 }
 
 // A formula starts from one of these four, and grows by Formula's methods.

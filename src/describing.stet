@@ -7,6 +7,10 @@ pub Plan is Shown {
     var lines = @section("Constants", @constants, indent: "")
     if not @keys.is_empty() { lines.push("Keys: {@names(@keys)}") }
     lines.append(@section("For each row", @key_steps))
+    if @limit is some(most) and @size_step is some(size) {
+      lines.push("Limit: {most}, keeping the groups with the most rows ({@name(size)})")
+    }
+
     for position, round in @rounds {
       lines.push("Round {position + 1}")
       lines.append(@round_lines(round))

@@ -225,6 +225,12 @@ pub fn Graph.add_formula(
   waiting[0]
 }
 
+// Adds the step that counts each group's rows. It's the one that `row_count()` has.
+pub fn Graph.add_group_size(edit self) -> StepId {
+  one = @add(:constant(Number(1)))
+  @add(:reduce(:count, one), by_group: true)
+}
+
 fn Graph.add_part(
   edit self,
   part: Formula,

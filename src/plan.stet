@@ -31,12 +31,16 @@ pub type Plan {
   // The step that has each key's value, and what a shard computes for each row to find those.
   pub readonly keys: List<StepId>,
   pub readonly key_steps: List<StepId>,
+  // How many groups are kept, and the first round's partial value that counts each group's rows.
+  // Both are none if there's no limit.
+  pub readonly limit: Int?,
+  pub readonly size_step: StepId?,
   pub readonly rounds: List<Round>,
   // The step that has each output's value.
   pub readonly outputs: Map<Text, StepId>,
-  // A hash of the steps, the keys and which steps are by group. Plans that have the same hash have
-  // the same rounds, and can work together. The user's own aggregates and Merges count only by
-  // their names.
+  // A hash of the steps, the keys, the limit and which steps are by group. Plans that have the same
+  // hash have the same rounds, and can work together. The user's own aggregates and Merges count
+  // only by their names.
   pub readonly fingerprint: Text,
   catalog: Catalog,
   // The graph that the steps came from.
@@ -99,6 +103,8 @@ pub type SplitError =
   | not_aggregated(Text, Text)
   // The key at this position in the list, counting from 0, has an aggregate in it.
   | aggregate_in_key(Size)
+  | limit_without_keys
+  | negative_limit
 
 pub SplitError is Shown {
   fn text(self) -> Text {
@@ -108,6 +114,8 @@ pub SplitError is Shown {
         "{output} uses the column {column} outside any aggregate, so it has no single value"
       }
       :aggregate_in_key(at) => "keys[{at}] has an aggregate in it, so it isn't a formula of one row"
+      :limit_without_keys => "a limit needs keys, since it's a number of groups"
+      :negative_limit => "a limit has to be 0 or more"
     }
   }
 }
@@ -116,6 +124,7 @@ pub fn Plan.new(
   formulas: [(Str, Formula)],
   aggregates: [Aggregate],
   key_formulas: [Formula],
+  limit: Int?,
 ) -> Plan fails SplitError | AggregateError {
   claim if succeeds {
     every (name, formula) in formulas { result.computes(name, formula) }
@@ -135,11 +144,20 @@ pub fn Plan.new(
     result.has_nothing_overall()
   }
 
+  claim if succeeds { result.limit == limit }
+  claim if limit is some(most) and (most < 0 or key_formulas.size == 0) { fails }
+
+  if limit is some(most) {
+    if key_formulas.is_empty() { fail :limit_without_keys }
+    if most < 0 { fail :negative_limit }
+  }
+
   catalog = Catalog(aggregates)
   var graph = Graph(), outputs = Map<Text, StepId>()
   keys = add_keys(edit graph, key_formulas, catalog)
-  spec key_nodes = graph.nodes
   key_steps = rounds.key_steps(graph.nodes)
+  size_step: StepId? = if limit is none { none } else { graph.add_group_size() }
+  spec key_nodes = graph.nodes
   has_keys = not keys.is_empty()
   for at, (name, formula) in formulas {
     invariant key_nodes.is_prefix_of(graph.nodes)
@@ -167,6 +185,8 @@ pub fn Plan.new(
     described.add(json.encode((keys, graph.nodes.map(node => node.is_by_group))))
   }
 
+  if limit is some(most) { described.add("limit {most}") }
+
   fingerprint = codec.hex(sha256.sha256(described))
   constants = rounds.constant_steps(graph.nodes)
   schedule = rounds.schedule(graph.nodes, has_keys)
@@ -176,6 +196,8 @@ pub fn Plan.new(
     constants,
     keys,
     key_steps,
+    limit,
+    size_step,
     rounds: schedule,
     outputs,
     fingerprint,

@@ -11,6 +11,10 @@ pub fn by_route(take formula: Formula) -> Plan {
   split([("a", formula)], examples.all(), keys: [route()])
 }
 
+pub fn limited(take formula: Formula, limit: Int) -> Plan {
+  split([("a", formula)], examples.all(), keys: [route()], limit: limit)
+}
+
 pub type Visit = (Str?, Int?)
 
 pub const names: List<Text> = ["a", "b", "c"]
