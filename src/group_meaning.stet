@@ -112,7 +112,9 @@ spec fn Plan.given_for(self, request: Request, keys: Keys) -> Given {
 }
 
 spec fn Request.sent_for(self, keys: Keys) -> [Number?] {
-  if @groups is some(groups) and groups.values.get(keys) is some(sent) { sent } else { [] }
+  groups = @groups else return []
+  own = groups.values.get(keys) else return []
+  if own.size == 0 and groups.values.get(rest_keys) is some(shared) { shared } else { own }
 }
 
 // Whether a group is there just if it has rows, with the partial values that those should give.

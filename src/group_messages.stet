@@ -2,7 +2,12 @@
 // can't have a group twice, and JSON that does is refused as it's read.
 part of plan
 
-// Each group's values for a round's `sent_by_group` steps.
+// The rest has no keys, and every other group has at least one.
+const rest_keys: Keys = []
+
+// Each group's values for a round's `sent_by_group` steps. A group that a limit put in the rest has
+// an empty list, and uses the values under `rest_keys`. Those come from many rows and so can be
+// long, which is why they aren't repeated.
 pub type GroupValues {
   pub readonly values: Map<Keys, List<Number?>>,
   // A hash of the values, which a reply quotes in their place. Otherwise every shard's reply, and

@@ -67,7 +67,8 @@ fn Plan.work_by_group(self, request: Request, shard: Table) -> (List<Partial>, P
 // looked at, since a batch of a few rows mustn't take time for all the others.
 fn sent_for(keys: Keys, request: Request, round: Round) -> List<Number?> fails RunError {
   groups = request.groups else return []
-  sent = groups.values.get(keys) else fail :new_group(keys)
+  own = groups.values.get(keys) else fail :new_group(keys)
+  sent = if own.is_empty() { groups.values.get(rest_keys) else fail :wrong_request } else { own }
   if sent.size != round.sent_by_group.size { fail :wrong_request }
   sent
 }

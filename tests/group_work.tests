@@ -1,7 +1,9 @@
 // What a shard replies to a plan with keys.
 import json
-import shardsplit { Number, Reply, Request, Table, split, whole }
-import ./routes { by_route, first_request, ms, route, rows_above, second_request, shards, table_of }
+import shardsplit { GroupValues, KeyValue, Number, Reply, Request, Table, split, whole }
+import ./routes {
+  by_route, first_request, limited, ms, route, rows_above, second_request, shards, table_of,
+}
 
 fn groups_in(reply: Reply) -> Text {
   json.parse(json.encode(reply)).at("groups").at("partials").json()
@@ -25,6 +27,26 @@ test "a reply says nothing of the groups that its shard doesn't hold" {
   reply = plan.work(request, "a", table_of([("/home", 10), ("/home", 20)]))
   expect groups_in(reply) == `[[[{"text":"/home"}],[{"reduced":"1"}]]]`
   expect not json.encode(reply).contains("/pay")
+}
+
+test "a group that's in the rest uses the rest's values, and still replies for itself" {
+  plan = limited(rows_above(ms().mean()), 1)
+  values = Map<List<KeyValue>, List<Number?>>.of_pairs([
+    ([:text("/home")], [Number(15)]),
+    ([:text("/cart")], []),
+    ([], [Number(5)]),
+  ])
+
+  sent = Request { ..first_request(plan), round: 1, groups: Frozen.of(GroupValues(values)) }
+  request = json.decode<Request>(json.encode(sent))
+  expect groups_in(plan.work(request, "a", table_of([("/home", 10), ("/cart", 10)])))
+    == `[[[{"text":"/home"}],[{"reduced":"0"}]],[[{"text":"/cart"}],[{"reduced":"1"}]]]`
+  expect plan.work(request, "a", table_of([("/new", 10)])) fails :new_group([:text("/new")])
+  expect plan.work(
+    second_request(plan, ["/home", "/cart"], []),
+    "a",
+    shards()[0],
+  ) fails :wrong_request
 }
 
 test "a shard fails if it needs a group's value that wasn't sent" {
