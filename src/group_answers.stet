@@ -37,7 +37,7 @@ pub spec fn Plan.covers_group(
 
 // Whether the replies covered the group's rows in each round that has been concluded.
 pub spec fn Plan.has_covered_group(self, keys: Keys, rows: [Row]) -> Bool {
-  every Plan.conclude_by_group(_, request, _, replies, _, _) returned _ {
+  every Plan.conclude_by_group(_, request, _, replies, _, _, _) returned _ {
     @covers_group(request, replies, keys, rows)
   }
 }

@@ -2,13 +2,19 @@
 part of plan
 
 // One line of a report: a value for each of the plan's keys, and each output's answer by name.
-pub data Group { keys: List<KeyValue>, answers: Map<Text, Number?> }
+pub data Group {
+  keys: List<KeyValue>,
+  answers: Map<Text, Number?>,
+  // If this line is the rest, how many groups went into it. It then has no keys.
+  rest_of: Size? = none,
+}
 
 // Each group's slot for each step's value. It has a copy of the values that are one for all.
 type GroupSlots = Map<Keys, List<Number?>>
 
 // This is `run` for a plan with keys. The groups are in order of their first key, then their
-// second, and so on: numbers rising, then text by code point, then missing.
+// second, and so on: numbers rising, then text by code point, then missing. If a limit leaves any
+// out, the rest comes last.
 pub fn Plan.run_by_group<E>(
   self,
   name: Str,
@@ -24,7 +30,7 @@ pub fn Plan.run_by_group<E>(
 
   listed = listed_shards(shards)
   if @keys.is_empty() { fail :no_keys }
-  var values = @constant_values(), groups = GroupSlots()
+  var values = @constant_values(), groups = GroupSlots(), rest = Rest {}
   for position in 0..@rounds.size {
     invariant @are_ready_for(position, values, groups)
     invariant every keys: Keys, all: AllRows {
@@ -33,11 +39,11 @@ pub fn Plan.run_by_group<E>(
       }
     }
 
-    request = @request_by_group(name, position, values, groups)
-    @conclude_by_group(request, listed, ask(request), edit values, edit groups)
+    request = @request_by_group(name, position, values, groups, rest)
+    @conclude_by_group(request, listed, ask(request), edit values, edit groups, edit rest)
   }
 
-  @answers_by_group(groups)
+  @answers_by_group(groups, rest)
 }
 
 // This is `run_on` for a plan with keys. It has its own loop, since the proof of its claim isn't
@@ -53,7 +59,7 @@ pub fn Plan.run_by_group_on(self, shards: [Table]) -> List<Group> fails RunError
   }
 
   if @keys.is_empty() { fail :no_keys }
-  var values = @constant_values(), groups = GroupSlots()
+  var values = @constant_values(), groups = GroupSlots(), rest = Rest {}
   for position in 0..@rounds.size {
     invariant every keys: Keys, all: AllRows {
       if is_permutation(@rows_with(keys, shards), all.rows) {
@@ -61,12 +67,12 @@ pub fn Plan.run_by_group_on(self, shards: [Table]) -> List<Group> fails RunError
       }
     }
 
-    request = @request_by_group("", position, values, groups)
+    request = @request_by_group("", position, values, groups, rest)
     reply = @work_on_all(request, shards)
-    @conclude_by_group(request, Set.of([""]), [reply], edit values, edit groups)
+    @conclude_by_group(request, Set.of([""]), [reply], edit values, edit groups, edit rest)
   }
 
-  @answers_by_group(groups)
+  @answers_by_group(groups, rest)
 }
 
 fn Plan.request_by_group(
@@ -75,6 +81,7 @@ fn Plan.request_by_group(
   position: Size,
   values: [Number?],
   groups: GroupSlots,
+  rest: Rest,
 ) -> Request {
   proved require position < @rounds.size and values.size == @steps.size
   claim result.run == name and result.round == position and @is_request_from(result, values)
@@ -92,6 +99,11 @@ fn Plan.request_by_group(
 
   var sent = Map<Keys, List<Number?>>()
   for keys, slots in groups { sent[keys] = round.sent_by_group.map(id => slots[id]) }
+  if not rest.groups.is_empty() {
+    for keys in rest.groups { sent[keys] = [] }
+    sent[rest_keys] = round.sent_by_group.map(id => rest.slots[id])
+  }
+
   request.groups = Frozen.of(GroupValues(sent))
   request
 }
@@ -104,6 +116,7 @@ fn Plan.conclude_by_group(
   take replies: List<Reply>,
   edit values: [Number?],
   edit groups: GroupSlots,
+  edit rest: Rest,
 ) fails RunError {
   proved require @keys.size > 0 and @is_request_from(request, values)
   proved require if request.groups is some(sent) {
@@ -136,7 +149,11 @@ fn Plan.conclude_by_group(
   spec before = Progress { values, groups }
   round = @rounds[request.round]
   merged = @conclude_round(request, listed, replies, edit values)
-  if round.replies_by_group { @admit_groups(request.round, merged, values, edit groups) }
+  if round.replies_by_group {
+    @admit_groups(request.round, merged, values, edit groups, edit rest)
+  }
+
+  @finish_rest(round, values, merged, edit rest)
 
   spec admitted = groups
   spec kept = merged
@@ -147,14 +164,15 @@ fn Plan.conclude_by_group(
   })
 }
 
-// The first round that replies by group says which groups there are. If a later one has others, the
-// rows have changed, and no answer would be right.
+// The first round that replies by group says which groups there are, and which are kept. If a later
+// one has others, the rows have changed, and no answer would be right.
 fn Plan.admit_groups(
   self,
   done: Size,
   merged: PartialsByGroup,
   values: [Number?],
   edit groups: GroupSlots,
+  edit rest: Rest,
 ) fails RunError {
   proved require done <= @rounds.size and (@has_found_groups(done) or groups.size == 0)
   claim if succeeds {
@@ -169,15 +187,21 @@ fn Plan.admit_groups(
   }
 
   if not @rounds[..done].any(earlier => earlier.replies_by_group) {
-    for keys, _ in merged { groups[keys] = copy values }
+    (kept, left_out) = @choose_groups(@rounds[done], merged)
+    for keys in take kept { groups[keys] = copy values }
+    rest = Rest { groups: Set.of(left_out), slots: copy values }
     return
   }
 
   for keys, _ in merged {
-    if not groups.has(keys) { fail :new_group(keys) }
+    if not groups.has(keys) and not rest.groups.has(keys) { fail :new_group(keys) }
   }
 
   for keys, _ in groups {
+    if not merged.has(keys) { fail :lost_group(keys) }
+  }
+
+  for keys in rest.groups {
     if not merged.has(keys) { fail :lost_group(keys) }
   }
 }
@@ -236,7 +260,7 @@ fn Plan.finish_group(
   @finish_round(round.group_part(), merged else [], edit slots)
 }
 
-fn Plan.answers_by_group(self, groups: GroupSlots) -> List<Group> {
+fn Plan.answers_by_group(self, groups: GroupSlots, rest: Rest) -> List<Group> {
   claim are_in_order(keys_in(result)) and has_no_group_twice(result)
   claim every keys: Keys, all: AllRows {
     if @keys.size > 0 and @is_group_right_after(@rounds.size, groups, keys, all.rows) {
@@ -259,5 +283,9 @@ fn Plan.answers_by_group(self, groups: GroupSlots) -> List<Group> {
   }
 
   proof lines_are_right(self, lines, groups)
+  if not rest.groups.is_empty() {
+    lines.push(Group { keys: rest_keys, answers: @answers(rest.slots), rest_of: rest.groups.size })
+  }
+
   lines
 }

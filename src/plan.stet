@@ -1,5 +1,5 @@
 // A plan: the steps that some formulas need, and the rounds that they run in.
-part coordinating, coverage, describing, replies, running
+part coordinating, coverage, describing, limiting, replies, running
 part group_answers, group_meaning, group_merging, group_messages, group_running, group_work
 
 import codec
