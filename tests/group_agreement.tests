@@ -1,5 +1,5 @@
-// Compares plans that have keys with the model, on random keys, formulas, marks, rows, divisions,
-// batches and orders of merging.
+// Compares plans that have keys with the model, on random keys, formulas, marks, limits, rows,
+// divisions, batches and orders of merging.
 import json
 import random { Rng }
 import shardsplit { Formula, Group, KeyValue, Number, Plan, Reply, Request, Table, column, split }
@@ -99,10 +99,11 @@ fn expect_agreement(
   formulas: [Formula],
   keys: [Formula],
   records: [Record],
+  limit: Int? = none,
 ) -> Plan {
   names = List<Text>.filled_by(formulas.size, at => "{at}")
   outputs = List.filled_by(formulas.size, at => (names[at][..], formulas[at]))
-  plan = split(outputs, examples.all(), keys)
+  plan = split(outputs, examples.all(), keys, limit)
   expect plan.rounds.size == max(split(outputs, examples.all()).rounds.size, 1)
   expect_no_waste(plan)
 
@@ -111,8 +112,14 @@ fn expect_agreement(
     List.filled_by(shard_count, at => table_of(at, records.filter(record => record.shard == at)))
   expect plan.run_by_group_on(tables) == groups
 
-  rows = records.map(record => keyed(record, keys))
-  expect groups.map(group => group.keys.map(key => cell(key))) == model.groups(rows)
+  original = records.map(record => keyed(record, keys))
+  all = model.groups(original)
+  kept = if limit is some(most) { model.kept_groups(original, most) } else { all }
+  var lines: List<(List<Cell>, Size?)> = kept.map(cells => (cells, none))
+  if kept.size < all.size { lines.push(([], all.size - kept.size)) }
+  expect groups.map(group => (group.keys.map(key => cell(key)), group.rest_of)) == lines
+
+  rows = model.with_rest(original, kept)
   for group in groups {
     cells = group.keys.map(key => cell(key))
     expect group.answers.values().map(answer => answer.map(Fraction.of))
@@ -122,7 +129,7 @@ fn expect_agreement(
   plan
 }
 
-fn random_agreement(edit rng: Rng) -> Plan {
+fn random_agreement(edit rng: Rng, limit: Int? = none) -> Plan {
   nesting = rng.below(3) + 1
   formulas = List.filled_by(rng.below(3) + 1, _ => {
     formula = random_formula(edit rng, 2, nesting, is_per_row: false)
@@ -131,7 +138,7 @@ fn random_agreement(edit rng: Rng) -> Plan {
 
   keys = List.filled_by(rng.below(2) + 1, _ => random_key(edit rng))
   records = List.filled_by(rng.below(9), _ => random_record(edit rng))
-  expect_agreement(edit rng, formulas, keys, records)
+  expect_agreement(edit rng, formulas, keys, records, limit)
 }
 
 test "groups, their order and their answers are the model's, however the rows are divided" (
@@ -148,6 +155,37 @@ test "the same holds for a fixed sample, which has each kind of aggregate inside
   expect rounds.count(round => round.sent.size > 0 and round.partials_by_group.size > 0) >= 100
   expect rounds.count(round => round.sent_by_group.size > 0 and round.partials.size > 0) >= 100
   expect rounds.count(round => not round.replies_by_group) >= 30
+}
+
+test "the same holds with a limit" (seed: u64) {
+  var rng = random.new(seed)
+  _ = random_agreement(edit rng, limit: rng.below(5))
+}
+
+test "it holds with a limit for a fixed sample, in which the rest is often sent its values" {
+  set_time_limit(120s)
+  var rng = random.new(2)
+  rounds = List
+    .filled_by(1000, at => random_agreement(edit rng, limit: at % 4))
+    .flat_map(plan => plan.rounds)
+  expect rounds.count(round => round.sent_by_group.size > 0) >= 300
+  expect rounds.count(round => not round.replies_by_group) >= 10
+}
+
+test "with any limit, the lines add up to the total" (seed: u64) {
+  var rng = random.new(seed)
+  outputs = [("rows", shardsplit.row_count()), ("x", column("x").sum())]
+  plan = split(outputs, keys: [random_key(edit rng), column("y")], limit: rng.below(12))
+  records = List.filled_by(rng.below(60), _ => random_record(edit rng))
+  groups = run_at_random(edit rng, plan, records)
+  for name, expected in split(outputs).run_on([table_of(0, records)]) {
+    var total = Number(0)
+    for group in groups {
+      total = total.plus(group.answers[name] else panic("a count or a sum"))
+    }
+
+    expect total == expected
+  }
 }
 
 test "it holds for groups that are large enough to be worked on by halves" {

@@ -32,6 +32,25 @@ pub fn groups(rows: [Keyed]) -> List<List<Cell>> {
   found.sorted_by(keys => keys.map(cell => cells.count(other => is_before(other, cell))))
 }
 
+// The groups that a limit keeps, in order. One is kept unless that many others have more rows, or
+// have equally many and come earlier.
+pub fn kept_groups(rows: [Keyed], limit: Int) -> List<List<Cell>> {
+  all = groups(rows)
+  sizes = all.map(keys => rows.count(row => row.keys == keys))
+  var kept = List<List<Cell>>()
+  for at, size in sizes {
+    ahead = sizes.count(other => other > size) + sizes[..at].count(other => other == size)
+    if ahead < limit { kept.push(all[at]) }
+  }
+
+  kept
+}
+
+// The rows of all the other groups form one more, which has no keys.
+pub fn with_rest(rows: [Keyed], kept: [List<Cell>]) -> List<Keyed> {
+  rows.map(row => if kept.has(row.keys) { row } else { Keyed { ..row, keys: [] } })
+}
+
 fn is_before(a: Cell, b: Cell) -> Bool {
   match a {
     :number(x) => if b is :number(y) { x.compare(y) < 0 } else { true }
