@@ -7,8 +7,8 @@ import ./src/meaning { Row, is_built_in, meaning, on_each_row }
 import ./src/number { value_of }
 import ./src/partial { is_handed }
 import ./src/plan {
-  AllRows, counts_each_once, has_no_group_twice, has_repeat, have_no_mark, keys_in,
-  one_reply_from_each, raw_answer_is_the_originals, rows_held, rows_of,
+  AllRows, counts_each_once, has_no_group_twice, has_repeat, have_no_mark, keeps_to, kept_in,
+  keys_in, rest_in, one_reply_from_each, raw_answer_is_the_originals, rows_held, rows_of,
 }
 import ./src/rational { integer }
 import ./src/summary { all_are_present, complete }
@@ -84,18 +84,39 @@ pub fn split_and_run_by_group(
   outputs: [(Str, Formula)],
   aggregates: [Aggregate],
   key_formulas: [Formula],
+  limit: Int?,
   shards: [Table],
 ) -> (Plan, List<Group>) {
   claim if succeeds { result.0.has_keys(key_formulas) }
 
-  // A group is there just if some row has its keys. It's there once, and in its place.
+  // A group is only there if some row has its keys, and is only left out if there's a rest. It's
+  // there once, and in its place.
   claim if succeeds {
     are_in_order(keys_in(result.1)) and has_no_group_twice(result.1)
   }
 
   claim every keys: Keys, all: AllRows {
     if succeeds and is_permutation(result.0.rows_with(keys, shards), all.rows) {
-      keys_in(result.1).has(keys) == (all.rows.size > 0)
+      if keys_in(result.1).has(keys) {
+        all.rows.size > 0
+      } else {
+        all.rows.size == 0 or rest_in(result.1) is not none
+      }
+    }
+  }
+
+  // There's only a rest if just as many groups are kept as the limit says, and no more ever are.
+  claim if succeeds { keeps_to(result.1, limit) }
+
+  // The rest says how many other groups there are, and none has more rows than one that was kept.
+  // Where nothing is marked overall, it has the outputs' answers on just their rows.
+  claim if succeeds and rest_in(result.1) is some(rest) {
+    any left_out: Set<Keys> {
+      result.0.are_left_out(left_out, keys_in(result.1), shards)
+        and rest.rest_of == left_out.size
+        and if have_no_mark(outputs) {
+          has_answers(rest.answers, outputs, aggregates, result.0.rows_with_any(left_out, shards))
+        }
     }
   }
 
@@ -105,13 +126,13 @@ pub fn split_and_run_by_group(
     if succeeds
         and have_no_mark(outputs)
         and is_permutation(result.0.rows_with(keys, shards), all.rows) {
-      every group in result.1 {
+      every group in kept_in(result.1) {
         if group.keys == keys { has_answers(group.answers, outputs, aggregates, all.rows) }
       }
     }
   }
 
-  plan = split(outputs, aggregates, key_formulas)
+  plan = split(outputs, aggregates, key_formulas, limit)
   groups = plan.run_by_group_on(shards)
   prove every group in groups {
     every all: AllRows {
@@ -121,6 +142,13 @@ pub fn split_and_run_by_group(
     }
   } by {
     answers_are_the_originals(plan, outputs, aggregates, group.answers)
+  }
+
+  prove every left_out: Set<Keys> {
+    all = AllRows { rows: plan.rows_with_any(left_out, shards) }
+    if rest_in(groups) is some(rest) and plan.are_answers(rest.answers, all.rows) {
+      has_answers(rest.answers, outputs, aggregates, all.rows)
+    }
   }
 
   (plan, groups)

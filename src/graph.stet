@@ -71,6 +71,15 @@ spec fn Node.has_scope(self, by_group: Bool) -> Bool {
   @is_by_group == (by_group and not @is_per_row and @rounds_needed > 0)
 }
 
+// Whether a step counts a constant that isn't missing, and so counts every row.
+pub spec fn counts_rows(nodes: [Node], id: Int) -> Bool {
+  nodes.get(id) is some(node)
+    and node.step is :reduce(:count, one)
+    and one < id
+    and nodes[one].step is :constant(some(_))
+    and nodes[one].rounds_needed == 0
+}
+
 // Whether the aggregate of this name is finished from raw values.
 pub spec fn gathers_for(nodes: [Node], name: Text) -> Bool {
   any node in nodes { finishes_raw(node.step, nodes, name) }
@@ -227,6 +236,9 @@ pub fn Graph.add_formula(
 
 // Adds the step that counts each group's rows. It's the one that `row_count()` has.
 pub fn Graph.add_group_size(edit self) -> StepId {
+  proved require every node in @nodes { node.rounds_needed == 0 }
+  claim counts_rows(@nodes, result) and has_one_scope(@nodes, true)
+
   one = @add(:constant(Number(1)))
   @add(:reduce(:count, one), by_group: true)
 }

@@ -2,20 +2,37 @@
 // right. None of this is compiled.
 part of plan
 
-pub spec fn keys_in(groups: [Group]) -> [Keys] { groups.map(group => group.keys) }
+// The last line, if that's the rest.
+pub spec fn rest_in(groups: [Group]) -> Group? {
+  last = try groups.last()
+  if last.rest_of is none { none } else { last }
+}
+
+// All the other lines.
+pub spec fn kept_in(groups: [Group]) -> [Group] {
+  if rest_in(groups) is none { groups } else { groups[..groups.size - 1] }
+}
+
+pub spec fn keys_in(groups: [Group]) -> [Keys] { kept_in(groups).map(group => group.keys) }
 
 pub spec fn has_no_group_twice(groups: [Group]) -> Bool {
   every keys in keys_in(groups) { keys_in(groups).count_of(keys) == 1 }
 }
 
-// Whether a group is there just if it has rows. If nothing is overall, it also has to have the
-// answers that the outputs have, without keys, on just those rows.
+// Whether a group is there just if it has rows, though it may be left out if there's a rest. If
+// nothing is overall, it has to have the answers that the outputs have, without keys, on just those
+// rows.
 pub spec fn Plan.is_right_about(self, groups: [Group], keys: Keys, rows: [Row]) -> Bool {
   opaque
 
-  keys_in(groups).has(keys) == (rows.size > 0) and every group in groups {
-    if group.keys == keys and @has_nothing_overall() { @are_answers(group.answers, rows) }
-  }
+  (if keys_in(groups).has(keys) {
+    rows.size > 0
+  } else {
+    rows.size == 0 or rest_in(groups) is not none
+  })
+    and every group in kept_in(groups) {
+      if group.keys == keys and @has_nothing_overall() { @are_answers(group.answers, rows) }
+    }
 }
 
 // If a round replies by group, whether there's a way to divide one group's rows so that each reply
@@ -47,10 +64,18 @@ spec fn Plan.has_found_groups(self, done: Int) -> Bool {
 }
 
 // Whether the coordinator's slots can start the round that follows this many.
-spec fn Plan.are_ready_for(self, done: Int, values: [Number?], groups: GroupSlots) -> Bool {
+spec fn Plan.are_ready_for(
+  self,
+  done: Int,
+  values: [Number?],
+  groups: GroupSlots,
+  rest: Rest,
+) -> Bool {
   values.size == @steps.size
     and (done > 0 or @has_constants(values))
-    and (@has_found_groups(done) or groups.size == 0)
+    and (@has_found_groups(done) or (groups.size == 0 and rest.groups.size == 0))
+    and @is_divided(groups, rest)
+    and (rest.groups.size == 0 or rest.slots.size == @steps.size)
     and every _, slots in groups { slots.size == @steps.size }
 }
 
@@ -59,22 +84,37 @@ spec fn Plan.is_group_right_after(
   self,
   done: Int,
   groups: GroupSlots,
+  rest: Rest,
   keys: Keys,
   rows: [Row],
 ) -> Bool {
   opaque
 
   if not @has_found_groups(done) { return true }
-  slots = groups.get(keys) else return rows.size == 0
+  slots = groups.get(keys) else return rest.groups.has(keys) == (rows.size > 0)
   rows.size > 0 and if @has_nothing_overall() { @is_right_after(done, slots, rows) }
 }
 
-// Whether each group is sent the values that are in its slots.
-spec fn are_sent(round: Round, groups: GroupSlots, sent: Map<Keys, List<Number?>>) -> Bool {
-  every keys, slots in groups {
-    sent.get(keys) is some(values)
-      and every at, id in round.sent_by_group { value_at(at, values) == value_at(id, slots) }
-  }
+// Whether each group is sent the values that are in its slots, or else is told to use the rest's.
+spec fn are_sent(
+  round: Round,
+  groups: GroupSlots,
+  rest: Rest,
+  sent: Map<Keys, List<Number?>>,
+) -> Bool {
+  opaque
+
+  (every keys, slots in groups { is_sent(round, slots, sent.get(keys)) })
+    and (rest.groups.size == 0 or is_sent(round, rest.slots, sent.get(rest_keys)))
+    and every keys in rest.groups { sent.get(keys) is some(own) and own.size == 0 }
+}
+
+spec fn is_sent(round: Round, slots: [Number?], sent: List<Number?>?) -> Bool {
+  opaque
+
+  sent is some(values)
+    and values.size == round.sent_by_group.size
+    and every at, id in round.sent_by_group { value_at(at, values) == value_at(id, slots) }
 }
 
 // What `finish_group` does to a group's slots, in a round that has nothing overall.
@@ -112,8 +152,8 @@ spec fn Plan.are_groups_finished(
   }
 }
 
-// The coordinator's slots, for all and for each group.
-spec data Progress { values: [Number?], groups: GroupSlots }
+// The coordinator's slots, for all, for each group and for the rest.
+spec data Progress { values: [Number?], groups: GroupSlots, rest: Rest }
 
 // What `conclude_by_group` does. `admitted` has the groups' slots before they're finished.
 spec fn Plan.is_concluded(
@@ -121,28 +161,58 @@ spec fn Plan.is_concluded(
   request: Request,
   merged: PartialsByGroup,
   before: Progress,
-  admitted: GroupSlots,
+  admitted: Progress,
   after: Progress,
 ) -> Bool {
+  opaque
+
   round = @rounds.get(request.round) else return false
   @keys.size > 0
     and @could_send(request)
-    and (request.round > 0 or @has_constants(before.values))
-    and (if request.groups is some(sent) { are_sent(round, before.groups, sent.values) })
+    and @are_ready_for(request.round, before.values, before.groups, before.rest)
+    and (if request.groups is some(sent) {
+      are_sent(round, before.groups, before.rest, sent.values)
+    })
+    and admitted.values == after.values
+    and after.values.size == before.values.size
     and (if round.partials.size == 0 and round.finishing.size == 0 {
       after.values == before.values
     })
     and (if round.replies_by_group {
-      every keys: Keys { admitted.has(keys) == merged.has(keys) }
+      are_groups_of(merged, admitted.groups, admitted.rest)
     } else {
       merged.size == 0
     })
     and (if round.replies_by_group and not @has_found_groups(request.round) {
-      every _, slots in admitted { slots == after.values }
+      @are_chosen(round, merged, admitted)
     } else {
-      identical(admitted, before.groups)
+      identical(admitted.groups, before.groups) and identical(admitted.rest, before.rest)
     })
-    and @are_groups_finished(round, merged, admitted, after.groups)
+    and after.groups.size == admitted.groups.size
+    and @are_groups_finished(round, merged, admitted.groups, after.groups)
+    and identical(after.rest.groups, admitted.rest.groups)
+    and @is_rest_finished(round, merged, admitted.rest, after.rest.slots)
+}
+
+// Whether each group that was merged is either kept or in the rest, and no other is.
+spec fn are_groups_of(merged: PartialsByGroup, groups: GroupSlots, rest: Rest) -> Bool {
+  every keys: Keys {
+    merged.has(keys) == (groups.has(keys) or rest.groups.has(keys))
+  }
+}
+
+proof fn groups_stay_ready(
+  plan: Plan,
+  request: Request,
+  merged: PartialsByGroup,
+  before: Progress,
+  admitted: Progress,
+  after: Progress,
+) {
+  require plan.is_concluded(request, merged, before, admitted, after)
+  claim plan.is_divided(after.groups, after.rest)
+  claim plan.has_found_groups(request.round + 1)
+    or (after.groups.size == 0 and after.rest.groups.size == 0)
 }
 
 proof fn one_reply_covers_group(
@@ -167,22 +237,22 @@ proof fn groups_stay_right(
   replies: [Reply],
   merged: PartialsByGroup,
   before: Progress,
-  admitted: GroupSlots,
+  admitted: Progress,
   after: Progress,
 ) {
   require plan.is_concluded(request, merged, before, admitted, after)
   require if plan.is_by_group(request) { plan.merges_groups(request, merged, replies) }
   claim every keys: Keys, all: AllRows {
     if plan.covers_group(request, replies, keys, all.rows)
-        and plan.is_group_right_after(request.round, before.groups, keys, all.rows) {
-      plan.is_group_right_after(request.round + 1, after.groups, keys, all.rows)
+        and plan.is_group_right_after(request.round, before.groups, before.rest, keys, all.rows) {
+      plan.is_group_right_after(request.round + 1, after.groups, after.rest, keys, all.rows)
     }
   } by {
     if plan.is_by_group(request) {
       prove every division: Division {
         if plan.have_group_for(request, replies, keys, division.groups)
             and is_permutation(joined(division.groups), all.rows) {
-          plan.is_group_right_after(request.round + 1, after.groups, keys, all.rows)
+          plan.is_group_right_after(request.round + 1, after.groups, after.rest, keys, all.rows)
         }
       } by {
         merging_joins_groups(plan, request, replies, merged, keys, division.groups)
@@ -209,7 +279,7 @@ proof fn group_stays_right(
   request: Request,
   merged: PartialsByGroup,
   before: Progress,
-  admitted: GroupSlots,
+  admitted: Progress,
   after: Progress,
   keys: Keys,
   met: [Row],
@@ -219,14 +289,14 @@ proof fn group_stays_right(
 
   require plan.is_concluded(request, merged, before, admitted, after), is_permutation(met, rows)
   require if plan.is_by_group(request) { plan.has_group_for(request, merged, keys, met) }
-  require plan.is_group_right_after(done, before.groups, keys, rows)
+  require plan.is_group_right_after(done, before.groups, before.rest, keys, rows)
 
-  claim plan.is_group_right_after(done + 1, after.groups, keys, rows)
+  claim plan.is_group_right_after(done + 1, after.groups, after.rest, keys, rows)
 
   round = plan.rounds[done]
   if plan.has_nothing_overall()
       and after.groups.get(keys) is some(slots)
-      and admitted.get(keys) is some(earlier) {
+      and admitted.groups.get(keys) is some(earlier) {
     part = round.group_part()
     rounds.round_without_marks(plan.nodes, done + 1, round, part)
     prove plan.has_found_groups(done) == (done > 0) and plan.has_found_groups(done + 1)
@@ -253,32 +323,57 @@ proof fn keys_are_distinct(listed: [Keys]) {
   if listed.size > 0 { keys_are_distinct(listed[..listed.size - 1]) }
 }
 
-// Whether a group's answers are right for any rows that its slots are right for.
-spec fn Plan.is_line_of(self, group: Group, groups: GroupSlots) -> Bool {
+// Whether a line's answers are right for any rows that these slots are right for.
+spec fn Plan.has_answers_in(self, line: Group, slots: [Number?]) -> Bool {
   opaque
 
-  groups.get(group.keys) is some(slots) and every all: AllRows {
-    if @is_right_after(@rounds.size, slots, all.rows) { @are_answers(group.answers, all.rows) }
+  every all: AllRows {
+    if @is_right_after(@rounds.size, slots, all.rows) { @are_answers(line.answers, all.rows) }
   }
 }
 
-proof fn lines_are_right(plan: Plan, lines: [Group], groups: GroupSlots) {
-  require every keys: Keys { keys_in(lines).has(keys) == groups.has(keys) }
-  require every group in lines { plan.is_line_of(group, groups) }
+// What `answers_by_group` makes of the slots.
+spec fn Plan.are_lines_of(self, lines: [Group], groups: GroupSlots, rest: Rest) -> Bool {
+  opaque
+
+  is_permutation(keys_in(lines), groups.keys())
+    and (every line in kept_in(lines) {
+      line.rest_of is none and groups.get(line.keys) is some(slots) and @has_answers_in(line, slots)
+    })
+    and if rest_in(lines) is some(line) {
+      line.keys.size == 0
+        and line.rest_of == rest.groups.size
+        and rest.groups.size > 0
+        and @has_answers_in(line, rest.slots)
+    } else {
+      rest.groups.size == 0
+    }
+}
+
+proof fn lines_are_well_formed(plan: Plan, lines: [Group], groups: GroupSlots, rest: Rest) {
+  require plan.are_lines_of(lines, groups, rest), plan.is_divided(groups, rest)
+  claim has_no_group_twice(lines) and keeps_to(lines, plan.limit)
+
+  keys_are_distinct(groups.keys())
+}
+
+proof fn lines_are_right(plan: Plan, lines: [Group], groups: GroupSlots, rest: Rest) {
+  require plan.keys.size > 0, plan.are_lines_of(lines, groups, rest)
   claim every keys: Keys, all: AllRows {
-    if plan.keys.size > 0 and plan.is_group_right_after(plan.rounds.size, groups, keys, all.rows) {
+    if plan.is_group_right_after(plan.rounds.size, groups, rest, keys, all.rows) {
       plan.is_right_about(lines, keys, all.rows)
     }
   } by {
     // Spelled out for an importer, whose search for the proof is shorter than ours.
     prove plan.has_found_groups(plan.rounds.size)
-    prove groups.has(keys) == (all.rows.size > 0)
+    prove keys_in(lines).has(keys) == groups.has(keys)
+    prove (groups.has(keys) or rest.groups.has(keys)) == (all.rows.size > 0)
     if plan.has_nothing_overall() and groups.get(keys) is some(slots) {
       prove plan.is_right_after(plan.rounds.size, slots, all.rows)
-      prove every group in lines {
+      prove every group in kept_in(lines) {
         if group.keys == keys { plan.are_answers(group.answers, all.rows) }
       } by {
-        unfold plan.is_line_of(group, groups)
+        prove plan.has_answers_in(group, slots)
       }
     }
   }

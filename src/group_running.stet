@@ -22,20 +22,32 @@ pub fn Plan.run_by_group<E>(
   ask: fn(Request) -> List<Reply> fails RunError | E,
 ) -> List<Group> fails RunError | E {
   claim if succeeds { are_in_order(keys_in(result)) and has_no_group_twice(result) }
+  claim if succeeds { keeps_to(result, @limit) }
 
   // If each round's replies cover a group's rows, the result is right about that group.
   claim every keys: Keys, all: AllRows {
     if succeeds and @has_covered_group(keys, all.rows) { @is_right_about(result, keys, all.rows) }
   }
 
+  // If they cover the rows that some shards have in each group, it's right about the rest.
+  claim every all: AllShards {
+    if succeeds and @has_covered_groups(all.shards) { @has_right_rest(result, all.shards) }
+  }
+
   listed = listed_shards(shards)
   if @keys.is_empty() { fail :no_keys }
   var values = @constant_values(), groups = GroupSlots(), rest = Rest {}
   for position in 0..@rounds.size {
-    invariant @are_ready_for(position, values, groups)
+    invariant @are_ready_for(position, values, groups, rest)
+    invariant every all: AllShards {
+      if @has_covered_groups(all.shards) {
+        @is_rest_right_after(position, groups, rest, all.shards)
+      }
+    }
+
     invariant every keys: Keys, all: AllRows {
       if @has_covered_group(keys, all.rows) {
-        @is_group_right_after(position, groups, keys, all.rows)
+        @is_group_right_after(position, groups, rest, keys, all.rows)
       }
     }
 
@@ -50,6 +62,7 @@ pub fn Plan.run_by_group<E>(
 // found reliably if the replies come from a closure.
 pub fn Plan.run_by_group_on(self, shards: [Table]) -> List<Group> fails RunError {
   claim if succeeds { are_in_order(keys_in(result)) and has_no_group_twice(result) }
+  claim if succeeds { keeps_to(result, @limit) }
 
   // However a group's rows are divided or ordered, the result is right about that group.
   claim every keys: Keys, all: AllRows {
@@ -58,17 +71,22 @@ pub fn Plan.run_by_group_on(self, shards: [Table]) -> List<Group> fails RunError
     }
   }
 
+  claim if succeeds { @has_right_rest(result, shards) }
+
   if @keys.is_empty() { fail :no_keys }
   var values = @constant_values(), groups = GroupSlots(), rest = Rest {}
   for position in 0..@rounds.size {
+    invariant @are_ready_for(position, values, groups, rest)
+    invariant @is_rest_right_after(position, groups, rest, AllShards { shards }.shards)
     invariant every keys: Keys, all: AllRows {
       if is_permutation(@rows_with(keys, shards), all.rows) {
-        @is_group_right_after(position, groups, keys, all.rows)
+        @is_group_right_after(position, groups, rest, keys, all.rows)
       }
     }
 
     request = @request_by_group("", position, values, groups, rest)
     reply = @work_on_all(request, shards)
+    proof all_groups_are_covered(self, request, [reply], shards)
     @conclude_by_group(request, Set.of([""]), [reply], edit values, edit groups, edit rest)
   }
 
@@ -84,8 +102,9 @@ fn Plan.request_by_group(
   rest: Rest,
 ) -> Request {
   proved require position < @rounds.size and values.size == @steps.size
+  proved require @is_divided(groups, rest)
   claim result.run == name and result.round == position and @is_request_from(result, values)
-  claim if result.groups is some(sent) { are_sent(@rounds[position], groups, sent.values) }
+  claim if result.groups is some(sent) { are_sent(@rounds[position], groups, rest, sent.values) }
 
   round = @rounds[position]
   var request = Request {
@@ -96,16 +115,44 @@ fn Plan.request_by_group(
   }
 
   if round.sent_by_group.is_empty() { return request }
+  request.groups = Frozen.of(GroupValues(values_to_send(round, groups, rest)))
+  request
+}
+
+fn values_to_send(round: Round, groups: GroupSlots, rest: Rest) -> Map<Keys, List<Number?>> {
+  proved require not groups.has(rest_keys) and not rest.groups.has(rest_keys)
+  proved require every keys in rest.groups { not groups.has(keys) }
+  claim are_sent(round, groups, rest, result)
 
   var sent = Map<Keys, List<Number?>>()
-  for keys, slots in groups { sent[keys] = round.sent_by_group.map(id => slots[id]) }
-  if not rest.groups.is_empty() {
-    for keys in rest.groups { sent[keys] = [] }
-    sent[rest_keys] = round.sent_by_group.map(id => rest.slots[id])
+  for keys, slots in groups {
+    invariant every done, its_slots in groups {
+      _rest.has(done) or is_sent(round, its_slots, sent.get(done))
+    }
+
+    sent[keys] = sent_from(round, slots)
   }
 
-  request.groups = Frozen.of(GroupValues(sent))
-  request
+  if rest.groups.is_empty() { return sent }
+  spec own = sent
+  for keys in rest.groups {
+    invariant every done, _ in groups { sent.get(done) == own.get(done) }
+    invariant every done in rest.groups {
+      _rest.has(done) or (sent.get(done) is some(list) and list.size == 0)
+    }
+
+    sent[keys] = []
+  }
+
+  sent[rest_keys] = sent_from(round, rest.slots)
+  prove every done, _ in groups { sent.get(done) == own.get(done) }
+  sent
+}
+
+fn sent_from(round: Round, slots: [Number?]) -> List<Number?> {
+  claim is_sent(round, slots, result)
+
+  round.sent_by_group.map(id => slots[id])
 }
 
 // Concludes what's overall as a plan without keys would, and then finishes each group.
@@ -120,11 +167,11 @@ fn Plan.conclude_by_group(
 ) fails RunError {
   proved require @keys.size > 0 and @is_request_from(request, values)
   proved require if request.groups is some(sent) {
-    are_sent(@rounds[request.round], groups, sent.values)
+    are_sent(@rounds[request.round], groups, rest, sent.values)
   }
 
-  proved require @are_ready_for(request.round, values, groups)
-  claim if succeeds { @are_ready_for(request.round + 1, values, groups) }
+  proved require @are_ready_for(request.round, values, groups, rest)
+  claim if succeeds { @are_ready_for(request.round + 1, values, groups, rest) }
   claim if succeeds {
     @all_answer(request, old replies) and counts_each_once(old replies, listed.keys())
   }
@@ -133,35 +180,49 @@ fn Plan.conclude_by_group(
   claim if succeeds {
     every keys: Keys {
       (if @is_by_group(request) {
-        groups.has(keys) == (lists_for(keys, groups_in(old replies)).size > 0)
-      }) and if @has_found_groups(request.round) { (old groups).has(keys) == groups.has(keys) }
+        (groups.has(keys) or rest.groups.has(keys))
+          == (lists_for(keys, groups_in(old replies)).size > 0)
+      })
+        and if @has_found_groups(request.round) {
+          (old groups).has(keys) == groups.has(keys)
+            and (old rest).groups.has(keys) == rest.groups.has(keys)
+        }
     }
   }
 
   claim every keys: Keys, all: AllRows {
     if succeeds
         and @covers_group(request, old replies, keys, all.rows)
-        and @is_group_right_after(request.round, old groups, keys, all.rows) {
-      @is_group_right_after(request.round + 1, groups, keys, all.rows)
+        and @is_group_right_after(request.round, old groups, old rest, keys, all.rows) {
+      @is_group_right_after(request.round + 1, groups, rest, keys, all.rows)
     }
   }
 
-  spec before = Progress { values, groups }
+  claim every all: AllShards {
+    if succeeds
+        and @covers_groups(request, old replies, all.shards)
+        and @is_rest_right_after(request.round, old groups, old rest, all.shards) {
+      @is_rest_right_after(request.round + 1, groups, rest, all.shards)
+    }
+  }
+
+  spec before = Progress { values, groups, rest }
   round = @rounds[request.round]
   merged = @conclude_round(request, listed, replies, edit values)
   if round.replies_by_group {
     @admit_groups(request.round, merged, values, edit groups, edit rest)
   }
 
-  @finish_rest(round, values, merged, edit rest)
-
-  spec admitted = groups
+  spec admitted = Progress { values, groups, rest }
   spec kept = merged
+  @finish_rest(round, values, merged, edit rest)
   @finish_groups(round, values, merged, edit groups)
-  proof groups_stay_right(self, request, old replies, kept, before, admitted, Progress {
-    values,
-    groups,
-  })
+
+  spec after = Progress { values, groups, rest }
+  prove @is_concluded(request, kept, before, admitted, after)
+  proof groups_stay_ready(self, request, kept, before, admitted, after)
+  proof groups_stay_right(self, request, old replies, kept, before, admitted, after)
+  proof rest_stays_right(self, request, old replies, kept, before, admitted, after)
 }
 
 // The first round that replies by group says which groups there are, and which are kept. If a later
@@ -174,22 +235,23 @@ fn Plan.admit_groups(
   edit groups: GroupSlots,
   edit rest: Rest,
 ) fails RunError {
-  proved require done <= @rounds.size and (@has_found_groups(done) or groups.size == 0)
-  claim if succeeds {
-    every keys: Keys { groups.has(keys) == merged.has(keys) }
-  }
-
+  proved require done < @rounds.size and (@has_found_groups(done) or groups.size == 0)
+  proved require @all_groups_fit(@rounds[done], merged) and @keys.size > 0
+  claim if succeeds { are_groups_of(merged, groups, rest) }
   claim if @has_found_groups(done) {
     identical(groups, old groups)
-      and succeeds == every keys: Keys { groups.has(keys) == merged.has(keys) }
-  } else {
-    succeeds and every _, slots in groups { slots == values }
+      and identical(rest, old rest)
+      and succeeds == are_groups_of(merged, groups, rest)
+  } else if succeeds {
+    @are_chosen(@rounds[done], merged, Progress { values, groups, rest })
   }
 
+  claim if not @has_found_groups(done) and @limit is none { succeeds }
+
   if not @rounds[..done].any(earlier => earlier.replies_by_group) {
-    (kept, left_out) = @choose_groups(@rounds[done], merged)
-    for keys in take kept { groups[keys] = copy values }
-    rest = Rest { groups: Set.of(left_out), slots: copy values }
+    (kept, left_out) = @start_groups(@rounds[done], merged, values)
+    groups = kept
+    rest = left_out
     return
   }
 
@@ -219,10 +281,11 @@ fn Plan.finish_groups(
   }
 
   proved require every _, slots in groups { slots.size == @steps.size }
-  claim every _, slots in groups { slots.size == @steps.size }
+  claim groups.size == (old groups).size and every _, slots in groups { slots.size == @steps.size }
   claim @are_groups_finished(round, old merged, old groups, groups)
 
   for at, (its_keys, its_slots) in take replace(edit groups, Map()).into_list() {
+    invariant groups.size == at
     invariant @all_groups_fit(round, merged)
       and every _, slots in groups { slots.size == @steps.size }
     invariant every keys: Keys {
@@ -261,31 +324,34 @@ fn Plan.finish_group(
 }
 
 fn Plan.answers_by_group(self, groups: GroupSlots, rest: Rest) -> List<Group> {
-  claim are_in_order(keys_in(result)) and has_no_group_twice(result)
+  proved require @keys.size > 0 and @is_divided(groups, rest)
+  claim are_in_order(keys_in(result)) and has_no_group_twice(result) and keeps_to(result, @limit)
   claim every keys: Keys, all: AllRows {
-    if @keys.size > 0 and @is_group_right_after(@rounds.size, groups, keys, all.rows) {
+    if @is_group_right_after(@rounds.size, groups, rest, keys, all.rows) {
       @is_right_about(result, keys, all.rows)
     }
   }
 
+  claim every all: AllShards {
+    if @is_rest_right_after(@rounds.size, groups, rest, all.shards) {
+      @has_right_rest(result, all.shards)
+    }
+  }
+
   ordered = in_order(groups.keys())
+  var lines = ordered.map(keys => @line(keys, groups[keys], none))
+  if not rest.groups.is_empty() { lines.push(@line(rest_keys, rest.slots, rest.groups.size)) }
 
-  // An importer's proof needs this, and the step in the loop.
-  proof keys_are_distinct(groups.keys())
-  var lines = List<Group>()
-  for at, keys in ordered {
-    invariant keys_in(lines) == ordered[..at]
-    invariant every group in lines { @is_line_of(group, groups) }
-
-    line = Group { keys, answers: @answers(groups[keys]) }
-    prove @is_line_of(line, groups)
-    lines.push(line)
-  }
-
-  proof lines_are_right(self, lines, groups)
-  if not rest.groups.is_empty() {
-    lines.push(Group { keys: rest_keys, answers: @answers(rest.slots), rest_of: rest.groups.size })
-  }
-
+  prove keys_in(lines) == ordered
+  prove @are_lines_of(lines, groups, rest)
+  proof lines_are_well_formed(self, lines, groups, rest)
+  proof lines_are_right(self, lines, groups, rest)
+  proof last_line_is_right(self, lines, groups, rest)
   lines
+}
+
+fn Plan.line(self, keys: Keys, slots: [Number?], rest_of: Size?) -> Group {
+  claim result.keys == keys and result.rest_of == rest_of and @has_answers_in(result, slots)
+
+  Group { keys, answers: @answers(slots), rest_of }
 }

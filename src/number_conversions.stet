@@ -52,5 +52,7 @@ pub fn Number.to_float(self) -> F64? { @numerator().divide_to_float(@denominator
 
 // Returns none unless the number is whole and fits in an Int.
 pub fn Number.to_int(self) -> Int? {
+  claim if result is some(whole) { @value().top == whole and @value().bottom == 1 }
+
   if @denominator().to_int() == 1 { @numerator().to_int() } else { none }
 }

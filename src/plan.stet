@@ -1,5 +1,6 @@
 // A plan: the steps that some formulas need, and the rounds that they run in.
 part coordinating, coverage, describing, limiting, replies, running
+part limit_answers
 part group_answers, group_meaning, group_merging, group_messages, group_running, group_work
 
 import codec
@@ -8,12 +9,14 @@ import sha256
 import ./aggregate { Aggregate, AggregateError, Catalog, is_declared_raw }
 import ./answers { are_right, is_answer, is_graph }
 import ./formula { Formula }
-import ./graph { Graph, Node, Step, StepId, computes, gathers_for, has_one_scope }
+import ./graph { Graph, Node, Step, StepId, computes, counts_rows, gathers_for, has_one_scope }
 import ./keys { KeyValue, Keys, are_in_order, in_order }
 import ./meaning { Row }
 import ./number { Number, value_of }
 import ./operators { is_true }
 import ./partial { Partial, is_handed, value_at }
+import ./ratio
+import ./rational
 import ./rewriting
 import ./rounds { Round }
 import ./shard_meaning {
@@ -65,6 +68,8 @@ pub type Plan {
   claim if @keys.size == 0 {
     has_one_scope(@nodes, false) and every round in @rounds { not round.replies_by_group }
   }
+  claim if @limit is some(most) { most >= 0 }
+  claim if @size_step is some(id) { counts_rows(@nodes, id) }
   claim rounds.sends_only_finished(@rounds)
   claim is_graph(@nodes, @steps) and rounds.is_schedule(@nodes, @constants, @rounds)
   claim every _, id in @outputs { id < @nodes.size and not @nodes[id].is_per_row }
