@@ -6,6 +6,9 @@ package=$(cd "$(dirname "$0")/.." && pwd)
 work=$(mktemp -d)
 trap 'rm -rf "$work"' EXIT
 
+# A proof that's in this machine's cache would hide one that a new user's search doesn't find.
+export STET_CACHE="$work/cache"
+
 cd "$work"
 stet new user tool empty
 cd user

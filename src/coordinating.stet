@@ -173,6 +173,37 @@ spec fn Plan.has_constants(self, values: [Number?]) -> Bool {
   values.size == @steps.size and every id in @constants { is_computed(@steps, id, values) }
 }
 
+// Whether each output's answer is the value in its slot.
+spec fn Plan.are_read_from(self, given: Map<Text, Number?>, values: [Number?]) -> Bool {
+  every name, id in @outputs {
+    given.get(name) is some(answer) and id < values.size and answer == values[id]
+  }
+}
+
+proof fn read_answers_are_right(
+  plan: Plan,
+  given: Map<Text, Number?>,
+  values: [Number?],
+  rows: [Row],
+) {
+  require plan.are_read_from(given, values), plan.is_right_after(plan.rounds.size, values, rows)
+  claim plan.are_answers(given, rows)
+
+  // Spelled out for an importer, whose search for the proof is shorter than ours.
+  prove every name, id in plan.outputs {
+    is_answer(value_of(given[name]), graph.formula_at(plan.nodes, id), rows)
+      and plan.is_raw_answer(id, given[name], rows)
+  } by {
+    prove not plan.nodes[id].is_per_row and plan.nodes[id].rounds_needed <= plan.rounds.size
+    prove plan.is_raw_answer(id, values[id], rows)
+        and is_answer(value_at(id, values), plan.nodes[id].formula, rows) by {
+      unfold plan.is_right_after(plan.rounds.size, values, rows)
+    }
+
+    prove identical(given[name], values[id])
+  }
+}
+
 proof fn constants_are_right(plan: Plan, values: [Number?]) {
   require plan.has_constants(values)
   claim every all: AllRows { plan.is_right_after(0, values, all.rows) } by {

@@ -104,16 +104,16 @@ spec fn are_sent(
 ) -> Bool {
   opaque
 
-  (every keys, slots in groups { is_sent(round, slots, sent.get(keys)) })
-    and (rest.groups.size == 0 or is_sent(round, rest.slots, sent.get(rest_keys)))
+  (every keys, slots in groups { sent.get(keys) is some(own) and is_sent(round, slots, own) })
+    and (rest.groups.size == 0
+      or (sent.get(rest_keys) is some(shared) and is_sent(round, rest.slots, shared)))
     and every keys in rest.groups { sent.get(keys) is some(own) and own.size == 0 }
 }
 
-spec fn is_sent(round: Round, slots: [Number?], sent: List<Number?>?) -> Bool {
+spec fn is_sent(round: Round, slots: [Number?], values: [Number?]) -> Bool {
   opaque
 
-  sent is some(values)
-    and values.size == round.sent_by_group.size
+  values.size == round.sent_by_group.size
     and every at, id in round.sent_by_group { value_at(at, values) == value_at(id, slots) }
 }
 
@@ -128,8 +128,8 @@ spec fn Plan.is_group_finished(
   opaque
 
   if round.partials.size == 0 and round.finishing.size == 0 {
-    is_finished(@steps, round.group_part(), merged else [], before, slots)
-      and @are_handed_over(round.group_part(), merged else [], slots)
+    is_finished(@steps, round.own_part(), merged else [], before, slots)
+      and @are_handed_over(round.own_part(), merged else [], slots)
   } else {
     true
   }
@@ -142,13 +142,30 @@ spec fn Plan.are_groups_finished(
   before: GroupSlots,
   groups: GroupSlots,
 ) -> Bool {
-  every keys: Keys {
-    if groups.get(keys) is some(slots) {
-      before.get(keys) is some(earlier)
-        and @is_group_finished(round, merged.get(keys), earlier, slots)
-    } else {
-      not before.has(keys)
-    }
+  groups.keys() == before.keys()
+    and groups.size == before.size
+    and @are_finished_up_to(groups.size, round, merged, before, groups)
+}
+
+spec fn Plan.are_finished_up_to(
+  self,
+  end: Int,
+  round: Round,
+  merged: PartialsByGroup,
+  before: GroupSlots,
+  groups: GroupSlots,
+) -> Bool {
+  opaque
+
+  every at in 0..end {
+    at < before.size
+      and at < groups.size
+      and @is_group_finished(
+        round,
+        merged.get(before.key_at(at)),
+        before.value_at(at),
+        groups.value_at(at),
+      )
   }
 }
 
@@ -188,7 +205,6 @@ spec fn Plan.is_concluded(
     } else {
       identical(admitted.groups, before.groups) and identical(admitted.rest, before.rest)
     })
-    and after.groups.size == admitted.groups.size
     and @are_groups_finished(round, merged, admitted.groups, after.groups)
     and identical(after.rest.groups, admitted.rest.groups)
     and @is_rest_finished(round, merged, admitted.rest, after.rest.slots)
@@ -213,6 +229,239 @@ proof fn groups_stay_ready(
   claim plan.is_divided(after.groups, after.rest)
   claim plan.has_found_groups(request.round + 1)
     or (after.groups.size == 0 and after.rest.groups.size == 0)
+
+  round_is_described(plan, request, merged, before, admitted, after)
+}
+
+// An importer proves most of this file again, with a search that's much shorter than ours. So each
+// lemma is kept small, and these three say all that the others need from `is_concluded`.
+proof fn round_is_described(
+  plan: Plan,
+  request: Request,
+  merged: PartialsByGroup,
+  before: Progress,
+  admitted: Progress,
+  after: Progress,
+) {
+  spec done = request.round
+
+  require plan.is_concluded(request, merged, before, admitted, after)
+
+  claim plan.could_send(request) and plan.is_divided(admitted.groups, admitted.rest)
+  claim plan.has_found_groups(done + 1)
+    == (plan.has_found_groups(done) or plan.is_by_group(request))
+  claim plan.has_found_groups(done) or (before.groups.size == 0 and before.rest.groups.size == 0)
+  claim if plan.is_by_group(request) {
+    are_groups_of(merged, admitted.groups, admitted.rest)
+  } else {
+    merged.size == 0
+  }
+
+  claim if plan.is_by_group(request) and not plan.has_found_groups(done) {
+    plan.are_chosen(plan.rounds[done], merged, admitted)
+  } else {
+    identical(admitted.groups, before.groups) and identical(admitted.rest, before.rest)
+  }
+
+  claim plan.are_groups_finished(plan.rounds[done], merged, admitted.groups, after.groups)
+  claim after.groups.size == admitted.groups.size
+    and every keys: Keys { after.groups.has(keys) == admitted.groups.has(keys) }
+  claim identical(after.rest.groups, admitted.rest.groups)
+    and plan.is_rest_finished(plan.rounds[done], merged, admitted.rest, after.rest.slots)
+}
+
+// If nothing is overall, the first round finds the groups, and starts each from the constants.
+proof fn groups_start_right(
+  plan: Plan,
+  request: Request,
+  merged: PartialsByGroup,
+  before: Progress,
+  admitted: Progress,
+  after: Progress,
+) {
+  spec done = request.round
+
+  require plan.is_concluded(request, merged, before, admitted, after), plan.has_nothing_overall()
+
+  claim plan.has_found_groups(done) == (done > 0) and plan.has_found_groups(done + 1)
+  claim if done == 0 {
+    plan.is_by_group(request) and request.groups is none and plan.has_constants(admitted.values)
+  }
+
+  round = plan.rounds[done]
+  rounds.round_without_marks(plan.nodes, done + 1, round, round.own_part())
+  prove plan.rounds[0].replies_by_group
+  prove admitted.values == before.values
+  prove if round.sent_by_group.first() is some(id) { 0 < plan.nodes[id].rounds_needed <= done }
+}
+
+proof fn groups_are_sent(
+  plan: Plan,
+  request: Request,
+  merged: PartialsByGroup,
+  before: Progress,
+  admitted: Progress,
+  after: Progress,
+) {
+  require plan.is_concluded(request, merged, before, admitted, after), plan.has_nothing_overall()
+  claim plan.could_send(request)
+    and are_found_in(request, plan.rounds[request.round], admitted.groups, admitted.rest)
+
+  groups_start_right(plan, request, merged, before, admitted, after)
+  round_is_described(plan, request, merged, before, admitted, after)
+  sent_values_are_found(request, plan.rounds[request.round], admitted.groups, admitted.rest)
+}
+
+// Whether a shard finds each group's values in a request, or the rest's for a group that's in it.
+spec fn are_found_in(request: Request, round: Round, groups: GroupSlots, rest: Rest) -> Bool {
+  (every keys, slots in groups { is_sent(round, slots, request.sent_for(keys)) })
+    and (rest.groups.size == 0 or is_sent(round, rest.slots, request.sent_for(rest_keys)))
+    and every keys in rest.groups { request.sent_for(keys) == request.sent_for(rest_keys) }
+}
+
+proof fn sent_values_are_found(request: Request, round: Round, groups: GroupSlots, rest: Rest) {
+  require (request.groups is none) == (round.sent_by_group.size == 0)
+  require if request.groups is some(sent) { are_sent(round, groups, rest, sent.values) }
+  claim are_found_in(request, round, groups, rest)
+
+  if request.groups is some(sent) {
+    prove every keys, slots in groups { is_sent(round, slots, request.sent_for(keys)) } by {
+      prove sent.values.get(keys) is some(own) and is_sent(round, slots, own)
+      prove sent.values[keys].size > 0
+    }
+  }
+}
+
+// A round keeps the slots of one group right, or those of the rest.
+proof fn line_stays_right(
+  plan: Plan,
+  request: Request,
+  keys: Keys,
+  partials: List<Partial>?,
+  earlier: [Number?],
+  slots: [Number?],
+  met: [Row],
+  rows: [Row],
+) {
+  require plan.has_nothing_overall(), plan.could_send(request), is_permutation(met, rows)
+
+  spec round = plan.rounds[request.round]
+  spec given = plan.given_for(request, keys)
+
+  require plan.is_right_after(request.round, earlier, rows),
+    is_sent(round, earlier, request.sent_for(keys))
+  require are_partials_of(given, round.partials_by_group, partials else [], met)
+  require plan.is_group_finished(round, partials, earlier, slots)
+
+  claim plan.is_right_after(request.round + 1, slots, rows)
+
+  part = round.own_part()
+  rounds.round_without_marks(plan.nodes, request.round + 1, round, part)
+  prove given.sent == part.sent and given.values == request.sent_for(keys)
+  prove every at, id in part.sent { value_at(at, given.values) == value_at(id, earlier) } by {
+    unfold is_sent(round, earlier, request.sent_for(keys))
+  }
+
+  ending = Ending {
+    done: request.round,
+    round: part,
+    given,
+    merged: partials else [],
+    before: earlier,
+    values: slots,
+  }
+
+  prove plan.is_ending(ending, met) by {
+    unfold plan.is_group_finished(round, partials, earlier, slots)
+  }
+
+  slots_stay_right(plan, ending, met, rows)
+}
+
+proof fn finished_alike(
+  plan: Plan,
+  round: Round,
+  merged: List<Partial>?,
+  before: [Number?],
+  a: [Number?],
+  b: [Number?],
+) {
+  require plan.is_group_finished(round, merged, before, a), identical(a, b)
+  claim plan.is_group_finished(round, merged, before, b)
+}
+
+proof fn one_more_is_finished(
+  plan: Plan,
+  at: Size,
+  round: Round,
+  merged: PartialsByGroup,
+  before: GroupSlots,
+  earlier: GroupSlots,
+  groups: GroupSlots,
+) {
+  require at < before.size, earlier.size == before.size, groups.size == before.size
+  require plan.are_finished_up_to(at, round, merged, before, earlier)
+  require every done in 0..at { identical(earlier.value_at(done), groups.value_at(done)) }
+  require plan.is_group_finished(
+    round,
+    merged.get(before.key_at(at)),
+    before.value_at(at),
+    groups.value_at(at),
+  )
+  claim plan.are_finished_up_to(at + 1, round, merged, before, groups)
+
+  prove every done in 0..at {
+    plan.is_group_finished(
+      round,
+      merged.get(before.key_at(done)),
+      before.value_at(done),
+      groups.value_at(done),
+    )
+  } by {
+    finished_alike(
+      plan,
+      round,
+      merged.get(before.key_at(done)),
+      before.value_at(done),
+      earlier.value_at(done),
+      groups.value_at(done),
+    )
+  }
+}
+
+proof fn group_is_finished(
+  plan: Plan,
+  round: Round,
+  merged: PartialsByGroup,
+  before: GroupSlots,
+  groups: GroupSlots,
+  keys: Keys,
+) {
+  require plan.are_groups_finished(round, merged, before, groups),
+    before.has(keys),
+    groups.has(keys)
+  claim plan.is_group_finished(round, merged.get(keys), before[keys], groups[keys])
+
+  if before.position(keys) is some(at) {
+    prove groups.position(keys) == at
+    prove identical(merged.get(before.key_at(at)), merged.get(keys))
+    prove identical(before.value_at(at), before[keys])
+      and identical(groups.value_at(at), groups[keys])
+    prove plan.is_group_finished(
+      round,
+      merged.get(before.key_at(at)),
+      before.value_at(at),
+      groups.value_at(at),
+    )
+  }
+}
+
+proof fn constants_start_right(plan: Plan, values: [Number?], rows: [Row]) {
+  require plan.has_constants(values)
+  claim plan.is_right_after(0, values, rows)
+
+  constants_are_right(plan, values)
+  prove plan.is_right_after(0, values, AllRows { rows }.rows)
 }
 
 proof fn one_reply_covers_group(
@@ -293,25 +542,25 @@ proof fn group_stays_right(
 
   claim plan.is_group_right_after(done + 1, after.groups, after.rest, keys, rows)
 
-  round = plan.rounds[done]
+  round_is_described(plan, request, merged, before, admitted, after)
+  if plan.has_found_groups(done + 1) {
+    prove (admitted.groups.has(keys) or admitted.rest.groups.has(keys)) == (rows.size > 0)
+  }
+
   if plan.has_nothing_overall()
       and after.groups.get(keys) is some(slots)
       and admitted.groups.get(keys) is some(earlier) {
-    part = round.group_part()
-    rounds.round_without_marks(plan.nodes, done + 1, round, part)
-    prove plan.has_found_groups(done) == (done > 0) and plan.has_found_groups(done + 1)
-    if done == 0 { constants_are_right(plan, earlier) }
-    prove plan.is_right_after(done, earlier, AllRows { rows }.rows)
-    ending = Ending {
-      done,
-      round: part,
-      given: plan.given_for(request, keys),
-      merged: merged.get(keys) else [],
-      before: earlier,
-      values: slots,
-    }
+    round = plan.rounds[done]
+    groups_start_right(plan, request, merged, before, admitted, after)
+    groups_are_sent(plan, request, merged, before, admitted, after)
+    if done == 0 { constants_start_right(plan, earlier, rows) }
+    prove plan.is_right_after(done, earlier, rows)
+    group_is_finished(plan, round, merged, admitted.groups, after.groups, keys)
+    line_stays_right(plan, request, keys, merged.get(keys), earlier, slots, met, rows)
+  }
 
-    slots_stay_right(plan, ending, met, rows)
+  prove plan.is_group_right_after(done + 1, after.groups, after.rest, keys, rows) by {
+    unfold plan.is_group_right_after(done + 1, after.groups, after.rest, keys, rows)
   }
 }
 
@@ -323,13 +572,8 @@ proof fn keys_are_distinct(listed: [Keys]) {
   if listed.size > 0 { keys_are_distinct(listed[..listed.size - 1]) }
 }
 
-// Whether a line's answers are right for any rows that these slots are right for.
-spec fn Plan.has_answers_in(self, line: Group, slots: [Number?]) -> Bool {
-  opaque
-
-  every all: AllRows {
-    if @is_right_after(@rounds.size, slots, all.rows) { @are_answers(line.answers, all.rows) }
-  }
+spec fn Plan.is_line(self, line: Group, keys: Keys, slots: [Number?], rest_of: Size?) -> Bool {
+  line.keys == keys and line.rest_of == rest_of and @are_read_from(line.answers, slots)
 }
 
 // What `answers_by_group` makes of the slots.
@@ -338,16 +582,50 @@ spec fn Plan.are_lines_of(self, lines: [Group], groups: GroupSlots, rest: Rest) 
 
   is_permutation(keys_in(lines), groups.keys())
     and (every line in kept_in(lines) {
-      line.rest_of is none and groups.get(line.keys) is some(slots) and @has_answers_in(line, slots)
+      line.rest_of is none
+        and groups.get(line.keys) is some(slots)
+        and @are_read_from(line.answers, slots)
     })
     and if rest_in(lines) is some(line) {
       line.keys.size == 0
         and line.rest_of == rest.groups.size
         and rest.groups.size > 0
-        and @has_answers_in(line, rest.slots)
+        and @are_read_from(line.answers, rest.slots)
     } else {
       rest.groups.size == 0
     }
+}
+
+proof fn lines_are_made(
+  plan: Plan,
+  lines: [Group],
+  ordered: [Keys],
+  groups: GroupSlots,
+  rest: Rest,
+) {
+  require is_permutation(ordered, groups.keys()),
+    lines.size == ordered.size + Int(rest.groups.size > 0)
+  require every at, keys in ordered {
+    groups.get(keys) is some(slots) and plan.is_line(lines[at], keys, slots, none)
+  }
+
+  require rest.groups.size == 0
+    or plan.is_line(lines[ordered.size], rest_keys, rest.slots, rest.groups.size)
+  claim keys_in(lines) == ordered and plan.are_lines_of(lines, groups, rest)
+
+  prove (rest_in(lines) is none) == (rest.groups.size == 0)
+  prove if rest_in(lines) is some(line) { identical(line, lines[ordered.size]) }
+  prove identical(kept_in(lines), lines[..ordered.size])
+  prove keys_in(lines) == ordered
+  prove every at, line in kept_in(lines) {
+    line.rest_of is none
+      and groups.get(line.keys) is some(slots)
+      and plan.are_read_from(line.answers, slots)
+  } by {
+    prove identical(line, lines[at]) and line.keys == ordered[at]
+  }
+
+  prove plan.are_lines_of(lines, groups, rest) by { unfold plan.are_lines_of(lines, groups, rest) }
 }
 
 proof fn lines_are_well_formed(plan: Plan, lines: [Group], groups: GroupSlots, rest: Rest) {
@@ -373,7 +651,7 @@ proof fn lines_are_right(plan: Plan, lines: [Group], groups: GroupSlots, rest: R
       prove every group in kept_in(lines) {
         if group.keys == keys { plan.are_answers(group.answers, all.rows) }
       } by {
-        prove plan.has_answers_in(group, slots)
+        read_answers_are_right(plan, group.answers, slots, all.rows)
       }
     }
   }

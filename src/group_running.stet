@@ -127,7 +127,7 @@ fn values_to_send(round: Round, groups: GroupSlots, rest: Rest) -> Map<Keys, Lis
   var sent = Map<Keys, List<Number?>>()
   for keys, slots in groups {
     invariant every done, its_slots in groups {
-      _rest.has(done) or is_sent(round, its_slots, sent.get(done))
+      _rest.has(done) or (sent.get(done) is some(list) and is_sent(round, its_slots, list))
     }
 
     sent[keys] = sent_from(round, slots)
@@ -281,28 +281,27 @@ fn Plan.finish_groups(
   }
 
   proved require every _, slots in groups { slots.size == @steps.size }
-  claim groups.size == (old groups).size and every _, slots in groups { slots.size == @steps.size }
+  claim groups.keys() == (old groups).keys()
+    and every _, slots in groups { slots.size == @steps.size }
   claim @are_groups_finished(round, old merged, old groups, groups)
 
-  for at, (its_keys, its_slots) in take replace(edit groups, Map()).into_list() {
-    invariant groups.size == at
-    invariant @all_groups_fit(round, merged)
-      and every _, slots in groups { slots.size == @steps.size }
-    invariant every keys: Keys {
-      if (old groups).position(keys) is some(position) and position < at {
-        groups.get(keys) is some(slots)
-          and @is_group_finished(round, (old merged).get(keys), (old groups)[keys], slots)
-      } else {
-        not groups.has(keys) and merged.get(keys) == (old merged).get(keys)
-      }
+  for at in 0..groups.size {
+    invariant groups.keys() == (old groups).keys()
+      and groups.size == (old groups).size
+      and @all_groups_fit(round, merged)
+    invariant every later in at..groups.size {
+      keys = (old groups).key_at(later)
+      identical(groups.value_at(later), (old groups).value_at(later))
+        and identical(merged.get(keys), (old merged).get(keys))
     }
 
-    // These steps are for an importer, whose search for the proof is shorter than ours.
-    prove (old groups).position(its_keys) == at and (old groups)[its_keys] == its_slots
-    var slots = its_slots
-    @finish_group(round, values, merged.swap_remove(its_keys), edit slots)
-    prove @is_group_finished(round, (old merged).get(its_keys), (old groups)[its_keys], slots)
-    groups[its_keys] = slots
+    invariant every done in 0..at { groups.value_at(done).size == @steps.size }
+    invariant @are_finished_up_to(at, round, old merged, old groups, groups)
+
+    spec earlier = groups
+    partials = merged.swap_remove(groups.key_at(at))
+    @finish_group(round, values, partials, edit groups.value_at(at))
+    proof one_more_is_finished(self, at, round, old merged, old groups, earlier, groups)
   }
 }
 
@@ -342,8 +341,7 @@ fn Plan.answers_by_group(self, groups: GroupSlots, rest: Rest) -> List<Group> {
   var lines = ordered.map(keys => @line(keys, groups[keys], none))
   if not rest.groups.is_empty() { lines.push(@line(rest_keys, rest.slots, rest.groups.size)) }
 
-  prove keys_in(lines) == ordered
-  prove @are_lines_of(lines, groups, rest)
+  proof lines_are_made(self, lines, ordered, groups, rest)
   proof lines_are_well_formed(self, lines, groups, rest)
   proof lines_are_right(self, lines, groups, rest)
   proof last_line_is_right(self, lines, groups, rest)
@@ -351,7 +349,7 @@ fn Plan.answers_by_group(self, groups: GroupSlots, rest: Rest) -> List<Group> {
 }
 
 fn Plan.line(self, keys: Keys, slots: [Number?], rest_of: Size?) -> Group {
-  claim result.keys == keys and result.rest_of == rest_of and @has_answers_in(result, slots)
+  claim @is_line(result, keys, slots, rest_of)
 
   Group { keys, answers: @answers(slots), rest_of }
 }

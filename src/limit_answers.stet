@@ -42,8 +42,10 @@ pub spec fn Plan.are_left_out(self, left_out: Set<Keys>, kept: [Keys], shards: [
   (every keys: Keys {
     left_out.has(keys) == (@rows_with(keys, shards).size > 0 and not kept.has(keys))
   })
-    and every large in kept, small in left_out {
-      @rows_with(small, shards).size <= @rows_with(large, shards).size
+    and every large: Keys, small: Keys {
+      if kept.has(large) and left_out.has(small) {
+        @rows_with(small, shards).size <= @rows_with(large, shards).size
+      }
     }
 }
 
@@ -466,42 +468,67 @@ proof fn rest_slots_stay_right(
 
   claim plan.is_right_after(done + 1, after.rest.slots, rows)
 
-  (round, rest, given) = (plan.rounds[done], admitted.rest, plan.given_for(request, rest_keys))
-  part = round.group_part()
-  rounds.round_without_marks(plan.nodes, done + 1, round, part)
-  prove plan.has_found_groups(done) == (done > 0)
-  if done == 0 { constants_are_right(plan, rest.slots) }
-  prove plan.is_right_after(done, rest.slots, AllRows { rows }.rows)
-  prove every keys in rest.groups { plan.given_for(request, keys) == given }
-  prove plan.is_rest_finished(round, merged, rest, after.rest.slots)
+  rest = admitted.rest
+  round_is_described(plan, request, merged, before, admitted, after)
+  groups_start_right(plan, request, merged, before, admitted, after)
+  groups_are_sent(plan, request, merged, before, admitted, after)
+  if done == 0 { constants_start_right(plan, rest.slots, rows) }
+  prove plan.is_right_after(done, rest.slots, rows)
+  finished_rest_is_right(plan, request, merged, rest, after.rest.slots, shards)
+}
+
+proof fn finished_rest_is_right(
+  plan: Plan,
+  request: Request,
+  merged: PartialsByGroup,
+  rest: Rest,
+  slots: [Number?],
+  shards: [Table],
+) {
+  require plan.has_nothing_overall(), plan.could_send(request), rest.groups.size > 0
+
+  spec round = plan.rounds[request.round]
+  spec rows = plan.rows_with_any(rest.groups, shards)
+
+  require plan.is_right_after(request.round, rest.slots, rows),
+    is_sent(round, rest.slots, request.sent_for(rest_keys))
+  require every keys in rest.groups { request.sent_for(keys) == request.sent_for(rest_keys) }
+  require if round.replies_by_group {
+    plan.has_merged_groups(request, merged, shards)
+      and every keys in rest.groups { merged.has(keys) }
+  }
+
+  require plan.is_rest_finished(round, merged, rest, slots)
+
+  claim plan.is_right_after(request.round + 1, slots, rows)
+
+  (ids, given) = (round.partials_by_group, plan.given_for(request, rest_keys))
   prove every partials: List<Partial> {
-    if are_merged(plan.steps, part.partials, partials, rest.partials_in(merged))
-        and plan.is_group_finished(round, partials, rest.slots, after.rest.slots) {
-      plan.is_right_after(done + 1, after.rest.slots, rows)
+    if are_merged(plan.steps, ids, partials, rest.partials_in(merged))
+        and plan.is_group_finished(round, partials, rest.slots, slots) {
+      plan.is_right_after(request.round + 1, slots, rows)
     }
   } by {
-    ending = Ending {
-      done,
-      round: part,
-      given,
-      merged: partials,
-      before: rest.slots,
-      values: after.rest.slots,
-    }
-
     if round.replies_by_group {
       rest_is_merged(plan, request, merged, rest, partials, shards)
       prove every met: AllRows {
-        if is_permutation(met.rows, rows)
-            and are_partials_of(given, part.partials, partials, met.rows) {
-          plan.is_right_after(done + 1, after.rest.slots, rows)
+        if is_permutation(met.rows, rows) and are_partials_of(given, ids, partials, met.rows) {
+          plan.is_right_after(request.round + 1, slots, rows)
         }
       } by {
-        slots_stay_right(plan, ending, met.rows, rows)
+        line_stays_right(plan, request, rest_keys, partials, rest.slots, slots, met.rows, rows)
+      }
+
+      prove plan.is_right_after(request.round + 1, slots, rows) by {
+        unfold are_partials_in_some_order(given, ids, partials, rows)
       }
     } else {
-      slots_stay_right(plan, ending, rows, rows)
+      line_stays_right(plan, request, rest_keys, partials, rest.slots, slots, rows, rows)
     }
+  }
+
+  prove plan.is_right_after(request.round + 1, slots, rows) by {
+    unfold plan.is_rest_finished(round, merged, rest, slots)
   }
 }
 
@@ -522,7 +549,7 @@ proof fn rest_stays_right(
       plan.is_rest_right_after(request.round + 1, after.groups, after.rest, all.shards)
     }
   } by {
-    prove identical(after.rest.groups, admitted.rest.groups)
+    round_is_described(plan, request, merged, before, admitted, after)
     if admitted.rest.groups.size > 0 {
       prove every keys: Keys {
         if plan.is_by_group(request) {
@@ -544,17 +571,13 @@ proof fn rest_stays_right(
       }
 
       prove plan.are_left_out(admitted.rest.groups, admitted.groups.keys(), all.shards)
-      prove every keys: Keys { after.groups.has(keys) == admitted.groups.has(keys) }
-      order_of_kept_is_ignored(
-        plan,
-        admitted.rest.groups,
-        admitted.groups.keys(),
-        after.groups.keys(),
-        all.shards,
-      )
       if plan.has_nothing_overall() {
         rest_slots_stay_right(plan, request, merged, before, admitted, after, all.shards)
       }
+    }
+
+    prove plan.is_rest_right_after(request.round + 1, after.groups, after.rest, all.shards) by {
+      unfold plan.is_rest_right_after(request.round + 1, after.groups, after.rest, all.shards)
     }
   }
 }
@@ -580,10 +603,16 @@ proof fn last_line_is_right(plan: Plan, lines: [Group], groups: GroupSlots, rest
     if rest_in(lines) is some(line) {
       prove line.rest_of == rest.groups.size
         and rest.groups.size > 0
-        and plan.has_answers_in(line, rest.slots)
+        and plan.are_read_from(line.answers, rest.slots)
       order_of_kept_is_ignored(plan, rest.groups, groups.keys(), keys_in(lines), all.shards)
-      rows = AllRows { rows: plan.rows_with_any(rest.groups, all.shards) }.rows
-      prove if plan.has_nothing_overall() { plan.are_answers(line.answers, rows) }
+      if plan.has_nothing_overall() {
+        read_answers_are_right(
+          plan,
+          line.answers,
+          rest.slots,
+          plan.rows_with_any(rest.groups, all.shards),
+        )
+      }
     }
   }
 }

@@ -32,6 +32,8 @@ internal fn Round.whole(self) -> Round {
 
 // Just the values that each group has of its own.
 internal fn Round.group_part(self) -> Round {
+  claim result == @own_part()
+
   Round {
     sent: @sent_by_group,
     per_row: @per_row,
@@ -408,6 +410,16 @@ pub proof fn round_without_marks(nodes: [Node], number: Int, round: Round, part:
 
   prove if round.finishing.first() is some(id) {
     round.finishing.has(id) and not nodes[id].is_by_group
+  }
+}
+
+// Claims use this in place of `group_part`, since an importer can't take it that code returns.
+internal spec fn Round.own_part(self) -> Round {
+  Round {
+    sent: @sent_by_group,
+    per_row: @per_row,
+    partials: @partials_by_group,
+    finishing: @finishing_by_group,
   }
 }
 

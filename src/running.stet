@@ -226,12 +226,11 @@ fn Plan.finish_round(self, round: Round, take merged: List<Partial>, edit values
 }
 
 fn Plan.answers(self, values: [Number?]) -> Map<Text, Number?> {
-  claim every name, id in @outputs {
-    result.get(name) is some(answer) and id < values.size and answer == values[id]
-  }
-
+  claim @are_read_from(result, values)
   claim every all: AllRows {
     if @is_right_after(@rounds.size, values, all.rows) { @are_answers(result, all.rows) }
+  } by {
+    read_answers_are_right(self, result, values, all.rows)
   }
 
   var answers = Map<Text, Number?>()
