@@ -189,9 +189,57 @@ missing: mean 40 share 1/14
   the same. Using the wrong pair fails with `:has_keys` or `:no_keys`.
 - Grouping adds no round, except that a plan of only constants needs one to find its groups.
 
+## The largest groups
+Add a `limit` to keep just the groups with the most rows. All the other rows form one more group,
+the rest, so the lines still add up to the total:
+
+```stet
+import local/shardsplit { Number, Table, column, split }
+
+fn main() {
+  var table = Table(["ms"], text_columns: ["route"])
+  visits = [("/home", 10), ("/pay", 50), ("/cart", 99), ("/home", 20), ("/faq", 30), ("/cart", 1)]
+  for (route, ms) in visits { table.add_row([Number(ms)], texts: [route]) }
+
+  plan = split([("total", column("ms").sum())], keys: [column("route")], limit: 2)
+  Console.print("{plan}")
+
+  for group in plan.run_by_group_on([table]) {
+    label = if group.rest_of is some(count) { "{count} others" } else { "{group.keys[0]}" }
+    if group.answers["total"] is some(total) { Console.print("{label}: {total}") }
+  }
+}
+```
+```text
+Keys: route
+Limit: 2, keeping the groups with the most rows (#2)
+Round 1
+  Each shard replies with, one for each group
+    #2 = count(1), merged by adding
+    #4 = sum(ms), merged by adding
+Outputs
+  total = #4
+"/cart": 100
+"/home": 30
+2 others: 80
+```
+
+- A limit is 0 or more, and needs keys. `split` refuses any other, with `:negative_limit` or
+  `:limit_without_keys`.
+- Every row counts toward its group's size, even if its values are missing. Of groups with equally
+  many rows, the earlier one in the usual order is kept first.
+- The kept groups come in the usual order, and the rest comes last. There's a rest just if some
+  group wasn't kept. **Its `keys` are empty,** and its `rest_of` says how many groups went into it.
+  On every other line, that's none.
+- **The rest is one group in every way.** Its mean is that of all its rows, and that's the mean
+  which its rows are compared with in `ms.is_above(ms.mean())`. So a limit can change an overall
+  aggregate too, if there's one by group inside it.
+- A limit adds no round, since the first one counts the rows. It shortens the report and not the
+  messages, as each shard still replies for every group that it holds.
+
 ## On several machines
 Every machine calls `split` with the same outputs and keys, in the same order, and the same
-aggregates.
+aggregates and limit.
 
 | Call | Where | What it does |
 |-|-|-|
@@ -213,8 +261,8 @@ text, and are compared exactly.
 | `:doubled_shard(name)` | Two replies cover a shard. `merge` refuses that too |
 | `:unlisted_shard(name)` | A reply covers a shard that isn't on the list, or `merge_batches` is given another shard's batch |
 | `:listed_twice(name)` | The list has a name twice. Nothing is asked |
-| `:wrong_reply` | A reply is to another run, round or plan, or has a missing count or sum, or a count that's negative or isn't whole, in any group. Or a group has the wrong number of keys |
-| `:wrong_request` | `work` or a merge is given a request from a plan with different steps or keys |
+| `:wrong_reply` | A reply is to another run, round or plan, or has a missing count or sum, or a count that's negative or isn't whole, in any group. Or a group has the wrong number of keys, or with a limit, more rows than an Int can count |
+| `:wrong_request` | `work` or a merge is given a request from a plan with different steps or keys, or another limit |
 | `:new_group(keys)` | A shard needs a group's value that wasn't sent, or a round has a group that an earlier one didn't |
 | `:lost_group(keys)` | A round that replies by group lacks one that an earlier round had |
 
@@ -244,6 +292,10 @@ value for all the rows, and `sent_by_group`, `partials_by_group` and `finishing_
 for each group. If it `replies_by_group`, a reply has just the groups that its shards hold. It
 quotes the `digest` of the request's `groups`, and leaves those out of its copy of the request.
 
+With a `limit`, the first round's partial value `size_step` counts each group's rows. In every
+round, the partial values of the groups that aren't kept are merged, and finished as one group's. A
+request has the rest's values once, under no keys, and an empty list for each group that uses them.
+
 ## Speed
 On one core, a mean or a variance of a million whole numbers takes about 0.1 s, and of a million
 floats about a second. Rows and replies are merged by halves, so a state can grow with its rows.
@@ -251,6 +303,7 @@ Have your `combine` make one pass over its two states, as the demo's does, since
 Checking a round's replies from 10,000 shards takes about a millisecond. A million rows in 100,000
 groups take 2 to 4 s for two rounds, in memory, through JSON or in small batches. Every shard is
 sent every group's values, so with many of both, it's reading the requests that takes the time.
+Keeping ten of those groups takes about 1 s for one round, and 2 to 3 s for two.
 
 These are slower:
 - **Dividing by a column inside an aggregate.** The exact sum gets longer with each new divisor. The
@@ -314,16 +367,23 @@ of answers, of right replies and of when `run` and `work` fail is for plans with
 - `add_row` keeps a Table's rows, and refuses exactly a row with the wrong number of numbers or
   texts.
 
-With keys, these are proved too. The first is in proved.stet, and what they mean is in
-src/group_meaning.stet and src/group_answers.stet. They take two keys to be the same if they're
-`==`, and it's only tested that this compares Numbers by value.
-- **If `run_by_group_on` gives groups, there's one just if some row has its keys. If nothing is
-  marked overall, each has the answers that the outputs have without keys, on just its rows,**
-  however those are divided or ordered. As above, that's for an output of built-in aggregates, or a
-  raw aggregate of built-in formulas. `run_by_group` gives the same whenever it accepts replies that
-  are right for some division of each group's rows.
-- No group is there twice, and they're in order, provided that any two have as many keys and can be
-  compared without a panic.
+With keys, these are proved too. The first three are in proved.stet, and what they mean is in
+src/group_meaning.stet, src/group_answers.stet and src/limit_answers.stet. They take two keys to be
+the same if they're `==`, and it's only tested that this compares Numbers by value.
+- **If `run_by_group_on` gives groups, there's one just if some row has its keys, apart from those
+  in the rest. If nothing is marked overall, each has the answers that the outputs have without
+  keys, on just its rows,** however those are divided or ordered. As above, that's for an output of
+  built-in aggregates, or a raw aggregate of built-in formulas. `run_by_group` gives the same
+  whenever it accepts replies that are right for some division of each group's rows.
+- **With a limit of N, it keeps N groups, or all of them if there are fewer. There's one more line,
+  which is last and has no keys, just if some group wasn't kept.** Without a limit there's no rest.
+- **No group in the rest has more rows than one that was kept,** and `rest_of` is their number. If
+  nothing is marked overall, the rest has the answers of just their rows, in the same way as a
+  group. `run_by_group` does all this too, on right replies. Whatever replies arrive, it gives at
+  most N groups and one rest.
+- `split` gives a plan the limit that you pass, and refuses one that's negative or has no keys.
+- No group is there twice, and those that are kept are in order, provided that any two have as many
+  keys and can be compared without a panic.
 - In a round that replies by group, `work` gives each row the values of the plan's keys, and puts it
   in exactly one group. It replies for just those groups, and each one's own partial values are
   right for its rows and the values that were sent. It fails if a group's values weren't sent, or
@@ -335,7 +395,7 @@ src/group_meaning.stet and src/group_answers.stet. They take two keys to be the 
   What `work` or a merge gives is never one of those.
 - Whatever replies arrive, `run_by_group` only answers if every round's cover each listed shard
   exactly once, cover no other, and are to that round of a run of this name. A round that replies by
-  group is only accepted if it has the groups that earlier ones did.
+  group is only accepted if it has the groups that earlier ones did, including those in the rest.
 
 ## What's only tested
 - The answer of an output that has an aggregate with a Merge, or that computes something from a raw
@@ -346,6 +406,8 @@ src/group_meaning.stet and src/group_answers.stet. They take two keys to be the 
 - The answers of a plan that has keys and something marked overall, which aggregates a mark reaches,
   and that it changes nothing in a plan without keys. Random keys, marks, batches and merges are
   compared with the model (tests/group_agreement.tests).
+- Which of the groups with equally many rows a limit keeps, and that a limit adds no round. Random
+  limits are compared with the model too.
 - That a run by group succeeds when nothing is wrong, and which error it gives otherwise.
 - That nothing is asked after a list or a round is refused, and whole runs in which replies go
   astray and are also merged on the way and sent as JSON (tests/counting.tests and
@@ -353,14 +415,14 @@ src/group_meaning.stet and src/group_answers.stet. They take two keys to be the 
 - That `Aggregate.raw`, `Aggregate.mergeable` and `of` pass on the name, functions and arguments
   that you give them. The proofs start from what they return.
 - That `split` accepts valid formulas, and which error it gives for the others.
-- That plans with different steps, keys or marks have different fingerprints, and that different
-  values for the groups have different digests.
+- That plans with different steps, keys, marks or limits have different fingerprints, and that
+  different values for the groups have different digests.
 - That parts which are written the same are shared, that there are no more rounds than needed, and
   that a shard is sent and computes nothing that it doesn't need.
 - That merging stays cheap as partial values grow, and with many shards or groups
-  (tests/merging_cost.tests, test/speed.stet and test/group_speed.stet).
+  (tests/merging_cost.tests, test/speed.stet, test/group_speed.stet and test/limit_speed.stet).
 - That a Number is in lowest terms, so that `==` compares values, and its conversions.
 - The formula methods on missing values (tests/methods.tests), `merge.check`, `Table.of_ints`, the
   printed plan and JSON.
-- That the three programs above print what's shown, and can be proved from a project of their own
-  (slow/importer.sh, which is run by hand).
+- That the four programs above print what's shown, and can be proved one after another from a new
+  project, with an empty cache (slow/importer.sh, which is run by hand).

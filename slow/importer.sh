@@ -24,7 +24,7 @@ block() {
   ' "$package/README.md"
 }
 
-for n in 1 2 3; do
+for n in 1 2 3 4; do
   block stet $n > src/main.stet
   stet run src/main.stet > "$work/printed"
   block text $n | diff - "$work/printed"
