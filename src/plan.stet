@@ -1,6 +1,5 @@
 // A plan: the steps that some formulas need, and the rounds that they run in.
-part coordinating, coverage, describing, limiting, replies, running
-part limit_answers
+part coordinating, coverage, describing, limit_answers, limiting, replies, running
 part group_answers, group_meaning, group_merging, group_messages, group_running, group_work
 
 import codec
@@ -129,7 +128,7 @@ pub fn Plan.new(
   formulas: [(Str, Formula)],
   aggregates: [Aggregate],
   key_formulas: [Formula],
-  limit: Int?,
+  limit: Int? = none,
 ) -> Plan fails SplitError | AggregateError {
   claim if succeeds {
     every (name, formula) in formulas { result.computes(name, formula) }

@@ -1,5 +1,5 @@
 // Making a plan that has a limit.
-import shardsplit { row_count, split, whole }
+import shardsplit { Plan, row_count, split, whole }
 import ./routes { by_route, first_request, limited, ms, rows_above, shards }
 
 expect split([("a", ms().sum())], limit: each(0, 2)) fails :limit_without_keys
@@ -19,7 +19,7 @@ test "a plan shows its limit, and the step that counts each group's rows" {
       a = #4
     """
 
-  unlimited = by_route(ms().sum())
+  unlimited = each(by_route(ms().sum()), Plan([("a", ms().sum())], [], [ms()]))
   expect unlimited.limit is none and unlimited.size_step is none
 }
 
