@@ -234,7 +234,8 @@ proof fn groups_stay_ready(
 }
 
 // An importer proves most of this file again, with a search that's much shorter than ours. So each
-// lemma is kept small, and these three say all that the others need from `is_concluded`.
+// lemma is kept small, and has steps that `stet prove --prune` would drop. Run slow/importer.sh if
+// you take any out. The next three say all that the others need from `is_concluded`.
 proof fn round_is_described(
   plan: Plan,
   request: Request,
@@ -378,6 +379,7 @@ proof fn line_stays_right(
   slots_stay_right(plan, ending, met, rows)
 }
 
+// An importer's search doesn't find this by itself.
 proof fn finished_alike(
   plan: Plan,
   round: Round,

@@ -295,6 +295,7 @@ fn Plan.finish_groups(
         and identical(merged.get(keys), (old merged).get(keys))
     }
 
+    // An importer's proof needs these two spelled out.
     invariant every done in 0..at { groups.value_at(done).size == @steps.size }
     invariant @are_finished_up_to(at, round, old merged, old groups, groups)
 

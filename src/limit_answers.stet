@@ -191,10 +191,6 @@ proof fn all_groups_are_covered(plan: Plan, request: Request, replies: [Reply], 
   }
 
   claim plan.covers_groups(request, replies, shards)
-
-  prove every keys: Keys {
-    plan.covers_group(request, replies, keys, AllRows { rows: plan.rows_with(keys, shards) }.rows)
-  }
 }
 
 proof fn covered_group_is_merged(
@@ -216,9 +212,7 @@ proof fn covered_group_is_merged(
       plan.has_merged_group(request, merged, keys, rows)
     }
   } by {
-    met = AllRows { rows: joined(division.groups) }
     merging_joins_groups(plan, request, replies, merged, keys, division.groups)
-    prove plan.has_group_for(request, merged, keys, met.rows)
   }
 }
 
@@ -226,9 +220,6 @@ proof fn parts_are_distinct(merged: PartialsByGroup, a: [Keys], b: [Keys]) {
   require is_permutation(a + b, merged.keys())
   claim has_no_repeat(a) and has_no_repeat(b) and every keys in b { not a.has(keys) }
   claim every keys: Keys { merged.has(keys) == (a.has(keys) or b.has(keys)) }
-
-  keys_are_distinct(merged.keys())
-  prove every keys: Keys { a.count_of(keys) + b.count_of(keys) <= 1 }
 }
 
 spec fn has_no_repeat(groups: [Keys]) -> Bool {
@@ -395,7 +386,6 @@ proof fn groups_merge(given: Given, ids: [StepId], lists: [List<Partial>], share
   } else {
     last = lists.size - 1
     groups_merge(given, ids, lists[..last], shares[..last])
-    prove are_partials_in_some_order(given, ids, lists[last], shares[last])
     prove every a: AllRows, b: AllRows {
       if is_permutation(a.rows, joined(shares[..last]))
           and merge_to(given, ids, lists[..last], a.rows)
@@ -405,8 +395,6 @@ proof fn groups_merge(given: Given, ids: [StepId], lists: [List<Partial>], share
       }
     } by {
       one_more_merges(given, ids, lists, a.rows, b.rows)
-      met = AllRows { rows: a.rows + b.rows }
-      prove is_permutation(met.rows, joined(shares)) and merge_to(given, ids, lists, met.rows)
     }
   }
 }
@@ -432,23 +420,12 @@ proof fn rest_is_merged(
 
   lists = rest.partials_in(merged)
   shares = rest.groups.keys().map(keys => plan.rows_with(keys, shards))
-  prove every at, keys in rest.groups.keys() {
-    are_partials_in_some_order(given, ids, lists[at], shares[at])
-  } by {
-    prove plan.has_merged_group(request, merged, keys, shares[at])
-    prove every met: AllRows {
-      if plan.has_group_for(request, merged, keys, met.rows) {
-        are_partials_of(given, ids, lists[at], met.rows)
-      }
-    }
-  }
 
   groups_merge(given, ids, lists, shares)
-  prove every met: AllRows {
-    if merge_to(given, ids, lists, met.rows) { are_partials_of(given, ids, partials, met.rows) }
-  }
 }
 
+// `stet prove --prune` would drop steps from here on. They're for an importer, whose search is
+// shorter than ours, so run slow/importer.sh if you take any out.
 proof fn rest_slots_stay_right(
   plan: Plan,
   request: Request,

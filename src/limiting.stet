@@ -80,17 +80,9 @@ fn largest_first(merged: PartialsByGroup, at: Size) -> List<Keys> fails RunError
   var sized = ordered.map(keys => (row_count_in(merged[keys][at]), keys))
   prove sized.map(pair => pair.1) == ordered
   prove every pair in sized { pair.0 == size_in(merged, at, pair.1) }
-  spec unsorted = sized
   sized.sort_with((a, b) => a.0 > b.0)
-  prove every pair in sized { pair.0 == size_in(merged, at, pair.1) }
-  prove every later in 0..sized.size {
-    every earlier in 0..later { sized[later].0 <= sized[earlier].0 }
-  }
 
   ranked = sized.map(pair => pair.1)
-  prove is_permutation(ranked, unsorted.map(pair => pair.1))
-  prove is_permutation(ranked, ordered)
-  prove every index, keys in ranked { size_in(merged, at, keys) == sized[index].0 }
   ranked
 }
 
