@@ -315,87 +315,92 @@ These are slower:
 - **Building a formula in a loop that uses it twice.** It's a tree, so it doubles each time.
 
 ## What's proved
-These are about the calls that return. Nothing proves that a call doesn't panic, or that it ends.
-The first three, and those on raw values, are in proved.stet. What a formula means is in
-src/meaning.stet, and the textbook aggregates are in src/statistics.stet. What this first list says
-of answers, of right replies and of when `run` and `work` fail is for plans without keys.
-- **If an output has only built-in aggregates, `split` and then `run_on` give the answer that its
-  formula has on all the rows together,** however they're divided or ordered, and even if some
-  shards are empty. That includes the rewriting of means and variances, aggregates inside others,
-  missing values and each operator. `run_on` only fails if a shard has rows but lacks one of the
-  plan's columns, or has it as text.
-- **Whatever replies arrive, `run` only answers if every round's cover each listed shard exactly
-  once, cover no other, and are to that round of a run of this name.** It refuses a list that has a
-  name twice. An error for a missing, doubled or unlisted shard names one that really is.
-- If each reply is what `work` gave its shard, then however they're lost, repeated or reordered, an
-  answer of built-in aggregates is the one for the listed shards' rows. If the list has no name
-  twice, and just its shards reply, once in every round, the run only fails for a column that's
-  missing or is text.
-- `run` gives those answers whenever it accepts replies that are the right ones for some division of
-  the rows, and a round accepts right replies that cover each listed shard once. `work` gives the
-  right reply for a shard's rows, under its name. `merge` accepts right replies from different
-  shards, and gives the right one for all their rows, which covers just their shards. So they can be
-  merged in any order and in a tree of any shape. `merge_batches` does the same for one shard's
-  batches. That leaves out what's in a Merge's state. `run` is only proved for this package's own
-  `ask` closures, one of which returns any replies at all.
-- Each thing that's done to a Merge's state is proved by itself. It starts as `empty`. A row is
-  added by giving `of_row` all its arguments, in order, and combining the result, unless one is
-  missing. Two states are merged by `combine`, and the answer is what your function makes of the
-  state that's finished. That these add up to the answer on all the rows is only tested.
-- Each method in the table under Formulas means what its name says. For those of arithmetic and
-  comparison, that's only claimed where no operand is missing, and for `both` and `either`, only as
-  to when they're true.
+The main rules are in proved.stet. What a formula means is in src/meaning.stet, and the textbook
+aggregates are in src/statistics.stet. These gaps apply to every rule:
+- The rules are about calls that return. Nothing proves that a call doesn't panic, or that it ends.
+- **An answer is only proved for two kinds of output:** one that has just built-in aggregates, and a
+  raw aggregate of such formulas. Wherever a reply is called right, that leaves out the state of a
+  Merge, with or without keys.
+- **With keys, answers are only proved if no output has an `.overall()` mark.**
+- `run` and `run_by_group` are proved with this package's own `ask` closures, and not with yours.
+  For each, one of those closures returns any replies at all.
+- Whatever is said to be sorted is so provided that any two items can be compared without a panic.
+
+**Answers, without keys**
+- **`split` and then `run_on` give the answer that a formula has on all the rows together,** however
+  they're divided or ordered, and even if some shards are empty. That includes means, variances,
+  aggregates inside others, missing values and each operator.
+- A raw aggregate's answer is your function's on the values of every row where none is missing. They
+  are sorted, and none is dropped or repeated.
+- `run_on` only fails if a shard has rows but lacks one of the plan's columns, or has it as text.
+- `work` gives the right reply for a shard's rows, under its name. Given a request that it accepts,
+  it fails just if the shard has rows but lacks a column of numbers that the round reads.
+- `merge` turns right replies from different shards into the right one for all their rows, so they
+  can be merged in any order and in a tree of any shape. `merge_batches` does the same for one
+  shard's batches.
+- `run` accepts right replies that cover each listed shard once, and gives the same answers as
+  `run_on` from them.
+- If each reply is what `work` gave its shard, then however they're lost, repeated or reordered, any
+  answer from `run` is the one for the listed shards' rows. If each shard is listed once, replies
+  once in every round and no other does, `run` only fails for a column that's missing or is text.
+
+**Groups and limits**
+
+These are for shards that have the keys' columns. Two keys count as the same if they're `==`, and
+it's only tested that this compares Numbers by value.
+- **`run_by_group_on` gives a group just if some row has its keys, unless it's in the rest. Its
+  answers are those that the outputs have without keys, on just its rows,** however those are
+  divided or ordered.
+- **With a limit of N, it keeps N groups, or all of them if there are fewer. There's one more line,
+  which is last and has no keys, just if some group wasn't kept.** Without a limit there's no rest.
+- **No group in the rest has more rows than one that was kept.** `rest_of` is the number of those
+  groups, and the rest's answers are those of just their rows.
+- `run_by_group` does all this too, if the replies that it accepts are right.
+- Whatever replies arrive, it gives at most N groups and one rest. No group is there twice, and
+  those that are kept are sorted.
+- In a round that replies by group, `work` puts each row in the one group that has its keys, and
+  replies for just those groups. Each group's own partial values are right for its rows and for the
+  values that were sent. The overall ones are only tested.
+- `merge` and `merge_batches` turn replies that are right about a group into one that's right for
+  all its rows, in any order and in a tree of any shape.
+
+**Counting shards, and refusals**
+- **Whatever replies arrive, `run` and `run_by_group` only answer if each round's replies cover
+  every listed shard exactly once, cover no other, and are to that round of a run of this name.**
+- They refuse a list that has a name twice. An error for a missing, doubled or unlisted shard names
+  one that really is. A merged reply covers just the shards that its parts did.
+- `work` and the merges refuse a request that has another fingerprint, an unknown round or the wrong
+  number of values. They also refuse one that has groups when its round is sent none, or the
+  reverse. Without keys, they refuse no other.
+- `merge` refuses replies just if two cover the same shard, or one doesn't fit. A reply doesn't fit
+  if it's to another request, has partial values of the wrong number, kind or width, or has an
+  impossible count or sum, in any group. Nor does one that has a group with the wrong number of
+  keys, has groups when its round doesn't or the reverse, or quotes another digest.
+- `merge_batches` is the same, but refuses another shard's batch in place of a doubled shard.
+- A reply that `work` or a merge gives always fits its request.
+- With keys, `work` fails if the request sends values by group and doesn't list one of the shard's
+  groups, or if the round's aggregates need a column that the shard doesn't have as numbers.
+- A round that replies by group is only accepted if it has the same groups as earlier ones,
+  including those in the rest.
+
+**Plans and their parts**
 - `needs_raw_values()` names exactly the aggregates that are in an output and have no declared way
   to merge.
-- If an output is a raw aggregate of built-in formulas, its answer is that of your function on their
-  values for every row where none is missing, with none dropped or repeated. They're sorted,
-  provided that any two can be compared without a panic. If a raw aggregate is anywhere else, each
-  stage is proved by itself: a shard gathers every row's arguments, merging keeps them all, and your
-  function is handed all that were merged.
-- `work` and `merge` refuse a request exactly if it has another fingerprint, an unknown round or the
-  wrong number of values, or has groups that its round isn't sent. Otherwise `work` fails exactly if
-  its shard has rows but lacks a column of numbers that the round reads. `merge` refuses replies
-  exactly if two cover the same shard, or one is to another request, or has partial values of the
-  wrong number, kind or width, or an impossible count or sum. `merge_batches` is the same, but
-  refuses another shard's batch in place of a doubled shard.
-- Adding, subtracting, multiplying, dividing and comparing Numbers is exact. That a large fraction's
-  common factor divides it is checked on every call.
 - No two of a plan's steps are identical, unless one is overall and the other by group. Each partial
   value is listed once, in one round.
 - Whatever a shard's steps read is a constant, is computed on the shard, or is listed as sent to it.
   Whatever is listed as sent was finished in an earlier round.
-- `add_row` keeps a Table's rows, and refuses exactly a row with the wrong number of numbers or
-  texts.
-
-With keys, these are proved too. The first three are in proved.stet, and what they mean is in
-src/group_meaning.stet, src/group_answers.stet and src/limit_answers.stet. They take two keys to be
-the same if they're `==`, and it's only tested that this compares Numbers by value.
-- **If `run_by_group_on` gives groups, there's one just if some row has its keys, apart from those
-  in the rest. If nothing is marked overall, each has the answers that the outputs have without
-  keys, on just its rows,** however those are divided or ordered. As above, that's for an output of
-  built-in aggregates, or a raw aggregate of built-in formulas. `run_by_group` gives the same
-  whenever it accepts replies that are right for some division of each group's rows.
-- **With a limit of N, it keeps N groups, or all of them if there are fewer. There's one more line,
-  which is last and has no keys, just if some group wasn't kept.** Without a limit there's no rest.
-- **No group in the rest has more rows than one that was kept,** and `rest_of` is their number. If
-  nothing is marked overall, the rest has the answers of just their rows, in the same way as a
-  group. `run_by_group` does all this too, on right replies. Whatever replies arrive, it gives at
-  most N groups and one rest.
 - `split` gives a plan the limit that you pass, and refuses one that's negative or has no keys.
-- No group is there twice, and those that are kept are in order, provided that any two have as many
-  keys and can be compared without a panic.
-- In a round that replies by group, `work` gives each row the values of the plan's keys, and puts it
-  in exactly one group. It replies for just those groups, and each one's own partial values are
-  right for its rows and the values that were sent. It fails if a group's values weren't sent, or
-  the round computes with a column that it doesn't have as numbers.
-- `merge` and `merge_batches` turn replies that are right about a group into one that's right for
-  all its rows, so they can be merged in any order and in a tree of any shape. They refuse what they
-  do without keys, in any group. Otherwise they only refuse a group with the wrong number of keys, a
-  reply that has groups when its round doesn't or the reverse, and one that quotes another digest.
-  What `work` or a merge gives is never one of those.
-- Whatever replies arrive, `run_by_group` only answers if every round's cover each listed shard
-  exactly once, cover no other, and are to that round of a run of this name. A round that replies by
-  group is only accepted if it has the groups that earlier ones did, including those in the rest.
+- Each method in the table under Formulas means what its name says. That leaves out arithmetic and
+  comparisons with a missing operand, and whether a `both` or an `either` that isn't true is 0 or
+  missing.
+- Adding, subtracting, multiplying, dividing and comparing Numbers is exact. That a large fraction's
+  common factor divides it is checked on every call.
+- `add_row` keeps a Table's rows, and refuses just a row with the wrong number of numbers or texts.
+- For your own aggregates in any other output, each stage is proved by itself, and it's only tested
+  that they add up to the right answer. A Merge's state starts as `empty`. Each row that has all its
+  arguments is added by `of_row` and `combine`, and states are merged by `combine`. Raw values are
+  gathered from every such row, and merging keeps them all. Your function is given what was merged.
 
 ## What's only tested
 - The answer of an output that has an aggregate with a Merge, or that computes something from a raw
@@ -408,7 +413,8 @@ the same if they're `==`, and it's only tested that this compares Numbers by val
   compared with the model (tests/group_agreement.tests).
 - Which of the groups with equally many rows a limit keeps, and that a limit adds no round. Random
   limits are compared with the model too.
-- That a run by group succeeds when nothing is wrong, and which error it gives otherwise.
+- That a run by group succeeds when nothing is wrong, and which error it gives otherwise. That
+  includes refusing a shard that lacks a key's column, or a request that lacks the rest's values.
 - That nothing is asked after a list or a round is refused, and whole runs in which replies go
   astray and are also merged on the way and sent as JSON (tests/counting.tests and
   tests/deliveries.tests).
