@@ -58,3 +58,63 @@ README.md names each of these gaps. I tried them, and each could hurt a user.
    state for a product made the coordinator panic, in the user's `finish`.
 6. **Counting the rows above a mean of ratios takes 51 s for a million rows** of six-digit numbers,
    where the mean takes 6 s. By 20,000 groups it takes 1.5 s, and 52 s again with `limit: 10`.
+
+## 2027-01-09, a second review
+I found no wrong answer either. There are two more slow cases. The code hasn't changed since the
+review above, so its bugs are still open.
+
+### What I tried
+All of it was from a new project that imports the package, and is what that review didn't try.
+- An engine of my own in Python, which reads only the printed plan and knows just the values that
+  it says are sent. On 5,000 random plans, with keys, marks, limits, the user's own aggregates and
+  columns named `missing`, `#1` and `2`, it agreed with evaluating the formulas directly. Those
+  reached `split` as JSON.
+- Aggregates and Merges of one name whose functions differ only in a stored setting, which were
+  refused. Aggregates of no arguments, a plan with no outputs, and a table with no columns worked.
+- 30 odd texts for `Number.parse`, and a reply with one key spelled in two ways, which was refused.
+- Formulas of each depth to 399 as JSON. All that were written were read back, up to 255 deep. One
+  that's a million deep was split, run and printed in 1.5 s.
+- 300,000 groups whose keys might hash badly, of seven kinds. Each took under 4 s.
+- `stet release` of a program that asks its shards by `tasks.map` and JSON. It passes from an empty
+  cache.
+- Wide tables, long formulas with many groups, and ratios through JSON, as below.
+
+### Bugs
+**1. The mean of each column of a wide table takes minutes, once its rows are divided.**
+- Input: 200 rows and 60,000 columns, as in a table of samples by genes. Column c is named "ENSG"
+  and then c in 11 digits, and row r has (31 r + 17 c) mod 1,000 there. There's an output for each
+  column, `column(name).mean()`. `run_on` is given 100 tables of 2 consecutive rows.
+- Right: 489.5 for the first column, in seconds. The same rows in one table take 1.7 s. As many
+  cells in 6,000 columns, and still in 100 tables, take 1.3 s.
+- Seen: the right answer, after 115 s. With 20,000 columns and 1,000 rows, one table takes 1 s, 100
+  take 23 s, and 1,000 take 199 s. README.md's "Speed" doesn't mention wide tables.
+
+**2. Counting the rows above a mean of ratios takes three minutes through JSON, and a second in
+memory.**
+- Input: 100,000 rows of `x` and `y` as in the first bug of the review above, on 1,000 shards of 100
+  consecutive rows. The one output is `r.is_above(r.mean()).count_true()`. It's run by `run`, with
+  each request and reply passed through `json.encode` and `json.decode`, as in the demo.
+- Right: 32,390, in seconds. `run_on` takes 1.3 s for the same tables.
+- Seen: the right answer, after 183 s. More machines wouldn't cure it, since 85 s of that is the
+  coordinator reading the second round's replies. Each is 248 KB, though its only partial value is
+  one count. With a million rows on 100 shards, each is 868 KB, and reading them takes 118 s.
+- README.md warns of arithmetic with such a mean on every row, but that's in the 1.3 s. It says that
+  checking the replies from 10,000 shards takes about a millisecond, and not that they can be large.
+
+### For the owner to decide
+1. **A long per-row formula takes memory for every group.** The one output was the sum of an amount
+   times a rate, which 250 nested `choose`s look up by country. A million rows in 400,000 groups
+   took 9.5 GB and 13 s, against 0.3 GB and 1 s with one `choose`. At that rate a million groups
+   would need 24 GB, which I didn't try. README.md says nothing of memory.
+2. **An overall aggregate of a group's total counts it once for each row.** Take the rows (1, 10),
+   (1, 20), (1, 30) and (2, 100), as (key, x), whose totals are 60 and 100.
+   `x.sum().mean().overall()` is 70 and not 80, and `x.sum().sum().overall()` is 280 and not 160.
+   That follows from README.md's rule, but it's how a user would write "the average customer's
+   total", and there's no warning or example.
+3. **A reply that covers no shards is counted, even if it has rows.** Beside the one listed shard's
+   reply, I gave `run` a copy with an empty `shards`, and the sum went from 160 to 320. README.md
+   says that shards are trusted about what they cover, and the package never makes such a reply. But
+   no rows could have it, and NOTES.md's rule 8 says that nothing else is counted.
+4. **A shard in another language isn't told the digest that it has to quote.** A request's JSON
+   leaves it out, and README.md doesn't say that it's the SHA-256, in hex, of the `groups` exactly
+   as Stet writes them. That matters in any round that's sent values by group.
