@@ -46,7 +46,18 @@ expect "{Number(3)} {ratio(14, -4)}" == "3 -7/2"
 expect Number.parse("-2.50") == ratio(-5, 2)
 expect Number.parse("-.5") == ratio(-1, 2)
 expect Number.parse("+6/4") == ratio(3, 2)
-expect Number.parse(each("", ".", "-", "1/0", "1/", "1.5/2", "1.2.3", ".-5", "1e3", " 1")) is none
+expect Number.parse(each("", ".", "-", "1/0", "1/", "1.5/2", "1.2.3", ".-5", " 1")) is none
+
+expect Number.parse(each("1e+05", "1E5")) == Number(100_000)
+expect Number.parse("1.5e-3") == ratio(3, 2000)
+expect Number.parse("-2.50e1") == Number(-25)
+expect Number.parse(".5e1") == Number(5)
+expect Number.parse("5.e1") == Number(50)
+expect Number.parse("0e0") == Number(0)
+expect Number.parse("1e9999").map(number => "{number}") == "1" + "0".repeat(9999)
+expect Number.parse("1e-9999").map(number => "{number}") == "1/1" + "0".repeat(9999)
+expect Number.parse(each("1e10000", "1e-10000", "1e99999999999999999999")) is none
+expect Number.parse(each("1e", "e5", "1e+", "1e1.5", "1/2e3", "1e3/2")) is none
 
 test "a number reads back from its text" (factors: [(Int, Int); 3]) {
   number = product_of(factors)

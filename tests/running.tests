@@ -31,6 +31,13 @@ test "a missing value is a row, but is left out of every aggregate of its column
     == "rows=2 sum=3 mean=3 range=0 population=0 sample=missing above=0"
 }
 
+test "an amount that's written with an exponent is counted" {
+  var table = Table(["x"])
+  for text in ["50000", "1e+05", "150000"] { table.add_row([Number.parse(text)]) }
+  expect shown(split([("count", x().count()), ("sum", x().sum())]).run_on([table]))
+    == "count=3 sum=300000"
+}
+
 test "a tiny variance of huge values is exact" {
   top = Int.max_value()
   answers = summary().run_on([shard([top, top - 1]), shard([top - 2])])
