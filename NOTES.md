@@ -37,6 +37,7 @@ None.
 18. No group that went into the rest has more rows than a group that was kept. Of two with equally
     many, the one that's earlier in the usual order is kept first.
 19. A limit adds no round.
+20. A number that's read from text has exactly the value that's written.
 
 ## Other rules that a user would notice
 - A shard with no rows needn't have the plan's columns. Any other is refused if it lacks a column
@@ -66,5 +67,7 @@ None.
   need is done in both, and a value that two rounds read is sent in both.
 - Two outputs can't have the same name, and nor can two different aggregates or two different Merges
   that are passed to `split`.
+- The limit on an exponent is on its value as written, so `0e10000` and `0.1e10000` give no number,
+  and leading zeros don't count. A number in a JSON message is read as any other text is.
 - A printed plan quotes a column's name, unless that's a word of ASCII letters, digits and `_` which
   doesn't start with a digit and isn't `missing`.

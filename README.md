@@ -79,6 +79,10 @@ gives a missing value, and aggregates skip those. **Dividing by 0 gives a missin
 sum of no values is 0, and their mean is missing. Formulas compute only with numbers, but a
 key can be text.
 
+`Number.parse` reads a whole number, a decimal or a fraction such as `-7/2`, exactly. The first two
+can have an exponent, as in `1e+05` or `1.5E-3`, **from -9,999 to 9,999.** Any other text gives
+none, which a table takes as a missing value, so check for that if your text may be malformed.
+
 There's no plain `variance`, since other tools disagree about its divisor: `population_variance`
 divides by n, and `sample_variance` by n - 1. A square root isn't exact, so for a standard
 deviation, take the root of the variance's `to_float()`.
@@ -427,7 +431,8 @@ it's only tested that this compares Numbers by value.
   that a shard is sent and computes nothing that it doesn't need.
 - That merging stays cheap as partial values grow, and with many shards or groups
   (tests/merging_cost.tests, test/speed.stet, test/group_speed.stet and test/limit_speed.stet).
-- That a Number is in lowest terms, so that `==` compares values, and its conversions.
+- That a Number is in lowest terms, so that `==` compares values, and its conversions. Reading one
+  from text is compared with a second reader (tests/reading.tests).
 - The formula methods on missing values (tests/methods.tests), `merge.check`, `Table.of_ints`, the
   printed plan and JSON.
 - That the four programs above print what's shown, and can be proved one after another from a new

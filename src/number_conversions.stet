@@ -13,16 +13,34 @@ pub Number is Shown, FromText {
   fn read(text: Str) -> Number? { Number.parse(text) }
 }
 
-// Reads "3", "-2.50" or "-7/2", with any number of digits.
+// Without a limit, a few characters could stand for a number that fills the memory.
+const max_exponent = 9999
+
+const exponent_marks = ascii_set("eE")
+
+// Reads "3", "-2.50", "1.5e-3" or "-7/2", with any number of digits. An exponent can be from -9,999
+// to 9,999, and a fraction with a slash can't have one.
 pub fn Number.parse(text: Str) -> Number? {
   if text.cut('/') is (top, some(bottom)) {
     return (try parse_whole(top)).over(try parse_whole(bottom))
   }
 
+  mark = text.bytes.find_in(exponent_marks) else return parse_decimal(text)
+  exponent = try text[mark + 1..].to_int()
+  if not (-max_exponent <= exponent <= max_exponent) { return none }
+  decimal = try parse_decimal(text[..mark])
+  scale = power_of_ten(exponent.abs())
+  if exponent < 0 { decimal.over(scale) } else { decimal.times(scale) }
+}
+
+fn parse_decimal(text: Str) -> Number? {
   (whole, some(places)) = text.cut('.') else return parse_whole(text)
   if not places.bytes.all(byte => byte.is_digit()) { return none }
-  scale = Number.from_integer(Integer.from_int(10).pow(places.size))
-  (try parse_whole(whole + places)).over(scale)
+  (try parse_whole(whole + places)).over(power_of_ten(places.size))
+}
+
+fn power_of_ten(exponent: Size) -> Number {
+  Number.from_integer(Integer.from_int(10).pow(exponent))
 }
 
 fn parse_whole(text: Str) -> Number? {
