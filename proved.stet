@@ -195,6 +195,20 @@ proof fn answers_are_the_originals(
   }
 }
 
+// Whether a round's replies have each listed shard exactly once and nothing else, whether from
+// another shard, from no shard or from another run.
+spec fn counts_just_these(
+  plan: Plan,
+  name: Str,
+  round: Int,
+  replies: [Reply],
+  shards: [Text],
+) -> Bool {
+  counts_each_once(replies, shards) and every reply in replies {
+    reply.request.run == name and reply.request.round == round and plan.is_accounted_for(reply)
+  }
+}
+
 // Runs a plan on whatever replies arrive in each round.
 pub fn run_on_replies(
   plan: Plan,
@@ -206,9 +220,7 @@ pub fn run_on_replies(
   // from this run or another.
   claim if succeeds {
     every round in 0..plan.rounds.size {
-      arrivals.get(round) is some(replies)
-        and counts_each_once(replies, shards)
-        and every reply in replies { reply.request.run == name and reply.request.round == round }
+      arrivals.get(round) is some(replies) and counts_just_these(plan, name, round, replies, shards)
     }
   }
 
@@ -218,9 +230,7 @@ pub fn run_on_replies(
   plan.run(name, shards, request => {
     // A round is only asked once all those before it have passed.
     invariant every round in 0..asked {
-      arrivals.get(round) is some(replies)
-        and counts_each_once(replies, shards)
-        and every reply in replies { reply.request.run == name and reply.request.round == round }
+      arrivals.get(round) is some(replies) and counts_just_these(plan, name, round, replies, shards)
     }
 
     spec asked += 1
@@ -237,9 +247,7 @@ pub fn run_by_group_on_replies(
 ) -> List<Group> {
   claim if succeeds {
     every round in 0..plan.rounds.size {
-      arrivals.get(round) is some(replies)
-        and counts_each_once(replies, shards)
-        and every reply in replies { reply.request.run == name and reply.request.round == round }
+      arrivals.get(round) is some(replies) and counts_just_these(plan, name, round, replies, shards)
     }
   }
 
@@ -249,9 +257,7 @@ pub fn run_by_group_on_replies(
   plan.run_by_group(name, shards, request => {
     // A round is only asked once all those before it have passed.
     invariant every round in 0..asked {
-      arrivals.get(round) is some(replies)
-        and counts_each_once(replies, shards)
-        and every reply in replies { reply.request.run == name and reply.request.round == round }
+      arrivals.get(round) is some(replies) and counts_just_these(plan, name, round, replies, shards)
     }
 
     spec asked += 1

@@ -16,6 +16,20 @@ pub spec fn counts_each_once(replies: [Reply], listed: [Text]) -> Bool {
   }
 }
 
+// Whether a reply names a shard that its values came from, or else has nothing to add.
+pub spec fn Plan.is_accounted_for(self, reply: Reply) -> Bool {
+  reply.shards.size > 0
+    or (reply.by_group().size == 0
+      and @rounds.get(reply.request.round) is some(round)
+      and @are_of_no_rows(round.partials, reply.partials))
+}
+
+spec fn Plan.are_of_no_rows(self, ids: [StepId], partials: [Partial]) -> Bool {
+  partials.size == ids.size and every at, id in ids {
+    id < @steps.size and partials[at].is_of_no_rows(@steps[id], @catalog)
+  }
+}
+
 // Whether none of the batches says that it has another shard's rows.
 pub spec fn are_from(name: Str, batches: [Reply]) -> Bool {
   every batch in batches {

@@ -29,6 +29,14 @@ internal spec fn values_at(ids: [StepId], values: [Number?]) -> [Rational?] {
 
 internal spec fn value_at(id: Int, values: [Number?]) -> Rational? { value_of(try values.get(id)) }
 
+// Whether this is just what no rows give, even if it's a Merge's state.
+internal spec fn Partial.is_of_no_rows(self, step: Step, catalog: Catalog) -> Bool {
+  @summary() == summary.of_rows(step, [])
+    and if step is :accumulate(name, _) {
+      catalog.merges.get(name) is some(merge) and self is :state(state) and state == merge.empty
+    }
+}
+
 // Returns a step's partial value for no rows.
 internal fn empty(step: Step, catalog: Catalog) -> Partial {
   claim result.summary() == summary.of_rows(step, [])

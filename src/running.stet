@@ -469,7 +469,7 @@ fn Plan.add_row(self, round: Round, values: [Number?], edit partials: [Partial])
 // the same shard. The others are merged into the first, so put a running total there.
 pub fn Plan.merge(self, request: Request, take replies: List<Reply>) -> Reply fails RunError {
   claim if succeeds {
-    every reply in old replies { reply.is_to(request) }
+    every reply in old replies { reply.is_to(request) and @is_accounted_for(reply) }
   }
 
   claim if not @could_send(request) {
@@ -548,6 +548,10 @@ pub fn Plan.merge_batches(self, request: Request, name: Str, take batches: List<
     fails RunError {
   claim if succeeds { @fits(request, result) and result.shards.keys() == [name] }
   claim if succeeds { @is_merge_of(result, old batches) }
+  claim if succeeds {
+    every batch in old batches { @is_accounted_for(batch) }
+  }
+
   claim if succeeds and @is_by_group(request) {
     @merges_groups(request, result.by_group(), old batches)
   }
