@@ -19,7 +19,8 @@ None.
    isn't whole, in any group. So is one from a plan with other keys or another limit, or with a
    group twice or the wrong number of keys.
 8. I get an answer only if, in every round, each shard that I listed was counted exactly once, and
-   nothing else was, from this run or another.
+   nothing else was, from this run or another. A reply or a batch that covers no shards is refused,
+   unless it has no groups and holds just what no rows give.
 9. Right replies from all my shards are always accepted, in any order and grouping.
 10. My own aggregate gives its answer on all the rows that it's over, together.
 11. Every row counts in exactly one line, and a group exists exactly if some row has its keys. It

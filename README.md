@@ -265,7 +265,7 @@ text, and are compared exactly.
 | `:doubled_shard(name)` | Two replies cover a shard. `merge` refuses that too |
 | `:unlisted_shard(name)` | A reply covers a shard that isn't on the list, or `merge_batches` is given another shard's batch |
 | `:listed_twice(name)` | The list has a name twice. Nothing is asked |
-| `:wrong_reply` | A reply is to another run, round or plan, or has a missing count or sum, or a count that's negative or isn't whole, in any group. Or a group has the wrong number of keys, or with a limit, more rows than an Int can count |
+| `:wrong_reply` | A reply is to another run, round or plan, or has a missing count or sum, or a count that's negative or isn't whole, in any group. Or a group has the wrong number of keys, or with a limit, more rows than an Int can count. Or the reply covers no shards, but has a group or a value that isn't that of no rows |
 | `:wrong_request` | `work` or a merge is given a request from a plan with different steps or keys, or another limit |
 | `:new_group(keys)` | A shard needs a group's value that wasn't sent, or a round has a group that an earlier one didn't |
 | `:lost_group(keys)` | A round that replies by group lacks one that an earlier round had |
@@ -370,7 +370,8 @@ it's only tested that this compares Numbers by value.
 
 **Counting shards, and refusals**
 - **Whatever replies arrive, `run` and `run_by_group` only answer if each round's replies cover
-  every listed shard exactly once, cover no other, and are to that round of a run of this name.**
+  every listed shard exactly once, cover no other, and are to that round of a run of this name.
+  Any that covers no shards has no groups, and holds just what no rows give.**
 - They refuse a list that has a name twice. An error for a missing, doubled or unlisted shard names
   one that really is. A merged reply covers just the shards that its parts did.
 - `work` and the merges refuse a request that has another fingerprint, an unknown round or the wrong
@@ -379,7 +380,8 @@ it's only tested that this compares Numbers by value.
 - `merge` refuses replies just if two cover the same shard, or one doesn't fit. A reply doesn't fit
   if it's to another request, has partial values of the wrong number, kind or width, or has an
   impossible count or sum, in any group. Nor does one that has a group with the wrong number of
-  keys, has groups when its round doesn't or the reverse, or quotes another digest.
+  keys, has groups when its round doesn't or the reverse, or quotes another digest. Nor does one
+  that covers no shards, unless it has no groups and holds just what no rows give.
 - `merge_batches` is the same, but refuses another shard's batch in place of a doubled shard.
 - A reply that `work` or a merge gives always fits its request.
 - With keys, `work` fails if the request sends values by group and doesn't list one of the shard's

@@ -56,6 +56,7 @@ fn listed_shards(names: [Text]) -> Set<Text> fails RunError {
 
 // Adds the shards that another reply covers, unless one of them is covered already.
 fn add_shards(edit covered: Set<Text>, take more: Set<Text>) fails RunError {
+  claim covered.size >= max((old covered).size, (old more).size)
   claim if succeeds {
     every name: Text {
       Int(covered.has(name)) == Int((old covered).has(name)) + Int((old more).has(name))

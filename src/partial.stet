@@ -90,6 +90,21 @@ internal fn Partial.fits(self, step: Step) -> Bool {
   }
 }
 
+internal fn Partial.is_empty(self, step: Step, catalog: Catalog) -> Bool {
+  proved require summary.fits(step, @summary())
+  claim result == @is_of_no_rows(step, catalog)
+
+  match self {
+    :reduced(value) => step is :reduce(reduction, _) and reduction.is_empty(value)
+    :state(state) => if step is :accumulate(name, _) {
+      state == catalog.merges[name].empty
+    } else {
+      true
+    }
+    :raw(rows) => rows.is_empty()
+  }
+}
+
 internal fn Partial.merge(edit self, step: Step, take other: Partial, catalog: Catalog) {
   claim @summary() == summary.merged(step, (old self).summary(), (old other).summary())
 

@@ -24,6 +24,15 @@ internal fn Reduction.empty(self) -> Number? {
   }
 }
 
+internal fn Reduction.is_empty(self, partial: Number?) -> Bool {
+  claim result == (value_of(partial) == @of_rows([]))
+
+  match self {
+    :count | :sum => partial?.sign() == 0
+    :minimum | :maximum => partial is none
+  }
+}
+
 // What one row contributes.
 internal fn Reduction.of_row(self, value: Number?) -> Number? {
   claim value_of(result) == @of_one_row(value_of(value))

@@ -41,13 +41,18 @@ pub spec fn Plan.lacks_column(self, request: Request, shard: Table) -> Bool {
 pub spec fn Plan.is_reply_for(self, reply: Reply, rows: [Row]) -> Bool {
   @rounds.get(reply.request.round) is some(round)
     and reply.groups is none
+    and @is_accounted_for(reply)
     and are_partials_of(@given(reply.request), round.partials, reply.partials, rows)
 }
 
-// Whether a reply is to this request, and has one possible value for each of its partial steps.
+// Whether a reply can be counted toward this request.
 pub spec fn Plan.fits(self, request: Request, reply: Reply) -> Bool {
-  reply.is_to(request)
-    and @groups_fit(request, reply.groups)
+  reply.is_to(request) and @values_fit(request, reply) and @is_accounted_for(reply)
+}
+
+// Whether a reply has one possible value for each of the request's partial steps.
+spec fn Plan.values_fit(self, request: Request, reply: Reply) -> Bool {
+  @groups_fit(request, reply.groups)
     and @rounds.get(request.round) is some(round)
     and all_fit(@steps, round.partials, reply.partials)
 }
@@ -141,6 +146,31 @@ proof fn merged_value_fits(step: Step, at: Int, lists: [List<Partial>]) {
     merged_value_fits(step, at, before)
     summary.merging_fits(step, merge_of(step, at, before), last[at].summary())
   }
+}
+
+// Replies that cover no shards merge to what no rows give.
+proof fn nothing_merges(plan: Plan, request: Request, replies: [Reply]) {
+  require plan.could_send(request), plan.all_answer(request, replies)
+  require every reply in replies { reply.shards.size == 0 }
+
+  claim every keys: Keys { lists_for(keys, groups_in(replies)).size == 0 }
+  claim every at, id in plan.rounds[request.round].partials {
+    merge_of(plan.steps[id], at, partials_in(replies)) == summary.of_rows(plan.steps[id], [])
+  } by {
+    empty_values_merge(plan.steps[id], at, partials_in(replies))
+  }
+}
+
+proof fn empty_values_merge(step: Step, at: Int, lists: [List<Partial>]) {
+  require every list in lists {
+    list.get(at) is some(partial) and partial.summary() == summary.of_rows(step, [])
+  }
+
+  decreases lists.size
+  claim merge_of(step, at, lists) == summary.of_rows(step, [])
+
+  summary.shards_merge(step, [], [])
+  if lists.size > 0 { empty_values_merge(step, at, lists[..lists.size - 1]) }
 }
 
 proof fn one_list_is_its_merge(steps: [Step], ids: [StepId], lists: [List<Partial>]) {

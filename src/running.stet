@@ -495,51 +495,26 @@ pub fn Plan.merge(self, request: Request, take replies: List<Reply>) -> Reply fa
     }
   }
 
-  round = @round_of(request)
-  if replies.is_empty() { return @empty_reply(request, Set()) }
-
-  repeated = request.without_groups()
-  for reply in replies {
-    if reply.request != repeated
-        or not @accepts(round.partials, reply.partials)
-        or not @accepts_groups(request, reply.groups) {
-      fail :wrong_reply
-    }
-  }
-
-  var shards = Set<Text>(), partials = List<List<Partial>>(), by_group = List<PartialsByGroup>()
-  for at, reply in take replies {
-    invariant partials == partials_in((old replies)[..at])
-
-    // Then every reply has groups, since it was accepted.
-    invariant if round.replies_by_group {
-      by_group.size == at
-        and every done in 0..at { identical(by_group[done], (old replies)[done].by_group()) }
-    }
-
+  @refuse_wrong(request, replies)
+  var shards = Set<Text>()
+  for at, edit reply in replies {
     invariant every name: Text {
       Int(shards.has(name)) == times_covered(name, (old replies)[..at])
     }
 
-    add_shards(edit shards, take reply.shards)
-    partials.push(take reply.partials)
-    if take reply.groups is some(groups) { by_group.push(groups.into_partials()) }
+    invariant shards.size > 0 or every done in 0..at { (old replies)[done].shards.size == 0 }
+
+    add_shards(edit shards, replace(edit reply.shards, Set()))
   }
 
-  var merged = Reply {
-    request: repeated,
-    shards,
-    partials: @merge_by_halves(round.partials, partials),
+  // Combining a Merge's empty states could change their form, and the result would be refused.
+  if shards.is_empty() {
+    proof nothing_merges(self, request, old replies)
+    return @empty_reply(request, shards)
   }
 
-  if round.replies_by_group {
-    prove identical(by_group, groups_in(old replies))
-    groups = @merge_groups(round, by_group)
-    merged.groups =
-      Box.of(GroupPartials { digest: request.digest(), partials: groups, checked: @layout(round) })
-  }
-
-  merged
+  prove identical(groups_in(replies), groups_in(old replies))
+  @merge_values(request, shards, replies)
 }
 
 // Makes one shard's reply from what `work` gave for each batch of its rows. It's up to the shard
@@ -560,13 +535,89 @@ pub fn Plan.merge_batches(self, request: Request, name: Str, take batches: List<
     == (@could_send(request) and @all_answer(request, old batches) and are_from(name, old batches))
 
   shards = Set<Text>.of([name])
-  for edit batch in batches {
-    refuse_unlisted(batch.shards, shards)
-    batch.shards.clear()
+  for batch in batches { refuse_unlisted(batch.shards, shards) }
+  @refuse_wrong(request, batches)
+  @merge_values(request, shards, batches)
+}
+
+fn Plan.refuse_wrong(self, request: Request, replies: [Reply]) fails RunError {
+  claim if not @could_send(request) {
+    fails :wrong_request
+  } else if @all_answer(request, replies) {
+    succeeds
+  } else {
+    fails :wrong_reply
   }
 
-  prove identical(groups_in(batches), groups_in(old batches))
-  Reply { ..@merge(request, batches), shards }
+  round = @round_of(request)
+  repeated = request.without_groups()
+  for reply in replies {
+    if reply.request != repeated
+        or not @accepts(round.partials, reply.partials)
+        or not @accepts_groups(request, reply.groups)
+        or (reply.shards.is_empty() and not @holds_nothing(round, reply)) {
+      fail :wrong_reply
+    }
+  }
+}
+
+// Whether a reply has no groups, and just the partial values of no rows.
+fn Plan.holds_nothing(self, round: Round, reply: Reply) -> Bool {
+  proved require all_fit(@steps, round.partials, reply.partials)
+  claim result == (reply.by_group().size == 0 and @are_of_no_rows(round.partials, reply.partials))
+
+  for at, id in round.partials {
+    if not reply.partials[at].is_empty(@steps[id], @catalog) { return false }
+  }
+
+  groups = reply.groups else return true
+  groups.partials.is_empty()
+}
+
+// Makes the reply of these shards, from the values in some replies that have been accepted.
+fn Plan.merge_values(
+  self,
+  request: Request,
+  take shards: Set<Text>,
+  take replies: List<Reply>,
+) -> Reply {
+  proved require @could_send(request) and shards.size > 0
+  proved require every reply in replies { @values_fit(request, reply) }
+  claim @fits(request, result) and identical(result.shards, old shards)
+  claim @is_merge_of(result, old replies)
+  claim if @is_by_group(request) { @merges_groups(request, result.by_group(), old replies) }
+
+  if replies.is_empty() { return @empty_reply(request, shards) }
+
+  round = @rounds[request.round]
+  var partials = List<List<Partial>>(), by_group = List<PartialsByGroup>()
+  for at, reply in take replies {
+    invariant partials == partials_in((old replies)[..at])
+
+    // Then every reply has groups, since it was accepted.
+    invariant if round.replies_by_group {
+      by_group.size == at
+        and every done in 0..at { identical(by_group[done], (old replies)[done].by_group()) }
+    }
+
+    partials.push(take reply.partials)
+    if take reply.groups is some(groups) { by_group.push(groups.into_partials()) }
+  }
+
+  var merged = Reply {
+    request: request.without_groups(),
+    shards,
+    partials: @merge_by_halves(round.partials, partials),
+  }
+
+  if round.replies_by_group {
+    prove identical(by_group, groups_in(old replies))
+    groups = @merge_groups(round, by_group)
+    merged.groups =
+      Box.of(GroupPartials { digest: request.digest(), partials: groups, checked: @layout(round) })
+  }
+
+  merged
 }
 
 // As with a shard's rows, this keeps many small values from each being added to one large total.

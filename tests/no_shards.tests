@@ -1,5 +1,7 @@
 // A reply that covers no shards stands for no rows, so it mustn't add anything to an answer.
-import shardsplit { Number, Plan, Reply, Request, split }
+import json
+import shardsplit { Aggregate, Merge, Number, Plan, Reply, Request, split, whole }
+import ./examples
 import ./helpers { shard, x }
 import ./routes { first_request }
 
@@ -32,4 +34,48 @@ test "the merge of no replies is accepted, and adds nothing" {
   answers =
     plan.run("tuesday", ["a"], request => [reply_of_a(plan, request), plan.merge(request, [])])
   expect answers["sum"] == Number(160)
+}
+
+test "each kind of partial value has to be just what no rows give, wherever it is in the reply" {
+  formulas = [
+    x().count(),
+    x().sum(),
+    x().minimum(),
+    x().maximum(),
+    examples.median().of([x()]),
+    examples.distinct().of([x()]),
+    examples.product().of([x()]),
+  ]
+
+  names = List<Text>.filled_by(formulas.size, at => "{at}")
+  plan = split(List.filled_by(names.size, at => (names[at][..], formulas[at])), examples.all())
+  request = first_request(plan)
+  var reply = json.decode<Reply>(json.encode(plan.merge(request, [])))
+  expect plan.merge(request, [reply, reply]) == reply
+  expect plan.merge_batches(request, "a", [reply]) == plan.work(request, "a", shard([]))
+
+  // A row of 0 changes every one of them but the sum.
+  at = each(0..formulas.size)
+  reply.partials[at] = plan.work(request, "a", shard([Int(at == 1)])).partials[at]
+  expect plan.merge(request, [reply]) fails :wrong_reply
+  expect plan.merge_batches(request, "a", [reply]) fails :wrong_reply
+}
+
+test "it can't have a group, even one whose values are those of no rows" {
+  plan = split([("a", each(whole(1), x().sum()))], keys: [x()])
+  request = first_request(plan)
+  reply = Reply { ..plan.work(request, "a", shard([0])), shards: Set() }
+  expect plan.merge(request, [reply]) fails :wrong_reply
+}
+
+fn append(edit state: List<Number>, other: [Number]) { state.extend(other) }
+fn no_answer(_state: [Number]) -> Number? { none }
+
+test "a merge of such replies is accepted, even if a Merge would change the form of its empty state" {
+  merge = Merge { name: "terms", empty: [Number(0)], of_row: examples.listed, combine: append }
+  terms = Aggregate.mergeable("terms", merge, no_answer)
+  plan = split([("a", terms.of([x()]))], [terms])
+  request = first_request(plan)
+  nothing = plan.merge(request, [])
+  expect plan.merge(request, [plan.merge(request, [nothing, nothing])]) == nothing
 }
