@@ -1,0 +1,72 @@
+// The mean of many ratios is a fraction with tens of thousands of digits. This times rounds that
+// are sent one, each against a round that does less with it, so the machine's speed doesn't matter.
+import shardsplit { Formula, Group, Number, Table, column, split }
+
+fn ratio() -> Formula { column("x").over(column("y")) }
+fn deviation() -> Formula { ratio().minus(ratio().mean()).absolute() }
+
+// Each table holds consecutive rows.
+fn tables(row_count: Size, shard_count: Size) -> List<Table> {
+  rows_in_each = row_count / shard_count
+  List.filled_by(shard_count, table => {
+    rows = List<List<Int>>.filled_by(rows_in_each, at => {
+      i = table * rows_in_each + at
+      [100_000 + 7919 * i % 900_000, 100_000 + 104_729 * i % 900_000, i % 1000]
+    })
+
+    Table.of_ints(["x", "y", "key"], rows)
+  })
+}
+
+fn timed<E>(run: fn() fails E) -> Duration fails E {
+  start = Clock.monotonic()
+  run()
+  Clock.monotonic() - start
+}
+
+fn keeps_up(name: Str, time: Duration, baseline: Duration) -> Bool {
+  Console.print("{name} took {time}, against {baseline}")
+
+  // The extra second is for a machine that's busy with something else.
+  time <= baseline * 5 + 1s
+}
+
+// The same fraction, with no arithmetic on the mean for each row.
+fn mean_deviation_from_sums() -> Formula {
+  above = ratio().only_if(ratio().is_above(ratio().mean()))
+  excess = above.sum().minus(ratio().mean().times(above.count()))
+  excess.plus(excess).over(ratio().count())
+}
+
+fn float_in(group: Group) -> F64? { try group.answers["a"]?.to_float() }
+
+fn deviations_keep_up() -> List<Bool> {
+  shards = tables(20_000, 10)
+  (direct, from_sums) = ([("a", deviation().mean())], [("a", mean_deviation_from_sums())])
+
+  // Counting the deviations works each one out, but doesn't add them.
+  counting = timed(() => _ = split([("a", deviation().count())]).run_on(shards))
+  overall = timed(() => {
+    answers = split(direct).run_on(shards)
+    is_right =
+      answers == split(from_sums).run_on(shards) and answers["a"]?.to_float() == 0.9040100363376717
+    if not is_right { panic("the mean deviation is wrong") }
+  })
+
+  limited = timed(() => {
+    groups = split(direct, keys: [column("key")], limit: 10).run_by_group_on(shards)
+    is_right = groups == split(from_sums, keys: [column("key")], limit: 10).run_by_group_on(shards)
+      and groups.size == 11
+      and groups[..10].map(group => "{group.keys[0]}").join("") == "0123456789"
+      and float_in(groups[0]) == 0.8925152164323435
+      and float_in(groups[10]) == 0.9046707819328375
+      and groups[10].rest_of == 990
+    if not is_right { panic("the groups' mean deviations are wrong") }
+  })
+
+  [keeps_up("A mean deviation", overall, counting), keeps_up("With a limit", limited, counting)]
+}
+
+fn main() -> u8 {
+  if deviations_keep_up().has(false) { 1 } else { 0 }
+}
