@@ -1,6 +1,6 @@
 // The mean of many ratios is a fraction with tens of thousands of digits. This times rounds that
 // are sent one, each against a round that does less with it, so the machine's speed doesn't matter.
-import shardsplit { Formula, Group, Number, Table, column, split }
+import shardsplit { Formula, Group, Plan, Table, column, split, whole }
 
 fn ratio() -> Formula { column("x").over(column("y")) }
 fn deviation() -> Formula { ratio().minus(ratio().mean()).absolute() }
@@ -67,6 +67,48 @@ fn deviations_keep_up() -> List<Bool> {
   [keeps_up("A mean deviation", overall, counting), keeps_up("With a limit", limited, counting)]
 }
 
+// The batches are merged into a running total, one at a time.
+fn run_in_turn(plan: Plan, batches: [Table]) {
+  _ = plan.run_by_group("tuesday", ["a"], request => {
+    var total = plan.merge_batches(request, "a", [])
+    for batch in batches {
+      total = plan.merge_batches(request, "a", [total, plan.work(request, "a", batch)])
+    }
+
+    [total]
+  })
+}
+
+// Adding values up takes about as long as working them out, whatever they do with the mean, and
+// however their rows are grouped, divided and merged.
+fn sums_keep_up() -> List<Bool> {
+  (r, mean) = (ratio(), ratio().mean().overall())
+  formulas = [
+    ("r - mean", r.minus(mean)),
+    ("r / mean", r.over(mean)),
+    ("x * mean", column("x").times(mean)),
+    ("the greater of r and mean", r.is_above(mean).choose(r, mean)),
+    ("y / x - mean", whole(1).over(r).minus(mean)),
+  ]
+
+  var results = List<Bool>()
+  for (name, formula) in formulas {
+    outputs = [formula.count(), formula.sum()]
+    for (shard_count, is_in_turn) in [(1, false), (5000, false), (5000, true)] {
+      shards = tables(5000, shard_count)
+      times = outputs.map(output => timed(() => {
+        plan = split([("a", output)], keys: [column("key").is_below(whole(300))])
+        if is_in_turn { run_in_turn(plan, shards) } else { _ = plan.run_by_group_on(shards) }
+      }))
+
+      way = if is_in_turn { "in turn" } else { "by halves" }
+      results.push(keeps_up("Adding {name} from {shard_count} tables {way}", times[1], times[0]))
+    }
+  }
+
+  results
+}
+
 fn main() -> u8 {
-  if deviations_keep_up().has(false) { 1 } else { 0 }
+  if (deviations_keep_up() + sums_keep_up()).has(false) { 1 } else { 0 }
 }
