@@ -289,7 +289,9 @@ A reply can't hold a shard or a group twice, so JSON that does is refused as it'
 `Request` and `Reply` can be written as JSON. So can a `Formula`, by `json.encode_deep`, which
 refuses one that's nested much more than 120 operators deep. To run a plan on an engine of your own,
 read its `steps`, `constants`, `rounds` and `outputs`. Its variances come from sums of squares,
-which lose digits if that engine uses floats.
+which lose digits if that engine uses floats. A sum with a very long denominator may be in a reply
+as `{"long_sum":"14/4"}`, in place of `{"reduced":"7/2"}`. That's the same number, but needn't be in
+lowest terms. Answers always are.
 
 With keys, also read `keys` and `key_steps`. A round's `sent`, `partials` and `finishing` have one
 value for all the rows, and `sent_by_group`, `partials_by_group` and `finishing_by_group` have one
@@ -312,8 +314,16 @@ Keeping ten of those groups takes about 1 s for one round, and 2 to 3 s for two.
 These are slower:
 - **Dividing by a column inside an aggregate.** The exact sum gets longer with each new divisor. The
   mean of a million ratios of six-digit numbers takes 3 s, and their variance 20 s. The mean of just
-  100,000 ratios of floats takes 7 s. Doing arithmetic with such a mean on every row is slower
-  still.
+  100,000 ratios of floats takes 7 s.
+- **Using such a mean on every row,** since each row then works with all of its digits. The mean
+  absolute deviation of 20,000 ratios of six-digit numbers takes 2 s. **The time grows with nearly
+  the square of the rows:** 40,000 take 6 s, and 100,000 take 30 s. It's slower still to compare or
+  multiply two such values. The largest of those 20,000 deviations takes 20 s, and the mean square
+  of just 2,000 takes 1.5 s, so use a variance for that.
+- **A limit can bring that on,** since the rest's mean comes from all of its rows. In 1,000 groups,
+  the mean absolute deviations of the 20,000 ratios take 0.07 s, and with a limit of 10 they take
+  2 s. Through JSON that's 40 s, as each shard replies with a long sum for each of its groups in the
+  rest. Deviations from an `.overall()` mean give every group a long answer, and take 15 s.
 - **Thousands of merges into a total that has raw values,** since each call checks them all.
   Keep the batches' replies, and merge them once.
 - **Building a formula in a loop that uses it twice.** It's a tree, so it doubles each time.
@@ -432,7 +442,7 @@ it's only tested that this compares Numbers by value.
 - That parts which are written the same are shared, that there are no more rounds than needed, and
   that a shard is sent and computes nothing that it doesn't need.
 - That merging stays cheap as partial values grow, and with many shards or groups
-  (tests/merging_cost.tests, test/speed.stet, test/group_speed.stet and test/limit_speed.stet).
+  (tests/merging_cost.tests, and the scripts in test/). Those also time sums of long fractions.
 - That a Number is in lowest terms, so that `==` compares values, and its conversions. Reading one
   from text is compared with a second reader (tests/reading.tests).
 - The formula methods on missing values (tests/methods.tests), `merge.check`, `Table.of_ints`, the

@@ -60,6 +60,7 @@ pub type KeyValue = keys.KeyValue
 pub type GroupValues = plan.GroupValues
 pub type GroupPartials = plan.GroupPartials
 pub type Partial = partial.Partial
+pub type LongSum = number.LongSum
 pub type RunError = plan.RunError
 
 // Plans how to compute some named formulas together. `aggregates` declares the user's own, if the

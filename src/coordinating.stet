@@ -138,7 +138,9 @@ spec fn is_finished(
       round.partials.has(id) or round.finishing.has(id) or values[id] == before[id]
     })
     and (every at, id in round.partials {
-      if merged.get(at) is some(:reduced(number)) { value_at(id, values) == value_of(number) }
+      if merged.get(at) is some(partial) and partial.summary() is :reduced(number) {
+        value_at(id, values) == number
+      }
     })
     and every id in round.finishing {
       steps.get(id) is some(:finish(_, _)) or is_computed(steps, id, values)

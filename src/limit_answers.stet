@@ -85,7 +85,7 @@ spec fn Plan.is_divided(self, groups: GroupSlots, rest: Rest) -> Bool {
 }
 
 spec fn counted(partial: Partial) -> Int {
-  if partial is :reduced(some(count)) { count.value().top / count.value().bottom } else { 0 }
+  if partial.summary() is :reduced(some(count)) { count.whole_part() } else { 0 }
 }
 
 // The count that a group has at one position in its partial values.
@@ -253,9 +253,7 @@ proof fn rows_are_counted(
     prove not values.has(none)
     summary.all_are_present(values)
     prove partial.summary() is :reduced(some(count)) and count == rational.integer(rows.size)
-    if partial is :reduced(some(count)) {
-      rational.forms_compare(count.value(), ratio.whole_ratio(rows.size))
-    }
+    rational.integer_is_its_whole_part(rows.size)
   }
 }
 

@@ -89,10 +89,12 @@ fn largest_first(merged: PartialsByGroup, at: Size) -> List<Keys> fails RunError
 fn row_count_in(partial: Partial) -> Int fails RunError {
   claim if succeeds { result == counted(partial) }
 
-  :reduced(some(count)) = partial else panic("a reply is refused unless it has its counts")
+  count = partial.number() else panic("a reply is refused unless it has its counts")
 
   // No rows could have a count that's too large for an Int.
-  count.to_int() else fail :wrong_reply
+  rows = count.to_int() else fail :wrong_reply
+  proof rational.integer_is_its_whole_part(rows)
+  rows
 }
 
 // Merges the partial values of the groups in the rest, and finishes them as one group's.

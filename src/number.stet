@@ -1,5 +1,5 @@
 // Exact fractions of any size. Adding them gives the same total in any order, which floats don't.
-part number_conversions
+part long_sum, number_conversions
 
 import big { Integer }
 import ./ratio { Ratio, whole_ratio }
@@ -111,7 +111,8 @@ pub fn Number.plus(self, other: Number) -> Number {
   }
 
   if @form is :small(a) and other.form is :small(b) and small_sum(a, b) is some(sum) { return sum }
-  large_sum(@widened(), other.widened())
+  (left, right) = (@widened(), other.widened())
+  large_sum(left, right, canceled(left.bottom, right.bottom))
 }
 
 pub fn Number.minus(self, other: Number) -> Number {
@@ -222,10 +223,10 @@ fn reduced(top: Int, bottom: Int) -> Number? {
 
 // The denominator of a running total can grow very long. Canceling before multiplying (Knuth,
 // 4.5.1) means that adding a short number to it never takes the gcd of two long ones.
-fn large_sum(a: Large, b: Large) -> Number {
+fn large_sum(a: Large, b: Large, bottoms: Canceled) -> Number {
+  proved require bottoms.is_of(a.bottom, b.bottom)
   claim result.value().equals(a.value().plus(b.value()))
 
-  bottoms = canceled(a.bottom, b.bottom)
   rest = canceled(a.top.mul(bottoms.right).add(b.top.mul(bottoms.left)), bottoms.factor)
   packed(rest.left, bottoms.left.mul(bottoms.right).mul(rest.right))
 }
@@ -241,10 +242,14 @@ fn large_product(a: Large, b: Large) -> Number {
 // Two integers, each divided by their greatest common factor.
 data Canceled { left: Integer, right: Integer, factor: Integer }
 
+spec fn Canceled.is_of(self, left: Integer, right: Integer) -> Bool {
+  @factor.value() > 0
+    and @left.value() * @factor.value() == left.value()
+    and @right.value() * @factor.value() == right.value()
+}
+
 fn canceled(left: Integer, right: Integer) -> Canceled {
-  claim result.factor.value() > 0
-  claim result.left.value() * result.factor.value() == left.value()
-  claim result.right.value() * result.factor.value() == right.value()
+  claim result.is_of(left, right)
 
   factor = left.magnitude.gcd(right.magnitude).to_integer()
   Canceled { left: exact_quotient(left, factor), right: exact_quotient(right, factor), factor }

@@ -43,9 +43,9 @@ fn power_of_ten(exponent: Size) -> Number {
   Number.from_integer(Integer.from_int(10).pow(exponent))
 }
 
-fn parse_whole(text: Str) -> Number? {
-  Number.from_integer(try Integer.parse_decimal(text, max_digits: text.size))
-}
+fn parse_whole(text: Str) -> Number? { Number.from_integer(try parse_integer(text)) }
+
+fn parse_integer(text: Str) -> Integer? { Integer.parse_decimal(text, max_digits: text.size) }
 
 // Returns the float's exact value, or none for an infinity or NaN. The float 0.1 is a little more
 // than a tenth, so use `parse` for a number that was written in decimal.

@@ -2,14 +2,17 @@
 import ./aggregate { Aggregate, Catalog }
 import ./graph { Step, StepId }
 import ./meaning { present }
-import ./number { Number, value_of }
+import ./number { LongSum, Number, Total, value_of }
 import ./rational { Rational }
+import ./reduction { Reduction }
 import ./row_order { is_sorted, precedes }
 import ./summary { Summary, raw_values_of, values_of }
 
 pub type Partial =
   // A count, a sum, a minimum or a maximum.
   | reduced(Number?)
+  // The same, for a sum that's too long to be kept in lowest terms as it grows.
+  | long_sum(LongSum)
   // The state of one of the user's Merges.
   | state(List<Number>)
   // Each row's arguments, for an aggregate that can't be merged.
@@ -18,6 +21,7 @@ pub type Partial =
 internal spec fn Partial.summary(self) -> Summary {
   match self {
     :reduced(number) => :reduced(value_of(number))
+    :long_sum(sum) => :reduced(sum.rational())
     :state(_) => :state
     :raw(rows) => :raw(raw_values_of(rows))
   }
@@ -50,6 +54,47 @@ internal fn empty(step: Step, catalog: Catalog) -> Partial {
   }
 }
 
+internal fn Partial.is_reduced(self) -> Bool { self is :reduced(_) | :long_sum(_) }
+
+// Returns the count, the sum, the minimum or the maximum.
+internal fn Partial.number(self) -> Number? {
+  claim @summary() == :reduced(value_of(result))
+
+  match self {
+    :reduced(number) => number
+    :long_sum(sum) => sum.number()
+    else => panic("a state or a raw value isn't one number")
+  }
+}
+
+fn Partial.total(self) -> Total? {
+  claim if result is some(total) { @summary() == :reduced(total.rational()) }
+
+  match self {
+    :reduced(number) => :plain(try number)
+    :long_sum(sum) => :long(sum)
+    else => none
+  }
+}
+
+// Merges in another count, sum, minimum or maximum, where either may be long.
+fn Partial.reduce(edit self, reduction: Reduction, other: Partial) {
+  claim (old self).summary() is :reduced(mine)
+    and other.summary() is :reduced(theirs)
+    and @summary() == :reduced(reduction.merged(mine, theirs))
+
+  if reduction == :sum and @total() is some(a) and other.total() is some(b) {
+    self = match a.plus(b) {
+      :plain(number) => :reduced(number)
+      :long(sum) => :long_sum(sum)
+    }
+  } else {
+    self = :reduced(reduction.merge(@number(), other.number()))
+  }
+}
+
+fn is_long(value: Number?) -> Bool { value is some(number) and number.is_long() }
+
 // Adds one row, given the values that the steps have on it.
 internal fn Partial.add_row(edit self, step: Step, values: [Number?], catalog: Catalog) {
   claim @summary() == summary.merged(
@@ -68,8 +113,12 @@ internal fn Partial.add_row(edit self, step: Step, values: [Number?], catalog: C
     }
   }
 
-  if step is :reduce(reduction, input) and edit self is :reduced(value) {
-    value = reduction.merge(value, reduction.of_row(values[input]))
+  if step is :reduce(reduction, input) {
+    if edit self is :reduced(value) and not is_long(values[input]) {
+      value = reduction.merge(value, reduction.of_row(values[input]))
+    } else {
+      @reduce(reduction, :reduced(reduction.of_row(values[input])))
+    }
   } else if step is :accumulate(name, inputs) and edit self is :state(state) {
     if arguments(inputs, values) is some(row) { catalog.merges[name].add_row(edit state, row) }
   } else if step is :collect(inputs) and edit self is :raw(rows) {
@@ -84,7 +133,11 @@ internal fn Partial.fits(self, step: Step) -> Bool {
   claim result == summary.fits(step, @summary())
 
   match step {
-    :reduce(reduction, _) => self is :reduced(value) and reduction.allows(value)
+    :reduce(reduction, _) => {
+      // Any number can be a sum, so there's no need to put a long one in lowest terms.
+      if reduction == :sum and self is :long_sum(_) { return true }
+      @is_reduced() and reduction.allows(@number())
+    }
     :collect(inputs) => self is :raw(rows) and rows.all(row => row.size == inputs.size)
     else => self is :state(_)
   }
@@ -95,7 +148,7 @@ internal fn Partial.is_empty(self, step: Step, catalog: Catalog) -> Bool {
   claim result == @is_of_no_rows(step, catalog)
 
   match self {
-    :reduced(value) => step is :reduce(reduction, _) and reduction.is_empty(value)
+    :reduced(_) | :long_sum(_) => step is :reduce(reduction, _) and reduction.is_empty(@number())
     :state(state) => if step is :accumulate(name, _) {
       state == catalog.merges[name].empty
     } else {
@@ -120,11 +173,18 @@ internal fn Partial.merge(edit self, step: Step, take other: Partial, catalog: C
     self == :state(catalog.merges[name].combined(mine, theirs))
   }
 
-  match take other {
-    :reduced(theirs) => if step is :reduce(reduction, _) and edit self is :reduced(value) {
+  if step is :reduce(reduction, _) {
+    if edit self is :reduced(value) and other is :reduced(theirs) and not is_long(theirs) {
       value = reduction.merge(value, theirs)
-      return
+    } else {
+      @reduce(reduction, other)
     }
+
+    return
+  }
+
+  match take other {
+    :reduced(_) | :long_sum(_) => {}
     :state(theirs) => if step is :accumulate(name, _) and edit self is :state(state) {
       catalog.merges[name].combine(edit state, theirs)
       return

@@ -52,6 +52,11 @@ pub spec fn Rational.is_whole(self) -> Bool {
   @ratio.top % @ratio.bottom == 0
 }
 
+pub spec fn Rational.whole_part(self) -> Int {
+  opaque
+  @ratio.top / @ratio.bottom
+}
+
 // These say that any form of a fraction can be used to work with it.
 
 pub proof fn forms_compare(a: Ratio, b: Ratio) {
@@ -97,6 +102,12 @@ pub proof fn forms_are_whole(a: Ratio) {
   claim Rational.of(a).is_whole() == (a.top % a.bottom == 0)
 
   stays_whole(Rational.of(a).ratio, a)
+}
+
+pub proof fn integer_is_its_whole_part(whole: Int) {
+  claim integer(whole).whole_part() == whole
+
+  form_is_equal(whole_ratio(whole))
 }
 
 proof fn stays_whole(a: Ratio, b: Ratio) {

@@ -174,7 +174,9 @@ fn Plan.finish_round(self, round: Round, take merged: List<Partial>, edit values
     }
 
     invariant every done in 0..at {
-      if (old merged)[done] is :reduced(number) { values[round.partials[done]] == number }
+      if (old merged)[done].summary() is :reduced(number) {
+        value_at(round.partials[done], values) == number
+      }
     }
 
     invariant every id, _ in partials { round.partials[..at].has(id) }
@@ -184,7 +186,7 @@ fn Plan.finish_round(self, round: Round, take merged: List<Partial>, edit values
     }
 
     id = round.partials[at]
-    if value is :reduced(number) { values[id] = number }
+    if value.is_reduced() { values[id] = value.number() }
     partials.get_or_insert(id, value).sort()
   }
 
