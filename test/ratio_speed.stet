@@ -1,6 +1,9 @@
 // The mean of many ratios is a fraction with tens of thousands of digits. This times rounds that
 // are sent one, each against a round that does less with it, so the machine's speed doesn't matter.
-import shardsplit { Formula, Group, Plan, Table, column, split, whole }
+import json
+import shardsplit {
+  Formula, Group, Number, Plan, Reply, Request, RunError, Table, column, split, whole,
+}
 
 fn ratio() -> Formula { column("x").over(column("y")) }
 fn deviation() -> Formula { ratio().minus(ratio().mean()).absolute() }
@@ -109,6 +112,44 @@ fn sums_keep_up() -> List<Bool> {
   results
 }
 
+// Each request is read once, for all the shards. If `is_changed`, the first has another mean.
+fn through_json(plan: Plan, shards: [Table], is_changed: Bool) -> Number? {
+  names = List<Text>.filled_by(shards.size, at => "server-{at}")
+  plan.run("tuesday", names, request => {
+    message = json.encode(request)
+    asked = json.decode<Request>(message)
+    List.filled_by(shards.size, at => {
+      reply = json.encode(
+        if is_changed and at == 0 {
+          other = json.decode<Request>(message.replace(`"values":["`, `"values":["1`))
+          plan.work(other, names[at], shards[at])
+        } else {
+          plan.work(asked, names[at], shards[at])
+        }
+      )
+
+      if request.round == 1 and reply.size >= 1000 { panic("a count takes {reply.size} bytes") }
+      json.decode<Reply>(reply)
+    })
+  })["above"]
+}
+
+fn replies_keep_up() -> Bool {
+  plan = split([("above", ratio().is_above(ratio().mean()).count_true())])
+  shards = tables(100_000, 1000)
+  in_memory = timed(() => _ = plan.run_on(shards))
+  sent = timed(() => {
+    if through_json(plan, shards, is_changed: false) != Number(32_390) { panic("a wrong count") }
+  })
+
+  _ = through_json(plan, shards, is_changed: true) catch RunError.wrong_reply {
+    return keeps_up("Counting the rows above the mean through JSON", sent, in_memory)
+  }
+
+  panic("a reply to another mean was counted")
+}
+
 fn main() -> u8 {
-  if (deviations_keep_up() + sums_keep_up()).has(false) { 1 } else { 0 }
+  results = [replies_keep_up()] + deviations_keep_up() + sums_keep_up()
+  if results.has(false) { 1 } else { 0 }
 }
