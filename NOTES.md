@@ -1,7 +1,11 @@
 # Notes
 
 ## Open questions
-None.
+1. A reply shouldn't grow with the values that were sent, and I took that to be about what it
+   quotes. Its own partial values can still be long: an exact sum of deviations from a long mean is
+   as long as the mean. With a limit, a shard sends one for each of its groups in the rest, which is
+   75 MB for 990 groups of 20,000 ratios. Should it send just one for the whole rest? That would end
+   the rule that a shard replies for every group that it holds.
 
 ## Rules that must always hold
 1. I get the answer that my formula has on all the rows together, however the rows are divided, and
@@ -14,10 +18,10 @@ None.
    has to be sent back to the shards.
 6. If I declared no way to merge an aggregate, the plan says that it needs raw values, and the
    aggregate is given every one of them.
-7. A reply to some other request is refused, and never counted in my answer. So is one with a
-   partial value that no rows could have: a missing count or sum, or a count that's negative or
-   isn't whole, in any group. So is one from a plan with other keys or another limit, or with a
-   group twice or the wrong number of keys.
+7. A reply to some other request is refused, and never counted in my answer, even if just a value
+   that was sent differs. So is one with a partial value that no rows could have: a missing count or
+   sum, or a count that's negative or isn't whole, in any group. So is one from a plan with other
+   keys or another limit, or with a group twice or the wrong number of keys.
 8. I get an answer only if, in every round, each shard that I listed was counted exactly once, and
    nothing else was, from this run or another. A reply or a batch that covers no shards is refused,
    unless it has no groups and holds just what no rows give.
@@ -39,6 +43,8 @@ None.
     many, the one that's earlier in the usual order is kept first.
 19. A limit adds no round.
 20. A number that's read from text has exactly the value that's written.
+21. A reply never repeats the values that its request sent, so they add nothing to its size, or to
+    the time to write and read it. One that's in the older form, which did, is never counted.
 
 ## Other rules that a user would notice
 - A shard with no rows needn't have the plan's columns. Any other is refused if it lacks a column

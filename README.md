@@ -265,7 +265,7 @@ text, and are compared exactly.
 | `:doubled_shard(name)` | Two replies cover a shard. `merge` refuses that too |
 | `:unlisted_shard(name)` | A reply covers a shard that isn't on the list, or `merge_batches` is given another shard's batch |
 | `:listed_twice(name)` | The list has a name twice. Nothing is asked |
-| `:wrong_reply` | A reply is to another run, round or plan, or has a missing count or sum, or a count that's negative or isn't whole, in any group. Or a group has the wrong number of keys, or with a limit, more rows than an Int can count. Or the reply covers no shards, but has a group or a value that isn't that of no rows |
+| `:wrong_reply` | A reply is to another run, round or plan, or to other values, or has a missing count or sum, or a count that's negative or isn't whole, in any group. Or a group has the wrong number of keys, or with a limit, more rows than an Int can count. Or the reply covers no shards, but has a group or a value that isn't that of no rows |
 | `:wrong_request` | `work` or a merge is given a request from a plan with different steps or keys, or another limit |
 | `:new_group(keys)` | A shard needs a group's value that wasn't sent, or a round has a group that an earlier one didn't |
 | `:lost_group(keys)` | A round that replies by group lacks one that an earlier round had |
@@ -295,12 +295,42 @@ lowest terms. Answers always are.
 
 With keys, also read `keys` and `key_steps`. A round's `sent`, `partials` and `finishing` have one
 value for all the rows, and `sent_by_group`, `partials_by_group` and `finishing_by_group` have one
-for each group. If it `replies_by_group`, a reply has just the groups that its shards hold. It
-quotes the `digest` of the request's `groups`, and leaves those out of its copy of the request.
+for each group. If it `replies_by_group`, a reply has just the groups that its shards hold.
 
 With a `limit`, the first round's partial value `size_step` counts each group's rows. In every
 round, the partial values of the groups that aren't kept are merged, and finished as one group's. A
 request has the rest's values once, under no keys, and an empty list for each group that uses them.
+
+### What a reply quotes
+A reply doesn't repeat the values that were sent, but quotes a digest of them. In Stet, a request's
+are `request.values.numbers`, and a reply's `request` is `request.quote()`. A shard that doesn't use
+this package can make its reply from the request's JSON. Here is a request with groups, and a reply:
+
+```json
+{"run":"tuesday","plan":"f00d","round":1,"values":["1/3",null],
+ "groups":[[[{"text":"/home"}],["15"]]]}
+
+{"request":{"run":"tuesday","plan":"f00d","round":1,
+  "digest":"4ad11d9f820ddbea73547a6b06066b5e6c8b29b7bded136104872bea915f49a5"},
+ "shards":["north"],"partials":[{"reduced":"2"}],
+ "groups":{"digest":"27570c28dae6e00a441cbc8ebdc086837c74b41643bb0626b3097c0c4cf59614",
+  "partials":[[[{"text":"/home"}],[{"reduced":"1"}]]]}}
+```
+
+- `request` has the request's `run`, `plan` and `round`, and the `digest` of its `values`. That's
+  always needed, even if they're `[]`. A reply without it fails to be read, with a `json.Error`.
+- The reply has `groups` just if the round `replies_by_group`, even if the shard has no rows. That
+  has the `digest` of the request's `groups` if it has any, and otherwise has no `digest`.
+- **A digest is the SHA-256, in lowercase hex, of the member's value exactly as `json.encode` wrote
+  it in the request,** from its `[` to its `]`, in UTF-8. Above, those are `["1/3",null]` and
+  `[[[{"text":"/home"}],["15"]]]`. Hash all the groups, and not just the shard's own.
+- If you've parsed the request, write the value again in the same order, with no spaces. Escape only
+  `"`, `\` and the characters below U+0020, as `\"`, `\\`, `\b`, `\t`, `\n`, `\f`, `\r` or else in
+  lowercase as `\u001f`. In Python that's
+  `json.dumps(value, separators=(",", ":"), ensure_ascii=False)`.
+- Partial values are in the order of the round's `partials` and `partials_by_group`. Each is
+  `{"reduced":"7/2"}`, `{"reduced":null}`, `{"state":["1","2"]}` or `{"raw":[["1"],["2"]]}`. A key
+  is `{"number":"7/2"}`, `{"text":"/home"}` or `"missing"`.
 
 ## Speed
 On one core, a mean or a variance of a million whole numbers takes about 0.1 s, and of a million
@@ -309,7 +339,8 @@ Have your `combine` make one pass over its two states, as the demo's does, since
 Checking a round's replies from 10,000 shards takes about a millisecond. A million rows in 100,000
 groups take 2 to 4 s for two rounds, in memory, through JSON or in small batches. Every shard is
 sent every group's values, so with many of both, it's reading the requests that takes the time.
-Keeping ten of those groups takes about 1 s for one round, and 2 to 3 s for two.
+Keeping ten of those groups takes about 1 s for one round, and 2 to 3 s for two. A reply is only as
+long as its own partial values, however long the values that were sent.
 
 These are slower:
 - **Dividing by a column inside an aggregate.** The exact sum gets longer with each new divisor. The
@@ -388,10 +419,10 @@ it's only tested that this compares Numbers by value.
   number of values. They also refuse one that has groups when its round is sent none, or the
   reverse. Without keys, they refuse no other.
 - `merge` refuses replies just if two cover the same shard, or one doesn't fit. A reply doesn't fit
-  if it's to another request, has partial values of the wrong number, kind or width, or has an
-  impossible count or sum, in any group. Nor does one that has a group with the wrong number of
-  keys, has groups when its round doesn't or the reverse, or quotes another digest. Nor does one
-  that covers no shards, unless it has no groups and holds just what no rows give.
+  if it quotes another run, plan, round or digest, has partial values of the wrong number, kind or
+  width, or has an impossible count or sum, in any group. Nor does one that has a group with the
+  wrong number of keys, or has groups when its round doesn't or the reverse. Nor does one that
+  covers no shards, unless it has no groups and holds just what no rows give.
 - `merge_batches` is the same, but refuses another shard's batch in place of a doubled shard.
 - A reply that `work` or a merge gives always fits its request.
 - With keys, `work` fails if the request sends values by group and doesn't list one of the shard's
@@ -438,7 +469,9 @@ it's only tested that this compares Numbers by value.
   that you give them. The proofs start from what they return.
 - That `split` accepts valid formulas, and which error it gives for the others.
 - That plans with different steps, keys, marks or limits have different fingerprints, and that
-  different values for the groups have different digests.
+  different values, for all or for the groups, have different digests. So it's proved that a reply
+  with another digest is refused, and tested that one to other values is (tests/quoting.tests). That
+  also tests that a reply's size doesn't depend on them, and that one can be made from the JSON.
 - That parts which are written the same are shared, that there are no more rounds than needed, and
   that a shard is sent and computes nothing that it doesn't need.
 - That merging stays cheap as partial values grow, and with many shards or groups

@@ -54,7 +54,9 @@ pub type SplitError = plan.SplitError
 pub type Table = table.Table
 pub type TableError = table.TableError
 pub type Request = plan.Request
+pub type Values = plan.Values
 pub type Reply = plan.Reply
+pub type Quote = plan.Quote
 pub type Group = plan.Group
 pub type KeyValue = keys.KeyValue
 pub type GroupValues = plan.GroupValues

@@ -113,7 +113,7 @@ spec fn Plan.is_request_from(self, request: Request, values: [Number?]) -> Bool 
   @could_send(request)
     and values.size == @steps.size
     and every at, id in @rounds[request.round].sent {
-      value_at(at, request.values) == value_at(id, values)
+      value_at(at, request.values.numbers) == value_at(id, values)
     }
 }
 

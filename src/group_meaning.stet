@@ -107,7 +107,7 @@ spec fn Plan.given_for(self, request: Request, keys: Keys) -> Given {
   Given {
     steps: @steps,
     sent: round.sent + round.sent_by_group,
-    values: request.values + request.sent_for(keys),
+    values: request.values.numbers + request.sent_for(keys),
   }
 }
 

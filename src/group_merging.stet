@@ -8,7 +8,7 @@ fn Plan.accepts_groups(self, request: Request, groups: Box<GroupPartials>?) -> B
 
   round = @rounds[request.round]
   given = groups else return not round.replies_by_group
-  if not round.replies_by_group or given.digest != request.digest() { return false }
+  if not round.replies_by_group or given.digest != request.groups_digest() { return false }
   if given.checked == @layout(round) { return true }
   for keys, partials in given.partials {
     if keys.size != @keys.size or not @accepts(round.partials_by_group, partials) { return false }
@@ -110,7 +110,7 @@ spec fn Plan.groups_fit(self, request: Request, groups: Box<GroupPartials>?) -> 
   round = @rounds.get(request.round) else return false
   given = groups else return not round.replies_by_group
   round.replies_by_group
-    and given.digest == request.digest()
+    and given.digest == request.groups_digest()
     and @all_groups_fit(round, given.partials)
 }
 

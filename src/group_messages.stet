@@ -20,7 +20,7 @@ GroupValues is Equal
 pub fn GroupValues.new(take values: Map<Keys, List<Number?>>) -> GroupValues {
   claim identical(result.values, old values)
 
-  digest = codec.hex(sha256.sha256(json.encode(values)))
+  digest = digest_of(json.encode(values))
   GroupValues { values, digest }
 }
 
@@ -74,9 +74,4 @@ pub GroupPartials is StandIn {
   }
 }
 
-// What a reply repeats of its request.
-fn Request.without_groups(self) -> Request {
-  Request { run: @run, plan: @plan, round: @round, values: @values }
-}
-
-fn Request.digest(self) -> Text? { (try @groups).digest }
+fn Request.groups_digest(self) -> Text? { (try @groups).digest }

@@ -111,7 +111,7 @@ fn Plan.request_by_group(
     run: name,
     plan: @fingerprint,
     round: position,
-    values: round.sent.map(id => values[id]),
+    values: Values(round.sent.map(id => values[id])),
   }
 
   if round.sent_by_group.is_empty() { return request }

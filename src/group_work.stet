@@ -45,7 +45,7 @@ fn Plan.work_by_group(self, request: Request, shard: Table) -> (List<Partial>, P
       every done, _ in groups { sent.values.has(done) }
     }
 
-    sent = copy request.values + sent_for(keys, request, round)
+    sent = copy request.values.numbers + sent_for(keys, request, round)
     @load(whole, sent, edit values)
     var partials =
       @work_by_halves(whole, sent, positions, shard, members, 0, members.size, edit values)

@@ -1,5 +1,5 @@
 // A plan: the steps that some formulas need, and the rounds that they run in.
-part coordinating, coverage, describing, limit_answers, limiting, replies, running
+part coordinating, coverage, describing, limit_answers, limiting, quoting, replies, running
 part group_answers, group_meaning, group_merging, group_messages, group_running, group_work
 
 import codec
@@ -191,7 +191,7 @@ pub fn Plan.new(
 
   if limit is some(most) { described.add("limit {most}") }
 
-  fingerprint = codec.hex(sha256.sha256(described))
+  fingerprint = digest_of(described)
   constants = rounds.constant_steps(graph.nodes)
   schedule = rounds.schedule(graph.nodes, has_keys)
   proof rounds.schedule_is_sound(graph.nodes, steps, constants, schedule)

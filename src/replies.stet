@@ -6,7 +6,7 @@ part of plan
 pub spec fn Plan.could_send(self, request: Request) -> Bool {
   request.plan == @fingerprint
     and @rounds.get(request.round) is some(round)
-    and request.values.size == round.sent.size
+    and request.values.numbers.size == round.sent.size
     and (request.groups is none) == (round.sent_by_group.size == 0)
 }
 
@@ -14,13 +14,12 @@ pub spec fn Plan.is_by_group(self, request: Request) -> Bool {
   @rounds.get(request.round) is some(round) and round.replies_by_group
 }
 
-// Whether a reply repeats all of this request but its groups.
+// Whether a reply names this request's run, plan and round, and the digest of its values for all.
 pub spec fn Reply.is_to(self, request: Request) -> Bool {
   @request.run == request.run
     and @request.plan == request.plan
     and @request.round == request.round
-    and @request.values == request.values
-    and @request.groups is none
+    and @request.digest == request.values.digest
 }
 
 const no_groups: PartialsByGroup = Map()
@@ -36,13 +35,14 @@ pub spec fn Plan.lacks_column(self, request: Request, shard: Table) -> Bool {
   }
 }
 
-// Whether a reply has the partial values that these rows should give for its request, in a
-// round that doesn't reply by group.
-pub spec fn Plan.is_reply_for(self, reply: Reply, rows: [Row]) -> Bool {
-  @rounds.get(reply.request.round) is some(round)
+// Whether a reply is to this request, and has the partial values that these rows should give for
+// it, in a round that doesn't reply by group.
+pub spec fn Plan.is_reply_for(self, request: Request, reply: Reply, rows: [Row]) -> Bool {
+  reply.is_to(request)
+    and @rounds.get(request.round) is some(round)
     and reply.groups is none
     and @is_accounted_for(reply)
-    and are_partials_of(@given(reply.request), round.partials, reply.partials, rows)
+    and are_partials_of(@given(request), round.partials, reply.partials, rows)
 }
 
 // Whether a reply can be counted toward this request.
@@ -72,7 +72,7 @@ spec fn Plan.given(self, request: Request) -> Given {
   Given {
     steps: @steps,
     sent: if @rounds.get(request.round) is some(round) { round.sent } else { [] },
-    values: request.values,
+    values: request.values.numbers,
   }
 }
 
@@ -219,7 +219,7 @@ pub spec fn Plan.are_replies_for(
   groups: [[Row]],
 ) -> Bool {
   replies.size == groups.size
-    and every at, reply in replies { reply.is_to(request) and @is_reply_for(reply, groups[at]) }
+    and every at, reply in replies { @is_reply_for(request, reply, groups[at]) }
 }
 
 pub spec fn joined(groups: [[Row]]) -> [Row] {
@@ -235,14 +235,17 @@ pub proof fn merging_joins_rows(plan: Plan, request: Request, replies: [Reply], 
     not plan.is_by_group(request),
     plan.are_replies_for(request, replies, groups)
   claim if plan.merge(request, replies) fails { not has_no_double(replies) }
-  claim if plan.merge(request, replies) returns merged { plan.is_reply_for(merged, joined(groups)) }
+  claim if plan.merge(request, replies) returns merged {
+    plan.is_reply_for(request, merged, joined(groups))
+  }
+
   claim every name: Text {
     if plan.merge_batches(request, name, replies) fails { not are_from(name, replies) }
   }
 
   claim every name: Text {
     if plan.merge_batches(request, name, replies) returns merged {
-      plan.is_reply_for(merged, joined(groups))
+      plan.is_reply_for(request, merged, joined(groups))
     }
   }
 

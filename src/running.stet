@@ -10,16 +10,14 @@ pub data Request is Json {
   plan: Text,
   // A position in the plan's rounds.
   round: Size,
-  // The values of that round's `sent` steps.
-  values: List<Number?>,
+  values: Values,
   // Each group's values, if the round has `sent_by_group` steps.
   groups: Frozen<GroupValues>? = none,
 }
 
 // The partial values of some rows, which may be one shard's, a batch of those, or many shards'.
 pub data Reply is Json {
-  // The request, without its `groups`.
-  request: Request,
+  request: Quote,
   // The names of the shards that the rows came from. JSON that has a name twice can't be read.
   shards: Set<Text>,
   partials: List<Partial>,
@@ -97,7 +95,7 @@ pub fn Plan.run<E>(
       run: name,
       plan: @fingerprint,
       round: position,
-      values: round.sent.map(id => values[id]),
+      values: Values(round.sent.map(id => values[id])),
     }
 
     _ = @conclude_round(request, listed, ask(request), edit values)
@@ -262,7 +260,10 @@ pub fn Plan.run_on(self, shards: [Table]) -> Map<Text, Number?> fails RunError {
 
 fn Plan.work_on_all(self, request: Request, shards: [Table]) -> Reply fails RunError {
   claim if succeeds { @fits(request, result) and result.shards.keys() == [""] }
-  claim if succeeds and not @is_by_group(request) { @is_reply_for(result, rows_of(shards)) }
+  claim if succeeds and not @is_by_group(request) {
+    @is_reply_for(request, result, rows_of(shards))
+  }
+
   claim every keys: Keys, all: AllRows {
     if succeeds and is_permutation(@rows_with(keys, shards), all.rows) {
       @covers_group(request, [result], keys, all.rows)
@@ -297,7 +298,10 @@ fn Plan.work_on_all(self, request: Request, shards: [Table]) -> Reply fails RunE
 pub fn Plan.work(self, request: Request, name: Str, shard: Table) -> Reply fails RunError {
   claim if request.plan != @fingerprint { fails }
   claim if succeeds { result.is_to(request) and result.shards.keys() == [name] }
-  claim if succeeds and not @is_by_group(request) { @is_reply_for(result, shard.named_rows()) }
+  claim if succeeds and not @is_by_group(request) {
+    @is_reply_for(request, result, shard.named_rows())
+  }
+
   claim if succeeds and @is_by_group(request) {
     @fits(request, result) and @is_labeled(shard) and every keys: Keys {
       @has_group_for(request, result.by_group(), keys, @rows_in(keys, shard))
@@ -325,16 +329,24 @@ pub fn Plan.work(self, request: Request, name: Str, shard: Table) -> Reply fails
 
   if round.replies_by_group {
     (partials, by_group) = @work_by_group(request, shard)
-    groups = Box.of(GroupPartials(request.digest(), by_group))
-    return Reply { request: request.without_groups(), shards, partials, groups }
+    groups = Box.of(GroupPartials(request.groups_digest(), by_group))
+    return Reply { request: request.quote(), shards, partials, groups }
   }
 
   var values = @constant_values()
-  @load(round, request.values, edit values)
+  @load(round, request.values.numbers, edit values)
   positions = round.per_row.map(id => column_position(@steps[id], shard))
-  partials =
-    @work_by_halves(round, request.values, positions, shard, none, 0, shard.rows.size, edit values)
-  Reply { request, shards, partials }
+  partials = @work_by_halves(
+    round,
+    request.values.numbers,
+    positions,
+    shard,
+    none,
+    0,
+    shard.rows.size,
+    edit values,
+  )
+  Reply { request: request.quote(), shards, partials }
 }
 
 // The reply for no rows.
@@ -352,9 +364,9 @@ fn Plan.empty_reply(self, request: Request, take shards: Set<Text>) -> Reply {
     summary.rows_fit(@steps[id], [])
   }
 
-  var reply = Reply { request: request.without_groups(), shards, partials: @empty_partials(round) }
+  var reply = Reply { request: request.quote(), shards, partials: @empty_partials(round) }
   if round.replies_by_group {
-    reply.groups = Box.of(GroupPartials(request.digest(), Map()))
+    reply.groups = Box.of(GroupPartials(request.groups_digest(), Map()))
   }
 
   reply
@@ -552,9 +564,9 @@ fn Plan.refuse_wrong(self, request: Request, replies: [Reply]) fails RunError {
   }
 
   round = @round_of(request)
-  repeated = request.without_groups()
+  quote = request.quote()
   for reply in replies {
-    if reply.request != repeated
+    if reply.request != quote
         or not @accepts(round.partials, reply.partials)
         or not @accepts_groups(request, reply.groups)
         or (reply.shards.is_empty() and not @holds_nothing(round, reply)) {
@@ -607,7 +619,7 @@ fn Plan.merge_values(
   }
 
   var merged = Reply {
-    request: request.without_groups(),
+    request: request.quote(),
     shards,
     partials: @merge_by_halves(round.partials, partials),
   }
@@ -615,8 +627,11 @@ fn Plan.merge_values(
   if round.replies_by_group {
     prove identical(by_group, groups_in(old replies))
     groups = @merge_groups(round, by_group)
-    merged.groups =
-      Box.of(GroupPartials { digest: request.digest(), partials: groups, checked: @layout(round) })
+    merged.groups = Box.of(GroupPartials {
+      digest: request.groups_digest(),
+      partials: groups,
+      checked: @layout(round),
+    })
   }
 
   merged
@@ -679,7 +694,10 @@ fn Plan.round_of(self, request: Request) -> read Round fails RunError {
   }
 
   round = @rounds.get(request.round) else fail :wrong_request
-  if request.plan != @fingerprint or request.values.size != round.sent.size { fail :wrong_request }
+  if request.plan != @fingerprint or request.values.numbers.size != round.sent.size {
+    fail :wrong_request
+  }
+
   if (request.groups is none) != round.sent_by_group.is_empty() { fail :wrong_request }
   round
 }

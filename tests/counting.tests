@@ -1,6 +1,6 @@
 // Every round has to count each listed shard exactly once, and nothing else.
 import json
-import shardsplit { Number, Plan, Reply, Request, split, whole }
+import shardsplit { Number, Plan, Reply, Request, Values, split, whole }
 import ./helpers { rows_above_mean, shard, shown, x }
 
 const listed: List<Text> = ["a", "b", "c", "d"]
@@ -25,7 +25,7 @@ fn replies(plan: Plan, request: Request, names: [Str]) -> List<Reply> {
 }
 
 fn first_request(plan: Plan) -> Request {
-  Request { run: "tuesday", plan: plan.fingerprint, round: 0, values: [] }
+  Request { run: "tuesday", plan: plan.fingerprint, round: 0, values: Values([]) }
 }
 
 // Merges these shards' replies, and sends the result through JSON.

@@ -44,7 +44,7 @@ fn merge_with(
 
   var replies = ["a", "c"].map(name => plan.work(request, name, table_of(visits_on(name))))
   odd = Reply {
-    request,
+    request: request.quote(),
     shards: Set.of(["b"]),
     partials: [],
     groups: Box.of(GroupPartials(none, groups)),
@@ -118,7 +118,7 @@ test "groups that one plan has merged are still checked by another, and after JS
   merged = sums.merge(request, [sums.work(request, "a", table_of([("/home", -1)]))])
   other = each(counts, split([("a", ms().sum())], keys: [ms(), ms()]))
   expect other.merge(first_request(other), [
-    Reply { ..merged, request: first_request(other) },
+    Reply { ..merged, request: first_request(other).quote() },
   ]) fails :wrong_reply
 
   message = json.encode(merged)

@@ -71,7 +71,7 @@ fn last_request(plan: Plan) -> Request {
 
 test "a mean is sent back for each group, and an overall one just once" {
   own = last_request(by_route(rows_above(ms().mean())))
-  expect own.values.is_empty()
+  expect own.values.numbers.is_empty()
     and own.groups is some(groups)
     and groups.values == Map.of_pairs([
       ([KeyValue.text("/cart")], [some(Number(200))]),
@@ -81,7 +81,7 @@ test "a mean is sent back for each group, and an overall one just once" {
     ])
 
   overall = last_request(by_route(rows_above(ms().mean().overall())))
-  expect overall.values == [Number.fraction(280, 3)] and overall.groups is none
+  expect overall.values.numbers == [Number.fraction(280, 3)] and overall.groups is none
 }
 
 test "the user's own aggregates work by group" {

@@ -19,7 +19,11 @@ fn append(edit state: List<Number>, other: [Number]) {
 }
 
 fn reply_of(request: Request, rows: u16) -> Reply {
-  Reply { request, shards: Set.of(["a"]), partials: [:state([Number(rows), Number(0)])] }
+  Reply {
+    request: request.quote(),
+    shards: Set.of(["a"]),
+    partials: [:state([Number(rows), Number(0)])],
+  }
 }
 
 // Starts from a total of so many rows, and merges each group of batches into it by one call.

@@ -1,5 +1,5 @@
 import json
-import shardsplit { Formula, Number, Reply, Request, column, split, whole }
+import shardsplit { Formula, Number, Reply, Request, Values, column, split, whole }
 import ./examples { distinct, median, second_largest }
 import ./helpers { shard, x }
 
@@ -8,15 +8,17 @@ test "numbers travel as text, so that no JSON reader rounds them" {
     run: "tuesday",
     plan: "f00d",
     round: 1,
-    values: [Number.fraction(1, 3), none],
+    values: Values([Number.fraction(1, 3), none]),
   }
 
+  expect json.encode(request) == `{"run":"tuesday","plan":"f00d","round":1,"values":["1/3",null]}`
   expect json.encode(Reply {
-    request,
+    request: request.quote(),
     shards: Set.of(["a"]),
     partials: [:reduced(Number(Int.max_value()))],
   })
-    == `{"request":{"run":"tuesday","plan":"f00d","round":1,"values":["1/3",null]},`
+    == `{"request":{"run":"tuesday","plan":"f00d","round":1,`
+      + `"digest":"4ad11d9f820ddbea73547a6b06066b5e6c8b29b7bded136104872bea915f49a5"},`
       + `"shards":["a"],"partials":[{"reduced":"9223372036854775807"}]}`
 }
 
@@ -31,7 +33,7 @@ test "a shard that was given other formulas refuses, though its replies would ha
   ]) fails :wrong_request
 
   stray = theirs.work(
-    Request { run: "tuesday", plan: theirs.fingerprint, round: 0, values: [] },
+    Request { run: "tuesday", plan: theirs.fingerprint, round: 0, values: Values([]) },
     "a",
     shard([]),
   )

@@ -1,4 +1,6 @@
-import shardsplit { Aggregate, Merge, Number, Partial, Reply, Request, Table, column, split, whole }
+import shardsplit {
+  Aggregate, Merge, Number, Partial, Reply, Request, Table, Values, column, split, whole,
+}
 import ./examples { distinct, earliest, median, product, second_largest, volume }
 import ./helpers { shard, shown, x }
 
@@ -31,10 +33,10 @@ test "two aggregates share one copy of the raw values, which has every row" {
 
 test "a partial value of the wrong shape is refused" {
   plan = split([("a", each(median(), distinct()).of([x()]))], examples.all())
-  request = Request { run: "tuesday", plan: plan.fingerprint, round: 0, values: [] }
+  request = Request { run: "tuesday", plan: plan.fingerprint, round: 0, values: Values([]) }
   partial: Partial = each(:raw([[]]), :reduced(Number(1)))
   expect plan.merge(request, [
-    Reply { request, shards: Set.of(["a"]), partials: [partial] },
+    Reply { request: request.quote(), shards: Set.of(["a"]), partials: [partial] },
   ]) fails :wrong_reply
 }
 

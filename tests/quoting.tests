@@ -1,8 +1,10 @@
 // A reply says which request it answers, without repeating the values that were sent.
+import codec
 import json
 import random { Rng }
-import shardsplit { Formula, Plan, Reply, Request, split }
-import ./routes { ms, route, rows_above, table_of }
+import sha256
+import shardsplit { Formula, KeyValue, Number, Partial, Plan, Reply, Request, Round, split }
+import ./routes { by_route, first_request, ms, route, rows_above, second_request, table_of }
 
 // The second round is sent two values for all the rows, and with a key, two for each group too.
 fn counting_plan(has_key: Bool) -> Plan {
@@ -73,4 +75,61 @@ test "a reply is accepted just if its request sent the same values" (seed: u64, 
     expect plan.merge(request, [reply]) fails :wrong_reply
     expect plan.merge_batches(request, "a", [reply]) fails :wrong_reply
   }
+}
+
+test "a reply that repeats the values, as replies once did, can't be read" {
+  plan = counting_plan(each(false, true))
+  request = each(first_request(plan), request_with(plan, List<Text?>.filled(6, "1")))
+  message = json.encode(reply_to(plan, request))
+  values = each("[]", `["1","1"]`, `["2","1"]`)
+  old_form = message.replace(`"digest":"` + request.values.digest + `"`, `"values":` + values)
+  expect json.decode<Reply>(old_form) fails json.Error { .. }
+}
+
+fn digest_in(message: Str, member: Str) -> Text {
+  json.quote(codec.hex(sha256.sha256(json.parse(message).at(member).json())))
+}
+
+// Follows README.md, and calls nothing in the package. Every partial value is a count of 0.
+fn foreign_reply(message: Str, round: Round) -> Text {
+  request = json.parse(message)
+  var reply = `{"request":{`
+  for name in ["run", "plan", "round"] { reply.add("\"{name}\":{request.at(name).json()},") }
+  reply.add(`"digest":` + digest_in(message, "values") + `},"shards":["a"]`)
+
+  reply.add(`,"partials":` + zeros(round.partials.size))
+  if round.replies_by_group {
+    reply.add(`,"groups":{"digest":` + digest_in(message, "groups"))
+    reply.add(`,"partials":[[[{"text":"/home"}],` + zeros(round.partials_by_group.size) + "]]\}")
+  }
+
+  reply + "\}"
+}
+
+fn zeros(count: Size) -> Text { "[" + List.filled(count, `{"reduced":"0"}`).join(",") + "]" }
+
+test "a shard can make its reply from the request's JSON alone" (seed: u64, has_key: Bool) {
+  var rng = random.new(seed)
+  plan = counting_plan(has_key)
+  request = request_with(plan, random_values(edit rng))
+  reply = json.decode<Reply>(foreign_reply(json.encode(request), plan.rounds[1]))
+  expect reply == reply_to(plan, request)
+}
+
+test "a key's text is written for the digest just as README.md says" {
+  request = second_request(by_route(rows_above(ms().mean())), [
+    "\"\\/\u{8}\t\n\u{c}\r\u{1f}\u{7f}\u{e9}\u{2028}",
+  ])
+  groups = `[[[{"text":"\"\\/\b\t\n\f\r\u001f` + "\u{7f}\u{e9}\u{2028}" + `"}],["15"]]]`
+  expect json.encode(request).ends_with(`"groups":` + groups + "\}")
+  expect request.groups?.digest == codec.hex(sha256.sha256(groups))
+}
+
+test "so are the other kinds of key and of partial value" {
+  keys: List<KeyValue> = [:number(Number(7)), :missing]
+  expect json.encode(keys) == `[{"number":"7"},"missing"]`
+
+  partials: List<Partial> = [:reduced(none), :state([Number(1)]), :raw([[Number(1)], [Number(2)]])]
+  reply = Reply { request: first_request(counting_plan(false)).quote(), shards: Set(), partials }
+  expect json.encode(reply).ends_with(`[{"reduced":null},{"state":["1"]},{"raw":[["1"],["2"]]}]}`)
 }

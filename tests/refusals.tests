@@ -1,17 +1,21 @@
 // Each refusal is tried from both sides, and with what it should accept.
-import shardsplit { Number, Partial, Plan, Reply, Request, Table, split }
+import shardsplit { Number, Partial, Plan, Reply, Request, Table, Values, split }
 import ./examples { distinct, earliest, median }
 import ./helpers { rows_above_mean, shard, x }
 
 fn first_request(plan: Plan) -> Request {
-  Request { run: "tuesday", plan: plan.fingerprint, round: 0, values: [] }
+  Request { run: "tuesday", plan: plan.fingerprint, round: 0, values: Values([]) }
 }
 
 // Merges a reply that has these partial values, between two good ones.
 fn merge_with(plan: Plan, take partials: List<Partial>) -> Reply {
   request = first_request(plan)
   (first, last) = (plan.work(request, "a", shard([1])), plan.work(request, "c", shard([1])))
-  plan.merge(request, [first, Reply { request, shards: Set.of(["b"]), partials }, last])
+  plan.merge(request, [
+    first,
+    Reply { request: request.quote(), shards: Set.of(["b"]), partials },
+    last,
+  ])
 }
 
 test "a reply has to have as many partial values as its round" {
@@ -28,7 +32,7 @@ test "a request has to have as many values as its round is sent" {
     run: "tuesday",
     plan: plan.fingerprint,
     round,
-    values: List.filled(size, some(Number(1))),
+    values: Values(List.filled(size, some(Number(1)))),
   }
 
   // The first round is sent nothing, and the second is sent the mean.
@@ -114,6 +118,10 @@ test "a run whose only reply is impossible has no answer" {
   plan = split([("mean", x().mean())])
   (count, sum) = each<(Number?, Number?)>((Number(2), none), (Number(-2), Number(6)))
   expect plan.run("tuesday", ["a"], request => [
-    Reply { request, shards: Set.of(["a"]), partials: [:reduced(count), :reduced(sum)] },
+    Reply {
+      request: request.quote(),
+      shards: Set.of(["a"]),
+      partials: [:reduced(count), :reduced(sum)],
+    },
   ]) fails :wrong_reply
 }

@@ -1,5 +1,5 @@
 // Three shards of response times, by route.
-import shardsplit { Formula, GroupValues, Number, Plan, Request, Table, column, split }
+import shardsplit { Formula, GroupValues, Number, Plan, Request, Table, Values, column, split }
 import ./examples
 
 pub fn route() -> Formula { column("route") }
@@ -36,7 +36,7 @@ pub fn table_of(visits: [Visit]) -> Table {
 pub fn shards() -> List<Table> { names.map(name => table_of(visits_on(name))) }
 
 pub fn first_request(plan: Plan) -> Request {
-  Request { run: "tuesday", plan: plan.fingerprint, round: 0, values: [] }
+  Request { run: "tuesday", plan: plan.fingerprint, round: 0, values: Values([]) }
 }
 
 // Sends each of these routes the values in `sent`.

@@ -1,4 +1,4 @@
-import shardsplit { Number, Plan, Reply, Request, Table, row_count, split }
+import shardsplit { Number, Plan, Reply, Request, Table, Values, row_count, split }
 import ./helpers { rows_above_mean, shard, shown, x }
 
 fn summary() -> Plan {
@@ -55,7 +55,7 @@ test "rows that have no columns are still counted" {
 }
 
 fn request_for(round: Size, take values: List<Number?>) -> Request {
-  Request { run: "tuesday", plan: summary().fingerprint, round, values }
+  Request { run: "tuesday", plan: summary().fingerprint, round, values: Values(values) }
 }
 
 test "a reply to another request is refused" {
@@ -64,7 +64,7 @@ test "a reply to another request is refused" {
   other = each(request_for(round: 0, values: []), request_for(round: 1, values: [Number(6)]))
   expect plan.merge(request, [plan.work(other, "a", shard([1]))]) fails :wrong_reply
   expect plan.merge(request, [
-    Reply { request, shards: Set.of(["a"]), partials: [] },
+    Reply { request: request.quote(), shards: Set.of(["a"]), partials: [] },
   ]) fails :wrong_reply
 }
 
