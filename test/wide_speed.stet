@@ -1,0 +1,53 @@
+// Times wide tables against as many cells in narrower ones, so the machine's speed doesn't matter.
+import shardsplit { Formula, Number, Table, column, split }
+
+fn names(column_count: Size) -> List<Text> {
+  List.filled_by(column_count, at => "ENSG{at.zero_pad(11)}")
+}
+
+fn cell(row: Size, position: Size) -> Int { (31 * row + 17 * position) % 1000 }
+
+// Each table holds consecutive rows, and every second one has its columns in reverse order.
+fn tables(columns: [Text], shard_count: Size, rows_in_each: Size) -> List<Table> {
+  List.filled_by(shard_count, shard => {
+    var order = List<Size>.filled_by(columns.size, at => at)
+    if shard % 2 == 1 { order.reverse() }
+    rows =
+      List.filled_by(rows_in_each, row => order.map(at => cell(shard * rows_in_each + row, at)))
+    Table.of_ints(order.map(at => columns[at][..]), rows)
+  })
+}
+
+fn keeps_up(name: Str, wide: Duration, narrow: Duration) -> Bool {
+  Console.print("{name} took {wide}, against {narrow}")
+
+  // A wide table fits less well in the processor's caches, and the machine may be busy.
+  wide <= narrow * 10 + 2s
+}
+
+fn means(columns: [Text]) -> List<(Str, Formula)> {
+  columns.map(name => (name[..], column(name).mean()))
+}
+
+fn time_of_means(column_count: Size, row_count: Size) -> Duration {
+  columns = names(column_count)
+  shards = tables(columns, 100, row_count / 100)
+  start = Clock.monotonic()
+  answers = split(means(columns)).run_on(shards)
+  time = Clock.monotonic() - start
+  for at, name in columns {
+    total = List.filled_by(row_count, row => cell(row, at)).sum()
+    if answers[name] != Number.fraction(total, row_count) { panic("a column's mean is wrong") }
+  }
+
+  is_right = row_count != 200
+    or (answers[columns[0]] == Number.fraction(979, 2)
+      and answers[columns[column_count - 1]] == Number.fraction(985, 2))
+  if not is_right { panic("the first or the last mean is wrong") }
+  time
+}
+
+fn main() -> u8 {
+  results = [keeps_up("60,000 means", time_of_means(60_000, 200), time_of_means(6000, 2000))]
+  if results.has(false) { 1 } else { 0 }
+}
