@@ -1,5 +1,6 @@
 // Times wide tables against as many cells in narrower ones, so the machine's speed doesn't matter.
-import shardsplit { Formula, Number, Table, column, split }
+import random
+import shardsplit { Formula, Number, Table, column, split, whole }
 
 fn names(column_count: Size) -> List<Text> {
   List.filled_by(column_count, at => "ENSG{at.zero_pad(11)}")
@@ -47,7 +48,52 @@ fn time_of_means(column_count: Size, row_count: Size) -> Duration {
   time
 }
 
+// Each has one row, and its own order of columns. The first half of the names are numbers, and the
+// others are text.
+fn shuffled_tables(columns: [Text], shard_count: Size) -> List<Table> {
+  var rng = random.new(1), order = columns.map(name => name[..])
+  half = columns.size / 2
+  List.filled_by(shard_count, _ => {
+    rng.shuffle(edit order[..half])
+    rng.shuffle(edit order[half..])
+    var table = Table(order[..half], text_columns: order[half..])
+    table.add_row(List.filled(half, some(Number(1))), texts: List<Text?>.filled(half, "a"))
+    table
+  })
+}
+
+// Wherever a plan names a column, finding it mustn't take longer in a wider table.
+type Use = aggregate | aggregate_by_group | number_key | text_key | computed_key
+
+fn time_of(use: Use, column_count: Size) -> Duration {
+  columns = names(column_count)
+  (numbers, texts) = (columns[..column_count / 2], columns[column_count / 2..])
+  plan = match use {
+    :aggregate => split(means(numbers))
+    :aggregate_by_group => split(means(numbers), keys: [whole(0)])
+    :number_key => split([], keys: numbers.map(name => column(name)))
+    :text_key => split([], keys: texts.map(name => column(name)))
+    :computed_key => split([], keys: numbers.map(name => column(name).negated()))
+  }
+
+  shards = shuffled_tables(columns, 2_000_000 / column_count)
+  start = Clock.monotonic()
+  if use == :aggregate {
+    _ = plan.run_on(shards)
+  } else if plan.run_by_group_on(shards).size != 1 {
+    panic("the rows are all in one group")
+  }
+
+  Clock.monotonic() - start
+}
+
 fn main() -> u8 {
-  results = [keeps_up("60,000 means", time_of_means(60_000, 200), time_of_means(6000, 2000))]
+  var results: List<Bool> = [
+    keeps_up("60,000 means", time_of_means(60_000, 200), time_of_means(6000, 2000)),
+  ]
+  for use in Use.all {
+    results.push(keeps_up("Columns for each {use.name}", time_of(use, 40_000), time_of(use, 400)))
+  }
+
   if results.has(false) { 1 } else { 0 }
 }
