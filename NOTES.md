@@ -45,6 +45,7 @@
 20. A number that's read from text has exactly the value that's written.
 21. A reply never repeats the values that its request sent, so they add nothing to its size, or to
     the time to write and read it. One that's in the older form, which did, is never counted.
+22. Finding a column doesn't take longer in a wider table, whatever order its columns are in.
 
 ## Other rules that a user would notice
 - A shard with no rows needn't have the plan's columns. Any other is refused if it lacks a column

@@ -340,7 +340,8 @@ Checking a round's replies from 10,000 shards takes about a millisecond. A milli
 groups take 2 to 4 s for two rounds, in memory, through JSON or in small batches. Every shard is
 sent every group's values, so with many of both, it's reading the requests that takes the time.
 Keeping ten of those groups takes about 1 s for one round, and 2 to 3 s for two. A reply is only as
-long as its own partial values, however long the values that were sent.
+long as its own partial values, however long the values that were sent. The means of 60,000 columns,
+for 200 rows on 100 shards, take about 2 s, whatever order each shard has its columns in.
 
 These are slower:
 - **Dividing by a column inside an aggregate.** The exact sum gets longer with each new divisor. The
@@ -475,7 +476,8 @@ it's only tested that this compares Numbers by value.
 - That parts which are written the same are shared, that there are no more rounds than needed, and
   that a shard is sent and computes nothing that it doesn't need.
 - That merging stays cheap as partial values grow, and with many shards or groups
-  (tests/merging_cost.tests, and the scripts in test/). Those also time sums of long fractions.
+  (tests/merging_cost.tests, and the scripts in test/). Those also time sums of long fractions,
+  and wide tables.
 - That a Number is in lowest terms, so that `==` compares values, and its conversions. Reading one
   from text is compared with a second reader (tests/reading.tests).
 - The formula methods on missing values (tests/methods.tests), `merge.check`, `Table.of_ints`, the

@@ -109,8 +109,8 @@ fn Plan.key_source(self, id: StepId, shard: Table) -> KeySource fails RunError {
   claim if succeeds { is_source(result, id, @steps[id], shard) }
 
   :column(name) = @steps[id] else return :computed(id)
-  if shard.text_columns.find(name) is some(column) { return :texts(column) }
-  :numbers(shard.columns.find(name) else fail :missing_column(name))
+  if shard.find_text_column(name) is some(column) { return :texts(column) }
+  :numbers(shard.find_column(name) else fail :missing_column(name))
 }
 
 fn Plan.keys_of_rows(self, shard: Table) -> List<Keys> fails RunError {

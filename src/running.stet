@@ -732,8 +732,8 @@ fn column_position(step: Step, shard: Table) -> Size? fails RunError {
   }
 
   :column(name) = step else return none
-  if shard.text_columns.has(name) { fail :text_column(name) }
-  some(shard.columns.find(name) else fail :missing_column(name))
+  if shard.find_text_column(name) is not none { fail :text_column(name) }
+  some(shard.find_column(name) else fail :missing_column(name))
 }
 
 fn computed(step: Step, values: [Number?]) -> Number? {

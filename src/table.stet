@@ -9,10 +9,22 @@ pub type Table {
   // The columns of text, and each one's values for the rows. Text can only be a key.
   pub readonly text_columns: List<Text>,
   pub readonly texts: List<List<Text?>>,
+  // A wide table has its names again, so that one can be found without going through the others.
+  index: Frozen<Index>?,
 }
+  claim if @index is some(index) {
+    index.names.keys() == @columns and index.text_names.keys() == @text_columns
+  }
   claim every row in @rows { row.size == @columns.size }
   claim @texts.size == @text_columns.size and every values in @texts { values.size == @rows.size }
   claim every name in @text_columns { not @columns.has(name) }
+
+Table is Equal
+
+data Index { names: Set<Text>, text_names: Set<Text> }
+
+// With up to this many columns, it's quicker to go through them.
+const narrow_width = 16
 
 // The rows, for use in claims.
 pub spec fn Table.named_rows(self) -> [Row] {
@@ -64,10 +76,12 @@ pub fn Table.new(columns: [Str], text_columns: [Str] = []) -> Table fails TableE
     if names.has(name) { fail :repeated_column(name) }
   }
 
+  is_wide = columns.size + text_columns.size > narrow_width
   Table {
     columns: names.keys(),
     text_columns: text_names.keys(),
     texts: List.filled(text_columns.size, []),
+    index: if is_wide { Frozen.of(Index { names, text_names }) } else { none },
   }
 }
 
@@ -84,6 +98,18 @@ fn distinct_names(columns: [Str]) -> Set<Text> fails TableError {
   }
 
   names
+}
+
+internal fn Table.find_column(self, name: Text) -> Size? {
+  claim result == @columns.find(name)
+
+  if @index is some(index) { index.names.position(name) } else { @columns.find(name) }
+}
+
+internal fn Table.find_text_column(self, name: Text) -> Size? {
+  claim result == @text_columns.find(name)
+
+  if @index is some(index) { index.text_names.position(name) } else { @text_columns.find(name) }
 }
 
 // Makes a table of whole numbers, none of which is missing.

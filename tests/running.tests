@@ -1,4 +1,4 @@
-import shardsplit { Number, Plan, Reply, Request, Table, Values, row_count, split }
+import shardsplit { Number, Plan, Reply, Request, Table, Values, column, row_count, split }
 import ./helpers { rows_above_mean, shard, shown, x }
 
 fn summary() -> Plan {
@@ -81,3 +81,24 @@ test "the caller's own failure ends the run" {
 
 expect Table(["x", "x"]) fails :repeated_column("x")
 expect Table.of_ints(["x"], [[1, 2]]) fails :wrong_width(2, 1)
+
+test "tables are equal just if their columns, in order, and their rows are" {
+  table = Table.of_ints(["x", "y"], [[1, 1]])
+  expect table == Table.of_ints(["x", "y"], [[1, 1]])
+  expect table != each(Table.of_ints(["y", "x"], [[1, 1]]), Table.of_ints(["x", "y"], [[1, 2]]))
+}
+
+test "a table of any width finds its columns, and refuses those that are text or aren't there" {
+  numbers = List<Text>.filled_by(each(1, 15, 16, 100), at => "n{at}")
+  var table = Table(numbers.map(name => name[..]), text_columns: ["t"])
+  table.add_row(List.filled_by(numbers.size, at => some(Number(at))), texts: ["a"])
+  for at, name in numbers {
+    expect split([("a", column(name).sum())]).run_on([table])["a"] == Number(at)
+    groups = split([], keys: [column("t"), column(name)]).run_by_group_on([table])
+    expect groups[0].keys == [:text("a"), :number(Number(at))]
+  }
+
+  expect split([("a", column("t").sum())]).run_on([table]) fails :text_column("t")
+  expect split([("a", x().sum())]).run_on([table]) fails :missing_column("x")
+  expect split([], keys: [x()]).run_by_group_on([table]) fails :missing_column("x")
+}
