@@ -28,6 +28,16 @@ pub spec fn Plan.covers(self, request: Request, replies: [Reply], rows: [Row]) -
   }
 }
 
+proof fn one_reply_covers(plan: Plan, request: Request, reply: Reply, rows: [Row]) {
+  require plan.is_reply_for(request, reply, rows)
+  claim every all: AllRows {
+    if is_permutation(rows, all.rows) { plan.covers(request, [reply], all.rows) }
+  }
+
+  division = Division { groups: [rows] }
+  prove plan.are_replies_for(request, [reply], division.groups) and joined(division.groups) == rows
+}
+
 // Whether the replies covered these rows in each round that has been concluded.
 pub spec fn Plan.has_covered(self, rows: [Row]) -> Bool {
   every Plan.conclude_round(_, request, _, replies, _) returned _ {

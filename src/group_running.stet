@@ -107,13 +107,7 @@ fn Plan.request_by_group(
   claim if result.groups is some(sent) { are_sent(@rounds[position], groups, rest, sent.values) }
 
   round = @rounds[position]
-  var request = Request {
-    run: name,
-    plan: @fingerprint,
-    round: position,
-    values: Values(round.sent.map(id => values[id])),
-  }
-
+  var request = @request(name, position, values)
   if round.sent_by_group.is_empty() { return request }
   request.groups = Frozen.of(GroupValues(values_to_send(round, groups, rest)))
   request

@@ -85,23 +85,23 @@ pub fn Plan.run<E>(
   if not @keys.is_empty() { fail :has_keys }
   var values = @constant_values()
   proof constants_are_right(self, values)
-  for position, round in @rounds {
+  for position in 0..@rounds.size {
     invariant values.size == @steps.size
     invariant every all: AllRows {
       if @has_covered(all.rows) { @is_right_after(position, values, all.rows) }
     }
 
-    request = Request {
-      run: name,
-      plan: @fingerprint,
-      round: position,
-      values: Values(round.sent.map(id => values[id])),
-    }
-
+    request = @request(name, position, values)
     _ = @conclude_round(request, listed, ask(request), edit values)
   }
 
   @answers(values)
+}
+
+// Returns a round's request, apart from any values for the groups.
+fn Plan.request(self, name: Str, position: Size, values: [Number?]) -> Request {
+  sent = @rounds[position].sent.map(id => values[id])
+  Request { run: name, plan: @fingerprint, round: position, values: Values(sent) }
 }
 
 // Merges a round's replies, and fills the slots of the steps that were waiting for them. Returns
@@ -239,23 +239,33 @@ fn Plan.answers(self, values: [Number?]) -> Map<Text, Number?> {
 }
 
 // Runs the plan on shards that are all in this program's memory. No reply can go astray there, so
-// they need no names of their own, and are read as the batches of one shard.
+// they need no names of their own, and are read as the batches of one shard. It has its own loop,
+// since the proof of its claim isn't found reliably if the replies come from a closure.
 pub fn Plan.run_on(self, shards: [Table]) -> Map<Text, Number?> fails RunError {
   claim every all: AllRows {
     if succeeds and is_permutation(rows_of(shards), all.rows) { @are_answers(result, all.rows) }
-  } by {
-    prove every Plan.conclude_round(_, request, _, replies, _) returned _ {
-      @are_replies_for(request, replies, Division { groups: [rows_of(shards)] }.groups)
-    }
-
-    prove @has_covered(all.rows)
   }
 
   claim if fails and @keys.size == 0 {
     any shard in shards { @may_lack_column(shard) }
   }
 
-  @run("", [""], request => [@work_on_all(request, shards)])
+  if not @keys.is_empty() { fail :has_keys }
+  var values = @constant_values()
+  proof constants_are_right(self, values)
+  for position in 0..@rounds.size {
+    invariant values.size == @steps.size
+    invariant every all: AllRows {
+      if is_permutation(rows_of(shards), all.rows) { @is_right_after(position, values, all.rows) }
+    }
+
+    request = @request("", position, values)
+    reply = @work_on_all(request, shards)
+    proof one_reply_covers(self, request, reply, rows_of(shards))
+    _ = @conclude_round(request, Set.of([""]), [reply], edit values)
+  }
+
+  @answers(values)
 }
 
 fn Plan.work_on_all(self, request: Request, shards: [Table]) -> Reply fails RunError {
