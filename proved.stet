@@ -204,6 +204,8 @@ spec fn counts_just_these(
   replies: [Reply],
   shards: [Text],
 ) -> Bool {
+  opaque
+
   counts_each_once(replies, shards) and every reply in replies {
     reply.request.run == name and reply.request.round == round and plan.is_accounted_for(reply)
   }

@@ -104,11 +104,7 @@ pub proof fn forms_are_whole(a: Ratio) {
   stays_whole(Rational.of(a).ratio, a)
 }
 
-pub proof fn integer_is_its_whole_part(whole: Int) {
-  claim integer(whole).whole_part() == whole
-
-  form_is_equal(whole_ratio(whole))
-}
+pub proof fn integer_is_its_whole_part(whole: Int) { claim integer(whole).whole_part() == whole }
 
 proof fn stays_whole(a: Ratio, b: Ratio) {
   require a.equals(b)

@@ -254,7 +254,6 @@ pub fn Plan.run_on(self, shards: [Table]) -> Map<Text, Number?> fails RunError {
   var values = @constant_values()
   proof constants_are_right(self, values)
   for position in 0..@rounds.size {
-    invariant values.size == @steps.size
     invariant every all: AllRows {
       if is_permutation(rows_of(shards), all.rows) { @is_right_after(position, values, all.rows) }
     }
@@ -537,7 +536,6 @@ pub fn Plan.merge(self, request: Request, take replies: List<Reply>) -> Reply fa
     return @empty_reply(request, shards)
   }
 
-  prove identical(groups_in(replies), groups_in(old replies))
   @merge_values(request, shards, replies)
 }
 
