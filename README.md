@@ -303,8 +303,9 @@ request has the rest's values once, under no keys, and an empty list for each gr
 
 ### What a reply quotes
 A reply doesn't repeat the values that were sent, but quotes a digest of them. In Stet, a request's
-are `request.values.numbers`, and a reply's `request` is `request.quote()`. A shard that doesn't use
-this package can make its reply from the request's JSON. Here is a request with groups, and a reply:
+`values` are made by `Values(numbers)` and read by `.numbers`, and a reply's `request` is
+`request.quote()`. A shard that doesn't use this package can make its reply from the request's JSON.
+Here is a request with groups, and a reply:
 
 ```json
 {"run":"tuesday","plan":"f00d","round":1,"values":["1/3",null],
@@ -330,7 +331,7 @@ this package can make its reply from the request's JSON. Here is a request with 
   `json.dumps(value, separators=(",", ":"), ensure_ascii=False)`.
 - Partial values are in the order of the round's `partials` and `partials_by_group`. Each is
   `{"reduced":"7/2"}`, `{"reduced":null}`, `{"state":["1","2"]}` or `{"raw":[["1"],["2"]]}`. A key
-  is `{"number":"7/2"}`, `{"text":"/home"}` or `"missing"`.
+  is `{"number":"7/2"}`, `{"text":"/home"}` or `"missing"`. `shards` has the shard's own name.
 
 ## Speed
 On one core, a mean or a variance of a million whole numbers takes about 0.1 s, and of a million
@@ -339,9 +340,11 @@ Have your `combine` make one pass over its two states, as the demo's does, since
 Checking a round's replies from 10,000 shards takes about a millisecond. A million rows in 100,000
 groups take 2 to 4 s for two rounds, in memory, through JSON or in small batches. Every shard is
 sent every group's values, so with many of both, it's reading the requests that takes the time.
-Keeping ten of those groups takes about 1 s for one round, and 2 to 3 s for two. A reply is only as
-long as its own partial values, however long the values that were sent. The means of 60,000 columns,
-for 200 rows on 100 shards, take about 2 s, whatever order each shard has its columns in.
+Keeping ten of those groups takes about 1 s for one round, and 2 to 3 s for two. The means of 60,000
+columns, for 200 rows on 100 shards, take about 2 s, whatever order each shard has its columns in.
+Counting the rows above the mean of 100,000 ratios, on 1,000 shards, takes about 2 s in memory or
+through JSON, if the request is read once. The mean is 248 KB long, but each count's reply is under
+1 KB.
 
 These are slower:
 - **Dividing by a column inside an aggregate.** The exact sum gets longer with each new divisor. The

@@ -71,7 +71,7 @@ test "it can't have a group, even one whose values are those of no rows" {
 fn append(edit state: List<Number>, other: [Number]) { state.extend(other) }
 fn no_answer(_state: [Number]) -> Number? { none }
 
-test "a merge of such replies is accepted, even if a Merge would change the form of its empty state" {
+test "a merge of such replies is accepted, even if combining empty states changes their form" {
   merge = Merge { name: "terms", empty: [Number(0)], of_row: examples.listed, combine: append }
   terms = Aggregate.mergeable("terms", merge, no_answer)
   plan = split([("a", terms.of([x()]))], [terms])
