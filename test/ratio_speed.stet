@@ -30,8 +30,9 @@ fn timed<E>(run: fn() fails E) -> Duration fails E {
 fn keeps_up(name: Str, time: Duration, baseline: Duration) -> Bool {
   Console.print("{name} took {time}, against {baseline}")
 
-  // The extra second is for a machine that's busy with something else.
-  time <= baseline * 5 + 1s
+  // Putting every sum in lowest terms would take at least 45 times as long. The extra second is for
+  // a machine that's busy with something else.
+  time <= baseline * 15 + 1s
 }
 
 // The same fraction, with no arithmetic on the mean for each row.
