@@ -1,6 +1,6 @@
 // Every round has to count each listed shard exactly once, and nothing else.
 import json
-import shardsplit { Number, Plan, Reply, Request, Values, split, whole }
+import shardsplit { Number, Plan, Reply, Request, RunError, Values, split, whole }
 import ./helpers { rows_above_mean, shard, shown, x }
 
 const listed: List<Text> = ["a", "b", "c", "d"]
@@ -161,4 +161,37 @@ test "another shard's rows, or another run's, can't pass as a batch" {
 
   late = plan.work(Request { ..request, run: "monday" }, "c", shard([0]))
   expect plan.merge_batches(request, "c", [late]) fails :wrong_reply
+}
+
+test "only a merge of batches reports an unlisted shard ahead of a reply to another run" {
+  plan = split([("sum", x().sum())])
+  request = Request { ..first_request(plan), run: "new" }
+  late = reply(plan, Request { ..request, run: "old" }, "b")
+  expect plan.merge_batches(request, "a", [late]) fails :unlisted_shard("b")
+  expect plan.merge(request, [late]) fails :wrong_reply
+  expect plan.run("new", ["a"], _ => [late]) fails :wrong_reply
+}
+
+test "a doubled shard is reported ahead of an unlisted one, and that ahead of a missing one" {
+  plan = split([("sum", x().sum())])
+  expect plan.run("tuesday", ["a", "b"], request => {
+    replies(plan, request, ["a", "c"])
+  }) fails :unlisted_shard("c")
+
+  expect plan.run("tuesday", ["a", "b"], request => {
+    replies(plan, request, ["c", "a", "a"])
+  }) fails :doubled_shard("a")
+}
+
+test "a name that's listed twice is reported ahead of a plan that has to be run by group" {
+  plan = split([("sum", x().sum())], keys: [x()])
+  expect plan.run("tuesday", ["a", "a"], _ => panic("asked")) fails :listed_twice("a")
+  expect plan.run("tuesday", ["a"], _ => panic("asked")) fails :has_keys
+}
+
+test "an error says what went wrong, and with which shard" {
+  expect "{RunError.missing_shard("b")}" == "no reply covers the shard b"
+  expect "{RunError.doubled_shard("a")}" == "two replies cover the shard a"
+  expect "{RunError.listed_twice("a")}" == "the shard a is listed twice"
+  expect "{RunError.wrong_reply}" == "a reply doesn't answer this request"
 }

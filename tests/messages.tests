@@ -1,5 +1,5 @@
 import json
-import shardsplit { Formula, Number, Reply, Request, Values, column, split, whole }
+import shardsplit { Formula, Number, Plan, Reply, Request, Values, column, row_count, split, whole }
 import ./examples { distinct, median, second_largest }
 import ./helpers { shard, x }
 
@@ -24,6 +24,43 @@ test "numbers travel as text, so that no JSON reader rounds them" {
 
 expect json.encode_deep(x().mean()) == `{"aggregate":["mean",{"column":"x"}]}`
 expect json.decode<Formula>(`{"constant":"1/0"}`) fails json.Error { .. }
+
+// Returns the reply of a shard whose one row is 10, and whose JSON has `written` in place of that.
+fn reply_with(plan: Plan, request: Request, name: Str, written: Str) -> Reply {
+  message = json.encode(plan.work(request, name, shard([10])))
+  expect message.contains(`"10"`)
+  json.decode<Reply>(message.replace(`"10"`, json.quote(written)))
+}
+
+test "a partial value in a message is read as any other number is" {
+  plan = split([("sum", x().sum())])
+  answers = plan.run("tuesday", ["a", "b"], request => [
+    reply_with(plan, request, "a", "1.5e2"),
+    reply_with(plan, request, "b", "14/4"),
+  ])
+
+  expect answers["sum"] == Number.fraction(307, 2)
+}
+
+test "a key that two shards spell differently is one group" {
+  plan = split([("rows", row_count())], keys: [x()])
+  groups = plan.run_by_group("tuesday", ["a", "b"], request => [
+    reply_with(plan, request, "a", "10"),
+    reply_with(plan, request, "b", "1e1"),
+  ])
+
+  expect groups is [group]
+    and group.keys == [:number(Number(10))]
+    and group.answers["rows"] == Number(2)
+}
+
+test "fingerprints stay the same, so that machines with different releases can work together" {
+  outputs = [("mean", x().mean())]
+  expect split(outputs).fingerprint
+    == "101e932d9c43fc8273286b5c05d9820e4a58d826fb4c28aaaec546828a0fc621"
+  expect split(outputs, keys: [column("k")], limit: 2).fingerprint
+    == "9527867a06338c4aa36d68d53ee1e2470aed2d7e85da782d3f3e8cd382801d3b"
+}
 
 test "a shard that was given other formulas refuses, though its replies would have fitted" {
   mine = split([("a", x().sum())])
