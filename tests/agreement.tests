@@ -5,15 +5,8 @@ import shardsplit { Formula, Number, Plan, Reply, Request, Table }
 import ./drawing { columns, merged_at_random, random_formula, random_value }
 import ./examples
 import ./fraction { Fraction }
+import ./helpers { expect_no_waste }
 import ./model
-
-// A shard is sent, and computes, only what its round's partial values need.
-fn expect_no_waste(plan: Plan) {
-  for round in plan.rounds {
-    inputs = (round.per_row + round.partials).flat_map(id => plan.steps[id].inputs())
-    expect (round.sent + round.per_row).all(id => inputs.has(id))
-  }
-}
 
 // Returns the number of rounds that the plan had.
 fn expect_agreement(edit rng: Rng) -> Size {

@@ -1,7 +1,7 @@
 // Every round has to count each listed shard exactly once, and nothing else.
 import json
 import shardsplit { Number, Plan, Reply, Request, RunError, Values, split, whole }
-import ./helpers { rows_above_mean, shard, shown, x }
+import ./helpers { first_request, rows_above_mean, shard, shown, x }
 
 const listed: List<Text> = ["a", "b", "c", "d"]
 
@@ -22,10 +22,6 @@ fn reply(plan: Plan, request: Request, name: Str) -> Reply {
 
 fn replies(plan: Plan, request: Request, names: [Str]) -> List<Reply> {
   names.map(name => reply(plan, request, name))
-}
-
-fn first_request(plan: Plan) -> Request {
-  Request { run: "tuesday", plan: plan.fingerprint, round: 0, values: Values([]) }
 }
 
 // Merges these shards' replies, and sends the result through JSON.

@@ -6,6 +6,7 @@ import shardsplit { Formula, Group, KeyValue, Number, Plan, Reply, Request, Tabl
 import ./drawing { marked_at_random, merged_at_random, pick, random_formula, random_value }
 import ./examples
 import ./fraction { Fraction }
+import ./helpers { expect_no_waste }
 import ./model { Cell, Keyed }
 
 // The column `label` is text on even shards, and numbers on odd ones.
@@ -83,15 +84,6 @@ fn run_at_random(edit rng: Rng, plan: Plan, records: [Record]) -> List<Group> {
 
     merged_at_random(edit rng, plan, request, replies)
   })
-}
-
-// A shard is sent, and computes, only what its round's partial values need.
-fn expect_no_waste(plan: Plan) {
-  for round in plan.rounds {
-    computed = round.per_row + round.partials + round.partials_by_group
-    inputs = computed.flat_map(id => plan.steps[id].inputs())
-    expect (round.sent + round.sent_by_group + round.per_row).all(id => inputs.has(id))
-  }
 }
 
 fn expect_agreement(

@@ -2,9 +2,8 @@
 import json
 import shardsplit { GroupPartials, KeyValue, Number, Partial, Plan, Reply, Request, split }
 import ./examples { median }
-import ./routes {
-  by_route, first_request, ms, rows_above, second_request, shards, table_of, visits_on,
-}
+import ./helpers { first_request }
+import ./routes { by_route, ms, rows_above, second_request, shards, table_of, visits_on }
 
 fn mean() -> Plan { by_route(ms().mean()) }
 

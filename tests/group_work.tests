@@ -1,9 +1,8 @@
 // What a shard replies to a plan with keys.
 import json
 import shardsplit { GroupValues, KeyValue, Number, Reply, Request, Table, split, whole }
-import ./routes {
-  by_route, first_request, limited, ms, route, rows_above, second_request, shards, table_of,
-}
+import ./helpers { first_request }
+import ./routes { by_route, limited, ms, route, rows_above, second_request, shards, table_of }
 
 fn groups_in(reply: Reply) -> Text {
   json.parse(json.encode(reply)).at("groups").at("partials").json()

@@ -4,13 +4,9 @@ import shardsplit {
   Formula, Group, KeyValue, Number, Plan, Reply, Request, Table, column, row_count, split, whole,
 }
 import ./examples { median, product }
-import ./routes { Visit, by_route, ms, names, route, rows_above, shards, table_of, visits_on }
-
-fn shown(answer: Number?) -> Text { answer.map(number => "{number}") else "missing" }
-
-// Shows each group's keys, and its answer for the output a.
-fn lines(groups: [Group]) -> List<Text> {
-  groups.map(group => "{group.keys} {shown(group.answers["a"])}")
+import ./helpers { lines, number_text }
+import ./routes {
+  Visit, by_route, ms, names, route, rows_above, run_with_change, shards, table_of, visits_on,
 }
 
 fn sent_as_json(reply: Reply) -> Reply { json.decode<Reply>(json.encode(reply)) }
@@ -26,7 +22,7 @@ fn expect_answers(take formula: Formula, rounds: Size, expected: Str) {
   expect plan.rounds.size == rounds
   expect groups.map(group => group.keys)
     == [[:text("/cart")], [:text("/home")], [:text("/pay")], [:missing]]
-  expect groups.map(group => shown(group.answers["a"])).join(" ") == expected
+  expect groups.map(group => number_text(group.answers["a"])).join(" ") == expected
 
   expect groups == plan.run_by_group("tuesday", names, sent => {
     request = json.decode<Request>(json.encode(sent))
@@ -94,11 +90,11 @@ test "the user's own aggregates work by group" {
 test "a key can be a formula, and groups are ordered by each key in turn" {
   plan = split([("a", row_count())], keys: [route(), ms().is_above(whole(50))])
   expect lines(plan.run_by_group_on(shards())) == [
-    `["/cart", 1] 2`,
-    `["/home", 0] 2`,
-    `["/home", 1] 1`,
-    `["/pay", missing] 1`,
-    `[missing, 0] 1`,
+    `["/cart", 1]: 2`,
+    `["/home", 0]: 2`,
+    `["/home", 1]: 1`,
+    `["/pay", missing]: 1`,
+    `[missing, 0]: 1`,
   ]
 }
 
@@ -107,7 +103,7 @@ test "two keys aren't run together" {
   table.add_row([], ["a,b", "c"])
   table.add_row([], ["a", "b,c"])
   plan = split([("a", row_count())], keys: [column("x"), column("y")])
-  expect lines(plan.run_by_group_on([table])) == [`["a", "b,c"] 1`, `["a,b", "c"] 1`]
+  expect lines(plan.run_by_group_on([table])) == [`["a", "b,c"]: 1`, `["a,b", "c"]: 1`]
 }
 
 test "numbers come first, by value, and then text, and then missing" {
@@ -122,15 +118,15 @@ test "numbers come first, by value, and then text, and then missing" {
   ])
 
   expect lines(groups) == [
-    `[1/2] 2`,
-    `[9] 1`,
-    `[10] 1`,
-    `[""] 1`,
-    `["10"] 1`,
-    `["9"] 1`,
-    `["B"] 1`,
-    `["a"] 1`,
-    `[missing] 2`,
+    `[1/2]: 2`,
+    `[9]: 1`,
+    `[10]: 1`,
+    `[""]: 1`,
+    `["10"]: 1`,
+    `["9"]: 1`,
+    `["B"]: 1`,
+    `["a"]: 1`,
+    `[missing]: 2`,
   ]
 }
 
@@ -144,7 +140,8 @@ test "text is compared exactly, and ordered by code point" {
 test "a group exists just if it has a row, even if its outputs are constant" {
   expect_answers(whole(7), rounds: 1, "7 7 7 7")
   expect split([], keys: [route()]).run_by_group_on(shards()).size == 4
-  expect lines(split([("a", row_count())], keys: [whole(1)]).run_by_group_on(shards())) == ["[1] 7"]
+  expect lines(split([("a", row_count())], keys: [whole(1)]).run_by_group_on(shards()))
+    == ["[1]: 7"]
 
   plan = by_route(each(whole(7), rows_above(ms().mean()), ms().sum().overall()))
   expect plan.run_by_group_on(each([], [shards()[1]])).is_empty()
@@ -184,28 +181,20 @@ test "a run fails if a reply has a group twice" {
   ]) fails json.Error { .. }
 }
 
-// Shard c has these rows from the second round on.
-fn run_with_change(take formula: Formula, later: [Visit]) -> List<Group> {
-  plan = by_route(formula)
-  plan.run_by_group("tuesday", names, request => [
-    reply(plan, request, "a"),
-    reply(plan, request, "b"),
-    plan.work(request, "c", table_of(if request.round == 0 { visits_on("c") } else { later })),
-  ])
-}
-
 test "a run fails if a group comes or goes between rounds" {
   // The last of these sends nothing for each group, so it's the coordinator that notices.
-  formula = each(
-    rows_above(ms().mean()),
-    rows_above(ms().mean()).overall(),
-    rows_above(ms().mean().overall()).over(row_count()),
+  plan = by_route(
+    each(
+      rows_above(ms().mean()),
+      rows_above(ms().mean()).overall(),
+      rows_above(ms().mean().overall()).over(row_count()),
+    )
   )
   (kept, new) = (visits_on("c")[..3], List<Visit>.filled(1, ("/new", 5)))
-  expect run_with_change(formula, visits_on("c")) succeeds
-  expect run_with_change(formula, visits_on("c") + new) fails :new_group([:text("/new")])
-  expect run_with_change(formula, kept) fails :lost_group([:text("/pay")])
-  expect run_with_change(formula, kept + new) fails :new_group([:text("/new")])
+  expect run_with_change(plan, visits_on, visits_on("c")) succeeds
+  expect run_with_change(plan, visits_on, visits_on("c") + new) fails :new_group([:text("/new")])
+  expect run_with_change(plan, visits_on, kept) fails :lost_group([:text("/pay")])
+  expect run_with_change(plan, visits_on, kept + new) fails :new_group([:text("/new")])
 }
 
 test "having had no groups is remembered too" {

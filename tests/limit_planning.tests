@@ -1,6 +1,7 @@
 // Making a plan that has a limit.
 import shardsplit { Plan, row_count, split, whole }
-import ./routes { by_route, first_request, limited, ms, rows_above, shards }
+import ./helpers { first_request }
+import ./routes { by_route, limited, ms, rows_above, shards }
 
 expect split([("a", ms().sum())], limit: each(0, 2)) fails :limit_without_keys
 expect limited(ms().sum(), each(-1, Int.min_value())) fails :negative_limit

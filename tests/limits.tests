@@ -2,9 +2,13 @@
 import json
 import shardsplit { Formula, Group, Number, Plan, Reply, Request, row_count, split, whole }
 import ./examples { median, product }
-import ./routes { Visit, by_route, limited, ms, names, route, rows_above, table_of }
+import ./helpers { lines }
+import ./routes {
+  Visit, by_route, limited, ms, names, route, rows_above, run_with_change, table_of,
+}
 
-fn visits_on(name: Str) -> List<Visit> {
+// These routes have 3, 2, 1 and 1 rows, and unlike those in routes.tests, every row has a time.
+fn ranked_visits(name: Str) -> List<Visit> {
   match name {
     "a" => [("/home", 10), ("/home", 20), ("/home", 90), ("/pay", 50)]
     "c" => [("/cart", 100), ("/cart", 300), (none, 30)]
@@ -12,26 +16,16 @@ fn visits_on(name: Str) -> List<Visit> {
   }
 }
 
-// Shows each line's keys, whether it's the rest, and its answer for the output a.
-fn shown(groups: [Group]) -> Text {
-  lines = groups.map(group => {
-    rest = group.rest_of.map(count => " rest of {count}") else ""
-    "{group.keys}{rest}: {group.answers["a"].map(number => "{number}") else "missing"}"
-  })
-
-  lines.join(", ")
-}
-
 // Runs the plan with messages, and expects the same lines in memory.
 fn report(plan: Plan) -> Text {
   groups = plan.run_by_group("tuesday", names, sent => {
     request = json.decode<Request>(json.encode(sent))
-    replies = names.map(name => plan.work(request, name, table_of(visits_on(name))))
+    replies = names.map(name => plan.work(request, name, table_of(ranked_visits(name))))
     replies.map(reply => json.decode<Reply>(json.encode(reply)))
   })
 
-  expect plan.run_by_group_on(names.reversed().map(name => table_of(visits_on(name)))) == groups
-  shown(groups)
+  expect plan.run_by_group_on(names.reversed().map(name => table_of(ranked_visits(name)))) == groups
+  lines(groups).join(", ")
 }
 
 test "the largest groups are kept in their usual order, and the rest comes last" {
@@ -49,7 +43,8 @@ test "rows are counted even if no output counts them" {
 
 test "a row counts even if its values are missing" {
   table = table_of([("/a", 1), ("/b", none), ("/b", none)])
-  expect shown(limited(ms().count(), 1).run_by_group_on([table])) == `["/b"]: 0, [] rest of 1: 1`
+  expect lines(limited(ms().count(), 1).run_by_group_on([table]))
+    == [`["/b"]: 0`, "[] rest of 1: 1"]
 }
 
 test "a tie goes to the earlier group, and one group is enough for a rest" {
@@ -69,7 +64,7 @@ test "with a limit of 0, the rest has all the rows" {
 
 test "with no rows there are no lines" {
   plan = limited(each(ms().sum(), whole(7), rows_above(ms().mean())), each(0, 1, 1_000_000))
-  expect plan.run_by_group_on([table_of(visits_on("b"))]).is_empty()
+  expect plan.run_by_group_on([table_of(ranked_visits("b"))]).is_empty()
   expect plan.run_by_group("tuesday", [], _ => []).is_empty()
 }
 
@@ -96,33 +91,25 @@ test "the user's own aggregates are given all the rest's rows" {
   expect report(limited(median().of([ms()]), 1)) == `["/home"]: 20, [] rest of 3: 100`
 }
 
-// Shard c has these rows from the second round on.
-fn run_with_change(take formula: Formula, limit: Int, later: [Visit]) -> List<Group> {
-  plan = limited(formula, limit)
-  plan.run_by_group("tuesday", names, request => names.map(name => {
-    visits = if name == "c" and request.round > 0 { copy later } else { visits_on(name) }
-    plan.work(request, name, table_of(visits))
-  }))
-}
-
 test "a run fails if a group comes or goes between rounds, even one in the rest" {
   formula = each(rows_above(ms().mean()), rows_above(ms().mean().overall()))
-  (limit, new) = (each(0..6), List<Visit>.filled(1, ("/new", 5)))
-  expect run_with_change(formula, limit, visits_on("c")) succeeds
-  expect run_with_change(formula, limit, visits_on("c") + new) fails :new_group([:text("/new")])
-  expect run_with_change(formula, limit, visits_on("c")[..2]) fails :lost_group([:missing])
-  expect run_with_change(formula, limit, visits_on("c")[2..]) fails :lost_group([:text("/cart")])
+  plan = limited(formula, each(0..6))
+  (held, new) = (ranked_visits("c"), List<Visit>.filled(1, ("/new", 5)))
+  expect run_with_change(plan, ranked_visits, held) succeeds
+  expect run_with_change(plan, ranked_visits, held + new) fails :new_group([:text("/new")])
+  expect run_with_change(plan, ranked_visits, held[..2]) fails :lost_group([:missing])
+  expect run_with_change(plan, ranked_visits, held[2..]) fails :lost_group([:text("/cart")])
 }
 
 fn run_with_size(size: Str) -> List<Group> {
   plan = limited(whole(7), 1)
   plan.run_by_group("tuesday", ["a"], request => {
-    message = json.encode(plan.work(request, "a", table_of(visits_on("a"))))
+    message = json.encode(plan.work(request, "a", table_of(ranked_visits("a"))))
     [json.decode<Reply>(message.replace(`"reduced":"1"`, "\"reduced\":\"{size}\""))]
   })
 }
 
 test "a group's size is refused if no rows could have it" {
-  expect shown(run_with_size("9223372036854775807")) == `["/pay"]: 7, [] rest of 1: 7`
+  expect lines(run_with_size("9223372036854775807")) == [`["/pay"]: 7`, "[] rest of 1: 7"]
   expect run_with_size(each("-1", "1/2", "9223372036854775808")) fails :wrong_reply
 }

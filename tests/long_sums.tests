@@ -5,9 +5,8 @@ import random { Rng }
 import shardsplit { Formula, Number, Partial, Plan, Reply, Table, row_count, split }
 import ./drawing { merged_at_random, pick, random_value }
 import ./fraction { Fraction }
-import ./helpers { shard, x }
+import ./helpers { first_request, shard, x }
 import ./model
-import ./routes { first_request }
 
 fn inverse_power(base: Int, power: Size) -> Number {
   Number(1).over(Number.from_integer(Integer.from_int(base).pow(power))) else panic("not 0")

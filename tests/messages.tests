@@ -1,7 +1,7 @@
 import json
 import shardsplit { Formula, Number, Plan, Reply, Request, Values, column, row_count, split, whole }
 import ./examples { distinct, median, second_largest }
-import ./helpers { shard, x }
+import ./helpers { first_request, shard, x }
 
 test "numbers travel as text, so that no JSON reader rounds them" {
   request = Request {
@@ -69,11 +69,7 @@ test "a shard that was given other formulas refuses, though its replies would ha
     theirs.work(request, "a", shard([1, 2])),
   ]) fails :wrong_request
 
-  stray = theirs.work(
-    Request { run: "tuesday", plan: theirs.fingerprint, round: 0, values: Values([]) },
-    "a",
-    shard([]),
-  )
+  stray = theirs.work(first_request(theirs), "a", shard([]))
   expect mine.run("tuesday", ["a"], _ => [stray]) fails :wrong_reply
 }
 

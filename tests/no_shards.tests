@@ -2,8 +2,7 @@
 import json
 import shardsplit { Aggregate, Merge, Number, Plan, Reply, Request, split, whole }
 import ./examples
-import ./helpers { shard, x }
-import ./routes { first_request }
+import ./helpers { first_request, shard, x }
 
 fn reply_of_a(plan: Plan, request: Request) -> Reply { plan.work(request, "a", shard([60, 100])) }
 

@@ -2,7 +2,7 @@ import shardsplit {
   Aggregate, Merge, Number, Partial, Reply, Request, Table, Values, column, split, whole,
 }
 import ./examples { distinct, earliest, median, product, second_largest, volume }
-import ./helpers { shard, shown, x }
+import ./helpers { first_request, shard, shown, x }
 
 test "an aggregate with no way to merge is flagged, and isn't a median of medians" {
   plan = split([("median", median().of([x()])), ("mean", x().mean())], examples.all())
@@ -33,7 +33,7 @@ test "two aggregates share one copy of the raw values, which has every row" {
 
 test "a partial value of the wrong shape is refused" {
   plan = split([("a", each(median(), distinct()).of([x()]))], examples.all())
-  request = Request { run: "tuesday", plan: plan.fingerprint, round: 0, values: Values([]) }
+  request = first_request(plan)
   partial: Partial = each(:raw([[]]), :reduced(Number(1)))
   expect plan.merge(request, [
     Reply { request: request.quote(), shards: Set.of(["a"]), partials: [partial] },

@@ -4,7 +4,8 @@ import json
 import random { Rng }
 import sha256
 import shardsplit { Formula, KeyValue, Number, Partial, Plan, Reply, Request, Round, split }
-import ./routes { by_route, first_request, ms, route, rows_above, second_request, table_of }
+import ./helpers { first_request }
+import ./routes { by_route, ms, route, rows_above, second_request, table_of }
 
 // The second round is sent two values for all the rows, and with a key, two for each group too.
 fn counting_plan(has_key: Bool) -> Plan {

@@ -1,11 +1,7 @@
 // Each refusal is tried from both sides, and with what it should accept.
 import shardsplit { Number, Partial, Plan, Reply, Request, Table, Values, split }
 import ./examples { distinct, earliest, median }
-import ./helpers { rows_above_mean, shard, x }
-
-fn first_request(plan: Plan) -> Request {
-  Request { run: "tuesday", plan: plan.fingerprint, round: 0, values: Values([]) }
-}
+import ./helpers { first_request, rows_above_mean, shard, x }
 
 // Merges a reply that has these partial values, between two good ones.
 fn merge_with(plan: Plan, take partials: List<Partial>) -> Reply {

@@ -1,6 +1,7 @@
 // Three shards of response times, by route.
-import shardsplit { Formula, GroupValues, Number, Plan, Request, Table, Values, column, split }
+import shardsplit { Formula, Group, GroupValues, Number, Plan, Request, Table, column, split }
 import ./examples
+import ./helpers { first_request }
 
 pub fn route() -> Formula { column("route") }
 pub fn ms() -> Formula { column("ms") }
@@ -35,12 +36,16 @@ pub fn table_of(visits: [Visit]) -> Table {
 
 pub fn shards() -> List<Table> { names.map(name => table_of(visits_on(name))) }
 
-pub fn first_request(plan: Plan) -> Request {
-  Request { run: "tuesday", plan: plan.fingerprint, round: 0, values: Values([]) }
-}
-
 // Sends each of these routes the values in `sent`.
 pub fn second_request(plan: Plan, paths: [Str], sent: List<Number?> = [Number(15)]) -> Request {
   groups = Frozen.of(GroupValues(Map.of(paths, path => ([:text(path)], sent))))
   Request { ..first_request(plan), round: 1, groups }
+}
+
+// Each shard starts with its `earlier` rows, but c has the `later` ones from the second round on.
+pub fn run_with_change(plan: Plan, earlier: fn(Str) -> List<Visit>, later: [Visit]) -> List<Group> {
+  plan.run_by_group("tuesday", names, request => names.map(name => {
+    visits = if name == "c" and request.round > 0 { copy later } else { earlier(name) }
+    plan.work(request, name, table_of(visits))
+  }))
 }
