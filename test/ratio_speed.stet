@@ -4,6 +4,11 @@ import json
 import shardsplit {
   Formula, Group, Number, Plan, Reply, Request, RunError, Table, column, split, whole,
 }
+import ./timing { Bound, exit_code, keeps_up, timed }
+import ./workloads { with_running_total }
+
+// Putting every sum in lowest terms would take at least 45 times as long.
+const bound = Bound { times: 15, slack: 1s }
 
 fn ratio() -> Formula { column("x").over(column("y")) }
 fn deviation() -> Formula { ratio().minus(ratio().mean()).absolute() }
@@ -19,20 +24,6 @@ fn tables(row_count: Size, shard_count: Size) -> List<Table> {
 
     Table.of_ints(["x", "y", "key"], rows)
   })
-}
-
-fn timed<E>(run: fn() fails E) -> Duration fails E {
-  start = Clock.monotonic()
-  run()
-  Clock.monotonic() - start
-}
-
-fn keeps_up(name: Str, time: Duration, baseline: Duration) -> Bool {
-  Console.print("{name} took {time}, against {baseline}")
-
-  // Putting every sum in lowest terms would take at least 45 times as long. The extra second is for
-  // a machine that's busy with something else.
-  time <= baseline * 15 + 1s
 }
 
 // The same fraction, with no arithmetic on the mean for each row.
@@ -68,19 +59,10 @@ fn deviations_keep_up() -> List<Bool> {
     if not is_right { panic("the groups' mean deviations are wrong") }
   })
 
-  [keeps_up("A mean deviation", overall, counting), keeps_up("With a limit", limited, counting)]
-}
-
-// The batches are merged into a running total, one at a time.
-fn run_in_turn(plan: Plan, batches: [Table]) {
-  _ = plan.run_by_group("tuesday", ["a"], request => {
-    var total = plan.merge_batches(request, "a", [])
-    for batch in batches {
-      total = plan.merge_batches(request, "a", [total, plan.work(request, "a", batch)])
-    }
-
-    [total]
-  })
+  [
+    keeps_up("A mean deviation", overall, counting, bound),
+    keeps_up("With a limit", limited, counting, bound),
+  ]
 }
 
 // Adding values up takes about as long as working them out, whatever they do with the mean, and
@@ -102,11 +84,13 @@ fn sums_keep_up() -> List<Bool> {
       shards = tables(5000, shard_count)
       times = outputs.map(output => timed(() => {
         plan = split([("a", output)], keys: [column("key").is_below(whole(300))])
-        if is_in_turn { run_in_turn(plan, shards) } else { _ = plan.run_by_group_on(shards) }
+        _ = if is_in_turn { with_running_total(plan, shards) } else { plan.run_by_group_on(shards) }
       }))
 
       way = if is_in_turn { "in turn" } else { "by halves" }
-      results.push(keeps_up("Adding {name} from {shard_count} tables {way}", times[1], times[0]))
+      results.push(
+        keeps_up("Adding {name} from {shard_count} tables {way}", times[1], times[0], bound)
+      )
     }
   }
 
@@ -114,7 +98,7 @@ fn sums_keep_up() -> List<Bool> {
 }
 
 // Each request is read once, for all the shards. If `is_changed`, the first has another mean.
-fn through_json(plan: Plan, shards: [Table], is_changed: Bool) -> Number? {
+fn count_through_json(plan: Plan, shards: [Table], is_changed: Bool) -> Number? {
   names = List<Text>.filled_by(shards.size, at => "server-{at}")
   plan.run("tuesday", names, request => {
     message = json.encode(request)
@@ -140,11 +124,13 @@ fn replies_keep_up() -> Bool {
   shards = tables(100_000, 1000)
   in_memory = timed(() => _ = plan.run_on(shards))
   sent = timed(() => {
-    if through_json(plan, shards, is_changed: false) != Number(32_390) { panic("a wrong count") }
+    if count_through_json(plan, shards, is_changed: false) != Number(32_390) {
+      panic("a wrong count")
+    }
   })
 
-  _ = through_json(plan, shards, is_changed: true) catch RunError.wrong_reply {
-    return keeps_up("Counting the rows above the mean through JSON", sent, in_memory)
+  _ = count_through_json(plan, shards, is_changed: true) catch RunError.wrong_reply {
+    return keeps_up("Counting the rows above the mean through JSON", sent, in_memory, bound)
   }
 
   panic("a reply to another mean was counted")
@@ -152,5 +138,5 @@ fn replies_keep_up() -> Bool {
 
 fn main() -> u8 {
   results = [replies_keep_up()] + deviations_keep_up() + sums_keep_up()
-  if results.has(false) { 1 } else { 0 }
+  exit_code(results)
 }

@@ -2,8 +2,10 @@
 // million rows. Both are timed here, so the machine's speed doesn't matter.
 import random
 import shardsplit { Aggregate, Number, Plan, Reply, Request, RunError, Table, column, split }
+import ./timing { Bound, exit_code, keeps_up, timed }
+import ./workloads { row_count, running_total }
 
-const row_count = 1_000_000
+const bound = Bound { times: 5, slack: 1s }
 
 // Makes tables of whole numbers from 1 to a million.
 fn random_tables(rows_in_each: Size) -> List<Table> {
@@ -17,39 +19,25 @@ fn random_tables(rows_in_each: Size) -> List<Table> {
   })
 }
 
-fn keeps_up(
+fn obvious_way_keeps_up(
   name: Str,
   obvious: fn() -> Map<Text, Number?> fails RunError,
   careful: fn() -> Map<Text, Number?> fails RunError,
 ) -> Bool {
-  start = Clock.monotonic()
-  expected = careful()
-  middle = Clock.monotonic()
-  answers = obvious()
-  (time, best) = (Clock.monotonic() - middle, middle - start)
-  Console.print("{name} took {time}, against {best}")
+  var expected = Map<Text, Number?>(), answers = Map<Text, Number?>()
+  best = timed(() => expected = careful())
+  time = timed(() => answers = obvious())
   if answers != expected { panic("the answers differ") }
-
-  // The extra second is for a machine that's busy with something else.
-  time <= best * 5 + 1s
+  keeps_up(name, time, best, bound)
 }
 
 fn lowest(sorted_rows: [List<Number>]) -> Number? { (try sorted_rows.first())[0] }
-
-fn running_total(plan: Plan, request: Request, batches: [Table]) -> Reply {
-  var total = plan.merge_batches(request, "a", [])
-  for batch in batches {
-    total = plan.merge_batches(request, "a", [total, plan.work(request, "a", batch)])
-  }
-
-  total
-}
 
 fn raw_values_keep_up() -> Bool {
   raw = Aggregate.raw("lowest", lowest)
   plan = split([("lowest", raw.of([column("x")]))], [raw])
   batches = random_tables(1000)
-  keeps_up(
+  obvious_way_keeps_up(
     "Merging raw values a batch at a time",
     obvious: () => plan.run("tuesday", ["a"], request => [running_total(plan, request, batches)]),
     careful: () => plan.run_on(batches),
@@ -69,7 +57,7 @@ fn merged_in_pairs(plan: Plan, request: Request, batches: [Table]) -> List<Reply
 fn ratios_keep_up() -> Bool {
   plan = split([("rate", column("x").over(column("y")).mean())])
   (shards, batches) = (random_tables(row_count / 2), random_tables(50))
-  keeps_up(
+  obvious_way_keeps_up(
     "A mean of ratios",
     obvious: () => plan.run_on(shards),
     careful: () => plan.run("tuesday", ["a"], request => merged_in_pairs(plan, request, batches)),
@@ -82,7 +70,7 @@ fn many_shards_keep_up(is_total_first: Bool) -> Bool {
   plan = split([("mean", column("x").mean())])
   shards = random_tables(20)
   names = List<Text>.filled_by(shards.size, at => "server-{at}")
-  keeps_up(
+  obvious_way_keeps_up(
     "Counting many shards",
     obvious: () => plan.run("tuesday", names, request => {
       var total = plan.merge(request, [])
@@ -105,5 +93,5 @@ fn main() -> u8 {
     many_shards_keep_up(is_total_first: true),
     many_shards_keep_up(is_total_first: false),
   ]
-  if results.has(false) { 1 } else { 0 }
+  exit_code(results)
 }

@@ -1,6 +1,10 @@
 // Times wide tables against as many cells in narrower ones, so the machine's speed doesn't matter.
 import random
 import shardsplit { Formula, Number, Table, column, split, whole }
+import ./timing { Bound, exit_code, keeps_up, timed }
+
+// A wide table fits less well in the processor's caches.
+const bound = Bound { times: 10, slack: 2s }
 
 fn names(column_count: Size) -> List<Text> {
   List.filled_by(column_count, at => "ENSG{at.zero_pad(11)}")
@@ -19,13 +23,6 @@ fn tables(columns: [Text], shard_count: Size, rows_in_each: Size) -> List<Table>
   })
 }
 
-fn keeps_up(name: Str, wide: Duration, narrow: Duration) -> Bool {
-  Console.print("{name} took {wide}, against {narrow}")
-
-  // A wide table fits less well in the processor's caches, and the machine may be busy.
-  wide <= narrow * 10 + 2s
-}
-
 fn means(columns: [Text]) -> List<(Str, Formula)> {
   columns.map(name => (name[..], column(name).mean()))
 }
@@ -33,9 +30,8 @@ fn means(columns: [Text]) -> List<(Str, Formula)> {
 fn time_of_means(column_count: Size, row_count: Size) -> Duration {
   columns = names(column_count)
   shards = tables(columns, 100, row_count / 100)
-  start = Clock.monotonic()
-  answers = split(means(columns)).run_on(shards)
-  time = Clock.monotonic() - start
+  var answers = Map<Text, Number?>()
+  time = timed(() => answers = split(means(columns)).run_on(shards))
   for at, name in columns {
     total = List.filled_by(row_count, row => cell(row, at)).sum()
     if answers[name] != Number.fraction(total, row_count) { panic("a column's mean is wrong") }
@@ -77,23 +73,24 @@ fn time_of(use: Use, column_count: Size) -> Duration {
   }
 
   shards = shuffled_tables(columns, 2_000_000 / column_count)
-  start = Clock.monotonic()
-  if use == :aggregate {
-    _ = plan.run_on(shards)
-  } else if plan.run_by_group_on(shards).size != 1 {
-    panic("the rows are all in one group")
-  }
-
-  Clock.monotonic() - start
+  timed(() => {
+    if use == :aggregate {
+      _ = plan.run_on(shards)
+    } else if plan.run_by_group_on(shards).size != 1 {
+      panic("the rows are all in one group")
+    }
+  })
 }
 
 fn main() -> u8 {
   var results: List<Bool> = [
-    keeps_up("60,000 means", time_of_means(60_000, 200), time_of_means(6000, 2000)),
+    keeps_up("60,000 means", time_of_means(60_000, 200), time_of_means(6000, 2000), bound),
   ]
   for use in Use.all {
-    results.push(keeps_up("Columns for each {use.name}", time_of(use, 40_000), time_of(use, 400)))
+    results.push(
+      keeps_up("Columns for each {use.name}", time_of(use, 40_000), time_of(use, 400), bound)
+    )
   }
 
-  if results.has(false) { 1 } else { 0 }
+  exit_code(results)
 }
