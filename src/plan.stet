@@ -1,6 +1,14 @@
 // A plan: the steps that some formulas need, and the rounds that they run in.
-part coordinating, coverage, describing, limit_answers, limiting, quoting, replies, running
-part group_answers, group_meaning, group_merging, group_messages, group_running, group_work
+part coordinating
+part coverage
+part describing
+part limit_answers
+part limiting
+part messages
+part replies
+part run_error
+part running
+part group_answers, group_meaning, group_merging, group_running, group_work
 
 import codec
 import json { Json }

@@ -1,72 +1,6 @@
 // Carries out a plan: a shard's work, the merging of replies, and the coordinator's rounds.
 part of plan
 
-// Asks a shard for one round's partial values. It has all that the shard needs, so a shard keeps
-// nothing between rounds.
-pub data Request is Json {
-  // The run's name, so that a late reply to another run of the same plan is refused.
-  run: Text,
-  // The plan's fingerprint, so that a shard that was given other formulas refuses to answer.
-  plan: Text,
-  // A position in the plan's rounds.
-  round: Size,
-  values: Values,
-  // Each group's values, if the round has `sent_by_group` steps.
-  groups: Frozen<GroupValues>? = none,
-}
-
-// The partial values of some rows, which may be one shard's, a batch of those, or many shards'.
-pub data Reply is Json {
-  request: Quote,
-  // The names of the shards that the rows came from. JSON that has a name twice can't be read.
-  shards: Set<Text>,
-  partials: List<Partial>,
-  // The groups that those rows are in, if the round replies by group. The Box keeps other
-  // replies small, and so quick to move.
-  groups: Box<GroupPartials>? = none,
-}
-
-pub type RunError =
-  | missing_column(Text)
-  // The round would compute with this column, which is text on the shard.
-  | text_column(Text)
-  | wrong_request
-  | wrong_reply
-  // A plan with keys was run for one set of answers, or one without was run by group.
-  | has_keys
-  | no_keys
-  // The run's list of shards has this name twice.
-  | listed_twice(Text)
-  // This shard is on the list, but none of a round's replies covers it.
-  | missing_shard(Text)
-  // Two replies cover this shard.
-  | doubled_shard(Text)
-  // A reply covers this shard, which isn't one of those that were named.
-  | unlisted_shard(Text)
-  // A shard has rows in this group, which an earlier round didn't have.
-  | new_group(Keys)
-  // An earlier round had this group, and no reply has it now.
-  | lost_group(Keys)
-
-pub RunError is Shown {
-  fn text(self) -> Text {
-    match self {
-      :missing_column(name) => "a shard has no column named {name}"
-      :text_column(name) => "the column {name} is text, so it can only be a key"
-      :wrong_request => "the request didn't come from this plan"
-      :wrong_reply => "a reply doesn't answer this request"
-      :has_keys => "the plan has keys, so it has to be run by group"
-      :no_keys => "the plan has no keys, so it can't be run by group"
-      :listed_twice(name) => "the shard {name} is listed twice"
-      :missing_shard(name) => "no reply covers the shard {name}"
-      :doubled_shard(name) => "two replies cover the shard {name}"
-      :unlisted_shard(name) => "a reply covers the shard {name}, which wasn't asked for"
-      :new_group(keys) => "the group {keys} wasn't there in an earlier round"
-      :lost_group(keys) => "the group {keys} has gone since an earlier round"
-    }
-  }
-}
-
 // Coordinates the rounds, and returns each output's value by name. `ask` is called once for each
 // round, and the run fails unless its replies, in any order, cover each of the shards exactly once.
 // Give each run a new name, since that's all that tells its replies from another run's.
