@@ -1,28 +1,5 @@
-// Checks and merges what replies have for each group.
+// Merges what replies have for each group.
 part of plan
-
-// Whether a reply's groups, which came from outside, can answer this request.
-fn Plan.accepts_groups(self, request: Request, groups: Box<GroupPartials>?) -> Bool {
-  proved require @could_send(request)
-  claim result == @groups_fit(request, groups)
-
-  round = @rounds[request.round]
-  given = groups else return not round.replies_by_group
-  if not round.replies_by_group or given.digest != request.groups_digest() { return false }
-  if given.checked == @layout(round) { return true }
-  for keys, partials in given.partials {
-    if keys.size != @keys.size or not @accepts(round.partials_by_group, partials) { return false }
-  }
-
-  true
-}
-
-fn Plan.layout(self, round: Round) -> Layout {
-  proved require every id in round.partials_by_group { id < @steps.size }
-  claim every groups: PartialsByGroup { result.fits(groups) == @all_groups_fit(round, groups) }
-
-  Layout { key_count: @keys.size, steps: round.partials_by_group.map(id => @steps[id]) }
-}
 
 // Merges the others into the first, and doesn't touch a group that only the first has.
 fn Plan.merge_groups(self, round: Round, take all: List<PartialsByGroup>) -> PartialsByGroup {

@@ -1,14 +1,8 @@
 // A plan: the steps that some formulas need, and the rounds that they run in.
-part coordinating
-part coverage
-part describing
-part limit_answers
-part limiting
-part messages
-part replies
-part run_error
-part running
-part group_answers, group_meaning, group_merging, group_running, group_work
+part messages, run_error, refusals, slots, describing
+part coordinator, work, merging
+part group_coordinator, group_work, group_merging, limiting
+part coordinating, coverage, group_answers, group_meaning, limit_answers, replies
 
 import codec
 import json { Json }
