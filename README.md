@@ -364,8 +364,8 @@ These are slower:
 - **Building a formula in a loop that uses it twice.** It's a tree, so it doubles each time.
 
 ## What's proved
-The main rules are in proved.stet. What a formula means is in src/meaning.stet, and the textbook
-aggregates are in src/statistics.stet. These gaps apply to every rule:
+The main rules are in proved.stet. What a formula means is in src/proofs/meaning.stet, and the textbook
+aggregates are in src/proofs/statistics.stet. These gaps apply to every rule:
 - The rules are about calls that return. Nothing proves that a call doesn't panic, or that it ends.
 - **An answer is only proved for two kinds of output:** one that has just built-in aggregates, and a
   raw aggregate of such formulas. Wherever a reply is called right, that leaves out the state of a

@@ -1,17 +1,17 @@
 // The package's main promise, stated of the calls that a user makes.
 import ./shardsplit { Aggregate, Formula, Group, Number, Plan, Reply, Table, split }
 import ./src/aggregate { is_declared_raw }
-import ./src/answers { are_built_in }
 import ./src/keys { Keys, are_in_order }
-import ./src/meaning { Row, is_built_in, meaning, on_each_row }
 import ./src/number { value_of }
 import ./src/partial { is_handed }
 import ./src/plan {
   AllRows, counts_each_once, has_no_group_twice, has_repeat, have_no_mark, keeps_to, kept_in,
   keys_in, rest_in, one_reply_from_each, raw_answer_is_the_originals, rows_held, rows_of,
 }
-import ./src/rational { integer }
-import ./src/summary { all_are_present, complete }
+import ./src/proofs/meaning { Row, is_built_in, meaning, on_each_row }
+import ./src/proofs/rational { integer }
+import ./src/proofs/step_values { are_built_in }
+import ./src/proofs/summary { all_are_present, complete }
 
 pub fn split_and_run(
   outputs: [(Str, Formula)],

@@ -4,9 +4,7 @@
 pub module
 
 import ./src/aggregate
-import ./src/answers
 import ./src/formula
-import ./src/formula_claims
 import ./src/graph
 import ./src/keys
 import ./src/merge
@@ -14,16 +12,18 @@ import ./src/number
 import ./src/operators
 import ./src/partial
 import ./src/plan
-import ./src/ratio
-import ./src/rational
 import ./src/reduction
-import ./src/rewriting
 import ./src/rounds
-import ./src/row_order
-import ./src/shard_meaning
-import ./src/summary
 import ./src/table
-import ./src/meaning
+import ./src/proofs/formula_claims
+import ./src/proofs/meaning
+import ./src/proofs/ratio
+import ./src/proofs/rational
+import ./src/proofs/rewriting
+import ./src/proofs/row_order
+import ./src/proofs/shard_meaning
+import ./src/proofs/step_values
+import ./src/proofs/summary
 
 pub type Row = meaning.Row
 

@@ -6,7 +6,7 @@ import ./formula { Builtin, Formula, builds, overall_marks }
 import ./number { Number }
 import ./operators { Binary, Unary }
 import ./reduction { Reduction }
-import ./rewriting { deviations_of, mean_of, stands_for }
+import ./proofs/rewriting { deviations_of, mean_of, stands_for }
 
 // A step's position in its graph.
 pub type StepId = Size

@@ -1,7 +1,7 @@
 // The values that rows are grouped by.
 import json { Json }
 import ./number { Number }
-import ./rational
+import ./proofs/rational
 
 // One key's value on a row. A Number has only one form, so `==` compares numbers by value.
 pub type KeyValue = number(Number) | text(Text) | missing

@@ -2,8 +2,8 @@
 part long_sum, number_conversions
 
 import big { Integer }
-import ./ratio { Ratio, whole_ratio }
-import ./rational { Rational, integer }
+import ./proofs/ratio { Ratio, whole_ratio }
+import ./proofs/rational { Rational, integer }
 
 // A number has only one form, so `==` compares values: it's in lowest terms, and it's large only if
 // it can't be small. Arithmetic on small numbers doesn't allocate.

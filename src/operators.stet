@@ -1,9 +1,9 @@
 // What the operators in a formula mean. As in SQL, a value may be missing, and an operator that's
 // given a missing value usually returns one. True is 1 and false is 0, and as a condition any
 // number but 0 is true.
-import ./meaning
 import ./number { Number, value_of }
-import ./rational { Rational }
+import ./proofs/meaning
+import ./proofs/rational { Rational }
 
 pub type Unary = negate | absolute | is_false | is_missing
 

@@ -1,12 +1,12 @@
 // The partial values that shards reply with, and how each kind starts, grows, merges and finishes.
 import ./aggregate { Aggregate, Catalog }
 import ./graph { Step, StepId }
-import ./meaning { present }
 import ./number { LongSum, Number, Total, value_of }
-import ./rational { Rational }
 import ./reduction { Reduction }
-import ./row_order { is_sorted, precedes }
-import ./summary { Summary, raw_values_of, values_of }
+import ./proofs/meaning { present }
+import ./proofs/rational { Rational }
+import ./proofs/row_order { is_sorted, precedes }
+import ./proofs/summary { Summary, raw_values_of, values_of }
 
 pub type Partial =
   // A count, a sum, a minimum or a maximum.

@@ -2,30 +2,31 @@
 part messages, run_error, refusals, slots, describing
 part coordinator, work, merging
 part group_coordinator, group_work, group_merging, limiting
-part coordinating, coverage, group_answers, group_meaning, limit_answers, replies
+part proofs/reply_meaning, proofs/coverage, proofs/runs
+part proofs/group_meaning, proofs/group_runs, proofs/limits
 
 import codec
 import json { Json }
 import sha256
 import ./aggregate { Aggregate, AggregateError, Catalog, is_declared_raw }
-import ./answers { are_right, is_answer, is_graph }
 import ./formula { Formula }
 import ./graph { Graph, Node, Step, StepId, computes, counts_rows, gathers_for, has_one_scope }
 import ./keys { KeyValue, Keys, are_in_order, in_order }
-import ./meaning { Row }
 import ./number { Number, value_of }
 import ./operators { is_true }
 import ./partial { Partial, is_handed, value_at }
-import ./ratio
-import ./rational
-import ./rewriting
 import ./rounds { Round }
-import ./shard_meaning {
+import ./table { Table }
+import ./proofs/meaning { Row }
+import ./proofs/ratio
+import ./proofs/rational
+import ./proofs/rewriting
+import ./proofs/shard_meaning {
   Given, are_partials_of, are_positions, follows, halves_merge, is_computed, is_filled, is_position,
   others_are_kept, row_is_computed, row_is_counted,
 }
-import ./summary { Summary }
-import ./table { Table }
+import ./proofs/step_values { are_right, is_answer, is_graph }
+import ./proofs/summary { Summary }
 
 pub type Plan {
   // The other fields refer to these by position. A step's inputs come before it.

@@ -1,11 +1,11 @@
 // The four partial values that every built-in aggregate is made from. A shard merges its rows in
 // the same way that shards are merged, so there is no line between shards that could matter.
 import ./formula { Builtin }
-import ./meaning { present }
 import ./number { Number, value_of }
-import ./ratio { whole_ratio }
-import ./rational { Rational, integer }
-import ./statistics { greatest, least, total }
+import ./proofs/meaning { present }
+import ./proofs/ratio { whole_ratio }
+import ./proofs/rational { Rational, integer }
+import ./proofs/statistics { greatest, least, total }
 
 pub table Reduction | merging: Str {
   count             | "adding"

@@ -1,6 +1,6 @@
 // The rows that a shard holds.
-import ./meaning { Row }
 import ./number { Number }
+import ./proofs/meaning { Row }
 
 pub type Table {
   // The columns of numbers, and each row's values for them.

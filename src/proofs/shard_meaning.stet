@@ -1,10 +1,10 @@
 // What a shard should reply to a request. This is for claims, and none of it is compiled.
-import ./graph { Step, StepId }
+import ../graph { Step, StepId }
+import ../number { Number, value_of }
+import ../partial { Partial, value_at, values_at }
+import ../rounds { Round }
 import ./meaning { Row, holds }
-import ./number { Number, value_of }
-import ./partial { Partial, value_at, values_at }
 import ./rational { Rational }
-import ./rounds { Round }
 import ./summary { Summary }
 
 // What a shard has to go on, besides its rows: the plan's steps, and the values of those that were

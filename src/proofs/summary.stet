@@ -1,10 +1,10 @@
 // What a partial value should be for some rows, and what merging two should give. This is for
 // claims, and none of it is compiled.
-import ./graph { Step }
+import ../graph { Step }
+import ../number { Number }
+import ../reduction
 import ./meaning { present }
-import ./number { Number }
 import ./rational { Rational }
-import ./reduction
 
 // A partial value, with numbers as their values. Claims say nothing about what's in the state of a
 // user's Merge.

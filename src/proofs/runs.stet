@@ -63,9 +63,9 @@ spec fn Plan.is_raw_answer(self, id: StepId, answer: Number?, rows: [Row]) -> Bo
 
   some(:finish(name, input)) = @steps.get(id) else return true
   gathering = @steps.get(input) else return true
-  arguments = answers.formulas_at(@nodes, gathering.operands())
+  arguments = step_values.formulas_at(@nodes, gathering.operands())
   not @catalog.is_raw(name)
-    or not answers.are_built_in(arguments)
+    or not step_values.are_built_in(arguments)
     or is_handed(
       @catalog.aggregates[name],
       summary.complete(meaning.on_each_row(arguments, rows)),
@@ -104,7 +104,7 @@ pub proof fn raw_answer_is_the_originals(
   require plan.computes(output, :own(name, arguments)),
     plan.declares(aggregates),
     plan.are_answers(given, rows)
-  require is_declared_raw(aggregates, name), answers.are_built_in(arguments)
+  require is_declared_raw(aggregates, name), step_values.are_built_in(arguments)
   claim given.get(output) is some(answer) and any declared in aggregates {
     declared.name == name
       and is_handed(declared, summary.complete(meaning.on_each_row(arguments, rows)), answer)
@@ -113,7 +113,7 @@ pub proof fn raw_answer_is_the_originals(
   id = plan.outputs[output]
   prove plan.is_raw_answer(id, given[output], rows)
   if graph.finishes(plan.nodes, id, name) is some(inputs) {
-    rewritten = answers.formulas_at(plan.nodes, inputs)
+    rewritten = step_values.formulas_at(plan.nodes, inputs)
     rewriting.arguments_are_replaced(rewritten, arguments, rows)
   }
 }
@@ -219,7 +219,7 @@ proof fn read_answers_are_right(
 proof fn constants_are_right(plan: Plan, values: [Number?]) {
   require plan.has_constants(values)
   claim every all: AllRows { plan.is_right_after(0, values, all.rows) } by {
-    answers.round_is_right(plan.nodes, plan.steps, 0, values, all.rows)
+    step_values.round_is_right(plan.nodes, plan.steps, 0, values, all.rows)
   }
 }
 
@@ -310,10 +310,10 @@ proof fn values_stay_right(plan: Plan, ending: Ending, met: [Row], rows: [Row]) 
   prove every id in ending.round.partials {
     is_answer(value_at(id, values), nodes[id].formula, rows)
   } by {
-    answers.partial_is_right(nodes, ending.given, number, ending.round, id, met, rows)
+    step_values.partial_is_right(nodes, ending.given, number, ending.round, id, met, rows)
   }
 
-  answers.round_is_right(nodes, plan.steps, number, values, rows)
+  step_values.round_is_right(nodes, plan.steps, number, values, rows)
 }
 
 proof fn raw_answers_stay_right(plan: Plan, ending: Ending, met: [Row], rows: [Row]) {
@@ -340,7 +340,7 @@ proof fn raw_answer_is_right(
 ) {
   require plan.is_ending(ending, met),
     is_permutation(met, rows),
-    answers.is_well_informed(ending.given, plan.nodes, rows)
+    step_values.is_well_informed(ending.given, plan.nodes, rows)
   require plan.is_handed_over(ending.round, ending.merged, id, answer)
 
   claim plan.is_raw_answer(id, answer, rows)
@@ -348,9 +348,9 @@ proof fn raw_answer_is_right(
   if plan.steps.get(id) is some(:finish(name, input))
       and plan.catalog.is_raw(name)
       and ending.round.partials.find(input) is some(at) {
-    arguments = answers.formulas_at(plan.nodes, plan.steps[input].operands())
-    if answers.are_built_in(arguments) and ending.merged[at].summary() is :raw(kept) {
-      answers.raw_values_are_right(
+    arguments = step_values.formulas_at(plan.nodes, plan.steps[input].operands())
+    if step_values.are_built_in(arguments) and ending.merged[at].summary() is :raw(kept) {
+      step_values.raw_values_are_right(
         plan.nodes,
         ending.given,
         ending.done + 1,

@@ -46,7 +46,7 @@ proof fn keys_are_computed(plan: Plan, keying: Round, row: Row, values: [Number?
       shard_meaning.slot_is_right(given, keying, plan.constants, row, values, id)
 
       // Finding the keys is like a round that comes before all the others.
-      answers.shard_value_is_right(plan.nodes, given, -1, keying, id, row, [])
+      step_values.shard_value_is_right(plan.nodes, given, -1, keying, id, row, [])
     }
   }
 }

@@ -1,13 +1,13 @@
 // Proves that the coordinator's values are those of the steps' formulas on all the rows. None of
 // this is compiled.
-import ./formula { Formula }
-import ./graph { Node, Step, StepId, formula_at, is_well_placed, is_written_out, written_out }
+import ../formula { Formula }
+import ../graph { Node, Step, StepId, formula_at, is_well_placed, is_written_out, written_out }
+import ../number { Number }
+import ../partial { value_at }
+import ../reduction
+import ../rounds { Round, is_round }
 import ./meaning { Row, is_built_in, meaning, on_each_row, on_row }
-import ./number { Number }
-import ./partial { value_at }
 import ./rational { Rational }
-import ./reduction
-import ./rounds { Round, is_round }
 import ./shard_meaning { Given, is_computed }
 import ./summary { complete, only }
 

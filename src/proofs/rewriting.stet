@@ -1,8 +1,8 @@
 // Proves that the ways in which a graph rewrites a formula don't change what it means.
-import ./formula { Builtin, Formula }
+import ../formula { Builtin, Formula }
+import ../number { Number }
+import ../operators { Binary }
 import ./meaning { Row, is_built_in, meaning, on_each_row, on_row, present }
-import ./number { Number }
-import ./operators { Binary }
 import ./rational { Rational, integer }
 import ./statistics { total }
 

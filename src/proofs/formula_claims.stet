@@ -1,7 +1,7 @@
 // Claims that each method which builds a formula means what its name says, on any row.
-import ./formula { Formula }
+import ../formula { Formula }
+import ../number { Number }
 import ./meaning { Row, bit, holds, meaning, present }
-import ./number { Number }
 import ./ratio { whole_ratio }
 import ./rational { Rational, integer }
 import ./statistics

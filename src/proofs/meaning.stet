@@ -1,8 +1,8 @@
 // What a formula means on all the rows in one place, with no shards, rounds or rewriting. Plans are
 // proved against this, so it shares no code with them. None of it is compiled.
-import ./formula { Builtin, Formula }
-import ./number { Number, value_of }
-import ./operators { Binary, Unary }
+import ../formula { Builtin, Formula }
+import ../number { Number, value_of }
+import ../operators { Binary, Unary }
 import ./rational { Rational, integer }
 import ./statistics
 
