@@ -5,7 +5,7 @@ import ./src/keys { Keys, are_in_order }
 import ./src/number { value_of }
 import ./src/partial { is_handed }
 import ./src/plan {
-  AllRows, counts_each_once, has_no_group_twice, has_repeat, have_no_mark, keeps_to, kept_in,
+  RowList, counts_each_once, has_no_group_twice, has_repeat, have_no_mark, keeps_to, kept_in,
   keys_in, rest_in, one_reply_from_each, raw_answer_is_the_originals, rows_held, rows_of,
 }
 import ./src/proofs/meaning { Row, is_built_in, meaning, on_each_row }
@@ -20,7 +20,7 @@ pub fn split_and_run(
 ) -> Map<Text, Number?> {
   // However some rows are divided among the shards, each output has the answer that its formula has
   // on all of them. An output that has one of the user's own aggregates isn't covered.
-  claim every all: AllRows {
+  claim every all: RowList {
     if succeeds and is_permutation(rows_of(shards), all.rows) {
       every (name, formula) in outputs {
         result.get(name) is some(answer)
@@ -33,7 +33,7 @@ pub fn split_and_run(
 
   // An output that applies a raw aggregate to built-in formulas has that aggregate's answer when
   // it's handed their values, in order, for every row where none is missing.
-  claim every all: AllRows {
+  claim every all: RowList {
     if succeeds and is_permutation(rows_of(shards), all.rows) {
       every (output, formula) in outputs {
         has_raw_answer(result, output, formula, aggregates, all.rows)
@@ -44,7 +44,7 @@ pub fn split_and_run(
   plan = split(outputs, aggregates)
   answers = plan.run_on(shards)
 
-  prove every all: AllRows {
+  prove every all: RowList {
     if plan.are_answers(answers, all.rows) {
       every (output, formula) in outputs {
         has_raw_answer(answers, output, formula, aggregates, all.rows)
@@ -95,12 +95,12 @@ pub fn split_and_run_by_group(
     are_in_order(keys_in(result.1)) and has_no_group_twice(result.1)
   }
 
-  claim every keys: Keys, all: AllRows {
-    if succeeds and is_permutation(result.0.rows_with(keys, shards), all.rows) {
+  claim every keys: Keys, its: RowList {
+    if succeeds and is_permutation(result.0.rows_with(keys, shards), its.rows) {
       if keys_in(result.1).has(keys) {
-        all.rows.size > 0
+        its.rows.size > 0
       } else {
-        all.rows.size == 0 or rest_in(result.1) is not none
+        its.rows.size == 0 or rest_in(result.1) is not none
       }
     }
   }
@@ -122,12 +122,12 @@ pub fn split_and_run_by_group(
 
   // Where nothing is marked overall, its answers are those that the outputs have without keys, on
   // just its rows, however those are divided or ordered.
-  claim every keys: Keys, all: AllRows {
+  claim every keys: Keys, its: RowList {
     if succeeds
         and have_no_mark(outputs)
-        and is_permutation(result.0.rows_with(keys, shards), all.rows) {
+        and is_permutation(result.0.rows_with(keys, shards), its.rows) {
       every group in kept_in(result.1) {
-        if group.keys == keys { has_answers(group.answers, outputs, aggregates, all.rows) }
+        if group.keys == keys { has_answers(group.answers, outputs, aggregates, its.rows) }
       }
     }
   }
@@ -135,9 +135,9 @@ pub fn split_and_run_by_group(
   plan = split(outputs, aggregates, key_formulas, limit)
   groups = plan.run_by_group_on(shards)
   prove every group in groups {
-    every all: AllRows {
-      if plan.are_answers(group.answers, all.rows) {
-        has_answers(group.answers, outputs, aggregates, all.rows)
+    every its: RowList {
+      if plan.are_answers(group.answers, its.rows) {
+        has_answers(group.answers, outputs, aggregates, its.rows)
       }
     }
   } by {
@@ -145,9 +145,9 @@ pub fn split_and_run_by_group(
   }
 
   prove every left_out: Set<Keys> {
-    all = AllRows { rows: plan.rows_with_any(left_out, shards) }
-    if rest_in(groups) is some(rest) and plan.are_answers(rest.answers, all.rows) {
-      has_answers(rest.answers, outputs, aggregates, all.rows)
+    its = RowList { rows: plan.rows_with_any(left_out, shards) }
+    if rest_in(groups) is some(rest) and plan.are_answers(rest.answers, its.rows) {
+      has_answers(rest.answers, outputs, aggregates, its.rows)
     }
   }
 
@@ -180,7 +180,7 @@ proof fn answers_are_the_originals(
 ) {
   require plan.declares(aggregates),
     every (name, formula) in outputs { plan.computes(name, formula) }
-  claim every all: AllRows {
+  claim every all: RowList {
     if plan.are_answers(answers, all.rows) { has_answers(answers, outputs, aggregates, all.rows) }
   } by {
     prove every (output, formula) in outputs {
@@ -278,7 +278,7 @@ pub fn run_over_network(
 ) -> Map<Text, Number?> {
   // Whatever arrives, an answer is never that of any rows but the listed shards'.
   claim if succeeds { plan.are_answers(result, rows_held(shards, tables)) } by {
-    prove plan.has_covered(AllRows { rows: rows_held(shards, tables) }.rows)
+    prove plan.has_covered(RowList { rows: rows_held(shards, tables) }.rows)
   }
 
   // If each of them replies once in every round, in any order, only a missing column is refused.

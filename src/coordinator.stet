@@ -11,7 +11,7 @@ pub fn Plan.run<E>(
   ask: fn(Request) -> List<Reply> fails RunError | E,
 ) -> Map<Text, Number?> fails RunError | E {
   // If each round's replies cover the rows, the answers are those of all the rows together.
-  claim every all: AllRows {
+  claim every all: RowList {
     if succeeds and @has_covered(all.rows) { @are_answers(result, all.rows) }
   }
 
@@ -21,7 +21,7 @@ pub fn Plan.run<E>(
   proof constants_are_right(self, values)
   for position in 0..@rounds.size {
     invariant values.size == @steps.size
-    invariant every all: AllRows {
+    invariant every all: RowList {
       if @has_covered(all.rows) { @is_right_after(position, values, all.rows) }
     }
 
@@ -68,7 +68,7 @@ fn Plan.conclude_round(
     fails :wrong_reply
   }
 
-  claim every all: AllRows {
+  claim every all: RowList {
     if succeeds
         and @keys.size == 0
         and @covers(request, old replies, all.rows)
@@ -96,7 +96,7 @@ fn Plan.finish_round(self, round: Round, take merged: List<Partial>, edit values
   proved require values.size == @steps.size
     and merged.size == round.partials.size
     and @is_in_order(round)
-  claim is_finished(@steps, round, merged, old values, values)
+  claim is_round_finished(@steps, round, merged, old values, values)
   claim @are_handed_over(round, merged, values)
 
   var partials = Map<StepId, Partial>()
@@ -161,7 +161,7 @@ fn Plan.finish_round(self, round: Round, take merged: List<Partial>, edit values
 
 fn Plan.answers(self, values: [Number?]) -> Map<Text, Number?> {
   claim @are_read_from(result, values)
-  claim every all: AllRows {
+  claim every all: RowList {
     if @is_right_after(@rounds.size, values, all.rows) { @are_answers(result, all.rows) }
   } by {
     read_answers_are_right(self, result, values, all.rows)
@@ -176,7 +176,7 @@ fn Plan.answers(self, values: [Number?]) -> Map<Text, Number?> {
 // they need no names of their own, and are read as the batches of one shard. It has its own loop,
 // since the proof of its claim isn't found reliably if the replies come from a closure.
 pub fn Plan.run_on(self, shards: [Table]) -> Map<Text, Number?> fails RunError {
-  claim every all: AllRows {
+  claim every all: RowList {
     if succeeds and is_permutation(rows_of(shards), all.rows) { @are_answers(result, all.rows) }
   }
 
@@ -188,7 +188,7 @@ pub fn Plan.run_on(self, shards: [Table]) -> Map<Text, Number?> fails RunError {
   var values = @constant_values()
   proof constants_are_right(self, values)
   for position in 0..@rounds.size {
-    invariant every all: AllRows {
+    invariant every all: RowList {
       if is_permutation(rows_of(shards), all.rows) { @is_right_after(position, values, all.rows) }
     }
 
@@ -207,9 +207,9 @@ fn Plan.work_on_all(self, request: Request, shards: [Table]) -> Reply fails RunE
     @is_reply_for(request, result, rows_of(shards))
   }
 
-  claim every keys: Keys, all: AllRows {
-    if succeeds and is_permutation(@rows_with(keys, shards), all.rows) {
-      @covers_group(request, [result], keys, all.rows)
+  claim every keys: Keys, its: RowList {
+    if succeeds and is_permutation(@rows_with(keys, shards), its.rows) {
+      @covers_group(request, [result], keys, its.rows)
     }
   }
 
@@ -219,19 +219,19 @@ fn Plan.work_on_all(self, request: Request, shards: [Table]) -> Reply fails RunE
 
   batches = shards.map(shard => @work(request, "", shard))
   proof if @could_send(request) and not @is_by_group(request) {
-    right_replies_merge(self, request, batches, divided(shards).groups)
+    right_replies_merge(self, request, batches, divided(shards).shares)
   }
 
   spec parts = batches
   merged = @merge_batches(request, "", batches)
-  prove every keys: Keys, all: AllRows {
-    if @is_by_group(request) and is_permutation(@rows_with(keys, shards), all.rows) {
-      @covers_group(request, [merged], keys, all.rows)
+  prove every keys: Keys, its: RowList {
+    if @is_by_group(request) and is_permutation(@rows_with(keys, shards), its.rows) {
+      @covers_group(request, [merged], keys, its.rows)
     }
   } by {
     shares = shards.map(shard => @rows_in(keys, shard))
     merging_joins_groups(self, request, parts, merged.by_group(), keys, shares)
-    one_reply_covers_group(self, request, merged, keys, joined(shares), all.rows)
+    one_reply_covers_group(self, request, merged, keys, joined(shares), its.rows)
   }
 
   merged

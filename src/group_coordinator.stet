@@ -25,8 +25,8 @@ pub fn Plan.run_by_group<E>(
   claim if succeeds { keeps_to(result, @limit) }
 
   // If each round's replies cover a group's rows, the result is right about that group.
-  claim every keys: Keys, all: AllRows {
-    if succeeds and @has_covered_group(keys, all.rows) { @is_right_about(result, keys, all.rows) }
+  claim every keys: Keys, its: RowList {
+    if succeeds and @has_covered_group(keys, its.rows) { @is_right_about(result, keys, its.rows) }
   }
 
   // If they cover the rows that some shards have in each group, it's right about the rest.
@@ -45,9 +45,9 @@ pub fn Plan.run_by_group<E>(
       }
     }
 
-    invariant every keys: Keys, all: AllRows {
-      if @has_covered_group(keys, all.rows) {
-        @is_group_right_after(position, groups, rest, keys, all.rows)
+    invariant every keys: Keys, its: RowList {
+      if @has_covered_group(keys, its.rows) {
+        @is_group_right_after(position, groups, rest, keys, its.rows)
       }
     }
 
@@ -65,9 +65,9 @@ pub fn Plan.run_by_group_on(self, shards: [Table]) -> List<Group> fails RunError
   claim if succeeds { keeps_to(result, @limit) }
 
   // However a group's rows are divided or ordered, the result is right about that group.
-  claim every keys: Keys, all: AllRows {
-    if succeeds and is_permutation(@rows_with(keys, shards), all.rows) {
-      @is_right_about(result, keys, all.rows)
+  claim every keys: Keys, its: RowList {
+    if succeeds and is_permutation(@rows_with(keys, shards), its.rows) {
+      @is_right_about(result, keys, its.rows)
     }
   }
 
@@ -78,9 +78,9 @@ pub fn Plan.run_by_group_on(self, shards: [Table]) -> List<Group> fails RunError
   for position in 0..@rounds.size {
     invariant @are_ready_for(position, values, groups, rest)
     invariant @is_rest_right_after(position, groups, rest, AllShards { shards }.shards)
-    invariant every keys: Keys, all: AllRows {
-      if is_permutation(@rows_with(keys, shards), all.rows) {
-        @is_group_right_after(position, groups, rest, keys, all.rows)
+    invariant every keys: Keys, its: RowList {
+      if is_permutation(@rows_with(keys, shards), its.rows) {
+        @is_group_right_after(position, groups, rest, keys, its.rows)
       }
     }
 
@@ -184,11 +184,11 @@ fn Plan.conclude_by_group(
     }
   }
 
-  claim every keys: Keys, all: AllRows {
+  claim every keys: Keys, its: RowList {
     if succeeds
-        and @covers_group(request, old replies, keys, all.rows)
-        and @is_group_right_after(request.round, old groups, old rest, keys, all.rows) {
-      @is_group_right_after(request.round + 1, groups, rest, keys, all.rows)
+        and @covers_group(request, old replies, keys, its.rows)
+        and @is_group_right_after(request.round, old groups, old rest, keys, its.rows) {
+      @is_group_right_after(request.round + 1, groups, rest, keys, its.rows)
     }
   }
 
@@ -215,7 +215,7 @@ fn Plan.conclude_by_group(
   spec after = Progress { values, groups, rest }
   prove @is_concluded(request, kept, before, admitted, after)
   proof groups_stay_ready(self, request, kept, before, admitted, after)
-  proof groups_stay_right(self, request, old replies, kept, before, admitted, after)
+  proof every_group_stays_right(self, request, old replies, kept, before, admitted, after)
   proof rest_stays_right(self, request, old replies, kept, before, admitted, after)
 }
 
@@ -320,9 +320,9 @@ fn Plan.finish_group(
 fn Plan.answers_by_group(self, groups: GroupSlots, rest: Rest) -> List<Group> {
   proved require @keys.size > 0 and @is_divided(groups, rest)
   claim are_in_order(keys_in(result)) and has_no_group_twice(result) and keeps_to(result, @limit)
-  claim every keys: Keys, all: AllRows {
-    if @is_group_right_after(@rounds.size, groups, rest, keys, all.rows) {
-      @is_right_about(result, keys, all.rows)
+  claim every keys: Keys, its: RowList {
+    if @is_group_right_after(@rounds.size, groups, rest, keys, its.rows) {
+      @is_right_about(result, keys, its.rows)
     }
   }
 

@@ -60,11 +60,11 @@ pub proof fn one_reply_from_each(
   listed: [Text],
   tables: Map<Text, Table>,
 ) {
-  spec groups = senders.map(name => held_by(name, tables))
+  spec shares = senders.map(name => held_by(name, tables))
 
   require plan.could_send(request),
     not plan.is_by_group(request),
-    plan.are_replies_for(request, replies, groups),
+    plan.are_replies_for(request, replies, shares),
     not has_repeat(listed)
   require every at, reply in replies { reply.shards.keys() == [senders[at]] }
 
@@ -74,11 +74,11 @@ pub proof fn one_reply_from_each(
     plan.covers(request, replies, rows_held(listed, tables))
   }
 
-  right_replies_merge(plan, request, replies, groups)
+  right_replies_merge(plan, request, replies, shares)
   senders_are_covered(replies, senders)
   names_are_listed_once(listed)
   if is_permutation(senders, listed) {
-    groups_join_in_any_order(groups, listed.map(name => held_by(name, tables)))
+    shares_join_in_any_order(shares, listed.map(name => held_by(name, tables)))
   }
 }
 
@@ -103,21 +103,21 @@ proof fn names_are_listed_once(listed: [Text]) {
   if listed.size > 0 { names_are_listed_once(listed[..listed.size - 1]) }
 }
 
-proof fn groups_join_in_any_order(a: [[Row]], b: [[Row]]) {
+proof fn shares_join_in_any_order(a: [[Row]], b: [[Row]]) {
   require is_permutation(a, b)
   claim is_permutation(joined(a), joined(b))
 
   prove every row: Row { joined(a).count_of(row) == joined(b).count_of(row) } by {
-    // Each side is a sum over the groups, and a sum doesn't depend on their order.
+    // Each side is a sum over the shares, and a sum doesn't depend on their order.
     joining_keeps_count(a, row)
     joining_keeps_count(b, row)
-    permutation_sum(a, b, group => group.count_of(row))
+    permutation_sum(a, b, share => share.count_of(row))
   }
 }
 
-proof fn joining_keeps_count(groups: [[Row]], row: Row) {
-  decreases groups.size
-  claim joined(groups).count_of(row) == groups.sum(group => group.count_of(row))
+proof fn joining_keeps_count(shares: [[Row]], row: Row) {
+  decreases shares.size
+  claim joined(shares).count_of(row) == shares.sum(share => share.count_of(row))
 
-  if groups.size > 0 { joining_keeps_count(groups[..groups.size - 1], row) }
+  if shares.size > 0 { joining_keeps_count(shares[..shares.size - 1], row) }
 }

@@ -47,8 +47,8 @@ pub spec fn Plan.covers_group(
   opaque
 
   not @is_by_group(request) or any division: Division {
-    @have_group_for(request, replies, keys, division.groups)
-      and is_permutation(joined(division.groups), rows)
+    @have_group_for(request, replies, keys, division.shares)
+      and is_permutation(joined(division.shares), rows)
   }
 }
 
@@ -128,7 +128,7 @@ spec fn Plan.is_group_finished(
   opaque
 
   if round.partials.size == 0 and round.finishing.size == 0 {
-    is_finished(@steps, round.own_part(), merged else [], before, slots)
+    is_round_finished(@steps, round.own_part(), merged else [], before, slots)
       and @are_handed_over(round.own_part(), merged else [], slots)
   } else {
     true
@@ -463,7 +463,7 @@ proof fn constants_start_right(plan: Plan, values: [Number?], rows: [Row]) {
   claim plan.is_right_after(0, values, rows)
 
   constants_are_right(plan, values)
-  prove plan.is_right_after(0, values, AllRows { rows }.rows)
+  prove plan.is_right_after(0, values, RowList { rows }.rows)
 }
 
 proof fn one_reply_covers_group(
@@ -477,12 +477,12 @@ proof fn one_reply_covers_group(
   require plan.has_group_for(request, reply.by_group(), keys, met), is_permutation(met, rows)
   claim plan.covers_group(request, [reply], keys, rows)
 
-  division = Division { groups: [met] }
-  prove plan.have_group_for(request, [reply], keys, division.groups)
-    and joined(division.groups) == met
+  division = Division { shares: [met] }
+  prove plan.have_group_for(request, [reply], keys, division.shares)
+    and joined(division.shares) == met
 }
 
-proof fn groups_stay_right(
+proof fn every_group_stays_right(
   plan: Plan,
   request: Request,
   replies: [Reply],
@@ -493,21 +493,21 @@ proof fn groups_stay_right(
 ) {
   require plan.is_concluded(request, merged, before, admitted, after)
   require if plan.is_by_group(request) { plan.merges_groups(request, merged, replies) }
-  claim every keys: Keys, all: AllRows {
-    if plan.covers_group(request, replies, keys, all.rows)
-        and plan.is_group_right_after(request.round, before.groups, before.rest, keys, all.rows) {
-      plan.is_group_right_after(request.round + 1, after.groups, after.rest, keys, all.rows)
+  claim every keys: Keys, its: RowList {
+    if plan.covers_group(request, replies, keys, its.rows)
+        and plan.is_group_right_after(request.round, before.groups, before.rest, keys, its.rows) {
+      plan.is_group_right_after(request.round + 1, after.groups, after.rest, keys, its.rows)
     }
   } by {
     if plan.is_by_group(request) {
       prove every division: Division {
-        if plan.have_group_for(request, replies, keys, division.groups)
-            and is_permutation(joined(division.groups), all.rows) {
-          plan.is_group_right_after(request.round + 1, after.groups, after.rest, keys, all.rows)
+        if plan.have_group_for(request, replies, keys, division.shares)
+            and is_permutation(joined(division.shares), its.rows) {
+          plan.is_group_right_after(request.round + 1, after.groups, after.rest, keys, its.rows)
         }
       } by {
-        merging_joins_groups(plan, request, replies, merged, keys, division.groups)
-        group_stays_right(
+        merging_joins_groups(plan, request, replies, merged, keys, division.shares)
+        one_group_stays_right(
           plan,
           request,
           merged,
@@ -515,17 +515,19 @@ proof fn groups_stay_right(
           admitted,
           after,
           keys,
-          joined(division.groups),
-          all.rows,
+          joined(division.shares),
+          its.rows,
         )
       }
     } else {
-      group_stays_right(plan, request, merged, before, admitted, after, keys, all.rows, all.rows)
+      one_group_stays_right(
+        plan, request, merged, before, admitted, after, keys, its.rows, its.rows,
+      )
     }
   }
 }
 
-proof fn group_stays_right(
+proof fn one_group_stays_right(
   plan: Plan,
   request: Request,
   merged: PartialsByGroup,
@@ -639,21 +641,21 @@ proof fn lines_are_well_formed(plan: Plan, lines: [Group], groups: GroupSlots, r
 
 proof fn lines_are_right(plan: Plan, lines: [Group], groups: GroupSlots, rest: Rest) {
   require plan.keys.size > 0, plan.are_lines_of(lines, groups, rest)
-  claim every keys: Keys, all: AllRows {
-    if plan.is_group_right_after(plan.rounds.size, groups, rest, keys, all.rows) {
-      plan.is_right_about(lines, keys, all.rows)
+  claim every keys: Keys, its: RowList {
+    if plan.is_group_right_after(plan.rounds.size, groups, rest, keys, its.rows) {
+      plan.is_right_about(lines, keys, its.rows)
     }
   } by {
     // Spelled out for an importer, whose search for the proof is shorter than ours.
     prove plan.has_found_groups(plan.rounds.size)
     prove keys_in(lines).has(keys) == groups.has(keys)
-    prove (groups.has(keys) or rest.groups.has(keys)) == (all.rows.size > 0)
+    prove (groups.has(keys) or rest.groups.has(keys)) == (its.rows.size > 0)
     if plan.has_nothing_overall() and groups.get(keys) is some(slots) {
-      prove plan.is_right_after(plan.rounds.size, slots, all.rows)
+      prove plan.is_right_after(plan.rounds.size, slots, its.rows)
       prove every group in kept_in(lines) {
-        if group.keys == keys { plan.are_answers(group.answers, all.rows) }
+        if group.keys == keys { plan.are_answers(group.answers, its.rows) }
       } by {
-        read_answers_are_right(plan, group.answers, slots, all.rows)
+        read_answers_are_right(plan, group.answers, slots, its.rows)
       }
     }
   }

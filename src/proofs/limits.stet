@@ -167,7 +167,7 @@ spec fn Plan.has_merged_group(
 ) -> Bool {
   opaque
 
-  any met: AllRows {
+  any met: RowList {
     is_permutation(met.rows, rows) and @has_group_for(request, merged, keys, met.rows)
   }
 }
@@ -184,9 +184,9 @@ spec fn Plan.has_merged_groups(
 }
 
 proof fn all_groups_are_covered(plan: Plan, request: Request, replies: [Reply], shards: [Table]) {
-  require every keys: Keys, all: AllRows {
-    if is_permutation(plan.rows_with(keys, shards), all.rows) {
-      plan.covers_group(request, replies, keys, all.rows)
+  require every keys: Keys, its: RowList {
+    if is_permutation(plan.rows_with(keys, shards), its.rows) {
+      plan.covers_group(request, replies, keys, its.rows)
     }
   }
 
@@ -207,12 +207,12 @@ proof fn covered_group_is_merged(
   claim plan.has_merged_group(request, merged, keys, rows)
 
   prove every division: Division {
-    if plan.have_group_for(request, replies, keys, division.groups)
-        and is_permutation(joined(division.groups), rows) {
+    if plan.have_group_for(request, replies, keys, division.shares)
+        and is_permutation(joined(division.shares), rows) {
       plan.has_merged_group(request, merged, keys, rows)
     }
   } by {
-    merging_joins_groups(plan, request, replies, merged, keys, division.groups)
+    merging_joins_groups(plan, request, replies, merged, keys, division.shares)
   }
 }
 
@@ -271,7 +271,7 @@ proof fn size_is_right(
     and id == plan.size_step
   claim size_in(merged, at, keys) == rows.size and merged.has(keys) == (rows.size > 0)
 
-  prove every met: AllRows {
+  prove every met: RowList {
     if plan.has_group_for(request, merged, keys, met.rows) {
       size_in(merged, at, keys) == met.rows.size and merged.has(keys) == (met.rows.size > 0)
     }
@@ -342,7 +342,7 @@ spec fn merge_in_some_order(
 ) -> Bool {
   opaque
 
-  any met: AllRows {
+  any met: RowList {
     is_permutation(met.rows, rows) and merge_to(given, ids, lists, met.rows)
   }
 }
@@ -355,7 +355,7 @@ spec fn are_partials_in_some_order(
 ) -> Bool {
   opaque
 
-  any met: AllRows {
+  any met: RowList {
     is_permutation(met.rows, rows) and are_partials_of(given, ids, partials, met.rows)
   }
 }
@@ -380,11 +380,11 @@ proof fn groups_merge(given: Given, ids: [StepId], lists: [List<Partial>], share
   claim merge_in_some_order(given, ids, lists, joined(shares))
 
   if lists.size == 0 {
-    prove merge_to(given, ids, lists, AllRows { rows: [] }.rows)
+    prove merge_to(given, ids, lists, RowList { rows: [] }.rows)
   } else {
     last = lists.size - 1
     groups_merge(given, ids, lists[..last], shares[..last])
-    prove every a: AllRows, b: AllRows {
+    prove every a: RowList, b: RowList {
       if is_permutation(a.rows, joined(shares[..last]))
           and merge_to(given, ids, lists[..last], a.rows)
           and is_permutation(b.rows, shares[last])
@@ -486,7 +486,7 @@ proof fn finished_rest_is_right(
   } by {
     if round.replies_by_group {
       rest_is_merged(plan, request, merged, rest, partials, shards)
-      prove every met: AllRows {
+      prove every met: RowList {
         if is_permutation(met.rows, rows) and are_partials_of(given, ids, partials, met.rows) {
           plan.is_right_after(request.round + 1, slots, rows)
         }

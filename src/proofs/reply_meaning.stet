@@ -211,32 +211,32 @@ proof fn runs_merge(step: Step, at: Int, a: [List<Partial>], b: [List<Partial>])
   }
 }
 
-// Whether each reply is the right one for the group of rows at the same position.
+// Whether each reply is the right one for the share of rows at the same position.
 pub spec fn Plan.are_replies_for(
   self,
   request: Request,
   replies: [Reply],
-  groups: [[Row]],
+  shares: [[Row]],
 ) -> Bool {
-  replies.size == groups.size
-    and every at, reply in replies { @is_reply_for(request, reply, groups[at]) }
+  replies.size == shares.size
+    and every at, reply in replies { @is_reply_for(request, reply, shares[at]) }
 }
 
-pub spec fn joined(groups: [[Row]]) -> [Row] {
-  last = groups.last() else return []
-  joined(groups[..groups.size - 1]) + last
+pub spec fn joined(shares: [[Row]]) -> [Row] {
+  last = shares.last() else return []
+  joined(shares[..shares.size - 1]) + last
 }
 
-// Replies that are right for some groups of rows are accepted, if they're from different shards or
+// Replies that are right for some shares of rows are accepted, if they're from different shards or
 // are one shard's batches, and merge to the reply that's right for all those rows. That can be
 // merged again, so this covers a tree of any shape.
-pub proof fn merging_joins_rows(plan: Plan, request: Request, replies: [Reply], groups: [[Row]]) {
+pub proof fn merging_joins_rows(plan: Plan, request: Request, replies: [Reply], shares: [[Row]]) {
   require plan.could_send(request),
     not plan.is_by_group(request),
-    plan.are_replies_for(request, replies, groups)
+    plan.are_replies_for(request, replies, shares)
   claim if plan.merge(request, replies) fails { not has_no_double(replies) }
   claim if plan.merge(request, replies) returns merged {
-    plan.is_reply_for(request, merged, joined(groups))
+    plan.is_reply_for(request, merged, joined(shares))
   }
 
   claim every name: Text {
@@ -245,33 +245,33 @@ pub proof fn merging_joins_rows(plan: Plan, request: Request, replies: [Reply], 
 
   claim every name: Text {
     if plan.merge_batches(request, name, replies) returns merged {
-      plan.is_reply_for(request, merged, joined(groups))
+      plan.is_reply_for(request, merged, joined(shares))
     }
   }
 
-  right_replies_merge(plan, request, replies, groups)
+  right_replies_merge(plan, request, replies, shares)
 }
 
-proof fn right_replies_merge(plan: Plan, request: Request, replies: [Reply], groups: [[Row]]) {
+proof fn right_replies_merge(plan: Plan, request: Request, replies: [Reply], shares: [[Row]]) {
   require plan.could_send(request),
     not plan.is_by_group(request),
-    plan.are_replies_for(request, replies, groups)
+    plan.are_replies_for(request, replies, shares)
 
   spec round = plan.rounds[request.round]
   spec given = plan.given(request)
   claim every index, reply in replies { plan.fits(request, reply) } by {
     prove every id in round.partials {
-      summary.fits(plan.steps[id], given.partial(plan.steps[id], groups[index]))
+      summary.fits(plan.steps[id], given.partial(plan.steps[id], shares[index]))
     } by {
-      shard_meaning.partial_fits(given, plan.steps[id], groups[index])
+      shard_meaning.partial_fits(given, plan.steps[id], shares[index])
     }
   }
 
   claim every at, id in round.partials {
     merge_of(plan.steps[id], at, partials_in(replies))
-      == given.partial(plan.steps[id], joined(groups))
+      == given.partial(plan.steps[id], joined(shares))
   } by {
-    one_partial_merges(given, plan.steps[id], at, partials_in(replies), groups)
+    one_partial_merges(given, plan.steps[id], at, partials_in(replies), shares)
   }
 }
 
@@ -280,19 +280,19 @@ proof fn one_partial_merges(
   step: Step,
   at: Int,
   lists: [List<Partial>],
-  groups: [[Row]],
+  shares: [[Row]],
 ) {
-  require lists.size == groups.size
+  require lists.size == shares.size
   require every index, list in lists {
-    list.get(at) is some(partial) and partial.summary() == given.partial(step, groups[index])
+    list.get(at) is some(partial) and partial.summary() == given.partial(step, shares[index])
   }
 
-  decreases groups.size
-  claim merge_of(step, at, lists) == given.partial(step, joined(groups))
+  decreases shares.size
+  claim merge_of(step, at, lists) == given.partial(step, joined(shares))
 
-  if groups.last() is some(last) {
-    before = groups.size - 1
-    one_partial_merges(given, step, at, lists[..before], groups[..before])
-    shard_meaning.shards_merge(given, step, joined(groups[..before]), last)
+  if shares.last() is some(last) {
+    before = shares.size - 1
+    one_partial_merges(given, step, at, lists[..before], shares[..before])
+    shard_meaning.shards_merge(given, step, joined(shares[..before]), last)
   }
 }

@@ -2,16 +2,18 @@
 // right. None of this is compiled.
 part of plan
 
-// Every shard's rows. A claim can range over these, however many there are.
-pub spec data AllRows { rows: [Row] }
+// Any rows, such as a whole run's or one group's. A claim can range over these, however many there
+// are.
+pub spec data RowList { rows: [Row] }
 
-pub spec data Division { groups: [[Row]] }
+// Some rows, divided into a share for each shard, batch or reply.
+pub spec data Division { shares: [[Row]] }
 
 pub spec fn divided(shards: [Table]) -> Division {
-  Division { groups: shards.map(shard => shard.named_rows()) }
+  Division { shares: shards.map(shard => shard.named_rows()) }
 }
 
-pub spec fn rows_of(shards: [Table]) -> [Row] { joined(divided(shards).groups) }
+pub spec fn rows_of(shards: [Table]) -> [Row] { joined(divided(shards).shares) }
 
 // Whether a shard has rows, but doesn't have one of the plan's columns as numbers.
 pub spec fn Plan.may_lack_column(self, shard: Table) -> Bool {
@@ -19,23 +21,23 @@ pub spec fn Plan.may_lack_column(self, shard: Table) -> Bool {
     and any step in @steps { step is :column(name) and not shard.columns.has(name) }
 }
 
-// Whether there's a way to divide the rows, with each in just one group, so that each reply is the
-// right one for its group.
+// Whether there's a way to divide the rows, with each in just one share, so that each reply is the
+// right one for its share.
 pub spec fn Plan.covers(self, request: Request, replies: [Reply], rows: [Row]) -> Bool {
   any division: Division {
-    @are_replies_for(request, replies, division.groups)
-      and is_permutation(joined(division.groups), rows)
+    @are_replies_for(request, replies, division.shares)
+      and is_permutation(joined(division.shares), rows)
   }
 }
 
 proof fn one_reply_covers(plan: Plan, request: Request, reply: Reply, rows: [Row]) {
   require plan.is_reply_for(request, reply, rows)
-  claim every all: AllRows {
+  claim every all: RowList {
     if is_permutation(rows, all.rows) { plan.covers(request, [reply], all.rows) }
   }
 
-  division = Division { groups: [rows] }
-  prove plan.are_replies_for(request, [reply], division.groups) and joined(division.groups) == rows
+  division = Division { shares: [rows] }
+  prove plan.are_replies_for(request, [reply], division.shares) and joined(division.shares) == rows
 }
 
 // Whether the replies covered these rows in each round that has been concluded.
@@ -136,7 +138,7 @@ spec fn Plan.is_in_order(self, round: Round) -> Bool {
 }
 
 // What `finish_round` does to the coordinator's slots.
-spec fn is_finished(
+spec fn is_round_finished(
   steps: [Step],
   round: Round,
   merged: [Partial],
@@ -218,7 +220,7 @@ proof fn read_answers_are_right(
 
 proof fn constants_are_right(plan: Plan, values: [Number?]) {
   require plan.has_constants(values)
-  claim every all: AllRows { plan.is_right_after(0, values, all.rows) } by {
+  claim every all: RowList { plan.is_right_after(0, values, all.rows) } by {
     step_values.round_is_right(plan.nodes, plan.steps, 0, values, all.rows)
   }
 }
@@ -236,22 +238,22 @@ proof fn round_is_concluded(
 
   spec round = plan.rounds[request.round]
 
-  require is_finished(plan.steps, round, merged.partials, before, values)
+  require is_round_finished(plan.steps, round, merged.partials, before, values)
   require plan.are_handed_over(round, merged.partials, values)
 
-  claim every all: AllRows {
+  claim every all: RowList {
     if plan.covers(request, replies, all.rows)
         and plan.is_right_after(request.round, before, all.rows) {
       plan.is_right_after(request.round + 1, values, all.rows)
     }
   } by {
     prove every division: Division {
-      if plan.are_replies_for(request, replies, division.groups)
-          and is_permutation(joined(division.groups), all.rows) {
+      if plan.are_replies_for(request, replies, division.shares)
+          and is_permutation(joined(division.shares), all.rows) {
         plan.is_right_after(request.round + 1, values, all.rows)
       }
     } by {
-      right_replies_merge(plan, request, replies, division.groups)
+      right_replies_merge(plan, request, replies, division.shares)
       rounds.round_without_keys(plan.nodes, request.round + 1, round)
       ending = Ending {
         done: request.round,
@@ -262,7 +264,7 @@ proof fn round_is_concluded(
         values,
       }
 
-      slots_stay_right(plan, ending, joined(division.groups), all.rows)
+      slots_stay_right(plan, ending, joined(division.shares), all.rows)
     }
   }
 }
@@ -288,7 +290,7 @@ spec fn Plan.is_ending(self, ending: Ending, rows: [Row]) -> Bool {
     and given.sent == round.sent
     and (every at, id in round.sent { value_at(at, given.values) == value_at(id, ending.before) })
     and are_partials_of(given, round.partials, ending.merged, rows)
-    and is_finished(@steps, round, ending.merged, ending.before, ending.values)
+    and is_round_finished(@steps, round, ending.merged, ending.before, ending.values)
     and @are_handed_over(round, ending.merged, ending.values)
 }
 

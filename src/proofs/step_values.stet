@@ -169,7 +169,7 @@ pub proof fn raw_values_are_right(
 }
 
 // Whether each step that needs just this many rounds is right, or follows from its inputs.
-pub spec fn is_finished(
+pub spec fn are_right_or_computed(
   nodes: [Node],
   steps: [Step],
   number: Int,
@@ -191,7 +191,7 @@ pub proof fn round_is_right(
   rows: [Row],
 ) {
   require is_graph(nodes, steps), are_right(nodes, number - 1, values, rows)
-  require is_finished(nodes, steps, number, values, rows)
+  require are_right_or_computed(nodes, steps, number, values, rows)
   claim are_right(nodes, number, values, rows)
 
   prove every id, node in nodes {
@@ -215,7 +215,7 @@ proof fn value_is_right(
   rows: [Row],
 ) {
   require is_graph(nodes, steps), are_right(nodes, number - 1, values, rows)
-  require is_finished(nodes, steps, number, values, rows)
+  require are_right_or_computed(nodes, steps, number, values, rows)
   require 0 <= id < nodes.size,
     not nodes[id].is_per_row,
     nodes[id].rounds_needed <= number,
