@@ -18,53 +18,40 @@ pub fn split_and_run(
   aggregates: [Aggregate],
   shards: [Table],
 ) -> Map<Text, Number?> {
-  // However some rows are divided among the shards, each output has the answer that its formula has
-  // on all of them. An output that has one of the user's own aggregates isn't covered.
+  // However some rows are divided among the shards, each output has its answer on all of them.
   claim every all: RowList {
     if succeeds and is_permutation(rows_of(shards), all.rows) {
-      every (name, formula) in outputs {
-        result.get(name) is some(answer)
-          and if is_built_in(formula) {
-            every row: Row { value_of(answer) == meaning(formula, row, all.rows) }
-          }
-      }
-    }
-  }
-
-  // An output that applies a raw aggregate to built-in formulas has that aggregate's answer when
-  // it's handed their values, in order, for every row where none is missing.
-  claim every all: RowList {
-    if succeeds and is_permutation(rows_of(shards), all.rows) {
-      every (output, formula) in outputs {
-        has_raw_answer(result, output, formula, aggregates, all.rows)
-      }
+      has_answers(result, outputs, aggregates, all.rows)
     }
   }
 
   plan = split(outputs, aggregates)
   answers = plan.run_on(shards)
-
-  prove every all: RowList {
-    if plan.are_answers(answers, all.rows) {
-      every (output, formula) in outputs {
-        has_raw_answer(answers, output, formula, aggregates, all.rows)
-      }
-    }
-  } by {
-    prove every (output, formula) in outputs {
-      has_raw_answer(answers, output, formula, aggregates, all.rows)
-    } by {
-      if formula is :own(name, arguments)
-          and is_declared_raw(aggregates, name)
-          and are_built_in(arguments) {
-        raw_answer_is_the_originals(plan, aggregates, answers, output, name, arguments, all.rows)
-      }
-    }
-  }
-
+  proof answers_are_the_originals(plan, outputs, aggregates, answers)
   answers
 }
 
+// Whether each output has the answer that its formula has on these rows. Of the outputs that have
+// one of the user's own aggregates, only those in `has_raw_answer` are covered.
+spec fn has_answers(
+  answers: Map<Text, Number?>,
+  outputs: [(Str, Formula)],
+  aggregates: [Aggregate],
+  rows: [Row],
+) -> Bool {
+  opaque
+
+  every (name, formula) in outputs {
+    answers.get(name) is some(answer)
+      and has_raw_answer(answers, name, formula, aggregates, rows)
+      and if is_built_in(formula) {
+        every row: Row { value_of(answer) == meaning(formula, row, rows) }
+      }
+  }
+}
+
+// An output that applies a raw aggregate to built-in formulas has that aggregate's answer when it's
+// handed their values, in order, for every row where none is missing.
 spec fn has_raw_answer(
   answers: Map<Text, Number?>,
   output: Str,
@@ -76,6 +63,29 @@ spec fn has_raw_answer(
   if not is_declared_raw(aggregates, name) or not are_built_in(arguments) { return true }
   answers.get(output) is some(answer) and any declared in aggregates {
     declared.name == name and is_handed(declared, complete(on_each_row(arguments, rows)), answer)
+  }
+}
+
+proof fn answers_are_the_originals(
+  plan: Plan,
+  outputs: [(Str, Formula)],
+  aggregates: [Aggregate],
+  answers: Map<Text, Number?>,
+) {
+  require plan.declares(aggregates),
+    every (name, formula) in outputs { plan.computes(name, formula) }
+  claim every all: RowList {
+    if plan.are_answers(answers, all.rows) { has_answers(answers, outputs, aggregates, all.rows) }
+  } by {
+    prove every (output, formula) in outputs {
+      has_raw_answer(answers, output, formula, aggregates, all.rows)
+    } by {
+      if formula is :own(name, arguments)
+          and is_declared_raw(aggregates, name)
+          and are_built_in(arguments) {
+        raw_answer_is_the_originals(plan, aggregates, answers, output, name, arguments, all.rows)
+      }
+    }
   }
 }
 
@@ -152,47 +162,6 @@ pub fn split_and_run_by_group(
   }
 
   (plan, groups)
-}
-
-// What `split_and_run` claims of its answers.
-spec fn has_answers(
-  answers: Map<Text, Number?>,
-  outputs: [(Str, Formula)],
-  aggregates: [Aggregate],
-  rows: [Row],
-) -> Bool {
-  opaque
-
-  every (name, formula) in outputs {
-    answers.get(name) is some(answer)
-      and has_raw_answer(answers, name, formula, aggregates, rows)
-      and if is_built_in(formula) {
-        every row: Row { value_of(answer) == meaning(formula, row, rows) }
-      }
-  }
-}
-
-proof fn answers_are_the_originals(
-  plan: Plan,
-  outputs: [(Str, Formula)],
-  aggregates: [Aggregate],
-  answers: Map<Text, Number?>,
-) {
-  require plan.declares(aggregates),
-    every (name, formula) in outputs { plan.computes(name, formula) }
-  claim every all: RowList {
-    if plan.are_answers(answers, all.rows) { has_answers(answers, outputs, aggregates, all.rows) }
-  } by {
-    prove every (output, formula) in outputs {
-      has_raw_answer(answers, output, formula, aggregates, all.rows)
-    } by {
-      if formula is :own(name, arguments)
-          and is_declared_raw(aggregates, name)
-          and are_built_in(arguments) {
-        raw_answer_is_the_originals(plan, aggregates, answers, output, name, arguments, all.rows)
-      }
-    }
-  }
 }
 
 // Whether a round's replies have each listed shard exactly once and nothing else, whether from
