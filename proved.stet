@@ -5,11 +5,12 @@ import ./src/keys { Keys, are_in_order }
 import ./src/number { value_of }
 import ./src/partial { is_handed }
 import ./src/plan {
-  RowList, counts_each_once, has_no_group_twice, has_repeat, have_no_mark, keeps_to, kept_in,
-  keys_in, rest_in, one_reply_from_each, raw_answer_is_the_originals, rows_held, rows_of,
+  RowList, counts_each_once, has_no_group_twice, have_no_mark, keeps_to, kept_in, keys_in, rest_in,
+  one_reply_from_each, raw_answer_is_the_originals, rows_held, rows_of,
 }
 import ./src/proofs/meaning { Row, is_built_in, meaning, on_each_row }
 import ./src/proofs/rational { integer }
+import ./src/proofs/repeats { has_repeat }
 import ./src/proofs/step_values { are_built_in }
 import ./src/proofs/summary { all_are_present, complete }
 

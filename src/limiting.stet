@@ -25,7 +25,7 @@ fn Plan.start_groups(
 }
 
 fn with_slots(take kept: List<Keys>, values: [Number?]) -> GroupSlots {
-  proved require has_no_repeat(kept)
+  proved require not has_repeat(kept)
   claim result.keys() == old kept and every _, slots in result { slots == values }
 
   var groups = GroupSlots()
@@ -39,7 +39,7 @@ fn with_slots(take kept: List<Keys>, values: [Number?]) -> GroupSlots {
 }
 
 fn Rest.new(left_out: [Keys], values: [Number?]) -> Rest {
-  proved require has_no_repeat(left_out)
+  proved require not has_repeat(left_out)
   claim result.groups.keys() == left_out and result.slots == values
 
   Rest { groups: Set.of(left_out), slots: copy values }

@@ -20,6 +20,7 @@ import ./table { Table }
 import ./proofs/meaning { Row }
 import ./proofs/ratio
 import ./proofs/rational
+import ./proofs/repeats { each_is_there_once, has_repeat }
 import ./proofs/rewriting
 import ./proofs/shard_meaning {
   Given, are_partials_of, are_positions, follows, halves_merge, is_computed, is_filled, is_position,

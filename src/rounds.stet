@@ -1,5 +1,6 @@
 // Decides which of a graph's steps run in each round, and where.
 import ./graph { Node, Step, StepId, has_a_first_round, has_one_scope, is_well_placed }
+import ./proofs/repeats { has_repeat }
 
 // One trip to the shards and back. The lists are in the order that the work is done.
 pub data Round {
@@ -68,8 +69,8 @@ pub spec fn Round.has_its_inputs(self, steps: [Step], constants: [StepId]) -> Bo
 pub spec fn Round.is_sound(self, steps: [Step], constants: [StepId]) -> Bool {
   @has_its_inputs(steps, constants)
     and are_self_contained(steps, constants)
-    and are_distinct(@sent)
-    and are_distinct(@sent_by_group)
+    and not has_repeat(@sent)
+    and not has_repeat(@sent_by_group)
     and is_ascending(@per_row)
     and (every id in @sent {
       id < steps.size and not constants.has(id) and not @per_row.has(id)
@@ -130,12 +131,6 @@ pub spec fn computes_partials_once(steps: [Step], rounds: [Round]) -> Bool {
 pub spec fn is_ascending(ids: [StepId]) -> Bool {
   every at, id in ids {
     every before in 0..at { ids[before] < id }
-  }
-}
-
-pub spec fn are_distinct(ids: [StepId]) -> Bool {
-  every at, id in ids {
-    every before in 0..at { ids[before] != id }
   }
 }
 

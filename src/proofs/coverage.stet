@@ -38,10 +38,6 @@ pub spec fn are_from(name: Str, batches: [Reply]) -> Bool {
   }
 }
 
-pub spec fn has_repeat(names: [Text]) -> Bool {
-  any at, name in names { names[..at].has(name) }
-}
-
 spec fn held_by(name: Text, tables: Map<Text, Table>) -> [Row] {
   if tables.get(name) is some(table) { table.named_rows() } else { [] }
 }
@@ -76,7 +72,7 @@ pub proof fn one_reply_from_each(
 
   right_replies_merge(plan, request, replies, shares)
   senders_are_covered(replies, senders)
-  names_are_listed_once(listed)
+  each_is_there_once(listed)
   if is_permutation(senders, listed) {
     shares_join_in_any_order(shares, listed.map(name => held_by(name, tables)))
   }
@@ -91,16 +87,6 @@ proof fn senders_are_covered(replies: [Reply], senders: [Text]) {
   if replies.size > 0 {
     senders_are_covered(replies[..replies.size - 1], senders[..senders.size - 1])
   }
-}
-
-proof fn names_are_listed_once(listed: [Text]) {
-  require not has_repeat(listed)
-  decreases listed.size
-  claim every name: Text {
-    listed.count_of(name) == if listed.has(name) { 1 } else { 0 }
-  }
-
-  if listed.size > 0 { names_are_listed_once(listed[..listed.size - 1]) }
 }
 
 proof fn shares_join_in_any_order(a: [[Row]], b: [[Row]]) {

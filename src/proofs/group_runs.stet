@@ -568,14 +568,6 @@ proof fn one_group_stays_right(
   }
 }
 
-proof fn keys_are_distinct(listed: [Keys]) {
-  require every at, keys in listed { not listed[..at].has(keys) }
-  decreases listed.size
-  claim every keys in listed { listed.count_of(keys) == 1 }
-
-  if listed.size > 0 { keys_are_distinct(listed[..listed.size - 1]) }
-}
-
 spec fn Plan.is_line(self, line: Group, keys: Keys, slots: [Number?], rest_of: Size?) -> Bool {
   line.keys == keys and line.rest_of == rest_of and @are_read_from(line.answers, slots)
 }
@@ -636,7 +628,7 @@ proof fn lines_are_well_formed(plan: Plan, lines: [Group], groups: GroupSlots, r
   require plan.are_lines_of(lines, groups, rest), plan.is_divided(groups, rest)
   claim has_no_group_twice(lines) and keeps_to(lines, plan.limit)
 
-  keys_are_distinct(groups.keys())
+  each_is_there_once(groups.keys())
 }
 
 proof fn lines_are_right(plan: Plan, lines: [Group], groups: GroupSlots, rest: Rest) {

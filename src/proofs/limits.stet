@@ -218,12 +218,8 @@ proof fn covered_group_is_merged(
 
 proof fn parts_are_distinct(merged: PartialsByGroup, a: [Keys], b: [Keys]) {
   require is_permutation(a + b, merged.keys())
-  claim has_no_repeat(a) and has_no_repeat(b) and every keys in b { not a.has(keys) }
+  claim not has_repeat(a) and not has_repeat(b) and every keys in b { not a.has(keys) }
   claim every keys: Keys { merged.has(keys) == (a.has(keys) or b.has(keys)) }
-}
-
-spec fn has_no_repeat(groups: [Keys]) -> Bool {
-  every at, keys in groups { not groups[..at].has(keys) }
 }
 
 // The size step's value is the number of rows, whatever is in them.
