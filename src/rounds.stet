@@ -43,6 +43,17 @@ internal fn Round.group_part(self) -> Round {
   }
 }
 
+// This copy of `group_part` has to stay. A claim that called that one would need it to return,
+// which an importer can't prove.
+internal spec fn Round.own_part(self) -> Round {
+  Round {
+    sent: @sent_by_group,
+    per_row: @per_row,
+    partials: @partials_by_group,
+    finishing: @finishing_by_group,
+  }
+}
+
 // These three are of either kind of value, by group or for all.
 pub spec fn Round.sends(self, id: StepId) -> Bool { @sent.has(id) or @sent_by_group.has(id) }
 
@@ -390,14 +401,11 @@ pub proof fn round_without_keys(nodes: [Node], number: Int, round: Round) {
 }
 
 // If nothing is overall, each group's part of a round is all of it.
-pub proof fn round_without_marks(nodes: [Node], number: Int, round: Round, part: Round) {
-  require number > 0,
-    is_planned(nodes, number, round),
-    has_one_scope(nodes, true),
-    part.is_group_part_of(round)
+pub proof fn round_without_marks(nodes: [Node], number: Int, round: Round) {
+  require number > 0, is_planned(nodes, number, round), has_one_scope(nodes, true)
   require is_well_placed(nodes), nodes.size <= Size.max_items()
   claim round.sent.size == 0 and round.partials.size == 0 and round.finishing.size == 0
-  claim is_round(nodes, number, part)
+  claim is_round(nodes, number, round.own_part())
 
   prove if round.partials.first() is some(id) {
     round.partials.has(id) and not nodes[id].is_by_group
@@ -406,23 +414,6 @@ pub proof fn round_without_marks(nodes: [Node], number: Int, round: Round, part:
   prove if round.finishing.first() is some(id) {
     round.finishing.has(id) and not nodes[id].is_by_group
   }
-}
-
-// Claims use this in place of `group_part`, since an importer can't take it that code returns.
-internal spec fn Round.own_part(self) -> Round {
-  Round {
-    sent: @sent_by_group,
-    per_row: @per_row,
-    partials: @partials_by_group,
-    finishing: @finishing_by_group,
-  }
-}
-
-pub spec fn Round.is_group_part_of(self, round: Round) -> Bool {
-  @sent == round.sent_by_group
-    and @per_row == round.per_row
-    and @partials == round.partials_by_group
-    and @finishing == round.finishing_by_group
 }
 
 // Whether `sent`, `partials` and `finishing` have all of a round's values, as they do without keys.

@@ -290,7 +290,7 @@ proof fn groups_start_right(
   }
 
   round = plan.rounds[done]
-  rounds.round_without_marks(plan.nodes, done + 1, round, round.own_part())
+  rounds.round_without_marks(plan.nodes, done + 1, round)
   prove plan.rounds[0].replies_by_group
   prove admitted.values == before.values
   prove if round.sent_by_group.first() is some(id) { 0 < plan.nodes[id].rounds_needed <= done }
@@ -357,7 +357,7 @@ proof fn line_stays_right(
   claim plan.is_right_after(request.round + 1, slots, rows)
 
   part = round.own_part()
-  rounds.round_without_marks(plan.nodes, request.round + 1, round, part)
+  rounds.round_without_marks(plan.nodes, request.round + 1, round)
   prove given.sent == part.sent and given.values == request.sent_for(keys)
   prove every at, id in part.sent { value_at(at, given.values) == value_at(id, earlier) } by {
     unfold is_sent(round, earlier, request.sent_for(keys))
