@@ -33,15 +33,14 @@ pub fn LongSum.number(self) -> Number {
   number
 }
 
-// A sum so far.
-pub type Total = plain(Number) | long(LongSum)
+// Any number can be written as one, so that it can be added to another.
+internal fn Number.as_long_sum(self) -> LongSum {
+  claim result.rational() == @rational()
 
-pub spec fn Total.rational(self) -> Rational {
-  match self {
-    :plain(number) => number.rational()
-    :long(sum) => sum.rational()
-  }
+  LongSum { fraction: if @form is :large(large) { large } else { Frozen.of(@widened()) } }
 }
+
+internal fn LongSum.denominator_bits(self) -> Int { bits_in(@fraction.bottom) }
 
 // With a shorter denominator than this, it's about as quick to keep a sum in lowest terms.
 const long_bits = 2048
@@ -50,56 +49,47 @@ internal fn Number.is_long(self) -> Bool {
   @form is :large(large) and bits_in(large.bottom) >= long_bits
 }
 
-internal fn Total.plus(self, other: Total) -> Total {
-  claim result.rational() == @rational().plus(other.rational())
+// Two fractions to be added, and the factor that their denominators share. That's slow to find, so
+// it's kept for whichever way they're then added.
+internal type Addition { a: Frozen<Large>, b: Frozen<Large>, bottoms: Canceled }
+  claim @bottoms.is_of(@a.bottom, @b.bottom)
 
-  (a, b) = (@fraction(), other.fraction())
+internal spec fn Addition.rational(self) -> Rational { Rational.of(@a.value().plus(@b.value())) }
+
+internal fn Addition.new(left: LongSum, right: LongSum) -> Addition {
+  claim result.rational() == left.rational().plus(right.rational())
+
+  (a, b) = (left.fraction, right.fraction)
   proof rational.forms_add(a.value(), b.value())
-  bottoms = canceled(a.bottom, b.bottom)
-
-  // Only the shared part of the denominators, or that of a LongSum, has to be canceled now. Later
-  // it would be all of the sum's, so waiting only pays if that's not much longer.
-  now = max(bits_in(bottoms.factor), max(@uncanceled_bits(), other.uncanceled_bits()))
-  later = bits_in(a.bottom) + bits_in(bottoms.right)
-  if now >= long_bits and later - now <= now / 3 { return :long(uncanceled_sum(a, b, bottoms)) }
-
-  if self is :long(_) or other is :long(_) { return :plain(@number().plus(other.number())) }
-  sum = large_sum(a, b, bottoms)
-  proof rational.forms_compare(sum.value(), a.value().plus(b.value()))
-  :plain(sum)
+  Addition { a, b, bottoms: canceled(a.bottom, b.bottom) }
 }
 
-fn uncanceled_sum(a: Large, b: Large, bottoms: Canceled) -> LongSum {
-  proved require bottoms.is_of(a.bottom, b.bottom)
-  claim result.rational() == Rational.of(a.value().plus(b.value()))
+// Only the shared part of the denominators has to be canceled now, or all of one that was left
+// uncanceled before. Later it would be all of the sum's, so waiting only pays if that's not much
+// longer.
+internal fn Addition.should_wait(self, uncanceled_bits: Int) -> Bool {
+  now = max(bits_in(@bottoms.factor), uncanceled_bits)
+  later = bits_in(@a.bottom) + bits_in(@bottoms.right)
+  now >= long_bits and later - now <= now / 3
+}
 
-  top = a.top.mul(bottoms.right).add(b.top.mul(bottoms.left))
-  sum = Large { top, bottom: a.bottom.mul(bottoms.right) }
-  prove sum.value().equals(a.value().plus(b.value()))
-  proof rational.forms_compare(sum.value(), a.value().plus(b.value()))
+internal fn Addition.uncanceled(self) -> LongSum {
+  claim result.rational() == @rational()
+
+  top = @a.top.mul(@bottoms.right).add(@b.top.mul(@bottoms.left))
+  sum = Large { top, bottom: @a.bottom.mul(@bottoms.right) }
+  prove sum.value().equals(@a.value().plus(@b.value()))
+  proof rational.forms_compare(sum.value(), @a.value().plus(@b.value()))
   LongSum { fraction: Frozen.of(sum) }
 }
 
-fn Total.number(self) -> Number {
+// This cancels just the shared factor, so both fractions have to have come from Numbers.
+internal fn Addition.in_lowest_terms(self) -> Number {
   claim result.rational() == @rational()
 
-  match self {
-    :plain(number) => number
-    :long(sum) => sum.number()
-  }
-}
-
-fn Total.fraction(self) -> Frozen<Large> {
-  claim Rational.of(result.value()) == @rational()
-
-  match self {
-    :plain(number) => if number.form is :large(large) { large } else { Frozen.of(number.widened()) }
-    :long(sum) => sum.fraction
-  }
-}
-
-fn Total.uncanceled_bits(self) -> Int {
-  if self is :long(sum) { bits_in(sum.fraction.bottom) } else { 0 }
+  sum = large_sum(@a, @b, @bottoms)
+  proof rational.forms_compare(sum.value(), @a.value().plus(@b.value()))
+  sum
 }
 
 fn bits_in(whole: Integer) -> Int { whole.magnitude.bit_length() }

@@ -1,7 +1,7 @@
 // The partial values that shards reply with, and how each kind starts, grows, merges and finishes.
 import ./aggregate { Aggregate, Catalog }
 import ./graph { Step, StepId }
-import ./number { LongSum, Number, Total, value_of }
+import ./number { Addition, LongSum, Number, value_of }
 import ./reduction { Reduction }
 import ./proofs/meaning { present }
 import ./proofs/rational { Rational }
@@ -67,33 +67,62 @@ internal fn Partial.number(self) -> Number? {
   }
 }
 
-fn Partial.total(self) -> Total? {
-  claim if result is some(total) { @summary() == :reduced(total.rational()) }
+// Merges in a count, a sum, a minimum or a maximum that's a plain number. This runs for every row.
+inline fn Partial.reduce_number(edit self, reduction: Reduction, theirs: Number?) {
+  claim (old self).summary() is :reduced(mine)
+    and @summary() == :reduced(reduction.merged(mine, value_of(theirs)))
 
-  match self {
-    :reduced(number) => :plain(try number)
-    :long_sum(sum) => :long(sum)
-    else => none
+  // `reduce` would make big integers even of small ones. It would also give the same number, since
+  // a short denominator can't share a long factor.
+  if edit self is :reduced(mine) and not (theirs is some(number) and number.is_long()) {
+    mine = reduction.merge(mine, theirs)
+  } else {
+    @reduce(reduction, :reduced(theirs))
   }
 }
 
-// Merges in another count, sum, minimum or maximum, where either may be long.
+// The same, where either may be a long sum.
 fn Partial.reduce(edit self, reduction: Reduction, other: Partial) {
   claim (old self).summary() is :reduced(mine)
     and other.summary() is :reduced(theirs)
     and @summary() == :reduced(reduction.merged(mine, theirs))
 
-  if reduction == :sum and @total() is some(a) and other.total() is some(b) {
-    self = match a.plus(b) {
-      :plain(number) => :reduced(number)
-      :long(sum) => :long_sum(sum)
-    }
+  if reduction == :sum and self is not :reduced(none) and other is not :reduced(none) {
+    self = @plus(other)
   } else {
     self = :reduced(reduction.merge(@number(), other.number()))
   }
 }
 
-fn is_long(value: Number?) -> Bool { value is some(number) and number.is_long() }
+// Adds two sums, and leaves the result uncanceled if that saves time.
+fn Partial.plus(self, other: Partial) -> Partial {
+  claim @summary() is :reduced(some(a))
+    and other.summary() is :reduced(some(b))
+    and result.summary() == :reduced(a.plus(b))
+
+  addition = Addition(@as_long_sum(), other.as_long_sum())
+  if addition.should_wait(max(@uncanceled_bits(), other.uncanceled_bits())) {
+    :long_sum(addition.uncanceled())
+  } else if self is :reduced(_) and other is :reduced(_) {
+    :reduced(addition.in_lowest_terms())
+  } else {
+    :reduced(Reduction.sum.merge(@number(), other.number()))
+  }
+}
+
+fn Partial.as_long_sum(self) -> LongSum {
+  claim @summary() == :reduced(result.rational())
+
+  match self {
+    :reduced(some(number)) => number.as_long_sum()
+    :long_sum(sum) => sum
+    else => panic("only numbers are added")
+  }
+}
+
+fn Partial.uncanceled_bits(self) -> Int {
+  if self is :long_sum(sum) { sum.denominator_bits() } else { 0 }
+}
 
 // Adds one row, given the values that the steps have on it.
 internal fn Partial.add_row(edit self, step: Step, values: [Number?], catalog: Catalog) {
@@ -114,11 +143,7 @@ internal fn Partial.add_row(edit self, step: Step, values: [Number?], catalog: C
   }
 
   if step is :reduce(reduction, input) {
-    if edit self is :reduced(value) and not is_long(values[input]) {
-      value = reduction.merge(value, reduction.of_row(values[input]))
-    } else {
-      @reduce(reduction, :reduced(reduction.of_row(values[input])))
-    }
+    @reduce_number(reduction, reduction.of_row(values[input]))
   } else if step is :accumulate(name, inputs) and edit self is :state(state) {
     if arguments(inputs, values) is some(row) { catalog.merges[name].add_row(edit state, row) }
   } else if step is :collect(inputs) and edit self is :raw(rows) {
@@ -174,28 +199,20 @@ internal fn Partial.merge(edit self, step: Step, take other: Partial, catalog: C
   }
 
   if step is :reduce(reduction, _) {
-    if edit self is :reduced(value) and other is :reduced(theirs) and not is_long(theirs) {
-      value = reduction.merge(value, theirs)
+    if other is :reduced(theirs) {
+      @reduce_number(reduction, theirs)
     } else {
       @reduce(reduction, other)
     }
-
-    return
+  } else if step is :accumulate(name, _)
+      and edit self is :state(state)
+      and other is :state(theirs) {
+    catalog.merges[name].combine(edit state, theirs)
+  } else if edit self is :raw(rows) and take other is :raw(theirs) {
+    rows.append(theirs)
+  } else {
+    panic("partial values are only merged if they fit their step")
   }
-
-  match take other {
-    :reduced(_) | :long_sum(_) => {}
-    :state(theirs) => if step is :accumulate(name, _) and edit self is :state(state) {
-      catalog.merges[name].combine(edit state, theirs)
-      return
-    }
-    :raw(theirs) => if edit self is :raw(rows) {
-      rows.append(theirs)
-      return
-    }
-  }
-
-  panic("partial values are only merged if they fit their step")
 }
 
 // Puts raw values in order, once all the shards' are merged.
