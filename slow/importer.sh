@@ -1,6 +1,6 @@
 #!/bin/sh
-# Runs and proves each of README.md's programs from a project that imports this package. An importer
-# proves some of our lemmas again for itself, and one can fail there though it passes here.
+# Makes a project by README.md's commands, and there runs and proves each of its programs. An
+# importer proves some of our lemmas again for itself, and one can fail there though it passes here.
 set -eu
 package=$(cd "$(dirname "$0")/.." && pwd)
 work=$(mktemp -d)
@@ -10,10 +10,6 @@ trap 'rm -rf "$work"' EXIT
 export STET_CACHE="$work/cache"
 
 cd "$work"
-stet new user tool empty
-cd user
-rm -f src/*.tests
-stet add "$package" local/shardsplit
 
 # Prints the README's nth block in a language.
 block() {
@@ -24,9 +20,11 @@ block() {
   ' "$package/README.md"
 }
 
+eval "$(block sh 1 | sed 's|PATH/TO/THIS/FOLDER|"$package"|')"
+
 for n in 1 2 3 4; do
   block stet $n > src/main.stet
-  stet run src/main.stet > "$work/printed"
+  stet run > "$work/printed"
   block text $n | diff - "$work/printed"
   stet prove
 done
